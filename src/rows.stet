@@ -1,0 +1,48 @@
+// A statement's rows, and the gaps that their running balances give away.
+import time { Date }
+import ./money { Figure, Money }
+
+// `balance` is the balance after this row, and `line` is where the row starts in its file.
+pub data Row { date: Date, description: Text, amount: Figure, balance: Figure, line: Int }
+
+// What two downloads have to agree on for a row to be the same one. Descriptions get reworded.
+pub data Key { date: Date, amount: Figure, balance: Figure }
+
+pub fn Row.key(self) -> Key { Key { date: @date, amount: @amount, balance: @balance } }
+
+// The balance before this row.
+pub fn Row.opening(self) -> Money { @balance - @amount }
+
+pub fn Row.follows(self, previous: Row) -> Bool { @opening() == previous.balance }
+
+// Returns, for each row, the net amount of whatever is missing just before it. That's none where
+// the balances add up.
+pub fn gaps_before(rows: [Row]) -> List<Money?> {
+  claim are_gaps_of(result, rows)
+
+  var gaps = List<Money?>()
+  for at, row in rows {
+    invariant are_gaps_of(gaps, rows[..at])
+
+    is_gap = at > 0 and not row.follows(rows[at - 1])
+    gaps.push(if is_gap { row.opening() - rows[at - 1].balance } else { none })
+  }
+
+  gaps
+}
+
+// Each balance equals the previous one plus the row's amount, or else there's a gap, which isn't
+// zero and makes up the difference to the cent.
+pub spec fn are_gaps_of(gaps: [Money?], rows: [Row]) -> Bool {
+  gaps.size == rows.size and every at in 0..rows.size {
+    if gaps[at] is some(missing) {
+      at > 0
+        and missing != 0
+        and rows[at].balance == rows[at - 1].balance + missing + rows[at].amount
+    } else {
+      at == 0 or rows[at].balance == rows[at - 1].balance + rows[at].amount
+    }
+  }
+}
+
+pub fn count_gaps(rows: [Row]) -> Int { gaps_before(rows).count(gap => gap is not none) }
