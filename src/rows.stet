@@ -11,9 +11,10 @@ pub data Key { date: Date, amount: Figure, balance: Figure }
 pub fn Row.key(self) -> Key { Key { date: @date, amount: @amount, balance: @balance } }
 
 // The balance before this row.
-pub fn Row.opening(self) -> Money { @balance - @amount }
+pub fn Key.opening(self) -> Money { @balance - @amount }
 
-pub fn Row.follows(self, previous: Row) -> Bool { @opening() == previous.balance }
+pub fn Key.follows(self, previous: Key) -> Bool { @opening() == previous.balance }
+pub fn Row.follows(self, previous: Row) -> Bool { @key().follows(previous.key()) }
 
 // Returns, for each row, the net amount of whatever is missing just before it. That's none where
 // the balances add up.
@@ -25,7 +26,7 @@ pub fn gaps_before(rows: [Row]) -> List<Money?> {
     invariant are_gaps_of(gaps, rows[..at])
 
     is_gap = at > 0 and not row.follows(rows[at - 1])
-    gaps.push(if is_gap { row.opening() - rows[at - 1].balance } else { none })
+    gaps.push(if is_gap { row.key().opening() - rows[at - 1].balance } else { none })
   }
 
   gaps

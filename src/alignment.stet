@@ -1,0 +1,138 @@
+// Lines up two sequences of rows by their order and running balances.
+//
+// Both sequences keep their order, dates never go back, and rows that are tied stay side by side.
+// Of the ways to do that, the one with the fewest rows wins, and then the one with the fewest gaps.
+// So a row is never repeated just to close a gap.
+import ./rows { Key, Row }
+
+// A row is tied to the one before it if some download shows that nothing comes between them.
+pub data Link { key: Key, is_tied: Bool }
+
+// Which sequence the next row comes from.
+pub type Step = left | right | both
+
+pub data Cost { rows: Int, gaps: Int }
+pub Cost is Ordered
+
+pub data Alignment { steps: List<Step>, cost: Cost }
+
+// The sequences can't both be right. These are the indexes of the rows where they part ways.
+pub data Clash { left: Int, right: Int }
+
+// How many rows have been taken from each sequence, and by which step the latest was.
+data Position { left: Int, right: Int, step: Step? }
+
+// `estimate` adds the fewest rows that can still be to come.
+data Candidate { position: Position, previous_step: Step?, cost: Cost, estimate: Cost }
+
+pub fn links_of(download: [Row]) -> List<Link> {
+  List.filled_by(download.size, at => Link {
+    key: download[at].key(),
+    is_tied: at > 0 and download[at].follows(download[at - 1]),
+  })
+}
+
+// This is an A* search. Ties leave few choices, so it usually visits each row about once.
+pub fn align(left: [Link], right: [Link]) -> Alignment {
+  var previous_steps = Map<Position, Step?>(), queue = Heap<Candidate>()
+  var clash: Clash? = none, clash_progress = (0, 0)
+  start = Position { left: 0, right: 0, step: none }
+  free = Cost { rows: 0, gaps: 0 }
+  queue.push(
+    Candidate { position: start, previous_step: none, cost: free, estimate: free },
+    is_better,
+  )
+
+  while queue.pop(is_better) is some(candidate) {
+    at = candidate.position
+    if previous_steps.has(at) { continue }
+    previous_steps[at] = candidate.previous_step
+    if at.left == left.size and at.right == right.size {
+      return Alignment { steps: steps_to(at, previous_steps), cost: candidate.cost }
+    }
+
+    var is_stuck = true
+    for step in Step.all {
+      if not can_take(step, left.get(at.left), right.get(at.right)) { continue }
+      queue.push(candidate.after(step, left, right), is_better)
+      is_stuck = false
+    }
+
+    // The attempt that matched the most rows shows best where the two differ.
+    progress = (at.left + at.right - candidate.cost.rows, candidate.cost.rows)
+    if is_stuck and progress >= clash_progress {
+      (clash, clash_progress) = (Clash { left: at.left, right: at.right }, progress)
+    }
+  }
+
+  fail clash else panic("a search that doesn't reach the end gets stuck somewhere")
+}
+
+fn can_take(step: Step, left: Link?, right: Link?) -> Bool {
+  match step {
+    :left => left is some(link) and can_precede(link, right)
+    :right => right is some(link) and can_precede(link, left)
+    :both => left is some(a) and right is some(b) and a.key == b.key
+  }
+}
+
+fn can_precede(link: Link, other: Link?) -> Bool {
+  waiting = other else return true
+  not waiting.is_tied and link.key.date <= waiting.key.date
+}
+
+// Among equals, the left sequence goes first.
+fn is_better(a: Candidate, b: Candidate) -> Bool {
+  (a.estimate, -a.position.left, -a.position.right)
+    < (b.estimate, -b.position.left, -b.position.right)
+}
+
+fn Candidate.after(self, step: Step, left: [Link], right: [Link]) -> Candidate {
+  position = Position {
+    left: @position.left + step.left_rows(),
+    right: @position.right + step.right_rows(),
+    step,
+  }
+
+  taken = position.latest(left, right) else panic("a step takes a row")
+  is_gap = @position.latest(left, right) is some(previous) and not taken.follows(previous)
+  cost = Cost { rows: @cost.rows + 1, gaps: @cost.gaps + if is_gap { 1 } else { 0 } }
+  to_come = max(left.size - position.left, right.size - position.right)
+  Candidate {
+    position,
+    previous_step: @position.step,
+    cost,
+    estimate: Cost { ..cost, rows: cost.rows + to_come },
+  }
+}
+
+fn Step.left_rows(self) -> Int {
+  if self is :right { 0 } else { 1 }
+}
+
+fn Step.right_rows(self) -> Int {
+  if self is :left { 0 } else { 1 }
+}
+
+fn Position.latest(self, left: [Link], right: [Link]) -> Key? {
+  match try @step {
+    :left | :both => left[@left - 1].key
+    :right => right[@right - 1].key
+  }
+}
+
+fn steps_to(end: Position, previous_steps: Map<Position, Step?>) -> List<Step> {
+  var steps = List<Step>(), at = end
+  while at.step is some(step) {
+    steps.push(step)
+    previous = previous_steps.get(at) else panic("each position on the way was visited")
+    at = Position {
+      left: at.left - step.left_rows(),
+      right: at.right - step.right_rows(),
+      step: previous,
+    }
+  }
+
+  steps.reverse()
+  steps
+}
