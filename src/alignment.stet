@@ -106,11 +106,11 @@ fn Candidate.after(self, step: Step, left: [Link], right: [Link]) -> Candidate {
   }
 }
 
-fn Step.left_rows(self) -> Int {
+pub fn Step.left_rows(self) -> Int {
   if self is :right { 0 } else { 1 }
 }
 
-fn Step.right_rows(self) -> Int {
+pub fn Step.right_rows(self) -> Int {
   if self is :left { 0 } else { 1 }
 }
 

@@ -1,0 +1,60 @@
+import ./samples { sample, shown }
+import ./stitching { Disagreement }
+
+fn download(text: Str) -> Download { Download { name: "", rows: sample(text) } }
+
+fn stitched(texts: [Str]) -> Text { shown(stitch(texts.map(text => download(text))).rows) }
+
+test "a shared row appears once, in the earliest download's words" {
+  (early, late) = ("1 -5 95 tea, 2 -5 90 POS 4411", "2 -5 90 Bakery, 3 -5 85 bus")
+  expect stitched(each([early, late], [late, early]))
+    == "1 -5 95 tea, 2 -5 90 POS 4411, 3 -5 85 bus"
+}
+
+test "two identical purchases both survive, though the overlap has only one" {
+  expect stitched(["1 -5 95 tea, 1 -5 90 tea", "1 -5 90 tea, 2 -1 89 bus"])
+    == "1 -5 95 tea, 1 -5 90 tea, 2 -1 89 bus"
+}
+
+test "two rows of one download survive even with the same balance" {
+  twice = "1 -5 95 tea, 1 -5 95 tea"
+  expect stitched([twice, twice]) == twice
+}
+
+test "a missing download leaves a gap, and no row" {
+  history = stitch([download("20 -5 50"), download("1 -5 95, 2 -5 90")])
+  expect shown(history.rows) == "1 -5 95, 2 -5 90, 20 -5 50"
+  expect history.gaps == [none, none, -35.00]
+}
+
+test "a download that sees the whole day settles how often the balance looped" {
+  day = "2 -5 95, 2 5 100"
+  expect stitched(["1 1 100, {day}", "{day}, 3 1 101", "{day}, {day}, 3 1 101"])
+    == "1 1 100, {day}, {day}, 3 1 101"
+}
+
+test "downloads that contradict each other are refused" {
+  expect stitched(["1 -5 95, 2 -5 90, 3 -1 89", "1 -5 95, 2 -6 89, 3 -1 88"]) fails Disagreement {
+    first: Place { download: 0, row: 1 },
+    second: Place { download: 1, row: 1 },
+  }
+}
+
+fn places(pairs: [(Int, Int)]) -> List<Place> {
+  pairs.map(((index, row)) => Place { download: index, row })
+}
+
+test "the check refuses a row that's lost, repeated, moved, altered or invented" {
+  all = [download("1 -5 95, 1 -5 95"), download("1 -5 95")]
+  (one, two, three) = (all[1].rows, all[0].rows, all[0].rows + all[1].rows)
+  (first, second) = (places([(0, 0), (1, 0)]), places([(0, 1)]))
+  expect is_faithful(two, [first, second], all)
+
+  expect not is_faithful(one, [first], all)
+  expect not is_faithful(one, [first + second], all)
+  expect not is_faithful(three, [first, second, places([(1, 0)])], all)
+  expect not is_faithful(two.reversed(), [second, first], all)
+  expect not is_faithful(sample("1 -5 95, 1 -5 90"), [first, second], all)
+  expect not is_faithful(three, [first, second, []], all)
+  expect not is_faithful(two, [first, second], [all[0], download("1 -6 95")])
+}
