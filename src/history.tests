@@ -58,3 +58,10 @@ test "the check refuses a row that's lost, repeated, moved, altered or invented"
   expect not is_faithful(three, [first, second, []], all)
   expect not is_faithful(two, [first, second], [all[0], download("1 -6 95")])
 }
+
+test "the pages of one busy day may come in any order" {
+  pages = ["1 -1 97, 1 -1 96, 1 -1 95", "1 -1 101, 1 -1 100, 1 -1 99"]
+  bridge = each("1 -1 98", "1 -1 99, 1 -1 98, 1 -1 97")
+  expect stitched([pages[0], pages[1], bridge])
+    == "1 -1 101, 1 -1 100, 1 -1 99, 1 -1 98, 1 -1 97, 1 -1 96, 1 -1 95"
+}

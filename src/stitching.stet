@@ -1,6 +1,8 @@
 // Weaves downloads into one sequence, one download at a time.
+import time { Date }
 import ./alignment { Link, Step }
 import ./downloads { Download }
+import ./money { Money }
 
 // The index of a download, and of a row in it.
 pub data Place { download: Int, row: Int }
@@ -14,29 +16,69 @@ data Entry { link: Link, places: List<Place> }
 // Returns the places where each row of the history was seen, oldest row first.
 pub fn stitch(all: [Download]) -> List<List<Place>> {
   var entries = List<Entry>()
-  for index in stitching_order(all) { add(edit entries, index, all[index]) }
+  indexes = List.filled_by(all.size, index => index)
+
+  // Downloads that see more of a day go first. Two partial views of a day whose balance loops could
+  // otherwise be overlapped too far, and leave no room for the whole day.
+  long = indexes.filter(index => not all[index].is_within_a_day())
+  for index in long.sorted_by(index => start_of(all[index])) {
+    add(edit entries, index, all[index])
+  }
+
+  short =
+    indexes.filter(index => all[index].is_within_a_day()).sorted_by(index => start_of(all[index]))
+  for same_day in short.chunks_by(index => all[index].first_date()) {
+    add_pages(edit entries, same_day, all)
+  }
+
   entries.map(entry => entry.places)
 }
 
-// Downloads that see more of a day go first. Two partial views of a day whose balance loops could
-// otherwise be overlapped too far, and leave no room for the whole day.
-fn stitching_order(all: [Download]) -> List<Int> {
-  List.filled_by(all.size, index => index).sorted_by(index => {
-    start = all[index].first_date()
-    (start == all[index].last_date(), start, -all[index].rows.count(row => row.date == start))
-  })
+fn start_of(download: Download) -> (Date, Int) {
+  date = download.first_date()
+  (date, -download.rows.count(row => row.date == date))
+}
+
+// Dates can't order downloads that lie within the same day, such as the pages of a busy one. So
+// each waits until it touches the history, and is only placed by a guess if none of them does.
+fn add_pages(edit entries: List<Entry>, pages: [Int], all: [Download]) {
+  var waiting = copy pages
+  while not waiting.is_empty() {
+    (start, end) = window_for(entries, all[waiting[0]])
+    links = entries[start..end].map(entry => entry.link)
+    index = waiting.remove(next_page(links, waiting, all))
+    add(edit entries, index, all[index])
+  }
+}
+
+// Prefers a page that shares a row with `links`, and then one whose balance meets a loose end.
+fn next_page(links: [Link], pages: [Int], all: [Download]) -> Int {
+  keys = Set.of(links.map(link => link.key))
+  if pages.find_where(index => all[index].rows.any(row => keys.has(row.key()))) is some(at) {
+    return at
+  }
+
+  var openings = Set<Money>(), closings = Set<Money>()
+  for at, link in links {
+    if not link.is_tied { openings.add(link.key.opening()) }
+    if at + 1 == links.size or not links[at + 1].is_tied { closings.add(link.key.balance) }
+  }
+
+  pages.find_where(index => {
+    all[index].rows.any(row => closings.has(row.key().opening()) or openings.has(row.balance))
+  }) else 0
+}
+
+// Only the download's own days can change. A row on each side shows which balances it has to meet.
+fn window_for(entries: [Entry], download: Download) -> (Int, Int) {
+  start = entries.partition_point(entry => entry.link.key.date < download.first_date())
+  end = entries.partition_point(entry => entry.link.key.date <= download.last_date())
+  (max(start - 1, 0), min(end + 1, entries.size))
 }
 
 fn add(edit entries: List<Entry>, index: Int, download: Download) {
-  // Only the download's own days can change. A row on each side shows which balances it has to
-  // meet.
-  start = max(entries.partition_point(entry => entry.link.key.date < download.first_date()) - 1, 0)
-  end = min(
-    entries.partition_point(entry => entry.link.key.date <= download.last_date()) + 1,
-    entries.size,
-  )
+  (start, end) = window_for(entries, download)
   window = entries[start..end]
-
   links = alignment.links_of(download.rows)
   aligned = alignment.align(window.map(entry => entry.link), links) catch clash {
     fail Disagreement {

@@ -1,0 +1,97 @@
+// Cuts generated ledgers into downloads, and expects stitching to give back what was downloaded.
+import ./downloads { Download }
+import ./history
+import ./rows { Row }
+import ./samples { figure, january }
+
+// With so few amounts, identical purchases and balances that loop are common.
+table Payment | amount: Int {
+  tea         | -5
+  lunch       | -10
+  refund      | 5
+  pay         | 10
+  card_check  | 0
+}
+
+data Event { payment: Payment, starts_a_day: Bool }
+data Cut { start: u8, size: u8 }
+
+// A row's `line` is its index in the ledger.
+fn ledger(events: [Event]) -> List<Row> {
+  var all = List<Row>(), day = 1, balance = 100
+  for at, event in events {
+    if event.starts_a_day { day += 1 }
+    balance += event.payment.amount
+    all.push(Row {
+      date: january(day),
+      description: event.payment.name,
+      amount: figure("{event.payment.amount}"),
+      balance: figure("{balance}"),
+      line: at,
+    })
+  }
+
+  all
+}
+
+fn purchases(events: [Event]) -> List<Row> {
+  ledger(events.map(event => Event {
+    ..event,
+    payment: if event.payment.amount < 0 { event.payment } else { :tea },
+  }))
+}
+
+fn Cut.of_rows(self, all: [Row]) -> List<Row> {
+  start = Int(@start) % all.size
+  all[start..].first_items(1 + Int(@size) % 8)
+}
+
+fn Cut.of_days(self, all: [Row]) -> List<Row> {
+  part = @of_rows(all)
+  all.filter(row => part[0].date <= row.date <= part[part.size - 1].date)
+}
+
+// Each download words its rows in its own way.
+fn stitched_lines(parts: [List<Row>]) -> List<Int> {
+  all = List.filled_by(parts.size, index => Download {
+    name: "{index}",
+    rows: parts[index].map(row => Row { ..row, description: "{row.description} {index}" }),
+  })
+
+  history.stitch(all).rows.map(row => row.line)
+}
+
+fn downloaded_lines(parts: [List<Row>]) -> List<Int> {
+  Set.of(parts.flat_map(part => part.map(row => row.line))).keys().sorted()
+}
+
+test "downloads of whole days give back exactly their rows" (events: List<Event>, cuts: List<Cut>) {
+  if events.is_empty() { return }
+  all = ledger(events)
+  parts = cuts.map(cut => cut.of_days(all))
+  expect stitched_lines(parts) == downloaded_lines(parts)
+}
+
+test "downloads that are cut anywhere give back each row once" (
+  events: List<Event>,
+  cuts: List<Cut>,
+) {
+  if events.is_empty() { return }
+  all = purchases(events)
+  parts = cuts.map(cut => cut.of_rows(all))
+  (stitched, downloaded) = (stitched_lines(parts), downloaded_lines(parts))
+  expect stitched.sorted() == downloaded
+
+  // Nothing says in which order two stretches of a day belong if there's a gap between them.
+  expect stitched.map(line => all[line].date).is_sorted()
+  is_complete =
+    downloaded.is_empty() or downloaded[downloaded.size - 1] - downloaded[0] < downloaded.size
+  if is_complete { expect stitched == downloaded }
+}
+
+test "a download with holes is mended by a complete one" (events: List<Event>, holes: Set<u8>) {
+  all = purchases(events)
+  holed = all.filter(row => not holes.any(hole => Int(hole) % all.size == row.line))
+  if holed.is_empty() { return }
+  expect stitched_lines(each([holed, all], [all, holed])) == all.map(row => row.line)
+}
