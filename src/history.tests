@@ -40,6 +40,13 @@ test "downloads that contradict each other are refused" {
   }
 }
 
+test "downloads that share the start of a day and then differ are refused" {
+  expect stitched(["1 -5 95, 2 -5 90, 2 -1 89", "2 -5 90, 2 -2 88, 3 -1 87"]) fails Disagreement {
+    first: Place { download: 0, row: 2 },
+    second: Place { download: 1, row: 1 },
+  }
+}
+
 fn places(pairs: [(Int, Int)]) -> List<Place> {
   pairs.map(((index, row)) => Place { download: index, row })
 }

@@ -3,6 +3,7 @@ import time { Date }
 import ./alignment { Link, Step }
 import ./downloads { Download }
 import ./money { Money }
+import ./rows { Key }
 
 // The index of a download, and of a row in it.
 pub data Place { download: Int, row: Int }
@@ -31,7 +32,37 @@ pub fn stitch(all: [Download]) -> List<List<Place>> {
     add_pages(edit entries, same_day, all)
   }
 
+  refuse_repeats(entries)
   entries.map(entry => entry.places)
+}
+
+// Two downloads may share the start of a day and then differ. They can still be laid end to end,
+// with a gap between them, but that would count the shared rows twice.
+fn refuse_repeats(entries: [Entry]) {
+  for day in entries.chunks_by(entry => entry.link.key.date) {
+    var latest = Map<Key, Int>(), stretch_start = 0
+    for at, entry in day {
+      if at > 0 and not entry.link.key.follows(day[at - 1].link.key) { stretch_start = at }
+      if latest.get(entry.link.key) is some(earlier)
+          and earlier < stretch_start
+          and not share_a_download(day[earlier].places, entry.places) {
+        fail parting(day[earlier..stretch_start], day[at..])
+      }
+
+      latest[entry.link.key] = at
+    }
+  }
+}
+
+pub fn share_a_download(a: [Place], b: [Place]) -> Bool {
+  a.any(first => b.any(second => first.download == second.download))
+}
+
+// Names the first rows at which two runs differ, or the last that they share if one runs out.
+fn parting(a: [Entry], b: [Entry]) -> Disagreement {
+  var at = 0
+  while at + 1 < min(a.size, b.size) and a[at].link.key == b[at].link.key { at += 1 }
+  Disagreement { first: a[at].places[0], second: b[at].places[0] }
 }
 
 fn start_of(download: Download) -> (Date, Int) {
