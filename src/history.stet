@@ -28,7 +28,7 @@ pub fn stitch(all: [Download]) -> History {
 }
 
 // Each row is a copy of its first source, and agrees with the others. Each download's rows are all
-// sources, once each and in their order.
+// sources, once each and in their order, or in reverse if the download is reversible.
 fn is_faithful(stitched: [Row], sources: [List<Place>], all: [Download]) -> Bool {
   if sources.size != stitched.size { return false }
 
@@ -42,7 +42,13 @@ fn is_faithful(stitched: [Row], sources: [List<Place>], all: [Download]) -> Bool
     }
   }
 
-  seen == all.map(download => List.filled_by(download.rows.size, row => row))
+  for index, download in all {
+    in_order = List.filled_by(download.rows.size, row => row)
+    is_reversed = download.is_reversible and seen[index] == in_order.reversed()
+    if seen[index] != in_order and not is_reversed { return false }
+  }
+
+  true
 }
 
 fn row_at(all: [Download], place: Place) -> read Row? {

@@ -72,3 +72,10 @@ test "the pages of one busy day may come in any order" {
   expect stitched([pages[0], pages[1], bridge])
     == "1 -1 101, 1 -1 100, 1 -1 99, 1 -1 98, 1 -1 97, 1 -1 96, 1 -1 95"
 }
+
+test "a download that could run either way is turned to fit its neighbors" {
+  unsure = Download("", sample(each("2 -5 95, 2 5 100", "2 5 100, 2 -5 95")))
+  neighbor = download(each("1 1 100", "3 1 101", "1 1 100, 2 -5 95, 2 5 100"))
+  history = stitch([unsure, neighbor])
+  expect history.rows.size == 3 and history.gaps.all(gap => gap is none)
+}

@@ -51,11 +51,11 @@ fn Cut.of_days(self, all: [Row]) -> List<Row> {
   all.filter(row => part[0].date <= row.date <= part[part.size - 1].date)
 }
 
-// Each download words its rows in its own way.
+// Each download words its rows in its own way, and every other one runs newest first.
 fn stitched_lines(parts: [List<Row>]) -> List<Int> {
-  all = List.filled_by(parts.size, index => Download {
-    name: "{index}",
-    rows: parts[index].map(row => Row { ..row, description: "{row.description} {index}" }),
+  all = List.filled_by(parts.size, index => {
+    reworded = parts[index].map(row => Row { ..row, description: "{row.description} {index}" })
+    Download("{index}", if index % 2 == 0 { reworded } else { reworded.reversed() })
   })
 
   history.stitch(all).rows.map(row => row.line)
@@ -69,7 +69,24 @@ test "downloads of whole days give back exactly their rows" (events: List<Event>
   if events.is_empty() { return }
   all = ledger(events)
   parts = cuts.map(cut => cut.of_days(all))
-  expect stitched_lines(parts) == downloaded_lines(parts)
+  (stitched, downloaded) = (stitched_lines(parts), downloaded_lines(parts))
+  expect stitched.sorted() == downloaded
+
+  // Nothing may say in which order the rows of a download belong if they add up in both directions.
+  unsure = parts.filter(part => adds_up_in_reverse(part)).map(part => part[0].date)
+  expect stitched.map(line => all[line].date).is_sorted()
+  expect stitched.filter(line => not unsure.has(all[line].date)).is_sorted()
+}
+
+fn adds_up_in_reverse(part: [Row]) -> Bool {
+  for at in 1..part.size {
+    (earlier, later) = (part[at - 1], part[at])
+    if earlier.date != later.date or later.balance + earlier.amount != earlier.balance {
+      return false
+    }
+  }
+
+  true
 }
 
 test "downloads that are cut anywhere give back each row once" (

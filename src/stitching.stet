@@ -1,9 +1,9 @@
 // Weaves downloads into one sequence, one download at a time.
 import time { Date }
-import ./alignment { Link, Step }
+import ./alignment { Cost, Link, Step }
 import ./downloads { Download }
 import ./money { Money }
-import ./rows { Key }
+import ./rows { Key, Row }
 
 // The index of a download, and of a row in it.
 pub data Place { download: Int, row: Int }
@@ -13,6 +13,9 @@ pub data Disagreement { first: Place, second: Place }
 
 // A row of the history so far, and each place where it was seen.
 data Entry { link: Link, places: List<Place> }
+
+// What comes of adding a download to a part of the history.
+type Fit = fits(List<Entry>, Cost) | clashes(Disagreement)
 
 // Returns the places where each row of the history was seen, oldest row first.
 pub fn stitch(all: [Download]) -> List<List<Place>> {
@@ -26,9 +29,11 @@ pub fn stitch(all: [Download]) -> List<List<Place>> {
     add(edit entries, index, all[index])
   }
 
-  short =
-    indexes.filter(index => all[index].is_within_a_day()).sorted_by(index => start_of(all[index]))
-  for same_day in short.chunks_by(index => all[index].first_date()) {
+  // A reversible download goes last, when there's most to show which way it runs.
+  short = indexes
+    .filter(index => all[index].is_within_a_day())
+    .sorted_by(index => (all[index].is_reversible, start_of(all[index])))
+  for same_day in short.chunks_by(index => (all[index].is_reversible, all[index].first_date())) {
     add_pages(edit entries, same_day, all)
   }
 
@@ -110,20 +115,37 @@ fn window_for(entries: [Entry], download: Download) -> (Int, Int) {
 fn add(edit entries: List<Entry>, index: Int, download: Download) {
   (start, end) = window_for(entries, download)
   window = entries[start..end]
-  links = alignment.links_of(download.rows)
-  aligned = alignment.align(window.map(entry => entry.link), links) catch clash {
-    fail Disagreement {
-      first: window[clash.left].places[0],
-      second: Place { download: index, row: clash.right },
-    }
+  places = List.filled_by(download.rows.size, row => Place { download: index, row })
+
+  forward = fit(window, download.rows, places)
+  best = if download.is_reversible {
+    better(forward, fit(window, download.rows.reversed(), places.reversed()))
+  } else {
+    forward
   }
 
-  added = List.filled_by(links.size, row => Entry {
-    link: links[row],
-    places: [Place { download: index, row }],
-  })
+  match best {
+    :fits(merged, _) => entries.replace_range(start, end, merged)
+    :clashes(disagreement) => fail disagreement
+  }
+}
 
-  entries.replace_range(start, end, woven(window, added, aligned.steps))
+fn fit(window: [Entry], added: [Row], places: [Place]) -> Fit {
+  links = alignment.links_of(added)
+  aligned = alignment.align(window.map(entry => entry.link), links) catch clash {
+    return :clashes(Disagreement {
+      first: window[clash.left].places[0],
+      second: places[clash.right],
+    })
+  }
+
+  entries = List.filled_by(links.size, at => Entry { link: links[at], places: [places[at]] })
+  :fits(woven(window, entries, aligned.steps), aligned.cost)
+}
+
+fn better(take first: Fit, take second: Fit) -> Fit {
+  :fits(_, second_cost) = second else return first
+  if first is :fits(_, first_cost) and first_cost <= second_cost { first } else { second }
 }
 
 fn woven(left: [Entry], right: [Entry], steps: [Step]) -> List<Entry> {

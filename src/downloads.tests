@@ -1,0 +1,28 @@
+import ./samples { sample, shown }
+
+fn ordered(text: Str) -> Text { shown(Download("", sample(text)).rows) }
+
+test "days and their rows may each run either way" {
+  listed = each(
+    "1 -1 99, 1 -2 97, 2 -3 94, 2 -4 90",
+    "2 -4 90, 2 -3 94, 1 -2 97, 1 -1 99",
+    "2 -3 94, 2 -4 90, 1 -1 99, 1 -2 97",
+    "1 -2 97, 1 -1 99, 2 -4 90, 2 -3 94",
+  )
+  expect ordered(listed) == "1 -1 99, 1 -2 97, 2 -3 94, 2 -4 90"
+}
+
+test "within one day, the balances show the direction" {
+  download = Download("", sample(each("1 -5 95, 1 -5 90", "1 -5 90, 1 -5 95")))
+  expect shown(download.rows) == "1 -5 95, 1 -5 90"
+  expect not download.is_reversible
+}
+
+test "a purchase and its refund could run either way" {
+  expect Download("", sample("1 -5 95, 1 5 100")).is_reversible
+}
+
+test "rows aren't turned around to hide a gap" {
+  listed = each("1 -5 95, 9 10 100", "1 1 100, 2 5 100, 2 -5 95")
+  expect ordered(listed) == listed
+}
