@@ -129,6 +129,15 @@ fn Section.decimal_mark(self) -> DecimalMark {
   ) else fail Mistake { line: setting.line, message: "decimal is either point or comma" }
 }
 
+pub fn Profile.headings(self) -> List<Text> {
+  amounts: List<Text> = match @amount {
+    :signed(amount) => [amount]
+    :split(debit, credit) => [debit, credit]
+  }
+
+  [@date] + @descriptions + amounts + [@balance]
+}
+
 pub fn is_same_heading(a: Str, b: Str) -> Bool { folded(a) == folded(b) }
 
 pub fn Profile.covers(self, file_name: Str) -> Bool { matches(@files, file_name) }

@@ -1,0 +1,99 @@
+// Finds a profile's columns in a file.
+import csv
+import ./profiles { AmountColumns, Mistake, Profile }
+
+// Columns are counted from 0. The rows are below `header_line`, which is 0 if there's no header.
+pub data Layout {
+  profile: Profile,
+  separator: csv.Separator,
+  header_line: Int,
+  width: Int?,
+  date: Int,
+  descriptions: List<Int>,
+  amount: AmountColumns<Int>,
+  balance: Int,
+}
+
+const separators: List<csv.Separator> = [',', ';', '\t', '|']
+
+// Uses the first profile whose headings are all in one row of the file. What's above that row is
+// the bank's letterhead.
+pub fn find(text: Str, candidates: [Profile]) -> Layout {
+  for profile in candidates {
+    if profile.headings().all(heading => column_number(heading) is not none) {
+      return laid_out(profile, csv.guess_separator(text), 0, none, heading => {
+        (column_number(heading) else panic("each one is a number")) - 1
+      })
+    }
+
+    for separator in separators {
+      if under_header(text, profile, separator) is some(layout) { return layout }
+    }
+  }
+
+  wanted = candidates.map(profile => profile.headings().join(", ")).join("; or ")
+  fail Mistake { line: none, message: "no row has all of the profile's headings: {wanted}" }
+}
+
+// Banks are careless with quotes, as in 5" NAILS, and with line endings.
+pub fn strict_csv(text: Str, separator: csv.Separator) -> Text {
+  csv.repair(text, separator, csv.Leniency {
+    quotes: :allow_stray,
+    trim_around_quotes: true,
+    allow_lone_cr: true,
+  })
+}
+
+fn column_number(heading: Str) -> Int? {
+  number = try heading.to_int()
+  if number >= 1 { number } else { none }
+}
+
+fn under_header(text: Str, profile: Profile, separator: csv.Separator) -> Layout? {
+  strict = strict_csv(text, separator)
+  headings = profile.headings()
+  var reader = csv.reader(strict, separator)
+
+  // Text that isn't CSV with this separator may well be with another.
+  while reader.next() catch _ { false } {
+    cells = reader.row
+    if headings.all(heading => cells.any(cell => profiles.is_same_heading(cell, heading))) {
+      return laid_out(profile, separator, reader.line, cells.size, heading => {
+        only_column(cells, heading, reader.line)
+      })
+    }
+  }
+
+  none
+}
+
+fn only_column(header: [Text], heading: Str, line: Int) -> Int {
+  if header.count(cell => profiles.is_same_heading(cell, heading)) > 1 {
+    fail Mistake { line, message: "more than one column is headed \"{heading}\"" }
+  }
+
+  header.find_where(cell => profiles.is_same_heading(cell, heading))
+    else panic("it's in the header")
+}
+
+fn laid_out<E>(
+  profile: Profile,
+  separator: csv.Separator,
+  header_line: Int,
+  width: Int?,
+  column: fn(Str) -> Int fails E,
+) -> Layout {
+  Layout {
+    profile,
+    separator,
+    header_line,
+    width,
+    date: column(profile.date),
+    descriptions: profile.descriptions.map(heading => column(heading)),
+    amount: match profile.amount {
+      :signed(amount) => :signed(column(amount))
+      :split(debit, credit) => :split(column(debit), column(credit))
+    },
+    balance: column(profile.balance),
+  }
+}

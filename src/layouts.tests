@@ -1,0 +1,27 @@
+const named = "date = Date\ndescription = Text\namount = Amount\nbalance = Balance\n"
+
+fn layout_of(text: Str, profile: Str = named) -> Layout { find(text, profiles.parse(profile)) }
+
+test "the header is found below a letterhead, with any separator" {
+  separator = each(",", ";", "\t", "|")
+  header = ["\"Balance\"", "Other", " DATE ", "amount", "Text"].join(separator)
+  layout = layout_of("Account 12, Smith\n\nBalance{separator}5\n{header}\n")
+  expect (layout.header_line, layout.date, layout.balance) == (4, 2, 0)
+  expect layout.amount == :signed(3) and layout.descriptions == [4]
+}
+
+test "the headings choose between profiles" {
+  both = "{named}[*.csv]\ndate = Day\ndebit = Out\ncredit = In\nbalance = Balance"
+  expect layout_of("Day,In,Out,Balance\n", both).amount == :split(2, 1)
+}
+
+test "columns are numbered in a file with no header" {
+  layout = layout_of("2026-01-01;5;105\n2026-01-02;5;110\n", "date = 1\namount = 2\nbalance = 3")
+  expect (layout.header_line, layout.date, layout.balance) == (0, 0, 2)
+  expect layout.separator == ';'
+}
+
+test "a heading that's missing or repeated is a mistake" {
+  expect layout_of(each("", "Date,Text,Amount\n")) fails Mistake { line: none, .. }
+  expect layout_of("Date,Text,Amount,Amount,Balance\n") fails Mistake { line: some(1), .. }
+}
