@@ -1,0 +1,70 @@
+import ./samples { shown }
+
+const signed = "date = Date\ndescription = Text\namount = Amount\nbalance = Balance\n"
+const split = "date = Date\ndebit = Out\ncredit = In\nbalance = Balance\n"
+
+fn read_signed(body: Str, settings: Str = "") -> Listing {
+  read("Date,Text,Amount,Balance\n{body}", profiles.parse("{signed}{settings}"))
+}
+
+fn read_split(body: Str) -> Text {
+  shown(read("Date,Out,In,Balance\n{body}", profiles.parse(split)).rows)
+}
+
+test "quotes, parentheses, blank rows and trailing commas" {
+  listing = read_signed(
+    "2026-01-01,\"a,\nb\",\"(1,000.50)\",(0.50),\r\n,,,\n\n2026-01-02,5\" nails,-1,-1.5"
+  )
+  expect shown(listing.rows) == "1 -1000.5 -0.5 a,\nb, 2 -1 -1.5 5\" nails"
+  expect listing.rows.map(row => row.line) == [2, 6]
+}
+
+test "decimal commas, and a description in two columns" {
+  profile = "{signed}description = More\ndecimal = comma\ndate format = DD.MM.YY"
+  text = "Date;Text;Amount;Balance;More\n02.01.26;Miete;-1.200,00;34,5;Januar\n03.01.26;Bus;-2;32,5"
+  expect shown(read(text, profiles.parse(profile)).rows)
+    == "2 -1200 34.5 Miete Januar, 3 -2 32.5 Bus"
+}
+
+test "a debit is money out, whichever sign the bank gives it" {
+  debit = each("5", "-5", "(5.00)", "5.00 DR")
+  blank = each("", "-", "0.00")
+  expect read_split("2026-01-01,{debit},{blank},95\n2026-01-01,{blank},7,102") == "1 -5 95, 1 7 102"
+}
+
+test "a debit or a credit with the unusual sign is a reversal" {
+  (usual, unusual) = each(("5", "-5"), ("-5", "5"))
+  expect read_split(
+    "2026-01-01,{usual},,95\n2026-01-01,{usual},,90\n2026-01-02,{unusual},,95\n2026-01-03,,-1,94"
+  ) == "1 -5 95, 1 -5 90, 2 5 95, 3 -1 94"
+}
+
+test "the profile can skip rows that aren't transactions" {
+  listing = read_signed(
+    ",Opening balance,,100\n2026-01-01,TotalGas,-5,95\nTotal,,-5,",
+    "skip = opening*\nskip = Total",
+  )
+  expect shown(listing.rows) == "1 -5 95 TotalGas"
+  expect listing.skipped_lines == [2, 4]
+}
+
+test "any other row that can't be read is a mistake" {
+  row = each(
+    "Total,,-5,95",
+    "2026-01-01,pending,-5,",
+    "2026-01-01,opening,,95",
+    "2026-01-01,tea,-5.001,95",
+    "2026-01-01,tea,-5,1,095.00",
+    "2026-01-01,\"tea,-5,95",
+    "2026-01-01,tea",
+  )
+  expect read_signed("2026-01-01,pay,1,100\n{row}") fails Mistake { line: some(3), .. }
+}
+
+test "a debit and a credit have to give an amount" {
+  most = "9999999999999999"
+  expect read_split("2026-01-01,{each(",", "x,", "{most},-{most}")},95") fails Mistake {
+    line: some(2),
+    ..,
+  }
+}
