@@ -1,17 +1,19 @@
 // Lines up two sequences of rows by their order and running balances.
 //
-// Both sequences keep their order, dates never go back, and rows that are tied stay side by side.
-// Of the ways to do that, the one with the fewest rows wins, and then the one with the fewest gaps.
-// So a row is never repeated just to close a gap.
+// Both sequences keep their order, periods never go back, and rows that are tied stay side by side.
+// Of the ways to do that, the one with the least Cost wins.
+import time { Date }
+import ./periods { Periods }
 import ./rows { Key, Row }
 
 // A row is tied to the one before it if some download shows that nothing comes between them.
-pub data Link { key: Key, is_tied: Bool }
+pub data Link { key: Key, period: Date, is_tied: Bool }
 
 // Which sequence the next row comes from.
 pub type Step = left | right | both
 
-pub data Cost { rows: Int, gaps: Int }
+// Compared in this order, so rows are never repeated or put out of date order to close a gap.
+pub data Cost { rows: Int, days_back: Int, gaps: Int }
 pub Cost is Ordered
 
 pub data Alignment { steps: List<Step>, cost: Cost }
@@ -25,9 +27,10 @@ data Position { left: Int, right: Int, step: Step? }
 // `estimate` adds the fewest rows that can still be to come.
 data Candidate { position: Position, previous_step: Step?, cost: Cost, estimate: Cost }
 
-pub fn links_of(download: [Row]) -> List<Link> {
+pub fn links_of(download: [Row], calendar: Periods) -> List<Link> {
   List.filled_by(download.size, at => Link {
     key: download[at].key(),
+    period: calendar.start_of(download[at].date),
     is_tied: at > 0 and download[at].follows(download[at - 1]),
   })
 }
@@ -37,7 +40,7 @@ pub fn align(left: [Link], right: [Link]) -> Alignment {
   var previous_steps = Map<Position, Step?>(), queue = Heap<Candidate>()
   var clash: Clash? = none, clash_progress = (0, 0)
   start = Position { left: 0, right: 0, step: none }
-  free = Cost { rows: 0, gaps: 0 }
+  free = Cost { rows: 0, days_back: 0, gaps: 0 }
   queue.push(
     Candidate { position: start, previous_step: none, cost: free, estimate: free },
     is_better,
@@ -78,7 +81,7 @@ fn can_take(step: Step, left: Link?, right: Link?) -> Bool {
 
 fn can_precede(link: Link, other: Link?) -> Bool {
   waiting = other else return true
-  not waiting.is_tied and link.key.date <= waiting.key.date
+  not waiting.is_tied and link.period <= waiting.period
 }
 
 // Among equals, the left sequence goes first.
@@ -95,8 +98,12 @@ fn Candidate.after(self, step: Step, left: [Link], right: [Link]) -> Candidate {
   }
 
   taken = position.latest(left, right) else panic("a step takes a row")
-  is_gap = @position.latest(left, right) is some(previous) and not taken.follows(previous)
-  cost = Cost { rows: @cost.rows + 1, gaps: @cost.gaps + if is_gap { 1 } else { 0 } }
+  var cost = Cost { ..@cost, rows: @cost.rows + 1 }
+  if @position.latest(left, right) is some(previous) {
+    cost.days_back += max(time.days_between(taken.date, previous.date), 0)
+    if not taken.follows(previous) { cost.gaps += 1 }
+  }
+
   to_come = max(left.size - position.left, right.size - position.right)
   Candidate {
     position,

@@ -2,7 +2,8 @@ import ./samples { sample }
 
 // Returns a letter for each step: l for left, r for right and b for both.
 fn aligned(left: Str, right: Str) -> Text {
-  steps = align(links_of(sample(left)), links_of(sample(right))).steps
+  days = Periods.of([])
+  steps = align(links_of(sample(left), days), links_of(sample(right), days)).steps
   steps.map(step => step.name.first_bytes(1)).join("")
 }
 

@@ -15,7 +15,7 @@ pub fn Download.new(name: Str, listed: Rows) -> Download {
   backward = listed.reversed()
   (first, last) = (listed[0].date, backward[0].date)
   if first != last {
-    return Download { name, rows: with_days_in_order(if first < last { listed } else { backward }) }
+    return Download { name, rows: best_order(if first < last { listed } else { backward }) }
   }
 
   (gaps, gaps_backward) = (count_gaps(listed), count_gaps(backward))
@@ -26,13 +26,15 @@ pub fn Download.new(name: Str, listed: Rows) -> Download {
   }
 }
 
-// Some banks list the days one way and each day's rows the other way. Turning the days around has
-// to close more than one gap, since a single one may be real and close by chance.
-fn with_days_in_order(all: [Row]) -> List<Row> {
-  claim is_permutation(result, all)
+// The first and last dates can mislead. Some banks list the days one way and each day's rows the
+// other way, and a backdated row may be at one end. But another order has to close more than one
+// gap, since a single one may be real and close by chance.
+fn best_order(by_dates: [Row]) -> List<Row> {
+  claim is_permutation(result, by_dates)
 
-  turned = with_each_day_reversed(all)
-  if count_gaps(turned) + 1 < count_gaps(all) { turned } else { all }
+  (turned, backward) = (with_each_day_reversed(by_dates), by_dates.reversed())
+  other = if count_gaps(turned) <= count_gaps(backward) { turned } else { backward }
+  if count_gaps(other) + 1 < count_gaps(by_dates) { other } else { by_dates }
 }
 
 fn with_each_day_reversed(all: [Row]) -> List<Row> {
@@ -43,4 +45,3 @@ fn with_each_day_reversed(all: [Row]) -> List<Row> {
 
 pub fn Download.first_date(self) -> Date { @rows[0].date }
 pub fn Download.last_date(self) -> Date { @rows[@rows.size - 1].date }
-pub fn Download.is_within_a_day(self) -> Bool { @first_date() == @last_date() }

@@ -26,3 +26,8 @@ test "rows aren't turned around to hide a gap" {
   listed = each("1 -5 95, 9 10 100", "1 1 100, 2 5 100, 2 -5 95")
   expect ordered(listed) == listed
 }
+
+test "a backdated row at one end doesn't turn the download around" {
+  expect ordered(each("4 -1 99, 5 -2 97, 3 -3 94", "3 -3 94, 5 -2 97, 4 -1 99"))
+    == "4 -1 99, 5 -2 97, 3 -3 94"
+}

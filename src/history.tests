@@ -79,3 +79,17 @@ test "a download that could run either way is turned to fit its neighbors" {
   history = stitch([unsure, neighbor])
   expect history.rows.size == 3 and history.gaps.all(gap => gap is none)
 }
+
+test "a backdated row stays where the balances put it" {
+  (early, late) = each(
+    ("1 -1 99, 4 -1 98, 5 -1 97, 3 -1 96", "5 -1 97, 3 -1 96, 6 -1 95"),
+    ("1 -1 99, 4 -1 98, 5 -1 97, 3 -1 96", "3 -1 96, 6 -1 95"),
+    ("1 -1 99, 4 -1 98, 5 -1 97", "5 -1 97, 3 -1 96, 6 -1 95"),
+    ("1 -1 99, 4 -1 98, 5 -1 97", "3 -1 96, 6 -1 95"),
+  )
+  expect stitched([late, early]) == "1 -1 99, 4 -1 98, 5 -1 97, 3 -1 96, 6 -1 95"
+}
+
+test "among backdated rows, a gap isn't closed by putting later rows first" {
+  expect stitched(["20 5 0", "2 -5 -5", "25 1 7, 1 1 8"]).starts_with("2 -5 -5, 20 5 0")
+}

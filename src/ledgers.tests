@@ -112,3 +112,17 @@ test "a download with holes is mended by a complete one" (events: List<Event>, h
   if holed.is_empty() { return }
   expect stitched_lines(each([holed, all], [all, holed])) == all.map(row => row.line)
 }
+
+test "overlapping downloads with backdated rows give back the ledger" (
+  events: List<Event>,
+  backdated: Set<u8>,
+) {
+  all = purchases(events).map(row => {
+    days = if backdated.any(line => Int(line) % events.size == row.line) { -3 } else { 0 }
+    Row { ..row, date: row.date.plus_days(days) else panic("not a date") }
+  })
+
+  var parts = List<List<Row>>()
+  for start in 0..all.size - 2 by 3 { parts.push(all[start..].first_items(5)) }
+  expect stitched_lines(parts.reversed()) == downloaded_lines(parts)
+}

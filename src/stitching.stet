@@ -3,7 +3,8 @@ import time { Date }
 import ./alignment { Cost, Link, Step }
 import ./downloads { Download }
 import ./money { Money }
-import ./rows { Key, Row }
+import ./periods { Periods }
+import ./rows { Key }
 
 // The index of a download, and of a row in it.
 pub data Place { download: Int, row: Int }
@@ -14,37 +15,62 @@ pub data Disagreement { first: Place, second: Place }
 // A row of the history so far, and each place where it was seen.
 data Entry { link: Link, places: List<Place> }
 
+// A download, ready to be woven in. Only a reversible one has `backward`.
+data Strand { download: Int, links: List<Link>, backward: List<Link>? }
+
 // What comes of adding a download to a part of the history.
 type Fit = fits(List<Entry>, Cost) | clashes(Disagreement)
 
 // Returns the places where each row of the history was seen, oldest row first.
 pub fn stitch(all: [Download]) -> List<List<Place>> {
+  calendar = Periods.of(all)
+  strands = List
+    .filled_by(all.size, index => Strand(index, all[index], calendar))
+    .sorted_by(strand => strand.turn())
+
   var entries = List<Entry>()
-  indexes = List.filled_by(all.size, index => index)
-
-  // Downloads that see more of a day go first. Two partial views of a day whose balance loops could
-  // otherwise be overlapped too far, and leave no room for the whole day.
-  long = indexes.filter(index => not all[index].is_within_a_day())
-  for index in long.sorted_by(index => start_of(all[index])) {
-    add(edit entries, index, all[index])
-  }
-
-  // A reversible download goes last, when there's most to show which way it runs.
-  short = indexes
-    .filter(index => all[index].is_within_a_day())
-    .sorted_by(index => (all[index].is_reversible, start_of(all[index])))
-  for same_day in short.chunks_by(index => (all[index].is_reversible, all[index].first_date())) {
-    add_pages(edit entries, same_day, all)
+  pages_start = strands.partition_point(strand => not strand.is_page())
+  for strand in strands[..pages_start] { add(edit entries, strand) }
+  for pages in strands[pages_start..].chunks_by(
+    page => (page.backward is none, page.first_period())
+  ) {
+    add_pages(edit entries, pages)
   }
 
   refuse_repeats(entries)
   entries.map(entry => entry.places)
 }
 
+fn Strand.new(index: Int, download: Download, calendar: Periods) -> Strand {
+  Strand {
+    download: index,
+    links: alignment.links_of(download.rows, calendar),
+    backward: if download.is_reversible {
+      alignment.links_of(download.rows.reversed(), calendar)
+    } else {
+      none
+    },
+  }
+}
+
+fn Strand.first_period(self) -> Date { @links[0].period }
+fn Strand.last_period(self) -> Date { @links[@links.size - 1].period }
+
+// A page is a download that lies within one period, such as part of a busy day.
+fn Strand.is_page(self) -> Bool { @first_period() == @last_period() }
+
+// Downloads that see more of a day go first. Two partial views of a day whose balance loops could
+// otherwise be overlapped too far, and leave no room for the whole day. A reversible download goes
+// last, when there's most to show which way it runs.
+fn Strand.turn(self) -> (Bool, Bool, Date, Int) {
+  start = @first_period()
+  (@is_page(), @backward is not none, start, -@links.partition_point(link => link.period == start))
+}
+
 // Two downloads may share the start of a day and then differ. They can still be laid end to end,
 // with a gap between them, but that would count the shared rows twice.
 fn refuse_repeats(entries: [Entry]) {
-  for day in entries.chunks_by(entry => entry.link.key.date) {
+  for day in entries.chunks_by(entry => entry.link.period) {
     var latest = Map<Key, Int>(), stretch_start = 0
     for at, entry in day {
       if at > 0 and not entry.link.key.follows(day[at - 1].link.key) { stretch_start = at }
@@ -70,29 +96,21 @@ fn parting(a: [Entry], b: [Entry]) -> Disagreement {
   Disagreement { first: a[at].places[0], second: b[at].places[0] }
 }
 
-fn start_of(download: Download) -> (Date, Int) {
-  date = download.first_date()
-  (date, -download.rows.count(row => row.date == date))
-}
-
-// Dates can't order downloads that lie within the same day, such as the pages of a busy one. So
-// each waits until it touches the history, and is only placed by a guess if none of them does.
-fn add_pages(edit entries: List<Entry>, pages: [Int], all: [Download]) {
+// Dates can't order the pages of one period. So each waits until it touches the history, and is
+// only placed by a guess if none of them does.
+fn add_pages(edit entries: List<Entry>, pages: [Strand]) {
   var waiting = copy pages
   while not waiting.is_empty() {
-    (start, end) = window_for(entries, all[waiting[0]])
+    (start, end) = window_for(entries, waiting[0])
     links = entries[start..end].map(entry => entry.link)
-    index = waiting.remove(next_page(links, waiting, all))
-    add(edit entries, index, all[index])
+    add(edit entries, waiting.remove(next_page(links, waiting)))
   }
 }
 
 // Prefers a page that shares a row with `links`, and then one whose balance meets a loose end.
-fn next_page(links: [Link], pages: [Int], all: [Download]) -> Int {
+fn next_page(links: [Link], pages: [Strand]) -> Int {
   keys = Set.of(links.map(link => link.key))
-  if pages.find_where(index => all[index].rows.any(row => keys.has(row.key()))) is some(at) {
-    return at
-  }
+  if pages.find_where(page => page.links.any(link => keys.has(link.key))) is some(at) { return at }
 
   var openings = Set<Money>(), closings = Set<Money>()
   for at, link in links {
@@ -100,38 +118,32 @@ fn next_page(links: [Link], pages: [Int], all: [Download]) -> Int {
     if at + 1 == links.size or not links[at + 1].is_tied { closings.add(link.key.balance) }
   }
 
-  pages.find_where(index => {
-    all[index].rows.any(row => closings.has(row.key().opening()) or openings.has(row.balance))
+  pages.find_where(page => {
+    page.links.any(link => closings.has(link.key.opening()) or openings.has(link.key.balance))
   }) else 0
 }
 
 // Only the download's own days can change. A row on each side shows which balances it has to meet.
-fn window_for(entries: [Entry], download: Download) -> (Int, Int) {
-  start = entries.partition_point(entry => entry.link.key.date < download.first_date())
-  end = entries.partition_point(entry => entry.link.key.date <= download.last_date())
+fn window_for(entries: [Entry], strand: Strand) -> (Int, Int) {
+  start = entries.partition_point(entry => entry.link.period < strand.first_period())
+  end = entries.partition_point(entry => entry.link.period <= strand.last_period())
   (max(start - 1, 0), min(end + 1, entries.size))
 }
 
-fn add(edit entries: List<Entry>, index: Int, download: Download) {
-  (start, end) = window_for(entries, download)
+fn add(edit entries: List<Entry>, strand: Strand) {
+  (start, end) = window_for(entries, strand)
   window = entries[start..end]
-  places = List.filled_by(download.rows.size, row => Place { download: index, row })
+  places = List.filled_by(strand.links.size, row => Place { download: strand.download, row })
 
-  forward = fit(window, download.rows, places)
-  best = if download.is_reversible {
-    better(forward, fit(window, download.rows.reversed(), places.reversed()))
-  } else {
-    forward
-  }
-
-  match best {
+  var best = fit(window, strand.links, places)
+  if strand.backward is some(links) { best = better(best, fit(window, links, places.reversed())) }
+  match take best {
     :fits(merged, _) => entries.replace_range(start, end, merged)
     :clashes(disagreement) => fail disagreement
   }
 }
 
-fn fit(window: [Entry], added: [Row], places: [Place]) -> Fit {
-  links = alignment.links_of(added)
+fn fit(window: [Entry], links: [Link], places: [Place]) -> Fit {
   aligned = alignment.align(window.map(entry => entry.link), links) catch clash {
     return :clashes(Disagreement {
       first: window[clash.left].places[0],
@@ -166,7 +178,7 @@ fn woven(left: [Entry], right: [Entry], steps: [Step]) -> List<Entry> {
 
 fn joined(a: Entry, b: Entry) -> Entry {
   Entry {
-    link: Link { key: a.link.key, is_tied: a.link.is_tied or b.link.is_tied },
+    link: Link { ..a.link, is_tied: a.link.is_tied or b.link.is_tied },
     places: a.places + b.places,
   }
 }

@@ -1,0 +1,66 @@
+// The stretches of time whose order can be trusted.
+//
+// A period is normally one day. But a bank may post a row dated the 3rd after one dated the 5th.
+// The 3rd to the 5th are then one period, in which only sequence and balances give the order.
+import time { Date }
+import ./downloads { Download }
+
+data Span { first: Date, last: Date }
+
+// The periods of more than a day, in order.
+pub type Periods { spans: List<Span> }
+
+pub fn Periods.of(all: [Download]) -> Periods {
+  var spans = List<Span>()
+  for span in (all.flat_map(download => steps_back(download)) + steps_back_between(all)).sorted_by(
+    span => span.first
+  ) {
+    if edit spans.last() is some(latest) and span.first <= latest.last {
+      if span.last > latest.last { latest.last = span.last }
+    } else {
+      spans.push(span)
+    }
+  }
+
+  Periods { spans }
+}
+
+// Returns the first day of the period that has this date.
+pub fn Periods.start_of(self, date: Date) -> Date {
+  at = @spans.partition_point(span => span.last < date)
+  if @spans.get(at) is some(span) and span.first <= date { span.first } else { date }
+}
+
+fn steps_back(download: Download) -> List<Span> {
+  var spans = List<Span>()
+  for at in 1..download.rows.size {
+    (previous, next) = (download.rows[at - 1].date, download.rows[at].date)
+    if next < previous { spans.push(Span { first: next, last: previous }) }
+  }
+
+  spans
+}
+
+// February's statement may begin with a purchase dated the 30th of January. Neither statement's own
+// dates go back then, but one's balance carries on from the other's, and they share no row.
+fn steps_back_between(all: [Download]) -> List<Span> {
+  var spans = List<Span>()
+  for earlier in all {
+    end = earlier.rows[earlier.rows.size - 1]
+    for later in all {
+      start = later.rows[0]
+      if start.follows(end)
+          and earlier.first_date() <= start.date < end.date <= later.last_date()
+          and not share_a_row(earlier, later) {
+        spans.push(Span { first: start.date, last: end.date })
+      }
+    }
+  }
+
+  spans
+}
+
+fn share_a_row(a: Download, b: Download) -> Bool {
+  keys = Set.of(a.rows.map(row => row.key()))
+  b.rows.any(row => keys.has(row.key()))
+}
