@@ -54,3 +54,5 @@ fn is_faithful(stitched: [Row], sources: [List<Place>], all: [Download]) -> Bool
 fn row_at(all: [Download], place: Place) -> read Row? {
   (try all.get(place.download)).rows.get(place.row)
 }
+
+pub fn History.gap_count(self) -> Int { @gaps.count(gap => gap is not none) }

@@ -1,0 +1,57 @@
+// Reads the profile file and the folder of downloads.
+import io
+import ./downloads { Download }
+import ./profiles { Mistake, Profile }
+import ./reading
+
+// `notes` tells of each file and line that was left out.
+pub data Contents { downloads: List<Download> = [], notes: List<Text> = [] }
+
+pub data BadInput { message: Text }
+
+pub fn read(folder: Path, profile_path: Path) -> Contents {
+  known = profiles.parse(io.read_text(profile_path)) catch Mistake(mistake) {
+    fail bad_input("{profile_path}", mistake)
+  }
+
+  var contents = Contents {}
+  for name in io.list_names(folder) {
+    path: Path = "{folder}/{name}"
+    if name.starts_with(".") { continue }
+
+    candidates = known.filter(profile => profile.covers(name))
+    if io.is_same_file(path, profile_path) { continue }
+    if candidates.is_empty() {
+      contents.notes.push("note: {name} wasn't read, since no profile is for that name")
+    } else {
+      contents.add(name, io.read_text(path), candidates)
+    }
+  }
+
+  if contents.downloads.is_empty() {
+    fail BadInput { message: "{folder} has no download with any rows" }
+  }
+
+  contents
+}
+
+fn Contents.add(edit self, name: Str, text: Str, candidates: [Profile]) {
+  listing = reading.read(text, candidates) catch mistake { fail bad_input(name, mistake) }
+  if not listing.skipped_lines.is_empty() {
+    lines = listing.skipped_lines.map(line => "{line}").join(", ")
+    @notes.push(
+      "note: {name}: skipped {if listing.skipped_lines.size == 1 { "line" } else { "lines" }} {lines}"
+    )
+  }
+
+  if listing.rows.is_empty() {
+    @notes.push("note: {name} has no rows")
+  } else {
+    @downloads.push(Download(name, listing.rows))
+  }
+}
+
+fn bad_input(name: Str, mistake: Mistake) -> BadInput {
+  place = if mistake.line is some(line) { "{name}:{line}" } else { "{name}" }
+  BadInput { message: "{place}: {mistake.message}" }
+}
