@@ -1,4 +1,4 @@
-// stitch FOLDER --profile FILE
+// stitch FOLDER --profile FILE [--out FILE]
 import cli
 import io
 import printf
@@ -11,9 +11,12 @@ import ./sheet
 data Options {
   folder: cli.File,   // the downloads of one account
   profile: cli.File,  // the file that names the downloads' columns
+  out: cli.File?,     // where to save the history, in place of printing it
 }
 
-Options is cli.Cli { folder as "FOLDER", profile as "-p --profile FILE" }
+Options is cli.Cli {
+  folder as "FOLDER", profile as "-p --profile FILE", out as "-o --out FILE"
+}
 
 table Outcome   | exit_code: u8 {
   continuous    | 0
@@ -29,6 +32,14 @@ fn main() -> u8 {
 }
 
 fn run(options: Options) -> Outcome {
+  claim never uses files except [files.read, write]
+  claim before write(_, _) { endangers_input returned false }
+
+  is_unsafe = endangers_input(options) catch e { return stop(:bad_input, "{e.unquoted()}") }
+  if is_unsafe {
+    return stop(:bad_input, "--out can't be the profile, or be in the folder of downloads")
+  }
+
   contents = folder.read(options.folder.path(), options.profile.path()) catch e {
     return match e {
       folder.BadInput(bad) => stop(:bad_input, bad.message)
@@ -43,12 +54,27 @@ fn run(options: Options) -> Outcome {
     return :disagreement
   }
 
-  io.with_stdout(add => add(sheet.text(stitched, all))) catch e {
+  write(options.out?.path(), sheet.text(stitched, all)) catch e {
     return stop(:output_failed, "the history wasn't written: {e.unquoted()}")
   }
 
   tell(report.gaps(stitched, all) + [report.summary(stitched, all)])
   if stitched.gap_count() == 0 { :continuous } else { :has_gaps }
+}
+
+// A history in the folder could replace a download, or be read as one by the next run.
+fn endangers_input(options: Options) -> Bool {
+  out = options.out else return false
+  io.is_within(out.path(), options.folder.path())
+    or io.is_same_file(out.path(), options.profile.path())
+}
+
+// Excel needs a byte-order mark to show a file's accents properly.
+fn write(out: Path?, text: Str) {
+  io.save_or_print(out, add => {
+    if out is not none and not text.is_ascii() { add("\u{feff}") }
+    add(text)
+  })
 }
 
 fn stop(outcome: Outcome, message: Str) -> Outcome {

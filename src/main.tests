@@ -1,5 +1,8 @@
 // These tests run the real main on a simulated machine.
-import server/scenarios { CommandResult, run_command, start_command, write_file }
+import server/scenarios {
+  CommandResult, check_all_or_nothing, check_concurrent, read_file, run_command, start_command,
+  write_file,
+}
 
 const profile =
   "date = Date\ndescription = Text\namount = Amount\nbalance = Balance\nskip = Total\n"
@@ -114,4 +117,46 @@ test "a reader that goes away ends the tool with 141" with scenarios {
     process.close_output()
     expect process.wait_for_exit(1m) == 141
   })
+}
+
+test "--out saves the history, marked for Excel if it has accents" with scenarios {
+  with_tool(() => {
+    expect run_command("{command} --out o.csv") == CommandResult { stderr: summary }
+    expect read_file("o.csv") == stitched_sheet
+
+    write_file("in/mar.csv", "{header}2026-03-01,Café,0,1085\n")
+    expect run_command("{command} --out o.csv").exit_code == 0
+    expect read_file("o.csv") == "\u{feff}{stitched_sheet}2026-03-01,Café,0.00,1085.00,,mar.csv:2\n"
+  })
+}
+
+test "--out never replaces an input" with scenarios {
+  with_tool(() => {
+    out = each("in/jan.csv", "in/new.csv", "./in/../in/jan.csv", "profile")
+    expect run_command("{command} -o {out}")
+      == refusal("--out can't be the profile, or be in the folder of downloads")
+    expect read_file("in/jan.csv") == january and read_file("profile") == profile
+  })
+}
+
+test "a run that fails leaves the last history alone" with scenarios {
+  with_tool(() => {
+    expect run_command("{command} -o missing/o.csv").exit_code == 4
+
+    write_file("o.csv", "last time")
+    write_file("in/other.csv", "{header}2026-01-20,Rent,-700,300\n")
+    expect run_command("{command} -o o.csv").exit_code == 3
+    expect read_file("o.csv") == "last time"
+  })
+}
+
+test "whatever fails, the saved history is the old one or the new one" with scenarios {
+  with_tool(() => {
+    write_file("o.csv", "last time")
+    check_all_or_nothing("{command} -o o.csv")
+  })
+}
+
+test "two runs at once act as if one ran after the other" with scenarios {
+  with_tool(() => check_concurrent("{command} -o o.csv", "{command} -o o.csv"))
 }
