@@ -58,7 +58,7 @@ fn run(options: Options) -> Outcome {
     return stop(:output_failed, "the history wasn't written: {e.unquoted()}")
   }
 
-  tell(report.gaps(stitched, all) + [report.summary(stitched, all)])
+  tell(report.findings(stitched, all))
   if stitched.gap_count() == 0 { :continuous } else { :has_gaps }
 }
 

@@ -160,3 +160,21 @@ test "whatever fails, the saved history is the old one or the new one" with scen
 test "two runs at once act as if one ran after the other" with scenarios {
   with_tool(() => check_concurrent("{command} -o o.csv", "{command} -o o.csv"))
 }
+
+test "what balances can't settle is pointed out" with scenarios {
+  with_tool(() => {
+    write_file("in/m1.csv", "{header}2026-03-01,Bus,-2,1083\n2026-03-02,Card check,0,1083\n")
+    write_file("in/m2.csv", "{header}2026-03-02,Card check,0,1083\n2026-03-03,Tea,-5,1078\n")
+    write_file("in/m3.csv", "{header}2026-03-03,Tea and tip,-6,1077\n2026-03-04,Bus,-2,1075\n")
+    expect run_command(command).stderr.lines() == [
+      "note: downloads meet without overlapping at 1 join (widest: 2026-02-02 to 2026-03-01), "
+        + "where missing rows that add up to zero wouldn't show",
+      "note: check 2026-03-02: its balance returns to an earlier value, "
+        + "so the overlap may be shorter than it looks",
+      "gap: 2026-03-03 to 2026-03-03: a download is missing, worth 5.00 net",
+      "  the balance is 1078.00 after m2.csv:3, but 1083.00 before m3.csv:2",
+      "  check for rows listed twice: the bank may have changed those from m2.csv:3 on",
+      "9 rows from 5 downloads, 2026-01-05 to 2026-03-04; 2 repeats merged; 1 gap",
+    ]
+  })
+}
