@@ -1,6 +1,7 @@
 // Reads the profile file and the folder of downloads.
 import io
 import ./downloads { Download }
+import ./encodings
 import ./profiles { Mistake, Profile }
 import ./reading
 
@@ -10,7 +11,7 @@ pub data Contents { downloads: List<Download> = [], notes: List<Text> = [] }
 pub data BadInput { message: Text }
 
 pub fn read(folder: Path, profile_path: Path) -> Contents {
-  known = profiles.parse(io.read_text(profile_path)) catch Mistake(mistake) {
+  known = profiles.parse(read_text(profile_path)) catch Mistake(mistake) {
     fail bad_input("{profile_path}", mistake)
   }
 
@@ -24,7 +25,7 @@ pub fn read(folder: Path, profile_path: Path) -> Contents {
     if candidates.is_empty() {
       contents.notes.push("note: {name} wasn't read, since no profile is for that name")
     } else {
-      contents.add(name, io.read_text(path), candidates)
+      contents.add(name, read_text(path), candidates)
     }
   }
 
@@ -49,6 +50,10 @@ fn Contents.add(edit self, name: Str, text: Str, candidates: [Profile]) {
   } else {
     @downloads.push(Download(name, listing.rows))
   }
+}
+
+fn read_text(path: Path) -> Text {
+  encodings.decode(io.read(path)) else fail BadInput { message: "{path}: the text is damaged" }
 }
 
 fn bad_input(name: Str, mistake: Mistake) -> BadInput {

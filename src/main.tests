@@ -178,3 +178,12 @@ test "what balances can't settle is pointed out" with scenarios {
     ]
   })
 }
+
+test "files from Windows are read" with scenarios {
+  with_tool(() => {
+    write_file("profile", "\u{feff}{profile.replace("\n", "\r\n")}")
+    write_file("in/mar.csv", concat([header, "2026-03-01,Caf", [0xe9], ",", [0x80], "1,1086\r\n"]))
+    expect run_command(command).stdout
+      == "{stitched_sheet}2026-03-01,Café,1.00,1086.00,,mar.csv:2\n"
+  })
+}
