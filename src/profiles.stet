@@ -14,9 +14,13 @@ pub data Profile {
   date_format: DateFormat,
   decimal_mark: DecimalMark,
   skips: List<Text>,
+  negated: Negated?,
 }
 
 pub type AmountColumns<T> = signed(T) | split(debit: T, credit: T)
+
+// A credit card's balance is what's owed, so it may rise when the amount is negative.
+pub type Negated = amount | balance
 
 // `line` is none for a mistake that isn't on any one line.
 pub data Mistake { line: Int?, message: Text }
@@ -30,6 +34,7 @@ table Field   | may_repeat: Bool {
   balance     | false
   date_format | false
   decimal     | false
+  negate      | false
   skip        | true
 }
 
@@ -100,6 +105,7 @@ fn Section.profile(self) -> Profile {
     date_format: @date_format(),
     decimal_mark: @decimal_mark(),
     skips: @values(:skip),
+    negated: @negated(),
   }
 }
 
@@ -127,6 +133,12 @@ fn Section.decimal_mark(self) -> DecimalMark {
   DecimalMark.all.first_where(
     mark => setting.value.lower_ascii() == mark.name or setting.value == mark.symbol
   ) else fail Mistake { line: setting.line, message: "decimal is either point or comma" }
+}
+
+fn Section.negated(self) -> Negated? {
+  setting = try @find(:negate)
+  Negated.from_name(setting.value.lower_ascii())
+    else fail Mistake { line: setting.line, message: "negate is either amount or balance" }
 }
 
 pub fn Profile.headings(self) -> List<Text> {

@@ -31,7 +31,15 @@ test "sections give other files their own profiles" {
 }
 
 test "a mistake in a setting names its line" {
-  line = each("date", "colour = red", "date = Day", "skip =", "decimal = dot", "date format = DD")
+  line = each(
+    "date",
+    "colour = red",
+    "date = Day",
+    "skip =",
+    "decimal = dot",
+    "date format = DD",
+    "negate = date",
+  )
   expect parse("{short}{line}") fails Mistake { line: some(4), .. }
 }
 

@@ -50,7 +50,7 @@ fn Record.row(self, layout: Layout, are_debits_negative: Bool) -> Row {
   }
 
   format = layout.profile.date_format
-  Row {
+  row = Row {
     date: format.parse(@cell(layout.date))
       else fail @mistake("\"{@cell(layout.date)}\" isn't a date like {format.written}"),
     description: layout.descriptions
@@ -61,6 +61,12 @@ fn Record.row(self, layout: Layout, are_debits_negative: Bool) -> Row {
     balance: @figure(layout.balance, "balance", layout)
       else fail @mistake("the row has no balance"),
     line: @line,
+  }
+
+  negated = layout.profile.negated else return row
+  match negated {
+    :amount => Row { ..row, amount: -row.amount }
+    :balance => Row { ..row, balance: -row.balance }
   }
 }
 

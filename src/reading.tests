@@ -68,3 +68,8 @@ test "a debit and a credit have to give an amount" {
     ..,
   }
 }
+
+test "a card's amounts or balances can be negated" {
+  expect shown(read_signed("2026-01-01,tea,-5,105", "negate = balance").rows) == "1 -5 -105 tea"
+  expect shown(read_signed("2026-01-01,tea,5,95", "negate = amount").rows) == "1 -5 95 tea"
+}
