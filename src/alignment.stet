@@ -27,6 +27,10 @@ data Position { left: Int, right: Int, step: Step? }
 // `estimate` adds the fewest rows that can still be to come.
 data Candidate { position: Position, previous_step: Step?, cost: Cost, estimate: Cost }
 
+// For each index of each sequence, how many rows from there on have a match in the other. This
+// keeps the search short even if no rows are tied, as when a profile has the signs wrong.
+data Outlook { left: List<Int>, right: List<Int> }
+
 pub fn links_of(download: [Row], calendar: Periods) -> List<Link> {
   List.filled_by(download.size, at => Link {
     key: download[at].key(),
@@ -37,6 +41,7 @@ pub fn links_of(download: [Row], calendar: Periods) -> List<Link> {
 
 // This is an A* search. Ties leave few choices, so it usually visits each row about once.
 pub fn align(left: [Link], right: [Link]) -> Alignment {
+  outlook = Outlook { left: shareable_from(left, right), right: shareable_from(right, left) }
   var previous_steps = Map<Position, Step?>(), queue = Heap<Candidate>()
   var clash: Clash? = none, clash_progress = (0, 0)
   start = Position { left: 0, right: 0, step: none }
@@ -57,7 +62,7 @@ pub fn align(left: [Link], right: [Link]) -> Alignment {
     var is_stuck = true
     for step in Step.all {
       if not can_take(step, left.get(at.left), right.get(at.right)) { continue }
-      queue.push(candidate.after(step, left, right), is_better)
+      queue.push(candidate.after(step, left, right, outlook), is_better)
       is_stuck = false
     }
 
@@ -69,6 +74,16 @@ pub fn align(left: [Link], right: [Link]) -> Alignment {
   }
 
   fail clash else panic("a search that doesn't reach the end gets stuck somewhere")
+}
+
+fn shareable_from(links: [Link], others: [Link]) -> List<Int> {
+  keys = Set.of(others.map(link => link.key))
+  var counts = List.filled(links.size + 1, 0)
+  for at, link in reverse links {
+    counts[at] = counts[at + 1] + if keys.has(link.key) { 1 } else { 0 }
+  }
+
+  counts
 }
 
 fn can_take(step: Step, left: Link?, right: Link?) -> Bool {
@@ -90,7 +105,7 @@ fn is_better(a: Candidate, b: Candidate) -> Bool {
     < (b.estimate, -b.position.left, -b.position.right)
 }
 
-fn Candidate.after(self, step: Step, left: [Link], right: [Link]) -> Candidate {
+fn Candidate.after(self, step: Step, left: [Link], right: [Link], outlook: Outlook) -> Candidate {
   position = Position {
     left: @position.left + step.left_rows(),
     right: @position.right + step.right_rows(),
@@ -104,7 +119,8 @@ fn Candidate.after(self, step: Step, left: [Link], right: [Link]) -> Candidate {
     if not taken.follows(previous) { cost.gaps += 1 }
   }
 
-  to_come = max(left.size - position.left, right.size - position.right)
+  most_shared = min(outlook.left[position.left], outlook.right[position.right])
+  to_come = left.size - position.left + right.size - position.right - most_shared
   Candidate {
     position,
     previous_step: @position.step,
