@@ -93,3 +93,15 @@ test "a backdated row stays where the balances put it" {
 test "among backdated rows, a gap isn't closed by putting later rows first" {
   expect stitched(["20 5 0", "2 -5 -5", "25 1 7, 1 1 8"]).starts_with("2 -5 -5, 20 5 0")
 }
+
+test "downloads that differ and then share the end of a day are refused" {
+  expect stitched([
+    "1 1 100, 2 -1 99, 2 -2 97, 2 -5 92",
+    "2 -2 98, 2 -1 97, 2 -5 92, 3 -1 91",
+  ]) fails Disagreement { .. }
+}
+
+test "a row that matches by chance, away from a gap, is another row" {
+  (early, late) = ("1 1 100, 2 -5 95, 2 -1 94", "2 2 100, 2 -5 95, 3 -1 94")
+  expect stitched([early, late]) == "{early}, {late}"
+}

@@ -68,7 +68,8 @@ fn Strand.turn(self) -> (Bool, Bool, Date, Int) {
 }
 
 // Two downloads may share the start of a day and then differ. They can still be laid end to end,
-// with a gap between them, but that would count the shared rows twice.
+// with a gap between them, but that would count the shared rows twice. The sign of it is that a row
+// beside the gap is on the other side too. Other rows of a busy day may match by chance.
 fn refuse_repeats(entries: [Entry]) {
   for day in entries.chunks_by(entry => entry.link.period) {
     var latest = Map<Key, Int>(), stretch_start = 0
@@ -76,6 +77,7 @@ fn refuse_repeats(entries: [Entry]) {
       if at > 0 and not entry.link.key.follows(day[at - 1].link.key) { stretch_start = at }
       if latest.get(entry.link.key) is some(earlier)
           and earlier < stretch_start
+          and (at == stretch_start or earlier + 1 == stretch_start)
           and not share_a_download(day[earlier].places, entry.places) {
         fail parting(day[earlier..stretch_start], day[at..])
       }
@@ -103,24 +105,55 @@ fn add_pages(edit entries: List<Entry>, pages: [Strand]) {
   while not waiting.is_empty() {
     (start, end) = window_for(entries, waiting[0])
     links = entries[start..end].map(entry => entry.link)
-    add(edit entries, waiting.remove(next_page(links, waiting)))
+    next = pages_near(links, waiting).first_where(at => touches(links, waiting[at].links)) else 0
+    add(edit entries, waiting.remove(next))
   }
 }
 
-// Prefers a page that shares a row with `links`, and then one whose balance meets a loose end.
-fn next_page(links: [Link], pages: [Strand]) -> Int {
+// Returns the indexes of the pages that seem to overlap `links`, and then of those that seem to
+// meet them end to end. That's quick to tell, but on a busy day it may be chance.
+fn pages_near(links: [Link], pages: [Strand]) -> List<Int> {
   keys = Set.of(links.map(link => link.key))
-  if pages.find_where(page => page.links.any(link => keys.has(link.key))) is some(at) { return at }
+  ends = Set.of(loose_ends(links))
+  openings = Set.of(ends.map(key => key.opening()))
+  closings = Set.of(ends.map(key => Money(key.balance)))
 
-  var openings = Set<Money>(), closings = Set<Money>()
-  for at, link in links {
-    if not link.is_tied { openings.add(link.key.opening()) }
-    if at + 1 == links.size or not links[at + 1].is_tied { closings.add(link.key.balance) }
+  var overlapping = List<Int>(), meeting = List<Int>()
+  for at, page in pages {
+    page_ends = loose_ends(page.links)
+    if page_ends.any(key => keys.has(key)) or page.links.any(link => ends.has(link.key)) {
+      overlapping.push(at)
+    } else if page_ends.any(key => closings.has(key.opening()) or openings.has(key.balance)) {
+      meeting.push(at)
+    }
   }
 
-  pages.find_where(page => {
-    page.links.any(link => closings.has(link.key.opening()) or openings.has(link.key.balance))
-  }) else 0
+  overlapping + meeting
+}
+
+// The first and last row of each run of tied rows.
+fn loose_ends(links: [Link]) -> List<Key> {
+  var ends = List<Key>()
+  for at, link in links {
+    if not link.is_tied or at + 1 == links.size or not links[at + 1].is_tied { ends.push(link.key) }
+  }
+
+  ends
+}
+
+// A page that doesn't touch the history brings one more gap than the two have themselves.
+fn touches(links: [Link], page: [Link]) -> Bool {
+  aligned = alignment.align(links, page) catch _ { return false }
+  aligned.cost.gaps <= count_gaps(links) + count_gaps(page)
+}
+
+fn count_gaps(links: [Link]) -> Int {
+  var gaps = 0
+  for at in 1..links.size {
+    if not links[at].key.follows(links[at - 1].key) { gaps += 1 }
+  }
+
+  gaps
 }
 
 // Only the download's own days can change. A row on each side shows which balances it has to meet.

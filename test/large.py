@@ -39,5 +39,9 @@ with open("profile", "w") as file:
 
 check("years", ledger(300_000, 100), size=15_000, step=10_000)
 
+busy_day = ledger(40_000, 40_000)
+check("overlapping-pages", busy_day, size=1_100, step=1_000)
+check("adjoining-pages", busy_day, size=1_000, step=1_000)
+
 wrong_amounts = [[date, "0.01", f"{at * 7}.00"] for at, (date, _, _) in enumerate(ledger(50_000, 1_000))]
 check("all-gaps", wrong_amounts, size=15_500, step=10_500, exit_code=1)
