@@ -33,8 +33,20 @@ fn best_order(by_dates: [Row]) -> List<Row> {
   claim is_permutation(result, by_dates)
 
   (turned, backward) = (with_each_day_reversed(by_dates), by_dates.reversed())
-  other = if count_gaps(turned) <= count_gaps(backward) { turned } else { backward }
+  is_backward = has_believable_dates(backward) and count_gaps(backward) < count_gaps(turned)
+  other = if is_backward { backward } else { turned }
   if count_gaps(other) + 1 < count_gaps(by_dates) { other } else { by_dates }
+}
+
+// Dates step back at a backdated row, and forward again after it unless it's the last.
+fn has_believable_dates(all: [Row]) -> Bool {
+  var steps_back = 0, steps_forward = 0
+  for at in 1..all.size {
+    if all[at].date < all[at - 1].date { steps_back += 1 }
+    if all[at].date > all[at - 1].date { steps_forward += 1 }
+  }
+
+  steps_back <= steps_forward + 1
 }
 
 fn with_each_day_reversed(all: [Row]) -> List<Row> {

@@ -30,4 +30,10 @@ test "rows aren't turned around to hide a gap" {
 test "a backdated row at one end doesn't turn the download around" {
   expect ordered(each("4 -1 99, 5 -2 97, 3 -3 94", "3 -3 94, 5 -2 97, 4 -1 99"))
     == "4 -1 99, 5 -2 97, 3 -3 94"
+  expect ordered("4 -5 95, 4 -5 90, 1 -5 85") == "4 -5 95, 4 -5 90, 1 -5 85"
+}
+
+test "amounts with the wrong sign don't make time run backward" {
+  listed = "1 5 95, 2 5 90, 3 5 85, 4 5 80"
+  expect ordered(listed) == listed
 }
