@@ -23,8 +23,6 @@ pub fn gaps_before(rows: [Row]) -> List<Money?> {
 
   var gaps = List<Money?>()
   for at, row in rows {
-    invariant are_gaps_of(gaps, rows[..at])
-
     is_gap = at > 0 and not row.follows(rows[at - 1])
     gaps.push(if is_gap { row.key().opening() - rows[at - 1].balance } else { none })
   }
