@@ -187,3 +187,61 @@ test "files from Windows are read" with scenarios {
       == "{stitched_sheet}2026-03-01,Café,1.00,1086.00,,mar.csv:2\n"
   })
 }
+
+// Runs the command on a folder of just these downloads, which are given without their header.
+fn expect_history(files: [(Str, Str)], exit_code: u8, history: Str, ending: Str) {
+  with_tool(() => {
+    for (name, lines) in files { write_file("d/{name}", "{header}{lines}\n") }
+    result = run_command("d --profile profile")
+    expect result.stdout == "date,description,amount,balance,gap_before,sources\n{history}\n"
+    expect result.exit_code == exit_code and result.stderr.ends_with("; {ending}\n")
+  })
+}
+
+test "a short download with backdated rows is read in the direction that adds up" with scenarios {
+  week = """
+    2026-02-09,Taxi,-25.00,625.00
+    2026-02-11,Cafe,-5.00,650.00
+    2026-02-12,Ink,-130.00,655.00
+    2026-02-12,Power,-190.00,785.00
+    """
+  history = """
+    "2026-02-12","Power","-190.00","785.00","","week.csv:5"
+    "2026-02-12","Ink","-130.00","655.00","","week.csv:4"
+    "2026-02-11","Cafe","-5.00","650.00","","week.csv:3"
+    "2026-02-09","Taxi","-25.00","625.00","","week.csv:2"
+    """
+  expect_history([("week.csv", week)], 0, history, "no gaps")
+}
+
+test "two rows that run against their dates agree with a longer download" with scenarios {
+  full = """
+    2026-01-07,Fee,-1.00,100.00
+    2026-01-10,Cafe,-5.00,95.00
+    2026-01-08,Taxi,-7.00,88.00
+    """
+  short = """
+    2026-01-08,TAXI 12,-7.00,88.00
+    2026-01-10,POS CAFE,-5.00,95.00
+    """
+  history = """
+    "2026-01-07","Fee","-1.00","100.00","","full.csv:2"
+    "2026-01-10","Cafe","-5.00","95.00","","full.csv:3 short.csv:3"
+    "2026-01-08","Taxi","-7.00","88.00","","full.csv:4 short.csv:2"
+    """
+  expect_history([("full.csv", full), ("short.csv", short)], 0, history, "no gaps")
+}
+
+test "equal amounts with the wrong sign stay in date order, and show gaps" with scenarios {
+  week = """
+    2026-01-05,Cafe,5.00,95.00
+    2026-01-06,Cafe,5.00,90.00
+    2026-01-07,Cafe,5.00,85.00
+    """
+  history = """
+    2026-01-05,Cafe,5.00,95.00,,week.csv:2
+    "2026-01-06","Cafe","5.00","90.00","-10.00","week.csv:3"
+    "2026-01-07","Cafe","5.00","85.00","-10.00","week.csv:4"
+    """
+  expect_history([("week.csv", week)], 1, history, "2 gaps")
+}
