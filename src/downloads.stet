@@ -11,6 +11,9 @@ pub data Download { name: Text, rows: Rows, is_reversible: Bool = false }
 // Takes the rows in the order of the file.
 pub fn Download.new(name: Str, listed: Rows) -> Download {
   claim is_permutation(result.rows, listed)
+  claim if could_be_posted(listed) or could_be_posted(listed.reversed()) {
+    is_continuous(result.rows) or every row in listed { row.amount == listed[0].amount }
+  }
 
   backward = listed.reversed()
   (first, last) = (listed[0].date, backward[0].date)
@@ -23,6 +26,17 @@ pub fn Download.new(name: Str, listed: Rows) -> Download {
     name,
     rows: if gaps <= gaps_backward { listed } else { backward },
     is_reversible: gaps == gaps_backward,
+  }
+}
+
+spec fn is_continuous(all: [Row]) -> Bool {
+  every at in 1..all.size { all[at].balance == all[at - 1].balance + all[at].amount }
+}
+
+// The rows add up, and none is dated more than 7 days before one that's ahead of it.
+spec fn could_be_posted(all: [Row]) -> Bool {
+  is_continuous(all) and every at in 0..all.size {
+    every ahead in 0..at { time.days_between(all[at].date, all[ahead].date) <= 7 }
   }
 }
 
