@@ -24,6 +24,8 @@
 - A shared row keeps the wording of the download that starts earliest, or of the first by name.
 - A break within a download is a gap too, unless another download has the missing rows.
 - A download may list its days one way and each day's rows the other way.
+- A download that adds up in just one direction is read that way, within README.md's limit on
+  backdating. If its amounts are all equal, its dates count for more, since wrong signs look the same.
 - A backdated row stays where its balance puts it, so the history's dates can step back.
 - If neither dates nor balances give the order of two stretches of a day, or the direction of a
   download, the order is a guess. Any gap that results is reported.

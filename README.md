@@ -31,6 +31,15 @@ seen. Keep one account in a folder.
 | 3 | Two downloads contradict each other. Nothing was written. |
 | 4 | The history couldn't be written. |
 
+## Backdated rows
+A bank may date a purchase by the day it was made, but run the balance in the order of posting. The
+history follows the balances, so its dates can step back.
+
+- A download that adds up in just one direction is read that way, unless its amounts are all equal.
+
+**The limit is 7 days.** This applies where it leaves no row dated more than 7 days before a row
+that's ahead of it in that download. Beyond that, you may get a gap or a disagreement.
+
 ## Profiles
 A profile names the columns by their headings:
 

@@ -1,6 +1,7 @@
 // A download's rows, oldest first.
 import time { Date }
-import ./rows { Row, count_gaps }
+import ./backdating
+import ./rows { Row, adds_up, count_gaps }
 
 pub type Rows = List<Row> where it.size > 0
 
@@ -15,6 +16,35 @@ pub fn Download.new(name: Str, listed: Rows) -> Download {
     is_continuous(result.rows) or every row in listed { row.amount == listed[0].amount }
   }
 
+  guess = guess_from_dates(name, listed)
+  if adds_up(guess.rows) { return guess }
+
+  // Equal amounts with the wrong sign add up when they're read back in time.
+  if listed.any(row => row.amount != listed[0].amount) {
+    backward = listed.reversed()
+    if is_posting_order(listed) { return Download { name, rows: listed } }
+    if is_posting_order(backward) { return Download { name, rows: backward } }
+  }
+
+  guess
+}
+
+spec fn is_continuous(all: [Row]) -> Bool {
+  every at in 1..all.size { all[at].balance == all[at - 1].balance + all[at].amount }
+}
+
+// The rows add up, and none is dated more than 7 days before one that's ahead of it.
+spec fn could_be_posted(all: [Row]) -> Bool {
+  is_continuous(all) and every at in 0..all.size {
+    every ahead in 0..at { time.days_between(all[at].date, all[ahead].date) <= 7 }
+  }
+}
+
+fn is_posting_order(all: [Row]) -> Bool { adds_up(all) and backdating.is_within_limit(all) }
+
+fn guess_from_dates(name: Str, listed: Rows) -> Download {
+  claim is_permutation(result.rows, listed)
+
   backward = listed.reversed()
   (first, last) = (listed[0].date, backward[0].date)
   if first != last {
@@ -26,17 +56,6 @@ pub fn Download.new(name: Str, listed: Rows) -> Download {
     name,
     rows: if gaps <= gaps_backward { listed } else { backward },
     is_reversible: gaps == gaps_backward,
-  }
-}
-
-spec fn is_continuous(all: [Row]) -> Bool {
-  every at in 1..all.size { all[at].balance == all[at - 1].balance + all[at].amount }
-}
-
-// The rows add up, and none is dated more than 7 days before one that's ahead of it.
-spec fn could_be_posted(all: [Row]) -> Bool {
-  is_continuous(all) and every at in 0..all.size {
-    every ahead in 0..at { time.days_between(all[at].date, all[ahead].date) <= 7 }
   }
 }
 

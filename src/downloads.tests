@@ -37,3 +37,16 @@ test "amounts with the wrong sign don't make time run backward" {
   listed = "1 5 95, 2 5 90, 3 5 85, 4 5 80"
   expect ordered(listed) == listed
 }
+
+test "a download that adds up one way is read that way, up to 7 days against its dates" {
+  expect ordered(each("8 -5 95, 1 -7 88", "1 -7 88, 8 -5 95")) == "8 -5 95, 1 -7 88"
+  expect ordered(each("9 -5 95, 1 -7 88", "1 -7 88, 9 -5 95")) == "1 -7 88, 9 -5 95"
+}
+
+test "the limit counts from any row that's ahead, and not just the previous one" {
+  expect ordered("1 -3 85, 5 -7 88, 9 -5 95") == "1 -3 85, 5 -7 88, 9 -5 95"
+}
+
+test "a download that adds up both ways keeps its date order" {
+  expect ordered(each("1 -5 95, 3 5 100", "3 5 100, 1 -5 95")) == "1 -5 95, 3 5 100"
+}

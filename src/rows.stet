@@ -45,3 +45,11 @@ pub spec fn are_gaps_of(gaps: [Money?], rows: [Row]) -> Bool {
 }
 
 pub fn count_gaps(rows: [Row]) -> Int { gaps_before(rows).count(gap => gap is not none) }
+
+pub fn adds_up(rows: [Row]) -> Bool {
+  for at in 1..rows.size {
+    if not rows[at].follows(rows[at - 1]) { return false }
+  }
+
+  true
+}
