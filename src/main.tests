@@ -245,3 +245,90 @@ test "equal amounts with the wrong sign stay in date order, and show gaps" with 
     """
   expect_history([("week.csv", week)], 1, history, "2 gaps")
 }
+
+const january_with_a_break = """
+  2026-01-29,Stamps,-10.00,990.00
+  2026-01-31,Fuel,-20.00,970.00
+  2026-01-31,Hotel,-40.00,900.00
+  """
+const february_with_a_break = """
+  2026-02-02,Phone,-30.00,940.00
+  2026-02-03,Paper,-50.00,850.00
+  """
+const history_without_breaks = """
+  "2026-01-29","Stamps","-10.00","990.00","","jan.csv:2"
+  "2026-01-31","Fuel","-20.00","970.00","","jan.csv:3"
+  "2026-02-02","Phone","-30.00","940.00","","feb.csv:2"
+  "2026-01-31","Hotel","-40.00","900.00","","jan.csv:4"
+  "2026-02-03","Paper","-50.00","850.00","","feb.csv:3"
+  """
+
+test "a backdated row near the end of a download isn't a gap" with scenarios {
+  files = [("jan.csv", january_with_a_break), ("feb.csv", february_with_a_break)]
+  expect_history(files, 0, history_without_breaks, "no gaps")
+}
+
+test "breaks are filled though there's a real gap elsewhere" with scenarios {
+  files = [
+    ("jan.csv", january_with_a_break),
+    ("feb.csv", february_with_a_break),
+    ("apr.csv", "2026-04-01,Rent,-600.00,375.00"),
+  ]
+  rent = `"2026-04-01","Rent","-600.00","375.00","125.00","apr.csv:2"`
+  expect_history(files, 1, "{history_without_breaks}\n{rent}", "1 gap")
+}
+
+test "a backdated row in downloads that overlap isn't a disagreement" with scenarios {
+  early = """
+    2026-01-28,Stamps,-10.00,990.00
+    2026-01-30,Fuel,-20.00,970.00
+    2026-01-29,Hotel,-40.00,900.00
+    """
+  late = """
+    2026-02-03,Paper,-50.00,850.00
+    2026-02-02,Phone,-30.00,940.00
+    2026-01-30,POS 77 FUEL,-20.00,970.00
+    """
+  history = """
+    "2026-01-28","Stamps","-10.00","990.00","","jan.csv:2"
+    "2026-01-30","Fuel","-20.00","970.00","","jan.csv:3 feb.csv:4"
+    "2026-02-02","Phone","-30.00","940.00","","feb.csv:3"
+    "2026-01-29","Hotel","-40.00","900.00","","jan.csv:4"
+    "2026-02-03","Paper","-50.00","850.00","","feb.csv:2"
+    """
+  expect_history([("jan.csv", early), ("feb.csv", late)], 0, history, "no gaps")
+}
+
+test "several breaks at one join are filled, up to exactly 7 days back" with scenarios {
+  early = """
+    2026-01-26,Stamps,-10.00,990.00
+    2026-01-31,Cafe,-4.50,955.50
+    2026-01-31,Cafe,-4.50,951.00
+    2026-01-27,Hotel,-40.00,1111.00
+    """
+  late = """
+    2026-02-02,Phone,-30.00,960.00
+    2026-02-03,Client,200.00,1151.00
+    """
+  history = """
+    "2026-01-26","Stamps","-10.00","990.00","","jan.csv:2"
+    "2026-02-02","Phone","-30.00","960.00","","feb.csv:2"
+    "2026-01-31","Cafe","-4.50","955.50","","jan.csv:3"
+    "2026-01-31","Cafe","-4.50","951.00","","jan.csv:4"
+    2026-02-03,Client,200.00,1151.00,,feb.csv:3
+    "2026-01-27","Hotel","-40.00","1111.00","","jan.csv:5"
+    """
+  expect_history([("jan.csv", early), ("feb.csv", late)], 0, history, "no gaps")
+}
+
+test "a download that's really missing is still a gap" with scenarios {
+  files = [
+    ("jan.csv", "2026-01-05,Rent,-900.00,100.00"),
+    ("mar.csv", "2026-03-02,Client,750.00,1000.00"),
+  ]
+  history = """
+    "2026-01-05","Rent","-900.00","100.00","","jan.csv:2"
+    2026-03-02,Client,750.00,1000.00,150.00,mar.csv:2
+    """
+  expect_history(files, 1, history, "1 gap")
+}
