@@ -1,0 +1,100 @@
+// Generates ledgers whose rows are backdated, and expects stitching to give back the posting order.
+import random { Rng }
+import time
+import ./downloads { Download }
+import ./history { History }
+import ./rows { Row }
+import ./samples { figure, january }
+
+const tries = 50
+
+// No amount or balance comes up twice, and a row's `line` is its index. Each row is dated up to 7
+// days before it was posted. Ledgers differ in how busy they are, and in how often that happens.
+fn ledger(edit rng: Rng, size: Int) -> List<Row> {
+  (rows_per_day, one_in) = (1 + rng.below(4), 1 + rng.below(8))
+  var all = List<Row>(), day = 8, balance = 0
+  for line in 0..size {
+    if rng.below(rows_per_day) == 0 { day += 1 + rng.below(2) * rng.below(9) }
+    amount = 10_000 * rng.between(-50, 50) + line + 1
+    balance += amount
+    all.push(Row {
+      date: january(day - if rng.below(one_in) == 0 { rng.between(1, 7) } else { 0 }),
+      description: "",
+      amount: figure("{amount}"),
+      balance: figure("{balance}"),
+      line,
+    })
+  }
+
+  all
+}
+
+// Cuts by date, as a bank does. Some downloads overlap the one before.
+fn cut_by_date(edit rng: Rng, all: [Row]) -> List<List<Row>> {
+  days = all.map(row => time.days_between(january(0), row.date))
+  last = days.max() else return []
+  var parts = List<List<Row>>(), start = 1
+  longest = 1 + rng.below(31)
+  while start <= last {
+    end = start + rng.between(1, longest)
+    from = start - rng.below(2) * rng.below(10)
+    parts.push(all.filter(row => january(from) <= row.date < january(end)))
+    start = end
+  }
+
+  parts
+}
+
+// The downloads come in any order, and each runs either way.
+fn stitched(edit rng: Rng, parts: [List<Row>]) -> History {
+  var all = List<Download>()
+  for part in parts {
+    if part.is_empty() { continue }
+    all.push(Download("", if rng.chance(0.5) { part } else { part.reversed() }))
+  }
+
+  rng.shuffle(edit all)
+  history.stitch(all)
+}
+
+test "downloads that are cut by date give back the ledger" (seed: u64) {
+  var rng = random.new(seed)
+  for size in 1..=tries {
+    all = ledger(edit rng, size)
+    parts = cut_by_date(edit rng, all)
+    expect stitched(edit rng, parts).rows == all
+  }
+}
+
+test "downloads that hold every row give back the ledger, however they share them" (seed: u64) {
+  var rng = random.new(seed)
+  for attempt in 0..tries {
+    all = ledger(edit rng, 1 + attempt % 12)
+    var parts = List.filled(1 + rng.below(6), List<Row>())
+    for row in all {
+      holder = rng.below(parts.size)
+      for at in 0..parts.size {
+        if at == holder or rng.chance(0.1) { parts[at].push(row) }
+      }
+    }
+
+    expect stitched(edit rng, parts).rows == all
+  }
+}
+
+test "a real gap is reported to the cent, and hides no other join" (seed: u64) {
+  var rng = random.new(seed)
+  for size in 3..tries {
+    missing = rng.between(1, size - 2)
+    all = ledger(edit rng, size).map(row => {
+      if row.line <= missing { return row }
+      Row { ..row, date: row.date.plus_days(30) else panic("not a date") }
+    })
+
+    (before, after) = (all[..missing], all[missing + 1..])
+    parts = cut_by_date(edit rng, before) + cut_by_date(edit rng, after)
+    result = stitched(edit rng, parts)
+    expect result.rows == before + after
+    expect result.gap_count() == 1 and result.gaps[missing] == all[missing].amount
+  }
+}
