@@ -12,8 +12,9 @@ pub data Link { key: Key, period: Date, is_tied: Bool }
 // Which sequence the next row comes from.
 pub type Step = left | right | both
 
-// Compared in this order, so rows are never repeated or put out of date order to close a gap.
-pub data Cost { rows: Int, days_back: Int, gaps: Int }
+// Compared in this order, so a row is never repeated to close a gap, nor put out of date order by
+// more than the leeway. Of the orders that add up equally well, the closest to date order wins.
+pub data Cost { rows: Int = 0, days_past_leeway: Int = 0, gaps: Int = 0, days_back: Int = 0 }
 pub Cost is Ordered
 
 pub data Alignment { steps: List<Step>, cost: Cost }
@@ -39,13 +40,15 @@ pub fn links_of(download: [Row], calendar: Periods) -> List<Link> {
   })
 }
 
+// `leeway` is how many days the dates may step back in order to close a gap.
+//
 // This is an A* search. Ties leave few choices, so it usually visits each row about once.
-pub fn align(left: [Link], right: [Link]) -> Alignment {
+pub fn align(left: [Link], right: [Link], leeway: Int = 0) -> Alignment {
   outlook = Outlook { left: shareable_from(left, right), right: shareable_from(right, left) }
   var previous_steps = Map<Position, Step?>(), queue = Heap<Candidate>()
   var clash: Clash? = none, clash_progress = (0, 0)
   start = Position { left: 0, right: 0, step: none }
-  free = Cost { rows: 0, days_back: 0, gaps: 0 }
+  free = Cost {}
   queue.push(
     Candidate { position: start, previous_step: none, cost: free, estimate: free },
     is_better,
@@ -62,7 +65,7 @@ pub fn align(left: [Link], right: [Link]) -> Alignment {
     var is_stuck = true
     for step in Step.all {
       if not can_take(step, left.get(at.left), right.get(at.right)) { continue }
-      queue.push(candidate.after(step, left, right, outlook), is_better)
+      queue.push(candidate.after(step, left, right, outlook, leeway), is_better)
       is_stuck = false
     }
 
@@ -105,7 +108,14 @@ fn is_better(a: Candidate, b: Candidate) -> Bool {
     < (b.estimate, -b.position.left, -b.position.right)
 }
 
-fn Candidate.after(self, step: Step, left: [Link], right: [Link], outlook: Outlook) -> Candidate {
+fn Candidate.after(
+  self,
+  step: Step,
+  left: [Link],
+  right: [Link],
+  outlook: Outlook,
+  leeway: Int,
+) -> Candidate {
   position = Position {
     left: @position.left + step.left_rows(),
     right: @position.right + step.right_rows(),
@@ -115,7 +125,9 @@ fn Candidate.after(self, step: Step, left: [Link], right: [Link], outlook: Outlo
   taken = position.latest(left, right) else panic("a step takes a row")
   var cost = Cost { ..@cost, rows: @cost.rows + 1 }
   if @position.latest(left, right) is some(previous) {
-    cost.days_back += max(time.days_between(taken.date, previous.date), 0)
+    days_back = max(time.days_between(taken.date, previous.date), 0)
+    cost.days_back += days_back
+    cost.days_past_leeway += max(days_back - leeway, 0)
     if not taken.follows(previous) { cost.gaps += 1 }
   }
 

@@ -105,3 +105,22 @@ test "a row that matches by chance, away from a gap, is another row" {
   (early, late) = ("1 1 100, 2 -5 95, 2 -1 94", "2 2 100, 2 -5 95, 3 -1 94")
   expect stitched([early, late]) == "{early}, {late}"
 }
+
+fn read_and_stitched(texts: [Str]) -> Text {
+  shown(stitch(texts.map(text => Download("", sample(text)))).rows)
+}
+
+test "a download follows one with later dates if their balances meet, up to 7 days back" {
+  expect stitched(["1 -7 88", "8 -5 95"]) == "8 -5 95, 1 -7 88"
+  expect stitched(["1 -7 88", "9 -5 95"]) == "1 -7 88, 9 -5 95"
+}
+
+test "downloads that add up in several orders keep their date order" {
+  expect stitched(["1 -5 95", "2 -7 88", "3 2 90, 3 10 100"])
+    == "1 -5 95, 2 -7 88, 3 2 90, 3 10 100"
+}
+
+test "a download of one row may be all that joins two pages of a day" {
+  expect read_and_stitched(["1 -4 90, 1 -5 85", "1 -1 99, 1 -2 97", "1 -3 94"])
+    == "1 -1 99, 1 -2 97, 1 -3 94, 1 -4 90, 1 -5 85"
+}

@@ -10,11 +10,11 @@ data Span { first: Date, last: Date }
 // The periods of more than a day, in order.
 pub type Periods { spans: List<Span> }
 
-pub fn Periods.of(all: [Download]) -> Periods {
+// `leeway` is how many days the dates may step back on no other evidence than that balances meet.
+pub fn Periods.of(all: [Download], leeway: Int = 0) -> Periods {
+  steps = all.flat_map(download => steps_back(download)) + steps_back_between(all, leeway)
   var spans = List<Span>()
-  for span in (all.flat_map(download => steps_back(download)) + steps_back_between(all)).sorted_by(
-    span => span.first
-  ) {
+  for span in steps.sorted_by(span => span.first) {
     if edit spans.last() is some(latest) and span.first <= latest.last {
       if span.last > latest.last { latest.last = span.last }
     } else {
@@ -24,6 +24,8 @@ pub fn Periods.of(all: [Download]) -> Periods {
 
   Periods { spans }
 }
+
+pub fn Periods.are_single_days(self) -> Bool { @spans.is_empty() }
 
 // Returns the first day of the period that has this date.
 pub fn Periods.start_of(self, date: Date) -> Date {
@@ -42,16 +44,19 @@ fn steps_back(download: Download) -> List<Span> {
 }
 
 // February's statement may begin with a purchase dated the 30th of January. Neither statement's own
-// dates go back then, but one's balance carries on from the other's, and they share no row.
-fn steps_back_between(all: [Download]) -> List<Span> {
+// dates go back then, but one's balance carries on from the other's, and they share no row. Past
+// the leeway, each one's other end has to be in date order too.
+fn steps_back_between(all: [Download], leeway: Int) -> List<Span> {
   var spans = List<Span>()
   for earlier in all {
     end = earlier.rows[earlier.rows.size - 1]
     for later in all {
       start = later.rows[0]
-      if start.follows(end)
-          and earlier.first_date() <= start.date < end.date <= later.last_date()
-          and not share_a_row(earlier, later) {
+      if start.date >= end.date or not start.follows(end) { continue }
+
+      is_believable = time.days_between(start.date, end.date) <= leeway
+        or (earlier.first_date() <= start.date and end.date <= later.last_date())
+      if is_believable and not share_a_row(earlier, later) {
         spans.push(Span { first: start.date, last: end.date })
       }
     }

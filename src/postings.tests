@@ -57,6 +57,21 @@ fn stitched(edit rng: Rng, parts: [List<Row>]) -> History {
   history.stitch(all)
 }
 
+test "downloads that are cut between postings give back the ledger" (seed: u64) {
+  var rng = random.new(seed)
+  for size in 1..=tries {
+    all = ledger(edit rng, size)
+    var parts = List<List<Row>>(), start = 0
+    while start < size {
+      end = min(start + rng.between(1, 5), size)
+      parts.push(all[max(start - rng.below(2) * rng.below(3), 0)..end])
+      start = end
+    }
+
+    expect stitched(edit rng, parts).rows == all
+  }
+}
+
 test "downloads that are cut by date give back the ledger" (seed: u64) {
   var rng = random.new(seed)
   for size in 1..=tries {

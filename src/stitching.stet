@@ -1,6 +1,7 @@
 // Weaves downloads into one sequence, one download at a time.
 import time { Date }
 import ./alignment { Cost, Link, Step }
+import ./backdating
 import ./downloads { Download }
 import ./money { Money }
 import ./periods { Periods }
@@ -22,30 +23,56 @@ data Strand { download: Int, links: List<Link>, backward: List<Link>? }
 type Fit = fits(List<Entry>, Cost) | clashes(Disagreement)
 
 // Returns the places where each row of the history was seen, oldest row first.
+//
+// Balances may meet by chance. So the dates are trusted first, and are only overruled if that
+// settles a disagreement or closes a gap.
 pub fn stitch(all: [Download]) -> List<List<Place>> {
-  calendar = Periods.of(all)
+  by_dates = weave(all, Periods.of(all), leeway: 0) catch found {
+    return places_of(weave_by_balances(all) else fail found)
+  }
+
+  if gaps_in(by_dates) > 0
+      and (weave_by_balances(all) catch _ { none }) is some(by_balances)
+      and gaps_in(by_balances) < gaps_in(by_dates) {
+    return places_of(by_balances)
+  }
+
+  places_of(by_dates)
+}
+
+fn places_of(entries: [Entry]) -> List<List<Place>> { entries.map(entry => entry.places) }
+fn gaps_in(entries: [Entry]) -> Int { count_gaps(entries.map(entry => entry.link)) }
+
+// Returns none if there's no sign of a row that the dates would misplace.
+fn weave_by_balances(all: [Download]) -> List<Entry>? {
+  calendar = Periods.of(all, backdating.max_days)
+  if calendar.are_single_days() { return none }
+  weave(all, calendar, backdating.max_days)
+}
+
+fn weave(all: [Download], calendar: Periods, leeway: Int) -> List<Entry> {
   strands = List
     .filled_by(all.size, index => Strand(index, all[index], calendar))
     .sorted_by(strand => strand.turn())
 
   var entries = List<Entry>()
   pages_start = strands.partition_point(strand => not strand.is_page())
-  for strand in strands[..pages_start] { add(edit entries, strand) }
+  for strand in strands[..pages_start] { add(edit entries, strand, leeway) }
   for pages in strands[pages_start..].chunks_by(
     page => (page.backward is none, page.first_period())
   ) {
-    add_pages(edit entries, pages)
+    add_pages(edit entries, pages, leeway)
   }
 
   refuse_repeats(entries)
-  entries.map(entry => entry.places)
+  entries
 }
 
 fn Strand.new(index: Int, download: Download, calendar: Periods) -> Strand {
   Strand {
     download: index,
     links: alignment.links_of(download.rows, calendar),
-    backward: if download.is_reversible {
+    backward: if download.is_reversible and download.rows.size > 1 {
       alignment.links_of(download.rows.reversed(), calendar)
     } else {
       none
@@ -100,13 +127,14 @@ fn parting(a: [Entry], b: [Entry]) -> Disagreement {
 
 // Dates can't order the pages of one period. So each waits until it touches the history, and is
 // only placed by a guess if none of them does.
-fn add_pages(edit entries: List<Entry>, pages: [Strand]) {
+fn add_pages(edit entries: List<Entry>, pages: [Strand], leeway: Int) {
   var waiting = copy pages
   while not waiting.is_empty() {
     (start, end) = window_for(entries, waiting[0])
     links = entries[start..end].map(entry => entry.link)
-    next = pages_near(links, waiting).first_where(at => touches(links, waiting[at].links)) else 0
-    add(edit entries, waiting.remove(next))
+    next =
+      pages_near(links, waiting).first_where(at => touches(links, waiting[at].links, leeway)) else 0
+    add(edit entries, waiting.remove(next), leeway)
   }
 }
 
@@ -142,8 +170,8 @@ fn loose_ends(links: [Link]) -> List<Key> {
 }
 
 // A page that doesn't touch the history brings one more gap than the two have themselves.
-fn touches(links: [Link], page: [Link]) -> Bool {
-  aligned = alignment.align(links, page) catch _ { return false }
+fn touches(links: [Link], page: [Link], leeway: Int) -> Bool {
+  aligned = alignment.align(links, page, leeway) catch _ { return false }
   aligned.cost.gaps <= count_gaps(links) + count_gaps(page)
 }
 
@@ -163,21 +191,24 @@ fn window_for(entries: [Entry], strand: Strand) -> (Int, Int) {
   (max(start - 1, 0), min(end + 1, entries.size))
 }
 
-fn add(edit entries: List<Entry>, strand: Strand) {
+fn add(edit entries: List<Entry>, strand: Strand, leeway: Int) {
   (start, end) = window_for(entries, strand)
   window = entries[start..end]
   places = List.filled_by(strand.links.size, row => Place { download: strand.download, row })
 
-  var best = fit(window, strand.links, places)
-  if strand.backward is some(links) { best = better(best, fit(window, links, places.reversed())) }
+  var best = fit(window, strand.links, places, leeway)
+  if strand.backward is some(links) {
+    best = better(best, fit(window, links, places.reversed(), leeway))
+  }
+
   match take best {
     :fits(merged, _) => entries.replace_range(start, end, merged)
     :clashes(disagreement) => fail disagreement
   }
 }
 
-fn fit(window: [Entry], links: [Link], places: [Place]) -> Fit {
-  aligned = alignment.align(window.map(entry => entry.link), links) catch clash {
+fn fit(window: [Entry], links: [Link], places: [Place], leeway: Int) -> Fit {
+  aligned = alignment.align(window.map(entry => entry.link), links, leeway) catch clash {
     return :clashes(Disagreement {
       first: window[clash.left].places[0],
       second: places[clash.right],
