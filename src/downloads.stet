@@ -1,13 +1,18 @@
 // A download's rows, oldest first.
 import time { Date }
 import ./backdating
-import ./rows { Row, adds_up, count_gaps }
+import ./rows { Key, Row, adds_up, count_gaps }
 
 pub type Rows = List<Row> where it.size > 0
 
 // A download is reversible if its own dates and balances don't show which way it runs, as with just
 // a purchase and its refund. The downloads around it then decide.
 pub data Download { name: Text, rows: Rows, is_reversible: Bool = false }
+
+// The index of a download, and of a row in it.
+pub data Place { download: Int, row: Int }
+
+pub fn Place.key_in(self, all: [Download]) -> Key { all[@download].rows[@row].key() }
 
 // Takes the rows in the order of the file.
 pub fn Download.new(name: Str, listed: Rows) -> Download {

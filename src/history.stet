@@ -1,9 +1,9 @@
 // The stitched history. Stitching only proposes one, and this module checks it against the
 // downloads.
-import ./downloads { Download }
+import ./downloads { Download, Place }
 import ./money { Money }
 import ./rows { Row, are_gaps_of }
-import ./stitching { Place }
+import ./stitching
 
 // The lists run side by side. `sources` has each place where a row was seen, starting with the one
 // whose wording was kept.

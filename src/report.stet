@@ -1,11 +1,11 @@
 // What the bookkeeper is told about a run.
 import time
 import ./doubts
-import ./downloads { Download }
+import ./downloads { Download, Place }
 import ./history { History }
 import ./money { Money }
 import ./sheet { location }
-import ./stitching { Disagreement, Place, share_a_download }
+import ./stitching { Disagreement, share_a_download }
 
 pub fn findings(stitched: History, all: [Download]) -> List<Text> {
   var lines = List<Text>()

@@ -1,8 +1,7 @@
 // The history as a CSV file.
 import csv
-import ./downloads { Download }
+import ./downloads { Download, Place }
 import ./history { History }
-import ./stitching { Place }
 
 // A gap is a column and not a row, so that adding up the amounts never counts one.
 pub fn text(stitched: History, all: [Download]) -> Text {

@@ -2,13 +2,10 @@
 import time { Date }
 import ./alignment { Cost, Link, Step }
 import ./backdating
-import ./downloads { Download }
+import ./downloads { Download, Place }
 import ./money { Money }
 import ./periods { Periods }
 import ./rows { Key }
-
-// The index of a download, and of a row in it.
-pub data Place { download: Int, row: Int }
 
 // No history can hold both of these rows' downloads.
 pub data Disagreement { first: Place, second: Place }

@@ -1,0 +1,155 @@
+// Finds the rows of other downloads that belong in a download's breaks.
+//
+// A download holds the rows of certain dates, but its balances run in the order of posting. So
+// where a row is backdated, each of two downloads may have a break that the other's rows fill.
+import time { Date }
+import ./backdating { can_be_posted_after }
+import ./downloads { Download, Place }
+import ./money { Money }
+import ./rows { Key, Row, adds_up }
+
+// For each break in a download that can be filled: the index of the row after it, and its rows.
+pub type Fillers = Map<Int, List<Place>>
+
+// Every row of every download. `openings` is sorted by balance, and then by date.
+type Pool { all: [Download], openings: List<Opening> }
+data Opening { balance: Money, date: Date, place: Place }
+
+// A way into a break, as far as the row `last`. That has no place if it's the row before the break.
+data Trail {
+  last: Key,
+  latest_date: Date,
+  place: Place? = none,
+  previous: Place? = none,
+  days_back: Int = 0,
+  size: Int = 0,
+}
+
+// Returns each download's fillers.
+pub fn fillers(all: [Download]) -> List<Fillers> {
+  if all.all(download => adds_up(download.rows)) { return all.map(_ => Map()) }
+
+  pool = Pool(all)
+  all.map(download => pool.fillers(download.rows))
+}
+
+fn Pool.new(all: [Download]) -> Pool {
+  var openings = List<Opening>()
+  for index, download in all {
+    for at, row in download.rows {
+      place = Place { download: index, row: at }
+      openings.push(Opening { balance: row.key().opening(), date: row.date, place })
+    }
+  }
+
+  openings.sort_by(opening => (opening.balance, opening.date))
+  Pool { all, openings }
+}
+
+fn Pool.fillers(self, own: [Row]) -> Fillers {
+  var found: Fillers = Map()
+  if adds_up(own) { return found }
+
+  var taken = Set.of(own.map(row => row.key()))
+  for at in 1..own.size {
+    if own[at].follows(own[at - 1]) { continue }
+    places = @fill(own[at - 1].key(), own[at].key(), taken) else continue
+    taken.extend(places.map(place => place.key_in(@all)))
+    found[at] = places
+  }
+
+  found
+}
+
+// Looks for rows that lead from `start` to `end`, and tries those closest to date order first.
+fn Pool.fill(self, start: Key, end: Key, taken: Set<Key>) -> List<Place>? {
+  if not can_be_posted_after(end.date, start.date) { return none }
+
+  var previous_places = Map<Place, Place?>(), queue = Heap<Trail>()
+  queue.push(Trail { last: start, latest_date: start.date }, is_better)
+  while queue.pop(is_better) is some(trail) {
+    if trail.place is some(place) {
+      if previous_places.has(place) { continue }
+      previous_places[place] = trail.previous
+      if end.follows(trail.last) and (@tied_after(place)?.key_in(@all) else end) == end {
+        return places_to(place, previous_places)
+      }
+    }
+
+    for next in @successors(trail, end) {
+      key = next.key_in(@all)
+      if not taken.has(key)
+          and can_be_posted_after(key.date, trail.latest_date)
+          and can_be_posted_after(end.date, key.date) {
+        queue.push(trail.extended(next, key), is_better)
+      }
+    }
+  }
+
+  none
+}
+
+// Rows that a download shows side by side stay so. Otherwise any balance that comes up twice could
+// draw a row away from where it belongs.
+fn Pool.successors(self, trail: Trail, end: Key) -> List<Place> {
+  if trail.place is some(place) and @tied_after(place) is some(next) { return [next] }
+
+  @starting_from(trail.last.balance, trail.latest_date, end.date)
+    .map(opening => opening.place)
+    .filter(place => (@tied_before(place)?.key_in(@all) else trail.last) == trail.last)
+}
+
+// Returns the rows that start from this balance, and could be posted between rows of these dates.
+fn Pool.starting_from(self, balance: Money, after: Date, before: Date) -> [Opening] {
+  start = @openings.partition_point(opening => {
+    opening.balance < balance
+      or (opening.balance == balance and not can_be_posted_after(opening.date, after))
+  })
+
+  size = @openings[start..].partition_point(opening => {
+    opening.balance == balance and can_be_posted_after(before, opening.date)
+  })
+
+  @openings[start..start + size]
+}
+
+// Whether this row's download shows that nothing comes between it and the one before.
+fn Pool.is_tied(self, place: Place) -> Bool {
+  own = @all[place.download].rows
+  0 < place.row < own.size and own[place.row].follows(own[place.row - 1])
+}
+
+fn Pool.tied_before(self, place: Place) -> Place? {
+  if @is_tied(place) { Place { ..place, row: place.row - 1 } } else { none }
+}
+
+fn Pool.tied_after(self, place: Place) -> Place? {
+  next = Place { ..place, row: place.row + 1 }
+  if @is_tied(next) { next } else { none }
+}
+
+fn Trail.extended(self, place: Place, key: Key) -> Trail {
+  Trail {
+    last: key,
+    latest_date: max(@latest_date, key.date),
+    place,
+    previous: @place,
+    days_back: @days_back + max(time.days_between(key.date, @last.date), 0),
+    size: @size + 1,
+  }
+}
+
+fn is_better(a: Trail, b: Trail) -> Bool {
+  (a.days_back, a.latest_date, a.size) < (b.days_back, b.latest_date, b.size)
+}
+
+fn places_to(end: Place, previous_places: Map<Place, Place?>) -> List<Place> {
+  var places = List<Place>(), at: Place? = end
+  while at is some(place) {
+    places.push(place)
+    at = previous_places.get(place) else panic("each place on the way was visited")
+  }
+
+  places.reverse()
+  places
+}
