@@ -1,13 +1,22 @@
 // Lines up two sequences of rows by their order and running balances.
 //
-// Both sequences keep their order, periods never go back, and rows that are tied stay side by side.
-// Of the ways to do that, the one with the least Cost wins.
+// Both sequences keep their order, periods never go back, and each Tie holds. Of the ways to do
+// that, the one with the least Cost wins.
 import time { Date }
 import ./periods { Periods }
 import ./rows { Key, Row }
 
-// A row is tied to the one before it if some download shows that nothing comes between them.
-pub data Link { key: Key, period: Date, is_tied: Bool }
+// How firmly a row is tied to the one before it, from least to most.
+pub type Tie =
+  | loose
+  | by_balance  // Rows may come between the two, but a gap may not.
+  | direct      // Some download shows that nothing comes between them.
+
+pub data Link { key: Key, period: Date, tie: Tie }
+
+pub fn Tie.firmer(self, other: Tie) -> Tie {
+  if Int(self) < Int(other) { other } else { self }
+}
 
 // Which sequence the next row comes from.
 pub type Step = left | right | both
@@ -36,7 +45,7 @@ pub fn links_of(download: [Row], calendar: Periods) -> List<Link> {
   List.filled_by(download.size, at => Link {
     key: download[at].key(),
     period: calendar.start_of(download[at].date),
-    is_tied: at > 0 and download[at].follows(download[at - 1]),
+    tie: if at > 0 and download[at].follows(download[at - 1]) { :direct } else { :loose },
   })
 }
 
@@ -62,10 +71,16 @@ pub fn align(left: [Link], right: [Link], leeway: Int = 0) -> Alignment {
       return Alignment { steps: steps_to(at, previous_steps), cost: candidate.cost }
     }
 
+    (next_left, next_right) = (left.get(at.left), right.get(at.right))
     var is_stuck = true
     for step in Step.all {
-      if not can_take(step, left.get(at.left), right.get(at.right)) { continue }
-      queue.push(candidate.after(step, left, right, outlook, leeway), is_better)
+      if not can_take(step, next_left, next_right) { continue }
+
+      next = candidate.after(step, left, right, outlook, leeway)
+      is_gap = next.cost.gaps > candidate.cost.gaps
+      if is_gap and (next_left?.tie == :by_balance or next_right?.tie == :by_balance) { continue }
+
+      queue.push(next, is_better)
       is_stuck = false
     }
 
@@ -99,7 +114,7 @@ fn can_take(step: Step, left: Link?, right: Link?) -> Bool {
 
 fn can_precede(link: Link, other: Link?) -> Bool {
   waiting = other else return true
-  not waiting.is_tied and link.period <= waiting.period
+  waiting.tie is not :direct and link.period <= waiting.period
 }
 
 // Among equals, the left sequence goes first.

@@ -3,6 +3,7 @@
 // A period is normally one day. But a bank may post a row dated the 3rd after one dated the 5th.
 // The 3rd to the 5th are then one period, in which only sequence and balances give the order.
 import time { Date }
+import ./breaks { Fillers }
 import ./downloads { Download }
 
 data Span { first: Date, last: Date }
@@ -11,8 +12,10 @@ data Span { first: Date, last: Date }
 pub type Periods { spans: List<Span> }
 
 // `leeway` is how many days the dates may step back on no other evidence than that balances meet.
-pub fn Periods.of(all: [Download], leeway: Int = 0) -> Periods {
-  steps = all.flat_map(download => steps_back(download)) + steps_back_between(all, leeway)
+pub fn Periods.of(all: [Download], fillers: [Fillers] = [], leeway: Int = 0) -> Periods {
+  steps = all.flat_map(download => steps_back(download.rows.map(row => row.date)))
+    + steps_back_in_breaks(all, fillers)
+    + steps_back_between(all, leeway)
   var spans = List<Span>()
   for span in steps.sorted_by(span => span.first) {
     if edit spans.last() is some(latest) and span.first <= latest.last {
@@ -33,11 +36,23 @@ pub fn Periods.start_of(self, date: Date) -> Date {
   if @spans.get(at) is some(span) and span.first <= date { span.first } else { date }
 }
 
-fn steps_back(download: Download) -> List<Span> {
+fn steps_back(dates: [Date]) -> List<Span> {
   var spans = List<Span>()
-  for at in 1..download.rows.size {
-    (previous, next) = (download.rows[at - 1].date, download.rows[at].date)
-    if next < previous { spans.push(Span { first: next, last: previous }) }
+  for at in 1..dates.size {
+    if dates[at] < dates[at - 1] { spans.push(Span { first: dates[at], last: dates[at - 1] }) }
+  }
+
+  spans
+}
+
+fn steps_back_in_breaks(all: [Download], fillers: [Fillers]) -> List<Span> {
+  var spans = List<Span>()
+  for index, found in fillers {
+    own = all[index].rows
+    for at, places in found {
+      between = places.map(place => place.key_in(all).date)
+      spans.append(steps_back([own[at - 1].date] + between + [own[at].date]))
+    }
   }
 
   spans

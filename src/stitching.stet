@@ -2,6 +2,7 @@
 import time { Date }
 import ./alignment { Cost, Link, Step }
 import ./backdating
+import ./breaks { Fillers }
 import ./downloads { Download, Place }
 import ./money { Money }
 import ./periods { Periods }
@@ -10,11 +11,13 @@ import ./rows { Key }
 // No history can hold both of these rows' downloads.
 pub data Disagreement { first: Place, second: Place }
 
-// A row of the history so far, and each place where it was seen.
-data Entry { link: Link, places: List<Place> }
+// A row of the history so far, and each place where it was seen. One that fills a break has no
+// places until its own download is woven in. A disagreement names it by its `origin`.
+data Entry { link: Link, origin: Place, places: List<Place> }
 
-// A download, ready to be woven in. Only a reversible one has `backward`.
-data Strand { download: Int, links: List<Link>, backward: List<Link>? }
+// A download, ready to be woven in, with the rows that fill its breaks. `origins` runs beside
+// `links`. Only a reversible one has `backward`.
+data Strand { download: Int, links: List<Link>, origins: List<Place>, backward: List<Link>? }
 
 // What comes of adding a download to a part of the history.
 type Fit = fits(List<Entry>, Cost) | clashes(Disagreement)
@@ -24,7 +27,7 @@ type Fit = fits(List<Entry>, Cost) | clashes(Disagreement)
 // Balances may meet by chance. So the dates are trusted first, and are only overruled if that
 // settles a disagreement or closes a gap.
 pub fn stitch(all: [Download]) -> List<List<Place>> {
-  by_dates = weave(all, Periods.of(all), leeway: 0) catch found {
+  by_dates = weave(all, all.map(_ => Map()), Periods.of(all), leeway: 0) catch found {
     return places_of(weave_by_balances(all) else fail found)
   }
 
@@ -38,18 +41,20 @@ pub fn stitch(all: [Download]) -> List<List<Place>> {
 }
 
 fn places_of(entries: [Entry]) -> List<List<Place>> { entries.map(entry => entry.places) }
-fn gaps_in(entries: [Entry]) -> Int { count_gaps(entries.map(entry => entry.link)) }
+fn links_in(entries: [Entry]) -> List<Link> { entries.map(entry => entry.link) }
+fn gaps_in(entries: [Entry]) -> Int { count_gaps(links_in(entries)) }
 
 // Returns none if there's no sign of a row that the dates would misplace.
 fn weave_by_balances(all: [Download]) -> List<Entry>? {
-  calendar = Periods.of(all, backdating.max_days)
-  if calendar.are_single_days() { return none }
-  weave(all, calendar, backdating.max_days)
+  fillers = breaks.fillers(all)
+  calendar = Periods.of(all, fillers, backdating.max_days)
+  if calendar.are_single_days() and fillers.all(found => found.is_empty()) { return none }
+  weave(all, fillers, calendar, backdating.max_days)
 }
 
-fn weave(all: [Download], calendar: Periods, leeway: Int) -> List<Entry> {
+fn weave(all: [Download], fillers: [Fillers], calendar: Periods, leeway: Int) -> List<Entry> {
   strands = List
-    .filled_by(all.size, index => Strand(index, all[index], calendar))
+    .filled_by(all.size, index => Strand(index, all, fillers[index], calendar))
     .sorted_by(strand => strand.turn())
 
   var entries = List<Entry>()
@@ -61,15 +66,32 @@ fn weave(all: [Download], calendar: Periods, leeway: Int) -> List<Entry> {
     add_pages(edit entries, pages, leeway)
   }
 
+  // Where balances loop, a filler's own download may have put it somewhere else.
+  entries.retain(entry => not entry.places.is_empty())
   refuse_repeats(entries)
   entries
 }
 
-fn Strand.new(index: Int, download: Download, calendar: Periods) -> Strand {
+fn Strand.new(index: Int, all: [Download], fillers: Fillers, calendar: Periods) -> Strand {
+  download = all[index]
+  var links = List<Link>(), origins = List<Place>()
+  for row, link in alignment.links_of(download.rows, calendar) {
+    for place in fillers.get(row) else [] {
+      key = place.key_in(all)
+      links.push(Link { key, period: calendar.start_of(key.date), tie: :by_balance })
+      origins.push(place)
+    }
+
+    links.push(if fillers.has(row) { Link { ..link, tie: :by_balance } } else { link })
+    origins.push(Place { download: index, row })
+  }
+
+  // Its direction is no longer in doubt if a break was filled, and doesn't matter for one row.
   Strand {
     download: index,
-    links: alignment.links_of(download.rows, calendar),
-    backward: if download.is_reversible and download.rows.size > 1 {
+    links,
+    origins,
+    backward: if download.is_reversible and fillers.is_empty() and download.rows.size > 1 {
       alignment.links_of(download.rows.reversed(), calendar)
     } else {
       none
@@ -119,7 +141,7 @@ pub fn share_a_download(a: [Place], b: [Place]) -> Bool {
 fn parting(a: [Entry], b: [Entry]) -> Disagreement {
   var at = 0
   while at + 1 < min(a.size, b.size) and a[at].link.key == b[at].link.key { at += 1 }
-  Disagreement { first: a[at].places[0], second: b[at].places[0] }
+  Disagreement { first: a[at].origin, second: b[at].origin }
 }
 
 // Dates can't order the pages of one period. So each waits until it touches the history, and is
@@ -128,7 +150,7 @@ fn add_pages(edit entries: List<Entry>, pages: [Strand], leeway: Int) {
   var waiting = copy pages
   while not waiting.is_empty() {
     (start, end) = window_for(entries, waiting[0])
-    links = entries[start..end].map(entry => entry.link)
+    links = links_in(entries[start..end])
     next =
       pages_near(links, waiting).first_where(at => touches(links, waiting[at].links, leeway)) else 0
     add(edit entries, waiting.remove(next), leeway)
@@ -160,7 +182,9 @@ fn pages_near(links: [Link], pages: [Strand]) -> List<Int> {
 fn loose_ends(links: [Link]) -> List<Key> {
   var ends = List<Key>()
   for at, link in links {
-    if not link.is_tied or at + 1 == links.size or not links[at + 1].is_tied { ends.push(link.key) }
+    if link.tie is :loose or at + 1 == links.size or links[at + 1].tie is :loose {
+      ends.push(link.key)
+    }
   }
 
   ends
@@ -191,11 +215,10 @@ fn window_for(entries: [Entry], strand: Strand) -> (Int, Int) {
 fn add(edit entries: List<Entry>, strand: Strand, leeway: Int) {
   (start, end) = window_for(entries, strand)
   window = entries[start..end]
-  places = List.filled_by(strand.links.size, row => Place { download: strand.download, row })
-
-  var best = fit(window, strand.links, places, leeway)
+  var best = fit(window, entries_of(strand.download, strand.links, strand.origins), leeway)
   if strand.backward is some(links) {
-    best = better(best, fit(window, links, places.reversed(), leeway))
+    backward = entries_of(strand.download, links, strand.origins.reversed())
+    best = better(best, fit(window, backward, leeway))
   }
 
   match take best {
@@ -204,16 +227,23 @@ fn add(edit entries: List<Entry>, strand: Strand, leeway: Int) {
   }
 }
 
-fn fit(window: [Entry], links: [Link], places: [Place], leeway: Int) -> Fit {
-  aligned = alignment.align(window.map(entry => entry.link), links, leeway) catch clash {
+fn entries_of(download: Int, links: [Link], origins: [Place]) -> List<Entry> {
+  List.filled_by(links.size, at => Entry {
+    link: links[at],
+    origin: origins[at],
+    places: if origins[at].download == download { [origins[at]] } else { [] },
+  })
+}
+
+fn fit(window: [Entry], added: [Entry], leeway: Int) -> Fit {
+  aligned = alignment.align(links_in(window), links_in(added), leeway) catch clash {
     return :clashes(Disagreement {
-      first: window[clash.left].places[0],
-      second: places[clash.right],
+      first: window[clash.left].origin,
+      second: added[clash.right].origin,
     })
   }
 
-  entries = List.filled_by(links.size, at => Entry { link: links[at], places: [places[at]] })
-  :fits(woven(window, entries, aligned.steps), aligned.cost)
+  :fits(woven(window, added, aligned.steps), aligned.cost)
 }
 
 fn better(take first: Fit, take second: Fit) -> Fit {
@@ -239,7 +269,8 @@ fn woven(left: [Entry], right: [Entry], steps: [Step]) -> List<Entry> {
 
 fn joined(a: Entry, b: Entry) -> Entry {
   Entry {
-    link: Link { ..a.link, is_tied: a.link.is_tied or b.link.is_tied },
+    link: Link { ..a.link, tie: a.link.tie.firmer(b.link.tie) },
+    origin: a.origin,
     places: a.places + b.places,
   }
 }
