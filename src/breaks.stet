@@ -4,9 +4,9 @@
 // where a row is backdated, each of two downloads may have a break that the other's rows fill.
 import time { Date }
 import ./backdating { can_be_posted_after }
-import ./downloads { Download, Place }
+import ./downloads { Download, Place, Rows }
 import ./money { Money }
-import ./rows { Key, Row, adds_up }
+import ./rows { Key, Row, adds_up, count_gaps }
 
 // For each break in a download that can be filled: the index of the row after it, and its rows.
 pub type Fillers = Map<Int, List<Place>>
@@ -31,6 +31,35 @@ pub fn fillers(all: [Download]) -> List<Fillers> {
 
   pool = Pool(all)
   all.map(download => pool.fillers(download.rows))
+}
+
+// With few rows side by side, a download may show its direction only by which way its breaks can
+// be filled. This returns the downloads, each in the order that leaves the fewest breaks open.
+pub fn settle_directions(take all: List<Download>) -> List<Download> {
+  claim result.size == (old all).size
+  claim every index, download in old all {
+    result[index].rows == download.rows or download.other_orders.has(result[index].rows)
+  }
+
+  if all.all(download => download.other_orders.is_empty()) { return all }
+
+  pool = Pool(all)
+  all.map(download => Download { ..download, rows: pool.best_order(download), other_orders: [] })
+}
+
+fn Pool.best_order(self, download: Download) -> Rows {
+  claim result == download.rows or download.other_orders.has(result)
+
+  if download.other_orders.is_empty() { return download.rows }
+
+  var best = download.rows, fewest = count_gaps(best) - @fillers(best).size
+  for order in download.other_orders {
+    filled = @fillers(order).size
+    left_open = count_gaps(order) - filled
+    if filled > 0 and left_open < fewest { (best, fewest) = (order, left_open) }
+  }
+
+  best
 }
 
 fn Pool.new(all: [Download]) -> Pool {

@@ -7,7 +7,14 @@ pub type Rows = List<Row> where it.size > 0
 
 // A download is reversible if its own dates and balances don't show which way it runs, as with just
 // a purchase and its refund. The downloads around it then decide.
-pub data Download { name: Text, rows: Rows, is_reversible: Bool = false }
+//
+// One with breaks may have `other_orders`, which would add up if other downloads filled theirs.
+pub data Download {
+  name: Text,
+  rows: Rows,
+  is_reversible: Bool = false,
+  other_orders: List<Rows> = [],
+}
 
 // The index of a download, and of a row in it.
 pub data Place { download: Int, row: Int }
@@ -17,6 +24,7 @@ pub fn Place.key_in(self, all: [Download]) -> Key { all[@download].rows[@row].ke
 // Takes the rows in the order of the file.
 pub fn Download.new(name: Str, listed: Rows) -> Download {
   claim is_permutation(result.rows, listed)
+  claim every order in result.other_orders { is_permutation(order, listed) }
   claim if could_be_posted(listed) or could_be_posted(listed.reversed()) {
     is_continuous(result.rows) or every row in listed { row.amount == listed[0].amount }
   }
@@ -25,13 +33,16 @@ pub fn Download.new(name: Str, listed: Rows) -> Download {
   if adds_up(guess.rows) { return guess }
 
   // Equal amounts with the wrong sign add up when they're read back in time.
+  backward = listed.reversed()
   if listed.any(row => row.amount != listed[0].amount) {
-    backward = listed.reversed()
     if is_posting_order(listed) { return Download { name, rows: listed } }
     if is_posting_order(backward) { return Download { name, rows: backward } }
   }
 
-  guess
+  var other_orders = List<Rows>()
+  if listed != guess.rows and could_be_filled(listed) { other_orders.push(listed) }
+  if backward != guess.rows and could_be_filled(backward) { other_orders.push(backward) }
+  Download { ..guess, other_orders }
 }
 
 spec fn is_continuous(all: [Row]) -> Bool {
@@ -46,9 +57,10 @@ spec fn could_be_posted(all: [Row]) -> Bool {
 }
 
 fn is_posting_order(all: [Row]) -> Bool { adds_up(all) and backdating.is_within_limit(all) }
+fn could_be_filled(all: [Row]) -> Bool { not adds_up(all) and backdating.is_within_limit(all) }
 
 fn guess_from_dates(name: Str, listed: Rows) -> Download {
-  claim is_permutation(result.rows, listed)
+  claim is_permutation(result.rows, listed) and result.other_orders.is_empty()
 
   backward = listed.reversed()
   (first, last) = (listed[0].date, backward[0].date)

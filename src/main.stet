@@ -2,6 +2,7 @@
 import cli
 import io
 import printf
+import ./breaks
 import ./folder
 import ./history
 import ./report
@@ -48,7 +49,7 @@ fn run(options: Options) -> Outcome {
   }
 
   tell(contents.notes)
-  all = contents.downloads
+  all = breaks.settle_directions(take contents.downloads)
   stitched = history.stitch(all) catch found {
     tell(report.disagreement(found, all))
     return :disagreement

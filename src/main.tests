@@ -332,3 +332,17 @@ test "a download that's really missing is still a gap" with scenarios {
     """
   expect_history(files, 1, history, "1 gap")
 }
+
+test "downloads that only a filled break shows the direction of are turned" with scenarios {
+  files = [
+    ("jan.csv", "2026-01-29,Hotel,-40.00,900.00\n2026-01-31,Fuel,-20.00,970.00"),
+    ("feb.csv", "2026-02-02,Paper,-50.00,850.00\n2026-02-03,Phone,-30.00,940.00"),
+  ]
+  history = """
+    "2026-01-31","Fuel","-20.00","970.00","","jan.csv:3"
+    "2026-02-03","Phone","-30.00","940.00","","feb.csv:3"
+    "2026-01-29","Hotel","-40.00","900.00","","jan.csv:2"
+    "2026-02-02","Paper","-50.00","850.00","","feb.csv:2"
+    """
+  expect_history(files, 0, history, "no gaps")
+}

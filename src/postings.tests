@@ -1,6 +1,7 @@
 // Generates ledgers whose rows are backdated, and expects stitching to give back the posting order.
 import random { Rng }
 import time
+import ./breaks
 import ./downloads { Download }
 import ./history { History }
 import ./rows { Row }
@@ -54,7 +55,7 @@ fn stitched(edit rng: Rng, parts: [List<Row>]) -> History {
   }
 
   rng.shuffle(edit all)
-  history.stitch(all)
+  history.stitch(breaks.settle_directions(all))
 }
 
 test "downloads that are cut between postings give back the ledger" (seed: u64) {
