@@ -28,7 +28,8 @@ pub Cost is Ordered
 
 pub data Alignment { steps: List<Step>, cost: Cost }
 
-// The sequences can't both be right. These are the indexes of the rows where they part ways.
+// The sequences can't both be right. These are the indexes of the rows where they part ways, or
+// of a sequence's last row if it has run out by then.
 pub data Clash { left: Int, right: Int }
 
 // How many rows have been taken from each sequence, and by which step the latest was.
@@ -57,9 +58,8 @@ pub fn align(left: [Link], right: [Link], leeway: Int = 0) -> Alignment {
   var previous_steps = Map<Position, Step?>(), queue = Heap<Candidate>()
   var clash: Clash? = none, clash_progress = (0, 0)
   start = Position { left: 0, right: 0, step: none }
-  free = Cost {}
   queue.push(
-    Candidate { position: start, previous_step: none, cost: free, estimate: free },
+    Candidate { position: start, previous_step: none, cost: Cost {}, estimate: Cost {} },
     is_better,
   )
 
@@ -87,7 +87,8 @@ pub fn align(left: [Link], right: [Link], leeway: Int = 0) -> Alignment {
     // The attempt that matched the most rows shows best where the two differ.
     progress = (at.left + at.right - candidate.cost.rows, candidate.cost.rows)
     if is_stuck and progress >= clash_progress {
-      (clash, clash_progress) = (Clash { left: at.left, right: at.right }, progress)
+      clash = Clash { left: min(at.left, left.size - 1), right: min(at.right, right.size - 1) }
+      clash_progress = progress
     }
   }
 

@@ -124,3 +124,15 @@ test "a download of one row may be all that joins two pages of a day" {
   expect read_and_stitched(["1 -4 90, 1 -5 85", "1 -1 99, 1 -2 97", "1 -3 94"])
     == "1 -1 99, 1 -2 97, 1 -3 94, 1 -4 90, 1 -5 85"
 }
+
+test "a filled break leaves no room for a row that doesn't add up there" {
+  (early, late) = ("1 -1 99, 2 -2 97, 2 -4 90", "3 -3 94, 5 -1 89")
+  expect stitched([early, late]) == "1 -1 99, 2 -2 97, 3 -3 94, 2 -4 90, 5 -1 89"
+  expect stitched([early, "2 -2 97, {late}", "3 7 700"]) fails Disagreement { .. }
+}
+
+test "if filling the breaks brings a disagreement, the dates decide" {
+  (early, changed) = ("1 -1 99, 3 -3 94, 2 -5 85", "1 -1 99, 3 -3 94, 2 -6 84")
+  expect stitched([early, changed, "6 -2 97, 6 -4 90"])
+    == "1 -1 99, 3 -3 94, 2 -5 85, 2 -6 84, 6 -2 97, 6 -4 90"
+}
