@@ -136,3 +136,8 @@ test "if filling the breaks brings a disagreement, the dates decide" {
   expect stitched([early, changed, "6 -2 97, 6 -4 90"])
     == "1 -1 99, 3 -3 94, 2 -5 85, 2 -6 84, 6 -2 97, 6 -4 90"
 }
+
+test "where a day's balance loops, its longer pages are placed before those of one row" {
+  pages = ["1 1 100, 2 -1 99", "2 -9 90", "2 -7 83", "2 -7 76, 2 7 83, 2 7 90", "2 3 93, 2 4 97"]
+  expect read_and_stitched(pages) == pages.join(", ")
+}

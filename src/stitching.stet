@@ -27,7 +27,7 @@ type Fit = fits(List<Entry>, Cost) | clashes(Disagreement)
 // Balances may meet by chance. So the dates are trusted first, and are only overruled if that
 // settles a disagreement or closes a gap.
 pub fn stitch(all: [Download]) -> List<List<Place>> {
-  by_dates = weave(all, all.map(_ => Map()), Periods.of(all), leeway: 0) catch found {
+  by_dates = weave_by_dates(all) catch found {
     return places_of(weave_by_balances(all) else fail found)
   }
 
@@ -44,18 +44,30 @@ fn places_of(entries: [Entry]) -> List<List<Place>> { entries.map(entry => entry
 fn links_in(entries: [Entry]) -> List<Link> { entries.map(entry => entry.link) }
 fn gaps_in(entries: [Entry]) -> Int { count_gaps(links_in(entries)) }
 
-// Returns none if there's no sign of a row that the dates would misplace.
+fn weave_by_dates(all: [Download]) -> List<Entry> {
+  calendar = Periods.of(all)
+  weave(List.filled_by(all.size, index => Strand(index, all[index], calendar)), leeway: 0)
+}
+
+// Returns none if that could only repeat the weave by dates.
 fn weave_by_balances(all: [Download]) -> List<Entry>? {
   fillers = breaks.fillers(all)
   calendar = Periods.of(all, fillers, backdating.max_days)
-  if calendar.are_single_days() and fillers.all(found => found.is_empty()) { return none }
-  weave(all, fillers, calendar, backdating.max_days)
+  if calendar.are_single_days()
+      and fillers.all(found => found.is_empty())
+      and all.all(download => download.rows.size > 1) {
+    return none
+  }
+
+  strands = List.filled_by(all.size, index => {
+    Strand(index, all[index], calendar).filled(fillers[index], all, calendar)
+  })
+
+  weave(strands, backdating.max_days)
 }
 
-fn weave(all: [Download], fillers: [Fillers], calendar: Periods, leeway: Int) -> List<Entry> {
-  strands = List
-    .filled_by(all.size, index => Strand(index, all, fillers[index], calendar))
-    .sorted_by(strand => strand.turn())
+fn weave(take strands: List<Strand>, leeway: Int) -> List<Entry> {
+  strands.sort_by(strand => strand.turn())
 
   var entries = List<Entry>()
   pages_start = strands.partition_point(strand => not strand.is_page())
@@ -72,10 +84,22 @@ fn weave(all: [Download], fillers: [Fillers], calendar: Periods, leeway: Int) ->
   entries
 }
 
-fn Strand.new(index: Int, all: [Download], fillers: Fillers, calendar: Periods) -> Strand {
-  download = all[index]
+fn Strand.new(index: Int, download: Download, calendar: Periods) -> Strand {
+  Strand {
+    download: index,
+    links: alignment.links_of(download.rows, calendar),
+    origins: List.filled_by(download.rows.size, row => Place { download: index, row }),
+    backward: if download.is_reversible {
+      alignment.links_of(download.rows.reversed(), calendar)
+    } else {
+      none
+    },
+  }
+}
+
+fn Strand.filled(self, fillers: Fillers, all: [Download], calendar: Periods) -> Strand {
   var links = List<Link>(), origins = List<Place>()
-  for row, link in alignment.links_of(download.rows, calendar) {
+  for row, link in @links {
     for place in fillers.get(row) else [] {
       key = place.key_in(all)
       links.push(Link { key, period: calendar.start_of(key.date), tie: :by_balance })
@@ -83,19 +107,17 @@ fn Strand.new(index: Int, all: [Download], fillers: Fillers, calendar: Periods) 
     }
 
     links.push(if fillers.has(row) { Link { ..link, tie: :by_balance } } else { link })
-    origins.push(Place { download: index, row })
+    origins.push(@origins[row])
   }
 
-  // Its direction is no longer in doubt if a break was filled, and doesn't matter for one row.
+  // A filled break settles the direction. One row has none, and mustn't wait with the reversible
+  // downloads if it's all that joins two pages.
+  is_reversible = links.size == @links.size and links.size > 1
   Strand {
-    download: index,
+    download: @download,
     links,
     origins,
-    backward: if download.is_reversible and fillers.is_empty() and download.rows.size > 1 {
-      alignment.links_of(download.rows.reversed(), calendar)
-    } else {
-      none
-    },
+    backward: if is_reversible { @backward } else { none },
   }
 }
 
