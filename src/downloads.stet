@@ -106,4 +106,5 @@ fn with_each_day_reversed(all: [Row]) -> List<Row> {
 }
 
 pub fn Download.first_date(self) -> Date { @rows[0].date }
-pub fn Download.last_date(self) -> Date { @rows[@rows.size - 1].date }
+pub fn Download.last_date(self) -> Date { @last_row().date }
+pub fn Download.last_row(self) -> read Row { @rows[@rows.size - 1] }

@@ -141,3 +141,13 @@ test "where a day's balance loops, its longer pages are placed before those of o
   pages = ["1 1 100, 2 -1 99", "2 -9 90", "2 -7 83", "2 -7 76, 2 7 83, 2 7 90", "2 3 93, 2 4 97"]
   expect read_and_stitched(pages) == pages.join(", ")
 }
+
+test "a balance that comes back by chance doesn't make room for a contradiction" {
+  // The last download ends on the balance that both versions of the 9th start from.
+  (settled, pending) = ("9 -20 80, 11 30 110", "9 -19 81, 11 30 111")
+  before = each("6 1 100", "6 1 100, 9 -20 80")
+  expect stitched([before, settled, pending, "15 -10 100"]) fails Disagreement { .. }
+
+  // These add up to zero, so they'd also join the other way around.
+  expect stitched(["1 -1 99, 3 -2 97", "4 1 98, 5 2 100", "2 7 700"]) fails Disagreement { .. }
+}

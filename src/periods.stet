@@ -5,6 +5,7 @@
 import time { Date }
 import ./breaks { Fillers }
 import ./downloads { Download }
+import ./rows { Row }
 
 data Span { first: Date, last: Date }
 
@@ -59,18 +60,20 @@ fn steps_back_in_breaks(all: [Download], fillers: [Fillers]) -> List<Span> {
 }
 
 // February's statement may begin with a purchase dated the 30th of January. Neither statement's own
-// dates go back then, but one's balance carries on from the other's, and they share no row. Past
-// the leeway, each one's other end has to be in date order too.
+// dates go back then, but one's balance carries on from the other's, and they share no row.
+//
+// That may be chance, which could hide a disagreement. So either their other ends have to be in
+// date order, or the step has to be within the leeway, and the only way that those two ends join.
 fn steps_back_between(all: [Download], leeway: Int) -> List<Span> {
   var spans = List<Span>()
   for earlier in all {
-    end = earlier.rows[earlier.rows.size - 1]
+    end = earlier.last_row()
     for later in all {
       start = later.rows[0]
       if start.date >= end.date or not start.follows(end) { continue }
 
-      is_believable = time.days_between(start.date, end.date) <= leeway
-        or (earlier.first_date() <= start.date and end.date <= later.last_date())
+      is_believable = (earlier.first_date() <= start.date and end.date <= later.last_date())
+        or (time.days_between(start.date, end.date) <= leeway and is_only_join(earlier, later, all))
       if is_believable and not share_a_row(earlier, later) {
         spans.push(Span { first: start.date, last: end.date })
       }
@@ -78,6 +81,24 @@ fn steps_back_between(all: [Download], leeway: Int) -> List<Span> {
   }
 
   spans
+}
+
+// Neither end meets another row in date order, and the two don't also join the other way around.
+fn is_only_join(earlier: Download, later: Download, all: [Download]) -> Bool {
+  (end, start) = (earlier.last_row(), later.rows[0])
+  not meet_in_date_order(later.last_row(), earlier.rows[0])
+    and not all.any(other => other.rows.any(row => {
+      (meet_in_date_order(end, row) and not has_row(earlier, row))
+        or (meet_in_date_order(row, start) and not has_row(later, row))
+    }))
+}
+
+fn meet_in_date_order(first: Row, second: Row) -> Bool {
+  second.follows(first) and first.date <= second.date
+}
+
+fn has_row(download: Download, row: Row) -> Bool {
+  download.rows.any(own => own.key() == row.key())
 }
 
 fn share_a_row(a: Download, b: Download) -> Bool {
