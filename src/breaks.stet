@@ -2,17 +2,22 @@
 //
 // A download holds the rows of certain dates, but its balances run in the order of posting. So
 // where a row is backdated, each of two downloads may have a break that the other's rows fill.
+//
+// Rows that add up to zero, such as a purchase and its refund, leave no break in a download that
+// lacks them. Such a loop may be hidden between any two of its rows if it's dated outside them all.
 import time { Date }
 import ./backdating { can_be_posted_after }
 import ./downloads { Download, Place, Rows }
 import ./money { Money }
 import ./rows { Key, Row, adds_up, count_gaps }
 
-// For each break in a download that can be filled: the index of the row after it, and its rows.
+// The rows that fill a download's breaks, or the loops that it may hide, by the index of the row
+// that they go before.
 pub type Fillers = Map<Int, List<Place>>
 
 // Every row of every download. `openings` is sorted by balance, and then by date.
-type Pool { all: [Download], openings: List<Opening> }
+// `loops` has each download's hidden loops.
+type Pool { all: [Download], openings: List<Opening>, loops: List<Fillers> }
 data Opening { balance: Money, date: Date, place: Place }
 
 // A way into a break, as far as the row `last`. That has no place if it's the row before the break.
@@ -27,10 +32,18 @@ data Trail {
 
 // Returns each download's fillers.
 pub fn fillers(all: [Download]) -> List<Fillers> {
-  if all.all(download => adds_up(download.rows)) { return all.map(_ => Map()) }
+  if all.all(
+    download => adds_up(download.rows) and download.rows.map(row => row.date).is_sorted()
+  ) {
+    return all.map(_ => Map())
+  }
 
   pool = Pool(all)
-  all.map(download => pool.fillers(download.rows))
+  List.filled_by(all.size, index => {
+    var found = pool.fillers(all[index].rows)
+    for at, places in pool.loops[index] { found[at] = places }
+    found
+  })
 }
 
 // With few rows side by side, a download may show its direction only by which way its breaks can
@@ -72,7 +85,24 @@ fn Pool.new(all: [Download]) -> Pool {
   }
 
   openings.sort_by(opening => (opening.balance, opening.date))
-  Pool { all, openings }
+  var pool = Pool { all, openings, loops: all.map(_ => Map()) }
+  pool.loops = all.map(download => pool.loops_hidden_in(download.rows))
+  pool
+}
+
+fn Pool.loops_hidden_in(self, own: Rows) -> Fillers {
+  dates = own.map(row => row.date)
+  (some(first), some(last)) = (dates.min(), dates.max()) else panic("a download has rows")
+
+  var found: Fillers = Map()
+  for at in 1..own.size {
+    (start, end) = (own[at - 1].key(), own[at].key())
+    is_near_an_end = can_be_posted_after(first, start.date) or can_be_posted_after(end.date, last)
+    if not is_near_an_end or not end.follows(start) { continue }
+    found[at] = @fill(start, end, key => key.date < first or key.date > last) else continue
+  }
+
+  found
 }
 
 fn Pool.fillers(self, own: [Row]) -> Fillers {
@@ -82,7 +112,7 @@ fn Pool.fillers(self, own: [Row]) -> Fillers {
   var taken = Set.of(own.map(row => row.key()))
   for at in 1..own.size {
     if own[at].follows(own[at - 1]) { continue }
-    places = @fill(own[at - 1].key(), own[at].key(), taken) else continue
+    places = @fill(own[at - 1].key(), own[at].key(), key => not taken.has(key)) else continue
     taken.extend(places.map(place => place.key_in(@all)))
     found[at] = places
   }
@@ -91,7 +121,7 @@ fn Pool.fillers(self, own: [Row]) -> Fillers {
 }
 
 // Looks for rows that lead from `start` to `end`, and tries those closest to date order first.
-fn Pool.fill(self, start: Key, end: Key, taken: Set<Key>) -> List<Place>? {
+fn Pool.fill(self, start: Key, end: Key, can_use: fn(Key) -> Bool) -> List<Place>? {
   if not can_be_posted_after(end.date, start.date) { return none }
 
   var previous_places = Map<Place, Place?>(), queue = Heap<Trail>()
@@ -107,7 +137,7 @@ fn Pool.fill(self, start: Key, end: Key, taken: Set<Key>) -> List<Place>? {
 
     for next in @successors(trail, end) {
       key = next.key_in(@all)
-      if not taken.has(key)
+      if can_use(key)
           and can_be_posted_after(key.date, trail.latest_date)
           and can_be_posted_after(end.date, key.date) {
         queue.push(trail.extended(next, key), is_better)
@@ -145,7 +175,9 @@ fn Pool.starting_from(self, balance: Money, after: Date, before: Date) -> [Openi
 // Whether this row's download shows that nothing comes between it and the one before.
 fn Pool.is_tied(self, place: Place) -> Bool {
   own = @all[place.download].rows
-  0 < place.row < own.size and own[place.row].follows(own[place.row - 1])
+  0 < place.row < own.size
+    and own[place.row].follows(own[place.row - 1])
+    and not @loops[place.download].has(place.row)
 }
 
 fn Pool.tied_before(self, place: Place) -> Place? {

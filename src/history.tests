@@ -151,3 +151,16 @@ test "a balance that comes back by chance doesn't make room for a contradiction"
   // These add up to zero, so they'd also join the other way around.
   expect stitched(["1 -1 99, 3 -2 97", "4 1 98, 5 2 100", "2 7 700"]) fails Disagreement { .. }
 }
+
+test "a backdated row may be posted after rows that add up to zero, and leave no break" {
+  (early, loop_rows) = ("1 -1 99, 2 -9 90", each("3 -5 94, 4 5 99", "3 0 99"))
+  late = each("{loop_rows}, 5 -2 88", "{loop_rows}, 2 -9 90, 5 -2 88")
+  expect stitched([early, late]) == "1 -1 99, {loop_rows}, 2 -9 90, 5 -2 88"
+}
+
+test "a download that lacks a loop from within its own dates is still refused" {
+  expect stitched([
+    "1 -1 99, 5 -9 90, 4 -1 89",
+    "1 -1 99, 2 -5 94, 3 5 99, 5 -9 90",
+  ]) fails Disagreement { .. }
+}

@@ -100,10 +100,13 @@ fn Strand.new(index: Int, download: Download, calendar: Periods) -> Strand {
 fn Strand.filled(self, fillers: Fillers, all: [Download], calendar: Periods) -> Strand {
   var links = List<Link>(), origins = List<Place>()
   for row, link in @links {
-    for place in fillers.get(row) else [] {
-      key = place.key_in(all)
-      links.push(Link { key, period: calendar.start_of(key.date), tie: :by_balance })
-      origins.push(place)
+    // A loop that may be hidden here could belong elsewhere too, so it's only given room.
+    if link.tie is :loose and fillers.get(row) is some(places) {
+      for place in places {
+        key = place.key_in(all)
+        links.push(Link { key, period: calendar.start_of(key.date), tie: :by_balance })
+        origins.push(place)
+      }
     }
 
     links.push(if fillers.has(row) { Link { ..link, tie: :by_balance } } else { link })
