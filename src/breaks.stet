@@ -21,12 +21,13 @@ type Pool { all: [Download], openings: List<Opening>, loops: List<Fillers> }
 data Opening { balance: Money, date: Date, place: Place }
 
 // A way into a break, as far as the row `last`. That has no place if it's the row before the break.
+// `strays` counts its rows that are out of date order.
 data Trail {
   last: Key,
   latest_date: Date,
   place: Place? = none,
   previous: Place? = none,
-  days_back: Int = 0,
+  strays: Int = 0,
   size: Int = 0,
 }
 
@@ -125,8 +126,8 @@ fn Pool.fill(self, start: Key, end: Key, can_use: fn(Key) -> Bool) -> List<Place
   if not can_be_posted_after(end.date, start.date) { return none }
 
   var previous_places = Map<Place, Place?>(), queue = Heap<Trail>()
-  queue.push(Trail { last: start, latest_date: start.date }, is_better)
-  while queue.pop(is_better) is some(trail) {
+  queue.push(Trail { last: start, latest_date: start.date }, (a, b) => @is_better(a, b))
+  while queue.pop((a, b) => @is_better(a, b)) is some(trail) {
     if trail.place is some(place) {
       if previous_places.has(place) { continue }
       previous_places[place] = trail.previous
@@ -140,7 +141,7 @@ fn Pool.fill(self, start: Key, end: Key, can_use: fn(Key) -> Bool) -> List<Place
       if can_use(key)
           and can_be_posted_after(key.date, trail.latest_date)
           and can_be_posted_after(end.date, key.date) {
-        queue.push(trail.extended(next, key), is_better)
+        queue.push(trail.extended(next, key, end), (a, b) => @is_better(a, b))
       }
     }
   }
@@ -189,19 +190,22 @@ fn Pool.tied_after(self, place: Place) -> Place? {
   if @is_tied(next) { next } else { none }
 }
 
-fn Trail.extended(self, place: Place, key: Key) -> Trail {
+fn Trail.extended(self, place: Place, key: Key, end: Key) -> Trail {
   Trail {
     last: key,
     latest_date: max(@latest_date, key.date),
     place,
     previous: @place,
-    days_back: @days_back + max(time.days_between(key.date, @last.date), 0),
+    strays: @strays + if @last.date <= key.date <= end.date { 0 } else { 1 },
     size: @size + 1,
   }
 }
 
-fn is_better(a: Trail, b: Trail) -> Bool {
-  (a.days_back, a.latest_date, a.size) < (b.days_back, b.latest_date, b.size)
+// Among equals, earlier rows go first, since the later ones may be needed for a later break.
+fn Pool.is_better(self, a: Trail, b: Trail) -> Bool {
+  (some(first), some(second)) = (a.place, b.place) else return a.place is none
+  (a.strays, a.size, @all[first.download].first_date(), first.row)
+    < (b.strays, b.size, @all[second.download].first_date(), second.row)
 }
 
 fn places_to(end: Place, previous_places: Map<Place, Place?>) -> List<Place> {

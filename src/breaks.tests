@@ -41,3 +41,8 @@ test "no row fills two breaks, or a break in a download that has it" {
   expect filled(["1 -1 99, 2 9 99, 3 -5 85", "2 -9 90"]) == ["2 -9 90"]
   expect filled(["1 -9 90, 1 9 99, 2 -5 85", "1 -9 90"]) == []
 }
+
+test "breaks between the same balances are filled in their fillers' order" {
+  expect filled(["5 -1 99, 6 9 99, 7 -5 85", "3 -9 90, 4 -9 90"]) == ["3 -9 90", "4 -9 90"]
+  expect filled(["1 -1 99, 2 9 99, 3 -5 85", "5 -9 90, 4 -9 90"]) == ["5 -9 90", "4 -9 90"]
+}
