@@ -30,7 +30,12 @@ pub fn Download.new(name: Str, listed: Rows) -> Download {
   }
 
   guess = guess_from_dates(name, listed)
-  if adds_up(guess.rows) { return guess }
+  if adds_up(guess.rows) {
+    return Download {
+      ..guess,
+      is_reversible: guess.is_reversible or is_posting_order(guess.rows.reversed()),
+    }
+  }
 
   // Equal amounts with the wrong sign add up when they're read back in time.
   backward = listed.reversed()

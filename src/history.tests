@@ -164,3 +164,9 @@ test "a download that lacks a loop from within its own dates is still refused" {
     "1 -1 99, 2 -5 94, 3 5 99, 5 -9 90",
   ]) fails Disagreement { .. }
 }
+
+test "a download that adds up both ways is turned against its dates only to fit another" {
+  expect read_and_stitched(["1 1 100, 4 -5 95, 3 5 100, 5 -1 99", "3 5 100, 4 -5 95"])
+    == "1 1 100, 4 -5 95, 3 5 100, 5 -1 99"
+  expect read_and_stitched(["4 -5 95, 3 5 100"]) == "3 5 100, 4 -5 95"
+}

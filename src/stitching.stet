@@ -16,7 +16,7 @@ pub data Disagreement { first: Place, second: Place }
 data Entry { link: Link, origin: Place, places: List<Place> }
 
 // A download, ready to be woven in, with the rows that fill its breaks. `origins` runs beside
-// `links`. Only a reversible one has `backward`.
+// `links`. Only a reversible page has `backward`.
 data Strand { download: Int, links: List<Link>, origins: List<Place>, backward: List<Link>? }
 
 // What comes of adding a download to a part of the history.
@@ -85,11 +85,12 @@ fn weave(take strands: List<Strand>, leeway: Int) -> List<Entry> {
 }
 
 fn Strand.new(index: Int, download: Download, calendar: Periods) -> Strand {
+  links = alignment.links_of(download.rows, calendar)
   Strand {
     download: index,
-    links: alignment.links_of(download.rows, calendar),
+    links,
     origins: List.filled_by(download.rows.size, row => Place { download: index, row }),
-    backward: if download.is_reversible {
+    backward: if download.is_reversible and links.all(link => link.period == links[0].period) {
       alignment.links_of(download.rows.reversed(), calendar)
     } else {
       none
