@@ -48,22 +48,16 @@ pub fn fillers(all: [Download]) -> List<Fillers> {
 }
 
 // With few rows side by side, a download may show its direction only by which way its breaks can
-// be filled. This returns the downloads, each in the order that leaves the fewest breaks open.
-pub fn settle_directions(take all: List<Download>) -> List<Download> {
-  claim result.size == (old all).size
-  claim every index, download in old all {
-    result[index].rows == download.rows or download.other_orders.has(result[index].rows)
-  }
-
-  if all.all(download => download.other_orders.is_empty()) { return all }
+// be filled. This returns the downloads, each in the order that leaves the fewest breaks open, or
+// none if no download has another order.
+pub fn settle_directions(all: [Download]) -> List<Download>? {
+  if all.all(download => download.other_orders.is_empty()) { return none }
 
   pool = Pool(all)
   all.map(download => Download { ..download, rows: pool.best_order(download), other_orders: [] })
 }
 
 fn Pool.best_order(self, download: Download) -> Rows {
-  claim result == download.rows or download.other_orders.has(result)
-
   if download.other_orders.is_empty() { return download.rows }
 
   var best = download.rows, fewest = count_gaps(best) - @fillers(best).size

@@ -28,7 +28,8 @@ pub fn stitch(all: [Download]) -> History {
 }
 
 // Each row is a copy of its first source, and agrees with the others. Each download's rows are all
-// sources, once each and in their order, or in reverse if the download is reversible.
+// sources, once each and in their order, or in reverse if the download is reversible, or in one of
+// its other orders.
 fn is_faithful(stitched: [Row], sources: [List<Place>], all: [Download]) -> Bool {
   if sources.size != stitched.size { return false }
 
@@ -45,7 +46,10 @@ fn is_faithful(stitched: [Row], sources: [List<Place>], all: [Download]) -> Bool
   for index, download in all {
     in_order = List.filled_by(download.rows.size, row => row)
     is_reversed = download.is_reversible and seen[index] == in_order.reversed()
-    if seen[index] != in_order and not is_reversed { return false }
+    if seen[index] == in_order or is_reversed { continue }
+
+    order = seen[index].map(row => download.rows[row])
+    if seen[index].sorted() != in_order or not download.other_orders.has(order) { return false }
   }
 
   true

@@ -170,3 +170,18 @@ test "a download that adds up both ways is turned against its dates only to fit 
     == "1 1 100, 4 -5 95, 3 5 100, 5 -1 99"
   expect read_and_stitched(["4 -5 95, 3 5 100"]) == "3 5 100, 4 -5 95"
 }
+
+test "a download isn't turned if that brings a disagreement" {
+  // Read from the 13th to the 11th, the first download's break could be filled by the second.
+  (unsure, filler) = ("11 -5 80, 13 -1 99", "12 -14 85")
+  expect read_and_stitched([unsure, filler]) == "13 -1 99, 12 -14 85, 11 -5 80"
+  expect read_and_stitched([unsure, filler, "1 1 85, {unsure}"])
+    == "1 1 85, 11 -5 80, 12 -14 85, 13 -1 99"
+}
+
+test "the check only accepts another order that the download allows" {
+  (unsure, sure) = (Download("", sample("1 -5 80, 3 -1 99")), download("1 -5 80, 3 -1 99"))
+  (turned, sources) = (sure.rows.reversed(), [places([(0, 1)]), places([(0, 0)])])
+  expect is_faithful(turned, sources, [unsure])
+  expect not is_faithful(turned, sources, [sure])
+}

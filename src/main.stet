@@ -2,7 +2,6 @@
 import cli
 import io
 import printf
-import ./breaks
 import ./folder
 import ./history
 import ./report
@@ -49,7 +48,7 @@ fn run(options: Options) -> Outcome {
   }
 
   tell(contents.notes)
-  all = breaks.settle_directions(take contents.downloads)
+  all = contents.downloads
   stitched = history.stitch(all) catch found {
     tell(report.disagreement(found, all))
     return :disagreement

@@ -1,7 +1,6 @@
 // Generates ledgers whose rows are backdated, and expects stitching to give back the posting order.
 import random { Rng }
 import time
-import ./breaks
 import ./downloads { Download }
 import ./history { History }
 import ./rows { Row }
@@ -55,7 +54,7 @@ fn stitched(edit rng: Rng, parts: [List<Row>]) -> History {
   }
 
   rng.shuffle(edit all)
-  history.stitch(breaks.settle_directions(all))
+  history.stitch(all)
 }
 
 test "downloads that are cut between postings give back the ledger" (seed: u64) {

@@ -50,7 +50,9 @@ fn weave_by_dates(all: [Download]) -> List<Entry> {
 }
 
 // Returns none if that could only repeat the weave by dates.
-fn weave_by_balances(all: [Download]) -> List<Entry>? {
+fn weave_by_balances(given: [Download]) -> List<Entry>? {
+  settled = breaks.settle_directions(given)
+  all = if settled is some(turned) { turned[..] } else { given }
   fillers = breaks.fillers(all)
   calendar = Periods.of(all, fillers, backdating.max_days)
   if calendar.are_single_days()
@@ -60,10 +62,17 @@ fn weave_by_balances(all: [Download]) -> List<Entry>? {
   }
 
   strands = List.filled_by(all.size, index => {
-    Strand(index, all[index], calendar).filled(fillers[index], all, calendar)
+    strand = Strand(index, all[index], calendar).filled(fillers[index], all, calendar)
+    Strand { ..strand, origins: strand.origins.map(place => place_as_given(place, all, given)) }
   })
 
   weave(strands, backdating.max_days)
+}
+
+fn place_as_given(place: Place, turned: [Download], given: [Download]) -> Place {
+  (row, own) = (turned[place.download].rows[place.row], given[place.download].rows)
+  if own[place.row] == row { return place }
+  Place { ..place, row: own.find(row) else panic("turning a download keeps its rows") }
 }
 
 fn weave(take strands: List<Strand>, leeway: Int) -> List<Entry> {
