@@ -29,12 +29,11 @@ pub fn Download.new(name: Str, listed: Rows) -> Download {
     is_continuous(result.rows) or every row in listed { row.amount == listed[0].amount }
   }
 
-  guess = guess_from_dates(name, listed)
+  var guess = guess_from_dates(name, listed)
   if adds_up(guess.rows) {
-    return Download {
-      ..guess,
-      is_reversible: guess.is_reversible or is_posting_order(guess.rows.reversed()),
-    }
+    is_short = backdating.can_be_posted_after(guess.first_date(), guess.last_date())
+    if is_short and is_posting_order(guess.rows.reversed()) { guess.is_reversible = true }
+    return guess
   }
 
   // Equal amounts with the wrong sign add up when they're read back in time.

@@ -17,7 +17,26 @@ data Entry { link: Link, origin: Place, places: List<Place> }
 
 // A download, ready to be woven in, with the rows that fill its breaks. `origins` runs beside
 // `links`. Only a reversible page has `backward`.
-data Strand { download: Int, links: List<Link>, origins: List<Place>, backward: List<Link>? }
+data Strand {
+  download: Int,
+  links: List<Link>,
+  origins: List<Place>,
+  backward: List<Link>?,
+  leeway: Int = 0,
+  reach: Reach = all_time,
+}
+
+// The dates of the rows that a download may be woven among. On a busy account with backdated rows,
+// one period can last for years, and it would be slow to go through all of it for each download.
+data Reach { first: Date, last: Date }
+
+const all_time = Reach {
+  first: Date { year: 0, month: 1, day: 1 },
+  last: Date { year: 9999, month: 12, day: 31 },
+}
+
+// The part of the history that may change, and a row on each side to show which balances to meet.
+data Window { start: Int, end: Int, links: List<Link> }
 
 // What comes of adding a download to a part of the history.
 type Fit = fits(List<Entry>, Cost) | clashes(Disagreement)
@@ -46,7 +65,7 @@ fn gaps_in(entries: [Entry]) -> Int { count_gaps(links_in(entries)) }
 
 fn weave_by_dates(all: [Download]) -> List<Entry> {
   calendar = Periods.of(all)
-  weave(List.filled_by(all.size, index => Strand(index, all[index], calendar)), leeway: 0)
+  weave(List.filled_by(all.size, index => Strand(index, all[index], calendar)))
 }
 
 // Returns none if that could only repeat the weave by dates.
@@ -66,7 +85,7 @@ fn weave_by_balances(given: [Download]) -> List<Entry>? {
     Strand { ..strand, origins: strand.origins.map(place => place_as_given(place, all, given)) }
   })
 
-  weave(strands, backdating.max_days)
+  weave(strands)
 }
 
 fn place_as_given(place: Place, turned: [Download], given: [Download]) -> Place {
@@ -75,16 +94,16 @@ fn place_as_given(place: Place, turned: [Download], given: [Download]) -> Place 
   Place { ..place, row: own.find(row) else panic("turning a download keeps its rows") }
 }
 
-fn weave(take strands: List<Strand>, leeway: Int) -> List<Entry> {
+fn weave(take strands: List<Strand>) -> List<Entry> {
   strands.sort_by(strand => strand.turn())
 
   var entries = List<Entry>()
   pages_start = strands.partition_point(strand => not strand.is_page())
-  for strand in strands[..pages_start] { add(edit entries, strand, leeway) }
+  for strand in strands[..pages_start] { add(edit entries, strand) }
   for pages in strands[pages_start..].chunks_by(
     page => (page.backward is none, page.first_period())
   ) {
-    add_pages(edit entries, pages, leeway)
+    add_pages(edit entries, pages)
   }
 
   // Where balances loop, a filler's own download may have put it somewhere else.
@@ -131,6 +150,16 @@ fn Strand.filled(self, fillers: Fillers, all: [Download], calendar: Periods) -> 
     links,
     origins,
     backward: if is_reversible { @backward } else { none },
+    leeway: backdating.max_days,
+    reach: Reach.around(links, backdating.max_days),
+  }
+}
+
+fn Reach.around(links: [Link], days: Int) -> Reach {
+  dates = links.map(link => link.key.date)
+  Reach {
+    first: dates.min()?.plus_days(-days) else all_time.first,
+    last: dates.max()?.plus_days(days) else all_time.last,
   }
 }
 
@@ -181,14 +210,19 @@ fn parting(a: [Entry], b: [Entry]) -> Disagreement {
 
 // Dates can't order the pages of one period. So each waits until it touches the history, and is
 // only placed by a guess if none of them does.
-fn add_pages(edit entries: List<Entry>, pages: [Strand], leeway: Int) {
-  var waiting = copy pages
+fn add_pages(edit entries: List<Entry>, pages: [Strand]) {
+  var waiting = pages.sorted_by(page => page.reach.first)
   while not waiting.is_empty() {
-    (start, end) = window_for(entries, waiting[0])
-    links = links_in(entries[start..end])
-    next =
-      pages_near(links, waiting).first_where(at => touches(links, waiting[at].links, leeway)) else 0
-    add(edit entries, waiting.remove(next), leeway)
+    // The page that was posted first starts at most the leeway after the one with the earliest
+    // date.
+    due = waiting[
+      ..waiting.partition_point(page => {
+        time.days_between(waiting[0].reach.first, page.reach.first) <= page.leeway
+      })
+    ]
+    links = window_for(entries, due).links
+    next = pages_near(links, due).first_where(at => touches(links, due[at])) else 0
+    add(edit entries, waiting.remove(next))
   }
 }
 
@@ -226,9 +260,9 @@ fn loose_ends(links: [Link]) -> List<Key> {
 }
 
 // A page that doesn't touch the history brings one more gap than the two have themselves.
-fn touches(links: [Link], page: [Link], leeway: Int) -> Bool {
-  aligned = alignment.align(links, page, leeway) catch _ { return false }
-  aligned.cost.gaps <= count_gaps(links) + count_gaps(page)
+fn touches(links: [Link], page: Strand) -> Bool {
+  aligned = alignment.align(links, page.links, page.leeway) catch _ { return false }
+  aligned.cost.gaps <= count_gaps(links) + count_gaps(page.links)
 }
 
 fn count_gaps(links: [Link]) -> Int {
@@ -240,45 +274,62 @@ fn count_gaps(links: [Link]) -> Int {
   gaps
 }
 
-// Only the download's own days can change. A row on each side shows which balances it has to meet.
-fn window_for(entries: [Entry], strand: Strand) -> (Int, Int) {
-  start = entries.partition_point(entry => entry.link.period < strand.first_period())
-  end = entries.partition_point(entry => entry.link.period <= strand.last_period())
-  (max(start - 1, 0), min(end + 1, entries.size))
+// Only rows of the downloads' own periods, and within their reach, can change. The downloads are
+// all of the same periods, and in order of reach.
+fn window_for(entries: [Entry], strands: [Strand]) -> Window {
+  var start = entries.partition_point(entry => entry.link.period < strands[0].first_period())
+  var end = entries.partition_point(entry => entry.link.period <= strands[0].last_period())
+  while start < end and entries[start].link.key.date < strands[0].reach.first { start += 1 }
+  last = strands.map(strand => strand.reach.last).max() else panic("there's a download")
+  while start < end and entries[end - 1].link.key.date > last { end -= 1 }
+
+  // Nothing may pass the row on each side, even if it's of the same period.
+  var links = links_in(entries[start..end])
+  if start > 0 {
+    start -= 1
+    links.insert(0, Link { ..entries[start].link, period: all_time.first })
+  }
+
+  if end < entries.size {
+    links.push(Link { ..entries[end].link, period: all_time.last })
+    end += 1
+  }
+
+  Window { start, end, links }
 }
 
-fn add(edit entries: List<Entry>, strand: Strand, leeway: Int) {
-  (start, end) = window_for(entries, strand)
-  window = entries[start..end]
-  var best = fit(window, entries_of(strand.download, strand.links, strand.origins), leeway)
+fn add(edit entries: List<Entry>, strand: Strand) {
+  window = window_for(entries, [strand])
+  var best = fit(entries, window, strand)
   if strand.backward is some(links) {
-    backward = entries_of(strand.download, links, strand.origins.reversed())
-    best = better(best, fit(window, backward, leeway))
+    backward = Strand { ..strand, links, origins: strand.origins.reversed() }
+    best = better(best, fit(entries, window, backward))
   }
 
   match take best {
-    :fits(merged, _) => entries.replace_range(start, end, merged)
+    :fits(merged, _) => entries.replace_range(window.start, window.end, merged)
     :clashes(disagreement) => fail disagreement
   }
 }
 
-fn entries_of(download: Int, links: [Link], origins: [Place]) -> List<Entry> {
-  List.filled_by(links.size, at => Entry {
-    link: links[at],
-    origin: origins[at],
-    places: if origins[at].download == download { [origins[at]] } else { [] },
-  })
-}
-
-fn fit(window: [Entry], added: [Entry], leeway: Int) -> Fit {
-  aligned = alignment.align(links_in(window), links_in(added), leeway) catch clash {
+fn fit(entries: [Entry], window: Window, strand: Strand) -> Fit {
+  aligned = alignment.align(window.links, strand.links, strand.leeway) catch clash {
     return :clashes(Disagreement {
-      first: window[clash.left].origin,
-      second: added[clash.right].origin,
+      first: entries[window.start + clash.left].origin,
+      second: strand.origins[clash.right],
     })
   }
 
-  :fits(woven(window, added, aligned.steps), aligned.cost)
+  added = List.filled_by(strand.links.size, at => {
+    origin = strand.origins[at]
+    Entry {
+      link: strand.links[at],
+      origin,
+      places: if origin.download == strand.download { [origin] } else { [] },
+    }
+  })
+
+  :fits(woven(entries[window.start..window.end], added, aligned.steps), aligned.cost)
 }
 
 fn better(take first: Fit, take second: Fit) -> Fit {

@@ -17,13 +17,30 @@ def ledger(size, rows_per_day):
     return rows
 
 
-def check(folder, rows, size, step, exit_code=0):
-    """Cuts `rows` into downloads with shuffled names, of which half run newest first."""
+def backdated(rows):
+    """Dates one row in twenty back by one to three days."""
+    rng = random.Random(3)
+    for date, amount, balance in rows:
+        days = rng.randint(1, 3) if rng.random() < 0.05 else 0
+        yield [str(datetime.date.fromisoformat(date) - datetime.timedelta(days)), amount, balance]
+
+
+def cut(rows, size, step):
+    return [rows[start:start + size] for start in range(0, len(rows), step)]
+
+
+def cut_by_month(rows):
+    months = {}
+    for row in rows:
+        months.setdefault(row[0][:7], []).append(row)
+    return list(months.values())
+
+
+def check(folder, rows, parts, exit_code=0, has_one_order=True):
+    """Writes `parts` as downloads with shuffled names, of which half run newest first."""
     os.mkdir(folder)
-    starts = list(range(0, len(rows), step))
-    random.Random(2).shuffle(starts)
-    for number, start in enumerate(starts):
-        part = rows[start:start + size]
+    random.Random(2).shuffle(parts)
+    for number, part in enumerate(parts):
         with open(f"{folder}/{number}.csv", "w", newline="") as file:
             csv.writer(file).writerows(part[::-1] if number % 2 else part)
 
@@ -31,17 +48,26 @@ def check(folder, rows, size, step, exit_code=0):
                          capture_output=True, text=True, timeout=120)
     assert run.returncode == exit_code, (folder, run.returncode, run.stderr[-500:])
     history = list(csv.DictReader(run.stdout.splitlines()))
-    assert [[row["date"], row["amount"], row["balance"]] for row in history] == rows, folder
+    stitched = [[row["date"], row["amount"], row["balance"]] for row in history]
+    assert stitched == rows if has_one_order else sorted(stitched) == sorted(rows), folder
 
 
 with open("profile", "w") as file:
     file.write("date = 1\namount = 2\nbalance = 3\n")
 
-check("years", ledger(300_000, 100), size=15_000, step=10_000)
+years = ledger(300_000, 100)
+check("years", years, cut(years, size=15_000, step=10_000))
+
+# With this many refunds, several orders add up where months meet. Exit code 0 says that ours does.
+posted = list(backdated(years))
+check("backdated-refunds", posted, cut_by_month(posted), has_one_order=False)
+
+posted = list(backdated([date, "7.00", f"{at * 7}.00"] for at, (date, _, _) in enumerate(years)))
+check("backdated-months", posted, cut_by_month(posted))
 
 busy_day = ledger(40_000, 40_000)
-check("overlapping-pages", busy_day, size=1_100, step=1_000)
-check("adjoining-pages", busy_day, size=1_000, step=1_000)
+check("overlapping-pages", busy_day, cut(busy_day, size=1_100, step=1_000))
+check("adjoining-pages", busy_day, cut(busy_day, size=1_000, step=1_000))
 
 wrong_amounts = [[date, "0.01", f"{at * 7}.00"] for at, (date, _, _) in enumerate(ledger(50_000, 1_000))]
-check("all-gaps", wrong_amounts, size=15_500, step=10_500, exit_code=1)
+check("all-gaps", wrong_amounts, cut(wrong_amounts, size=15_500, step=10_500), exit_code=1)
