@@ -3,6 +3,8 @@ import time { Date }
 import ./backdating
 import ./rows { Key, Row, adds_up, count_gaps }
 
+const too_many_for_chance = 20
+
 pub type Rows = List<Row> where it.size > 0
 
 // A download is reversible if its own dates and balances don't show which way it runs, as with just
@@ -107,6 +109,19 @@ fn with_each_day_reversed(all: [Row]) -> List<Row> {
   claim is_permutation(result, all)
 
   all.reversed().sorted_by(row => row.date)
+}
+
+// Whether most rows would add up if their amounts were negated, in whichever direction they've
+// been read. A few may do so by chance.
+pub fn Download.has_wrong_signs(self) -> Bool {
+  var count = 0
+  for at in 1..@rows.size {
+    (a, b) = (@rows[at - 1], @rows[at])
+    adds_up_negated = a.balance - b.amount == b.balance or b.balance - a.amount == a.balance
+    if adds_up_negated and not b.follows(a) { count += 1 }
+  }
+
+  count > max(@rows.size / 2, too_many_for_chance)
 }
 
 pub fn Download.first_date(self) -> Date { @rows[0].date }

@@ -50,3 +50,12 @@ test "the limit counts from any row that's ahead, and not just the previous one"
 test "a download that adds up both ways keeps its date order" {
   expect ordered(each("1 -5 95, 3 5 100", "3 5 100, 1 -5 95")) == "1 -5 95, 3 5 100"
 }
+
+test "wrong signs are told from chance, and from equal amounts" {
+  negated = List.filled_by(30, at => "{at + 1} {at} {-at * (at + 1) / 2}")
+  expect Download("", sample(negated.join(", "))).has_wrong_signs()
+  expect not Download("", sample(negated[..5].join(", "))).has_wrong_signs()
+
+  equal = List.filled_by(30, at => "{at + 1} 5 {5 * at}")
+  expect not Download("", sample(equal.join(", "))).has_wrong_signs()
+}

@@ -68,8 +68,11 @@ fn weave_by_dates(all: [Download]) -> List<Entry> {
   weave(List.filled_by(all.size, index => Strand(index, all[index], calendar)))
 }
 
-// Returns none if that could only repeat the weave by dates.
+// Returns none if that can do no better than the weave by dates.
 fn weave_by_balances(given: [Download]) -> List<Entry>? {
+  // Every row would be a break, to be searched for at length and filled only by chance.
+  if given.any(download => download.has_wrong_signs()) { return none }
+
   settled = breaks.settle_directions(given)
   all = if settled is some(turned) { turned[..] } else { given }
   fillers = breaks.fillers(all)

@@ -71,3 +71,13 @@ check("adjoining-pages", busy_day, cut(busy_day, size=1_000, step=1_000))
 
 wrong_amounts = [[date, "0.01", f"{at * 7}.00"] for at, (date, _, _) in enumerate(ledger(50_000, 1_000))]
 check("all-gaps", wrong_amounts, cut(wrong_amounts, size=15_500, step=10_500), exit_code=1)
+
+# With so few amounts, rows of other downloads would seem to fill most of the breaks. With
+# the wrong signs, nothing says which way each day runs.
+rng, balance, wrong_signs = random.Random(4), 0, []
+for date, _, _ in ledger(50_000, 1_000):
+    amount = rng.choice([-10, -5, 5, 10])
+    balance += amount
+    wrong_signs.append([date, f"{-amount}.00", f"{balance}.00"])
+check("wrong-signs", wrong_signs, cut(wrong_signs, size=15_000, step=10_000),
+      exit_code=1, has_one_order=False)
