@@ -57,6 +57,8 @@ pub fn settle_directions(all: [Download]) -> List<Download>? {
   all.map(download => Download { ..download, rows: pool.best_order(download), other_orders: [] })
 }
 
+// A download may add up against its dates by chance, if the balance comes back around a missing
+// row. So date order wins if its breaks can all be filled.
 fn Pool.best_order(self, download: Download) -> Rows {
   if download.other_orders.is_empty() { return download.rows }
 
@@ -64,7 +66,8 @@ fn Pool.best_order(self, download: Download) -> Rows {
   for order in download.other_orders {
     filled = @fillers(order).size
     left_open = count_gaps(order) - filled
-    if filled > 0 and left_open < fewest { (best, fewest) = (order, left_open) }
+    is_better = left_open < fewest or (left_open == 0 and adds_up(best))
+    if filled > 0 and is_better { (best, fewest) = (order, left_open) }
   }
 
   best

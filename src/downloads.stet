@@ -10,7 +10,7 @@ pub type Rows = List<Row> where it.size > 0
 // A download is reversible if its own dates and balances don't show which way it runs, as with just
 // a purchase and its refund. The downloads around it then decide.
 //
-// One with breaks may have `other_orders`, which would add up if other downloads filled theirs.
+// `other_orders` have breaks, but may still be right if other downloads fill them.
 pub data Download {
   name: Text,
   rows: Rows,
@@ -41,8 +41,13 @@ pub fn Download.new(name: Str, listed: Rows) -> Download {
   // Equal amounts with the wrong sign add up when they're read back in time.
   backward = listed.reversed()
   if listed.any(row => row.amount != listed[0].amount) {
-    if is_posting_order(listed) { return Download { name, rows: listed } }
-    if is_posting_order(backward) { return Download { name, rows: backward } }
+    if is_posting_order(listed) {
+      return Download { name, rows: listed, other_orders: [guess.rows] }
+    }
+
+    if is_posting_order(backward) {
+      return Download { name, rows: backward, other_orders: [guess.rows] }
+    }
   }
 
   var other_orders = List<Rows>()

@@ -185,3 +185,10 @@ test "the check only accepts another order that the download allows" {
   expect is_faithful(turned, sources, [unsure])
   expect not is_faithful(turned, sources, [sure])
 }
+
+test "a download with a hole isn't turned by chance, if another has the missing row" {
+  holed = "2 -5 95, 4 12 100"
+  full = each("2 -5 95, 3 -7 88, 4 12 100", "1 1 100, 2 -5 95, 3 -7 88, 4 12 100, 5 -1 99")
+  expect read_and_stitched([holed]) == "4 12 100, 2 -5 95"
+  expect read_and_stitched([holed, full]) == full
+}

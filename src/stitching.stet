@@ -44,19 +44,26 @@ type Fit = fits(List<Entry>, Cost) | clashes(Disagreement)
 // Returns the places where each row of the history was seen, oldest row first.
 //
 // Balances may meet by chance. So the dates are trusted first, and are only overruled if that
-// settles a disagreement or closes a gap.
+// settles a disagreement, closes a gap or merges a repeat.
 pub fn stitch(all: [Download]) -> List<List<Place>> {
   by_dates = weave_by_dates(all) catch found {
     return places_of(weave_by_balances(all) else fail found)
   }
 
-  if gaps_in(by_dates) > 0
+  is_in_doubt = gaps_in(by_dates) > 0 or all.any(download => not download.other_orders.is_empty())
+  if is_in_doubt
       and (weave_by_balances(all) catch _ { none }) is some(by_balances)
-      and gaps_in(by_balances) < gaps_in(by_dates) {
+      and improves_on(by_balances, by_dates) {
     return places_of(by_balances)
   }
 
   places_of(by_dates)
+}
+
+// A row is never repeated to close a gap.
+fn improves_on(new: [Entry], known: [Entry]) -> Bool {
+  (more_rows, more_gaps) = (new.size - known.size, gaps_in(new) - gaps_in(known))
+  more_rows <= 0 and more_gaps <= 0 and more_rows + more_gaps < 0
 }
 
 fn places_of(entries: [Entry]) -> List<List<Place>> { entries.map(entry => entry.places) }
