@@ -192,3 +192,10 @@ test "a download with a hole isn't turned by chance, if another has the missing 
   expect read_and_stitched([holed]) == "4 12 100, 2 -5 95"
   expect read_and_stitched([holed, full]) == full
 }
+
+test "a backdated row doesn't make room for two versions of the days that it spans" {
+  (settled, backdated) = ("2 -1 99, 3 -2 97, 4 -3 94", "1 -4 90")
+  other = each("2 -2 98, 3 -2 96, 4 -3 93", "2 -1 99, 3 -3 96, 4 -3 93", "3 7 700")
+  expect stitched([settled, backdated]) == "{settled}, {backdated}"
+  expect stitched([settled, backdated, other]) fails Disagreement { .. }
+}

@@ -3,8 +3,10 @@ import random { Rng }
 import time
 import ./downloads { Download }
 import ./history { History }
-import ./rows { Row }
+import ./periods { Periods }
+import ./rows { Row, adds_up }
 import ./samples { figure, january }
+import ./stitching { Disagreement }
 
 const tries = 50
 
@@ -46,7 +48,7 @@ fn cut_by_date(edit rng: Rng, all: [Row]) -> List<List<Row>> {
 }
 
 // The downloads come in any order, and each runs either way.
-fn stitched(edit rng: Rng, parts: [List<Row>]) -> History {
+fn downloaded(edit rng: Rng, parts: [List<Row>]) -> List<Download> {
   var all = List<Download>()
   for part in parts {
     if part.is_empty() { continue }
@@ -54,7 +56,11 @@ fn stitched(edit rng: Rng, parts: [List<Row>]) -> History {
   }
 
   rng.shuffle(edit all)
-  history.stitch(all)
+  all
+}
+
+fn stitched(edit rng: Rng, parts: [List<Row>]) -> History {
+  history.stitch(downloaded(edit rng, parts))
 }
 
 test "downloads that are cut between postings give back the ledger" (seed: u64) {
@@ -111,5 +117,23 @@ test "a real gap is reported to the cent, and hides no other join" (seed: u64) {
     result = stitched(edit rng, parts)
     expect result.rows == before + after
     expect result.gap_count() == 1 and result.gaps[missing] == all[missing].amount
+  }
+}
+
+test "a download is refused beside a version with another amount" (seed: u64) {
+  var rng = random.new(seed)
+  for size in 2..tries {
+    parts = cut_by_date(edit rng, ledger(edit rng, size))
+    part = parts.first_where(part => part.size > 1 and adds_up(part)) else continue
+
+    // The first row settled for a cent more, which changes every balance.
+    var changed = part.map(row => Row { ..row, balance: row.balance + 0.01 })
+    changed[0].amount += 0.01
+    all = downloaded(edit rng, parts + [changed])
+
+    // Within one period of the downloads' own, two versions look like a missing refund.
+    calendar = Periods.of(all)
+    if calendar.start_of(part[0].date) == calendar.start_of(part[part.size - 1].date) { continue }
+    expect history.stitch(all) fails Disagreement { .. }
   }
 }

@@ -46,8 +46,10 @@ type Fit = fits(List<Entry>, Cost) | clashes(Disagreement)
 // Balances may meet by chance. So the dates are trusted first, and are only overruled if that
 // settles a disagreement, closes a gap or merges a repeat.
 pub fn stitch(all: [Download]) -> List<List<Place>> {
-  by_dates = weave_by_dates(all) catch found {
-    return places_of(weave_by_balances(all) else fail found)
+  by_dates = weave(strands_by_dates(all)) catch found {
+    by_balances = weave_by_balances(all) else fail found
+    refuse_unsettled(by_balances, all)
+    return places_of(by_balances)
   }
 
   is_in_doubt = gaps_in(by_dates) > 0 or all.any(download => not download.other_orders.is_empty())
@@ -70,9 +72,9 @@ fn places_of(entries: [Entry]) -> List<List<Place>> { entries.map(entry => entry
 fn links_in(entries: [Entry]) -> List<Link> { entries.map(entry => entry.link) }
 fn gaps_in(entries: [Entry]) -> Int { count_gaps(links_in(entries)) }
 
-fn weave_by_dates(all: [Download]) -> List<Entry> {
+fn strands_by_dates(all: [Download]) -> List<Strand> {
   calendar = Periods.of(all)
-  weave(List.filled_by(all.size, index => Strand(index, all[index], calendar)))
+  List.filled_by(all.size, index => Strand(index, all[index], calendar))
 }
 
 // Returns none if that can do no better than the weave by dates.
@@ -185,6 +187,39 @@ fn Strand.is_page(self) -> Bool { @first_period() == @last_period() }
 fn Strand.turn(self) -> (Bool, Bool, Date, Int) {
   start = @first_period()
   (@is_page(), @backward is not none, start, -@links.partition_point(link => link.period == start))
+}
+
+// Longer periods also make room to lay contradictory downloads side by side, with a gap between. So
+// where two disagree by their dates, that's only settled if the history joins the rows in question.
+fn refuse_unsettled(entries: [Entry], all: [Download]) {
+  if gaps_in(entries) == 0 { return }
+
+  (stretches, strands) = (stretches_of(entries, all), strands_by_dates(all))
+  dates = strands.map(strand => Reach.around(strand.links, days: 0))
+  for a in 0..all.size {
+    for b in 0..a {
+      if dates[a].last < dates[b].first or dates[b].last < dates[a].first { continue }
+      if (stretches[a] + stretches[b]).all(stretch => stretch == stretches[a][0]) { continue }
+
+      _ = weave([strands[b], strands[a]]) catch found {
+        (first, second) = (found.first, found.second)
+        if stretches[first.download][first.row] != stretches[second.download][second.row] {
+          fail found
+        }
+      }
+    }
+  }
+}
+
+// For each row of each download, how many of the history's gaps come before it.
+fn stretches_of(entries: [Entry], all: [Download]) -> List<List<Int>> {
+  var stretches = all.map(download => List.filled(download.rows.size, 0)), gaps = 0
+  for at, entry in entries {
+    if at > 0 and not entry.link.key.follows(entries[at - 1].link.key) { gaps += 1 }
+    for place in entry.places { stretches[place.download][place.row] = gaps }
+  }
+
+  stretches
 }
 
 // Two downloads may share the start of a day and then differ. They can still be laid end to end,
