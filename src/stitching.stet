@@ -1,12 +1,10 @@
 // Weaves downloads into one sequence, one download at a time.
-import time { Date }
+import time
 import ./alignment { Cost, Link, Step }
-import ./backdating
-import ./breaks { Fillers }
 import ./downloads { Download, Place }
 import ./money { Money }
-import ./periods { Periods }
 import ./rows { Key }
+import ./strands { Reach, Strand, all_time }
 
 // No history can hold both of these rows' downloads.
 pub data Disagreement { first: Place, second: Place }
@@ -14,26 +12,6 @@ pub data Disagreement { first: Place, second: Place }
 // A row of the history so far, and each place where it was seen. One that fills a break has no
 // places until its own download is woven in. A disagreement names it by its `origin`.
 data Entry { link: Link, origin: Place, places: List<Place> }
-
-// A download, ready to be woven in, with the rows that fill its breaks. `origins` runs beside
-// `links`. Only a reversible page has `backward`.
-data Strand {
-  download: Int,
-  links: List<Link>,
-  origins: List<Place>,
-  backward: List<Link>?,
-  leeway: Int = 0,
-  reach: Reach = all_time,
-}
-
-// The dates of the rows that a download may be woven among. On a busy account with backdated rows,
-// one period can last for years, and it would be slow to go through all of it for each download.
-data Reach { first: Date, last: Date }
-
-const all_time = Reach {
-  first: Date { year: 0, month: 1, day: 1 },
-  last: Date { year: 9999, month: 12, day: 31 },
-}
 
 // The part of the history that may change, and a row on each side to show which balances to meet.
 data Window { start: Int, end: Int, links: List<Link> }
@@ -46,7 +24,7 @@ type Fit = fits(List<Entry>, Cost) | clashes(Disagreement)
 // Balances may meet by chance. So the dates are trusted first, and are only overruled if that
 // settles a disagreement, closes a gap or merges a repeat.
 pub fn stitch(all: [Download]) -> List<List<Place>> {
-  by_dates = weave(strands_by_dates(all)) catch found {
+  by_dates = weave(strands.by_dates(all)) catch found {
     by_balances = weave_by_balances(all) else fail found
     refuse_unsettled(by_balances, all)
     return places_of(by_balances)
@@ -72,49 +50,15 @@ fn places_of(entries: [Entry]) -> List<List<Place>> { entries.map(entry => entry
 fn links_in(entries: [Entry]) -> List<Link> { entries.map(entry => entry.link) }
 fn gaps_in(entries: [Entry]) -> Int { count_gaps(links_in(entries)) }
 
-fn strands_by_dates(all: [Download]) -> List<Strand> {
-  calendar = Periods.of(all)
-  List.filled_by(all.size, index => Strand(index, all[index], calendar))
-}
+fn weave_by_balances(all: [Download]) -> List<Entry>? { weave(try strands.by_balances(all)) }
 
-// Returns none if that can do no better than the weave by dates.
-fn weave_by_balances(given: [Download]) -> List<Entry>? {
-  // Every row would be a break, to be searched for at length and filled only by chance.
-  if given.any(download => download.has_wrong_signs()) { return none }
-
-  settled = breaks.settle_directions(given)
-  all = if settled is some(turned) { turned[..] } else { given }
-  fillers = breaks.fillers(all)
-  calendar = Periods.of(all, fillers, backdating.max_days)
-  if calendar.are_single_days()
-      and fillers.all(found => found.is_empty())
-      and all.all(download => download.rows.size > 1) {
-    return none
-  }
-
-  strands = List.filled_by(all.size, index => {
-    strand = Strand(index, all[index], calendar).filled(fillers[index], all, calendar)
-    Strand { ..strand, origins: strand.origins.map(place => place_as_given(place, all, given)) }
-  })
-
-  weave(strands)
-}
-
-fn place_as_given(place: Place, turned: [Download], given: [Download]) -> Place {
-  (row, own) = (turned[place.download].rows[place.row], given[place.download].rows)
-  if own[place.row] == row { return place }
-  Place { ..place, row: own.find(row) else panic("turning a download keeps its rows") }
-}
-
-fn weave(take strands: List<Strand>) -> List<Entry> {
-  strands.sort_by(strand => strand.turn())
+fn weave(take all: List<Strand>) -> List<Entry> {
+  all.sort_by(strand => strand.turn())
 
   var entries = List<Entry>()
-  pages_start = strands.partition_point(strand => not strand.is_page())
-  for strand in strands[..pages_start] { add(edit entries, strand) }
-  for pages in strands[pages_start..].chunks_by(
-    page => (page.backward is none, page.first_period())
-  ) {
+  pages_start = all.partition_point(strand => not strand.is_page())
+  for strand in all[..pages_start] { add(edit entries, strand) }
+  for pages in all[pages_start..].chunks_by(page => (page.backward is none, page.first_period())) {
     add_pages(edit entries, pages)
   }
 
@@ -124,84 +68,19 @@ fn weave(take strands: List<Strand>) -> List<Entry> {
   entries
 }
 
-fn Strand.new(index: Int, download: Download, calendar: Periods) -> Strand {
-  links = alignment.links_of(download.rows, calendar)
-  Strand {
-    download: index,
-    links,
-    origins: List.filled_by(download.rows.size, row => Place { download: index, row }),
-    backward: if download.is_reversible and links.all(link => link.period == links[0].period) {
-      alignment.links_of(download.rows.reversed(), calendar)
-    } else {
-      none
-    },
-  }
-}
-
-fn Strand.filled(self, fillers: Fillers, all: [Download], calendar: Periods) -> Strand {
-  var links = List<Link>(), origins = List<Place>()
-  for row, link in @links {
-    // A loop that may be hidden here could belong elsewhere too, so it's only given room.
-    if link.tie is :loose and fillers.get(row) is some(places) {
-      for place in places {
-        key = place.key_in(all)
-        links.push(Link { key, period: calendar.start_of(key.date), tie: :by_balance })
-        origins.push(place)
-      }
-    }
-
-    links.push(if fillers.has(row) { Link { ..link, tie: :by_balance } } else { link })
-    origins.push(@origins[row])
-  }
-
-  // A filled break settles the direction. One row has none, and mustn't wait with the reversible
-  // downloads if it's all that joins two pages.
-  is_reversible = links.size == @links.size and links.size > 1
-  Strand {
-    download: @download,
-    links,
-    origins,
-    backward: if is_reversible { @backward } else { none },
-    leeway: backdating.max_days,
-    reach: Reach.around(links, backdating.max_days),
-  }
-}
-
-fn Reach.around(links: [Link], days: Int) -> Reach {
-  dates = links.map(link => link.key.date)
-  Reach {
-    first: dates.min()?.plus_days(-days) else all_time.first,
-    last: dates.max()?.plus_days(days) else all_time.last,
-  }
-}
-
-fn Strand.first_period(self) -> Date { @links[0].period }
-fn Strand.last_period(self) -> Date { @links[@links.size - 1].period }
-
-// A page is a download that lies within one period, such as part of a busy day.
-fn Strand.is_page(self) -> Bool { @first_period() == @last_period() }
-
-// Downloads that see more of a day go first. Two partial views of a day whose balance loops could
-// otherwise be overlapped too far, and leave no room for the whole day. A reversible download goes
-// last, when there's most to show which way it runs.
-fn Strand.turn(self) -> (Bool, Bool, Date, Int) {
-  start = @first_period()
-  (@is_page(), @backward is not none, start, -@links.partition_point(link => link.period == start))
-}
-
 // Longer periods also make room to lay contradictory downloads side by side, with a gap between. So
 // where two disagree by their dates, that's only settled if the history joins the rows in question.
 fn refuse_unsettled(entries: [Entry], all: [Download]) {
   if gaps_in(entries) == 0 { return }
 
-  (stretches, strands) = (stretches_of(entries, all), strands_by_dates(all))
-  dates = strands.map(strand => Reach.around(strand.links, days: 0))
+  (stretches, dated) = (stretches_of(entries, all), strands.by_dates(all))
+  dates = dated.map(strand => Reach.around(strand.links, days: 0))
   for a in 0..all.size {
     for b in 0..a {
       if dates[a].last < dates[b].first or dates[b].last < dates[a].first { continue }
       if (stretches[a] + stretches[b]).all(stretch => stretch == stretches[a][0]) { continue }
 
-      _ = weave([strands[b], strands[a]]) catch found {
+      _ = weave([dated[b], dated[a]]) catch found {
         (first, second) = (found.first, found.second)
         if stretches[first.download][first.row] != stretches[second.download][second.row] {
           fail found
@@ -321,11 +200,11 @@ fn count_gaps(links: [Link]) -> Int {
 
 // Only rows of the downloads' own periods, and within their reach, can change. The downloads are
 // all of the same periods, and in order of reach.
-fn window_for(entries: [Entry], strands: [Strand]) -> Window {
-  var start = entries.partition_point(entry => entry.link.period < strands[0].first_period())
-  var end = entries.partition_point(entry => entry.link.period <= strands[0].last_period())
-  while start < end and entries[start].link.key.date < strands[0].reach.first { start += 1 }
-  last = strands.map(strand => strand.reach.last).max() else panic("there's a download")
+fn window_for(entries: [Entry], added: [Strand]) -> Window {
+  var start = entries.partition_point(entry => entry.link.period < added[0].first_period())
+  var end = entries.partition_point(entry => entry.link.period <= added[0].last_period())
+  while start < end and entries[start].link.key.date < added[0].reach.first { start += 1 }
+  last = added.map(strand => strand.reach.last).max() else panic("there's a download")
   while start < end and entries[end - 1].link.key.date > last { end -= 1 }
 
   // Nothing may pass the row on each side, even if it's of the same period.
