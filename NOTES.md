@@ -1,32 +1,43 @@
 # Notes
 
 ## Open questions about the spec
-- **What if two downloads can't both be right,** as when a pending payment settled for another
-  amount? The spec only speaks of gaps. Keeping both versions would count rows twice, and choosing
-  one would lose rows, so the command names the two rows and writes no history.
-- **What if the bank changed, reordered or redated the rows of the one day where two downloads
-  meet?** That can look just like a missing refund. Both versions are then kept, with a gap between
-  them, and the report says to check for rows listed twice.
-- **What if an overlap lines up in more than one way?** That takes a balance that comes back to the
-  same value within a day, as with a purchase, its refund and the same purchase again. The command
-  takes the longest overlap, and notes the day unless one download runs through all of it.
+- **What if a row is backdated right beside a real gap?** The balances can't place it then, so its
+  date does. That can show as several gaps for one missing download. If its date falls among rows
+  that another download shows side by side, it looks like a contradiction, and the folder is refused.
 
 ## Rules that must always hold
 1. No row of a download is lost. Two identical purchases within one download both survive.
 2. A row that several downloads share appears once, however each of them words it.
 3. Each balance equals the previous one plus the row's amount, to the cent, or a gap is reported
    there. No gap is reported anywhere else.
-4. No row is invented or altered, least of all to close a gap.
+4. No row is invented, altered or given another date, least of all to close a gap.
 5. A row that can't be read stops the command. It's never guessed at or silently left out.
 6. The downloads are never changed.
+7. If the downloads hold every row, each lists its rows in posting order or the reverse, no balance
+   comes up twice, and no row is backdated beyond README.md's limit, the history has each row once,
+   in posting order, with no gap. A download of several equal amounts may be read the wrong way.
+8. If two downloads can't both be right, as when a pending payment settled for another amount, the
+   command names two of their rows and writes no history.
+9. If the bank changed, reordered or redated the rows of the one day where two downloads meet, that
+   can look just like a missing refund. Both versions are kept, with a gap between them, and the
+   report says to check for rows listed twice.
+10. If an overlap lines up in more than one way, as with a purchase, its refund and the same purchase
+    again, the longest is taken. The report notes the day, unless one download runs through all of it.
 
 ## Other rules
 - A shared row keeps the wording of the download that starts earliest, or of the first by name.
 - A break within a download is a gap too, unless another download has the missing rows.
 - A download may list its days one way and each day's rows the other way.
-- A download that adds up in just one direction is read that way, within README.md's limit on
-  backdating. If its amounts are all equal, its dates count for more, since wrong signs look the same.
-- A backdated row stays where its balance puts it, so the history's dates can step back.
+- A download that only adds up against its dates stays in date order if other downloads fill all its
+  breaks that way. Reading it backward could count a shared row twice.
+- A download follows one with later dates if their balances meet, within the limit on backdating,
+  and neither end meets another row in date order. That goes even for downloads of one row.
+- Rows that add up to zero may go between two rows of a download, if they're dated outside all of it.
+- If a download's own dates step back over several days, those count as one day for rule 9.
+- If filling the breaks would bring a disagreement, or leave no fewer gaps, none in the folder is
+  filled out of date order. Nor is any if over 20 rows of a download, and most of them, have the
+  wrong sign.
+- Rule 7 counts the balance before the first row too.
 - If neither dates nor balances give the order of two stretches of a day, or the direction of a
   download, the order is a guess. Any gap that results is reported.
 - Every row needs a date, an amount and a balance. Pending rows and totals need a `skip` setting.

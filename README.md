@@ -35,10 +35,17 @@ seen. Keep one account in a folder.
 A bank may date a purchase by the day it was made, but run the balance in the order of posting. The
 history follows the balances, so its dates can step back.
 
+- Where rows of other downloads fill a break in a download, so that the balances join at both ends,
+  they go in that break.
 - A download that adds up in just one direction is read that way, unless its amounts are all equal.
 
-**The limit is 7 days.** This applies where it leaves no row dated more than 7 days before a row
-that's ahead of it in that download. Beyond that, you may get a gap or a disagreement.
+**The limit is 7 days.** Both rules apply where they leave no row dated more than 7 days before a row
+that's ahead of it in that break or download. A break includes the row on each side of it, and
+exactly 7 days is within the limit. Beyond it, you may get a gap or a disagreement.
+
+Where balances repeat, so that several orders add up, date order is kept if it's one of them. If they
+repeat again and again among backdated rows, the command can miss the order that adds up, and report
+a gap or a disagreement.
 
 ## Profiles
 A profile names the columns by their headings:
@@ -71,17 +78,21 @@ A profile names the columns by their headings:
 - In the stitched history, each balance equals the previous one plus the row's amount, or that row
   has a gap of exactly the difference. No other row has one. Printing this is only tested.
 - Putting a download's rows oldest first loses none, and adds or alters none.
+- A download that adds up from its top or its bottom, within the limit on backdating, is put in an
+  order that adds up, unless its amounts are all equal. Which order that is, and that the history
+  keeps it, is only tested.
 - Only the step that writes the history can change a file, and it only runs once `--out` has been
   checked. That this check spots the profile, or a file in the folder, is only tested.
 
 **Checked on every run,** before anything is written
-- Each row that was read is in the history, in its download's order, and no two rows of one download
-  are merged.
+- Each row that was read is in the history, in an order in which its download can be read, and no two
+  rows of one download are merged.
 - Each row of the history is a copy of one that was read.
 
 **Only tested**
-- That a shared row appears just once, that rows end up in the right order, and that contradictions
-  are noticed. The tests cut generated ledgers of up to 300,000 rows into downloads.
+- That a shared row appears just once, that breaks are filled, that rows end up in the right order,
+  and that contradictions are noticed. The tests cut generated ledgers of up to 300,000 rows into
+  downloads, with and without backdated rows.
 - Reading profiles, files, dates and amounts; the report; and the exit codes.
 
 Balances can't reveal missing rows that add up to zero, or anything before the first row or after

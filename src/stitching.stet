@@ -137,17 +137,17 @@ fn parting(a: [Entry], b: [Entry]) -> Disagreement {
 fn add_pages(edit entries: List<Entry>, pages: [Strand]) {
   var waiting = pages.sorted_by(page => page.reach.first)
   while not waiting.is_empty() {
-    // The page that was posted first starts at most the leeway after the one with the earliest
-    // date.
-    due = waiting[
-      ..waiting.partition_point(page => {
-        time.days_between(waiting[0].reach.first, page.reach.first) <= page.leeway
-      })
-    ]
+    due = waiting[..count_due(waiting)]
     links = window_for(entries, due).links
     next = pages_near(links, due).first_where(at => touches(links, due[at])) else 0
     add(edit entries, waiting.remove(next))
   }
+}
+
+// How many of these pages, which are in order of reach, could have been posted before all the rest.
+fn count_due(pages: [Strand]) -> Int {
+  earliest = pages[0].reach.first
+  pages.partition_point(page => time.days_between(earliest, page.reach.first) <= page.leeway)
 }
 
 // Returns the indexes of the pages that seem to overlap `links`, and then of those that seem to
