@@ -1,6 +1,10 @@
 # Notes
 
 ## Open questions about the spec
+- **What if the balance comes back around a missing download?** Say the 1st takes it from 100 to 95,
+  the 2nd is missing, and the 3rd takes it from 90 to 100. That's just what a purchase backdated from
+  the 3rd looks like, so rule 7 puts the 3rd first, and no gap is reported. It only happens within the
+  limit on backdating, and if no other row meets those ends. The report notes the join.
 - **What if a row is backdated right beside a real gap?** The balances can't place it then, so its
   date does. That can show as several gaps for one missing download. If its date falls among rows
   that another download shows side by side, it looks like a contradiction, and the folder is refused.

@@ -199,3 +199,10 @@ test "a backdated row doesn't make room for two versions of the days that it spa
   expect stitched([settled, backdated]) == "{settled}, {backdated}"
   expect stitched([settled, backdated, other]) fails Disagreement { .. }
 }
+
+test "around a missing day, a balance that comes back only joins ends that meet no other row" {
+  (first, third) = ("2 -5 95", "4 10 100")
+  expect stitched([first, third]) == "{third}, {first}"
+  expect stitched(["1 1 100", first, third]) == "1 1 100, {first}, {third}"
+  expect stitched([first, third, "5 1 101"]) == "{first}, {third}, 5 1 101"
+}
