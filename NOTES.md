@@ -38,8 +38,8 @@
   and neither end meets another row in date order. That goes even for downloads of one row.
 - Rows that add up to zero may go between two rows of a download, if they're dated outside all of it.
 - If a download's own dates step back over several days, those count as one day for rule 9.
-- If filling the breaks would bring a disagreement, or leave no fewer gaps, none in the folder is
-  filled out of date order. Nor is any if over 20 rows of a download, and most of them, have the
+- If filling the breaks would bring a disagreement, leave no fewer gaps, or chain joins that step back
+  more than the limit in all, none in the folder is filled or joined out of date order. Nor is any if over 20 rows of a download, and most of them, have the
   wrong sign.
 - Rule 7 counts the balance before the first row too.
 - If neither dates nor balances give the order of two stretches of a day, or the direction of a

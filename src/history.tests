@@ -206,3 +206,14 @@ test "around a missing day, a balance that comes back only joins ends that meet 
   expect stitched(["1 1 100", first, third]) == "1 1 100, {first}, {third}"
   expect stitched([first, third, "5 1 101"]) == "{first}, {third}, 5 1 101"
 }
+
+test "joins that are each within 7 days don't add up to more" {
+  (first, third) = ("4 -5 90", "11 -10 105")
+  expect stitched([first, "8 -10 95", third]) == "{third}, 8 -10 95, {first}"
+  expect stitched([first, "8 -10 95", "12 -10 105"]) == "{first}, 8 -10 95, 12 -10 105"
+}
+
+test "the limit on a row that fills a break counts from that break alone" {
+  expect stitched(["20 -1 99, 14 -2 97, 14 -4 90", "10 -3 94"])
+    == "20 -1 99, 14 -2 97, 10 -3 94, 14 -4 90"
+}

@@ -1,8 +1,9 @@
 // Cuts generated ledgers into downloads, and expects stitching to give back what was downloaded.
-import time
+import random
+import time { Date }
 import ./downloads { Download }
 import ./history
-import ./rows { Row, count_gaps }
+import ./rows { Row, adds_up, count_gaps }
 import ./samples { figure, january }
 
 // With so few amounts, identical purchases and balances that loop are common.
@@ -70,34 +71,69 @@ test "downloads of whole days give back exactly their rows" (events: List<Event>
   if events.is_empty() { return }
   all = ledger(events)
   parts = cuts.map(cut => cut.of_days(all))
-  (stitched, downloaded) = (stitched_lines(parts), downloaded_lines(parts))
-  expect stitched.sorted() == downloaded
-
-  // Around a missing day, a later download may end on the balance that an earlier one starts from.
-  // That's just what backdated rows look like, and the only reason to leave date order.
-  dates = stitched.map(line => all[line].date)
-  if not dates.is_sorted() {
-    expect count_gaps(stitched.map(line => all[line]))
-      < count_gaps(downloaded.map(line => all[line]))
-    for at in 1..dates.size { expect time.days_between(dates[at], dates[at - 1]) <= 7 }
-    return
-  }
-
-  // Nothing may say in which order the rows of a download belong if they add up in both directions.
-  unsure = parts.filter(part => adds_up_in_reverse(part)).map(part => part[0].date)
-  expect stitched.filter(line => not unsure.has(all[line].date)).is_sorted()
+  expect_ledger_order(stitched_lines(parts).map(line => all[line]), parts)
 }
 
-fn adds_up_in_reverse(part: [Row]) -> Bool {
-  for at in 1..part.size {
-    (earlier, later) = (part[at - 1], part[at])
-    if earlier.date != later.date or later.balance + earlier.amount != earlier.balance {
-      return false
+// Generated cuts seldom leave a day out between two balances that meet, but these often do.
+test "so do short downloads with days missing between them" (seed: u64) {
+  var rng = random.new(seed)
+  for _ in 0..50 {
+    all = ledger(List.filled_by(16, _ => Event {
+      payment: Payment.all[rng.below(Payment.all.size)],
+      starts_a_day: rng.chance(0.7),
+    }))
+
+    cuts = List.filled_by(4, _ => Cut { start: u8(rng.below(16)), size: u8(rng.below(3)) })
+    parts = cuts.map(cut => cut.of_days(all))
+    expect_ledger_order(stitched_lines(parts).map(line => all[line]), parts)
+  }
+}
+
+fn expect_ledger_order(stitched: [Row], parts: [List<Row>]) {
+  lines = stitched.map(row => row.line)
+  expect lines.sorted() == downloaded_lines(parts)
+
+  // Nothing may say in which order the rows of a download belong if they add up in both directions.
+  // One of several days can only have been turned if the dates step back.
+  is_by_date = stitched.map(row => row.date).is_sorted()
+  unsure = parts
+    .filter(part => adds_up(part.reversed()))
+    .filter(part => part[0].date == part[part.size - 1].date or not is_by_date)
+    .flat_map(part => part.map(row => row.date))
+  doubtful = days_in_doubt(parts)
+  for at, row in stitched {
+    for ahead in stitched[..at] {
+      days_back = time.days_between(row.date, ahead.date)
+      expect days_back <= 7
+      for days in 0..days_back { expect doubtful.has(days_after(row.date, days)) }
+      if days_back == 0 { expect ahead.line < row.line or unsure.has(row.date) }
     }
   }
 
-  true
+  // Date order is only left to close a gap, though a wrong guess at a direction may add another.
+  if not is_by_date and not parts.any(part => part.size > 1 and adds_up(part.reversed())) {
+    expect count_gaps(stitched) < count_gaps(stitched.sorted_by(row => row.line))
+  }
 }
+
+// Around a missing day, a later download may end on the balance that an earlier one starts from.
+// That's just what backdated rows look like, and the only reason to leave date order. This returns
+// each day that the next one may come before.
+fn days_in_doubt(parts: [List<Row>]) -> Set<Date> {
+  ends = parts.flat_map(part => [part[0], part[part.size - 1]])
+  var doubtful = Set<Date>()
+  for end in ends {
+    for start in ends {
+      days_back = time.days_between(start.date, end.date)
+      if not start.follows(end) or days_back > 7 { continue }
+      for days in 0..days_back { doubtful.add(days_after(start.date, days)) }
+    }
+  }
+
+  doubtful
+}
+
+fn days_after(date: Date, days: Int) -> Date { date.plus_days(days) else panic("not a date") }
 
 test "downloads that are cut anywhere give back each row once" (
   events: List<Event>,

@@ -1,6 +1,7 @@
 // Weaves downloads into one sequence, one download at a time.
 import time
 import ./alignment { Cost, Link, Step }
+import ./backdating { can_be_posted_after }
 import ./downloads { Download, Place }
 import ./money { Money }
 import ./rows { Key }
@@ -33,17 +34,45 @@ pub fn stitch(all: [Download]) -> List<List<Place>> {
   is_in_doubt = gaps_in(by_dates) > 0 or all.any(download => not download.other_orders.is_empty())
   if is_in_doubt
       and (weave_by_balances(all) catch _ { none }) is some(by_balances)
-      and improves_on(by_balances, by_dates) {
+      and improves_on(by_balances, by_dates, all.size) {
     return places_of(by_balances)
   }
 
   places_of(by_dates)
 }
 
-// A row is never repeated to close a gap.
-fn improves_on(new: [Entry], known: [Entry]) -> Bool {
+// A row is never repeated to close a gap, nor put further out of date order than the limit.
+fn improves_on(new: [Entry], known: [Entry], download_count: Int) -> Bool {
   (more_rows, more_gaps) = (new.size - known.size, gaps_in(new) - gaps_in(known))
-  more_rows <= 0 and more_gaps <= 0 and more_rows + more_gaps < 0
+  more_rows <= 0
+    and more_gaps <= 0
+    and more_rows + more_gaps < 0
+    and count_past_limit(new, download_count) <= count_past_limit(known, download_count)
+}
+
+// Joins that are each within the limit on backdating may add up to more. Rows that fill a break are
+// left out, since their limit is counted within that break.
+fn count_past_limit(entries: [Entry], download_count: Int) -> Int {
+  var is_filler = List.filled(entries.size, false), latest = List<Int?>.filled(download_count, none)
+  for at, entry in entries {
+    for place in entry.places {
+      if latest[place.download] is some(before)
+          and not entry.link.key.follows(entries[before].link.key) {
+        for between in before + 1..at { is_filler[between] = true }
+      }
+
+      latest[place.download] = at
+    }
+  }
+
+  var count = 0, ahead = all_time.first
+  for at, entry in entries {
+    if is_filler[at] { continue }
+    if not can_be_posted_after(entry.link.key.date, ahead) { count += 1 }
+    ahead = max(ahead, entry.link.key.date)
+  }
+
+  count
 }
 
 fn places_of(entries: [Entry]) -> List<List<Place>> { entries.map(entry => entry.places) }
