@@ -8,6 +8,7 @@
 - **What if a row is backdated right beside a real gap?** The balances can't place it then, so its
   date does. That can show as several gaps for one missing download. If its date falls among rows
   that another download shows side by side, it looks like a contradiction, and the folder is refused.
+  So is a folder where its date would have a shared row listed on both sides of the gap.
 
 ## Rules that must always hold
 1. No row of a download is lost. Two identical purchases within one download both survive.

@@ -217,3 +217,9 @@ test "the limit on a row that fills a break counts from that break alone" {
   expect stitched(["20 -1 99, 14 -2 97, 14 -4 90", "10 -3 94"])
     == "20 -1 99, 14 -2 97, 10 -3 94, 14 -4 90"
 }
+
+test "a shared row isn't listed again after a gap, wherever its first copy starts a run" {
+  // The second download lacks the rows between its two, so nothing shows that the 14th is first.
+  (full, holed) = ("14 4 80, 15 -5 170, 13 -12 158, 20 -4 60", "14 4 80, 13 -12 158")
+  expect read_and_stitched([full, holed]) fails Disagreement { .. }
+}

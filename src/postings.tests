@@ -137,3 +137,20 @@ test "a download is refused beside a version with another amount" (seed: u64) {
     expect history.stitch(all) fails Disagreement { .. }
   }
 }
+
+test "whatever rows are missing, none is listed twice" (seed: u64) {
+  var rng = random.new(seed)
+  for attempt in 0..4 * tries {
+    all = ledger(edit rng, 1 + attempt % 8)
+    parts = List.filled_by(2 + rng.below(3), _ => all.filter(_ => rng.chance(0.5)))
+
+    // A backdated row beside a gap may look like a contradiction.
+    result = stitched(edit rng, parts) catch _ {
+      expect not all.map(row => row.date).is_sorted()
+      continue
+    }
+
+    expect result.rows.sorted_by(row => row.line)
+      == all.filter(row => parts.any(part => part.has(row)))
+  }
+}

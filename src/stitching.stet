@@ -130,24 +130,36 @@ fn stretches_of(entries: [Entry], all: [Download]) -> List<List<Int>> {
   stretches
 }
 
-// Two downloads may share the start of a day and then differ. They can still be laid end to end,
-// with a gap between them, but that would count the shared rows twice. The sign of it is that a row
-// beside the gap is on the other side too. Other rows of a busy day may match by chance.
+// Two downloads may share some rows and then differ, or list them in different orders. They can
+// still be laid end to end, with a gap between them, but that would count the shared rows twice.
+// The sign of it is that a row at the edge of a stretch is in another stretch too. Other rows of a
+// busy day may match by chance.
 fn refuse_repeats(entries: [Entry]) {
-  for day in entries.chunks_by(entry => entry.link.period) {
-    var latest = Map<Key, Int>(), stretch_start = 0
-    for at, entry in day {
-      if at > 0 and not entry.link.key.follows(day[at - 1].link.key) { stretch_start = at }
-      if latest.get(entry.link.key) is some(earlier)
-          and earlier < stretch_start
-          and (at == stretch_start or earlier + 1 == stretch_start)
-          and not share_a_download(day[earlier].places, entry.places) {
-        fail parting(day[earlier..stretch_start], day[at..])
-      }
-
-      latest[entry.link.key] = at
-    }
+  var edges = Set<Key>()
+  for at, entry in entries {
+    if starts_stretch(entries, at) or starts_stretch(entries, at + 1) { edges.add(entry.link.key) }
   }
+
+  var latest = Map<Key, Int>(), stretch_start = 0
+  for at, entry in entries {
+    if starts_stretch(entries, at) { stretch_start = at }
+    if not edges.has(entry.link.key) { continue }
+    if latest.get(entry.link.key) is some(earlier)
+        and earlier < stretch_start
+        and (at == stretch_start
+          or earlier + 1 == stretch_start
+          or starts_stretch(entries, earlier))
+        and not share_a_download(entries[earlier].places, entry.places) {
+      fail parting(entries[earlier..stretch_start], entries[at..])
+    }
+
+    latest[entry.link.key] = at
+  }
+}
+
+// A stretch is a run of rows with no gap between them.
+fn starts_stretch(entries: [Entry], at: Size) -> Bool {
+  at == 0 or (at < entries.size and not entries[at].link.key.follows(entries[at - 1].link.key))
 }
 
 pub fn share_a_download(a: [Place], b: [Place]) -> Bool {
