@@ -26,7 +26,10 @@ pub type Step = left | right | both
 pub data Cost { rows: Int = 0, days_past_leeway: Int = 0, gaps: Int = 0, days_back: Int = 0 }
 pub Cost is Ordered
 
-pub data Alignment { steps: List<Step>, cost: Cost }
+// A step, and the index in each sequence of the first row that hadn't been taken before it.
+pub data Move { step: Step, left: Int, right: Int }
+
+pub data Alignment { moves: List<Move>, cost: Cost }
 
 // The sequences can't both be right. These are the indexes of the rows where they part ways, or
 // of a sequence's last row if it has run out by then.
@@ -42,6 +45,42 @@ data Candidate { position: Position, previous_step: Step?, cost: Cost, estimate:
 // keeps the search short even if no rows are tied, as when a profile has the signs wrong.
 data Outlook { left: List<Int>, right: List<Int> }
 
+// The moves take each row of both sequences once and in order, and each of them is allowed.
+pub spec fn is_alignment(moves: [Move], left: [Link], right: [Link]) -> Bool {
+  leads_to(moves, left.size, right.size)
+    and taken_before(moves, 0, left.size, right.size) == (0, 0)
+    and every move in moves {
+      is_allowed(move.step, left.get(move.left), right.get(move.right))
+    }
+}
+
+// Each move starts where the one before it ended, and the last has taken this many rows.
+pub spec fn leads_to(moves: [Move], left: Int, right: Int) -> Bool {
+  every at, move in moves {
+    taken_before(moves, at + 1, left, right)
+      == (move.left + move.step.left_rows(), move.right + move.step.right_rows())
+  }
+}
+
+pub spec fn taken_before(moves: [Move], at: Int, left: Int, right: Int) -> (Int, Int) {
+  if moves.get(at) is some(move) { (move.left, move.right) } else { (left, right) }
+}
+
+// Two rows are only merged if they have the same date, amount and balance. A row never goes between
+// two that the other sequence shows side by side, nor ahead of a row of an earlier period.
+pub spec fn is_allowed(step: Step, left: Link?, right: Link?) -> Bool {
+  match (step, left, right) {
+    (:both, some(a), some(b)) => {
+      a.key.date == b.key.date and a.key.amount == b.key.amount and a.key.balance == b.key.balance
+    }
+    (:left, some(taken), some(waiting)) | (:right, some(waiting), some(taken)) => {
+      waiting.tie != :direct and taken.period <= waiting.period
+    }
+    (:left, some(_), none) | (:right, none, some(_)) => true
+    else => false
+  }
+}
+
 pub fn links_of(download: [Row], calendar: Periods) -> List<Link> {
   List.filled_by(download.size, at => Link {
     key: download[at].key(),
@@ -54,6 +93,8 @@ pub fn links_of(download: [Row], calendar: Periods) -> List<Link> {
 //
 // This is an A* search. Ties leave few choices, so it usually visits each row about once.
 pub fn align(left: [Link], right: [Link], leeway: Int = 0) -> Alignment {
+  claim if succeeds { is_alignment(result.moves, left, right) }
+
   outlook = Outlook { left: shareable_from(left, right), right: shareable_from(right, left) }
   var previous_steps = Map<Position, Step?>(), queue = Heap<Candidate>()
   var clash: Clash? = none, clash_progress = (0, 0)
@@ -64,11 +105,20 @@ pub fn align(left: [Link], right: [Link], leeway: Int = 0) -> Alignment {
   )
 
   while queue.pop(is_better) is some(candidate) {
+    invariant every queued in queue.items() {
+      is_on_the_way(queued.position, queued.previous_step, left, right)
+    }
+
+    invariant every visited, step in previous_steps { is_on_the_way(visited, step, left, right) }
+
     at = candidate.position
     if previous_steps.has(at) { continue }
     previous_steps[at] = candidate.previous_step
     if at.left == left.size and at.right == right.size {
-      return Alignment { steps: steps_to(at, previous_steps), cost: candidate.cost }
+      return Alignment {
+        moves: moves_to(at, previous_steps, proof_only(left), proof_only(right)),
+        cost: candidate.cost,
+      }
     }
 
     (next_left, next_right) = (left.get(at.left), right.get(at.right))
@@ -172,18 +222,48 @@ fn Position.latest(self, left: [Link], right: [Link]) -> Key? {
   }
 }
 
-fn steps_to(end: Position, previous_steps: Map<Position, Step?>) -> List<Step> {
-  var steps = List<Step>(), at = end
+// The step to this position is allowed, and so is the one before it.
+spec fn is_on_the_way(at: Position, previous: Step?, left: [Link], right: [Link]) -> Bool {
+  is_reached(at.left, at.right, at.step, left, right)
+    and if at.step is some(step) {
+      is_reached(at.left - step.left_rows(), at.right - step.right_rows(), previous, left, right)
+    }
+}
+
+spec fn is_reached(lefts: Int, rights: Int, by: Step?, left: [Link], right: [Link]) -> Bool {
+  step = by else return lefts == 0 and rights == 0
+  is_allowed(step, left.get(lefts - step.left_rows()), right.get(rights - step.right_rows()))
+}
+
+fn moves_to(
+  end: Position,
+  previous_steps: Map<Position, Step?>,
+  left: ProofOnly<[Link]>,
+  right: ProofOnly<[Link]>,
+) -> List<Move> {
+  proved require end.left == left.size and end.right == right.size and previous_steps.has(end)
+  proved require every visited, step in previous_steps { is_on_the_way(visited, step, left, right) }
+  claim is_alignment(result, left, right)
+
+  var moves = List<Move>(), at = end
   while at.step is some(step) {
-    steps.push(step)
+    invariant is_reached(at.left, at.right, at.step, left, right)
+    invariant leads_to(moves.reversed(), left.size, right.size)
+    invariant taken_before(moves.reversed(), 0, left.size, right.size) == (at.left, at.right)
+    invariant every move in moves {
+      is_allowed(move.step, left.get(move.left), right.get(move.right))
+    }
+
     previous = previous_steps.get(at) else panic("each position on the way was visited")
     at = Position {
       left: at.left - step.left_rows(),
       right: at.right - step.right_rows(),
       step: previous,
     }
+
+    moves.push(Move { step, left: at.left, right: at.right })
   }
 
-  steps.reverse()
-  steps
+  moves.reverse()
+  moves
 }

@@ -1,6 +1,6 @@
 // Weaves downloads into one sequence, one download at a time.
 import time
-import ./alignment { Cost, Link, Step }
+import ./alignment { Cost, Link, Move }
 import ./backdating { can_be_posted_after }
 import ./downloads { Download, Place }
 import ./money { Money }
@@ -294,7 +294,7 @@ fn fit(entries: [Entry], window: Window, strand: Strand) -> Fit {
     }
   })
 
-  :fits(woven(entries[window.start..window.end], added, aligned.steps), aligned.cost)
+  :fits(woven(entries[window.start..window.end], added, aligned.moves), aligned.cost)
 }
 
 fn better(take first: Fit, take second: Fit) -> Fit {
@@ -302,20 +302,12 @@ fn better(take first: Fit, take second: Fit) -> Fit {
   if first is :fits(_, first_cost) and first_cost <= second_cost { first } else { second }
 }
 
-fn woven(left: [Entry], right: [Entry], steps: [Step]) -> List<Entry> {
-  var entries = List<Entry>(), left_at = 0, right_at = 0
-  for step in steps {
-    entries.push(match step {
-      :left => left[left_at]
-      :right => right[right_at]
-      :both => joined(left[left_at], right[right_at])
-    })
-
-    left_at += step.left_rows()
-    right_at += step.right_rows()
-  }
-
-  entries
+fn woven(left: [Entry], right: [Entry], moves: [Move]) -> List<Entry> {
+  moves.map(move => match move.step {
+    :left => left[move.left]
+    :right => right[move.right]
+    :both => joined(left[move.left], right[move.right])
+  })
 }
 
 fn joined(a: Entry, b: Entry) -> Entry {
