@@ -51,15 +51,28 @@ pub fn fillers(all: [Download]) -> List<Fillers> {
 // be filled. This returns the downloads, each in the order that leaves the fewest breaks open, or
 // none if no download has another order.
 pub fn settle_directions(all: [Download]) -> List<Download>? {
+  claim if result is some(turned) { are_turned(turned, all) }
+
   if all.all(download => download.other_orders.is_empty()) { return none }
 
   pool = Pool(all)
   all.map(download => Download { ..download, rows: pool.best_order(download), other_orders: [] })
 }
 
+// Each download is as it was given, or in one of its other orders.
+pub spec fn are_turned(turned: [Download], given: [Download]) -> Bool {
+  turned.size == given.size and every index, download in turned {
+    (download.rows == given[index].rows or given[index].other_orders.has(download.rows))
+      and download.is_reversible == given[index].is_reversible
+      and download.other_orders.is_empty()
+  }
+}
+
 // A download may add up against its dates by chance, if the balance comes back around a missing
 // row. So date order wins if its breaks can all be filled.
 fn Pool.best_order(self, download: Download) -> Rows {
+  claim result == download.rows or download.other_orders.has(result)
+
   if download.other_orders.is_empty() { return download.rows }
 
   var best = download.rows, fewest = count_gaps(best) - @fillers(best).size

@@ -23,6 +23,30 @@ pub data Place { download: Int, row: Int }
 
 pub fn Place.key_in(self, all: [Download]) -> Key { all[@download].rows[@row].key() }
 
+pub spec fn Place.row_in(self, all: [Download]) -> Row? { (try all.get(@download)).rows.get(@row) }
+
+// These places hold all of a download's rows and no others, in an order in which it can be read.
+pub spec fn is_reading(places: [Place], index: Int, all: [Download]) -> Bool {
+  download = all.get(index) else return false
+  is_reading_of(places, download.rows, download.is_reversible, all)
+    or any order in download.other_orders {
+      is_reading_of(places, order, download.is_reversible, all)
+    }
+}
+
+pub spec fn is_reading_of(
+  places: [Place],
+  order: [Row],
+  is_reversible: Bool,
+  all: [Download],
+) -> Bool {
+  hold(places, order, all) or (is_reversible and hold(places, order.reversed(), all))
+}
+
+pub spec fn hold(places: [Place], order: [Row], all: [Download]) -> Bool {
+  places.size == order.size and every at, place in places { place.row_in(all) == order[at] }
+}
+
 // Takes the rows in the order of the file.
 pub fn Download.new(name: Str, listed: Rows) -> Download {
   claim is_permutation(result.rows, listed)

@@ -281,7 +281,7 @@ fn fit(entries: [Entry], window: Window, strand: Strand) -> Fit {
   aligned = alignment.align(window.links, strand.links, strand.leeway) catch clash {
     return :clashes(Disagreement {
       first: entries[window.start + clash.left].origin,
-      second: strand.origins[clash.right],
+      second: strand.origins[clash.right].place,
     })
   }
 
@@ -289,8 +289,8 @@ fn fit(entries: [Entry], window: Window, strand: Strand) -> Fit {
     origin = strand.origins[at]
     Entry {
       link: strand.links[at],
-      origin,
-      places: if origin.download == strand.download { [origin] } else { [] },
+      origin: origin.place,
+      places: if origin.is_own { [origin.place] } else { [] },
     }
   })
 
