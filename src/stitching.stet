@@ -81,14 +81,12 @@ fn gaps_in(entries: [Entry]) -> Int { count_gaps(links_in(entries)) }
 
 fn weave_by_balances(all: [Download]) -> List<Entry>? { weave(try strands.by_balances(all)) }
 
-fn weave(take all: List<Strand>) -> List<Entry> {
-  all.sort_by(strand => strand.turn())
+fn weave(take waiting: List<Strand>) -> List<Entry> {
+  waiting.sort_by(strand => strand.turn())
 
   var entries = List<Entry>()
-  pages_start = all.partition_point(strand => not strand.is_page())
-  for strand in all[..pages_start] { add(edit entries, strand) }
-  for pages in all[pages_start..].chunks_by(page => (page.backward is none, page.first_period())) {
-    add_pages(edit entries, pages)
+  while not waiting.is_empty() {
+    add(edit entries, waiting.remove(next_due(entries, waiting)))
   }
 
   // Where balances loop, a filler's own download may have put it somewhere else.
@@ -173,16 +171,17 @@ fn parting(a: [Entry], b: [Entry]) -> Disagreement {
   Disagreement { first: a[at].origin, second: b[at].origin }
 }
 
+// Returns the index of the strand to add next.
+//
 // Dates can't order the pages of one period. So each waits until it touches the history, and is
 // only placed by a guess if none of them does.
-fn add_pages(edit entries: List<Entry>, pages: [Strand]) {
-  var waiting = pages.sorted_by(page => page.reach.first)
-  while not waiting.is_empty() {
-    due = waiting[..count_due(waiting)]
-    links = window_for(entries, due).links
-    next = pages_near(links, due).first_where(at => touches(links, due[at])) else 0
-    add(edit entries, waiting.remove(next))
-  }
+fn next_due(entries: [Entry], waiting: [Strand]) -> Int {
+  if not waiting[0].is_page() { return 0 }
+
+  pages = waiting[..waiting.partition_point(page => page.group() == waiting[0].group())]
+  due = pages[..count_due(pages)]
+  links = window_for(entries, due).links
+  pages_near(links, due).first_where(at => touches(links, due[at])) else 0
 }
 
 // How many of these pages, which are in order of reach, could have been posted before all the rest.
