@@ -51,19 +51,19 @@ fn places(pairs: [(Int, Int)]) -> List<Place> {
   pairs.map(((index, row)) => Place { download: index, row })
 }
 
-test "the check refuses a row that's lost, repeated, moved, altered or invented" {
+test "the claim rules out a row that's lost, repeated, moved, altered or invented" {
   all = [download("1 -5 95, 1 -5 95"), download("1 -5 95")]
   (one, two, three) = (all[1].rows, all[0].rows, all[0].rows + all[1].rows)
   (first, second) = (places([(0, 0), (1, 0)]), places([(0, 1)]))
-  expect is_faithful(two, [first, second], all)
+  claim is_faithful(two, [first, second], all)
 
-  expect not is_faithful(one, [first], all)
-  expect not is_faithful(one, [first + second], all)
-  expect not is_faithful(three, [first, second, places([(1, 0)])], all)
-  expect not is_faithful(two.reversed(), [second, first], all)
-  expect not is_faithful(sample("1 -5 95, 1 -5 90"), [first, second], all)
-  expect not is_faithful(three, [first, second, []], all)
-  expect not is_faithful(two, [first, second], [all[0], download("1 -6 95")])
+  claim not is_faithful(one, [first], all)
+  claim not is_faithful(one, [first + second], all)
+  claim not is_faithful(three, [first, second, places([(1, 0)])], all)
+  claim not is_faithful(two.reversed(), [second, first], all)
+  claim not is_faithful(sample("1 -5 95, 1 -5 90"), [first, second], all)
+  claim not is_faithful(three, [first, second, []], all)
+  claim not is_faithful(two, [first, second], [all[0], download("1 -6 95")])
 }
 
 test "the pages of one busy day may come in any order" {
@@ -179,11 +179,11 @@ test "a download isn't turned if that brings a disagreement" {
     == "1 1 85, 11 -5 80, 12 -14 85, 13 -1 99"
 }
 
-test "the check only accepts another order that the download allows" {
+test "the claim only accepts another order that the download allows" {
   (unsure, sure) = (Download("", sample("1 -5 80, 3 -1 99")), download("1 -5 80, 3 -1 99"))
   (turned, sources) = (sure.rows.reversed(), [places([(0, 1)]), places([(0, 0)])])
-  expect is_faithful(turned, sources, [unsure])
-  expect not is_faithful(turned, sources, [sure])
+  claim is_faithful(turned, sources, [unsure])
+  claim not is_faithful(turned, sources, [sure])
 }
 
 test "a download with a hole isn't turned by chance, if another has the missing row" {

@@ -1,11 +1,13 @@
 // Weaves downloads into one sequence, one download at a time.
+part proofs/stitching
+
 import time
-import ./alignment { Cost, Link, Move }
+import ./alignment { Cost, Link, Move, is_alignment }
 import ./backdating { can_be_posted_after }
-import ./downloads { Download, Place }
+import ./downloads { Download, Place, are_sources, is_reading, places_from, show_one_row }
 import ./money { Money }
 import ./rows { Key }
-import ./strands { Reach, Strand, all_time }
+import ./strands { Reach, Strand, all_time, own_places }
 
 // No history can hold both of these rows' downloads.
 pub data Disagreement { first: Place, second: Place }
@@ -25,20 +27,22 @@ type Fit = fits(List<Entry>, Cost) | clashes(Disagreement)
 // Balances may meet by chance. So the dates are trusted first, and are only overruled if that
 // settles a disagreement, closes a gap or merges a repeat.
 pub fn stitch(all: [Download]) -> List<List<Place>> {
-  by_dates = weave(strands.by_dates(all)) catch found {
+  claim if succeeds { are_sources(result, all) }
+
+  by_dates = weave(strands.by_dates(all), proof_only(all)) catch found {
     by_balances = weave_by_balances(all) else fail found
     refuse_unsettled(by_balances, all)
-    return places_of(by_balances)
+    return places_of(by_balances, proof_only(all))
   }
 
   is_in_doubt = gaps_in(by_dates) > 0 or all.any(download => not download.other_orders.is_empty())
   if is_in_doubt
       and (weave_by_balances(all) catch _ { none }) is some(by_balances)
       and improves_on(by_balances, by_dates, all.size) {
-    return places_of(by_balances)
+    return places_of(by_balances, proof_only(all))
   }
 
-  places_of(by_dates)
+  places_of(by_dates, proof_only(all))
 }
 
 // A row is never repeated to close a gap, nor put further out of date order than the limit.
@@ -75,22 +79,70 @@ fn count_past_limit(entries: [Entry], download_count: Int) -> Int {
   count
 }
 
-fn places_of(entries: [Entry]) -> List<List<Place>> { entries.map(entry => entry.places) }
+fn places_of(entries: [Entry], all: ProofOnly<[Download]>) -> List<List<Place>> {
+  proved require is_complete(entries, all)
+  claim are_sources(result, all)
+
+  sources = entries.map(entry => entry.places)
+  prove every index in 0..all.size { places_from(sources, index) == seen_in(entries, index) } by {
+    flat_map_same(
+      sources,
+      places => places.filter(place => place.download == index),
+      entries,
+      entry => entry.places.filter(place => place.download == index),
+    )
+  }
+
+  sources
+}
+
 fn links_in(entries: [Entry]) -> List<Link> { entries.map(entry => entry.link) }
 fn gaps_in(entries: [Entry]) -> Int { count_gaps(links_in(entries)) }
 
-fn weave_by_balances(all: [Download]) -> List<Entry>? { weave(try strands.by_balances(all)) }
+fn weave_by_balances(all: [Download]) -> List<Entry>? {
+  claim if succeeds and result is some(entries) { is_complete(entries, all) }
 
-fn weave(take waiting: List<Strand>) -> List<Entry> {
+  weave(try strands.by_balances(all), proof_only(all))
+}
+
+fn weave(take waiting: List<Strand>, all: ProofOnly<[Download]>) -> List<Entry> {
+  proved require can_be_woven(waiting, all)
+  claim if succeeds {
+    are_sound(result, all) and every entry in result { entry.places.size > 0 }
+  }
+
+  claim if succeeds {
+    every strand in old waiting {
+      is_reading(seen_in(result, strand.download), strand.download, all)
+    }
+  }
+
   waiting.sort_by(strand => strand.turn())
 
   var entries = List<Entry>()
   while not waiting.is_empty() {
-    add(edit entries, waiting.remove(next_due(entries, waiting)))
+    invariant can_be_woven(waiting, all) and are_sound(entries, all)
+    invariant every strand in waiting { lacks(entries, strand.download) }
+    invariant every strand in old waiting {
+      (any other in waiting { other.download == strand.download })
+        or is_reading(seen_in(entries, strand.download), strand.download, all)
+    }
+
+    next = waiting.remove(next_due(entries, waiting))
+    add(edit entries, next, all)
   }
 
   // Where balances loop, a filler's own download may have put it somewhere else.
+  spec with_fillers = entries
   entries.retain(entry => not entry.places.is_empty())
+  prove every index: Int { seen_in(entries, index) == seen_in(with_fillers, index) } by {
+    filter_flat_map(
+      with_fillers,
+      entry => not entry.places.is_empty(),
+      entry => entry.places.filter(place => place.download == index),
+    )
+  }
+
   refuse_repeats(entries)
   entries
 }
@@ -107,7 +159,7 @@ fn refuse_unsettled(entries: [Entry], all: [Download]) {
       if dates[a].last < dates[b].first or dates[b].last < dates[a].first { continue }
       if (stretches[a] + stretches[b]).all(stretch => stretch == stretches[a][0]) { continue }
 
-      _ = weave([dated[b], dated[a]]) catch found {
+      _ = weave([dated[b], dated[a]], proof_only(all)) catch found {
         (first, second) = (found.first, found.second)
         if stretches[first.download][first.row] != stretches[second.download][second.row] {
           fail found
@@ -241,6 +293,8 @@ fn count_gaps(links: [Link]) -> Int {
 // Only rows of the downloads' own periods, and within their reach, can change. The downloads are
 // all of the same periods, and in order of reach.
 fn window_for(entries: [Entry], added: [Strand]) -> Window {
+  claim result.is_on(entries)
+
   var start = entries.partition_point(entry => entry.link.period < added[0].first_period())
   var end = entries.partition_point(entry => entry.link.period <= added[0].last_period())
   while start < end and entries[start].link.key.date < added[0].reach.first { start += 1 }
@@ -262,21 +316,37 @@ fn window_for(entries: [Entry], added: [Strand]) -> Window {
   Window { start, end, links }
 }
 
-fn add(edit entries: List<Entry>, strand: Strand) {
+fn add(edit entries: List<Entry>, strand: Strand, all: ProofOnly<[Download]>) {
+  proved require strand.is_true_to(all)
+    and are_sound(entries, all)
+    and lacks(entries, strand.download)
+  claim if succeeds { gains(old entries, entries, strand.download, all) }
+
   window = window_for(entries, [strand])
-  var best = fit(entries, window, strand)
+  var best = fit(entries, window, strand, all)
   if strand.backward is some(links) {
     backward = Strand { ..strand, links, origins: strand.origins.reversed() }
-    best = better(best, fit(entries, window, backward))
+    best = better(best, fit(entries, window, backward, all))
   }
 
   match take best {
-    :fits(merged, _) => entries.replace_range(window.start, window.end, merged)
+    :fits(merged, _) => {
+      proof part_gains(entries, window.start, window.end, merged, strand.download, all)
+      entries.replace_range(window.start, window.end, merged)
+    }
     :clashes(disagreement) => fail disagreement
   }
 }
 
-fn fit(entries: [Entry], window: Window, strand: Strand) -> Fit {
+fn fit(entries: [Entry], window: Window, strand: Strand, all: ProofOnly<[Download]>) -> Fit {
+  proved require window.is_on(entries)
+    and are_sound(entries, all)
+    and lacks(entries, strand.download)
+  proved require strands.are_true_to(strand.links, strand.origins, strand.download, all)
+  claim if result is :fits(merged, _) {
+    gains(entries[window.start..window.end], merged, strand.download, all)
+  }
+
   aligned = alignment.align(window.links, strand.links, strand.leeway) catch clash {
     return :clashes(Disagreement {
       first: entries[window.start + clash.left].origin,
@@ -293,7 +363,13 @@ fn fit(entries: [Entry], window: Window, strand: Strand) -> Fit {
     }
   })
 
-  :fits(woven(entries[window.start..window.end], added, aligned.moves), aligned.cost)
+  known = entries[window.start..window.end]
+  merged = woven(known, added, aligned.moves)
+  proof own_entries_are_seen(added, strand.origins, strand.download)
+  proof weaving_gains(
+    known, window.links, added, strand.links, aligned.moves, merged, strand.download, all,
+  )
+  :fits(merged, aligned.cost)
 }
 
 fn better(take first: Fit, take second: Fit) -> Fit {
