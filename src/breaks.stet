@@ -56,7 +56,9 @@ pub fn settle_directions(all: [Download]) -> List<Download>? {
   if all.all(download => download.other_orders.is_empty()) { return none }
 
   pool = Pool(all)
-  all.map(download => Download { ..download, rows: pool.best_order(download), other_orders: [] })
+  all.map(
+    download => Download.in_order(download.name, pool.best_order(download), download.is_reversible)
+  )
 }
 
 // Each download is as it was given, or in one of its other orders.

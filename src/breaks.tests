@@ -2,7 +2,7 @@ import ./samples { sample, shown }
 
 // Returns the rows that fill each break of the first download.
 fn filled(texts: [Str]) -> List<Text> {
-  all = texts.map(text => Download { name: "", rows: sample(text) })
+  all = texts.map(text => Download.in_order("", sample(text)))
   fillers(all)[0].map((_, places) => {
     shown(places.map(place => all[place.download].rows[place.row]))
   })

@@ -1,7 +1,7 @@
 // A download's rows, oldest first.
 import time { Date }
 import ./backdating
-import ./rows { Key, Row, adds_up, count_gaps }
+import ./rows { Key, Row, adds_up, count_gaps, is_continuous }
 
 const too_many_for_chance = 20
 
@@ -11,12 +11,13 @@ pub type Rows = List<Row> where it.size > 0
 // a purchase and its refund. The downloads around it then decide.
 //
 // `other_orders` have breaks, but may still be right if other downloads fill them.
-pub data Download {
-  name: Text,
-  rows: Rows,
-  is_reversible: Bool = false,
-  other_orders: List<Rows> = [],
+pub type Download {
+  pub readonly name: Text,
+  pub readonly rows: Rows,
+  pub readonly is_reversible: Bool = false,
+  pub readonly other_orders: List<Rows> = [],
 }
+  claim every order in @other_orders { is_permutation(order, @rows) }
 
 // The index of a download, and of a row in it.
 pub data Place { download: Int, row: Int }
@@ -67,10 +68,19 @@ pub spec fn hold(places: [Place], order: [Row], all: [Download]) -> Bool {
   places.size == order.size and every at, place in places { place.row_in(all) == order[at] }
 }
 
+// Takes rows whose order has been settled.
+pub fn Download.in_order(name: Str, take rows: Rows, is_reversible: Bool = false) -> Download {
+  Download { name, rows, is_reversible }
+}
+
 // Takes the rows in the order of the file.
 pub fn Download.new(name: Str, listed: Rows) -> Download {
   claim is_permutation(result.rows, listed)
-  claim every order in result.other_orders { is_permutation(order, listed) }
+  claim every order in [result.rows] + result.other_orders { is_way_to_read(order, listed) }
+  claim if is_continuous(listed) and listed[0].date < listed[listed.size - 1].date {
+    result.rows == listed and result.other_orders.is_empty()
+  }
+
   claim if could_be_posted(listed) or could_be_posted(listed.reversed()) {
     is_continuous(result.rows) or every row in listed { row.amount == listed[0].amount }
   }
@@ -100,8 +110,14 @@ pub fn Download.new(name: Str, listed: Rows) -> Download {
   Download { ..guess, other_orders }
 }
 
-spec fn is_continuous(all: [Row]) -> Bool {
-  every at in 1..all.size { all[at].balance == all[at - 1].balance + all[at].amount }
+// A file is read from its top or its bottom, or else in order of date.
+spec fn is_way_to_read(order: [Row], listed: [Row]) -> Bool {
+  opaque
+  order == listed or order == listed.reversed() or is_by_date(order)
+}
+
+spec fn is_by_date(all: [Row]) -> Bool {
+  every at in 1..all.size { all[at - 1].date <= all[at].date }
 }
 
 // The rows add up, and none is dated more than 7 days before one that's ahead of it.
@@ -116,8 +132,13 @@ fn could_be_filled(all: [Row]) -> Bool { not adds_up(all) and backdating.is_with
 
 fn guess_from_dates(name: Str, listed: Rows) -> Download {
   claim is_permutation(result.rows, listed) and result.other_orders.is_empty()
+  claim is_way_to_read(result.rows, listed)
+  claim if is_continuous(listed) and listed[0].date < listed[listed.size - 1].date {
+    result.rows == listed
+  }
 
   backward = listed.reversed()
+  prove backward.reversed() == listed
   (first, last) = (listed[0].date, backward[0].date)
   if first != last {
     return Download { name, rows: best_order(if first < last { listed } else { backward }) }
@@ -136,6 +157,8 @@ fn guess_from_dates(name: Str, listed: Rows) -> Download {
 // gap, since a single one may be real and close by chance.
 fn best_order(by_dates: [Row]) -> List<Row> {
   claim is_permutation(result, by_dates)
+  claim result == by_dates or result == by_dates.reversed() or is_by_date(result)
+  claim if is_continuous(by_dates) { result == by_dates }
 
   (turned, backward) = (with_each_day_reversed(by_dates), by_dates.reversed())
   is_backward = has_believable_dates(backward) and count_gaps(backward) < count_gaps(turned)
@@ -155,7 +178,7 @@ fn has_believable_dates(all: [Row]) -> Bool {
 }
 
 fn with_each_day_reversed(all: [Row]) -> List<Row> {
-  claim is_permutation(result, all)
+  claim is_permutation(result, all) and is_by_date(result)
 
   all.reversed().sorted_by(row => row.date)
 }

@@ -1,7 +1,7 @@
 import ./samples { sample, shown }
 import ./stitching { Disagreement }
 
-fn download(text: Str) -> Download { Download { name: "", rows: sample(text) } }
+fn download(text: Str) -> Download { Download.in_order("", sample(text)) }
 
 fn stitched(texts: [Str]) -> Text { shown(stitch(texts.map(text => download(text))).rows) }
 

@@ -44,9 +44,19 @@ pub spec fn are_gaps_of(gaps: [Money?], rows: [Row]) -> Bool {
   }
 }
 
-pub fn count_gaps(rows: [Row]) -> Int { gaps_before(rows).count(gap => gap is not none) }
+pub spec fn is_continuous(all: [Row]) -> Bool {
+  every at in 1..all.size { all[at].balance == all[at - 1].balance + all[at].amount }
+}
+
+pub fn count_gaps(rows: [Row]) -> Int {
+  claim (result == 0) == is_continuous(rows)
+
+  gaps_before(rows).count(gap => gap is not none)
+}
 
 pub fn adds_up(rows: [Row]) -> Bool {
+  claim result == is_continuous(rows)
+
   for at in 1..rows.size {
     if not rows[at].follows(rows[at - 1]) { return false }
   }
