@@ -1,8 +1,9 @@
 // The stitched history, and what's proved of it.
 part proofs/history
 
-import ./downloads { Download, Place, are_sources, hold, is_reading_of, places_from, show_one_row }
+import ./downloads { Download, Place }
 import ./money { Money }
+import ./provenance { are_sources, hold, is_reading_of, places_from, show_one_row }
 import ./rows { Key, Row, are_gaps_of }
 import ./stitching
 

@@ -4,8 +4,9 @@ part proofs/stitching
 import time
 import ./alignment { Cost, Link, Move, is_alignment }
 import ./backdating { can_be_posted_after }
-import ./downloads { Download, Place, are_sources, is_reading, places_from, show_one_row }
+import ./downloads { Download, Place }
 import ./money { Money }
+import ./provenance { are_sources, is_reading, places_from, show_one_row }
 import ./rows { Key }
 import ./strands { Reach, Strand, all_time, own_places }
 

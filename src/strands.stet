@@ -5,8 +5,9 @@ import time { Date }
 import ./alignment { Link }
 import ./backdating
 import ./breaks { Fillers, are_turned }
-import ./downloads { Download, Place, is_reading, is_reading_of }
+import ./downloads { Download, Place }
 import ./periods { Periods }
+import ./provenance { is_reading, is_reading_of }
 
 // A download, with any rows that fill its breaks. `origins` has the place of each link's row, and
 // `leeway` is for alignment. Only a reversible page has `backward`.
