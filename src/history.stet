@@ -3,8 +3,11 @@ part proofs/history
 
 import ./downloads { Download, Place }
 import ./money { Money }
-import ./provenance { are_sources, hold, is_reading_of, places_from, show_one_row }
-import ./rows { Key, Row, are_gaps_of }
+import ./provenance {
+  are_repeats_real, are_sources, are_two_rows, hold, is_joined, is_reading_of, is_repeat_real,
+  is_seen_in, keys_of, places_from, show_one_row,
+}
+import ./rows { Key, Row, are_gaps_of, is_continuous }
 import ./stitching
 
 // The lists run side by side. `sources` has each place where a row was seen, starting with the one
@@ -35,6 +38,9 @@ pub fn stitch(all: [Download]) -> History {
     }
   }
 
+  // A row is only listed again if something shows that it happened again.
+  claim if succeeds { are_repeats_real(keys(result.rows), result.sources) }
+
   // The earliest download's wording is kept, so that adding a later one doesn't reword the past.
   found = stitching.stitch(all)
   sources = found.map(places => {
@@ -51,6 +57,8 @@ pub fn stitch(all: [Download]) -> History {
     copies_are_counted(stitched, sources, all, index, row.key())
   }
 
+  prove keys(stitched) == keys_of(found, all)
+  proof reordering_keeps_repeats(keys(stitched), found, sources)
   History { rows: stitched, gaps: rows.gaps_before(stitched), sources }
 }
 
@@ -62,6 +70,65 @@ pub spec fn is_faithful(stitched: [Row], sources: [List<Place>], all: [Download]
     and every at, row in stitched { sources[at].first()?.row_in(all) == row }
 }
 
-spec fn count_of(key: Key, all: [Row]) -> Int { all.count(row => row.key() == key) }
+// Rules 2 and 7, for an account whose balance never comes back. The ledger is the bank's own list
+// of its rows, of which the downloads may hold any, with any dates.
+pub proof fn gives_back_the_ledger(all: [Download], ledger: [Row]) {
+  require never_comes_back(ledger), are_drawn_from(all, ledger)
+
+  // No row is listed twice, whatever is missing.
+  claim if stitch(all) returns history { are_distinct(history.rows) }
+
+  // If no row is missing, a history with no gap is the ledger, row for row.
+  claim if stitch(all) returns history {
+    if is_continuous(ledger) and hold_every_row(all, ledger) and history.gap_count() == 0 {
+      keys(history.rows) == keys(ledger)
+    }
+  }
+
+  if stitch(all) returns history {
+    rows_are_in_ledger(history.rows, all, ledger)
+    none_is_repeated(history.rows, history.sources, all, ledger, history.rows.size)
+    if is_continuous(ledger) and hold_every_row(all, ledger) and history.gap_count() == 0 {
+      prove is_continuous(history.rows)
+      prove every row in ledger { count_of(row.key(), history.rows) > 0 }
+      is_the_ledger(history.rows, ledger)
+    }
+  }
+}
+
+// No row ends on a balance that it or an earlier row started from, or that an earlier one ended on.
+pub spec fn never_comes_back(ledger: [Row]) -> Bool {
+  every at, row in ledger {
+    row.amount != 0 and every earlier in 0..at {
+      row.balance != ledger[earlier].balance
+        and row.balance != ledger[earlier].balance - ledger[earlier].amount
+    }
+  }
+}
+
+// Each download holds some of the ledger's rows, once each, however it words or orders them.
+pub spec fn are_drawn_from(all: [Download], ledger: [Row]) -> Bool {
+  every download in all {
+    every row in download.rows {
+      count_of(row.key(), ledger) > 0 and count_of(row.key(), download.rows) == 1
+    }
+  }
+}
+
+pub spec fn hold_every_row(all: [Download], ledger: [Row]) -> Bool {
+  every row in ledger {
+    any download in all { count_of(row.key(), download.rows) > 0 }
+  }
+}
+
+pub spec fn are_distinct(all: [Row]) -> Bool {
+  every at, row in all {
+    every earlier in 0..at { all[earlier].key() != row.key() }
+  }
+}
+
+pub spec fn keys(all: [Row]) -> [Key] { all.map(row => row.key()) }
+
+pub spec fn count_of(key: Key, all: [Row]) -> Int { all.count(row => row.key() == key) }
 
 pub fn History.gap_count(self) -> Int { @gaps.count(gap => gap is not none) }

@@ -154,3 +154,11 @@ test "whatever rows are missing, none is listed twice" (seed: u64) {
       == all.filter(row => parts.any(part => part.has(row)))
   }
 }
+
+test "these ledgers are the kind that the claims are about" (seed: u64) {
+  var rng = random.new(seed)
+  all = ledger(edit rng, 10)
+  parts = downloaded(edit rng, cut_by_date(edit rng, all))
+  claim history.never_comes_back(all) and rows.is_continuous(all)
+  claim history.are_drawn_from(parts, all) and history.hold_every_row(parts, all)
+}

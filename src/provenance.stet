@@ -1,4 +1,5 @@
 // Terms for claims about where a history's rows came from.
+import time { Date }
 import ./downloads { Download, Place }
 import ./rows { Key, Row }
 
@@ -42,4 +43,37 @@ pub spec fn is_reading_of(
 
 pub spec fn hold(places: [Place], order: [Row], all: [Download]) -> Bool {
   places.size == order.size and every at, place in places { place.row_in(all) == order[at] }
+}
+
+// The key of each row of the history.
+pub spec fn keys_of(sources: [List<Place>], all: [Download]) -> [Key] {
+  unseen = Key { date: Date { year: 0, month: 1, day: 1 }, amount: 0, balance: 0 }
+  sources.map(places => places.first()?.row_in(all)?.key() else unseen)
+}
+
+// A date, amount and balance only come up again if something shows that it's a second row: one
+// download has both, or the balance comes back with no gap, or each copy follows from another row.
+pub spec fn are_repeats_real(keys: [Key], sources: [List<Place>]) -> Bool {
+  every at in 0..keys.size { is_repeat_real(keys, sources, at) }
+}
+
+pub spec fn is_repeat_real(keys: [Key], sources: [List<Place>], at: Int) -> Bool {
+  (every earlier in 0..at { keys.get(earlier) != keys.get(at) })
+    or any earlier in 0..at { are_two_rows(keys, sources, earlier, at) }
+}
+
+pub spec fn are_two_rows(keys: [Key], sources: [List<Place>], earlier: Int, at: Int) -> Bool {
+  0 <= earlier < at < keys.size == sources.size
+    and keys[earlier] == keys[at]
+    and ((any place in sources[earlier] { is_seen_in(sources[at], place.download) })
+      or (every between in earlier + 1..at + 1 { is_joined(keys, between) })
+      or (is_joined(keys, earlier) and is_joined(keys, at)))
+}
+
+pub spec fn is_joined(keys: [Key], at: Int) -> Bool {
+  0 < at < keys.size and keys[at].balance == keys[at - 1].balance + keys[at].amount
+}
+
+pub spec fn is_seen_in(places: [Place], index: Int) -> Bool {
+  any place in places { place.download == index }
 }

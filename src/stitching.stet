@@ -6,7 +6,10 @@ import ./alignment { Cost, Link, Move, is_alignment }
 import ./backdating { can_be_posted_after }
 import ./downloads { Download, Place }
 import ./money { Money }
-import ./provenance { are_sources, is_reading, places_from, show_one_row }
+import ./provenance {
+  are_repeats_real, are_sources, are_two_rows, is_joined, is_reading, is_repeat_real, keys_of,
+  places_from, show_one_row,
+}
 import ./rows { Key }
 import ./strands { Reach, Strand, all_time, own_places }
 
@@ -28,7 +31,9 @@ type Fit = fits(List<Entry>, Cost) | clashes(Disagreement)
 // Balances may meet by chance. So the dates are trusted first, and are only overruled if that
 // settles a disagreement, closes a gap or merges a repeat.
 pub fn stitch(all: [Download]) -> List<List<Place>> {
-  claim if succeeds { are_sources(result, all) }
+  claim if succeeds {
+    are_sources(result, all) and are_repeats_real(keys_of(result, all), result)
+  }
 
   by_dates = weave(strands.by_dates(all), proof_only(all)) catch found {
     by_balances = weave_by_balances(all) else fail found
@@ -82,9 +87,10 @@ fn count_past_limit(entries: [Entry], download_count: Int) -> Int {
 
 fn places_of(entries: [Entry], all: ProofOnly<[Download]>) -> List<List<Place>> {
   proved require is_complete(entries, all)
-  claim are_sources(result, all)
+  claim are_sources(result, all) and are_repeats_real(keys_of(result, all), result)
 
   sources = entries.map(entry => entry.places)
+  prove sources == sources_in(entries) and keys_of(sources, all) == keys_in(entries)
   prove every index in 0..all.size { places_from(sources, index) == seen_in(entries, index) } by {
     flat_map_same(
       sources,
@@ -108,6 +114,7 @@ fn weave_by_balances(all: [Download]) -> List<Entry>? {
 
 fn weave(take waiting: List<Strand>, all: ProofOnly<[Download]>) -> List<Entry> {
   proved require can_be_woven(waiting, all)
+  claim if succeeds { are_repeats_real(keys_in(result), sources_in(result)) }
   claim if succeeds {
     are_sound(result, all) and every entry in result { entry.places.size > 0 }
   }
@@ -186,14 +193,31 @@ fn stretches_of(entries: [Entry], all: [Download]) -> List<List<Int>> {
 // The sign of it is that a row at the edge of a stretch is in another stretch too. Other rows of a
 // busy day may match by chance.
 fn refuse_repeats(entries: [Entry]) {
+  claim if succeeds { are_repeats_real(keys_in(entries), sources_in(entries)) }
+
+  spec (keys, sources) = (keys_in(entries), sources_in(entries))
   var edges = Set<Key>()
   for at, entry in entries {
+    invariant every done in 0..at { is_joined(keys, done) or edges.has(keys[done]) }
+
     if starts_stretch(entries, at) or starts_stretch(entries, at + 1) { edges.add(entry.link.key) }
   }
 
   var latest = Map<Key, Int>(), stretch_start = 0
   for at, entry in entries {
+    invariant 0 <= stretch_start <= at
+      and every done in stretch_start + 1..at { is_joined(keys, done) }
+    invariant every key, earlier in latest { 0 <= earlier < at and keys[earlier] == key }
+    invariant every done in 0..at { latest.has(keys[done]) or not edges.has(keys[done]) }
+    invariant every done in 0..at { is_repeat_real(keys, sources, done) }
+
     if starts_stretch(entries, at) { stretch_start = at }
+    prove if not edges.has(entry.link.key) {
+      every earlier in 0..at {
+        keys[earlier] != keys[at] or are_two_rows(keys, sources, earlier, at)
+      }
+    }
+
     if not edges.has(entry.link.key) { continue }
     if latest.get(entry.link.key) is some(earlier)
         and earlier < stretch_start
@@ -202,6 +226,10 @@ fn refuse_repeats(entries: [Entry]) {
           or starts_stretch(entries, earlier))
         and not share_a_download(entries[earlier].places, entry.places) {
       fail parting(entries[earlier..stretch_start], entries[at..])
+    }
+
+    prove if latest.get(entry.link.key) is some(earlier) {
+      are_two_rows(keys, sources, earlier, at)
     }
 
     latest[entry.link.key] = at

@@ -28,10 +28,6 @@ proof fn reordering_keeps_sources(found: [List<Place>], sources: [List<Place>], 
   }
 }
 
-spec fn is_seen_in(places: [Place], index: Int) -> Bool {
-  any place in places { place.download == index }
-}
-
 // How many of the history's first `size` rows have this key and were seen in this download.
 spec fn copies(stitched: [Row], sources: [List<Place>], size: Int, index: Int, key: Key) -> Int {
   range_list(0, size)
@@ -94,5 +90,156 @@ proof fn copies_are_places(
     prove own.size == if is_seen_in(sources[size - 1], index) { 1 } else { 0 }
     prove places_from(sources[..size], index) == places_from(sources[..size - 1], index) + own
     prove count_at(own, key, all) == if stitched[size - 1].key() == key { own.size } else { 0 }
+  }
+}
+
+proof fn reordering_keeps_repeats(all: [Key], found: [List<Place>], sources: [List<Place>]) {
+  require are_repeats_real(all, found), sources.size == found.size
+  require every at, places in found { is_permutation(sources[at], places) }
+  claim are_repeats_real(all, sources)
+
+  prove every at in 0..all.size {
+    every earlier in 0..at {
+      if are_two_rows(all, found, earlier, at) { are_two_rows(all, sources, earlier, at) }
+    }
+  }
+}
+
+// Where this row is in the ledger, or -1.
+spec fn rank(row: Row, ledger: [Row]) -> Int {
+  claim -1 <= result < ledger.size and (result >= 0) == (count_of(row.key(), ledger) > 0)
+  claim if result >= 0 { ledger[result].key() == row.key() }
+
+  ledger.find_where(posted => posted.key() == row.key()) else -1
+}
+
+spec fn are_in(stitched: [Row], ledger: [Row]) -> Bool {
+  every row in stitched { rank(row, ledger) >= 0 }
+}
+
+proof fn rows_are_in_ledger(stitched: [Row], all: [Download], ledger: [Row]) {
+  require are_drawn_from(all, ledger)
+  require every row in stitched {
+    any download in all { download.rows.has(row) }
+  }
+
+  claim are_in(stitched, ledger)
+}
+
+// With no gap, the history only moves forward in the ledger.
+proof fn ranks_rise(stitched: [Row], ledger: [Row], from: Int, to: Int) {
+  require never_comes_back(ledger), are_in(stitched, ledger), 0 <= from < to < stitched.size
+  require every at in from + 1..to + 1 { is_joined(keys(stitched), at) }
+  claim rank(stitched[to], ledger) - rank(stitched[from], ledger) >= to - from
+
+  prove is_joined(keys(stitched), to)
+  prove rank(stitched[to], ledger) > rank(stitched[to - 1], ledger)
+
+  if from + 1 < to { ranks_rise(stitched, ledger, from, to - 1) }
+}
+
+// The first repeat can't be real. No download has a row twice, a run with no gap never comes back,
+// and two copies that each follow from a row would make that row an earlier repeat.
+proof fn none_is_repeated(
+  stitched: [Row],
+  sources: [List<Place>],
+  all: [Download],
+  ledger: [Row],
+  size: Int,
+) {
+  require is_faithful(stitched, sources, all), are_repeats_real(keys(stitched), sources)
+  require never_comes_back(ledger), are_drawn_from(all, ledger), are_in(stitched, ledger)
+  require 0 <= size <= stitched.size
+  claim are_distinct(stitched[..size])
+
+  if size > 0 {
+    none_is_repeated(stitched, sources, all, ledger, size - 1)
+    spec at = size - 1
+    prove every earlier in 0..at { not are_two_rows(keys(stitched), sources, earlier, at) } by {
+      if stitched[earlier].key() == stitched[at].key() {
+        prove every place in sources[earlier] { not is_seen_in(sources[at], place.download) } by {
+          is_seen_once(stitched, sources, all, ledger, earlier, at, place)
+        }
+
+        if every between in earlier + 1..at + 1 { is_joined(keys(stitched), between) } {
+          ranks_rise(stitched, ledger, earlier, at)
+        }
+
+        if is_joined(keys(stitched), earlier) and is_joined(keys(stitched), at) {
+          prove rank(stitched[earlier - 1], ledger) == rank(stitched[at - 1], ledger)
+          prove stitched[..at][earlier - 1].key() != stitched[..at][at - 1].key()
+        }
+      }
+    }
+
+    prove is_repeat_real(keys(stitched), sources, at)
+    prove every earlier in 0..at { stitched[earlier].key() != stitched[at].key() } by {
+      prove keys(stitched).get(earlier) != keys(stitched).get(at)
+    }
+  }
+}
+
+proof fn is_seen_once(
+  stitched: [Row],
+  sources: [List<Place>],
+  all: [Download],
+  ledger: [Row],
+  earlier: Int,
+  at: Int,
+  place: Place,
+) {
+  require is_faithful(stitched, sources, all), are_drawn_from(all, ledger)
+  require 0 <= earlier < at < stitched.size, stitched[earlier].key() == stitched[at].key()
+  require sources[earlier].has(place)
+  claim not is_seen_in(sources[at], place.download)
+
+  spec (key, index) = (stitched[at].key(), place.download)
+  prove show_one_row(sources[earlier], key, all)
+  prove place.row_in(all)?.key() == key
+  prove count_of(key, all[index].rows) == 1
+  copies_are_counted(stitched, sources, all, index, key)
+  if is_seen_in(sources[at], index) {
+    prove copies(stitched, sources, earlier + 1, index, key) >= 1
+    prove copies(stitched, sources, at, index, key) >= 1
+    prove copies(stitched, sources, at + 1, index, key) >= 2
+    prove copies(stitched, sources, stitched.size, index, key) >= 2
+  }
+}
+
+proof fn is_the_ledger(stitched: [Row], ledger: [Row]) {
+  require never_comes_back(ledger), is_continuous(ledger), is_continuous(stitched)
+  require are_in(stitched, ledger), every row in ledger { count_of(row.key(), stitched) > 0 }
+  claim keys(stitched) == keys(ledger)
+
+  if stitched.size > 0 {
+    spec start = rank(stitched[0], ledger)
+    prove every at, row in stitched { rank(row, ledger) == start + at } by {
+      ranks_count_up(stitched, ledger, at)
+    }
+
+    spec (first, last) = (rank(ledger[0], stitched), rank(ledger[ledger.size - 1], stitched))
+    prove rank(stitched[first], ledger) == 0
+    prove rank(stitched[last], ledger) == ledger.size - 1
+    prove rank(stitched[stitched.size - 1], ledger) < ledger.size
+    prove start == 0 and stitched.size == ledger.size
+    prove every at, row in stitched { row.key() == ledger[at].key() } by {
+      prove rank(row, ledger) == at
+    }
+  } else {
+    prove ledger.size == 0 or rank(ledger[0], stitched) >= 0
+  }
+}
+
+proof fn ranks_count_up(stitched: [Row], ledger: [Row], at: Int) {
+  require never_comes_back(ledger), is_continuous(ledger), is_continuous(stitched)
+  require are_in(stitched, ledger), 0 <= at < stitched.size
+  claim rank(stitched[at], ledger) == rank(stitched[0], ledger) + at
+
+  if at > 0 {
+    ranks_count_up(stitched, ledger, at - 1)
+    spec (before, here) = (rank(stitched[at - 1], ledger), rank(stitched[at], ledger))
+    prove ledger[here].balance == ledger[before].balance + ledger[here].amount
+    prove here > before
+    prove ledger[here - 1].balance == ledger[before].balance
   }
 }

@@ -7,6 +7,9 @@ spec fn seen_in(entries: [Entry], index: Int) -> [Place] {
   entries.flat_map(entry => entry.places.filter(place => place.download == index))
 }
 
+spec fn keys_in(entries: [Entry]) -> [Key] { entries.map(entry => entry.link.key) }
+spec fn sources_in(entries: [Entry]) -> [List<Place>] { entries.map(entry => entry.places) }
+
 spec fn lacks(entries: [Entry], index: Int) -> Bool {
   every entry in entries {
     every place in entry.places { place.download != index }
@@ -19,6 +22,7 @@ spec fn are_sound(entries: [Entry], all: [Download]) -> Bool {
 
 spec fn is_complete(entries: [Entry], all: [Download]) -> Bool {
   are_sound(entries, all)
+    and are_repeats_real(keys_in(entries), sources_in(entries))
     and (every entry in entries { entry.places.size > 0 })
     and every index in 0..all.size { is_reading(seen_in(entries, index), index, all) }
 }
