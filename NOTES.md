@@ -32,6 +32,8 @@
 ## Other rules
 - A shared row keeps the wording of the download that starts earliest, or of the first by name.
 - A break within a download is a gap too, unless another download has the missing rows.
+- No gap is reported between two rows that a download shows adding up. If filling a break would leave
+  one there, that counts as a disagreement.
 - A download may list its days one way and each day's rows the other way.
 - A download that only adds up against its dates stays in date order if other downloads fill all its
   breaks that way. Reading it backward could count a shared row twice.

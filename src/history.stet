@@ -4,8 +4,8 @@ part proofs/history
 import ./downloads { Download, Place }
 import ./money { Money }
 import ./provenance {
-  are_repeats_real, are_sources, are_two_rows, hold, is_joined, is_reading_of, is_repeat_real,
-  is_seen_in, keys_of, places_from, show_one_row,
+  are_repeats_real, are_runs_whole, keeps_run, last_seen, are_sources, are_two_rows, hold,
+  is_joined, is_reading_of, is_repeat_real, is_seen_in, keys_of, places_from, show_one_row,
 }
 import ./rows { Key, Row, are_gaps_of, is_continuous }
 import ./stitching
@@ -41,6 +41,9 @@ pub fn stitch(all: [Download]) -> History {
   // A row is only listed again if something shows that it happened again.
   claim if succeeds { are_repeats_real(keys(result.rows), result.sources) }
 
+  // No gap is reported between two rows that a download shows adding up.
+  claim if succeeds { are_runs_whole(keys(result.rows), result.sources) }
+
   // The earliest download's wording is kept, so that adding a later one doesn't reword the past.
   found = stitching.stitch(all)
   sources = found.map(places => {
@@ -59,6 +62,7 @@ pub fn stitch(all: [Download]) -> History {
 
   prove keys(stitched) == keys_of(found, all)
   proof reordering_keeps_repeats(keys(stitched), found, sources)
+  proof reordering_keeps_runs(keys(stitched), found, sources)
   History { rows: stitched, gaps: rows.gaps_before(stitched), sources }
 }
 
@@ -94,6 +98,38 @@ pub proof fn gives_back_the_ledger(all: [Download], ledger: [Row]) {
       is_the_ledger(history.rows, ledger)
     }
   }
+}
+
+// Rule 8, as when a pending payment settled for another amount. `known` has the rows of both
+// versions. There's only a history if two rows that go on from the same balance are the same row.
+pub proof fn refuses_two_versions(all: [Download], known: [Row], first: Place, second: Place) {
+  require never_comes_back(known), are_drawn_from(all, known)
+  require surely_follows(first, all), surely_follows(second, all)
+
+  spec (a, b) = (first.key_in(all), second.key_in(all))
+
+  require a.balance - a.amount == b.balance - b.amount
+
+  claim if stitch(all) returns _ { a == b }
+
+  if stitch(all) returns history {
+    rows_are_in_ledger(history.rows, all, known)
+    none_is_repeated(history.rows, history.sources, all, known, history.rows.size)
+    spec (at, other) = (index_of(history.sources, first), index_of(history.sources, second))
+    stays_joined(history.rows, history.sources, all, first)
+    stays_joined(history.rows, history.sources, all, second)
+    prove rank(history.rows[at - 1], known) == rank(history.rows[other - 1], known)
+    prove history.rows[at - 1].key() == history.rows[other - 1].key()
+    prove at == other and a == b
+  }
+}
+
+// This row adds up from the one before it, in a download that can only be read one way.
+pub spec fn surely_follows(place: Place, all: [Download]) -> Bool {
+  download = all.get(place.download) else return false
+  not download.is_reversible
+    and download.other_orders.is_empty()
+    and is_joined(keys(download.rows), place.row)
 }
 
 // No row ends on a balance that it or an earlier row started from, or that an earlier one ended on.

@@ -223,3 +223,18 @@ test "a shared row isn't listed again after a gap, wherever its first copy start
   (full, holed) = ("14 4 80, 15 -5 170, 13 -12 158, 20 -4 60", "14 4 80, 13 -12 158")
   expect read_and_stitched([full, holed]) fails Disagreement { .. }
 }
+
+test "no gap is reported between two rows that a download shows adding up" {
+  // The first download seems to hide a loop, whose rows then turn out to belong elsewhere.
+  texts = ["7 -1 1, 8 -1 0", "11 2 2, 12 -1 -1", "9 1 1, 10 2 2, 10 -1 0, 10 1 0"]
+  expect read_and_stitched(texts).starts_with(texts[0])
+}
+
+test "a pending payment and its settled version are what the claim on two versions is about" {
+  (pending, settled) = ("1 -1 99, 1 -5 94", "1 -1 99, 1 -6 93")
+  all = [pending, settled].map(text => Download("", sample(text)))
+  known = sample("{pending}, 1 -6 93")
+  claim never_comes_back(known) and are_drawn_from(all, known)
+  claim every index in 0..2 { surely_follows(Place { download: index, row: 1 }, all) }
+  expect stitch(all) fails Disagreement { .. }
+}

@@ -162,3 +162,35 @@ test "these ledgers are the kind that the claims are about" (seed: u64) {
   claim history.never_comes_back(all) and rows.is_continuous(all)
   claim history.are_drawn_from(parts, all) and history.hold_every_row(parts, all)
 }
+
+// Balances come back again and again here, so the order can't be known, and may be refused.
+test "rows that add up in a download aren't parted by a gap, however balances loop" (seed: u64) {
+  var rng = random.new(seed)
+  for attempt in 0..2 * tries {
+    var all = ledger(edit rng, 1 + attempt % 12), balance = 0
+    for edit row in all {
+      amount = rng.between(-2, 2)
+      balance += amount
+      (row.amount, row.balance) = (figure("{amount}"), figure("{balance}"))
+    }
+
+    parts = cut_by_date(edit rng, all) + cut_by_date(edit rng, all)
+    given = downloaded(edit rng, parts.filter(_ => rng.chance(0.6)))
+    result = history.stitch(given) catch found {
+      expect found.first.key_in(given) != found.second.key_in(given)
+        or found.first.download != found.second.download
+      continue
+    }
+
+    var latest = Map<Int, Row>()
+    for at, row in result.rows {
+      for place in result.sources[at] {
+        if latest.get(place.download) is some(previous) and row.follows(previous) {
+          expect result.gaps[at] is none
+        }
+
+        latest[place.download] = row
+      }
+    }
+  }
+}

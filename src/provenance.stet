@@ -77,3 +77,24 @@ pub spec fn is_joined(keys: [Key], at: Int) -> Bool {
 pub spec fn is_seen_in(places: [Place], index: Int) -> Bool {
   any place in places { place.download == index }
 }
+
+// There's no gap before a row that adds up from the previous row of a download that has it.
+pub spec fn are_runs_whole(keys: [Key], sources: [List<Place>]) -> Bool {
+  every at, places in sources {
+    every place in places { keeps_run(keys, sources, at, place.download) }
+  }
+}
+
+pub spec fn keeps_run(keys: [Key], sources: [List<Place>], at: Int, index: Int) -> Bool {
+  previous = last_seen(sources, at, index) else return true
+  (some(before), some(key)) = (keys.get(previous), keys.get(at)) else return false
+  is_joined(keys, at) or key.balance != before.balance + key.amount
+}
+
+// The last of the first `size` rows that was seen in this download.
+pub spec fn last_seen(sources: [List<Place>], size: Int, index: Int) -> Int? {
+  claim if result is some(at) { 0 <= at < size <= sources.size }
+
+  places = try sources.get(size - 1)
+  if is_seen_in(places, index) { size - 1 } else { last_seen(sources, size - 1, index) }
+}

@@ -7,8 +7,8 @@ import ./backdating { can_be_posted_after }
 import ./downloads { Download, Place }
 import ./money { Money }
 import ./provenance {
-  are_repeats_real, are_sources, are_two_rows, is_joined, is_reading, is_repeat_real, keys_of,
-  places_from, show_one_row,
+  are_repeats_real, are_runs_whole, keeps_run, last_seen, are_sources, are_two_rows, is_joined,
+  is_reading, is_repeat_real, is_seen_in, keys_of, places_from, show_one_row,
 }
 import ./rows { Key }
 import ./strands { Reach, Strand, all_time, own_places }
@@ -34,6 +34,8 @@ pub fn stitch(all: [Download]) -> List<List<Place>> {
   claim if succeeds {
     are_sources(result, all) and are_repeats_real(keys_of(result, all), result)
   }
+
+  claim if succeeds { are_runs_whole(keys_of(result, all), result) }
 
   by_dates = weave(strands.by_dates(all), proof_only(all)) catch found {
     by_balances = weave_by_balances(all) else fail found
@@ -88,6 +90,7 @@ fn count_past_limit(entries: [Entry], download_count: Int) -> Int {
 fn places_of(entries: [Entry], all: ProofOnly<[Download]>) -> List<List<Place>> {
   proved require is_complete(entries, all)
   claim are_sources(result, all) and are_repeats_real(keys_of(result, all), result)
+  claim are_runs_whole(keys_of(result, all), result)
 
   sources = entries.map(entry => entry.places)
   prove sources == sources_in(entries) and keys_of(sources, all) == keys_in(entries)
@@ -115,6 +118,7 @@ fn weave_by_balances(all: [Download]) -> List<Entry>? {
 fn weave(take waiting: List<Strand>, all: ProofOnly<[Download]>) -> List<Entry> {
   proved require can_be_woven(waiting, all)
   claim if succeeds { are_repeats_real(keys_in(result), sources_in(result)) }
+  claim if succeeds { are_runs_whole(keys_in(result), sources_in(result)) }
   claim if succeeds {
     are_sound(result, all) and every entry in result { entry.places.size > 0 }
   }
@@ -152,6 +156,7 @@ fn weave(take waiting: List<Strand>, all: ProofOnly<[Download]>) -> List<Entry> 
   }
 
   refuse_repeats(entries)
+  refuse_broken_runs(entries)
   entries
 }
 
@@ -233,6 +238,37 @@ fn refuse_repeats(entries: [Entry]) {
     }
 
     latest[entry.link.key] = at
+  }
+}
+
+// Dropping a filler can leave a gap between two rows that their own download shows adding up.
+fn refuse_broken_runs(entries: [Entry]) {
+  claim if succeeds { are_runs_whole(keys_in(entries), sources_in(entries)) }
+
+  spec (keys, sources) = (keys_in(entries), sources_in(entries))
+  var latest = Map<Int, Int>()
+  for at, entry in entries {
+    invariant every index: Int { latest.get(index) == last_seen(sources, at, index) }
+    invariant every done in 0..at {
+      every place in sources[done] { keeps_run(keys, sources, done, place.download) }
+    }
+
+    if starts_stretch(entries, at) and entry.places.any(place => {
+      latest.get(place.download) is some(before)
+        and entry.link.key.follows(entries[before].link.key)
+    }) {
+      fail Disagreement { first: entries[at - 1].origin, second: entry.origin }
+    }
+
+    spec known = latest
+    for count, place in entry.places {
+      invariant every index: Int {
+        latest.get(index)
+          == if is_seen_in(entry.places[..count], index) { some(at) } else { known.get(index) }
+      }
+
+      latest[place.download] = at
+    }
   }
 }
 

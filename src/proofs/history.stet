@@ -85,10 +85,8 @@ proof fn copies_are_places(
 
   if size > 0 {
     copies_are_places(stitched, sources, all, index, key, size - 1)
+    one_more_is_seen(stitched, sources, all, size - 1, index)
     spec own = sources[size - 1].filter(place => place.download == index)
-    prove show_one_row(sources[size - 1], stitched[size - 1].key(), all)
-    prove own.size == if is_seen_in(sources[size - 1], index) { 1 } else { 0 }
-    prove places_from(sources[..size], index) == places_from(sources[..size - 1], index) + own
     prove count_at(own, key, all) == if stitched[size - 1].key() == key { own.size } else { 0 }
   }
 }
@@ -242,4 +240,123 @@ proof fn ranks_count_up(stitched: [Row], ledger: [Row], at: Int) {
     prove here > before
     prove ledger[here - 1].balance == ledger[before].balance
   }
+}
+
+proof fn reordering_keeps_runs(all: [Key], found: [List<Place>], sources: [List<Place>]) {
+  require are_runs_whole(all, found), sources.size == found.size
+  require every at, places in found { is_permutation(sources[at], places) }
+  claim are_runs_whole(all, sources)
+
+  prove every at, places in sources {
+    every place in places { keeps_run(all, sources, at, place.download) }
+  } by {
+    prove found[at].has(place)
+    reordering_keeps_last_seen(found, sources, at, place.download)
+  }
+}
+
+proof fn reordering_keeps_last_seen(
+  found: [List<Place>],
+  sources: [List<Place>],
+  size: Int,
+  index: Int,
+) {
+  require sources.size == found.size, 0 <= size <= found.size
+  require every at, places in found { is_permutation(sources[at], places) }
+  claim last_seen(sources, size, index) == last_seen(found, size, index)
+
+  if size > 0 {
+    reordering_keeps_last_seen(found, sources, size - 1, index)
+    prove is_seen_in(sources[size - 1], index) == is_seen_in(found[size - 1], index)
+  }
+}
+
+// Where in the history a download's row is, if that download was read in its own order.
+spec fn index_of(sources: [List<Place>], place: Place) -> Int {
+  nth_seen(sources, sources.size, place)
+}
+
+spec fn nth_seen(sources: [List<Place>], size: Int, place: Place) -> Int {
+  if size <= 0 or size > sources.size { return -1 }
+  if places_from(sources[..size - 1], place.download).size > place.row {
+    nth_seen(sources, size - 1, place)
+  } else {
+    size - 1
+  }
+}
+
+proof fn stays_joined(stitched: [Row], sources: [List<Place>], all: [Download], place: Place) {
+  require is_faithful(stitched, sources, all), are_runs_whole(keys(stitched), sources)
+  require surely_follows(place, all)
+
+  spec at = index_of(sources, place)
+  claim is_joined(keys(stitched), at)
+    and stitched[at].key() == all[place.download].rows[place.row].key()
+
+  spec (index, places) = (place.download, places_from(sources, place.download))
+  prove hold(places, all[index].rows, all)
+  prove sources[..sources.size] == sources
+  nth_is_seen(stitched, sources, all, sources.size, place)
+  last_is_seen(stitched, sources, all, at, index)
+  prove places == places_from(sources[..at], index) + places_from(sources[at..], index)
+  prove places_from(sources[..at], index).last() == places[place.row - 1]
+  prove keeps_run(keys(stitched), sources, at, index)
+}
+
+proof fn nth_is_seen(
+  stitched: [Row],
+  sources: [List<Place>],
+  all: [Download],
+  size: Int,
+  place: Place,
+) {
+  require is_faithful(stitched, sources, all), 0 <= size <= sources.size
+
+  spec (at, places) = (nth_seen(sources, size, place), places_from(sources[..size], place.download))
+
+  require 0 <= place.row < places.size
+
+  claim 0 <= at < size and is_seen_in(sources[at], place.download)
+  claim places_from(sources[..at], place.download).size == place.row
+  claim places[place.row].row_in(all)?.key() == stitched[at].key()
+
+  one_more_is_seen(stitched, sources, all, size - 1, place.download)
+  if places_from(sources[..size - 1], place.download).size > place.row {
+    nth_is_seen(stitched, sources, all, size - 1, place)
+  }
+}
+
+proof fn last_is_seen(
+  stitched: [Row],
+  sources: [List<Place>],
+  all: [Download],
+  size: Int,
+  index: Int,
+) {
+  require is_faithful(stitched, sources, all), 0 <= size <= sources.size
+  claim if places_from(sources[..size], index).last() is some(place) {
+    last_seen(sources, size, index) is some(at) and place.row_in(all)?.key() == stitched[at].key()
+  }
+
+  if size > 0 {
+    one_more_is_seen(stitched, sources, all, size - 1, index)
+    last_is_seen(stitched, sources, all, size - 1, index)
+  }
+}
+
+proof fn one_more_is_seen(
+  stitched: [Row],
+  sources: [List<Place>],
+  all: [Download],
+  at: Int,
+  index: Int,
+) {
+  require is_faithful(stitched, sources, all), 0 <= at < sources.size
+
+  spec own = sources[at].filter(place => place.download == index)
+  claim places_from(sources[..at + 1], index) == places_from(sources[..at], index) + own
+  claim own.size == if is_seen_in(sources[at], index) { 1 } else { 0 }
+  claim every place in own { place.row_in(all)?.key() == stitched[at].key() }
+
+  prove show_one_row(sources[at], stitched[at].key(), all)
 }

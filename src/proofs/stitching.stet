@@ -23,6 +23,7 @@ spec fn are_sound(entries: [Entry], all: [Download]) -> Bool {
 spec fn is_complete(entries: [Entry], all: [Download]) -> Bool {
   are_sound(entries, all)
     and are_repeats_real(keys_in(entries), sources_in(entries))
+    and are_runs_whole(keys_in(entries), sources_in(entries))
     and (every entry in entries { entry.places.size > 0 })
     and every index in 0..all.size { is_reading(seen_in(entries, index), index, all) }
 }
