@@ -41,3 +41,9 @@ test "any figure is read back, however it's written" (figure: Figure) {
   expect parse(american, :point) == figure
   expect parse(american.replace(",", " ").replace(".", ","), :comma) == figure
 }
+
+test "the claim's reading of an amount is the usual one" {
+  claim says("( $1,234.5 )", :point, -1234.50) and says("1’234,05 €", :comma, 1234.05)
+  claim says("−.07", :point, -0.07) and says("5 DR", :point, -5.00) and says("5CR", :point, 5.00)
+  claim not says("-5", :point, 5.00) and not says("5.001", :point, 5.00)
+}
