@@ -4,6 +4,7 @@ import ./downloads { Download }
 import ./encodings
 import ./profiles { Mistake, Profile }
 import ./reading
+import ./rows { Row }
 
 // `notes` tells of each file and line that was left out.
 pub data Contents { downloads: List<Download> = [], notes: List<Text> = [] }
@@ -11,12 +12,23 @@ pub data Contents { downloads: List<Download> = [], notes: List<Text> = [] }
 pub data BadInput { message: Text }
 
 pub fn read(folder: Path, profile_path: Path) -> Contents {
+  // A download that can't be read stops the run, and the rows of one that can are all kept.
+  claim if succeeds { reading.read never failed and read_text never failed }
+  claim if succeeds {
+    every reading.read(_, _) returned listing { are_kept(listing.rows, result.downloads) }
+  }
+
   known = profiles.parse(read_text(profile_path)) catch Mistake(mistake) {
     fail bad_input("{profile_path}", mistake)
   }
 
   var contents = Contents {}
   for name in io.list_names(folder) {
+    invariant reading.read never failed and read_text never failed
+    invariant every reading.read(_, _) returned listing {
+      are_kept(listing.rows, contents.downloads)
+    }
+
     path: Path = "{folder}/{name}"
     if name.starts_with(".") { continue }
 
@@ -34,6 +46,10 @@ pub fn read(folder: Path, profile_path: Path) -> Contents {
   }
 
   contents
+}
+
+spec fn are_kept(listed: [Row], all: [Download]) -> Bool {
+  listed.size == 0 or any download in all { is_permutation(download.rows, listed) }
 }
 
 fn Contents.add(edit self, name: Str, text: Str, candidates: [Profile]) {

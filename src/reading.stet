@@ -2,7 +2,7 @@
 import csv
 import unicode
 import ./layouts { Layout }
-import ./money { Figure, Money }
+import ./money { Figure, Money, written_cents }
 import ./profiles { Mistake, Profile }
 import ./rows { Row }
 
@@ -12,8 +12,45 @@ pub data Listing { rows: List<Row>, skipped_lines: List<Int> }
 data Record { cells: List<Text>, line: Int }
 
 pub fn read(text: Str, candidates: [Profile]) -> Listing {
+  claim if succeeds {
+    any layouts.find(searched, _) returned layout {
+      any read_records(source, separator) returned records {
+        searched == text
+          and source == text
+          and separator == layout.separator
+          and is_listing_of(result, records, layout)
+      }
+    }
+  }
+
   layout = layouts.find(text, candidates)
-  var records = read_records(text, layout)
+  listing_of(read_records(text, layout.separator), layout)
+}
+
+// Returns every record of the file, down to its end.
+fn read_records(text: Str, separator: csv.Separator) -> List<Record> {
+  claim if succeeds {
+    csv.Reader.next never failed
+      and last csv.Reader.next returned false
+      and result.size == csv.Reader.next.calls.size - 1
+  }
+
+  strict = layouts.strict_csv(text, separator)
+  var reader = csv.reader(strict, separator), records = List<Record>()
+  while reader.next() catch e { fail Mistake { line: e.line, message: "{e.kind.message()}" } } {
+    invariant csv.Reader.next never failed and records.size == csv.Reader.next.calls.size
+
+    records.push(Record { cells: reader.row, line: reader.line })
+  }
+
+  records
+}
+
+fn listing_of(take records: List<Record>, layout: Layout) -> Listing {
+  claim if succeeds { is_listing_of(result, old records, layout) }
+
+  records.retain(record => record.line > layout.header_line and not are_blank(record.cells))
+  prove records == body_of(old records, layout)
   skipped_lines =
     records.filter(record => layout.profile.should_skip(record.cells)).map(record => record.line)
   records.retain(record => not layout.profile.should_skip(record.cells))
@@ -22,16 +59,55 @@ pub fn read(text: Str, candidates: [Profile]) -> Listing {
   Listing { rows: records.map(record => record.row(layout, are_debits_negative)), skipped_lines }
 }
 
-fn read_records(text: Str, layout: Layout) -> List<Record> {
-  strict = layouts.strict_csv(text, layout.separator)
-  var reader = csv.reader(strict, layout.separator), records = List<Record>()
-  while reader.next() catch e { fail Mistake { line: e.line, message: "{e.kind.message()}" } } {
-    if reader.line > layout.header_line and not are_blank(reader.row) {
-      records.push(Record { cells: reader.row, line: reader.line })
-    }
+// Each record below the header is blank, or is skipped by the profile and listed as such, or else
+// gives one row. All of a file's debits are read with the same sign.
+spec fn is_listing_of(listing: Listing, records: [Record], layout: Layout) -> Bool {
+  body = body_of(records, layout)
+  kept = body.filter(record => not layout.profile.should_skip(record.cells))
+  listing.skipped_lines
+      == body.filter(record => layout.profile.should_skip(record.cells)).map(record => record.line)
+    and listing.rows.size == kept.size
+    and every at, row in listing.rows { kept[at].gives(row, layout, debit_sign(kept, layout)) }
+}
+
+spec fn body_of(records: [Record], layout: Layout) -> [Record] {
+  records.filter(
+    record => record.line > layout.header_line and any cell in record.cells { not cell.is_blank() }
+  )
+}
+
+// A debit is money out if it has the sign that most of them have, or is positive in a tie.
+spec fn debit_sign(records: [Record], layout: Layout) -> Int {
+  :split(column, _) = layout.amount else return 1
+  negatives = records.count(record => record.cents(column, layout) < 0)
+  if negatives > records.count(record => record.cents(column, layout) > 0) { -1 } else { 1 }
+}
+
+spec fn Record.gives(self, row: Row, layout: Layout, debit_sign: Int) -> Bool {
+  amount = match layout.amount {
+    :signed(column) => @cents(column, layout)
+    :split(debit, credit) => @cents(credit, layout) - debit_sign * @cents(debit, layout)
   }
 
-  records
+  balance = @cents(layout.balance, layout)
+  negated = layout.profile.negated
+  has_amount = match layout.amount {
+    :signed(column) => @is_filled(column)
+    :split(debit, credit) => @is_filled(debit) or @is_filled(credit)
+  }
+
+  has_amount
+    and @is_filled(layout.balance)
+    and row.line == @line
+    and row.date == layout.profile.date_format.parse(@cell(layout.date))
+    and row.amount.units == (if negated == :amount { -amount } else { amount })
+    and row.balance.units == (if negated == :balance { -balance } else { balance })
+}
+
+spec fn Record.is_filled(self, column: Int) -> Bool { @cell(column) != "" and @cell(column) != "-" }
+
+spec fn Record.cents(self, column: Int, layout: Layout) -> Int {
+  written_cents(@cell(column), layout.profile.decimal_mark)
 }
 
 fn are_blank(cells: [Text]) -> Bool { cells.all(cell => cell.is_blank()) }
@@ -39,12 +115,18 @@ fn are_blank(cells: [Text]) -> Bool { cells.all(cell => cell.is_blank()) }
 // Some banks write debits with a minus and some without. Whichever sign most of them have means
 // money out, and the other marks a reversal.
 fn has_negative_debits(records: [Record], layout: Layout) -> Bool {
+  claim if succeeds { result == (debit_sign(records, layout) < 0) }
+
   :split(column, _) = layout.amount else return false
   debits = records.filter_map(record => record.figure(column, "debit", layout))
   debits.count(debit => debit < 0) > debits.count(debit => debit > 0)
 }
 
 fn Record.row(self, layout: Layout, are_debits_negative: Bool) -> Row {
+  claim if succeeds {
+    @gives(result, layout, if are_debits_negative { -1 } else { 1 })
+  }
+
   if layout.width is some(width) and @cells.size > width and not are_blank(@cells[width..]) {
     fail @mistake("the row has more cells than the header")
   }
@@ -86,6 +168,9 @@ fn Record.amount(self, layout: Layout, are_debits_negative: Bool) -> Figure? {
 
 // Returns none for a cell that's blank or has only a dash.
 fn Record.figure(self, column: Int, name: Str, layout: Layout) -> Figure? {
+  claim if succeeds { (result else 0).units == @cents(column, layout) }
+  claim if succeeds { (result is none) == not @is_filled(column) }
+
   text = @cell(column)
   if text == "" or text == "-" { return none }
 
