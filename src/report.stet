@@ -4,26 +4,73 @@ import ./doubts
 import ./downloads { Download, Place }
 import ./history { History }
 import ./money { Money }
+import ./rows { Row, missing_cents }
 import ./sheet { location }
 import ./stitching { Disagreement, share_a_download }
 
 pub fn findings(stitched: History, all: [Download]) -> List<Text> {
+  claim is_report_of(result, stitched)
+
   var lines = List<Text>()
   if bare_join_note(stitched) is some(note) { lines.push(note) }
   for date in doubts.unsettled_days(stitched, all) {
+    invariant gap_headings(lines).size == 0
+
     lines.push(
       "note: check {date}: its balance returns to an earlier value, so the overlap may be shorter than it looks"
     )
   }
 
   for at, gap in stitched.gaps {
+    invariant are_headings(gap_headings(lines), breaks_before(at, stitched.rows), stitched.rows)
+
     if gap is some(missing) { lines.append(gap_lines(stitched, at, missing, all)) }
   }
 
+  prove stitched.gap_count() == breaks_before(stitched.rows.size, stitched.rows).size
   lines + [summary(stitched, all)]
 }
 
+// The lines that begin with "gap" are for just the rows that don't add up, in order. The last line
+// counts them.
+pub spec fn is_report_of(lines: [Text], stitched: History) -> Bool {
+  breaks = breaks_before(stitched.rows.size, stitched.rows)
+  are_headings(gap_headings(lines), breaks, stitched.rows)
+    and lines.last() is some(last)
+    and counts_gaps(last, breaks.size)
+}
+
+spec fn breaks_before(end: Int, rows: [Row]) -> [Int] {
+  range_list(0, end).filter(at => missing_cents(rows, at) != 0)
+}
+
+spec fn gap_headings(lines: [Text]) -> [Text] { lines.filter(line => line.get(0) == 'g') }
+
+spec fn are_headings(lines: [Text], breaks: [Int], rows: [Row]) -> Bool {
+  lines.size == breaks.size and every index, line in lines { is_heading(line, rows, breaks[index]) }
+}
+
+spec fn is_heading(line: [u8], rows: [Row], at: Int) -> Bool {
+  (some(previous), some(row)) = (rows.get(at - 1), rows.get(at)) else return false
+  line.starts_with("gap: {previous.date} to {row.date}: ")
+    and line.ends_with(", worth ".bytes + fixed_point_text(missing_cents(rows, at), 2) + " net")
+}
+
+spec fn counts_gaps(line: [u8], count: Int) -> Bool {
+  line.ends_with(
+    if count == 0 {
+      "; no gaps"
+    } else if count == 1 {
+      "; 1 gap"
+    } else {
+      "; ".bytes + decimal_with_commas(count) + " gaps"
+    }
+  )
+}
+
 fn summary(stitched: History, all: [Download]) -> Text {
+  claim counts_gaps(result, stitched.gap_count()) and result.get(0) != 'g'
+
   size = stitched.rows.size
   repeats = all.sum(download => download.rows.size) - size
   gaps = stitched.gap_count()
@@ -34,6 +81,9 @@ fn summary(stitched: History, all: [Download]) -> Text {
 }
 
 fn gap_lines(stitched: History, at: Int, missing: Money, all: [Download]) -> List<Text> {
+  proved require missing.units == missing_cents(stitched.rows, at)
+  claim gap_headings(result) is [heading] and is_heading(heading, stitched.rows, at)
+
   (before, after) = (stitched.sources[at - 1], stitched.sources[at])
   (previous, row) = (stitched.rows[at - 1], stitched.rows[at])
   is_within = share_a_download(before, after)
@@ -54,6 +104,8 @@ fn gap_lines(stitched: History, at: Int, missing: Money, all: [Download]) -> Lis
 }
 
 fn bare_join_note(stitched: History) -> Text? {
+  claim if result is some(note) { note.get(0) != 'g' }
+
   joins =
     doubts.bare_joins(stitched).map(at => (stitched.rows[at - 1].date, stitched.rows[at].date))
   (start, end) = try joins.max_by(((start, end)) => time.days_between(start, end))

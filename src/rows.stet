@@ -44,6 +44,12 @@ pub spec fn are_gaps_of(gaps: [Money?], rows: [Row]) -> Bool {
   }
 }
 
+// What this row's balance has beyond the previous balance and its own amount.
+pub spec fn missing_cents(rows: [Row], at: Int) -> Int {
+  (some(previous), some(row)) = (rows.get(at - 1), rows.get(at)) else return 0
+  row.balance.units - previous.balance.units - row.amount.units
+}
+
 pub spec fn is_continuous(all: [Row]) -> Bool {
   every at in 1..all.size { all[at].balance == all[at - 1].balance + all[at].amount }
 }
