@@ -5,6 +5,7 @@ import printf
 import ./folder
 import ./history
 import ./report
+import ./rows { is_continuous }
 import ./sheet
 
 // Joins a folder of overlapping statement downloads into one history, and reports any gaps in it.
@@ -27,13 +28,49 @@ table Outcome   | exit_code: u8 {
 }
 
 fn main() -> u8 {
+  claim never uses files except [files.read, run]
+  claim every run(_) returned outcome {
+    result == match outcome {
+      :continuous => 0
+      :has_gaps => 1
+      :bad_input => 2
+      :disagreement => 3
+      :output_failed => 4
+    }
+  }
+
   options = cli.read<Options>("stitch") catch e { return cli.report(e) }
   run(options).exit_code
 }
 
 fn run(options: Options) -> Outcome {
   claim never uses files except [files.read, write]
+  claim never uses Stdout except [write]
   claim before write(_, _) { endangers_input returned false }
+
+  // What's written, just once, is the history of all the downloads that were read.
+  claim write.calls.size <= 1
+  claim before write(_, text) {
+    any folder.read(_, _) returned contents {
+      any history.stitch(all) returned stitched {
+        all == contents.downloads and sheet.is_sheet_of(text, stitched)
+      }
+    }
+  }
+
+  // The outcome and the report agree with what was written.
+  claim (result is :continuous | :has_gaps) == (write returned _)
+  claim if result is :continuous | :has_gaps {
+    any history.stitch(_) returned stitched {
+      (result is :continuous) == is_continuous(stitched.rows)
+        and any tell(lines) returned _ { report.is_report_of(lines, stitched) }
+    }
+  }
+
+  // Nothing is written for input that can't be read, or for downloads that disagree.
+  claim if folder.read failed _ { result is :bad_input }
+  claim (result is :disagreement) == (history.stitch failed _)
+  claim if result is :bad_input | :disagreement { write never called }
 
   is_unsafe = endangers_input(options) catch e { return stop(:bad_input, "{e.unquoted()}") }
   if is_unsafe {
@@ -71,6 +108,8 @@ fn endangers_input(options: Options) -> Bool {
 
 // Excel needs a byte-order mark to show a file's accents properly.
 fn write(out: Path?, text: Str) {
+  claim if succeeds and out is none { io.printed() == text }
+
   io.save_or_print(out, add => {
     if out is not none and not text.is_ascii() { add("\u{feff}") }
     add(text)
