@@ -50,6 +50,8 @@
 - Every row needs a date, an amount and a balance. Pending rows and totals need a `skip` setting.
 - Lines above the header and blank rows are ignored. A row with more cells than the header is
   refused, unless those are blank.
+- A quoted cell may span lines, but not if its pieces include a date and two amounts. That's refused,
+  since it's what two stray quotes make of two rows.
 - In each file's debit column, the sign that most debits have means money out, and the other sign is
   a reversal. On a tie, positive is money out. A negative credit is a reversal.
 - Amounts are whole cents, with up to 16 digits before the decimal mark. Three decimal places are

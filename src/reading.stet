@@ -131,6 +131,10 @@ fn Record.row(self, layout: Layout, are_debits_negative: Bool) -> Row {
     fail @mistake("the row has more cells than the header")
   }
 
+  if @cells.any(cell => hides_a_row(cell, layout)) {
+    fail @mistake("a quote isn't closed until a later row")
+  }
+
   format = layout.profile.date_format
   row = Row {
     date: format.parse(@cell(layout.date))
@@ -150,6 +154,17 @@ fn Record.row(self, layout: Layout, are_debits_negative: Bool) -> Row {
     :amount => Row { ..row, amount: -row.amount }
     :balance => Row { ..row, balance: -row.balance }
   }
+}
+
+// A stray quote in each of two rows makes one cell of all that's between them. That has a line
+// break, and one row's worth of cells.
+fn hides_a_row(cell: Str, layout: Layout) -> Bool {
+  if not cell.has('\n') and not cell.has('\r') { return false }
+
+  lines = cell.replace("\r", "\n")
+  pieces = lines.lines().flat_map(line => line.split(layout.separator).list())
+  pieces.any(piece => layout.profile.date_format.parse(piece.trim()) is not none)
+    and pieces.count(piece => money.parse(piece, layout.profile.decimal_mark) is not none) >= 2
 }
 
 fn Record.amount(self, layout: Layout, are_debits_negative: Bool) -> Figure? {

@@ -73,3 +73,15 @@ test "a card's amounts or balances can be negated" {
   expect shown(read_signed("2026-01-01,tea,-5,105", "negate = balance").rows) == "1 -5 -105 tea"
   expect shown(read_signed("2026-01-01,tea,5,95", "negate = amount").rows) == "1 -5 95 tea"
 }
+
+test "two stray quotes don't make one row of two" {
+  ending = each("\n", "\r\n")
+  expect read_signed("2026-01-01,\"tea,-5,95{ending}2026-01-02,nails 5\",-1,94") fails Mistake {
+    line: some(2),
+    ..,
+  }
+}
+
+test "a description of several lines may still have a date and a number" {
+  expect read_signed("2026-01-01,\"Invoice,12\n2026-01-05\",-5,95").rows.size == 1
+}
