@@ -18,12 +18,21 @@ pub fn read(folder: Path, profile_path: Path) -> Contents {
     every reading.read(_, _) returned listing { are_kept(listing.rows, result.downloads) }
   }
 
+  // Every file that a profile is for is read, unless it's hidden or is the profile itself.
+  claim if succeeds {
+    any profiles.parse(_) returned parsed {
+      any io.list_names(_) returned listed { are_read(listed, parsed) }
+    }
+  }
+
   known = profiles.parse(read_text(profile_path)) catch Mistake(mistake) {
     fail bad_input("{profile_path}", mistake)
   }
 
   var contents = Contents {}
-  for name in io.list_names(folder) {
+  names = io.list_names(folder)
+  for at, name in names {
+    invariant are_read(names[..at], known)
     invariant reading.read never failed and read_text never failed
     invariant every reading.read(_, _) returned listing {
       are_kept(listing.rows, contents.downloads)
@@ -33,7 +42,7 @@ pub fn read(folder: Path, profile_path: Path) -> Contents {
     if name.starts_with(".") { continue }
 
     candidates = known.filter(profile => profile.covers(name))
-    if io.is_same_file(path, profile_path) { continue }
+    if is_profile(folder, name, profile_path) { continue }
     if candidates.is_empty() {
       contents.notes.push("note: {name} wasn't read, since no profile is for that name")
     } else {
@@ -46,6 +55,19 @@ pub fn read(folder: Path, profile_path: Path) -> Contents {
   }
 
   contents
+}
+
+fn is_profile(folder: Path, name: Str, profile_path: Path) -> Bool {
+  io.is_same_file("{folder}/{name}", profile_path)
+}
+
+spec fn are_read(names: [Text], known: [Profile]) -> Bool {
+  every name in names {
+    name.starts_with(".")
+      or not known.any(profile => profile.covers(name))
+      or is_profile(_, name, _) returned true
+      or Contents.add(_, name, _, _) returned _
+  }
 }
 
 spec fn are_kept(listed: [Row], all: [Download]) -> Bool {
