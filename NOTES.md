@@ -34,6 +34,8 @@
 - A break within a download is a gap too, unless another download has the missing rows.
 - No gap is reported between two rows that a download shows adding up. If filling a break would leave
   one there, that counts as a disagreement.
+- If a row that starts a stretch without gaps has the same date, amount and balance as one of another
+  download in another stretch, that's a disagreement. On a busy day with a real gap, it may be chance.
 - A download may list its days one way and each day's rows the other way.
 - A download that only adds up against its dates stays in date order if other downloads fill all its
   breaks that way. Reading it backward could count a shared row twice.

@@ -238,3 +238,8 @@ test "a pending payment and its settled version are what the claim on two versio
   claim every index in 0..2 { surely_follows(Place { download: index, row: 1 }, all) }
   expect stitch(all) fails Disagreement { .. }
 }
+
+test "two versions of a row are refused, whichever download has the rows before them" {
+  (short, long) = ("1 -1 99, 1 -5 94", "1 4 100, 1 -1 99, 1 -6 93")
+  expect read_and_stitched(each([short, long], [long, short])) fails Disagreement { .. }
+}
