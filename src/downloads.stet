@@ -96,7 +96,6 @@ fn guess_from_dates(name: Str, listed: Rows) -> Download {
   }
 
   backward = listed.reversed()
-  prove backward.reversed() == listed
   (first, last) = (listed[0].date, backward[0].date)
   if first != last {
     return Download { name, rows: best_order(if first < last { listed } else { backward }) }

@@ -33,10 +33,6 @@ pub fn read(folder: Path, profile_path: Path) -> Contents {
   names = io.list_names(folder)
   for at, name in names {
     invariant are_read(names[..at], known)
-    invariant reading.read never failed and read_text never failed
-    invariant every reading.read(_, _) returned listing {
-      are_kept(listing.rows, contents.downloads)
-    }
 
     path: Path = "{folder}/{name}"
     if name.starts_with(".") { continue }

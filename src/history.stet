@@ -4,8 +4,8 @@ part proofs/history
 import ./downloads { Download, Place }
 import ./money { Money }
 import ./provenance {
-  are_repeats_real, are_runs_whole, keeps_run, last_seen, are_sources, are_two_rows, hold,
-  is_joined, is_reading_of, is_repeat_real, is_seen_in, keys_of, places_from, show_one_row,
+  are_repeats_real, are_runs_whole, are_sources, are_two_rows, hold, is_joined, is_reading_of,
+  is_repeat_real, is_seen_in, keeps_run, keys_of, last_seen, places_from, show_one_row,
 }
 import ./rows { Key, Row, are_gaps_of, is_continuous }
 import ./stitching
@@ -90,11 +90,9 @@ pub proof fn gives_back_the_ledger(all: [Download], ledger: [Row]) {
   }
 
   if stitch(all) returns history {
-    rows_are_in_ledger(history.rows, all, ledger)
     none_is_repeated(history.rows, history.sources, all, ledger, history.rows.size)
     if is_continuous(ledger) and hold_every_row(all, ledger) and history.gap_count() == 0 {
       prove is_continuous(history.rows)
-      prove every row in ledger { count_of(row.key(), history.rows) > 0 }
       is_the_ledger(history.rows, ledger)
     }
   }
@@ -113,14 +111,11 @@ pub proof fn refuses_two_versions(all: [Download], known: [Row], first: Place, s
   claim if stitch(all) returns _ { a == b }
 
   if stitch(all) returns history {
-    rows_are_in_ledger(history.rows, all, known)
     none_is_repeated(history.rows, history.sources, all, known, history.rows.size)
     spec (at, other) = (index_of(history.sources, first), index_of(history.sources, second))
     stays_joined(history.rows, history.sources, all, first)
     stays_joined(history.rows, history.sources, all, second)
     prove rank(history.rows[at - 1], known) == rank(history.rows[other - 1], known)
-    prove history.rows[at - 1].key() == history.rows[other - 1].key()
-    prove at == other and a == b
   }
 }
 

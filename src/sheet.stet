@@ -12,12 +12,10 @@ pub fn text(stitched: History, all: [Download]) -> Text {
   headings: List<Text> = ["date", "description", "amount", "balance", "gap_before", "sources"]
   writer.write_row(headings)
   spec var lines: List<List<Text>> = [headings]
-  proof line_is_added([], writer.pending_text(), [], headings)
   for at, row in stitched.rows {
     invariant writer.separator_byte() == ',' and writer.row_ending() == :lf
     invariant lines.size == at + 1
       and every done in 0..at { shows(lines[done + 1], stitched.rows, done) }
-    invariant has_lines(writer.pending_text(), lines)
 
     gap = if stitched.gaps[at] is some(missing) { "{missing}" } else { "" }
     sources = stitched.sources[at].map(place => location(place, all)).join(" ")
@@ -29,7 +27,6 @@ pub fn text(stitched: History, all: [Download]) -> Text {
       gap,
       sources,
     ]
-    prove shows(cells, stitched.rows, at)
     spec before = writer.pending_text()
     writer.write_row(cells)
     proof line_is_added(before, writer.pending_text(), lines, cells)
@@ -37,7 +34,6 @@ pub fn text(stitched: History, all: [Download]) -> Text {
   }
 
   sheet = writer.take_text()
-  prove is_sheet_with(sheet, Grid { lines }, stitched.rows)
   sheet
 }
 

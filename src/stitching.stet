@@ -7,8 +7,8 @@ import ./backdating { can_be_posted_after }
 import ./downloads { Download, Place }
 import ./money { Money }
 import ./provenance {
-  are_repeats_real, are_runs_whole, keeps_run, last_seen, are_sources, are_two_rows, is_joined,
-  is_reading, is_repeat_real, is_seen_in, keys_of, places_from, show_one_row,
+  are_repeats_real, are_runs_whole, are_sources, are_two_rows, is_joined, is_reading,
+  is_repeat_real, is_seen_in, keeps_run, keys_of, last_seen, places_from, show_one_row,
 }
 import ./rows { Key }
 import ./strands { Reach, Strand, all_time, own_places }

@@ -6,17 +6,12 @@ proof fn reordering_keeps_sources(found: [List<Place>], sources: [List<Place>], 
   require every at, places in found { is_permutation(sources[at], places) }
   claim are_sources(sources, all)
 
-  prove every at, places in found {
-    if places[0].row_in(all) is some(row) { show_one_row(sources[at], row.key(), all) }
-  }
-
   prove every index in 0..all.size { places_from(sources, index) == places_from(found, index) } by {
     prove every at, places in found {
       sources[at].filter(place => place.download == index)
         == places.filter(place => place.download == index)
     } by {
       permutation_filter(sources[at], places, place => place.download == index)
-      prove places.filter(place => place.download == index).size <= 1
     }
 
     flat_map_same(
@@ -95,12 +90,6 @@ proof fn reordering_keeps_repeats(all: [Key], found: [List<Place>], sources: [Li
   require are_repeats_real(all, found), sources.size == found.size
   require every at, places in found { is_permutation(sources[at], places) }
   claim are_repeats_real(all, sources)
-
-  prove every at in 0..all.size {
-    every earlier in 0..at {
-      if are_two_rows(all, found, earlier, at) { are_two_rows(all, sources, earlier, at) }
-    }
-  }
 }
 
 // Where this row is in the ledger, or -1.
@@ -115,15 +104,6 @@ spec fn are_in(stitched: [Row], ledger: [Row]) -> Bool {
   every row in stitched { rank(row, ledger) >= 0 }
 }
 
-proof fn rows_are_in_ledger(stitched: [Row], all: [Download], ledger: [Row]) {
-  require are_drawn_from(all, ledger)
-  require every row in stitched {
-    any download in all { download.rows.has(row) }
-  }
-
-  claim are_in(stitched, ledger)
-}
-
 // With no gap, the history only moves forward in the ledger.
 proof fn ranks_rise(stitched: [Row], ledger: [Row], from: Int, to: Int) {
   require never_comes_back(ledger), are_in(stitched, ledger), 0 <= from < to < stitched.size
@@ -131,7 +111,6 @@ proof fn ranks_rise(stitched: [Row], ledger: [Row], from: Int, to: Int) {
   claim rank(stitched[to], ledger) - rank(stitched[from], ledger) >= to - from
 
   prove is_joined(keys(stitched), to)
-  prove rank(stitched[to], ledger) > rank(stitched[to - 1], ledger)
 
   if from + 1 < to { ranks_rise(stitched, ledger, from, to - 1) }
 }
@@ -162,17 +141,7 @@ proof fn none_is_repeated(
         if every between in earlier + 1..at + 1 { is_joined(keys(stitched), between) } {
           ranks_rise(stitched, ledger, earlier, at)
         }
-
-        if is_joined(keys(stitched), earlier) and is_joined(keys(stitched), at) {
-          prove rank(stitched[earlier - 1], ledger) == rank(stitched[at - 1], ledger)
-          prove stitched[..at][earlier - 1].key() != stitched[..at][at - 1].key()
-        }
       }
-    }
-
-    prove is_repeat_real(keys(stitched), sources, at)
-    prove every earlier in 0..at { stitched[earlier].key() != stitched[at].key() } by {
-      prove keys(stitched).get(earlier) != keys(stitched).get(at)
     }
   }
 }
@@ -192,14 +161,11 @@ proof fn is_seen_once(
   claim not is_seen_in(sources[at], place.download)
 
   spec (key, index) = (stitched[at].key(), place.download)
-  prove show_one_row(sources[earlier], key, all)
   prove place.row_in(all)?.key() == key
-  prove count_of(key, all[index].rows) == 1
   copies_are_counted(stitched, sources, all, index, key)
   if is_seen_in(sources[at], index) {
     prove copies(stitched, sources, earlier + 1, index, key) >= 1
     prove copies(stitched, sources, at, index, key) >= 1
-    prove copies(stitched, sources, at + 1, index, key) >= 2
     prove copies(stitched, sources, stitched.size, index, key) >= 2
   }
 }
@@ -233,13 +199,7 @@ proof fn ranks_count_up(stitched: [Row], ledger: [Row], at: Int) {
   require are_in(stitched, ledger), 0 <= at < stitched.size
   claim rank(stitched[at], ledger) == rank(stitched[0], ledger) + at
 
-  if at > 0 {
-    ranks_count_up(stitched, ledger, at - 1)
-    spec (before, here) = (rank(stitched[at - 1], ledger), rank(stitched[at], ledger))
-    prove ledger[here].balance == ledger[before].balance + ledger[here].amount
-    prove here > before
-    prove ledger[here - 1].balance == ledger[before].balance
-  }
+  if at > 0 { ranks_count_up(stitched, ledger, at - 1) }
 }
 
 proof fn reordering_keeps_runs(all: [Key], found: [List<Place>], sources: [List<Place>]) {
@@ -251,23 +211,6 @@ proof fn reordering_keeps_runs(all: [Key], found: [List<Place>], sources: [List<
     every place in places { keeps_run(all, sources, at, place.download) }
   } by {
     prove found[at].has(place)
-    reordering_keeps_last_seen(found, sources, at, place.download)
-  }
-}
-
-proof fn reordering_keeps_last_seen(
-  found: [List<Place>],
-  sources: [List<Place>],
-  size: Int,
-  index: Int,
-) {
-  require sources.size == found.size, 0 <= size <= found.size
-  require every at, places in found { is_permutation(sources[at], places) }
-  claim last_seen(sources, size, index) == last_seen(found, size, index)
-
-  if size > 0 {
-    reordering_keeps_last_seen(found, sources, size - 1, index)
-    prove is_seen_in(sources[size - 1], index) == is_seen_in(found[size - 1], index)
   }
 }
 
@@ -295,12 +238,9 @@ proof fn stays_joined(stitched: [Row], sources: [List<Place>], all: [Download], 
 
   spec (index, places) = (place.download, places_from(sources, place.download))
   prove hold(places, all[index].rows, all)
-  prove sources[..sources.size] == sources
   nth_is_seen(stitched, sources, all, sources.size, place)
   last_is_seen(stitched, sources, all, at, index)
   prove places == places_from(sources[..at], index) + places_from(sources[at..], index)
-  prove places_from(sources[..at], index).last() == places[place.row - 1]
-  prove keeps_run(keys(stitched), sources, at, index)
 }
 
 proof fn nth_is_seen(

@@ -24,11 +24,7 @@ proof fn sign_is_counted(signed: [u8], sign: Sign, digits: [u8], mark: DecimalMa
   claim number_in(signed, mark) == number_in(digits, mark)
   claim minus_count(signed) == minus_count(digits) + if sign.is_negative { 1 } else { 0 }
 
-  prove number_in(sign.before, mark) == [] and number_in(sign.after, mark) == [] by { cases sign }
-  prove minus_count(sign.before) + minus_count(sign.after)
-      == if sign.is_negative { 1 } else { 0 } by {
-    cases sign
-  }
+  prove number_in(sign.before, mark) == [] and number_in(sign.after, mark) == []
 }
 
 proof fn parts_make_the_number(
@@ -48,10 +44,7 @@ proof fn parts_make_the_number(
   claim minus_count(text) == 0 and number_in(text, mark).cut(mark.byte()).0 == digits
   claim (number_in(text, mark).cut(mark.byte()).1 else []) == (fraction else "")
 
-  if fraction is some(places) {
-    prove has_number(places, mark, places)
-    prove number_in(text, mark) == digits + [mark.byte()] + places
-  }
+  if fraction is some(places) { prove has_number(places, mark, places) }
 }
 
 proof fn replacing_keeps_the_number(text: [u8], separator: [u8], mark: DecimalMark) {

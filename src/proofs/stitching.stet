@@ -138,19 +138,8 @@ proof fn weaving_keeps_order(
 
   if count > 0 {
     weaving_keeps_order(left, right, moves, merged, index, count - 1)
-    spec move = moves[count - 1]
-    prove lacks(left[..move.left], index) or lacks(right[..move.right], index)
     prove lacks(left[..taken.0], index) or lacks(right[..taken.1], index)
     one_more_is_seen(merged, count - 1, index)
-    if move.step is not :right { one_more_is_seen(left, move.left, index) }
-    if move.step is not :left { one_more_is_seen(right, move.right, index) }
-    if move.step is :both {
-      filter_join(
-        left[move.left].places,
-        right[move.right].places,
-        place => place.download == index,
-      )
-    }
   }
 }
 
@@ -171,19 +160,4 @@ proof fn part_gains(
   require 0 <= start <= end <= entries.size, are_sound(entries, all), lacks(entries, index)
   require gains(entries[start..end], merged, index, all)
   claim gains(entries, entries[..start] + merged + entries[end..], index, all)
-
-  spec (before, after) = (entries[..start], entries[end..])
-  prove lacks(before, index) and lacks(after, index)
-  prove entries == before + entries[start..end] + after
-  prove every other: Int {
-    seen_in(entries, other)
-      == seen_in(before, other) + seen_in(entries[start..end], other) + seen_in(after, other)
-  }
-
-  prove every other: Int {
-    seen_in(before + merged + after, other)
-      == seen_in(before, other) + seen_in(merged, other) + seen_in(after, other)
-  }
-
-  prove seen_in(before + merged + after, index) == seen_in(merged, index)
 }

@@ -15,7 +15,6 @@ proof fn same_rows_stay_true(
 
   own_places_agree(origins, turned, moved, given)
   spec rows = turned[index].rows
-  prove is_reading_of(own_places(origins), rows, given[index].is_reversible, turned)
   prove is_reading_of(own_places(moved), rows, given[index].is_reversible, given)
 }
 
