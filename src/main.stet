@@ -29,6 +29,7 @@ table Outcome   | exit_code: u8 {
 
 fn main() -> u8 {
   claim never uses files except [files.read, run]
+  claim run called or cli.read<Options> failed _
   claim every run(_) returned outcome {
     result == match outcome {
       :continuous => 0
@@ -68,7 +69,7 @@ fn run(options: Options) -> Outcome {
   }
 
   // Nothing is written for input that can't be read, or for downloads that disagree.
-  claim if folder.read failed _ { result is :bad_input }
+  claim (result is :bad_input) == (folder.read failed _ or not endangers_input returned false)
   claim (result is :disagreement) == (history.stitch failed _)
   claim if result is :bad_input | :disagreement { write never called }
 
@@ -101,6 +102,10 @@ fn run(options: Options) -> Outcome {
 
 // A history in the folder could replace a download, or be read as one by the next run.
 fn endangers_input(options: Options) -> Bool {
+  claim if succeeds and not result and options.out is not none {
+    io.is_within returned false and io.is_same_file returned false
+  }
+
   out = options.out else return false
   io.is_within(out.path(), options.folder.path())
     or io.is_same_file(out.path(), options.profile.path())

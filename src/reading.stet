@@ -196,6 +196,10 @@ fn Record.figure(self, column: Int, name: Str, layout: Layout) -> Figure? {
 }
 
 // A row may leave off its last cells if they're blank.
-fn Record.cell(self, column: Int) -> Str { unicode.trim(@cells.get(column) else "") }
+fn Record.cell(self, column: Int) -> Str {
+  claim result == if 0 <= column < @cells.size { unicode.trim(@cells[column]) } else { "" }
+
+  unicode.trim(@cells.get(column) else "")
+}
 
 fn Record.mistake(self, take message: Text) -> Mistake { Mistake { line: @line, message } }

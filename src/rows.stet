@@ -8,7 +8,11 @@ pub data Row { date: Date, description: Text, amount: Figure, balance: Figure, l
 // What two downloads have to agree on for a row to be the same one. Descriptions get reworded.
 pub data Key { date: Date, amount: Figure, balance: Figure }
 
-pub fn Row.key(self) -> Key { Key { date: @date, amount: @amount, balance: @balance } }
+pub fn Row.key(self) -> Key {
+  claim result.date == @date and result.amount == @amount and result.balance == @balance
+
+  Key { date: @date, amount: @amount, balance: @balance }
+}
 
 // The balance before this row.
 pub fn Key.opening(self) -> Money { @balance - @amount }
