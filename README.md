@@ -74,26 +74,55 @@ A profile names the columns by their headings:
   allowed.
 
 ## What's proved, and what isn't
-**Proved**
-- In the stitched history, each balance equals the previous one plus the row's amount, or that row
-  has a gap of exactly the difference. No other row has one. Printing this is only tested.
-- Putting a download's rows oldest first loses none, and adds or alters none.
-- A download that adds up from its top or its bottom, within the limit on backdating, is put in an
-  order that adds up, unless its amounts are all equal. Which order that is, and that the history
-  keeps it, is only tested.
-- Only the step that writes the history can change a file, and it only runs once `--out` has been
-  checked. That this check spots the profile, or a file in the folder, is only tested.
+The proofs say that what's written is right. That good input isn't refused, and that the command
+doesn't crash, is only tested.
 
-**Checked on every run,** before anything is written
-- Each row that was read is in the history, in an order in which its download can be read, and no two
-  rows of one download are merged.
-- Each row of the history is a copy of one that was read.
+**Proved**
+- **Reading.** Each file that a profile is for is read, unless it's hidden or is the profile. Each
+  CSV record below the header is blank, is skipped by the profile, becomes one row or stops the
+  command. Decoding a file, finding its header and columns, splitting it into records, matching
+  patterns and reading dates are only tested.
+- **Amounts.** A row's amount and balance are the digits of its cells, to the cent, with the sign
+  that's written there and the profile's rules for debits and `negate`. That the other decimal mark
+  and odd groups of digits are refused is only tested.
+- **No row is lost or invented.** Each row of each download is a source of exactly one row of the
+  history, with the same date, amount and balance. No two rows of one download are merged, so
+  identical purchases all survive. Each row of the history is a copy of one that was read.
+- **Order.** A download's rows stay in the order of its file or in date order, or in the reverse of
+  one of those. One that adds up from its top or its bottom, within the limit on backdating, is first
+  put in an order that adds up, unless its amounts are all equal. When the history turns it is only
+  tested.
+- **Gaps.** Each balance equals the previous one plus the row's amount, or that row has a gap of
+  exactly the difference. No other row has one.
+- **Output.** Apart from quotes, the sheet has one line for each row of the history, with its date,
+  description, amount, balance and `gap_before`. The report has the dates and net amount of each gap
+  and of no other, and counts them. Once the history is written, the exit code is 0 if it has no gap,
+  and 1 if it has. With 2 or 3, nothing was written. The header, the quoting, the `sources` column,
+  the rest of the report and the file that `--out` saves are only tested.
+- **Files.** Only the step that writes the history can change a file, and it only runs once `--out`
+  has been checked. That this check spots the profile, or a file in the folder, is only tested.
+
+**Checked on every run,** by checks that are proved to be enough. A folder that fails is refused.
+- No gap is reported just before a row that a download shows adding up from its previous row.
+- A date, amount and balance only come up again if one download has both rows, if the balance comes
+  back with no gap between them, or if neither is the first row or follows a gap.
+
+**Proved from those, if the account's balance never comes back to an earlier value** and no download
+lists a row twice. One purchase that's refunded right away is enough to put a folder outside this.
+- No row is listed twice, whatever is missing and however rows are backdated.
+- If the downloads hold every row and no gap is reported, the history has the bank's dates, amounts
+  and balances row for row, in posting order.
+- If two downloads each go on from the same balance with a different row, as when a pending payment
+  settled for another amount, no history is written. Both have to show a row that ends on that
+  balance just before it, and their direction has to be beyond doubt.
 
 **Only tested**
-- That a shared row appears just once, that breaks are filled, that rows end up in the right order,
-  and that contradictions are noticed. The tests cut generated ledgers of up to 300,000 rows into
-  downloads, with and without backdated rows.
-- Reading profiles, files, dates and amounts; the report; and the exit codes.
+- That complete downloads give no gap and no disagreement, which takes filling breaks and keeping to
+  the limit on backdating. The tests cut generated ledgers of up to 300,000 rows into downloads,
+  with and without backdated rows.
+- Where balances repeat, that a shared row appears once and that the longest overlap is taken.
+- Other kinds of contradiction, and which two rows are named.
+- Reading profiles.
 
 Balances can't reveal missing rows that add up to zero, or anything before the first row or after
 the last. The report has a note for joins where that could matter. [NOTES.md](NOTES.md) has the
