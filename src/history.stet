@@ -92,7 +92,6 @@ pub proof fn gives_back_the_ledger(all: [Download], ledger: [Row]) {
   if stitch(all) returns history {
     none_is_repeated(history.rows, history.sources, all, ledger, history.rows.size)
     if is_continuous(ledger) and hold_every_row(all, ledger) and history.gap_count() == 0 {
-      prove is_continuous(history.rows)
       is_the_ledger(history.rows, ledger)
     }
   }

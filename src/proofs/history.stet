@@ -81,8 +81,6 @@ proof fn copies_are_places(
   if size > 0 {
     copies_are_places(stitched, sources, all, index, key, size - 1)
     one_more_is_seen(stitched, sources, all, size - 1, index)
-    spec own = sources[size - 1].filter(place => place.download == index)
-    prove count_at(own, key, all) == if stitched[size - 1].key() == key { own.size } else { 0 }
   }
 }
 
@@ -177,9 +175,7 @@ proof fn is_the_ledger(stitched: [Row], ledger: [Row]) {
 
   if stitched.size > 0 {
     spec start = rank(stitched[0], ledger)
-    prove every at, row in stitched { rank(row, ledger) == start + at } by {
-      ranks_count_up(stitched, ledger, at)
-    }
+    prove every at, row in stitched { rank(row, ledger) == start + at }
 
     spec (first, last) = (rank(ledger[0], stitched), rank(ledger[ledger.size - 1], stitched))
     prove rank(stitched[first], ledger) == 0
@@ -189,17 +185,7 @@ proof fn is_the_ledger(stitched: [Row], ledger: [Row]) {
     prove every at, row in stitched { row.key() == ledger[at].key() } by {
       prove rank(row, ledger) == at
     }
-  } else {
-    prove ledger.size == 0 or rank(ledger[0], stitched) >= 0
   }
-}
-
-proof fn ranks_count_up(stitched: [Row], ledger: [Row], at: Int) {
-  require never_comes_back(ledger), is_continuous(ledger), is_continuous(stitched)
-  require are_in(stitched, ledger), 0 <= at < stitched.size
-  claim rank(stitched[at], ledger) == rank(stitched[0], ledger) + at
-
-  if at > 0 { ranks_count_up(stitched, ledger, at - 1) }
 }
 
 proof fn reordering_keeps_runs(all: [Key], found: [List<Place>], sources: [List<Place>]) {
@@ -240,7 +226,6 @@ proof fn stays_joined(stitched: [Row], sources: [List<Place>], all: [Download], 
   prove hold(places, all[index].rows, all)
   nth_is_seen(stitched, sources, all, sources.size, place)
   last_is_seen(stitched, sources, all, at, index)
-  prove places == places_from(sources[..at], index) + places_from(sources[at..], index)
 }
 
 proof fn nth_is_seen(

@@ -110,7 +110,6 @@ proof fn weaving_gains(
   prove every other: Int {
     seen_in(merged, other) == seen_in(left, other) + seen_in(right, other)
   } by {
-    prove lacks(left, other) or lacks(right, other)
     weaving_keeps_order(left, right, moves, merged, other, moves.size)
   }
 
