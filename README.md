@@ -98,11 +98,11 @@ doesn't crash, is only tested.
   description, amount, balance and `gap_before`. The report has the dates and net amount of each gap
   and of no other, and counts them. Once the history is written, the exit code is 0 if it has no gap,
   and 1 if it has. With 2 or 3, nothing was written. The header, the quoting, the `sources` column,
-  the rest of the report and the file that `--out` saves are only tested.
+  the rest of the report, printing the report and the file that `--out` saves are only tested.
 - **Files.** Only the step that writes the history can change a file, and it only runs once `--out`
   has been checked. That this check spots the profile, or a file in the folder, is only tested.
 
-**Checked on every run,** by checks that are proved to be enough. A folder that fails is refused.
+**Checked on every run,** by checks that are proved to be enough. A history that fails isn't written.
 - No gap is reported just before a row that a download shows adding up from its previous row.
 - A date, amount and balance only come up again if one download has both rows, if the balance comes
   back with no gap between them, or if neither is the first row or follows a gap.

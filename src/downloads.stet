@@ -69,7 +69,7 @@ pub fn Download.new(name: Str, listed: Rows) -> Download {
 }
 
 // A file is read from its top or its bottom, or else in order of date.
-spec fn is_way_to_read(order: [Row], listed: [Row]) -> Bool {
+pub spec fn is_way_to_read(order: [Row], listed: [Row]) -> Bool {
   opaque
   order == listed or order == listed.reversed() or is_by_date(order)
 }

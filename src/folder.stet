@@ -1,6 +1,6 @@
 // Reads the profile file and the folder of downloads.
 import io
-import ./downloads { Download }
+import ./downloads { Download, is_way_to_read }
 import ./encodings
 import ./profiles { Mistake, Profile }
 import ./reading
@@ -16,6 +16,13 @@ pub fn read(folder: Path, profile_path: Path) -> Contents {
   claim if succeeds { reading.read never failed and read_text never failed }
   claim if succeeds {
     every reading.read(_, _) returned listing { are_kept(listing.rows, result.downloads) }
+  }
+
+  // Each download is the rows of a file, in orders in which that file can be read.
+  claim if succeeds {
+    every download in result.downloads {
+      any reading.read(_, _) returned listing { is_made_of(download, listing.rows) }
+    }
   }
 
   // Every file that a profile is for is read, unless it's hidden or is the profile itself.
@@ -66,11 +73,18 @@ spec fn are_read(names: [Text], known: [Profile]) -> Bool {
   }
 }
 
+spec fn is_made_of(download: Download, listed: [Row]) -> Bool {
+  is_permutation(download.rows, listed)
+    and every order in [download.rows] + download.other_orders { is_way_to_read(order, listed) }
+}
+
 spec fn are_kept(listed: [Row], all: [Download]) -> Bool {
   listed.size == 0 or any download in all { is_permutation(download.rows, listed) }
 }
 
 fn Contents.add(edit self, name: Str, text: Str, candidates: [Profile]) {
+  claim if succeeds { reading.read(text, _) returned _ }
+
   listing = reading.read(text, candidates) catch mistake { fail bad_input(name, mistake) }
   if not listing.skipped_lines.is_empty() {
     lines = listing.skipped_lines.map(line => "{line}").join(", ")
