@@ -243,3 +243,10 @@ test "two versions of a row are refused, whichever download has the rows before 
   (short, long) = ("1 -1 99, 1 -5 94", "1 4 100, 1 -1 99, 1 -6 93")
   expect read_and_stitched(each([short, long], [long, short])) fails Disagreement { .. }
 }
+
+test "a disagreement names rows of two different downloads" {
+  expect read_and_stitched(["1 0 0, 2 2 2", "2 2 2, 1 0 0, 5 1 1"]) fails Disagreement {
+    first: Place { download: 0, row: 1 },
+    second: Place { download: 1, row: 2 },
+  }
+}

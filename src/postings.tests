@@ -177,8 +177,8 @@ test "rows that add up in a download aren't parted by a gap, however balances lo
     parts = cut_by_date(edit rng, all) + cut_by_date(edit rng, all)
     given = downloaded(edit rng, parts.filter(_ => rng.chance(0.6)))
     result = history.stitch(given) catch found {
-      expect found.first.key_in(given) != found.second.key_in(given)
-        or found.first.download != found.second.download
+      expect found.first.download != found.second.download
+      expect [found.first, found.second].all(place => place.row < given[place.download].rows.size)
       continue
     }
 

@@ -38,7 +38,11 @@ pub fn stitch(all: [Download]) -> List<List<Place>> {
   claim if succeeds { are_runs_whole(keys_of(result, all), result) }
 
   by_dates = weave(strands.by_dates(all), proof_only(all)) catch found {
-    by_balances = weave_by_balances(all) else fail found
+    // A filler may clash with its own download, which says nothing of what's wrong.
+    by_balances = (weave_by_balances(all) catch other {
+      fail if other.first.download == other.second.download { found } else { other }
+    }) else fail found
+
     refuse_unsettled(by_balances, all)
     return places_of(by_balances, proof_only(all))
   }
@@ -281,11 +285,15 @@ pub fn share_a_download(a: [Place], b: [Place]) -> Bool {
   a.any(first => b.any(second => first.download == second.download))
 }
 
-// Names the first rows at which two runs differ, or the last that they share if one runs out.
+// Names the first rows at which two runs differ, or the last that they share if one runs out. If
+// just one download has both of those, it names the runs' first rows, which no download shares.
 fn parting(a: [Entry], b: [Entry]) -> Disagreement {
   var at = 0
   while at + 1 < min(a.size, b.size) and a[at].link.key == b[at].link.key { at += 1 }
-  Disagreement { first: a[at].origin, second: b[at].origin }
+  second = b[at].places[0]
+  first = a[at].places.first_where(place => place.download != second.download)
+    else return Disagreement { first: a[0].places[0], second: b[0].places[0] }
+  Disagreement { first, second }
 }
 
 // Returns the index of the strand to add next.
