@@ -250,3 +250,10 @@ test "a disagreement names rows of two different downloads" {
     second: Place { download: 1, row: 2 },
   }
 }
+
+test "a download that adds up as it's listed isn't sorted by date against its neighbors" {
+  // The card is paid off on the 12th, by a payment that's dated the 11th.
+  paid_off = "12 -5 -5, 12 -7 -12, 11 12 0"
+  expect read_and_stitched([paid_off, "{paid_off}, 13 -3 -3"]) == "{paid_off}, 13 -3 -3"
+  expect read_and_stitched(["2 9 0", paid_off, "20 -3 -3"]) == "2 9 0, {paid_off}, 20 -3 -3"
+}
