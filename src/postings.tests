@@ -3,6 +3,7 @@ import random { Rng }
 import time
 import ./downloads { Download }
 import ./history { History }
+import ./money { Money }
 import ./periods { Periods }
 import ./rows { Row, adds_up }
 import ./samples { figure, january }
@@ -152,6 +153,42 @@ test "whatever rows are missing, none is listed twice" (seed: u64) {
 
     expect result.rows.sorted_by(row => row.line)
       == all.filter(row => parts.any(part => part.has(row)))
+  }
+}
+
+// Now and then a row takes the balance back to zero, as when a card is paid off.
+fn paid_off(edit rng: Rng, size: Int) -> List<Row> {
+  var all = ledger(edit rng, size), balance: Money = 0, unpaid = 0
+  for edit row in all {
+    if unpaid >= 2 and rng.chance(0.7) {
+      (row.amount, unpaid) = (figure("{-balance}"), 0)
+    } else {
+      unpaid += 1
+    }
+
+    balance += row.amount
+    row.balance = figure("{balance}")
+  }
+
+  all
+}
+
+// The seed is fixed, since README.md allows for a miss where balances repeat again and again.
+// That's about one of these folders in 300,000.
+test "overlapping downloads of a card that's often paid off give each row once" {
+  var rng = random.new(1)
+  for attempt in 0..100 * tries {
+    all = paid_off(edit rng, 3 + attempt % 12)
+    var parts = List<List<Row>>(), start = 0
+    while start + 1 < all.size {
+      end = min(start + rng.between(2, 6), all.size)
+      parts.push(all[max(start - rng.below(3), 0)..end])
+      start = end - 1
+    }
+
+    // Date order is kept if it adds up too, so the history may start from another row.
+    result = stitched(edit rng, parts)
+    expect result.rows.sorted_by(row => row.line) == all and result.gap_count() == 0
   }
 }
 
