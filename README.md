@@ -43,9 +43,9 @@ history follows the balances, so its dates can step back.
 that's ahead of it in that break or download. A break includes the row on each side of it, and
 exactly 7 days is within the limit. Beyond it, you may get a gap or a disagreement.
 
-Where balances repeat, so that several orders add up, date order is kept if it's one of them. If they
-repeat again and again among backdated rows, the command can miss the order that adds up, and report
-a gap or a disagreement.
+Where balances repeat, so that several orders add up, date order is kept if it's one of them, unless
+the other downloads fit the file's own order better. If they repeat again and again among backdated
+rows, the command can miss the order that adds up, and report a gap or a disagreement.
 
 ## Profiles
 A profile names the columns by their headings:

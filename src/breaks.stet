@@ -61,6 +61,19 @@ pub fn settle_directions(all: [Download]) -> List<Download>? {
   )
 }
 
+// A download that adds up as it's listed is sorted by date if it adds up that way too. This returns
+// the downloads with that undone, or none if there's no such download.
+pub fn as_listed(all: [Download]) -> List<Download>? {
+  claim if result is some(turned) { are_turned(turned, all) }
+
+  if not all.any(download => download.other_orders.any(order => adds_up(order))) { return none }
+
+  all.map(download => {
+    order = download.other_orders.first_where(order => adds_up(order)) else download.rows
+    Download.in_order(download.name, order, download.is_reversible)
+  })
+}
+
 // Each download is as it was given, or in one of its other orders.
 pub spec fn are_turned(turned: [Download], given: [Download]) -> Bool {
   turned.size == given.size and every index, download in turned {

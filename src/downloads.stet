@@ -43,15 +43,22 @@ pub fn Download.new(name: Str, listed: Rows) -> Download {
     is_continuous(result.rows) or every row in listed { row.amount == listed[0].amount }
   }
 
+  backward = listed.reversed()
   var guess = guess_from_dates(name, listed)
   if adds_up(guess.rows) {
     is_short = backdating.can_be_posted_after(guess.first_date(), guess.last_date())
     if is_short and is_posting_order(guess.rows.reversed()) { guess.is_reversible = true }
+
+    // If the balance comes back, rows that add up as they're listed may add up sorted by date too.
+    if guess.rows != listed and guess.rows != backward {
+      if is_posting_order(listed) { guess.other_orders.push(listed) }
+      if is_posting_order(backward) { guess.other_orders.push(backward) }
+    }
+
     return guess
   }
 
   // Equal amounts with the wrong sign add up when they're read back in time.
-  backward = listed.reversed()
   if listed.any(row => row.amount != listed[0].amount) {
     if is_posting_order(listed) {
       return Download { name, rows: listed, other_orders: [guess.rows] }

@@ -11,7 +11,7 @@ import ./provenance {
   is_repeat_real, is_seen_in, keeps_run, keys_of, last_seen, places_from, show_one_row,
 }
 import ./rows { Key }
-import ./strands { Reach, Strand, all_time, own_places }
+import ./strands { Reach, Settling, Strand, all_time, own_places }
 
 // No history can hold both of these rows' downloads.
 pub data Disagreement { first: Place, second: Place }
@@ -116,7 +116,16 @@ fn gaps_in(entries: [Entry]) -> Int { count_gaps(links_in(entries)) }
 fn weave_by_balances(all: [Download]) -> List<Entry>? {
   claim if succeeds and result is some(entries) { is_complete(entries, all) }
 
-  weave(try strands.by_balances(all), proof_only(all))
+  as_listed =
+    (weave_settled(all, :as_listed) catch _ { none }) else return weave_settled(all, :by_breaks)
+  by_breaks = (weave_settled(all, :by_breaks) catch _ { none }) else return as_listed
+  if improves_on(as_listed, by_breaks, all.size) { as_listed } else { by_breaks }
+}
+
+fn weave_settled(all: [Download], settling: Settling) -> List<Entry>? {
+  claim if succeeds and result is some(entries) { is_complete(entries, all) }
+
+  weave(try strands.by_balances(all, settling), proof_only(all))
 }
 
 fn weave(take waiting: List<Strand>, all: ProofOnly<[Download]>) -> List<Entry> {

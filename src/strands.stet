@@ -67,15 +67,22 @@ pub fn by_dates(all: [Download]) -> List<Strand> {
   List.filled_by(all.size, index => Strand(index, all, calendar))
 }
 
+// How to choose among a download's orders.
+pub type Settling = by_breaks | as_listed
+
 // Fills the downloads' breaks, and lets any row be backdated within the limit. Returns none if that
 // can do no better than `by_dates`.
-pub fn by_balances(given: [Download]) -> List<Strand>? {
+pub fn by_balances(given: [Download], settling: Settling) -> List<Strand>? {
   claim if result is some(strands) { are_strands_of(strands, given) }
 
   // Every row would be a break, to be searched for at length and filled only by chance.
   if given.any(download => download.has_wrong_signs()) { return none }
 
-  settled = breaks.settle_directions(given)
+  settled = match settling {
+    :by_breaks => breaks.settle_directions(given)
+    :as_listed => some(try breaks.as_listed(given))
+  }
+
   all = if settled is some(turned) { turned[..] } else { given }
   fillers = breaks.fillers(all)
   calendar = Periods.of(all, fillers, backdating.max_days)
