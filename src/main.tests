@@ -346,3 +346,20 @@ test "downloads that only a filled break shows the direction of are turned" with
     """
   expect_history(files, 0, history, "no gaps")
 }
+
+test "a row that may be listed twice is pointed out" with scenarios {
+  with_tool(() => {
+    // The 10th's own download lacks a row, but adds up from its bottom by chance.
+    write_file("d/day.csv", "{header}2026-01-10,Tea,-5,-5\n2026-01-10,Payment,12,0\n")
+    write_file(
+      "d/week.csv",
+      "{header}2026-01-10,Tea,-5,-5\n2026-01-12,Bus,-7,-12\n2026-01-10,Payment,12,0\n",
+    )
+    expect run_command("d --profile profile").stderr
+      .lines()
+      .has(
+        "note: check day.csv:3 and week.csv:4: they have the same date, amount and balance, "
+          + "so they may be one row listed twice"
+      )
+  })
+}
