@@ -5,6 +5,7 @@ import ./downloads { Download }
 import ./history { History }
 import ./money { Money }
 import ./periods { Periods }
+import ./report
 import ./rows { Row, adds_up }
 import ./samples { figure, january }
 import ./stitching { Disagreement }
@@ -201,16 +202,38 @@ test "these ledgers are the kind that the claims are about" (seed: u64) {
 }
 
 // Balances come back again and again here, so the order can't be known, and may be refused.
+fn looping(edit rng: Rng, size: Int) -> List<Row> {
+  var all = ledger(edit rng, size), balance = 0
+  for edit row in all {
+    amount = rng.between(-2, 2)
+    balance += amount
+    (row.amount, row.balance) = (figure("{amount}"), figure("{balance}"))
+  }
+
+  all
+}
+
+test "no row is listed twice without a note, however balances loop" (seed: u64) {
+  var rng = random.new(seed)
+  for attempt in 0..2 * tries {
+    all = looping(edit rng, 1 + attempt % 12)
+    given = downloaded(edit rng, cut_by_date(edit rng, all) + cut_by_date(edit rng, all))
+    result = history.stitch(given) catch _ { continue }
+    has_repeat = result.rows.any(row => {
+      all.count(own => own.key() == row.key()) == 1
+        and result.rows.count(listed => listed.key() == row.key()) > 1
+    })
+
+    if has_repeat {
+      expect report.findings(result, given).any(line => line.ends_with("one row listed twice"))
+    }
+  }
+}
+
 test "rows that add up in a download aren't parted by a gap, however balances loop" (seed: u64) {
   var rng = random.new(seed)
   for attempt in 0..2 * tries {
-    var all = ledger(edit rng, 1 + attempt % 12), balance = 0
-    for edit row in all {
-      amount = rng.between(-2, 2)
-      balance += amount
-      (row.amount, row.balance) = (figure("{amount}"), figure("{balance}"))
-    }
-
+    all = looping(edit rng, 1 + attempt % 12)
     parts = cut_by_date(edit rng, all) + cut_by_date(edit rng, all)
     given = downloaded(edit rng, parts.filter(_ => rng.chance(0.6)))
     result = history.stitch(given) catch found {
