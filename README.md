@@ -45,7 +45,9 @@ exactly 7 days is within the limit. Beyond it, you may get a gap or a disagreeme
 
 Where balances repeat, so that several orders add up, date order is kept if it's one of them, unless
 the other downloads fit the file's own order better. If they repeat again and again among backdated
-rows, the command can miss the order that adds up, and report a gap or a disagreement.
+rows, the command can miss the order that adds up, and report a gap or a disagreement. It can also
+list a shared row twice. So if a date, amount and balance come up again, and no download has both
+rows, the report has a note for that day.
 
 ## Profiles
 A profile names the columns by their headings:

@@ -3,6 +3,7 @@ import time { Date }
 import ./downloads { Download }
 import ./history { History }
 import ./money { Money }
+import ./rows { Key }
 import ./stitching { share_a_download }
 
 // After a gap between downloads, the balance may start over from where an earlier row of that day
@@ -40,6 +41,24 @@ pub fn unsettled_days(stitched: History, all: [Download]) -> List<Date> {
   }
 
   days
+}
+
+// A date, amount and balance may come up again though no download has both rows. That could be a
+// purchase that was refunded and made again, or one row that wasn't lined up with itself. This
+// returns the indexes of each day's first such pair.
+pub fn unproven_repeats(stitched: History) -> List<(Int, Int)> {
+  var latest = Map<Key, Int>(), pairs = Map<Date, (Int, Int)>()
+  for at, row in stitched.rows {
+    if latest.get(row.key()) is some(earlier)
+        and not pairs.has(row.date)
+        and not share_a_download(stitched.sources[earlier], stitched.sources[at]) {
+      pairs[row.date] = (earlier, at)
+    }
+
+    latest[row.key()] = at
+  }
+
+  pairs.values()
 }
 
 // Where two downloads meet without a row in common, rows that add up to zero could be missing and

@@ -32,3 +32,9 @@ test "a bare join has no shared row and no gap" {
     history.stitch(downloads_of(["1 -1 99, 2 -1 98", "2 -1 98, 3 -1 97", "9 -1 96", "20 -1 5"]))
   expect bare_joins(stitched) == [3]
 }
+
+test "a repeat is beyond doubt if one download has both rows" {
+  (early, late) = ("1 1 100, 2 -5 95, 2 5 100", "2 5 100, 2 -5 95, 3 1 96")
+  expect unproven_repeats(history.stitch(downloads_of([early, late]))) == [(1, 3)]
+  expect unproven_repeats(history.stitch(downloads_of([early, late, "{early}, 2 -5 95"]))) == []
+}

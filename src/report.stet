@@ -21,6 +21,12 @@ pub fn findings(stitched: History, all: [Download]) -> List<Text> {
     )
   }
 
+  for (first, second) in doubts.unproven_repeats(stitched) {
+    invariant gap_headings(lines).size == 0
+
+    lines.push(repeat_note(stitched.sources[first][0], stitched.sources[second][0], all))
+  }
+
   for at, gap in stitched.gaps {
     invariant are_headings(gap_headings(lines), breaks_before(at, stitched.rows), stitched.rows)
 
@@ -101,6 +107,13 @@ fn gap_lines(stitched: History, at: Int, missing: Money, all: [Download]) -> Lis
   }
 
   lines
+}
+
+fn repeat_note(first: Place, second: Place, all: [Download]) -> Text {
+  claim result.get(0) != 'g'
+
+  "note: check {location(first, all)} and {location(second, all)}: "
+    + "they have the same date, amount and balance, so they may be one row listed twice"
 }
 
 fn bare_join_note(stitched: History) -> Text? {
