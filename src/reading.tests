@@ -85,3 +85,14 @@ test "two stray quotes don't make one row of two" {
 test "a description of several lines may still have a date and a number" {
   expect read_signed("2026-01-01,\"Invoice,12\n2026-01-05\",-5,95").rows.size == 1
 }
+
+test "a stray quote in a skipped line doesn't take the rows below with it" {
+  body = "2026-01-01,\"Pending tea,-5,\n2026-01-02,bus,-2,93\n2026-01-03,nails 5\",-1,92"
+  expect read_signed(body, "skip = Pending*") fails Mistake { line: some(2), .. }
+}
+
+test "a row above the header isn't taken for the letterhead, unless the profile skips it" {
+  text = "2026-01-01,Brought forward,0,95\nDate,Text,Amount,Balance\n2026-01-02,bus,-2,93"
+  expect read(text, profiles.parse(signed)) fails Mistake { line: some(1), .. }
+  expect shown(read(text, profiles.parse("{signed}skip = Brought*")).rows) == "2 -2 93 bus"
+}
