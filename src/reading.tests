@@ -96,3 +96,22 @@ test "a row above the header isn't taken for the letterhead, unless the profile 
   expect read(text, profiles.parse(signed)) fails Mistake { line: some(1), .. }
   expect shown(read(text, profiles.parse("{signed}skip = Brought*")).rows) == "2 -2 93 bus"
 }
+
+table Wording  | cell: Str {
+  plain        | "tea"
+  opens        | "\"tea"
+  closes       | "nails 5\""
+  pending      | "Pending"
+  pending_open | "\"Pending"
+}
+
+test "wherever the header and stray quotes are, each line is read, skipped or refused" {
+  wordings = [each(Wording.all), each(Wording.all), each(Wording.all)]
+  var lines = List.filled_by(3, at => "2026-01-01,{wordings[at].cell},-1,{99 - at}")
+  lines.insert(each(0..=3), "Date,Text,Amount,Balance{each("", ",\"Memo")}")
+  listing = read(lines.join("\n"), profiles.parse("{signed}skip = Pending*")) catch _ { return }
+  for at, line in lines {
+    expect listing.rows.any(row => row.line == at + 1)
+      == (line.starts_with("2026") and not line.contains("Pending"))
+  }
+}
