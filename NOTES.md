@@ -50,10 +50,11 @@
 - If neither dates nor balances give the order of two stretches of a day, or the direction of a
   download, the order is a guess. Any gap that results is reported.
 - Every row needs a date, an amount and a balance. Pending rows and totals need a `skip` setting.
-- Lines above the header and blank rows are ignored. A row with more cells than the header is
-  refused, unless those are blank.
+- Blank rows are ignored. So are lines above the header, but one that reads as a row is refused
+  unless the profile skips it. A row with more cells than the header is refused, unless those are blank.
 - A quoted cell may span lines, but not if its pieces include a date and two amounts. That's refused,
-  since it's what two stray quotes make of two rows.
+  since it's what two stray quotes make of two rows. In a skipped line, the header or the letterhead,
+  the cells after it count too.
 - In each file's debit column, the sign that most debits have means money out, and the other sign is
   a reversal. On a tie, positive is money out. A negative credit is a reversal.
 - Amounts are whole cents, with up to 16 digits before the decimal mark. Three decimal places are

@@ -24,7 +24,9 @@ pub fn read(text: Str, candidates: [Profile]) -> Listing {
   }
 
   layout = layouts.find(text, candidates)
-  listing_of(read_records(text, layout.separator), layout)
+  records = read_records(text, layout.separator)
+  refuse_hidden_rows(records, layout)
+  listing_of(records, layout)
 }
 
 // Returns every record of the file, down to its end.
@@ -131,10 +133,6 @@ fn Record.row(self, layout: Layout, are_debits_negative: Bool) -> Row {
     fail @mistake("the row has more cells than the header")
   }
 
-  if @cells.any(cell => hides_a_row(cell, layout)) {
-    fail @mistake("a quote isn't closed until a later row")
-  }
-
   format = layout.profile.date_format
   row = Row {
     date: format.parse(@cell(layout.date))
@@ -156,12 +154,41 @@ fn Record.row(self, layout: Layout, are_debits_negative: Bool) -> Row {
   }
 }
 
-// A stray quote in each of two rows makes one cell of all that's between them. That has a line
-// break, and one row's worth of cells.
-fn hides_a_row(cell: Str, layout: Layout) -> Bool {
-  if not cell.has('\n') and not cell.has('\r') { return false }
+// A row would be lost unseen if it were part of another record, or of the letterhead.
+fn refuse_hidden_rows(records: [Record], layout: Layout) {
+  for record in records {
+    if record.hides_a_row(layout) {
+      fail record.mistake("a quote isn't closed until a later row")
+    }
 
-  lines = cell.replace("\r", "\n")
+    if record.line < layout.header_line
+        and not layout.profile.should_skip(record.cells)
+        and record.is_row(layout) {
+      fail record.mistake("the row is above the header, which is on line {layout.header_line}")
+    }
+  }
+}
+
+fn Record.is_row(self, layout: Layout) -> Bool {
+  _ = @row(layout, are_debits_negative: false) catch _ { return false }
+  true
+}
+
+// A stray quote in each of two rows makes one cell of all that's between them. That has a line
+// break, and one row's worth of cells. If the first of the two isn't a row, the cell may have less,
+// and the rest of the record makes it up.
+fn Record.hides_a_row(self, layout: Layout) -> Bool {
+  start = @cells.find_where(cell => spans_lines(cell)) else return false
+  if @cells.any(cell => spans_lines(cell) and holds_a_row(cell, layout)) { return true }
+
+  is_left_out = @line <= layout.header_line or layout.profile.should_skip(@cells)
+  is_left_out and holds_a_row(@cells[start..].join("\n"), layout)
+}
+
+fn spans_lines(cell: Str) -> Bool { cell.has('\n') or cell.has('\r') }
+
+fn holds_a_row(text: Str, layout: Layout) -> Bool {
+  lines = text.replace("\r", "\n")
   pieces = lines.lines().flat_map(line => line.split(layout.separator).list())
   pieces.any(piece => layout.profile.date_format.parse(piece.trim()) is not none)
     and pieces.count(piece => money.parse(piece, layout.profile.decimal_mark) is not none) >= 2
