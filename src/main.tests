@@ -363,3 +363,30 @@ test "a row that may be listed twice is pointed out" with scenarios {
       )
   })
 }
+
+test "two versions of the rows where downloads meet are pointed out" with scenarios {
+  (before, after) = each(
+    // The bank's own dates step back, so the 2nd and the 3rd count as one day.
+    (
+      "2026-01-01,Pay,1,100\n2026-01-03,Tea,-5,95\n2026-01-02,Bus,-1,94",
+      "2026-01-03,Tea and tip,-6,94\n2026-01-02,Bus,-1,93\n2026-01-04,Bus,-1,92",
+    ),
+    // Nothing says which of two pages of a day is first.
+    (
+      "2026-01-03,Pay,1,100\n2026-01-03,Tea,-5,95",
+      "2026-01-03,Tea and tip,-6,94\n2026-01-03,Bus,-1,93\n2026-01-03,Bus,-1,92",
+    ),
+    // A weekend's purchases were given Monday's date.
+    (
+      "2026-01-02,Pay,1,100\n2026-01-03,Tea,-5,95\n2026-01-04,Bus,-1,94",
+      "2026-01-05,Tea,-5,95\n2026-01-05,Bus,-1,94\n2026-01-06,Bus,-1,93",
+    ),
+  )
+
+  with_tool(() => {
+    write_file("d/before.csv", "{header}{before}\n")
+    write_file("d/after.csv", "{header}{after}\n")
+    result = run_command("d --profile profile")
+    expect result.exit_code == 1 and result.stderr.contains("check for rows listed twice")
+  })
+}
