@@ -140,6 +140,22 @@ test "a download is refused beside a version with another amount" (seed: u64) {
   }
 }
 
+test "if the bank changes a download's last rows, that's refused or pointed out" (seed: u64) {
+  var rng = random.new(seed)
+  for size in 3..tries {
+    all = ledger(edit rng, size)
+    changed_at = rng.between(1, size - 1)
+    earlier = all[..min(changed_at + rng.between(1, 3), size)]
+
+    // The later download starts with a row that settled for a cent more.
+    var later = all[changed_at..].map(row => Row { ..row, balance: row.balance + 0.01 })
+    later[0].amount += 0.01
+    given = downloaded(edit rng, [earlier, later])
+    result = history.stitch(given) catch _ { continue }
+    expect report.findings(result, given).any(line => line.contains("check for rows listed twice"))
+  }
+}
+
 test "whatever rows are missing, none is listed twice" (seed: u64) {
   var rng = random.new(seed)
   for attempt in 0..4 * tries {
