@@ -42,7 +42,8 @@
 - A download follows one with later dates if their balances meet, within the limit on backdating,
   and neither end meets another row in date order. That goes even for downloads of one row.
 - Rows that add up to zero may go between two rows of a download, if they're dated outside all of it.
-- If a download's own dates step back over several days, those count as one day for rule 9.
+- If a download's own dates step back over several days, those count as one day for rule 9. The report
+  gives that rule's warning too if rows of several days were changed, and moved by up to 7 days.
 - If filling the breaks would bring a disagreement, leave no fewer gaps, or chain joins that step back
   more than the limit in all, none in the folder is filled or joined out of date order. Nor is any if over 20 rows of a download, and most of them, have the
   wrong sign.

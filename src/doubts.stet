@@ -1,22 +1,34 @@
 // The places in a history where balances alone can't tell the whole story.
 import time { Date }
+import ./backdating
 import ./downloads { Download }
 import ./history { History }
 import ./money { Money }
 import ./rows { Key }
 import ./stitching { share_a_download }
 
-// After a gap between downloads, the balance may start over from where an earlier row of that day
-// started. A refund may be missing, or the bank may have changed the day's last rows, which are
-// then listed in both versions. This returns the index of that earlier row.
-pub fn restart_before(stitched: History, gap_at: Int) -> Int? {
-  opening = stitched.rows[gap_at].key().opening()
-  for at in reverse 0..gap_at {
-    if stitched.rows[at].date != stitched.rows[gap_at - 1].date { break }
-    if stitched.rows[at].key().opening() == opening { return at }
+// Two rows on either side of a gap may start from the same balance. A refund may be missing, or the
+// bank may have changed a download's last rows, which are then listed in both versions. One of the
+// two is then the first of its stretch. This returns the index of the earlier one, by the gap's.
+pub fn restarts(stitched: History) -> Map<Int, Int> {
+  var found = Map<Int, Int>(), latest = Map<Money, Int>(), gap_at = 0
+  if stitched.gap_count() == 0 { return found }
+
+  for at, row in stitched.rows {
+    if stitched.gaps[at] is not none { gap_at = at }
+    if latest.get(row.key().opening()) is some(earlier)
+        and earlier < gap_at
+        and not found.has(gap_at)
+        and (at == gap_at or earlier == 0 or stitched.gaps[earlier] is not none) {
+      date = stitched.rows[earlier].date
+      is_near = time.days_between(date, row.date).abs() <= backdating.max_days
+      if is_near or date == stitched.rows[gap_at - 1].date { found[gap_at] = earlier }
+    }
+
+    latest[row.key().opening()] = at
   }
 
-  none
+  found
 }
 
 // If a day's balance comes back to an earlier value, downloads that end and begin on that day may

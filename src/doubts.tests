@@ -9,11 +9,12 @@ fn unsettled(texts: [Str]) -> List<Date> {
 
 test "a day that's listed in two orders starts over" {
   stitched = history.stitch(downloads_of(["1 1 100, 2 -5 95, 2 -1 94", "2 -1 99, 2 -5 94, 3 1 95"]))
-  expect stitched.gaps[3] == 6.00 and restart_before(stitched, 3) == 1
+  expect stitched.gaps[3] == 6.00 and restarts(stitched).get(3) == 1
 }
 
-test "a balance from an earlier day isn't a restart" {
-  expect restart_before(history.stitch(downloads_of(["1 -5 95, 2 -5 90", "9 -1 99"])), 2) is none
+test "a balance from an earlier day is only a restart within 7 days" {
+  expect restarts(history.stitch(downloads_of(["1 -5 95, 2 -5 90", "9 -1 99"]))).is_empty()
+  expect restarts(history.stitch(downloads_of(["1 -5 95, 2 -5 90", "8 -1 99"]))).get(2) == 0
 }
 
 test "a loop where downloads meet is unsettled, until one runs through the day" {

@@ -27,10 +27,13 @@ pub fn findings(stitched: History, all: [Download]) -> List<Text> {
     lines.push(repeat_note(stitched.sources[first][0], stitched.sources[second][0], all))
   }
 
+  restarts = doubts.restarts(stitched)
   for at, gap in stitched.gaps {
     invariant are_headings(gap_headings(lines), breaks_before(at, stitched.rows), stitched.rows)
 
-    if gap is some(missing) { lines.append(gap_lines(stitched, at, missing, all)) }
+    if gap is some(missing) {
+      lines.append(gap_lines(stitched, at, missing, restarts.get(at), all))
+    }
   }
 
   prove stitched.gap_count() == breaks_before(stitched.rows.size, stitched.rows).size
@@ -86,7 +89,13 @@ fn summary(stitched: History, all: [Download]) -> Text {
     + if gaps == 0 { "no gaps" } else { gaps.with_noun("gap") }
 }
 
-fn gap_lines(stitched: History, at: Int, missing: Money, all: [Download]) -> List<Text> {
+fn gap_lines(
+  stitched: History,
+  at: Int,
+  missing: Money,
+  restart: Int?,
+  all: [Download],
+) -> List<Text> {
   proved require missing.units == missing_cents(stitched.rows, at)
   claim gap_headings(result) is [heading] and is_heading(heading, stitched.rows, at)
 
@@ -100,7 +109,7 @@ fn gap_lines(stitched: History, at: Int, missing: Money, all: [Download]) -> Lis
       + "but {row.key().opening()} before {location(after[0], all)}",
   ]
 
-  if not is_within and doubts.restart_before(stitched, at) is some(earlier) {
+  if not is_within and restart is some(earlier) {
     lines.push(
       "  check for rows listed twice: the bank may have changed those from {location(stitched.sources[earlier][0], all)} on"
     )
