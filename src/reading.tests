@@ -115,3 +115,8 @@ test "wherever the header and stray quotes are, each line is read, skipped or re
       == (line.starts_with("2026") and not line.contains("Pending"))
   }
 }
+
+test "a purchase and its reversal keep their signs, whichever the bank gives a debit" {
+  (usual, unusual) = each(("5", "-5"), ("-5", "5"), ("5 DR", "5 CR"))
+  expect read_split("2026-01-01,{usual},,95\n2026-01-02,{unusual},,100") == "1 -5 95, 2 5 100"
+}
