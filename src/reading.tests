@@ -120,3 +120,28 @@ test "a purchase and its reversal keep their signs, whichever the bank gives a d
   (usual, unusual) = each(("5", "-5"), ("-5", "5"), ("5 DR", "5 CR"))
   expect read_split("2026-01-01,{usual},,95\n2026-01-02,{unusual},,100") == "1 -5 95, 2 5 100"
 }
+
+type Entry = purchase | reversal | deposit
+
+test "split columns give the bank's amounts, unless most debits are reversals" (
+  entries: List<Entry>,
+  debit_sign_is_minus: Bool,
+  is_newest_first: Bool,
+) {
+  if entries.count(entry => entry is :reversal) > entries.count(entry => entry is :purchase) {
+    return
+  }
+
+  var lines = List<Text>(), amounts = List<Int>()
+  for at, entry in entries {
+    amount = if entry is :purchase { -(at + 1) } else { at + 1 }
+    debit = if debit_sign_is_minus { amount } else { -amount }
+    amounts.push(amount)
+    cells = if entry is :deposit { ",{amount}" } else { "{debit}," }
+    lines.push("2026-01-01,{cells},{amounts.sum()}")
+  }
+
+  if is_newest_first { (lines, amounts) = (lines.reversed(), amounts.reversed()) }
+  listing = read("Date,Out,In,Balance\n{lines.join("\n")}", profiles.parse(split))
+  expect listing.rows.map(row => row.amount.units) == amounts.map(amount => 100 * amount)
+}
