@@ -57,7 +57,8 @@
   since it's what two stray quotes make of two rows. In a skipped line, the header or the letterhead,
   the cells after it count too.
 - In each file's debit column, the sign that most debits have means money out, and the other sign is
-  a reversal. On a tie, positive is money out. A negative credit is a reversal.
+  a reversal. On a tie, it's the sign that leaves fewer gaps, or else positive. A negative credit is
+  a reversal.
 - Amounts are whole cents, with up to 16 digits before the decimal mark. Three decimal places are
   refused, since 1.000 may mean a thousand.
 - A time of day after a date is ignored. `YY` means 1969 to 2068.

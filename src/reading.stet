@@ -4,7 +4,7 @@ import unicode
 import ./layouts { Layout }
 import ./money { Figure, Money, written_cents }
 import ./profiles { Mistake, Profile }
-import ./rows { Row }
+import ./rows { Row, count_gaps }
 
 // The rows are in the order of the file. Only the profile's `skip` settings leave any out.
 pub data Listing { rows: List<Row>, skipped_lines: List<Int> }
@@ -68,8 +68,13 @@ spec fn is_listing_of(listing: Listing, records: [Record], layout: Layout) -> Bo
   kept = body.filter(record => not layout.profile.should_skip(record.cells))
   listing.skipped_lines
       == body.filter(record => layout.profile.should_skip(record.cells)).map(record => record.line)
-    and listing.rows.size == kept.size
-    and every at, row in listing.rows { kept[at].gives(row, layout, debit_sign(kept, layout)) }
+    and (are_rows_of(listing.rows, kept, layout, 1) or are_rows_of(listing.rows, kept, layout, -1))
+}
+
+spec fn are_rows_of(all: [Row], records: [Record], layout: Layout, debit_sign: Int) -> Bool {
+  is_debit_sign(debit_sign, records, layout)
+    and all.size == records.size
+    and every at, row in all { records[at].gives(row, layout, debit_sign) }
 }
 
 spec fn body_of(records: [Record], layout: Layout) -> [Record] {
@@ -78,11 +83,12 @@ spec fn body_of(records: [Record], layout: Layout) -> [Record] {
   )
 }
 
-// A debit is money out if it has the sign that most of them have, or is positive in a tie.
-spec fn debit_sign(records: [Record], layout: Layout) -> Int {
-  :split(column, _) = layout.amount else return 1
+// The sign that means money out is one that at least half of the debits have.
+spec fn is_debit_sign(sign: Int, records: [Record], layout: Layout) -> Bool {
+  :split(column, _) = layout.amount else return true
   negatives = records.count(record => record.cents(column, layout) < 0)
-  if negatives > records.count(record => record.cents(column, layout) > 0) { -1 } else { 1 }
+  positives = records.count(record => record.cents(column, layout) > 0)
+  if sign < 0 { negatives >= positives } else { positives >= negatives }
 }
 
 spec fn Record.gives(self, row: Row, layout: Layout, debit_sign: Int) -> Bool {
@@ -115,13 +121,24 @@ spec fn Record.cents(self, column: Int, layout: Layout) -> Int {
 fn are_blank(cells: [Text]) -> Bool { cells.all(cell => cell.is_blank()) }
 
 // Some banks write debits with a minus and some without. Whichever sign most of them have means
-// money out, and the other marks a reversal.
+// money out, and the other marks a reversal. On a tie, the balances decide.
 fn has_negative_debits(records: [Record], layout: Layout) -> Bool {
-  claim if succeeds { result == (debit_sign(records, layout) < 0) }
+  claim if succeeds {
+    is_debit_sign(if result { -1 } else { 1 }, records, layout)
+  }
 
   :split(column, _) = layout.amount else return false
   debits = records.filter_map(record => record.figure(column, "debit", layout))
-  debits.count(debit => debit < 0) > debits.count(debit => debit > 0)
+  (negatives, positives) = (debits.count(debit => debit < 0), debits.count(debit => debit > 0))
+  if negatives != positives { return negatives > positives }
+
+  gaps_if(records, layout, are_debits_negative: true)
+    < gaps_if(records, layout, are_debits_negative: false)
+}
+
+fn gaps_if(records: [Record], layout: Layout, are_debits_negative: Bool) -> Int {
+  listed = records.map(record => record.row(layout, are_debits_negative))
+  min(count_gaps(listed), count_gaps(listed.reversed()))
 }
 
 fn Record.row(self, layout: Layout, are_debits_negative: Bool) -> Row {
