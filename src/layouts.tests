@@ -25,3 +25,8 @@ test "a heading that's missing or repeated is a mistake" {
   expect layout_of(each("", "Date,Text,Amount\n")) fails Mistake { line: none, .. }
   expect layout_of("Date,Text,Amount,Amount,Balance\n") fails Mistake { line: some(1), .. }
 }
+
+test "a description doesn't choose the separator of a file with no header" {
+  text = "2026-01-01,5.00,95.00,PAYPAL|REF|12\n2026-01-02,5.00,100.00,PAYPAL|REF|13\n"
+  expect layout_of(text, "date = 1\namount = 2\nbalance = 3").separator == ','
+}
