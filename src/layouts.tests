@@ -30,3 +30,14 @@ test "a description doesn't choose the separator of a file with no header" {
   text = "2026-01-01,5.00,95.00,PAYPAL|REF|12\n2026-01-02,5.00,100.00,PAYPAL|REF|13\n"
   expect layout_of(text, "date = 1\namount = 2\nbalance = 3").separator == ','
 }
+
+test "with no header, each separator is found though descriptions have another" {
+  (separator, other) = (each(separators), each(separators))
+  if other == separator { return }
+
+  date = each("2026-01-01", "2026-01-01 10:30")
+  description = "Smith{Char(other)}12".repeat(each(1..=5))
+  row = [Text(date), "5.00", "95.00", description].join("{Char(separator)}")
+  text = "{row}\n".repeat(each(1, 3))
+  expect layout_of(text, "date = 1\namount = 2\nbalance = 3").separator == separator
+}
