@@ -1,5 +1,7 @@
 // Finds a profile's columns in a file.
 import csv
+import unicode
+import ./money
 import ./profiles { AmountColumns, Mistake, Profile }
 
 // Columns are counted from 0. The rows are below `header_line`, which is 0 if there's no header.
@@ -21,9 +23,7 @@ const separators: List<csv.Separator> = [',', ';', '\t', '|']
 pub fn find(text: Str, candidates: [Profile]) -> Layout {
   for profile in candidates {
     if profile.headings().all(heading => column_number(heading) is not none) {
-      return laid_out(profile, csv.guess_separator(text), 0, none, heading => {
-        (column_number(heading) else panic("each one is a number")) - 1
-      })
+      return without_header(text, profile)
     }
 
     for separator in separators {
@@ -47,6 +47,38 @@ pub fn strict_csv(text: Str, separator: csv.Separator) -> Text {
 fn column_number(heading: Str) -> Int? {
   number = try heading.to_int()
   if number >= 1 { number } else { none }
+}
+
+// A description can mislead the guess at a separator, so it has to give some row a date and a
+// balance.
+fn without_header(text: Str, profile: Profile) -> Layout {
+  guess = laid_out(profile, csv.guess_separator(text), 0, none, heading => {
+    (column_number(heading) else panic("each one is a number")) - 1
+  })
+
+  for separator in [guess.separator] + separators {
+    layout = Layout { ..guess, separator }
+    if layout.fits_a_row(text) { return layout }
+  }
+
+  guess
+}
+
+fn Layout.fits_a_row(self, text: Str) -> Bool {
+  strict = strict_csv(text, @separator)
+  var reader = csv.reader(strict, @separator)
+  while reader.next() catch _ { false } {
+    (some(date), some(balance)) = (reader.row.get(@date), reader.row.get(@balance)) else continue
+
+    // Whatever follows a time of day is ignored, even the rest of a row.
+    if date.cut(':').1 is some(rest) and separators.any(other => rest.has(other)) { continue }
+    if @profile.date_format.parse(unicode.trim(date)) is not none
+        and money.parse(balance, @profile.decimal_mark) is not none {
+      return true
+    }
+  }
+
+  false
 }
 
 fn under_header(text: Str, profile: Profile, separator: csv.Separator) -> Layout? {
