@@ -1,5 +1,5 @@
 #!/bin/sh
-# No link that --out names lets the built program change a download.
+# No link that --out names lets the built program change a download, or add a file to their folder.
 set -eu
 
 example=$(dirname "$0")/../example
@@ -7,6 +7,9 @@ mkdir downloads
 cat "$example/downloads/january.csv" > downloads/january.csv
 ln -s downloads/january.csv to-file
 ln -s downloads to-folder
+ln -s downloads/new.csv to-new
+ln -s to-new to-link
+ln -s elsewhere.csv to-outside
 ln downloads/january.csv hard
 
 check() {
@@ -20,6 +23,10 @@ check() {
 check to-file 2
 check to-folder/january.csv 2
 check to-folder/new.csv 2
+check to-new 2
+check to-link 2
+check to-outside 0
+[ -s elsewhere.csv ]
 
 # The history replaces this name, and leaves the file's other name alone.
 check hard 0
