@@ -1,5 +1,6 @@
 // stitch FOLDER --profile FILE [--out FILE]
 import cli
+import file_details
 import io
 import printf
 import ./folder
@@ -107,8 +108,8 @@ fn endangers_input(options: Options) -> Bool {
   }
 
   out = options.out else return false
-  io.is_within(out.path(), options.folder.path())
-    or io.is_same_file(out.path(), options.profile.path())
+  target = file_details.resolve_link(out.path())
+  io.is_within(target, options.folder.path()) or io.is_same_file(target, options.profile.path())
 }
 
 // Excel needs a byte-order mark to show a file's accents properly.
