@@ -390,3 +390,12 @@ test "two versions of the rows where downloads meet are pointed out" with scenar
     expect result.exit_code == 1 and result.stderr.contains("check for rows listed twice")
   })
 }
+
+test "a subfolder isn't taken for a download, though a profile is for its name" with scenarios {
+  with_tool(() => {
+    write_file("profile", "[*]\n{profile}")
+    write_file("in/archive/old.csv", january)
+    note = "note: archive wasn't read, since it's a folder\n"
+    expect run_command(command) == CommandResult { stdout: stitched_sheet, stderr: note + summary }
+  })
+}
