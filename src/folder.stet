@@ -48,6 +48,8 @@ pub fn read(folder: Path, profile_path: Path) -> Contents {
     if is_profile(folder, name, profile_path) { continue }
     if candidates.is_empty() {
       contents.notes.push("note: {name} wasn't read, since no profile is for that name")
+    } else if is_subfolder(folder, name) {
+      contents.notes.push("note: {name} wasn't read, since it's a folder")
     } else {
       contents.add(name, read_text(path), candidates)
     }
@@ -64,11 +66,14 @@ fn is_profile(folder: Path, name: Str, profile_path: Path) -> Bool {
   io.is_same_file("{folder}/{name}", profile_path)
 }
 
+fn is_subfolder(folder: Path, name: Str) -> Bool { io.stat("{folder}/{name}")?.kind == :folder }
+
 spec fn are_read(names: [Text], known: [Profile]) -> Bool {
   every name in names {
     name.starts_with(".")
       or not known.any(profile => profile.covers(name))
       or is_profile(_, name, _) returned true
+      or is_subfolder(_, name) returned true
       or Contents.add(_, name, _, _) returned _
   }
 }
