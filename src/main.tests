@@ -399,3 +399,12 @@ test "a subfolder isn't taken for a download, though a profile is for its name" 
     expect run_command(command) == CommandResult { stdout: stitched_sheet, stderr: note + summary }
   })
 }
+
+test "the summary gives the earliest and the latest date, wherever they are" with scenarios {
+  with_tool(() => {
+    lines = "2026-02-11,Tea,-5,95\n2026-02-12,Ink,-7,88\n2026-02-09,Bus,-2,86\n"
+    write_file("d/week.csv", "{header}{lines}")
+    expect run_command("d --profile profile").stderr
+      == "3 rows from 1 download, 2026-02-09 to 2026-02-12; 0 repeats merged; no gaps\n"
+  })
+}
