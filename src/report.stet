@@ -83,8 +83,10 @@ fn summary(stitched: History, all: [Download]) -> Text {
   size = stitched.rows.size
   repeats = all.sum(download => download.rows.size) - size
   gaps = stitched.gap_count()
+  dates = stitched.rows.map(row => row.date)
+  (some(first), some(last)) = (dates.min(), dates.max()) else panic("a history has rows")
   "{size.with_noun("row")} from {all.size.with_noun("download")}, "
-    + "{stitched.rows[0].date} to {stitched.rows[size - 1].date}; "
+    + "{first} to {last}; "
     + "{repeats.with_noun("repeat")} merged; "
     + if gaps == 0 { "no gaps" } else { gaps.with_noun("gap") }
 }
