@@ -36,7 +36,7 @@ def cut_by_month(rows):
     return list(months.values())
 
 
-def check(folder, rows, parts, exit_code=0, has_one_order=True):
+def check(folder, rows, parts, exit_code=0, has_one_order=True, seconds=120):
     """Writes `parts` as downloads with shuffled names, of which half run newest first."""
     os.mkdir(folder)
     random.Random(2).shuffle(parts)
@@ -45,7 +45,7 @@ def check(folder, rows, parts, exit_code=0, has_one_order=True):
             csv.writer(file).writerows(part[::-1] if number % 2 else part)
 
     run = subprocess.run([os.environ["PROGRAM"], folder, "-p", "profile"],
-                         capture_output=True, text=True, timeout=120)
+                         capture_output=True, text=True, timeout=seconds)
     assert run.returncode == exit_code, (folder, run.returncode, run.stderr[-500:])
     history = list(csv.DictReader(run.stdout.splitlines()))
     stitched = [[row["date"], row["amount"], row["balance"]] for row in history]
@@ -64,6 +64,16 @@ check("backdated-refunds", posted, cut_by_month(posted), has_one_order=False)
 
 posted = list(backdated([date, "7.00", f"{at * 7}.00"] for at, (date, _, _) in enumerate(years)))
 check("backdated-months", posted, cut_by_month(posted))
+
+# Each payment is passed straight on, so every other row ends on a balance of zero.
+rng, balance, posted = random.Random(1), 0, []
+for at in range(30_000):
+    amount = -balance if at % 2 else rng.randint(1, 1_000_000)
+    balance += amount
+    days = at // 500 - (rng.randint(1, 3) if rng.random() < 0.02 else 0)
+    date = datetime.date(1999, 12, 11) + datetime.timedelta(days)
+    posted.append([str(date), f"{amount}.00", f"{balance}.00"])
+check("passed-on", posted, cut_by_month(posted), has_one_order=False, seconds=30)
 
 busy_day = ledger(40_000, 40_000)
 check("overlapping-pages", busy_day, cut(busy_day, size=1_100, step=1_000))
