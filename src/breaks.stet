@@ -151,6 +151,7 @@ fn Pool.fill(self, start: Key, end: Key, can_use: fn(Key) -> Bool) -> List<Place
   if not can_be_posted_after(end.date, start.date) { return none }
 
   var previous_places = Map<Place, Place?>(), queue = Heap<Trail>()
+  var best_queued = Map<Place, (Int, Int)>()
   queue.push(Trail { last: start, latest_date: start.date }, (a, b) => @is_better(a, b))
   while queue.pop((a, b) => @is_better(a, b)) is some(trail) {
     if trail.place is some(place) {
@@ -163,10 +164,15 @@ fn Pool.fill(self, start: Key, end: Key, can_use: fn(Key) -> Bool) -> List<Place
 
     for next in @successors(trail, end) {
       key = next.key_in(@all)
+      longer = trail.extended(next, key, end)
+
+      // If the balance keeps coming back, each of many trails leads to each of many rows.
+      if best_queued.get(next) is some(best) and best <= (longer.strays, longer.size) { continue }
       if can_use(key)
           and can_be_posted_after(key.date, trail.latest_date)
           and can_be_posted_after(end.date, key.date) {
-        queue.push(trail.extended(next, key, end), (a, b) => @is_better(a, b))
+        best_queued[next] = (longer.strays, longer.size)
+        queue.push(longer, (a, b) => @is_better(a, b))
       }
     }
   }
