@@ -4,11 +4,26 @@
 - **What if the balance comes back around a missing download?** Say the 1st takes it from 100 to 95,
   the 2nd is missing, and the 3rd takes it from 90 to 100. That's just what a purchase backdated from
   the 3rd looks like, so rule 7 puts the 3rd first, and no gap is reported. It only happens within the
-  limit on backdating, and if no other row meets those ends. The report notes the join.
+  limit on backdating, and if no other row meets those ends. The report notes the join. On an account
+  that's often swept or paid down to zero, it can happen with no backdated row at all, and move other
+  downloads out of date order too. The alternative is to report a gap wherever dates step back between
+  two downloads that share no row.
 - **What if a row is backdated right beside a real gap?** The balances can't place it then, so its
   date does. That can show as several gaps for one missing download. If its date falls among rows
   that another download shows side by side, it looks like a contradiction, and the folder is refused.
   So is a folder where its date would have a shared row listed on both sides of the gap.
+- **Should a repeat that no download shows be refused?** Where backdated rows meet a balance that
+  comes back, a shared row can be listed twice, against rule 2. A purchase that's refunded and made
+  again can look the same, so the history is written, with a note, and the exit code may be 0.
+- **Should a profile say which sign a debit has?** It's taken from each file. So if most of a file's
+  debits are reversals, or its only one is, they're all read with the wrong sign. That shows as gaps or
+  a disagreement, except in the history's first row, where nothing shows it.
+- **Should a file with no header need rows of one width?** They may differ now. So an unquoted
+  1,095.00 is read as two cells, and two rows that have lost their line break are read as the first.
+  That usually shows as a gap, but not at the end of the history.
+- **May other downloads turn one whose amounts are all equal?** They don't now, since wrong signs look
+  the same. So a download of just two identical purchases, the second of them backdated, gives a false
+  gap or disagreement.
 
 ## Rules that must always hold
 1. No row of a download is lost. Two identical purchases within one download both survive.
@@ -64,9 +79,10 @@
 - A time of day after a date is ignored. `YY` means 1969 to 2068.
 - Headings and patterns ignore case. In a pattern, `*` is any text and `?` is one character. A line
   of a profile that starts with `#` is a comment. Sections don't inherit settings.
-- Hidden files are ignored, and subfolders aren't searched. Files that no profile is for, files with
-  no rows and skipped lines are mentioned in the report. A link that leaves the folder is refused.
+- Hidden files are ignored, and subfolders aren't searched. Subfolders, files that no profile is for,
+  files with no rows and skipped lines are mentioned in the report. An empty file is refused if its
+  profile has headings. So is a link that leaves the folder, whatever its name, unless it's hidden.
 - Text that isn't UTF-8, or UTF-16 with a byte-order mark, is read as Windows-1252.
-- `--out` can't be in the folder. It's replaced whole or not at all, and starts with a byte-order
+- `--out` can't lead into the folder. It's replaced whole or not at all, and starts with a byte-order
   mark if it isn't all ASCII, for Excel.
 - A description that a spreadsheet could run as a formula gets a `'` before it.

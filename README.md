@@ -83,10 +83,12 @@ doesn't crash, is only tested.
 - **Reading.** Each file that a profile is for is read, unless it's hidden or is the profile. Each
   CSV record below the header is blank, is skipped by the profile, becomes one row or stops the
   command. Decoding a file, finding its header and columns, splitting it into records, matching
-  patterns and reading dates are only tested.
+  patterns and reading dates are only tested. So is refusing a row that's above the header or between
+  two stray quotes.
 - **Amounts.** A row's amount and balance are the digits of its cells, to the cent, with the sign
   that's written there and the profile's rules for debits and `negate`. That the other decimal mark
-  and odd groups of digits are refused is only tested.
+  and odd groups of digits are refused is only tested. So is which sign means money out, in a file
+  that has equally many debits of each.
 - **No row is lost or invented.** Each row of each download is a source of exactly one row of the
   history, with the same date, amount and balance. No two rows of one download are merged, so
   identical purchases all survive. Each row of the history is a copy of one that was read.
@@ -122,8 +124,10 @@ lists a row twice. One purchase that's refunded right away is enough to put a fo
 - That complete downloads give no gap and no disagreement, which takes filling breaks and keeping to
   the limit on backdating. The tests cut generated ledgers of up to 300,000 rows into downloads,
   with and without backdated rows.
-- Where balances repeat, that a shared row appears once and that the longest overlap is taken.
-- Other kinds of contradiction, and which two rows are named.
+- Where balances repeat, that the longest overlap is taken, and that a shared row appears once or else
+  the report has a note.
+- Other kinds of contradiction, and which two rows are named. Also the warning to check for rows
+  listed twice, where the bank changed a download's last rows.
 - Reading profiles.
 
 Balances can't reveal missing rows that add up to zero, or anything before the first row or after
