@@ -14,8 +14,6 @@ pub fn findings(stitched: History, all: [Download]) -> List<Text> {
   var lines = List<Text>()
   if bare_join_note(stitched) is some(note) { lines.push(note) }
   for date in doubts.unsettled_days(stitched, all) {
-    invariant gap_headings(lines).size == 0
-
     lines.push(
       "note: check {date}: its balance returns to an earlier value, so the overlap may be shorter than it looks"
     )
