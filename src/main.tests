@@ -408,3 +408,37 @@ test "the summary gives the earliest and the latest date, wherever they are" wit
       == "3 rows from 1 download, 2026-02-09 to 2026-02-12; 0 repeats merged; no gaps\n"
   })
 }
+
+// Runs the command on a folder of just these files, and expects a history with no gap.
+fn expect_read_as(settings: Str, files: [(Str, Str)], history: Str) {
+  with_tool(() => {
+    write_file("profile", settings)
+    for (name, text) in files { write_file("d/{name}", "{text}\n") }
+    result = run_command("d --profile profile")
+    expect result.stdout == "date,description,amount,balance,gap_before,sources\n{history}\n"
+    expect result.exit_code == 0 and result.stderr.ends_with("; no gaps\n")
+  })
+}
+
+const split = "date = Date\ndescription = Text\ndebit = Out\ncredit = In\nbalance = Balance\n"
+
+test "a download whose only debit is a reversal takes its sign from the others" with scenarios {
+  first = """
+    Date,Text,Out,In,Balance
+    2026-03-02,Fee reversed,-25.00,,525.00
+    2026-03-03,Invoice 7,,300.00,825.00
+    """
+  second = """
+    Date,Text,Out,In,Balance
+    2026-03-03,Invoice 7,,300.00,825.00
+    2026-03-04,Paper,20.00,,805.00
+    2026-03-05,Rent,500.00,,305.00
+    """
+  history = """
+    2026-03-02,Fee reversed,25.00,525.00,,a.csv:2
+    2026-03-03,Invoice 7,300.00,825.00,,a.csv:3 b.csv:2
+    "2026-03-04","Paper","-20.00","805.00","","b.csv:3"
+    "2026-03-05","Rent","-500.00","305.00","","b.csv:4"
+    """
+  expect_read_as(split, [("a.csv", first), ("b.csv", second)], history)
+}
