@@ -15,9 +15,6 @@
 - **Should a repeat that no download shows be refused?** Where backdated rows meet a balance that
   comes back, a shared row can be listed twice, against rule 2. A purchase that's refunded and made
   again can look the same, so the history is written, with a note, and the exit code may be 0.
-- **Should a profile say which sign a debit has?** It's taken from each file. So if most of a file's
-  debits are reversals, or its only one is, they're all read with the wrong sign. That shows as gaps or
-  a disagreement, except in the history's first row, where nothing shows it.
 - **Should a file with no header need rows of one width?** They may differ now. So an unquoted
   1,095.00 is read as two cells, and two rows that have lost their line break are read as the first.
   That usually shows as a gap, but not at the end of the history.
@@ -43,6 +40,8 @@
    report says to check for rows listed twice.
 10. If an overlap lines up in more than one way, as with a purchase, its refund and the same purchase
     again, the longest is taken. The report notes the day, unless one download runs through all of it.
+11. The sign of a debit doesn't depend on which of a profile's downloads it's in, unless their debits
+    tie.
 
 ## Other rules
 - A shared row keeps the wording of the download that starts earliest, or of the first by name.
@@ -71,9 +70,10 @@
 - A quoted cell may span lines, but not if its pieces include a date and two amounts. That's refused,
   since it's what two stray quotes make of two rows. In a skipped line, the header or the letterhead,
   the cells after it count too.
-- In each file's debit column, the sign that most debits have means money out, and the other sign is
-  a reversal. On a tie, it's the sign that leaves fewer gaps, or else positive. A negative credit is
-  a reversal.
+- A debit that several downloads share counts in each of them toward the sign that means money out.
+  Debits of zero and skipped lines don't count. If a profile's debits tie, it's the sign that most have
+  in each file. If those tie too, it's the sign that leaves the file fewer gaps, or else positive. A
+  negative credit is a reversal.
 - Amounts are whole cents, with up to 16 digits before the decimal mark. Three decimal places are
   refused, since 1.000 may mean a thousand.
 - A time of day after a date is ignored. `YY` means 1969 to 2068.

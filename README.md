@@ -74,6 +74,10 @@ A profile names the columns by their headings:
 - Row order, the separator (comma, semicolon, tab or bar) and the encoding are detected.
 - `-5`, `(5.00)`, `5.00-` and `5.00 DR` are all negative. Thousands separators and `$ € £ ¥ ₹` are
   allowed.
+- In a `debit` column, the sign that most debits have means money out, and the other marks a reversal.
+  That's counted over all the downloads that one profile reads, so the top settings and each section
+  count apart. A folder of mostly reversals is misread, and a bank that changed its sign needs a
+  section for those files.
 
 ## What's proved, and what isn't
 The proofs say that what's written is right. That good input isn't refused, and that the command
@@ -86,9 +90,9 @@ doesn't crash, is only tested.
   patterns and reading dates are only tested. So is refusing a row that's above the header or between
   two stray quotes.
 - **Amounts.** A row's amount and balance are the digits of its cells, to the cent, with the sign
-  that's written there and the profile's rules for debits and `negate`. That the other decimal mark
-  and odd groups of digits are refused is only tested. So is which sign means money out, in a file
-  that has equally many debits of each.
+  that's written there and the profile's `negate`. Money out has the sign that most debits have in all
+  the downloads that its profile reads, or on a tie, in its own file. Which sign it has if that ties
+  too is only tested. So is that the other decimal mark and odd groups of digits are refused.
 - **No row is lost or invented.** Each row of each download is a source of exactly one row of the
   history, with the same date, amount and balance. No two rows of one download are merged, so
   identical purchases all survive. Each row of the history is a copy of one that was read.

@@ -2,12 +2,16 @@
 import io
 import ./downloads { Download, is_way_to_read }
 import ./encodings
+import ./listings { Listing }
 import ./profiles { Mistake, Profile }
 import ./reading
 import ./rows { Row }
 
 // `notes` tells of each file and line that was left out.
-pub data Contents { downloads: List<Download> = [], notes: List<Text> = [] }
+pub data Contents { downloads: List<Download>, notes: List<Text> }
+
+// The files so far that have rows. `names` and `listings` run side by side.
+data Files { names: List<Text> = [], listings: List<Listing> = [], notes: List<Text> = [] }
 
 pub data BadInput { message: Text }
 
@@ -15,13 +19,14 @@ pub fn read(folder: Path, profile_path: Path) -> Contents {
   // A download that can't be read stops the run, and the rows of one that can are all kept.
   claim if succeeds { reading.read never failed and read_text never failed }
   claim if succeeds {
-    every reading.read(_, _) returned listing { are_kept(listing.rows, result.downloads) }
-  }
-
-  // Each download is the rows of a file, in orders in which that file can be read.
-  claim if succeeds {
-    every download in result.downloads {
-      any reading.read(_, _) returned listing { is_made_of(download, listing.rows) }
+    any downloads_of(_, all) returned made {
+      result.downloads == made
+        and (every reading.read(_, _) returned listing {
+          listing.raw_rows.size == 0 or all.has(listing)
+        })
+        and every listing in all {
+          any reading.read(_, _) returned found { found == listing }
+        }
     }
   }
 
@@ -36,7 +41,7 @@ pub fn read(folder: Path, profile_path: Path) -> Contents {
     fail bad_input("{profile_path}", mistake)
   }
 
-  var contents = Contents {}
+  var files = Files {}
   names = io.list_names(folder)
   for at, name in names {
     invariant are_read(names[..at], known)
@@ -47,19 +52,38 @@ pub fn read(folder: Path, profile_path: Path) -> Contents {
     candidates = known.filter(profile => profile.covers(name))
     if is_profile(folder, name, profile_path) { continue }
     if candidates.is_empty() {
-      contents.notes.push("note: {name} wasn't read, since no profile is for that name")
+      files.notes.push("note: {name} wasn't read, since no profile is for that name")
     } else if is_subfolder(folder, name) {
-      contents.notes.push("note: {name} wasn't read, since it's a folder")
+      files.notes.push("note: {name} wasn't read, since it's a folder")
     } else {
-      contents.add(name, read_text(path), candidates)
+      files.add(name, read_text(path), candidates)
     }
   }
 
-  if contents.downloads.is_empty() {
+  if files.listings.is_empty() {
     fail BadInput { message: "{folder} has no download with any rows" }
   }
 
-  contents
+  Contents { downloads: downloads_of(files.names, files.listings), notes: files.notes }
+}
+
+fn downloads_of(names: [Text], all: [Listing]) -> List<Download> {
+  // Each download is the rows of its file, in orders in which that file can be read.
+  claim if succeeds {
+    result.size == all.size and every at, download in result {
+      any Listing.rows(_, _) returned listed {
+        all[at].gives(listed, all) and is_made_of(download, listed)
+      }
+    }
+  }
+
+  var made = List<Download>()
+  for at, listing in all {
+    listed = listing.rows(all) catch mistake { fail bad_input(names[at], mistake) }
+    made.push(Download(names[at], listed))
+  }
+
+  made
 }
 
 fn is_profile(folder: Path, name: Str, profile_path: Path) -> Bool {
@@ -74,7 +98,7 @@ spec fn are_read(names: [Text], known: [Profile]) -> Bool {
       or not known.any(profile => profile.covers(name))
       or is_profile(_, name, _) returned true
       or is_subfolder(_, name) returned true
-      or Contents.add(_, name, _, _) returned _
+      or Files.add(_, name, _, _) returned _
   }
 }
 
@@ -83,11 +107,7 @@ spec fn is_made_of(download: Download, listed: [Row]) -> Bool {
     and every order in [download.rows] + download.other_orders { is_way_to_read(order, listed) }
 }
 
-spec fn are_kept(listed: [Row], all: [Download]) -> Bool {
-  listed.size == 0 or any download in all { is_permutation(download.rows, listed) }
-}
-
-fn Contents.add(edit self, name: Str, text: Str, candidates: [Profile]) {
+fn Files.add(edit self, name: Str, text: Str, candidates: [Profile]) {
   claim if succeeds { reading.read(text, _) returned _ }
 
   listing = reading.read(text, candidates) catch mistake { fail bad_input(name, mistake) }
@@ -98,10 +118,11 @@ fn Contents.add(edit self, name: Str, text: Str, candidates: [Profile]) {
     )
   }
 
-  if listing.rows.is_empty() {
+  if listing.raw_rows.is_empty() {
     @notes.push("note: {name} has no rows")
   } else {
-    @downloads.push(Download(name, listing.rows))
+    @names.push(name)
+    @listings.push(listing)
   }
 }
 

@@ -63,3 +63,18 @@ test "a profile's debits have one sign in all its downloads, unless they tie" (s
     }
   }
 }
+
+test "if a profile's debits tie, each file goes by its own" {
+  plus = "Date,Out,In,Balance\n2026-01-01,5,,95"
+  minus = "Date,Out,In,Balance\n2026-01-02,-7,,88"
+  expect rows_in(split, [("a.csv", plus), ("b.csv", minus)]).values() == ["1 -5 95", "2 -7 88"]
+}
+
+test "an amount that's too large with its profile's sign is refused by file and line" {
+  most = "9999999999999999"
+  usual = "Date,Out,In,Balance\n2026-01-01,5,,95\n2026-01-01,5,,90"
+  large = "Date,Out,In,Balance\n2026-01-02,-{most},{most},90"
+  expect rows_in(split, [("a.csv", usual), ("b.csv", large)]) fails BadInput {
+    message: "b.csv:2: the amount is too large",
+  }
+}

@@ -5,8 +5,10 @@ import ./dates { DateFormat }
 import ./money { DecimalMark }
 
 // Columns are named by their headings, or by their numbers in a file that has no header.
+// `line` is where its section starts, and is none for the top settings.
 pub data Profile {
   files: Text,
+  line: Int?,
   date: Text,
   descriptions: List<Text>,
   amount: AmountColumns<Text>,
@@ -98,6 +100,7 @@ fn Section.required(self, field: Field) -> Text {
 fn Section.profile(self) -> Profile {
   Profile {
     files: @files,
+    line: @line,
     date: @required(:date),
     descriptions: @values(:description),
     amount: @amount_columns(),

@@ -2,12 +2,9 @@
 import csv
 import unicode
 import ./layouts { Layout }
-import ./money { Figure, Money, written_cents }
+import ./listings { Listing, RawRow }
+import ./money { Figure, written_cents }
 import ./profiles { Mistake, Profile }
-import ./rows { Row, count_gaps }
-
-// The rows are in the order of the file. Only the profile's `skip` settings leave any out.
-pub data Listing { rows: List<Row>, skipped_lines: List<Int> }
 
 data Record { cells: List<Text>, line: Int }
 
@@ -57,24 +54,19 @@ fn listing_of(take records: List<Record>, layout: Layout) -> Listing {
     records.filter(record => layout.profile.should_skip(record.cells)).map(record => record.line)
   records.retain(record => not layout.profile.should_skip(record.cells))
 
-  are_debits_negative = has_negative_debits(records, layout)
-  Listing { rows: records.map(record => record.row(layout, are_debits_negative)), skipped_lines }
+  Listing(layout.profile, records.map(record => record.row(layout)), skipped_lines)
 }
 
 // Each record below the header is blank, or is skipped by the profile and listed as such, or else
-// gives one row. All of a file's debits are read with the same sign.
+// gives one row.
 spec fn is_listing_of(listing: Listing, records: [Record], layout: Layout) -> Bool {
   body = body_of(records, layout)
   kept = body.filter(record => not layout.profile.should_skip(record.cells))
-  listing.skipped_lines
+  listing.profile == layout.profile
+    and listing.skipped_lines
       == body.filter(record => layout.profile.should_skip(record.cells)).map(record => record.line)
-    and (are_rows_of(listing.rows, kept, layout, 1) or are_rows_of(listing.rows, kept, layout, -1))
-}
-
-spec fn are_rows_of(all: [Row], records: [Record], layout: Layout, debit_sign: Int) -> Bool {
-  is_debit_sign(debit_sign, records, layout)
-    and all.size == records.size
-    and every at, row in all { records[at].gives(row, layout, debit_sign) }
+    and listing.raw_rows.size == kept.size
+    and every at, row in listing.raw_rows { kept[at].gives(row, layout) }
 }
 
 spec fn body_of(records: [Record], layout: Layout) -> [Record] {
@@ -83,22 +75,12 @@ spec fn body_of(records: [Record], layout: Layout) -> [Record] {
   )
 }
 
-// The sign that means money out is one that at least half of the debits have.
-spec fn is_debit_sign(sign: Int, records: [Record], layout: Layout) -> Bool {
-  :split(column, _) = layout.amount else return true
-  negatives = records.count(record => record.cents(column, layout) < 0)
-  positives = records.count(record => record.cents(column, layout) > 0)
-  if sign < 0 { negatives >= positives } else { positives >= negatives }
-}
-
-spec fn Record.gives(self, row: Row, layout: Layout, debit_sign: Int) -> Bool {
-  amount = match layout.amount {
-    :signed(column) => @cents(column, layout)
-    :split(debit, credit) => @cents(credit, layout) - debit_sign * @cents(debit, layout)
+spec fn Record.gives(self, row: RawRow, layout: Layout) -> Bool {
+  (debit_cents, credit_cents) = match layout.amount {
+    :signed(column) => (0, @cents(column, layout))
+    :split(debit, credit) => (@cents(debit, layout), @cents(credit, layout))
   }
 
-  balance = @cents(layout.balance, layout)
-  negated = layout.profile.negated
   has_amount = match layout.amount {
     :signed(column) => @is_filled(column)
     :split(debit, credit) => @is_filled(debit) or @is_filled(credit)
@@ -108,8 +90,9 @@ spec fn Record.gives(self, row: Row, layout: Layout, debit_sign: Int) -> Bool {
     and @is_filled(layout.balance)
     and row.line == @line
     and row.date == layout.profile.date_format.parse(@cell(layout.date))
-    and row.amount.units == (if negated == :amount { -amount } else { amount })
-    and row.balance.units == (if negated == :balance { -balance } else { balance })
+    and row.debit.units == debit_cents
+    and row.credit.units == credit_cents
+    and row.balance.units == @cents(layout.balance, layout)
 }
 
 spec fn Record.is_filled(self, column: Int) -> Bool { @cell(column) != "" and @cell(column) != "-" }
@@ -120,54 +103,30 @@ spec fn Record.cents(self, column: Int, layout: Layout) -> Int {
 
 fn are_blank(cells: [Text]) -> Bool { cells.all(cell => cell.is_blank()) }
 
-// Some banks write debits with a minus and some without. Whichever sign most of them have means
-// money out, and the other marks a reversal. On a tie, the balances decide.
-fn has_negative_debits(records: [Record], layout: Layout) -> Bool {
-  claim if succeeds {
-    is_debit_sign(if result { -1 } else { 1 }, records, layout)
-  }
-
-  :split(column, _) = layout.amount else return false
-  debits = records.filter_map(record => record.figure(column, "debit", layout))
-  (negatives, positives) = (debits.count(debit => debit < 0), debits.count(debit => debit > 0))
-  if negatives != positives { return negatives > positives }
-
-  gaps_if(records, layout, are_debits_negative: true)
-    < gaps_if(records, layout, are_debits_negative: false)
-}
-
-fn gaps_if(records: [Record], layout: Layout, are_debits_negative: Bool) -> Int {
-  listed = records.map(record => record.row(layout, are_debits_negative))
-  min(count_gaps(listed), count_gaps(listed.reversed()))
-}
-
-fn Record.row(self, layout: Layout, are_debits_negative: Bool) -> Row {
-  claim if succeeds {
-    @gives(result, layout, if are_debits_negative { -1 } else { 1 })
-  }
+fn Record.row(self, layout: Layout) -> RawRow {
+  claim if succeeds { @gives(result, layout) }
 
   if layout.width is some(width) and @cells.size > width and not are_blank(@cells[width..]) {
     fail @mistake("the row has more cells than the header")
   }
 
   format = layout.profile.date_format
-  row = Row {
-    date: format.parse(@cell(layout.date))
-      else fail @mistake("\"{@cell(layout.date)}\" isn't a date like {format.written}"),
+  date = format.parse(@cell(layout.date))
+    else fail @mistake("\"{@cell(layout.date)}\" isn't a date like {format.written}")
+  (debit, credit) = @debit_and_credit(layout)
+  if debit is none and credit is none { fail @mistake("the row has no amount") }
+
+  RawRow {
+    date,
     description: layout.descriptions
       .map(column => @cell(column))
       .filter(cell => not cell.is_empty())
       .join(" "),
-    amount: @amount(layout, are_debits_negative) else fail @mistake("the row has no amount"),
+    debit: debit else 0,
+    credit: credit else 0,
     balance: @figure(layout.balance, "balance", layout)
       else fail @mistake("the row has no balance"),
     line: @line,
-  }
-
-  negated = layout.profile.negated else return row
-  match negated {
-    :amount => Row { ..row, amount: -row.amount }
-    :balance => Row { ..row, balance: -row.balance }
   }
 }
 
@@ -187,7 +146,7 @@ fn refuse_hidden_rows(records: [Record], layout: Layout) {
 }
 
 fn Record.is_row(self, layout: Layout) -> Bool {
-  _ = @row(layout, are_debits_negative: false) catch _ { return false }
+  _ = @row(layout) catch _ { return false }
   true
 }
 
@@ -211,17 +170,10 @@ fn holds_a_row(text: Str, layout: Layout) -> Bool {
     and pieces.count(piece => money.parse(piece, layout.profile.decimal_mark) is not none) >= 2
 }
 
-fn Record.amount(self, layout: Layout, are_debits_negative: Bool) -> Figure? {
+fn Record.debit_and_credit(self, layout: Layout) -> (Figure?, Figure?) {
   match layout.amount {
-    :signed(column) => @figure(column, "amount", layout)
-    :split(debit_column, credit_column) => {
-      debit = @figure(debit_column, "debit", layout)
-      credit = @figure(credit_column, "credit", layout)
-      if debit is none and credit is none { return none }
-
-      money_out: Money = if are_debits_negative { -(debit else 0) } else { debit else 0 }
-      Figure.of((credit else 0) - money_out) else fail @mistake("the amount is too large")
-    }
+    :signed(column) => (none, @figure(column, "amount", layout))
+    :split(debit, credit) => (@figure(debit, "debit", layout), @figure(credit, "credit", layout))
   }
 }
 

@@ -1,28 +1,32 @@
+import ./rows { Row }
 import ./samples { shown }
 
 const signed = "date = Date\ndescription = Text\namount = Amount\nbalance = Balance\n"
 const split = "date = Date\ndebit = Out\ncredit = In\nbalance = Balance\n"
+
+// The file's rows, if it's the only one in its folder.
+fn Listing.alone(self) -> List<Row> { @rows([self]) }
 
 fn read_signed(body: Str, settings: Str = "") -> Listing {
   read("Date,Text,Amount,Balance\n{body}", profiles.parse("{signed}{settings}"))
 }
 
 fn read_split(body: Str) -> Text {
-  shown(read("Date,Out,In,Balance\n{body}", profiles.parse(split)).rows)
+  shown(read("Date,Out,In,Balance\n{body}", profiles.parse(split)).alone())
 }
 
 test "quotes, parentheses, blank rows and trailing commas" {
   listing = read_signed(
     "2026-01-01,\"a,\nb\",\"(1,000.50)\",(0.50),\r\n,,,\n\n2026-01-02,5\" nails,-1,-1.5"
   )
-  expect shown(listing.rows) == "1 -1000.5 -0.5 a,\nb, 2 -1 -1.5 5\" nails"
-  expect listing.rows.map(row => row.line) == [2, 6]
+  expect shown(listing.alone()) == "1 -1000.5 -0.5 a,\nb, 2 -1 -1.5 5\" nails"
+  expect listing.alone().map(row => row.line) == [2, 6]
 }
 
 test "decimal commas, and a description in two columns" {
   profile = "{signed}description = More\ndecimal = comma\ndate format = DD.MM.YY"
   text = "Date;Text;Amount;Balance;More\n02.01.26;Miete;-1.200,00;34,5;Januar\n03.01.26;Bus;-2;32,5"
-  expect shown(read(text, profiles.parse(profile)).rows)
+  expect shown(read(text, profiles.parse(profile)).alone())
     == "2 -1200 34.5 Miete Januar, 3 -2 32.5 Bus"
 }
 
@@ -44,7 +48,7 @@ test "the profile can skip rows that aren't transactions" {
     ",Opening balance,,100\n2026-01-01,TotalGas,-5,95\nTotal,,-5,",
     "skip = opening*\nskip = Total",
   )
-  expect shown(listing.rows) == "1 -5 95 TotalGas"
+  expect shown(listing.alone()) == "1 -5 95 TotalGas"
   expect listing.skipped_lines == [2, 4]
 }
 
@@ -70,8 +74,8 @@ test "a debit and a credit have to give an amount" {
 }
 
 test "a card's amounts or balances can be negated" {
-  expect shown(read_signed("2026-01-01,tea,-5,105", "negate = balance").rows) == "1 -5 -105 tea"
-  expect shown(read_signed("2026-01-01,tea,5,95", "negate = amount").rows) == "1 -5 95 tea"
+  expect shown(read_signed("2026-01-01,tea,-5,105", "negate = balance").alone()) == "1 -5 -105 tea"
+  expect shown(read_signed("2026-01-01,tea,5,95", "negate = amount").alone()) == "1 -5 95 tea"
 }
 
 test "two stray quotes don't make one row of two" {
@@ -83,7 +87,7 @@ test "two stray quotes don't make one row of two" {
 }
 
 test "a description of several lines may still have a date and a number" {
-  expect read_signed("2026-01-01,\"Invoice,12\n2026-01-05\",-5,95").rows.size == 1
+  expect read_signed("2026-01-01,\"Invoice,12\n2026-01-05\",-5,95").alone().size == 1
 }
 
 test "a stray quote in a skipped line doesn't take the rows below with it" {
@@ -94,7 +98,7 @@ test "a stray quote in a skipped line doesn't take the rows below with it" {
 test "a row above the header isn't taken for the letterhead, unless the profile skips it" {
   text = "2026-01-01,Brought forward,0,95\nDate,Text,Amount,Balance\n2026-01-02,bus,-2,93"
   expect read(text, profiles.parse(signed)) fails Mistake { line: some(1), .. }
-  expect shown(read(text, profiles.parse("{signed}skip = Brought*")).rows) == "2 -2 93 bus"
+  expect shown(read(text, profiles.parse("{signed}skip = Brought*")).alone()) == "2 -2 93 bus"
 }
 
 table Wording  | cell: Str {
@@ -111,7 +115,7 @@ test "wherever the header and stray quotes are, each line is read, skipped or re
   lines.insert(each(0..=3), "Date,Text,Amount,Balance{each("", ",\"Memo")}")
   listing = read(lines.join("\n"), profiles.parse("{signed}skip = Pending*")) catch _ { return }
   for at, line in lines {
-    expect listing.rows.any(row => row.line == at + 1)
+    expect listing.alone().any(row => row.line == at + 1)
       == (line.starts_with("2026") and not line.contains("Pending"))
   }
 }
@@ -143,5 +147,5 @@ test "split columns give the bank's amounts, unless most debits are reversals" (
 
   if is_newest_first { (lines, amounts) = (lines.reversed(), amounts.reversed()) }
   listing = read("Date,Out,In,Balance\n{lines.join("\n")}", profiles.parse(split))
-  expect listing.rows.map(row => row.amount.units) == amounts.map(amount => 100 * amount)
+  expect listing.alone().map(row => row.amount.units) == amounts.map(amount => 100 * amount)
 }
