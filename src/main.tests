@@ -442,3 +442,66 @@ test "a download whose only debit is a reversal takes its sign from the others" 
     """
   expect_read_as(split, [("a.csv", first), ("b.csv", second)], history)
 }
+
+const signed = "date = Date\ndescription = Text\namount = Amount\nbalance = Balance\n"
+const numbered = "date = 1\namount = 2\nbalance = 3\ndescription = 4\n"
+
+test "a section comes before top settings that have the same headings" with scenarios {
+  settings = "{signed}date format = MM/DD/YYYY\n\n[export*.csv]\n{signed}date format = DD/MM/YYYY\n"
+  export = """
+    Date,Text,Amount,Balance
+    02/02/2026,Paper,-20.00,480.00
+    05/02/2026,Invoice 7,300.00,780.00
+    10/02/2026,Rent,-500.00,280.00
+    """
+  history = """
+    "2026-01-30","Fee","-25.00","500.00","","jan.csv:2"
+    "2026-02-02","Paper","-20.00","480.00","","export1.csv:2"
+    2026-02-05,Invoice 7,300.00,780.00,,export1.csv:3
+    "2026-02-10","Rent","-500.00","280.00","","export1.csv:4"
+    """
+  usual = "{header}01/30/2026,Fee,-25.00,500.00"
+  expect_read_as(settings, [("jan.csv", usual), ("export1.csv", export)], history)
+}
+
+test "top settings whose headings are in the file come before column numbers" with scenarios {
+  export = "{header}2026-03-01,Fee,-25.00,500.00\n2026-03-02,Paper,-20.00,480.00"
+  plain = "2026-03-02,-20.00,480.00,POS PAPER\n2026-03-03,300.00,780.00,Invoice 7"
+  history = """
+    "2026-03-01","Fee","-25.00","500.00","","export1.csv:2"
+    "2026-03-02","Paper","-20.00","480.00","","export1.csv:3 plain.csv:1"
+    2026-03-03,Invoice 7,300.00,780.00,,plain.csv:2
+    """
+  settings = "{signed}\n[export*.csv]\n{split}\n[*.csv]\n{numbered}"
+  expect_read_as(settings, [("export1.csv", export), ("plain.csv", plain)], history)
+}
+
+test "the top settings and a section count their debits apart" with scenarios {
+  older = """
+    Date,Text,Out,In,Balance
+    2026-02-20,Ink,10.00,,545.00
+    2026-02-23,Stamps,15.00,,530.00
+    2026-02-24,Tea,5.00,,525.00
+    """
+  first = """
+    Date,Text,Out,In,Balance
+    2026-03-01,Fee,-25.00,,500.00
+    2026-03-02,Paper,-20.00,,480.00
+    """
+  second = """
+    Date,Text,Out,In,Balance
+    2026-03-03,Invoice 7,,300.00,780.00
+    2026-03-04,Fee reversed,25.00,,805.00
+    """
+  history = """
+    "2026-02-20","Ink","-10.00","545.00","","old.csv:2"
+    "2026-02-23","Stamps","-15.00","530.00","","old.csv:3"
+    "2026-02-24","Tea","-5.00","525.00","","old.csv:4"
+    "2026-03-01","Fee","-25.00","500.00","","a.csv:2"
+    "2026-03-02","Paper","-20.00","480.00","","a.csv:3"
+    2026-03-03,Invoice 7,300.00,780.00,,b.csv:2
+    2026-03-04,Fee reversed,25.00,805.00,,b.csv:3
+    """
+  files = [("old.csv", older), ("a.csv", first), ("b.csv", second)]
+  expect_read_as("{split}\n[old*.csv]\n{split}", files, history)
+}
