@@ -41,3 +41,27 @@ test "with no header, each separator is found though descriptions have another" 
   text = "{row}\n".repeat(each(1, 3))
   expect layout_of(text, "date = 1\namount = 2\nbalance = 3").separator == separator
 }
+
+table Naming     | settings: Str {
+  same_headings  | named
+  other_headings | "date = Day\namount = Sum\nbalance = Left\n"
+  numbers        | "date = 1\namount = 3\nbalance = 4\n"
+}
+
+test "a file goes to the first section that can read it, and else to the top settings" {
+  top: Naming? = each(none, :same_headings, :other_headings, :numbers)
+  sections = List.filled_by(each(1..=3), _ => each(Naming.all))
+  text = sections.map(naming => "[*.csv]\n{naming.settings}").join("")
+  all = profiles.parse("{top?.settings else ""}{text}")
+
+  // The one exception is that the top settings' headings come before a section's column numbers.
+  wanted = match (sections.find_where(naming => naming is not :other_headings), top) {
+    (some(at), some(:same_headings)) if sections[at] is :numbers => some(all[0])
+    (some(at), _) => some(all.last_items(sections.size)[at])
+    (none, some(:same_headings | :numbers)) => some(all[0])
+    else => none
+  }
+
+  file = "Date,Text,Amount,Balance\n2026-01-01,tea,-5,95\n"
+  expect (some(find(file, all).profile) catch _ { none }) == wanted
+}
