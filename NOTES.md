@@ -79,6 +79,8 @@
 - A time of day after a date is ignored. `YY` means 1969 to 2068.
 - Headings and patterns ignore case. In a pattern, `*` is any text and `?` is one character. A line
   of a profile that starts with `#` is a comment. Sections don't inherit settings.
+- A section of column numbers fits any file of its name, so no later section is tried for that file.
+  The top settings read it if their headings are there, even if a later section's are too.
 - Hidden files are ignored, and subfolders aren't searched. Subfolders, files that no profile is for,
   files with no rows and skipped lines are mentioned in the report. An empty file is refused if its
   profile has headings. So is a link that leaves the folder, whatever its name, unless it's hidden.

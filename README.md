@@ -70,7 +70,9 @@ A profile names the columns by their headings:
 
 - For files with no header, give every column as a number, counting from 1.
 - A profile is for `*.csv`. A line such as `[export*.csv]` starts another, as in
-  [the example](example/bank.profile). Each file is read by the first that fits its name and headings.
+  [the example](example/bank.profile). The sections that fit a file's name are tried in their order,
+  and the top settings last. One whose headings aren't in the file is passed over. But top settings
+  whose headings are in the file come before a section of column numbers.
 - Row order, the separator (comma, semicolon, tab or bar) and the encoding are detected.
 - `-5`, `(5.00)`, `5.00-` and `5.00 DR` are all negative. Thousands separators and `$ € £ ¥ ₹` are
   allowed.

@@ -21,10 +21,8 @@ const separators: List<csv.Separator> = [',', ';', '\t', '|']
 // Uses the first profile whose headings are all in one row of the file. What's above that row is
 // the bank's letterhead.
 pub fn find(text: Str, candidates: [Profile]) -> Layout {
-  for profile in candidates {
-    if profile.headings().all(heading => column_number(heading) is not none) {
-      return without_header(text, profile)
-    }
+  for profile in in_order_of_trial(candidates) {
+    if is_numbered(profile) { return without_header(text, profile) }
 
     for separator in separators {
       if under_header(text, profile, separator) is some(layout) { return layout }
@@ -33,6 +31,20 @@ pub fn find(text: Str, candidates: [Profile]) -> Layout {
 
   wanted = candidates.map(profile => profile.headings().join(", ")).join("; or ")
   fail Mistake { line: none, message: "no row has all of the profile's headings: {wanted}" }
+}
+
+// Sections come first, and the top settings last. But column numbers fit any file, so the top
+// settings' headings are looked for before those are used.
+fn in_order_of_trial(candidates: [Profile]) -> List<Profile> {
+  var ordered = candidates.filter(profile => profile.line is not none)
+  top = candidates.first_where(profile => profile.line is none) else return ordered
+  numbered_at = if is_numbered(top) { none } else { ordered.find_where(is_numbered) }
+  ordered.insert(numbered_at else ordered.size, top)
+  ordered
+}
+
+fn is_numbered(profile: Profile) -> Bool {
+  profile.headings().all(heading => column_number(heading) is not none)
 }
 
 // Banks are careless with quotes, as in 5" NAILS, and with line endings.
