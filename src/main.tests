@@ -505,3 +505,45 @@ test "the top settings and a section count their debits apart" with scenarios {
   files = [("old.csv", older), ("a.csv", first), ("b.csv", second)]
   expect_read_as("{split}\n[old*.csv]\n{split}", files, history)
 }
+
+test "a row with cells to spare is refused in a file with no header" with scenarios {
+  (settings, lines) = each(
+    (
+      numbered,
+      "2026-03-01,-25.00,500.00,Fee\n2026-03-02,-20.00,480.00,Paper2026-03-03,-80.00,400.00,Ink\n",
+    ),
+    (
+      "date = 1\namount = 2\nbalance = 3\n",
+      "2026-03-01,-25.00,500.00\n2026-03-02,595.00,1,095.00\n",
+    ),
+  )
+
+  with_tool(() => {
+    write_file("profile", settings)
+    write_file("d/a.csv", lines)
+    expect run_command("d --profile profile")
+      == refusal("a.csv:2: the row has more cells than the file's shortest row")
+  })
+}
+
+test "with no header, rows may differ in blank cells and in the profile's columns" with scenarios {
+  first = """
+    2026-03-01,-25.00,500.00
+    2026-03-02,-20.00,480.00,Paper,,
+    2026-03-03,300.00,780.00,Invoice 7
+    """
+  second = """
+    2026-03-04,-80.00,700.00,Ink,ref 1
+
+    2026-03-05,-500.00,200.00,Rent,ref 2
+    Total,-580.00
+    """
+  history = """
+    "2026-03-01","","-25.00","500.00","","a.csv:1"
+    "2026-03-02","Paper","-20.00","480.00","","a.csv:2"
+    2026-03-03,Invoice 7,300.00,780.00,,a.csv:3
+    "2026-03-04","Ink","-80.00","700.00","","b.csv:1"
+    "2026-03-05","Rent","-500.00","200.00","","b.csv:3"
+    """
+  expect_read_as("{numbered}skip = Total*\n", [("a.csv", first), ("b.csv", second)], history)
+}
