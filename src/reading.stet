@@ -58,7 +58,7 @@ fn listing_of(take records: List<Record>, layout: Layout) -> Listing {
 }
 
 // Each record below the header is blank, or is skipped by the profile and listed as such, or else
-// gives one row.
+// gives one row, and has nothing outside the file's columns.
 spec fn is_listing_of(listing: Listing, records: [Record], layout: Layout) -> Bool {
   body = body_of(records, layout)
   kept = body.filter(record => not layout.profile.should_skip(record.cells))
@@ -66,7 +66,25 @@ spec fn is_listing_of(listing: Listing, records: [Record], layout: Layout) -> Bo
     and listing.skipped_lines
       == body.filter(record => layout.profile.should_skip(record.cells)).map(record => record.line)
     and listing.raw_rows.size == kept.size
-    and every at, row in listing.raw_rows { kept[at].gives(row, layout) }
+    and (every at, row in listing.raw_rows { kept[at].gives(row, layout) })
+    and every record in kept {
+      every column, cell in record.cells { cell.is_blank() or is_column(column, kept, layout) }
+    }
+}
+
+// A file's columns are its header's. With no header, they go up to the last one that the profile
+// names, or that every row has.
+spec fn is_column(column: Int, kept: [Record], layout: Layout) -> Bool {
+  if layout.width is some(width) { return column < width }
+
+  (match layout.amount {
+    :signed(amount) => column <= amount
+    :split(debit, credit) => column <= debit or column <= credit
+  })
+    or column <= layout.date
+    or column <= layout.balance
+    or (any description in layout.descriptions { column <= description })
+    or every record in kept { column < record.cells.size }
 }
 
 spec fn body_of(records: [Record], layout: Layout) -> [Record] {

@@ -149,3 +149,43 @@ test "split columns give the bank's amounts, unless most debits are reversals" (
   listing = read("Date,Out,In,Balance\n{lines.join("\n")}", profiles.parse(split))
   expect listing.alone().map(row => row.amount.units) == amounts.map(amount => 100 * amount)
 }
+
+type Damage = lost_line_break | unquoted_thousands
+
+test "a damaged row is refused by its line, with or without a header" {
+  names = each(
+    "date,amount,balance",
+    "date,amount,balance,description",
+    "date,description,amount,balance",
+    "date,amount,balance,description,reference",
+  )
+  has_header = each(false, true)
+  var settings = "", row = List<Text>()
+  for at, name in names.split(',').list() {
+    column = if has_header { Text(name) } else { "{at + 1}" }
+    if name != "reference" { settings.add("{name} = {column}\n") }
+    row.push(match name {
+      "date" => "2026-01-01"
+      "amount" => "5.00"
+      "balance" => "1095.00"
+      else => "tea"
+    })
+  }
+
+  var lines = List.filled(3, row.join(","))
+  if has_header { lines.insert(0, names) }
+  expect read(lines.join("\n"), profiles.parse(settings)).raw_rows.size == 3
+
+  at = lines.size - each(2, 3)
+  match each(Damage.all) {
+    :lost_line_break => lines.replace_range(at, at + 2, [lines[at] + lines[at + 1]])
+    :unquoted_thousands => lines[at] = lines[at].replace("1095", "1,095")
+  }
+
+  expect refused_line(lines.join("\n"), settings) == at + 1
+}
+
+fn refused_line(text: Str, settings: Str) -> Int? {
+  _ = read(text, profiles.parse(settings)) catch mistake { return mistake.line }
+  none
+}
