@@ -15,9 +15,6 @@
 - **Should a repeat that no download shows be refused?** Where backdated rows meet a balance that
   comes back, a shared row can be listed twice, against rule 2. A purchase that's refunded and made
   again can look the same, so the history is written, with a note, and the exit code may be 0.
-- **Should a file with no header need rows of one width?** They may differ now. So an unquoted
-  1,095.00 is read as two cells, and two rows that have lost their line break are read as the first.
-  That usually shows as a gap, but not at the end of the history.
 - **May other downloads turn one whose amounts are all equal?** They don't now, since wrong signs look
   the same. So a download of just two identical purchases, the second of them backdated, gives a false
   gap or disagreement.
@@ -28,7 +25,8 @@
 3. Each balance equals the previous one plus the row's amount, to the cent, or a gap is reported
    there. No gap is reported anywhere else.
 4. No row is invented, altered or given another date, least of all to close a gap.
-5. A row that can't be read stops the command. It's never guessed at or silently left out.
+5. A row that can't be read stops the command, with or without a header. It's never guessed at or
+   silently left out.
 6. The downloads are never changed.
 7. If the downloads hold every row, each lists its rows in posting order or the reverse, no balance
    comes up twice, and no row is backdated beyond README.md's limit, the history has each row once,
@@ -67,6 +65,7 @@
 - Every row needs a date, an amount and a balance. Pending rows and totals need a `skip` setting.
 - Blank rows are ignored. So are lines above the header, but one that reads as a row is refused
   unless the profile skips it. A row with more cells than the header is refused, unless those are blank.
+- In a file with no header, blank cells at the end of a row count toward the shortest row's length.
 - A quoted cell may span lines, but not if its pieces include a date and two amounts. That's refused,
   since it's what two stray quotes make of two rows. In a skipped line, the header or the letterhead,
   the cells after it count too.

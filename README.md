@@ -68,7 +68,10 @@ A profile names the columns by their headings:
 | `negate` | `amount` or `balance`, for a card whose balance moves against its amounts. |
 | `skip` | Leaves out rows in which a whole cell matches, as in `skip = Opening balance*`. May be repeated. |
 
-- For files with no header, give every column as a number, counting from 1.
+- For files with no header, give every column as a number, counting from 1. A row is refused if it has
+  a filled cell beyond both the highest of those and the last cell of the file's shortest row, as after
+  a lost line break or an unquoted `1,095.00`. Blank and skipped lines don't count. The damage can't be
+  seen if every row has it, or if it only spills into a cell that the row would have left blank.
 - A profile is for `*.csv`. A line such as `[export*.csv]` starts another, as in
   [the example](example/bank.profile). The sections that fit a file's name are tried in their order,
   and the top settings last. One whose headings aren't in the file is passed over. But top settings
@@ -88,9 +91,10 @@ doesn't crash, is only tested.
 **Proved**
 - **Reading.** Each file that a profile is for is read, unless it's hidden or is the profile. Each
   CSV record below the header is blank, is skipped by the profile, becomes one row or stops the
-  command. Decoding a file, finding its header and columns, splitting it into records, matching
-  patterns and reading dates are only tested. So is refusing a row that's above the header or between
-  two stray quotes.
+  command. No row has a filled cell beyond the header, or with no header, beyond both the profile's
+  columns and the shortest row. Decoding a file, choosing its profile, finding its header and columns,
+  splitting it into records, matching patterns and reading dates are only tested. So is refusing a row
+  that's above the header or between two stray quotes.
 - **Amounts.** A row's amount and balance are the digits of its cells, to the cent, with the sign
   that's written there and the profile's `negate`. Money out has the sign that most debits have in all
   the downloads that its profile reads, or on a tie, in its own file. Which sign it has if that ties

@@ -47,6 +47,16 @@ fn is_numbered(profile: Profile) -> Bool {
   profile.headings().all(heading => column_number(heading) is not none)
 }
 
+// The highest column that the profile names.
+pub fn Layout.last_column(self) -> Int {
+  amount = match @amount {
+    :signed(column) => column
+    :split(debit, credit) => max(debit, credit)
+  }
+
+  (@descriptions + [@date, amount, @balance]).max() else panic("there's a date column")
+}
+
 // Banks are careless with quotes, as in 5" NAILS, and with line endings.
 pub fn strict_csv(text: Str, separator: csv.Separator) -> Text {
   csv.repair(text, separator, csv.Leniency {

@@ -54,7 +54,10 @@ fn listing_of(take records: List<Record>, layout: Layout) -> Listing {
     records.filter(record => layout.profile.should_skip(record.cells)).map(record => record.line)
   records.retain(record => not layout.profile.should_skip(record.cells))
 
-  Listing(layout.profile, records.map(record => record.row(layout)), skipped_lines)
+  // A short line that isn't a row is named first, since it makes all the others look too wide.
+  raw_rows = records.map(record => record.row(layout))
+  if layout.width is none { refuse_wide_rows(records, layout) }
+  Listing(layout.profile, raw_rows, skipped_lines)
 }
 
 // Each record below the header is blank, or is skipped by the profile and listed as such, or else
@@ -124,7 +127,7 @@ fn are_blank(cells: [Text]) -> Bool { cells.all(cell => cell.is_blank()) }
 fn Record.row(self, layout: Layout) -> RawRow {
   claim if succeeds { @gives(result, layout) }
 
-  if layout.width is some(width) and @cells.size > width and not are_blank(@cells[width..]) {
+  if layout.width is some(width) and @is_wider_than(width) {
     fail @mistake("the row has more cells than the header")
   }
 
@@ -146,6 +149,19 @@ fn Record.row(self, layout: Layout) -> RawRow {
       else fail @mistake("the row has no balance"),
     line: @line,
   }
+}
+
+// With no header, it's the other rows that give away a lost line break or an unquoted 1,095.00.
+fn refuse_wide_rows(records: [Record], layout: Layout) {
+  shortest = records.map(record => record.cells.size).min() else return
+  width = max(shortest, layout.last_column() + 1)
+  if records.first_where(record => record.is_wider_than(width)) is some(record) {
+    fail record.mistake("the row has more cells than the file's shortest row")
+  }
+}
+
+fn Record.is_wider_than(self, width: Int) -> Bool {
+  @cells.size > width and not are_blank(@cells[width..])
 }
 
 // A row would be lost unseen if it were part of another record, or of the letterhead.

@@ -189,3 +189,13 @@ fn refused_line(text: Str, settings: Str) -> Int? {
   _ = read(text, profiles.parse(settings)) catch mistake { return mistake.line }
   none
 }
+
+test "with no header, it's a short line that isn't a row that's named, and not the others" {
+  text = "2026-01-01,-5,95,ref 1\n2026-01-02,-5,90,ref 2\nTotal,-10"
+  expect refused_line(text, "date = 1\namount = 2\nbalance = 3") == 3
+}
+
+test "with no header, a blank last cell makes a row as long as the others" {
+  text = "2026-01-01,-5,95,\n2026-01-02,-5,90,ref 2"
+  expect refused_line(text, "date = 1\namount = 2\nbalance = 3") is none
+}
