@@ -547,3 +547,38 @@ test "with no header, rows may differ in blank cells and in the profile's column
     """
   expect_read_as("{numbered}skip = Total*\n", [("a.csv", first), ("b.csv", second)], history)
 }
+
+test "two equal purchases that run against their dates agree with a longer download"
+    with scenarios {
+  full = """
+    2026-03-02,Invoice 7,300.00,800.00
+    2026-03-05,Cafe,-4.50,795.50
+    2026-03-04,Cafe,-4.50,791.00
+    2026-03-06,Rent,-500.00,291.00
+    """
+  short = "2026-03-05,Cafe,-4.50,795.50\n2026-03-04,Cafe,-4.50,791.00"
+  history = """
+    2026-03-02,Invoice 7,300.00,800.00,,a.csv:2
+    "2026-03-05","Cafe","-4.50","795.50","","a.csv:3 b.csv:2"
+    "2026-03-04","Cafe","-4.50","791.00","","a.csv:4 b.csv:3"
+    "2026-03-06","Rent","-500.00","291.00","","a.csv:5"
+    """
+  expect_history([("a.csv", full), ("b.csv", short)], 0, history, "no gaps")
+}
+
+test "two equal purchases that run against their dates join two other downloads" with scenarios {
+  files = [
+    ("a.csv", "2026-03-01,Fee,-25.00,500.00\n2026-03-02,Invoice 7,300.00,800.00"),
+    ("b.csv", "2026-03-04,Cafe,-4.50,791.00\n2026-03-05,Cafe,-4.50,795.50"),
+    ("c.csv", "2026-03-06,Rent,-500.00,291.00\n2026-03-09,Paper,-20.00,271.00"),
+  ]
+  history = """
+    "2026-03-01","Fee","-25.00","500.00","","a.csv:2"
+    2026-03-02,Invoice 7,300.00,800.00,,a.csv:3
+    "2026-03-05","Cafe","-4.50","795.50","","b.csv:3"
+    "2026-03-04","Cafe","-4.50","791.00","","b.csv:2"
+    "2026-03-06","Rent","-500.00","291.00","","c.csv:2"
+    "2026-03-09","Paper","-20.00","271.00","","c.csv:3"
+    """
+  expect_history(files, 0, history, "no gaps")
+}
