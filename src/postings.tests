@@ -49,6 +49,17 @@ fn cut_by_date(edit rng: Rng, all: [Row]) -> List<List<Row>> {
   parts
 }
 
+fn cut_between_postings(edit rng: Rng, all: [Row]) -> List<List<Row>> {
+  var parts = List<List<Row>>(), start = 0
+  while start < all.size {
+    end = min(start + rng.between(1, 5), all.size)
+    parts.push(all[max(start - rng.below(2) * rng.below(3), 0)..end])
+    start = end
+  }
+
+  parts
+}
+
 // The downloads come in any order, and each runs either way.
 fn downloaded(edit rng: Rng, parts: [List<Row>]) -> List<Download> {
   var all = List<Download>()
@@ -69,14 +80,37 @@ test "downloads that are cut between postings give back the ledger" (seed: u64) 
   var rng = random.new(seed)
   for size in 1..=tries {
     all = ledger(edit rng, size)
-    var parts = List<List<Row>>(), start = 0
-    while start < size {
-      end = min(start + rng.between(1, 5), size)
-      parts.push(all[max(start - rng.below(2) * rng.below(3), 0)..end])
-      start = end
-    }
-
+    parts = cut_between_postings(edit rng, all)
     expect stitched(edit rng, parts).rows == all
+  }
+}
+
+// Half of the rows have the amount of the one before. Still no balance comes up twice.
+fn with_equal_amounts(edit rng: Rng, size: Int) -> List<Row> {
+  var all = ledger(edit rng, size)
+  for at in 1..size {
+    if rng.chance(0.5) { all[at].amount = all[at - 1].amount }
+    all[at].balance = figure("{all[at - 1].balance + all[at].amount}")
+  }
+
+  all
+}
+
+test "downloads of equal amounts give back the ledger, beside ones whose amounts differ" (
+  seed: u64,
+) {
+  var rng = random.new(seed)
+  for attempt in 0..4 * tries {
+    all = with_equal_amounts(edit rng, 3 + attempt % 12)
+    parts = cut_between_postings(edit rng, all)
+    mixed = parts.filter(part => part.any(row => row.amount != part[0].amount))
+    is_vouched_for = parts.all(
+      part => part.size == 1 or mixed.any(other => {
+        other[0].line <= part[0].line + part.size and part[0].line <= other[0].line + other.size
+      })
+    )
+
+    if is_vouched_for { expect stitched(edit rng, parts).rows == all }
   }
 }
 
