@@ -15,9 +15,6 @@
 - **Should a repeat that no download shows be refused?** Where backdated rows meet a balance that
   comes back, a shared row can be listed twice, against rule 2. A purchase that's refunded and made
   again can look the same, so the history is written, with a note, and the exit code may be 0.
-- **May other downloads turn one whose amounts are all equal?** They don't now, since wrong signs look
-  the same. So a download of just two identical purchases, the second of them backdated, gives a false
-  gap or disagreement.
 
 ## Rules that must always hold
 1. No row of a download is lost. Two identical purchases within one download both survive.
@@ -30,7 +27,8 @@
 6. The downloads are never changed.
 7. If the downloads hold every row, each lists its rows in posting order or the reverse, no balance
    comes up twice, and no row is backdated beyond README.md's limit, the history has each row once,
-   in posting order, with no gap. A download of several equal amounts may be read the wrong way.
+   in posting order, with no gap. A download of several equal amounts may be read the wrong way if
+   no other vouches for it.
 8. If two downloads can't both be right, as when a pending payment settled for another amount, the
    command names two of their rows and writes no history.
 9. If the bank changed, reordered or redated the rows of the one day where two downloads meet, that
@@ -51,6 +49,8 @@
 - A download may list its days one way and each day's rows the other way.
 - A download that only adds up against its dates stays in date order if other downloads fill all its
   breaks that way. Reading it backward could count a shared row twice.
+- A download vouches by meeting a balance however far apart the dates are. It's the balance that it
+  starts from or ends on that counts, in any order in which it can be read and adds up.
 - A download follows one with later dates if their balances meet, within the limit on backdating,
   and neither end meets another row in date order. That goes even for downloads of one row.
 - Rows that add up to zero may go between two rows of a download, if they're dated outside all of it.

@@ -37,9 +37,14 @@ history follows the balances, so its dates can step back.
 
 - Where rows of other downloads fill a break in a download, so that the balances join at both ends,
   they go in that break.
-- A download that adds up in just one direction is read that way, unless its amounts are all equal.
+- A download that adds up in just one direction is read that way.
 
-**The limit is 7 days.** Both rules apply where they leave no row dated more than 7 days before a row
+If a download's amounts are all equal, wrong signs would look just the same. So it's only read against
+its dates if another download vouches for it. That one has to add up, have amounts that differ, and
+share a row with it or meet its balance at either end. With no such download it stays in date order, so
+two identical purchases, the second of them backdated, can give a false gap or disagreement.
+
+**The limit is 7 days.** These rules apply where they leave no row dated more than 7 days before a row
 that's ahead of it in that break or download. A break includes the row on each side of it, and
 exactly 7 days is within the limit. Beyond it, you may get a gap or a disagreement.
 
@@ -104,8 +109,8 @@ doesn't crash, is only tested.
   identical purchases all survive. Each row of the history is a copy of one that was read.
 - **Order.** A download's rows stay in the order of its file or in date order, or in the reverse of
   one of those. One that adds up from its top or its bottom, within the limit on backdating, is first
-  put in an order that adds up, unless its amounts are all equal. When the history turns it is only
-  tested.
+  put in an order that adds up, unless its amounts are all equal and no other download vouches for it.
+  When the history turns it is only tested.
 - **Gaps.** Each balance equals the previous one plus the row's amount, or that row has a gap of
   exactly the difference. No other row has one.
 - **Output.** Apart from quotes, the sheet has one line for each row of the history, with its date,

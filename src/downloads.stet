@@ -1,7 +1,7 @@
 // A download's rows, oldest first.
 import time { Date }
 import ./backdating
-import ./rows { Key, Row, adds_up, count_gaps, is_continuous }
+import ./rows { Key, Row, adds_up, count_gaps, have_one_amount, is_continuous }
 
 const too_many_for_chance = 20
 
@@ -11,13 +11,16 @@ pub type Rows = List<Row> where it.size > 0
 // a purchase and its refund. The downloads around it then decide.
 //
 // `other_orders` have breaks, but may still be right if other downloads fill them.
+// `order_if_vouched` is how a download of equal amounts adds up, if that's against its dates.
 pub type Download {
   pub readonly name: Text,
   pub readonly rows: Rows,
   pub readonly is_reversible: Bool = false,
   pub readonly other_orders: List<Rows> = [],
+  pub readonly order_if_vouched: Rows? = none,
 }
   claim every order in @other_orders { is_permutation(order, @rows) }
+  claim if @order_if_vouched is some(order) { is_permutation(order, @rows) }
 
 // The index of a download, and of a row in it.
 pub data Place { download: Int, row: Int }
@@ -40,7 +43,13 @@ pub fn Download.new(name: Str, listed: Rows) -> Download {
   }
 
   claim if could_be_posted(listed) or could_be_posted(listed.reversed()) {
-    is_continuous(result.rows) or every row in listed { row.amount == listed[0].amount }
+    is_continuous(result.rows) or result.order_if_vouched is not none
+  }
+
+  claim if result.order_if_vouched is some(order) {
+    is_way_to_read(order, listed)
+      and could_be_posted(order)
+      and every row in listed { row.amount == listed[0].amount }
   }
 
   backward = listed.reversed()
@@ -58,21 +67,34 @@ pub fn Download.new(name: Str, listed: Rows) -> Download {
     return guess
   }
 
-  // Equal amounts with the wrong sign add up when they're read back in time.
-  if listed.any(row => row.amount != listed[0].amount) {
-    if is_posting_order(listed) {
-      return Download { name, rows: listed, other_orders: [guess.rows] }
-    }
+  posted: Rows? = if is_posting_order(listed) {
+    listed
+  } else if is_posting_order(backward) {
+    backward
+  } else {
+    none
+  }
 
-    if is_posting_order(backward) {
-      return Download { name, rows: backward, other_orders: [guess.rows] }
-    }
+  if posted is some(order) and not have_one_amount(listed) {
+    return Download { name, rows: order, other_orders: [guess.rows] }
   }
 
   var other_orders = List<Rows>()
   if listed != guess.rows and could_be_filled(listed) { other_orders.push(listed) }
   if backward != guess.rows and could_be_filled(backward) { other_orders.push(backward) }
-  Download { ..guess, other_orders }
+  Download { ..guess, other_orders, order_if_vouched: posted }
+}
+
+// Returns the download as it would have been read if its amounts differed.
+pub fn Download.vouched_for(self) -> Download {
+  order = @order_if_vouched else return self
+  Download { name: @name, rows: order, other_orders: [@rows] }
+}
+
+pub fn Download.ways_to_read(self) -> List<Rows> {
+  var orders = [@rows] + @other_orders
+  if @is_reversible { orders.push(@rows.reversed()) }
+  orders
 }
 
 // A file is read from its top or its bottom, or else in order of date.

@@ -6,6 +6,7 @@ import ./listings { Listing }
 import ./profiles { Mistake, Profile }
 import ./reading
 import ./rows { Row }
+import ./vouching
 
 // `notes` tells of each file and line that was left out.
 pub data Contents { downloads: List<Download>, notes: List<Text> }
@@ -83,7 +84,7 @@ fn downloads_of(names: [Text], all: [Listing]) -> List<Download> {
     made.push(Download(names[at], listed))
   }
 
-  made
+  vouching.settle(made)
 }
 
 fn is_profile(folder: Path, name: Str, profile_path: Path) -> Bool {

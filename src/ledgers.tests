@@ -5,6 +5,7 @@ import ./downloads { Download }
 import ./history
 import ./rows { Row, adds_up, count_gaps }
 import ./samples { figure, january }
+import ./vouching
 
 // With so few amounts, identical purchases and balances that loop are common.
 table Payment | amount: Int {
@@ -60,7 +61,7 @@ fn stitched_lines(parts: [List<Row>]) -> List<Int> {
     Download("{index}", if index % 2 == 0 { reworded } else { reworded.reversed() })
   })
 
-  history.stitch(all).rows.map(row => row.line)
+  history.stitch(vouching.settle(all)).rows.map(row => row.line)
 }
 
 fn downloaded_lines(parts: [List<Row>]) -> List<Int> {

@@ -9,6 +9,7 @@ import ./report
 import ./rows { Row, adds_up }
 import ./samples { figure, january }
 import ./stitching { Disagreement }
+import ./vouching
 
 const tries = 50
 
@@ -69,7 +70,7 @@ fn downloaded(edit rng: Rng, parts: [List<Row>]) -> List<Download> {
   }
 
   rng.shuffle(edit all)
-  all
+  vouching.settle(all)
 }
 
 fn stitched(edit rng: Rng, parts: [List<Row>]) -> History {

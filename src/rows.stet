@@ -73,3 +73,5 @@ pub fn adds_up(rows: [Row]) -> Bool {
 
   true
 }
+
+pub fn have_one_amount(rows: [Row]) -> Bool { rows.all(row => row.amount == rows[0].amount) }
