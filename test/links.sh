@@ -1,5 +1,6 @@
 #!/bin/sh
 # No link that --out names lets the built program change a download, or add a file to their folder.
+# A link in that folder only stops the run if a profile is for it.
 set -eu
 
 example=$(dirname "$0")/../example
@@ -30,3 +31,9 @@ check to-outside 0
 
 # The history replaces this name, and leaves the file's other name alone.
 check hard 0
+
+# A link out of the folder is passed over if no profile is for its name.
+echo statement > statement.pdf
+ln -s ../statement.pdf downloads/s.pdf
+"$PROGRAM" downloads --profile "$example/bank.profile" > out 2> err
+grep -qxF "note: s.pdf wasn't read, since no profile is for that name" err
