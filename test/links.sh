@@ -37,3 +37,38 @@ echo statement > statement.pdf
 ln -s ../statement.pdf downloads/s.pdf
 "$PROGRAM" downloads --profile "$example/bank.profile" > out 2> err
 grep -qxF "note: s.pdf wasn't read, since no profile is for that name" err
+rm downloads/s.pdf
+
+# Wherever such a link leads, it changes nothing but for that note.
+cat "$example/bank.profile" > bank.profile
+mkdir archive
+"$PROGRAM" downloads --profile bank.profile > expected-out 2> summary
+{ echo "note: s.pdf wasn't read, since no profile is for that name"; cat summary; } > expected-err
+for target in ../statement.pdf "$PWD/statement.pdf" ../archive ../missing ../bank.profile .. . \
+    s.pdf missing january.csv january.csv/below; do
+  echo "s.pdf leads to $target"
+  ln -s "$target" downloads/s.pdf
+  "$PROGRAM" downloads --profile bank.profile > out 2> err
+  diff expected-out out
+  diff expected-err err
+  rm downloads/s.pdf
+done
+
+# A link out of the folder is refused if a profile is for its name.
+cat downloads/january.csv > outside.csv
+for target in ../outside.csv "$PWD/outside.csv" ../archive ../bank.profile; do
+  echo "s.csv leads to $target"
+  ln -s "$target" downloads/s.csv
+  code=0
+  "$PROGRAM" downloads --profile bank.profile > out 2> err || code=$?
+  [ "$code" = 2 ]
+  [ ! -s out ]
+  grep -qxF "error: downloads/s.csv: access is denied" err
+  rm downloads/s.csv
+done
+
+# The profile isn't mentioned, by any name that it has in the folder.
+mv bank.profile downloads
+ln -s bank.profile downloads/alias
+"$PROGRAM" downloads --profile downloads/bank.profile > out 2> err
+diff summary err
