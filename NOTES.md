@@ -82,7 +82,8 @@
   The top settings read it if their headings are there, even if a later section's are too.
 - Hidden files are ignored, and subfolders aren't searched. Subfolders, files that no profile is for,
   files with no rows and skipped lines are mentioned in the report. An empty file is refused if its
-  profile has headings. So is a link that leaves the folder, whatever its name, unless it's hidden.
+  profile has headings. So is a link that leaves the folder, if a profile is for its name. Any other
+  link is mentioned and isn't followed, even one to the profile.
 - Text that isn't UTF-8, or UTF-16 with a byte-order mark, is read as Windows-1252.
 - `--out` can't lead into the folder. It's replaced whole or not at all, and starts with a byte-order
   mark if it isn't all ASCII, for Excel.

@@ -1,4 +1,5 @@
 // Reads the profile file and the folder of downloads.
+import file_details
 import io
 import ./downloads { Download, is_way_to_read }
 import ./encodings
@@ -51,7 +52,10 @@ pub fn read(folder: Path, profile_path: Path) -> Contents {
     if name.starts_with(".") { continue }
 
     candidates = known.filter(profile => profile.covers(name))
-    if is_profile(folder, name, profile_path) { continue }
+
+    // A link may lead out of the folder, or nowhere, so it's only followed if it's to be read.
+    can_follow = not candidates.is_empty() or not is_link(path)
+    if can_follow and is_profile(folder, name, profile_path) { continue }
     if candidates.is_empty() {
       files.notes.push("note: {name} wasn't read, since no profile is for that name")
     } else if is_subfolder(folder, name) {
@@ -90,6 +94,8 @@ fn downloads_of(names: [Text], all: [Listing]) -> List<Download> {
 fn is_profile(folder: Path, name: Str, profile_path: Path) -> Bool {
   io.is_same_file("{folder}/{name}", profile_path)
 }
+
+fn is_link(path: Path) -> Bool { file_details.metadata(path, follow: false)?.kind == :link }
 
 fn is_subfolder(folder: Path, name: Str) -> Bool { io.stat("{folder}/{name}")?.kind == :folder }
 

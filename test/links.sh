@@ -67,8 +67,8 @@ for target in ../outside.csv "$PWD/outside.csv" ../archive ../bank.profile; do
   rm downloads/s.csv
 done
 
-# The profile isn't mentioned, by any name that it has in the folder.
+# The profile isn't mentioned if it's in the folder, though a link to it is.
 mv bank.profile downloads
-ln -s bank.profile downloads/alias
+ln -s bank.profile downloads/s.pdf
 "$PROGRAM" downloads --profile downloads/bank.profile > out 2> err
-diff summary err
+diff expected-err err
