@@ -1,20 +1,7 @@
 # Notes
 
 ## Open questions about the spec
-- **What if the balance comes back around a missing download?** Say the 1st takes it from 100 to 95,
-  the 2nd is missing, and the 3rd takes it from 90 to 100. That's just what a purchase backdated from
-  the 3rd looks like, so rule 7 puts the 3rd first, and no gap is reported. It only happens within the
-  limit on backdating, and if no other row meets those ends. The report notes the join. On an account
-  that's often swept or paid down to zero, it can happen with no backdated row at all, and move other
-  downloads out of date order too. The alternative is to report a gap wherever dates step back between
-  two downloads that share no row.
-- **What if a row is backdated right beside a real gap?** The balances can't place it then, so its
-  date does. That can show as several gaps for one missing download. If its date falls among rows
-  that another download shows side by side, it looks like a contradiction, and the folder is refused.
-  So is a folder where its date would have a shared row listed on both sides of the gap.
-- **Should a repeat that no download shows be refused?** Where backdated rows meet a balance that
-  comes back, a shared row can be listed twice, against rule 2. A purchase that's refunded and made
-  again can look the same, so the history is written, with a note, and the exit code may be 0.
+None.
 
 ## Rules that must always hold
 1. No row of a download is lost. Two identical purchases within one download both survive.
@@ -53,6 +40,9 @@
   starts from or ends on that counts, in any order in which it can be read and adds up.
 - A download follows one with later dates if their balances meet, within the limit on backdating,
   and neither end meets another row in date order. That goes even for downloads of one row.
+- A row that's backdated beside a real gap is placed by its date. The folder is refused if that falls
+  among rows that another download shows side by side, or would list a shared row on both sides of the
+  gap.
 - Rows that add up to zero may go between two rows of a download, if they're dated outside all of it.
 - If a download's own dates step back over several days, those count as one day for rule 9. The report
   gives that rule's warning too if rows of several days were changed, and moved by up to 7 days.

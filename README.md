@@ -50,9 +50,17 @@ exactly 7 days is within the limit. Beyond it, you may get a gap or a disagreeme
 
 Where balances repeat, so that several orders add up, date order is kept if it's one of them, unless
 the other downloads fit the file's own order better. If they repeat again and again among backdated
-rows, the command can miss the order that adds up, and report a gap or a disagreement. It can also
-list a shared row twice. So if a date, amount and balance come up again, and no download has both
-rows, the report has a note for that day.
+rows, the command can miss the order that adds up, and report a gap or a disagreement.
+
+Three more limits come of backdating:
+- **A balance that comes back around a missing download** can look just like a backdated row, most
+  often on an account that's swept to zero. The downloads are then joined out of date order with no
+  gap, and the report only notes the join.
+- **A backdated row beside a real gap** is placed by its date. That can show as several gaps for one
+  missing download, or as a disagreement.
+- **A repeat that no download shows** may be one shared row listed twice, or a purchase that was
+  refunded and made again. So if a date, amount and balance come up again, and no download has both
+  rows, the history is written with a note for that day, and the exit code may be 0.
 
 ## Profiles
 A profile names the columns by their headings:
