@@ -21,15 +21,7 @@ pub fn read(folder: Path, profile_path: Path) -> Contents {
   // A download that can't be read stops the run, and the rows of one that can are all kept.
   claim if succeeds { reading.read never failed and read_text never failed }
   claim if succeeds {
-    any downloads_of(_, all) returned made {
-      result.downloads == made
-        and (every reading.read(_, _) returned listing {
-          listing.raw_rows.size == 0 or all.has(listing)
-        })
-        and every listing in all {
-          any reading.read(_, _) returned found { found == listing }
-        }
-    }
+    any downloads_of(_, all) returned made { result.downloads == made and are_all_listed(all) }
   }
 
   // Every file that a profile is for is read, unless it's hidden or is the profile itself.
@@ -46,7 +38,7 @@ pub fn read(folder: Path, profile_path: Path) -> Contents {
   var files = Files {}
   names = io.list_names(folder)
   for at, name in names {
-    invariant are_read(names[..at], known)
+    invariant are_read(names[..at], known) and are_all_listed(files.listings)
 
     path: Path = "{folder}/{name}"
     if name.starts_with(".") { continue }
@@ -75,15 +67,18 @@ pub fn read(folder: Path, profile_path: Path) -> Contents {
 fn downloads_of(names: [Text], all: [Listing]) -> List<Download> {
   // Each download is the rows of its file, in orders in which that file can be read.
   claim if succeeds {
-    result.size == all.size and every at, download in result {
-      any Listing.rows(_, _) returned listed {
-        all[at].gives(listed, all) and is_made_of(download, listed)
-      }
-    }
+    result.size == all.size and every at, download in result { comes_from(download, all[at], all) }
+  }
+
+  claim if succeeds {
+    any vouching.settle(_) returned settled { result == settled }
   }
 
   var made = List<Download>()
   for at, listing in all {
+    invariant made.size == at
+      and every done, download in made { comes_from(download, all[done], all) }
+
     listed = listing.rows(all) catch mistake { fail bad_input(names[at], mistake) }
     made.push(Download(names[at], listed))
   }
@@ -109,9 +104,24 @@ spec fn are_read(names: [Text], known: [Profile]) -> Bool {
   }
 }
 
+// These are just the files that were read and have rows.
+spec fn are_all_listed(all: [Listing]) -> Bool {
+  (every reading.read(_, _) returned listing { listing.raw_rows.size == 0 or all.has(listing) })
+    and every listing in all {
+      any reading.read(_, _) returned found { found == listing }
+    }
+}
+
+spec fn comes_from(download: Download, listing: Listing, all: [Listing]) -> Bool {
+  any Listing.rows(_, _) returned listed {
+    listing.gives(listed, all) and is_made_of(download, listed)
+  }
+}
+
 spec fn is_made_of(download: Download, listed: [Row]) -> Bool {
   is_permutation(download.rows, listed)
-    and every order in [download.rows] + download.other_orders { is_way_to_read(order, listed) }
+    and (every order in [download.rows] + download.other_orders { is_way_to_read(order, listed) })
+    and if download.order_if_vouched is some(order) { is_way_to_read(order, listed) }
 }
 
 fn Files.add(edit self, name: Str, text: Str, candidates: [Profile]) {

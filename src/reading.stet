@@ -70,9 +70,13 @@ spec fn is_listing_of(listing: Listing, records: [Record], layout: Layout) -> Bo
       == body.filter(record => layout.profile.should_skip(record.cells)).map(record => record.line)
     and listing.raw_rows.size == kept.size
     and (every at, row in listing.raw_rows { kept[at].gives(row, layout) })
-    and every record in kept {
-      every column, cell in record.cells { cell.is_blank() or is_column(column, kept, layout) }
-    }
+    and fit_columns(kept, layout)
+}
+
+spec fn fit_columns(kept: [Record], layout: Layout) -> Bool {
+  every record in kept {
+    every column, cell in record.cells { cell.is_blank() or is_column(column, kept, layout) }
+  }
 }
 
 // A file's columns are its header's. With no header, they go up to the last one that the profile
@@ -109,11 +113,16 @@ spec fn Record.gives(self, row: RawRow, layout: Layout) -> Bool {
 
   has_amount
     and @is_filled(layout.balance)
+    and (if layout.width is some(width) { @is_blank_from(width) })
     and row.line == @line
     and row.date == layout.profile.date_format.parse(@cell(layout.date))
     and row.debit.units == debit_cents
     and row.credit.units == credit_cents
     and row.balance.units == @cents(layout.balance, layout)
+}
+
+spec fn Record.is_blank_from(self, width: Int) -> Bool {
+  every column, cell in @cells { column < width or cell.is_blank() }
 }
 
 spec fn Record.is_filled(self, column: Int) -> Bool { @cell(column) != "" and @cell(column) != "-" }
@@ -153,6 +162,8 @@ fn Record.row(self, layout: Layout) -> RawRow {
 
 // With no header, it's the other rows that give away a lost line break or an unquoted 1,095.00.
 fn refuse_wide_rows(records: [Record], layout: Layout) {
+  claim if succeeds and layout.width is none { fit_columns(records, layout) }
+
   shortest = records.map(record => record.cells.size).min() else return
   width = max(shortest, layout.last_column() + 1)
   if records.first_where(record => record.is_wider_than(width)) is some(record) {
@@ -161,6 +172,8 @@ fn refuse_wide_rows(records: [Record], layout: Layout) {
 }
 
 fn Record.is_wider_than(self, width: Int) -> Bool {
+  claim result == not @is_blank_from(width)
+
   @cells.size > width and not are_blank(@cells[width..])
 }
 
