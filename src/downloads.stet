@@ -75,6 +75,7 @@ pub fn Download.new(name: Str, listed: Rows) -> Download {
     none
   }
 
+  prove if posted is some(order) { is_permutation(order, listed) }
   if posted is some(order) and not have_one_amount(listed) {
     return Download { name, rows: order, other_orders: [guess.rows] }
   }
@@ -92,6 +93,13 @@ pub fn Download.vouched_for(self) -> Download {
 }
 
 pub fn Download.ways_to_read(self) -> List<Rows> {
+  claim every order: Rows {
+    result.has(order)
+      == (order == @rows
+        or @other_orders.has(order)
+        or (@is_reversible and order == @rows.reversed()))
+  }
+
   var orders = [@rows] + @other_orders
   if @is_reversible { orders.push(@rows.reversed()) }
   orders
