@@ -38,6 +38,8 @@ None.
   breaks that way. Reading it backward could count a shared row twice.
 - A download vouches by meeting a balance however far apart the dates are. It's the balance that it
   starts from or ends on that counts, in any order in which it can be read and adds up.
+- With none to vouch for it, a download of equal amounts is still turned if that closes more than one
+  gap, and its dates then step back at most once more than they step forward.
 - A download follows one with later dates if their balances meet, within the limit on backdating,
   and neither end meets another row in date order. That goes even for downloads of one row.
 - A row that's backdated beside a real gap is placed by its date. The folder is refused if that falls

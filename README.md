@@ -52,7 +52,7 @@ Where balances repeat, so that several orders add up, date order is kept if it's
 the other downloads fit the file's own order better. If they repeat again and again among backdated
 rows, the command can miss the order that adds up, and report a gap or a disagreement.
 
-Three more limits come of backdating:
+There are three more limits:
 - **A balance that comes back around a missing download** can look just like a backdated row, most
   often on an account that's swept to zero. The downloads are then joined out of date order with no
   gap, and the report only notes the join.
