@@ -54,6 +54,7 @@ pub fn Download.new(name: Str, listed: Rows) -> Download {
 
   backward = listed.reversed()
   var guess = guess_from_dates(name, listed)
+  prove is_permutation(listed, guess.rows) and is_permutation(backward, guess.rows)
   if adds_up(guess.rows) {
     is_short = backdating.can_be_posted_after(guess.first_date(), guess.last_date())
     if is_short and is_posting_order(guess.rows.reversed()) { guess.is_reversible = true }
@@ -75,7 +76,6 @@ pub fn Download.new(name: Str, listed: Rows) -> Download {
     none
   }
 
-  prove if posted is some(order) { is_permutation(order, listed) }
   if posted is some(order) and not have_one_amount(listed) {
     return Download { name, rows: order, other_orders: [guess.rows] }
   }
