@@ -4,7 +4,8 @@
 None.
 
 ## Rules that must always hold
-1. No row of a download is lost. Two identical purchases within one download both survive.
+1. No row of a download is lost. Each is either a source of one row of the history or reported as
+   replaced, never both. Two identical purchases within one download both survive, unless replaced.
 2. A row that several downloads share appears once, however each of them words it.
 3. Each balance equals the previous one plus the row's amount, to the cent, or a gap is reported
    there. No gap is reported anywhere else.
@@ -17,14 +18,17 @@ None.
    in posting order, with no gap. A download of several equal amounts may be read the wrong way if
    no other vouches for it.
 8. If two downloads can't both be right, as when a pending payment settled for another amount, the
-   command names two of their rows and writes no history.
+   command names two of their rows and writes no history, unless one version was replaced.
 9. If the bank changed, reordered or redated the rows of the one day where two downloads meet, that
    can look just like a missing refund. Both versions are kept, with a gap between them, and the
-   report says to check for rows listed twice.
+   report says to check for rows listed twice, unless one version was replaced.
 10. If an overlap lines up in more than one way, as with a purchase, its refund and the same purchase
     again, the longest is taken. The report notes the day, unless one download runs through all of it.
 11. The sign of a debit doesn't depend on which of a profile's downloads it's in, unless their debits
     tie.
+12. A row is only replaced with `--settle DAYS`, within its download's last DAYS days, and by a newer
+    download.
+13. A folder that's continuous without `--settle` gives the same history with it.
 
 ## Other rules
 - A shared row keeps the wording of the download that starts earliest, or of the first by name.
@@ -54,6 +58,16 @@ None.
 - Rule 7 counts the balance before the first row too.
 - If neither dates nor balances give the order of two stretches of a day, or the direction of a
   download, the order is a guess. Any gap that results is reported.
+- For `--settle`, two downloads already join if, stitched by themselves, the older one's last row is
+  in a stretch without gaps that has a row of the newer one. They also do if rows of other downloads
+  lead from that row to the newer one's first, within the limit on backdating, whatever those
+  downloads go on to show.
+- Two downloads line up if, stitched by themselves, they don't disagree. If they part in several
+  places and none lets them line up, nothing is replaced.
+- If an older download's row parts from several rows of a newer one, `now` is looked for from the one
+  with the most shared rows just before it, then the nearest in date, then the first.
+- `now` may name a row that's replaced in turn, and has a line of its own.
+- What's left of a download whose tail was replaced stays in the order in which it was read.
 - Every row needs a date, an amount and a balance. Pending rows and totals need a `skip` setting.
 - Blank rows are ignored. So are lines above the header, but one that reads as a row is refused
   unless the profile skips it. A row with more cells than the header is refused, unless those are blank.
