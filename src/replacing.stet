@@ -1,0 +1,78 @@
+// Leaves out the last rows of a download where a newer one shows that they hadn't settled.
+import time { Date }
+import ./downloads { Download }
+import ./partings { Parting }
+import ./rows { Row }
+
+pub type Days = Int where 1 <= it <= 31
+
+// What's left to stitch, and what was left out, in the order of the downloads and their rows.
+// `emptied` counts the downloads that have no row left.
+pub data Remains { downloads: List<Download>, replaced: List<Replaced> = [], emptied: Int = 0 }
+
+// A row of the download `name`, and the name of the newer download that replaced it.
+pub data Replaced { name: Text, row: Row, newer: Text }
+
+// From where they part, a download gives way to the one whose index is `by`.
+data Cut { by: Int, parting: Parting }
+
+data Span { earliest: Date, latest: Date }
+
+// The downloads are in order of name.
+pub fn settle(take all: List<Download>, days: Days?) -> Remains {
+  limit = days else return Remains { downloads: all }
+  spans = all.map(download => Span.of(download.rows))
+  cuts = List.filled_by(all.size, index => cut_for(index, all, spans, limit))
+  if cuts.all(cut => cut is none) { return Remains { downloads: all } }
+
+  var remains = Remains { downloads: [] }
+  for index, download in all {
+    if cuts[index] is some(cut) {
+      remains.add_cut(download, all[cut.by], cut.parting)
+    } else {
+      remains.downloads.push(download)
+    }
+  }
+
+  remains
+}
+
+fn Remains.add_cut(edit self, older: Download, newer: Download, parting: Parting) {
+  if parting.older > 0 {
+    @downloads.push(Download.in_order(older.name, older.rows[..parting.older]))
+  } else {
+    @emptied += 1
+  }
+
+  @replaced.append(older.rows[parting.older..].map(row => Replaced {
+    name: older.name,
+    row,
+    newer: newer.name,
+  }))
+}
+
+// The cut that replaces most counts, then that of the newest download, then the first by name.
+fn cut_for(index: Int, all: [Download], spans: [Span], days: Days) -> Cut? {
+  (older, latest) = (all[index], spans[index].latest)
+  from = start_of_last_days(older.rows, latest, days)
+  var cuts = List<Cut>()
+  for by, span in spans {
+    if not (span.earliest <= latest < span.latest) { continue }
+    parting = partings.find(older.rows, all[by].rows, from).first() else continue
+    cuts.push(Cut { by, parting })
+  }
+
+  cuts.min_by(cut => (cut.parting.older, time.days_between(spans[cut.by].latest, latest), cut.by))
+}
+
+// Returns the index from which every row is dated in the last `days` days.
+fn start_of_last_days(all: [Row], latest: Date, days: Days) -> Int {
+  before = all.find_last_where(row => time.days_between(row.date, latest) >= days) else return 0
+  before + 1
+}
+
+fn Span.of(all: [Row]) -> Span {
+  dates = all.map(row => row.date)
+  (some(earliest), some(latest)) = (dates.min(), dates.max()) else panic("a download has rows")
+  Span { earliest, latest }
+}

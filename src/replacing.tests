@@ -1,0 +1,57 @@
+import ./samples { sample, shown }
+
+// The downloads are named a, b, c and so on.
+fn folder_of(texts: [Str]) -> List<Download> {
+  List.filled_by(texts.size, at => Download("{Char(u8('a' + at))}", sample(texts[at])))
+}
+
+// Gives "a:2 by b" for the second row of the first download, if the second download replaces it.
+fn replaced(days: Days, texts: [Str]) -> Text {
+  settle(folder_of(texts), days).replaced
+    .map(gone => "{gone.name}:{gone.row.line} by {gone.newer}")
+    .join(", ")
+}
+
+const held = "1 1 100, 2 -50 50"
+
+test "a newer download replaces the older one's tail, and only when asked to" {
+  all = folder_of([held, "1 1 100, 3 -60 40"])
+  expect settle(all, 1).downloads.map(download => shown(download.rows))
+    == ["1 1 100", "1 1 100, 3 -60 40"]
+  expect settle(all, none) == Remains { downloads: all }
+}
+
+test "a download may be replaced whole" {
+  remains = settle(folder_of(["2 -50 50", "2 -60 40, 3 -1 39"]), 1)
+  expect remains.downloads.map(download => download.name) == ["b"] and remains.emptied == 1
+}
+
+test "the latest date says which is newer, wherever it is in the download" {
+  expect replaced(7, ["1 1 100, 3 -60 40, 2 -1 39", held]) == "b:2 by a"
+  expect replaced(7, ["1 1 100, 2 -60 40, 2 -1 39", held]) == ""
+}
+
+test "the newer download's earliest date can't be after the older one's latest" {
+  expect replaced(7, [held, "3 -60 40, 4 -1 39"]) == ""
+  expect replaced(7, [held, "3 -60 40, 2 -1 39, 4 -1 38"]) == "a:2 by b"
+}
+
+test "a tail is replaced only if all of it is in the last days" {
+  older = each("1 1 100, 2 -50 50, 4 -1 49", "1 1 100, 4 -50 50, 2 -1 49")
+  newer = "1 1 100, 5 -60 40"
+  expect replaced(2, [older, newer]) == ""
+  expect replaced(3, [older, newer]) == "a:2 by b, a:3 by b"
+}
+
+test "the download that replaces most counts, then the newest, then the first by name" {
+  older = "1 1 100, 2 -5 95, 2 -50 45"
+  expect replaced(1, [older, "2 -5 95, 9 -60 35", "1 1 100, 3 -6 94"])
+    == "a:2 by c, a:3 by c, c:2 by b"
+  expect replaced(1, [held, "1 1 100, 3 -6 94", "1 1 100, 3 -6 94, 4 -1 93"]) == "a:2 by c"
+  expect replaced(1, [held, "1 1 100, 3 -6 94", "1 1 100, 3 -6 94"]) == "a:2 by b"
+}
+
+test "a row that replaces another may be replaced too" {
+  expect replaced(2, [held, "2 -60 40, 3 -1 39", "3 -62 38, 4 -1 37"])
+    == "a:2 by b, b:1 by c, b:2 by c"
+}
