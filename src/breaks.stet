@@ -17,7 +17,7 @@ pub type Fillers = Map<Int, List<Place>>
 
 // Every row of every download. `openings` is sorted by balance, and then by date.
 // `loops` has each download's hidden loops.
-type Pool { all: [Download], openings: List<Opening>, loops: List<Fillers> }
+pub type Pool { all: [Download], openings: List<Opening>, loops: List<Fillers> }
 data Opening { balance: Money, date: Date, place: Place }
 
 // A way into a break, as far as the row `last`. That has no place if it's the row before the break.
@@ -101,7 +101,7 @@ fn Pool.best_order(self, download: Download) -> Rows {
   best
 }
 
-fn Pool.new(all: [Download]) -> Pool {
+pub fn Pool.new(all: [Download]) -> Pool {
   var openings = List<Opening>()
   for index, download in all {
     for at, row in download.rows {
@@ -146,8 +146,25 @@ fn Pool.fillers(self, own: [Row]) -> Fillers {
   found
 }
 
+// Returns rows of other downloads that lead from the last of `before` to the first of `after`.
+pub fn Pool.bridge(self, before: Rows, after: Rows) -> List<Row>? {
+  (start, end) = (before[before.size - 1].key(), after[0].key())
+  if end.follows(start) { return none }
+
+  taken = Set.of(before.map(row => row.key()) + after.map(row => row.key()))
+  places = try @fill(start, end, key => not taken.has(key), can_part: true)
+  places.map(place => @all[place.download].rows[place.row])
+}
+
 // Looks for rows that lead from `start` to `end`, and tries those closest to date order first.
-fn Pool.fill(self, start: Key, end: Key, can_use: fn(Key) -> Bool) -> List<Place>? {
+// With `can_part`, the last one's own download may go on with another row than `end`.
+fn Pool.fill(
+  self,
+  start: Key,
+  end: Key,
+  can_use: fn(Key) -> Bool,
+  can_part: Bool = false,
+) -> List<Place>? {
   if not can_be_posted_after(end.date, start.date) { return none }
 
   var previous_places = Map<Place, Place?>(), queue = Heap<Trail>()
@@ -157,7 +174,8 @@ fn Pool.fill(self, start: Key, end: Key, can_use: fn(Key) -> Bool) -> List<Place
     if trail.place is some(place) {
       if previous_places.has(place) { continue }
       previous_places[place] = trail.previous
-      if end.follows(trail.last) and (@tied_after(place)?.key_in(@all) else end) == end {
+      if end.follows(trail.last)
+          and (can_part or (@tied_after(place)?.key_in(@all) else end) == end) {
         return places_to(place, previous_places)
       }
     }

@@ -1,6 +1,8 @@
 // Leaves out the last rows of a download where a newer one shows that they hadn't settled.
 import time { Date }
+import ./breaks { Pool }
 import ./downloads { Download }
+import ./joins
 import ./partings { Parting }
 import ./rows { Row }
 
@@ -22,7 +24,8 @@ data Span { earliest: Date, latest: Date }
 pub fn settle(take all: List<Download>, days: Days?) -> Remains {
   limit = days else return Remains { downloads: all }
   spans = all.map(download => Span.of(download.rows))
-  cuts = List.filled_by(all.size, index => cut_for(index, all, spans, limit))
+  pool = Pool(all)
+  cuts = List.filled_by(all.size, index => cut_for(index, all, spans, pool, limit))
   if cuts.all(cut => cut is none) { return Remains { downloads: all } }
 
   var remains = Remains { downloads: [] }
@@ -52,14 +55,14 @@ fn Remains.add_cut(edit self, older: Download, newer: Download, parting: Parting
 }
 
 // The cut that replaces most counts, then that of the newest download, then the first by name.
-fn cut_for(index: Int, all: [Download], spans: [Span], days: Days) -> Cut? {
+fn cut_for(index: Int, all: [Download], spans: [Span], pool: Pool, days: Days) -> Cut? {
   (older, latest) = (all[index], spans[index].latest)
   from = start_of_last_days(older.rows, latest, days)
   var cuts = List<Cut>()
   for by, span in spans {
     if not (span.earliest <= latest < span.latest) { continue }
     parting = partings.find(older.rows, all[by].rows, from).first() else continue
-    cuts.push(Cut { by, parting })
+    if not joins.are_joined(older, all[by], pool) { cuts.push(Cut { by, parting }) }
   }
 
   cuts.min_by(cut => (cut.parting.older, time.days_between(spans[cut.by].latest, latest), cut.by))

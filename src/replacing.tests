@@ -55,3 +55,42 @@ test "a row that replaces another may be replaced too" {
   expect replaced(2, [held, "2 -60 40, 3 -1 39", "3 -62 38, 4 -1 37"])
     == "a:2 by b, b:1 by c, b:2 by c"
 }
+
+const shop = "1 1 100, 2 -20 80"
+const cafe = "2 -5 95, 3 -1 94"
+
+test "nothing is replaced where the two join directly" {
+  (older, newer) = each(
+    ("{shop}, 2 20 100", cafe),
+    ("{shop}, 2 20 100, 2 -5 95", cafe),
+    // The older one has a break of its own.
+    ("0 7 70, {shop}, 2 20 100", cafe),
+    // The older one's last row was posted after a loop that it doesn't show.
+    ("1 -1 99, 2 -9 90", "1 -1 99, 3 -5 94, 4 5 99, 2 -9 90, 5 -2 88"),
+  )
+  expect replaced(7, [older, newer]) == ""
+}
+
+test "nothing is replaced where the two join through other downloads" {
+  between: List<Str> = each(
+    ["2 -20 80, 2 20 100, 2 -5 95"],
+    ["2 20 100"],
+    ["2 -3 77", "2 -3 77, 2 23 100"],
+    ["2 -3 77, 3 23 100"],
+  )
+  expect replaced(7, [shop, cafe]) == "a:2 by b"
+  expect replaced(7, List<Str>() + [shop, cafe] + between) == ""
+}
+
+test "two downloads may join through one whose later rows are replaced" {
+  expect replaced(7, [shop, "2 20 100, 2 -4 96", cafe]) == "b:2 by c"
+}
+
+test "balances that lead to the newer download aren't enough, if stitching wouldn't follow them" {
+  expect replaced(7, [shop, cafe, "3 20 100"]) == "a:2 by b"
+}
+
+test "a day in another order ends on the same balance, but doesn't join" {
+  expect replaced(1, ["1 1 100, 2 -10 90, 2 -20 70", "2 -20 80, 2 -10 70, 3 -1 69"])
+    == "a:2 by b, a:3 by b"
+}
