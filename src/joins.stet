@@ -11,6 +11,17 @@ pub fn are_joined(older: Download, newer: Download, pool: Pool) -> Bool {
   first_meets_second([older, newer, Download.in_order("", between)])
 }
 
+// Whether the older download's first `size` rows and the newer one can both be right.
+pub fn line_up(older: Download, size: Int, newer: Download) -> Bool {
+  if size == 0 { return true }
+
+  _ = history.stitch([Download.in_order(older.name, older.rows[..size]), newer]) catch _ {
+    return false
+  }
+
+  true
+}
+
 // The first download's last row is in a stretch without gaps that has a row of the second. Either
 // download may still have a break elsewhere.
 fn first_meets_second(all: [Download]) -> Bool {

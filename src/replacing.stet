@@ -61,11 +61,21 @@ fn cut_for(index: Int, all: [Download], spans: [Span], pool: Pool, days: Days) -
   var cuts = List<Cut>()
   for by, span in spans {
     if not (span.earliest <= latest < span.latest) { continue }
-    parting = partings.find(older.rows, all[by].rows, from).first() else continue
-    if not joins.are_joined(older, all[by], pool) { cuts.push(Cut { by, parting }) }
+    parting = where_to_cut(older, all[by], from, pool) else continue
+    cuts.push(Cut { by, parting })
   }
 
   cuts.min_by(cut => (cut.parting.older, time.days_between(spans[cut.by].latest, latest), cut.by))
+}
+
+// Of several partings, the latest that lets the two line up counts. If it's before `from`, none
+// does.
+fn where_to_cut(older: Download, newer: Download, from: Int, pool: Pool) -> Parting? {
+  recent = partings.find(older.rows, newer.rows, from)
+  if recent.is_empty() or joins.are_joined(older, newer, pool) { return none }
+  if partings.find(older.rows, newer.rows, 0).size == 1 { return recent[0] }
+
+  recent.first_where(parting => joins.line_up(older, parting.older, newer))
 }
 
 // Returns the index from which every row is dated in the last `days` days.

@@ -94,3 +94,19 @@ test "a day in another order ends on the same balance, but doesn't join" {
   expect replaced(1, ["1 1 100, 2 -10 90, 2 -20 70", "2 -20 80, 2 -10 70, 3 -1 69"])
     == "a:2 by b, a:3 by b"
 }
+
+test "of several partings, the fewest rows are replaced" {
+  expect replaced(1, ["{shop}, 2 20 100, 2 -50 50", cafe]) == "a:4 by b"
+}
+
+test "more rows are replaced if the two wouldn't line up otherwise, or else none" {
+  older = "1 1 100, 2 -10 90, 2 -20 70, 3 -1 69, 3 -50 19"
+  newer = "1 1 100, 2 -20 80, 2 -10 70, 3 -1 69, 4 -60 9"
+  expect replaced(2, [older, newer]) == "a:2 by b, a:3 by b, a:4 by b, a:5 by b"
+  expect replaced(1, [older, newer]) == ""
+}
+
+test "a download's only parting counts, though the two still disagree before it" {
+  expect replaced(1, ["1 1 100, 2 -10 90, 3 -1 89, 3 -50 39", "1 2 98, 2 -8 90, 3 -1 89, 4 -6 83"])
+    == "a:4 by b"
+}
