@@ -9,7 +9,7 @@ import time { Date }
 import ./backdating { can_be_posted_after }
 import ./downloads { Download, Place, Rows }
 import ./money { Money }
-import ./rows { Key, Row, adds_up, count_gaps }
+import ./rows { Key, Row, adds_up, count_gaps, count_shared }
 
 // The rows that fill a download's breaks, or the loops that it may hide, by the index of the row
 // that they go before.
@@ -146,14 +146,14 @@ fn Pool.fillers(self, own: [Row]) -> Fillers {
   found
 }
 
-// Returns rows of other downloads that lead from the last of `before` to the first of `after`.
-pub fn Pool.bridge(self, before: Rows, after: Rows) -> List<Row>? {
-  (start, end) = (before[before.size - 1].key(), after[0].key())
-  if end.follows(start) { return none }
-
-  taken = Set.of(before.map(row => row.key()) + after.map(row => row.key()))
-  places = try @fill(start, end, key => not taken.has(key), can_part: true)
-  places.map(place => @all[place.download].rows[place.row])
+// Returns the downloads whose rows lead from `start` to the first of `after`, each as far as it's
+// needed. The last goes on for as long as it agrees with `after`.
+pub fn Pool.bridge(self, start: Key, after: Rows) -> List<Download>? {
+  places = try @fill(start, after[0].key(), _ => true, can_part: true)
+  var sizes = Map.of(places, place => (place.download, place.row + 1))
+  last = places[places.size - 1]
+  sizes[last.download] += count_shared(@all[last.download].rows[last.row + 1..], after)
+  sizes.map((index, size) => Download.in_order(@all[index].name, @all[index].rows[..size]))
 }
 
 // Looks for rows that lead from `start` to `end`, and tries those closest to date order first.

@@ -7,8 +7,8 @@ import ./history
 pub fn are_joined(older: Download, newer: Download, pool: Pool) -> Bool {
   if first_meets_second([older, newer]) { return true }
 
-  between = pool.bridge(older.rows, newer.rows) else return false
-  first_meets_second([older, newer, Download.in_order("", between)])
+  between = pool.bridge(older.last_row().key(), newer.rows) else return false
+  first_meets_second([older, newer] + between)
 }
 
 // Whether the older download's first `size` rows and the newer one can both be right.

@@ -82,6 +82,14 @@ test "nothing is replaced where the two join through other downloads" {
   expect replaced(7, List<Str>() + [shop, cafe] + between) == ""
 }
 
+test "a download in between may repeat a purchase, or show that the next row was backdated" {
+  texts: List<Str> = each(
+    ["{shop}, 2 20 100", "2 20 100, 2 -20 80, 2 -1 79", "2 -1 79, 3 -1 78"],
+    [shop, "3 20 100, 1 -5 95", "1 -5 95, 3 -1 94"],
+  )
+  expect replaced(7, texts) == ""
+}
+
 test "two downloads may join through one whose later rows are replaced" {
   expect replaced(7, [shop, "2 20 100, 2 -4 96", cafe]) == "b:2 by c"
 }

@@ -75,3 +75,10 @@ pub fn adds_up(rows: [Row]) -> Bool {
 }
 
 pub fn have_one_amount(rows: [Row]) -> Bool { rows.all(row => row.amount == rows[0].amount) }
+
+// How many rows the two begin with in common.
+pub fn count_shared(a: [Row], b: [Row]) -> Int {
+  var count = 0
+  while count < min(a.size, b.size) and a[count].key() == b[count].key() { count += 1 }
+  count
+}
