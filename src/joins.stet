@@ -1,9 +1,12 @@
-// Asks how two downloads fit together, by stitching them apart from the rest of the folder.
+// Asks how downloads fit together as they were read, before any row is replaced.
 import ./breaks { Pool }
-import ./downloads { Download, Place }
-import ./history
+import ./downloads { Download }
+import ./history { History }
+import ./money { Money }
+import ./rows { Key }
 
-// Whether the two join with no gap, directly or through rows of the pool's other downloads.
+// Whether the two join with no gap, directly or through the pool's other downloads. They're
+// stitched apart from the rest of the folder, which may have gaps and disagreements of its own.
 pub fn are_joined(older: Download, newer: Download, pool: Pool) -> Bool {
   if first_meets_second([older, newer]) { return true }
 
@@ -22,18 +25,38 @@ pub fn line_up(older: Download, size: Int, newer: Download) -> Bool {
   true
 }
 
-// The first download's last row is in a stretch without gaps that has a row of the second. Either
-// download may still have a break elsewhere.
 fn first_meets_second(all: [Download]) -> Bool {
   stitched = history.stitch(all) catch _ { return false }
-  last = Place { download: 0, row: all[0].rows.size - 1 }
-  var has_last = false, has_second = false
+  Stretches(stitched, all).join(0, 1)
+}
+
+// For each row of each download, how many of a history's gaps come before it.
+pub type Stretches { by_row: List<List<Int>> }
+
+pub fn Stretches.new(stitched: History, all: [Download]) -> Stretches {
+  var by_row = all.map(download => List.filled(download.rows.size, 0)), gaps = 0
   for at, places in stitched.sources {
-    if stitched.gaps[at] is not none { (has_last, has_second) = (false, false) }
-    if places.has(last) { has_last = true }
-    if places.any(place => place.download == 1) { has_second = true }
-    if has_last and has_second { return true }
+    if stitched.gaps[at] is not none { gaps += 1 }
+    for place in places { by_row[place.download][place.row] = gaps }
   }
 
-  false
+  Stretches { by_row }
+}
+
+// There's no gap between the older download's last row and some row of the newer one. Either may
+// still have a break elsewhere.
+pub fn Stretches.join(self, older: Int, newer: Int) -> Bool {
+  own = @by_row[older]
+  @by_row[newer].has(own[own.size - 1])
+}
+
+// In a history with no gap, only the last row can end on a balance that no row starts from. So two
+// such rows among `ends` rule one out.
+pub fn has_two_dead_ends(ends: [Key], all: [Download]) -> Bool {
+  var dead = Set.of(ends.map(key => Money(key.balance)))
+  for download in all {
+    for row in download.rows { _ = dead.swap_remove(row.key().opening()) }
+  }
+
+  dead.size > 1
 }

@@ -2,9 +2,10 @@
 import time { Date }
 import ./breaks { Pool }
 import ./downloads { Download }
-import ./joins
+import ./history
+import ./joins { Stretches }
 import ./partings { Parting }
-import ./rows { Row }
+import ./rows { Key, Row }
 
 pub type Days = Int where 1 <= it <= 31
 
@@ -23,9 +24,7 @@ data Span { earliest: Date, latest: Date }
 // The downloads are in order of name.
 pub fn settle(take all: List<Download>, days: Days?) -> Remains {
   limit = days else return Remains { downloads: all }
-  spans = all.map(download => Span.of(download.rows))
-  pool = Pool(all)
-  cuts = List.filled_by(all.size, index => cut_for(index, all, spans, pool, limit))
+  cuts = still_needed(cuts_for(all, limit), all)
   if cuts.all(cut => cut is none) { return Remains { downloads: all } }
 
   var remains = Remains { downloads: [] }
@@ -52,6 +51,30 @@ fn Remains.add_cut(edit self, older: Download, newer: Download, parting: Parting
     row,
     newer: newer.name,
   }))
+}
+
+// Where balances loop, it may take the whole folder to show that two downloads join. Stitching that
+// can be very slow if many rows hadn't settled, so it's only done if it might leave no gap.
+fn still_needed(cuts: [Cut?], all: [Download]) -> List<Cut?> {
+  var ends = List<Key>()
+  for index, cut in cuts {
+    if cut is not none { ends.push(all[index].last_row().key()) }
+  }
+
+  if ends.is_empty() or joins.has_two_dead_ends(ends, all) { return cuts }
+
+  as_read = history.stitch(all) catch _ { return cuts }
+  if as_read.gap_count() == 0 { return cuts.map(_ => none) }
+
+  stretches = Stretches(as_read, all)
+  List.filled_by(cuts.size, index => {
+    if cuts[index] is some(cut) and not stretches.join(index, cut.by) { cut } else { none }
+  })
+}
+
+fn cuts_for(all: [Download], days: Days) -> List<Cut?> {
+  (spans, pool) = (all.map(download => Span.of(download.rows)), Pool(all))
+  List.filled_by(all.size, index => cut_for(index, all, spans, pool, days))
 }
 
 // The cut that replaces most counts, then that of the newest download, then the first by name.
