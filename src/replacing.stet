@@ -7,14 +7,17 @@ import ./joins { Stretches }
 import ./partings { Parting }
 import ./rows { Key, Row }
 
+const max_days_moved = 7
+
 pub type Days = Int where 1 <= it <= 31
 
 // What's left to stitch, and what was left out, in the order of the downloads and their rows.
 // `emptied` counts the downloads that have no row left.
 pub data Remains { downloads: List<Download>, replaced: List<Replaced> = [], emptied: Int = 0 }
 
-// A row of the download `name`, and the name of the newer download that replaced it.
-pub data Replaced { name: Text, row: Row, newer: Text }
+// A row of the download `name`, and the name of the newer download that replaced it. `now` is the
+// line of the row there that it seems to have become.
+pub data Replaced { name: Text, row: Row, newer: Text, now: Int? }
 
 // From where they part, a download gives way to the one whose index is `by`.
 data Cut { by: Int, parting: Parting }
@@ -46,11 +49,29 @@ fn Remains.add_cut(edit self, older: Download, newer: Download, parting: Parting
     @emptied += 1
   }
 
-  @replaced.append(older.rows[parting.older..].map(row => Replaced {
-    name: older.name,
-    row,
-    newer: newer.name,
-  }))
+  tail = older.rows[parting.older..]
+  lines = successors(tail, newer.rows[parting.newer..])
+  for at, row in tail {
+    @replaced.push(Replaced { name: older.name, row, newer: newer.name, now: lines[at] })
+  }
+}
+
+// For each row of the tail, the line of the first newer row that has its amount, is near its date
+// and hasn't been named yet.
+fn successors(tail: [Row], newer: [Row]) -> List<Int?> {
+  var unnamed = newer.group_by(row => row.amount), lines = List<Int?>()
+  for row in tail {
+    if edit unnamed.get(row.amount) is some(candidates)
+        and candidates.find_where(
+          other => time.days_between(row.date, other.date).abs() <= max_days_moved
+        ) is some(at) {
+      lines.push(candidates.remove(at).line)
+    } else {
+      lines.push(none)
+    }
+  }
+
+  lines
 }
 
 // Where balances loop, it may take the whole folder to show that two downloads join. Stitching that

@@ -118,3 +118,17 @@ test "a download's only parting counts, though the two still disagree before it"
   expect replaced(1, ["1 1 100, 2 -10 90, 3 -1 89, 3 -50 39", "1 2 98, 2 -8 90, 3 -1 89, 4 -6 83"])
     == "a:4 by b"
 }
+
+fn now(texts: [Str]) -> List<Int?> { settle(folder_of(texts), 1).replaced.map(gone => gone.now) }
+
+test "each replaced row names a row of its amount from where the two part, and none twice" {
+  older = "1 -5 100, 2 -5 95, 2 -5 90, 2 -9 81, 2 -5 76"
+  expect now([older, "1 -5 100, 2 -9 91, 2 -5 86, 3 -5 81"]) == [3, 4, 2, none]
+}
+
+test "a replaced row only names one that's dated within 7 days, either way" {
+  older = "8 1 100, 9 -5 95"
+  expect now([older, "8 1 100, 9 -1 99, 16 -5 94"]) == [3]
+  expect now([older, "8 1 100, 9 -1 99, 17 -5 94"]) == [none]
+  expect now([older, "0 3 99, 8 1 100, 1 -5 95, 2 -5 90, 10 -1 89"]) == [4]
+}
