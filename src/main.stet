@@ -1,23 +1,28 @@
-// stitch FOLDER --profile FILE [--out FILE]
+// stitch FOLDER --profile FILE [--out FILE] [--settle DAYS]
 import cli
 import file_details
 import io
 import printf
 import ./folder
 import ./history
+import ./replacing
 import ./report
 import ./rows { is_continuous }
 import ./sheet
 
 // Joins a folder of overlapping statement downloads into one history, and reports any gaps in it.
 data Options {
-  folder: cli.File,   // the downloads of one account
-  profile: cli.File,  // the file that names the downloads' columns
-  out: cli.File?,     // where to save the history, in place of printing it
+  folder: cli.File,         // the downloads of one account
+  profile: cli.File,        // the file that names the downloads' columns
+  out: cli.File?,           // where to save the history, in place of printing it
+  settle: replacing.Days?,  // let a newer download replace rows of an older one's last DAYS days
 }
 
 Options is cli.Cli {
-  folder as "FOLDER", profile as "-p --profile FILE", out as "-o --out FILE"
+  folder as "FOLDER",
+  profile as "-p --profile FILE",
+  out as "-o --out FILE",
+  settle as "--settle DAYS"
 }
 
 table Outcome   | exit_code: u8 {
@@ -87,7 +92,8 @@ fn run(options: Options) -> Outcome {
   }
 
   tell(contents.notes)
-  all = contents.downloads
+  remains = replacing.settle(take contents.downloads, options.settle)
+  all = remains.downloads
   stitched = history.stitch(all) catch found {
     tell(report.disagreement(found, all))
     return :disagreement
@@ -97,7 +103,8 @@ fn run(options: Options) -> Outcome {
     return stop(:output_failed, "the history wasn't written: {e.unquoted()}")
   }
 
-  tell(report.findings(stitched, all))
+  tell(report.replacements(remains.replaced))
+  tell(report.findings(stitched, all, remains.replaced.size, remains.emptied))
   if stitched.gap_count() == 0 { :continuous } else { :has_gaps }
 }
 

@@ -582,3 +582,217 @@ test "two equal purchases that run against their dates join two other downloads"
     """
   expect_history(files, 0, history, "no gaps")
 }
+
+fn run_on(files: [(Str, Str)], options: Str) -> CommandResult {
+  for (name, lines) in files { write_file("d/{name}", "{header}{lines}\n") }
+  run_command("d --profile profile {options}")
+}
+
+fn expect_settled(files: [(Str, Str)], days: Int, exit_code: u8, history: Str, report: Str) {
+  with_tool(() => {
+    expect run_on(files, "--settle {days}") == CommandResult {
+      exit_code,
+      stdout: "date,description,amount,balance,gap_before,sources\n{history}\n",
+      stderr: "{report}\n",
+    }
+  })
+}
+
+const fuel_held = """
+  2026-01-28,Client,500.00,1500.00
+  2026-01-29,Rent,-900.00,600.00
+  2026-01-30,Fuel hold,-50.00,550.00
+  """
+const fuel_settled = """
+  2026-02-02,Fee,-5.00,532.60
+  2026-01-31,Fuel,-62.40,537.60
+  2026-01-29,RENT FEB,-900.00,600.00
+  """
+
+test "--settle replaces a hold that settled for another amount" with scenarios {
+  history = """
+    2026-01-28,Client,500.00,1500.00,,jan.csv:2
+    "2026-01-29","Rent","-900.00","600.00","","jan.csv:3 feb.csv:4"
+    "2026-01-31","Fuel","-62.40","537.60","","feb.csv:3"
+    "2026-02-02","Fee","-5.00","532.60","","feb.csv:2"
+    """
+  report = """
+    replaced: jan.csv:4 2026-01-30 "Fuel hold" -50.00: check, feb.csv has no row of that amount
+    4 rows from 2 downloads, 2026-01-28 to 2026-02-02; 1 repeat merged; 1 row replaced; no gaps
+    """
+  expect_settled(
+    [("jan.csv", fuel_held), ("feb.csv", fuel_settled)],
+    each(1, 31),
+    0,
+    history,
+    report,
+  )
+}
+
+test "without --settle that's a disagreement, which mentions the option" with scenarios {
+  with_tool(() => {
+    result = run_on([("jan.csv", fuel_held), ("feb.csv", fuel_settled)], "")
+    expect result.exit_code == 3 and result.stdout == "" and result.stderr.contains("--settle DAYS")
+  })
+}
+
+test "--settle takes a whole number from 1 to 31" with scenarios {
+  with_tool(() => {
+    result = run_command("{command} --settle {each("0", "32", "-1", "1.5", "7d", "")}")
+    expect result.exit_code == 2 and result.stdout == ""
+  })
+}
+
+test "no row is reported as replaced if the history isn't written" with scenarios {
+  with_tool(() => {
+    files = [("jan.csv", fuel_held), ("feb.csv", fuel_settled)]
+    result = run_on(files, "--settle 1 -o missing/o.csv")
+    expect result.exit_code == 4 and not result.stderr.contains("replaced")
+  })
+}
+
+test "--settle says where each row of a reordered day went" with scenarios {
+  older = """
+    2026-01-29,Client,500.00,1500.00
+    2026-01-30,Cafe,-4.50,1495.50
+    2026-01-30,Cafe,-4.50,1491.00
+    """
+  newer = """
+    2026-01-30,Client,200.00,1700.00
+    2026-01-30,POS CAFE,-4.50,1695.50
+    2026-01-30,POS CAFE,-4.50,1691.00
+    2026-02-02,Rent,-900.00,791.00
+    """
+  history = """
+    2026-01-29,Client,500.00,1500.00,,jan.csv:2
+    2026-01-30,Client,200.00,1700.00,,feb.csv:2
+    "2026-01-30","POS CAFE","-4.50","1695.50","","feb.csv:3"
+    "2026-01-30","POS CAFE","-4.50","1691.00","","feb.csv:4"
+    "2026-02-02","Rent","-900.00","791.00","","feb.csv:5"
+    """
+  report = """
+    replaced: jan.csv:3 2026-01-30 "Cafe" -4.50: now feb.csv:3
+    replaced: jan.csv:4 2026-01-30 "Cafe" -4.50: now feb.csv:4
+    {bare_join("2026-01-29 to 2026-01-30")}
+    5 rows from 2 downloads, 2026-01-29 to 2026-02-02; 0 repeats merged; 2 rows replaced; no gaps
+    """
+  expect_settled([("jan.csv", older), ("feb.csv", newer)], 1, 0, history, report)
+}
+
+fn bare_join(dates: Str) -> Text {
+  "note: downloads meet without overlapping at 1 join (widest: {dates}), "
+    + "where missing rows that add up to zero wouldn't show"
+}
+
+test "a dropped hold is replaced only within the last days, and a real gap stays" with scenarios {
+  older = """
+    2026-01-27,Client,500.00,1500.00
+    2026-01-28,Hotel hold,-200.00,1300.00
+    2026-01-30,Cafe,-4.50,1295.50
+    """
+  newer = """
+    2026-01-27,CLIENT,500.00,1500.00
+    2026-01-30,Cafe,-4.50,1495.50
+    2026-02-02,Rent,-900.00,595.50
+    """
+  files = [("jan.csv", older), ("feb.csv", newer), ("apr.csv", "2026-04-01,Client,300.00,1000.00")]
+  expect_disagreement(files, 2)
+
+  history = """
+    2026-01-27,CLIENT,500.00,1500.00,,feb.csv:2 jan.csv:2
+    "2026-01-30","Cafe","-4.50","1495.50","","feb.csv:3"
+    "2026-02-02","Rent","-900.00","595.50","","feb.csv:4"
+    2026-04-01,Client,300.00,1000.00,104.50,apr.csv:2
+    """
+  report = """
+    replaced: jan.csv:3 2026-01-28 "Hotel hold" -200.00: check, feb.csv has no row of that amount
+    replaced: jan.csv:4 2026-01-30 "Cafe" -4.50: now feb.csv:3
+    gap: 2026-02-02 to 2026-04-01: a download is missing, worth 104.50 net
+      the balance is 595.50 after feb.csv:4, but 700.00 before apr.csv:2
+    4 rows from 3 downloads, 2026-01-27 to 2026-04-01; 1 repeat merged; 2 rows replaced; 1 gap
+    """
+  expect_settled(files, 3, 1, history, report)
+}
+
+fn expect_disagreement(files: [(Str, Str)], days: Int) {
+  with_tool(() => {
+    result = run_on(files, "--settle {days}")
+    expect result.exit_code == 3 and result.stdout == ""
+    expect result.stderr.starts_with("error: two downloads disagree")
+  })
+}
+
+test "a download that replaces a row may be replaced whole, and still counts" with scenarios {
+  newest = """
+    2026-03-04,Fuel,-62.40,1437.60
+    2026-03-04,Lunch,-20.00,1417.60
+    2026-03-09,Client,100.00,1517.60
+    """
+  files = [
+    ("c.csv", "2026-03-02,Client,500.00,1500.00\n2026-03-03,Fuel hold,-50.00,1450.00"),
+    ("b.csv", "2026-03-03,Fuel,-60.00,1440.00\n2026-03-04,Lunch,-20.00,1420.00"),
+    ("a.csv", newest),
+  ]
+  history = """
+    2026-03-02,Client,500.00,1500.00,,c.csv:2
+    "2026-03-04","Fuel","-62.40","1437.60","","a.csv:2"
+    "2026-03-04","Lunch","-20.00","1417.60","","a.csv:3"
+    2026-03-09,Client,100.00,1517.60,,a.csv:4
+    """
+  report = """
+    replaced: b.csv:2 2026-03-03 "Fuel" -60.00: check, a.csv has no row of that amount
+    replaced: b.csv:3 2026-03-04 "Lunch" -20.00: now a.csv:3
+    replaced: c.csv:3 2026-03-03 "Fuel hold" -50.00: check, b.csv has no row of that amount
+    {bare_join("2026-03-02 to 2026-03-04")}
+    4 rows from 3 downloads, 2026-03-02 to 2026-03-09; 0 repeats merged; 3 rows replaced; no gaps
+    """
+  expect_settled(files, 2, 0, history, report)
+}
+
+const client_and_shop = "2026-01-29,Client,500.00,1500.00\n2026-01-30,Shop,-20.00,1480.00"
+
+// The result is also just what it is without the option.
+fn expect_unsettled(files: [(Str, Str)], exit_code: u8, history: Str, ending: Str) {
+  expect_history(files, exit_code, history, ending)
+  with_tool(() => { expect run_on(files, "--settle 7") == run_on(files, "") })
+}
+
+test "with --settle, downloads whose dates don't overlap keep their gap" with scenarios {
+  later = "2026-02-02,Rent,-900.00,600.00\n2026-02-03,Client,100.00,700.00"
+  history = """
+    2026-01-29,Client,500.00,1500.00,,jan.csv:2
+    "2026-01-30","Shop","-20.00","1480.00","","jan.csv:3"
+    "2026-02-02","Rent","-900.00","600.00","20.00","feb.csv:2"
+    2026-02-03,Client,100.00,700.00,,feb.csv:3
+    """
+  files = [("jan.csv", client_and_shop), ("feb.csv", later)]
+  expect_unsettled(files, 1, history, "0 repeats merged; 1 gap")
+}
+
+test "--settle keeps a purchase whose refund another download has" with scenarios {
+  noon = """
+    2026-01-30,Shop,-20.00,1480.00
+    2026-01-30,Shop refund,20.00,1500.00
+    2026-01-30,Cafe,-4.50,1495.50
+    """
+  later = "2026-01-30,Cafe,-4.50,1495.50\n2026-02-02,Rent,-900.00,595.50"
+  history = """
+    2026-01-29,Client,500.00,1500.00,,jan.csv:2
+    "2026-01-30","Shop","-20.00","1480.00","","jan.csv:3 noon.csv:2"
+    2026-01-30,Shop refund,20.00,1500.00,,noon.csv:3
+    "2026-01-30","Cafe","-4.50","1495.50","","feb.csv:2 noon.csv:4"
+    "2026-02-02","Rent","-900.00","595.50","","feb.csv:3"
+    """
+  files = [("jan.csv", client_and_shop), ("noon.csv", noon), ("feb.csv", later)]
+  expect_unsettled(files, 0, history, "2 repeats merged; no gaps")
+}
+
+test "with --settle, downloads of the same latest date still disagree" with scenarios {
+  morning = "2026-01-29,Client,500.00,1500.00\n2026-01-30,Fuel hold,-50.00,1450.00"
+  evening = """
+    2026-01-29,Client,500.00,1500.00
+    2026-01-30,Fuel,-62.40,1437.60
+    2026-01-30,Cafe,-4.50,1433.10
+    """
+  expect_disagreement([("a.csv", morning), ("b.csv", evening)], 7)
+}

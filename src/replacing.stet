@@ -13,7 +13,7 @@ pub type Days = Int where 1 <= it <= 31
 
 // What's left to stitch, and what was left out, in the order of the downloads and their rows.
 // `emptied` counts the downloads that have no row left.
-pub data Remains { downloads: List<Download>, replaced: List<Replaced> = [], emptied: Int = 0 }
+pub data Remains { downloads: List<Download>, replaced: List<Replaced> = [], emptied: Size = 0 }
 
 // A row of the download `name`, and the name of the newer download that replaced it. `now` is the
 // line of the row there that it seems to have become.

@@ -4,11 +4,31 @@ import ./doubts
 import ./downloads { Download, Place }
 import ./history { History }
 import ./money { Money }
+import ./replacing { Replaced }
 import ./rows { Row, missing_cents }
 import ./sheet { location }
 import ./stitching { Disagreement, share_a_download }
 
-pub fn findings(stitched: History, all: [Download]) -> List<Text> {
+pub fn replacements(replaced: [Replaced]) -> List<Text> {
+  replaced.map(gone => {
+    row = gone.row
+    fate = if gone.now is some(line) {
+      "now {gone.newer}:{line}"
+    } else {
+      "check, {gone.newer} has no row of that amount"
+    }
+
+    "replaced: {gone.name}:{row.line} {row.date} \"{row.description}\" {row.amount}: {fate}"
+  })
+}
+
+// `replaced` counts the rows that were left out of `all`, and `emptied` the downloads.
+pub fn findings(
+  stitched: History,
+  all: [Download],
+  replaced: Size = 0,
+  emptied: Size = 0,
+) -> List<Text> {
   claim is_report_of(result, stitched)
 
   var lines = List<Text>()
@@ -35,7 +55,7 @@ pub fn findings(stitched: History, all: [Download]) -> List<Text> {
   }
 
   prove stitched.gap_count() == breaks_before(stitched.rows.size, stitched.rows).size
-  lines + [summary(stitched, all)]
+  lines + [summary(stitched, all, replaced, emptied)]
 }
 
 // The lines that begin with "gap" are for just the rows that don't add up, in order. The last line
@@ -75,7 +95,7 @@ spec fn counts_gaps(line: [u8], count: Int) -> Bool {
   )
 }
 
-fn summary(stitched: History, all: [Download]) -> Text {
+fn summary(stitched: History, all: [Download], replaced: Size, emptied: Size) -> Text {
   claim counts_gaps(result, stitched.gap_count()) and result.get(0) != 'g'
 
   size = stitched.rows.size
@@ -83,9 +103,10 @@ fn summary(stitched: History, all: [Download]) -> Text {
   gaps = stitched.gap_count()
   dates = stitched.rows.map(row => row.date)
   (some(first), some(last)) = (dates.min(), dates.max()) else panic("a history has rows")
-  "{size.with_noun("row")} from {all.size.with_noun("download")}, "
+  "{size.with_noun("row")} from {(all.size + emptied).with_noun("download")}, "
     + "{first} to {last}; "
     + "{repeats.with_noun("repeat")} merged; "
+    + (if replaced == 0 { "" } else { "{replaced.with_noun("row")} replaced; " })
     + if gaps == 0 { "no gaps" } else { gaps.with_noun("gap") }
 }
 
@@ -142,6 +163,7 @@ pub fn disagreement(found: Disagreement, all: [Download]) -> List<Text> {
     described(found.second, all),
     "  They may be from different accounts, or the bank may have changed rows between them.",
     "  Download these days again, or take the outdated file out of the folder.",
+    "  If the older one's last rows hadn't settled, --settle DAYS replaces those of its last DAYS days.",
   ]
 }
 
