@@ -101,7 +101,14 @@ fn Pool.best_order(self, download: Download) -> Rows {
   best
 }
 
-pub fn Pool.new(all: [Download]) -> Pool {
+fn Pool.new(all: [Download]) -> Pool {
+  var pool = Pool.without_loops(all)
+  pool.loops = all.map(download => pool.loops_hidden_in(download.rows))
+  pool
+}
+
+// Looking for hidden loops is slow where the balance keeps coming back.
+pub fn Pool.without_loops(all: [Download]) -> Pool {
   var openings = List<Opening>()
   for index, download in all {
     for at, row in download.rows {
@@ -111,9 +118,7 @@ pub fn Pool.new(all: [Download]) -> Pool {
   }
 
   openings.sort_by(opening => (opening.balance, opening.date))
-  var pool = Pool { all, openings, loops: all.map(_ => Map()) }
-  pool.loops = all.map(download => pool.loops_hidden_in(download.rows))
-  pool
+  Pool { all, openings, loops: all.map(_ => Map()) }
 }
 
 fn Pool.loops_hidden_in(self, own: Rows) -> Fillers {

@@ -1,47 +1,68 @@
 // Finds where an older download and a newer one go on from the same balance with different rows.
 import time
-import ./rows { Key, Row }
+import ./rows { Key, Row, count_shared }
 
 // The index of the row in each download.
 pub data Parting { older: Int, newer: Int }
 
+// A download's rows, and where each key is among them. Each download is compared with many others.
+pub type Indexed { rows: [Row], by_key: Map<Key, List<Int>> }
+
+pub fn Indexed.new(all: [Row]) -> Indexed {
+  var by_key = Map<Key, List<Int>>()
+  for at, row in all { by_key.get_or_insert(row.key(), []).push(at) }
+  Indexed { rows: all, by_key }
+}
+
+fn Indexed.copies_of(self, row: Row) -> [Int] {
+  found = @by_key.get(row.key()) else return []
+  found
+}
+
 // Returns a parting for each of the older download's rows that has one, from the last row back to
 // the row `from`.
-pub fn find(older: [Row], newer: [Row], from: Int) -> List<Parting> {
-  var found = after_shared_rows(older, newer, max(from, 1))
-  for at in from..older.size {
-    if diverge(older[at], newer[0]) { found.push(Parting { older: at, newer: 0 }) }
-  }
-
-  if from == 0 {
-    for at in 1..newer.size {
-      if diverge(older[0], newer[at]) { found.push(Parting { older: 0, newer: at }) }
+pub fn find(older: Indexed, newer: Indexed, from: Int) -> List<Parting> {
+  var found = List<Parting>()
+  for at in reverse from..older.rows.size {
+    row = older.rows[at]
+    var rivals = List<Int>()
+    if at == 0 {
+      for other, rival in newer.rows {
+        if diverge(row, rival) { rivals.push(other) }
+      }
+    } else {
+      if diverge(row, newer.rows[0]) { rivals.push(0) }
+      for shared in newer.copies_of(older.rows[at - 1]) {
+        if newer.rows.get(shared + 1) is some(rival) and diverge(row, rival) {
+          rivals.push(shared + 1)
+        }
+      }
     }
+
+    partings = rivals.map(other => Parting { older: at, newer: other })
+    found.push(partings.min_by(parting => parting.rank(older.rows, newer.rows)) else continue)
   }
 
   found
-    .sorted_by(parting => -parting.older)
-    .chunks_by(parting => parting.older)
-    .filter_map(rivals => rivals.min_by(parting => parting.rank(older, newer)))
+}
+
+// Returns how far the older download runs alongside the newer one, from the first row of either.
+// The two line up if it ends there, so there's no need to look for an earlier parting.
+pub fn agreed_size(older: Indexed, newer: Indexed) -> Int {
+  var size = 0
+  for at in older.copies_of(newer.rows[0]) {
+    size = max(size, at + count_shared(older.rows[at..], newer.rows))
+  }
+
+  for at in newer.copies_of(older.rows[0]) {
+    if at > 0 { size = max(size, count_shared(older.rows, newer.rows[at..])) }
+  }
+
+  size
 }
 
 fn diverge(a: Row, b: Row) -> Bool {
   a.key().opening() == b.key().opening() and (a.date != b.date or a.amount != b.amount)
-}
-
-fn after_shared_rows(older: [Row], newer: [Row], from: Int) -> List<Parting> {
-  var followers = Map<Key, List<Int>>(), found = List<Parting>()
-  for at in from..older.size { followers.get_or_insert(older[at - 1].key(), []).push(at) }
-  for at in 1..newer.size {
-    candidates = followers.get(newer[at - 1].key()) else continue
-    for candidate in candidates {
-      if diverge(older[candidate], newer[at]) {
-        found.push(Parting { older: candidate, newer: at })
-      }
-    }
-  }
-
-  found
 }
 
 // Where the balance comes back, one row may part from several. The likeliest has the least rank.

@@ -1,7 +1,8 @@
 import ./samples { figure, january, sample }
 
 fn found(older: Str, newer: Str, from: Int = 0) -> List<(Int, Int)> {
-  find(sample(older), sample(newer), from).map(parting => (parting.older, parting.newer))
+  (a, b) = (sample(older), sample(newer))
+  find(Indexed(a), Indexed(b), from).map(parting => (parting.older, parting.newer))
 }
 
 test "two downloads part after a shared row, at another amount or another date" {
@@ -32,6 +33,17 @@ test "a row that parts from several takes the one after the most shared rows, or
   expect found("5 7 7", "1 7 7, 1 -7 0, 5 8 8, 5 -8 0, 6 9 9") == [(0, 2)]
 }
 
+test "two downloads agree as far as they run alongside from the first row of either" {
+  (text, size) = each(
+    ("2 -5 95, 2 -1 94, 3 -1 93", 3),
+    ("2 -5 95, 3 -2 93", 2),
+    ("0 9 99, 1 1 100, 3 -2 98", 1),
+    ("1 2 100, 2 -5 95, 2 -1 94", 0),
+  )
+  (older, newer) = (sample("1 1 100, 2 -5 95, 2 -1 94"), sample(text))
+  expect agreed_size(Indexed(older), Indexed(newer)) == size
+}
+
 type Digit = Int where 0 <= it <= 1
 data Line { day: Digit, amount: Digit, balance: Digit }
 
@@ -59,7 +71,8 @@ test "the partings are those that trying every two rows finds" (a: List<Line>, b
     }
   }
 
-  partings = find(rows_of(a), rows_of(b), 0)
+  (older, newer) = (rows_of(a), rows_of(b))
+  partings = find(Indexed(older), Indexed(newer), 0)
   expect partings.all(parting => expected.has(parting))
   expect partings.map(parting => parting.older)
     == Set.of(expected.map(parting => parting.older)).keys()

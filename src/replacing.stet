@@ -1,6 +1,6 @@
 // Leaves out the last rows of a download where a newer one shows that they hadn't settled.
-import time { Date }
-import ./breaks { Pool }
+import time
+import ./cuts { Cut }
 import ./downloads { Download }
 import ./history
 import ./joins { Stretches }
@@ -19,20 +19,15 @@ pub data Remains { downloads: List<Download>, replaced: List<Replaced> = [], emp
 // line of the row there that it seems to have become.
 pub data Replaced { name: Text, row: Row, newer: Text, now: Int? }
 
-// From where they part, a download gives way to the one whose index is `by`.
-data Cut { by: Int, parting: Parting }
-
-data Span { earliest: Date, latest: Date }
-
 // The downloads are in order of name.
 pub fn settle(take all: List<Download>, days: Days?) -> Remains {
   limit = days else return Remains { downloads: all }
-  cuts = still_needed(cuts_for(all, limit), all)
-  if cuts.all(cut => cut is none) { return Remains { downloads: all } }
+  found = still_needed(cuts.find(all, limit), all)
+  if found.all(cut => cut is none) { return Remains { downloads: all } }
 
   var remains = Remains { downloads: [] }
   for index, download in all {
-    if cuts[index] is some(cut) {
+    if found[index] is some(cut) {
       remains.add_cut(download, all[cut.by], cut.parting)
     } else {
       remains.downloads.push(download)
@@ -76,60 +71,19 @@ fn successors(tail: [Row], newer: [Row]) -> List<Int?> {
 
 // Where balances loop, it may take the whole folder to show that two downloads join. Stitching that
 // can be very slow if many rows hadn't settled, so it's only done if it might leave no gap.
-fn still_needed(cuts: [Cut?], all: [Download]) -> List<Cut?> {
+fn still_needed(found: [Cut?], all: [Download]) -> List<Cut?> {
   var ends = List<Key>()
-  for index, cut in cuts {
+  for index, cut in found {
     if cut is not none { ends.push(all[index].last_row().key()) }
   }
 
-  if ends.is_empty() or joins.has_two_dead_ends(ends, all) { return cuts }
+  if ends.is_empty() or joins.has_two_dead_ends(ends, all) { return found }
 
-  as_read = history.stitch(all) catch _ { return cuts }
-  if as_read.gap_count() == 0 { return cuts.map(_ => none) }
+  as_read = history.stitch(all) catch _ { return found }
+  if as_read.gap_count() == 0 { return found.map(_ => none) }
 
   stretches = Stretches(as_read, all)
-  List.filled_by(cuts.size, index => {
-    if cuts[index] is some(cut) and not stretches.join(index, cut.by) { cut } else { none }
+  List.filled_by(found.size, index => {
+    if found[index] is some(cut) and not stretches.join(index, cut.by) { cut } else { none }
   })
-}
-
-fn cuts_for(all: [Download], days: Days) -> List<Cut?> {
-  (spans, pool) = (all.map(download => Span.of(download.rows)), Pool(all))
-  List.filled_by(all.size, index => cut_for(index, all, spans, pool, days))
-}
-
-// The cut that replaces most counts, then that of the newest download, then the first by name.
-fn cut_for(index: Int, all: [Download], spans: [Span], pool: Pool, days: Days) -> Cut? {
-  (older, latest) = (all[index], spans[index].latest)
-  from = start_of_last_days(older.rows, latest, days)
-  var cuts = List<Cut>()
-  for by, span in spans {
-    if not (span.earliest <= latest < span.latest) { continue }
-    parting = where_to_cut(older, all[by], from, pool) else continue
-    cuts.push(Cut { by, parting })
-  }
-
-  cuts.min_by(cut => (cut.parting.older, time.days_between(spans[cut.by].latest, latest), cut.by))
-}
-
-// Of several partings, the latest that lets the two line up counts. If it's before `from`, none
-// does.
-fn where_to_cut(older: Download, newer: Download, from: Int, pool: Pool) -> Parting? {
-  recent = partings.find(older.rows, newer.rows, from)
-  if recent.is_empty() or joins.are_joined(older, newer, pool) { return none }
-  if partings.find(older.rows, newer.rows, 0).size == 1 { return recent[0] }
-
-  recent.first_where(parting => joins.line_up(older, parting.older, newer))
-}
-
-// Returns the index from which every row is dated in the last `days` days.
-fn start_of_last_days(all: [Row], latest: Date, days: Days) -> Int {
-  before = all.find_last_where(row => time.days_between(row.date, latest) >= days) else return 0
-  before + 1
-}
-
-fn Span.of(all: [Row]) -> Span {
-  dates = all.map(row => row.date)
-  (some(earliest), some(latest)) = (dates.min(), dates.max()) else panic("a download has rows")
-  Span { earliest, latest }
 }

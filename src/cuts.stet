@@ -1,0 +1,86 @@
+// Chooses, for each download, the newer one that replaces its tail, and where that tail starts.
+import time { Date }
+import ./breaks { Pool }
+import ./downloads { Download }
+import ./joins
+import ./partings { Indexed, Parting }
+import ./rows { Row }
+
+// From where they part, a download gives way to the one whose index is `by`.
+pub data Cut { by: Int, parting: Parting }
+
+// Where a newer download parts from an older one's last days, and the most that it could replace.
+data Offer { partings: List<Parting>, at_most: Cut }
+
+data Span { earliest: Date, latest: Date }
+
+// The lists run side by side.
+type Folder { all: [Download], spans: List<Span>, indexed: List<Indexed>, pool: Pool }
+
+// The downloads are in order of name.
+pub fn find(all: [Download], days: Int) -> List<Cut?> {
+  folder = Folder {
+    all,
+    spans: all.map(download => Span.of(download.rows)),
+    indexed: List.filled_by(all.size, index => Indexed(all[index].rows)),
+    pool: Pool.without_loops(all),
+  }
+
+  List.filled_by(all.size, index => folder.cut_for(index, days))
+}
+
+// Weighing an offer takes stitching, so it's only done for one that could beat the best so far.
+fn Folder.cut_for(self, index: Int, days: Int) -> Cut? {
+  var best: Cut? = none
+  for offer in @offers_for(index, days).sorted_by(offer => @rank(offer.at_most)) {
+    if best is some(known) and @rank(known) < @rank(offer.at_most) { break }
+    cut = @weigh(index, offer) else continue
+    if best is some(known) and @rank(known) < @rank(cut) { continue }
+    best = cut
+  }
+
+  best
+}
+
+fn Folder.offers_for(self, index: Int, days: Int) -> List<Offer> {
+  (older, latest) = (@indexed[index], @spans[index].latest)
+  from = start_of_last_days(@all[index].rows, latest, days)
+  var offers = List<Offer>()
+  for by, span in @spans {
+    if not (span.earliest <= latest < span.latest) { continue }
+    newer = @indexed[by]
+    found = partings.find(older, newer, max(from, partings.agreed_size(older, newer)))
+    earliest = found.last() else continue
+    offers.push(Offer { at_most: Cut { by, parting: earliest }, partings: found })
+  }
+
+  offers
+}
+
+// The cut that replaces most counts, then that of the newest download, then the first by name.
+fn Folder.rank(self, cut: Cut) -> (Int, Int, Int) {
+  (cut.parting.older, time.days_between(@spans[cut.by].latest, @spans[0].latest), cut.by)
+}
+
+// Of several partings, the latest that lets the two line up counts, if it's in the last days.
+fn Folder.weigh(self, index: Int, offer: Offer) -> Cut? {
+  by = offer.at_most.by
+  (older, newer) = (@all[index], @all[by])
+  if joins.are_joined(older, newer, @pool) { return none }
+  if partings.find(@indexed[index], @indexed[by], 0).size == 1 { return offer.at_most }
+
+  parting = try offer.partings.first_where(parting => joins.line_up(older, parting.older, newer))
+  Cut { by, parting }
+}
+
+// Returns the index from which every row is dated in the last `days` days.
+fn start_of_last_days(all: [Row], latest: Date, days: Int) -> Int {
+  before = all.find_last_where(row => time.days_between(row.date, latest) >= days) else return 0
+  before + 1
+}
+
+fn Span.of(all: [Row]) -> Span {
+  dates = all.map(row => row.date)
+  (some(earliest), some(latest)) = (dates.min(), dates.max()) else panic("a download has rows")
+  Span { earliest, latest }
+}
