@@ -75,3 +75,62 @@ test "nor is anything replaced there because of a gap elsewhere" (seed: u64) {
     if stitched.gap_count() == 1 { expect replacing.settle(all, 31).replaced == [] }
   }
 }
+
+// No two amounts are equal, and no balance comes up twice. Every day has a row.
+fn ledger(edit rng: Rng, days: Int) -> List<Event> {
+  var events = List<Event>()
+  for day in 1..=days {
+    for _ in 0..rng.between(1, 3) {
+      events.push(Event { day, amount: 10_000 * rng.between(-50, 50) + 100 * (events.size + 1) })
+    }
+  }
+
+  events
+}
+
+type Change = other_amount | dropped | reordered
+
+// Returns the rows as the bank first showed them, where the row at `at` hadn't settled.
+fn before_settling(events: [Event], at: Int, change: Change, extra: Int) -> List<Event> {
+  var shown = events.list()
+  match change {
+    :other_amount => shown[at].amount += extra
+    :dropped => shown.insert(at, Event { day: events[at].day, amount: extra })
+    :reordered => shown[at..].reverse()
+  }
+
+  shown
+}
+
+test "daily downloads give back the ledger, and each row that hadn't settled is replaced" (
+  seed: u64,
+) {
+  var rng = random.new(seed)
+  for _ in 0..tries {
+    days = rng.between(2, 8)
+    events = ledger(edit rng, days)
+    settled = posted(events)
+
+    // Each download has some earlier days, and its own day so far.
+    var parts = List<List<Row>>()
+    for day in 1..=days {
+      (today, end) = (events.count(e => e.day < day), events.count(e => e.day <= day))
+      so_far = events[..if day == days { end } else { rng.between(today + 1, end) }]
+      change = Change.all[rng.below(Change.all.size)]
+      shown = before_settling(so_far, rng.between(today, so_far.size - 1), change, extra: day)
+      first_day = january(day - rng.between(1, 4))
+      all = if day == days or rng.chance(0.3) { posted(so_far) } else { posted(shown) }
+      parts.push(all.filter(row => row.date >= first_day))
+    }
+
+    var expected = List<(Text, Row)>()
+    for at, part in parts {
+      agreed = part.find_where(row => settled.get(row.line) != row) else continue
+      expected.append(part[agreed..].map(row => ("{at}", row)))
+    }
+
+    remains = replacing.settle(downloaded(edit rng, parts), rng.between(1, 31))
+    expect history.stitch(remains.downloads).rows == settled
+    expect remains.replaced.map(gone => (gone.name, gone.row)) == expected
+  }
+}

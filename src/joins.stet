@@ -25,9 +25,13 @@ pub fn line_up(older: Download, size: Int, newer: Download) -> Bool {
   true
 }
 
+// A balance that comes back can put the whole second download before the first, unless other rows
+// meet their ends. Only the whole folder shows that, so such a join doesn't count here.
 fn first_meets_second(all: [Download]) -> Bool {
   stitched = history.stitch(all) catch _ { return false }
-  Stretches(stitched, all).join(0, 1)
+  seen = stitched.sources.flat_map(places => places.map(place => place.download).sorted())
+  start = seen.find(0) else panic("a download has rows")
+  seen[start..].has(1) and Stretches(stitched, all).join(0, 1)
 }
 
 // For each row of each download, how many of a history's gaps come before it.

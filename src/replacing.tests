@@ -98,6 +98,14 @@ test "balances that lead to the newer download aren't enough, if stitching would
   expect replaced(7, [shop, cafe, "3 20 100"]) == "a:2 by b"
 }
 
+test "a newer download that ends on the older one's opening balance isn't taken to come before it" {
+  (older, newer) = ("2 9 9, 2 -9 0, 3 -50 -50", "3 -60 -60, 4 60 0")
+  expect replaced(1, ["1 -7 0", older, newer]) == "b:3 by c"
+
+  // By themselves the two are continuous, as if the older one's rows had been backdated.
+  expect replaced(1, [older, newer]) == ""
+}
+
 test "a day in another order ends on the same balance, but doesn't join" {
   expect replaced(1, ["1 1 100, 2 -10 90, 2 -20 70", "2 -20 80, 2 -10 70, 3 -1 69"])
     == "a:2 by b, a:3 by b"
