@@ -16,9 +16,37 @@ data Span { earliest: Date, latest: Date }
 
 // The lists run side by side.
 type Folder { all: [Download], spans: List<Span>, indexed: List<Indexed>, pool: Pool }
+  claim @spans.size == @all.size
+    and every index, span in @spans { is_latest(span.latest, @all[index].rows) }
+
+// The tail is all in its download's last days, and gives way to a download with a later date.
+pub spec fn Cut.is_allowed(self, index: Int, all: [Download], days: Int) -> Bool {
+  (some(older), some(newer)) = (all.get(index), all.get(@by)) else return false
+  is_newer(newer, older)
+    and every at, row in older.rows { at < @parting.older or is_in_last_days(row, older, days) }
+}
+
+pub spec fn are_allowed(found: [Cut?], all: [Download], days: Int) -> Bool {
+  found.size == all.size and every index in 0..found.size {
+    if found[index] is some(cut) { cut.is_allowed(index, all, days) }
+  }
+}
+
+pub spec fn is_newer(newer: Download, older: Download) -> Bool {
+  any late in newer.rows {
+    every row in older.rows { row.date < late.date }
+  }
+}
+
+// The latest date is day 1.
+pub spec fn is_in_last_days(row: Row, download: Download, days: Int) -> Bool {
+  every other in download.rows { time.days_between(row.date, other.date) + 1 <= days }
+}
 
 // The downloads are in order of name.
 pub fn find(all: [Download], days: Int) -> List<Cut?> {
+  claim are_allowed(result, all, days)
+
   folder = Folder {
     all,
     spans: all.map(download => Span.of(download.rows)),
@@ -31,6 +59,8 @@ pub fn find(all: [Download], days: Int) -> List<Cut?> {
 
 // Weighing an offer takes stitching, so it's only done for one that could beat the best so far.
 fn Folder.cut_for(self, index: Int, days: Int) -> Cut? {
+  claim if result is some(cut) { cut.is_allowed(index, @all, days) }
+
   var best: Cut? = none
   for offer in @offers_for(index, days).sorted_by(offer => @rank(offer.at_most)) {
     if best is some(known) and @rank(known) < @rank(offer.at_most) { break }
@@ -43,6 +73,11 @@ fn Folder.cut_for(self, index: Int, days: Int) -> Cut? {
 }
 
 fn Folder.offers_for(self, index: Int, days: Int) -> List<Offer> {
+  claim every offer in result {
+    offer.at_most.is_allowed(index, @all, days)
+      and every parting in offer.partings { parting.older >= offer.at_most.parting.older }
+  }
+
   (older, latest) = (@indexed[index], @spans[index].latest)
   from = start_of_last_days(@all[index].rows, latest, days)
   var offers = List<Offer>()
@@ -64,6 +99,10 @@ fn Folder.rank(self, cut: Cut) -> (Int, Int, Int) {
 
 // Of several partings, the latest that lets the two line up counts, if it's in the last days.
 fn Folder.weigh(self, index: Int, offer: Offer) -> Cut? {
+  claim if result is some(cut) {
+    cut == offer.at_most or (cut.by == offer.at_most.by and offer.partings.has(cut.parting))
+  }
+
   by = offer.at_most.by
   (older, newer) = (@all[index], @all[by])
   if joins.are_joined(older, newer, @pool) { return none }
@@ -79,7 +118,13 @@ fn start_of_last_days(all: [Row], latest: Date, days: Int) -> Int {
   before + 1
 }
 
+spec fn is_latest(date: Date, all: [Row]) -> Bool {
+  (any row in all { row.date == date }) and every row in all { row.date <= date }
+}
+
 fn Span.of(all: [Row]) -> Span {
+  claim is_latest(result.latest, all)
+
   dates = all.map(row => row.date)
   (some(earliest), some(latest)) = (dates.min(), dates.max()) else panic("a download has rows")
   Span { earliest, latest }

@@ -3,7 +3,7 @@ import ./breaks { Pool }
 import ./downloads { Download }
 import ./history { History }
 import ./money { Money }
-import ./rows { Key }
+import ./rows { is_continuous }
 
 // Whether the two join with no gap, directly or through the pool's other downloads. They're
 // stitched apart from the rest of the folder, which may have gaps and disagreements of its own.
@@ -54,13 +54,37 @@ pub fn Stretches.join(self, older: Int, newer: Int) -> Bool {
   @by_row[newer].has(own[own.size - 1])
 }
 
-// In a history with no gap, only the last row can end on a balance that no row starts from. So two
-// such rows among `ends` rule one out.
-pub fn has_two_dead_ends(ends: [Key], all: [Download]) -> Bool {
-  var dead = Set.of(ends.map(key => Money(key.balance)))
-  for download in all {
-    for row in download.rows { _ = dead.swap_remove(row.key().opening()) }
+// In a history with no gap, only the last row can end on a balance that no row starts from. So this
+// is true if the last rows of two of these downloads do, and end on different balances.
+pub fn cannot_be_continuous(indexes: [Int], all: [Download]) -> Bool {
+  claim if result and history.stitch(all) returns stitched { not is_continuous(stitched.rows) }
+
+  openings = Set.of(all.flat_map(download => download.rows.map(row => row.key().opening())))
+  dead_ends = indexes.filter(index => not openings.has(all[index].last_row().balance))
+  first = dead_ends.first() else return false
+  second = dead_ends.first_where(
+    index => all[index].last_row().balance != all[first].last_row().balance
+  ) else return false
+  proof dead_end_is_last(all[first], all, openings)
+  proof dead_end_is_last(all[second], all, openings)
+  true
+}
+
+proof fn dead_end_is_last(download: Download, all: [Download], openings: Set<Money>) {
+  spec end = download.rows[download.rows.size - 1]
+
+  require all.has(download), not openings.has(end.balance)
+  require every other in all {
+    every row in other.rows { openings.has(row.key().opening()) }
   }
 
-  dead.size > 1
+  claim if history.stitch(all) returns stitched and is_continuous(stitched.rows) {
+    stitched.rows.last()?.balance == end.balance
+  }
+
+  if history.stitch(all) returns stitched {
+    prove history.count_of(end.key(), download.rows) > 0
+    prove history.count_of(end.key(), stitched.rows) > 0
+    prove every row in stitched.rows { openings.has(row.key().opening()) }
+  }
 }

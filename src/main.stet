@@ -4,8 +4,8 @@ import file_details
 import io
 import printf
 import ./folder
-import ./history
-import ./replacing
+import ./history { History }
+import ./replacing { Remains }
 import ./report
 import ./rows { is_continuous }
 import ./sheet
@@ -55,12 +55,16 @@ fn run(options: Options) -> Outcome {
   claim never uses Stdout except [write]
   claim before write(_, _) { endangers_input returned false }
 
-  // What's written, just once, is the history of all the downloads that were read.
+  // What's written, just once, is the history of what remains of all the downloads that were read.
   claim write.calls.size <= 1
   claim before write(_, text) {
     any folder.read(_, _) returned contents {
-      any history.stitch(all) returned stitched {
-        all == contents.downloads and sheet.is_sheet_of(text, stitched)
+      any replacing.settle(all, days) returned remains {
+        all == contents.downloads
+          and days == options.settle
+          and any stitch_remains(given) returned stitched {
+            given == remains and sheet.is_sheet_of(text, stitched)
+          }
       }
     }
   }
@@ -68,15 +72,21 @@ fn run(options: Options) -> Outcome {
   // The outcome and the report agree with what was written.
   claim (result is :continuous | :has_gaps) == (write returned _)
   claim if result is :continuous | :has_gaps {
-    any history.stitch(_) returned stitched {
+    any stitch_remains(_) returned stitched {
       (result is :continuous) == is_continuous(stitched.rows)
         and any tell(lines) returned _ { report.is_report_of(lines, stitched) }
     }
   }
 
+  claim if result is :continuous | :has_gaps {
+    any stitch_remains(remains) returned _ {
+      any tell(lines) returned _ { report.are_lines_for(lines, remains.replaced) }
+    }
+  }
+
   // Nothing is written for input that can't be read, or for downloads that disagree.
   claim (result is :bad_input) == (folder.read failed _ or not endangers_input returned false)
-  claim (result is :disagreement) == (history.stitch failed _)
+  claim (result is :disagreement) == (stitch_remains failed _)
   claim if result is :bad_input | :disagreement { write never called }
 
   is_unsafe = endangers_input(options) catch e { return stop(:bad_input, "{e.unquoted()}") }
@@ -94,7 +104,7 @@ fn run(options: Options) -> Outcome {
   tell(contents.notes)
   remains = replacing.settle(take contents.downloads, options.settle)
   all = remains.downloads
-  stitched = history.stitch(all) catch found {
+  stitched = stitch_remains(remains) catch found {
     tell(report.disagreement(found, all))
     return :disagreement
   }
@@ -106,6 +116,16 @@ fn run(options: Options) -> Outcome {
   tell(report.replacements(remains.replaced))
   tell(report.findings(stitched, all, remains.replaced.size, remains.emptied))
   if stitched.gap_count() == 0 { :continuous } else { :has_gaps }
+}
+
+// This has a name of its own for the claims above, since replacing rows takes some stitching too.
+fn stitch_remains(remains: Remains) -> History {
+  claim fails == (history.stitch failed _)
+  claim if succeeds {
+    any history.stitch(all) returned stitched { all == remains.downloads and result == stitched }
+  }
+
+  history.stitch(remains.downloads)
 }
 
 // A history in the folder could replace a download, or be read as one by the next run.

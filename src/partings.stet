@@ -22,6 +22,10 @@ fn Indexed.copies_of(self, row: Row) -> [Int] {
 // Returns a parting for each of the older download's rows that has one, from the last row back to
 // the row `from`.
 pub fn find(older: Indexed, newer: Indexed, from: Int) -> List<Parting> {
+  claim every at, parting in result {
+    from <= parting.older and every earlier in 0..at { result[earlier].older > parting.older }
+  }
+
   var found = List<Parting>()
   for at in reverse from..older.rows.size {
     row = older.rows[at]

@@ -1,11 +1,11 @@
 // Leaves out the last rows of a download where a newer one shows that they hadn't settled.
 import time
-import ./cuts { Cut }
+import ./cuts { Cut, are_allowed, is_in_last_days, is_newer }
 import ./downloads { Download }
 import ./history
 import ./joins { Stretches }
 import ./partings { Parting }
-import ./rows { Key, Row }
+import ./rows { Row, is_continuous }
 
 const max_days_moved = 7
 
@@ -21,12 +21,72 @@ pub data Replaced { name: Text, row: Row, newer: Text, now: Int? }
 
 // The downloads are in order of name.
 pub fn settle(take all: List<Download>, days: Days?) -> Remains {
+  claim is_left_of(result, old all)
+
+  // A row is only replaced when that's asked for, in its download's last days, and by a newer one.
+  claim every gone in result.replaced { days is some(limit) and may_go(gone, old all, limit) }
+
+  claim if days is none
+      or (history.stitch(old all) returns as_read and is_continuous(as_read.rows)) {
+    result == Remains { downloads: old all }
+  }
+
   limit = days else return Remains { downloads: all }
   found = still_needed(cuts.find(all, limit), all)
   if found.all(cut => cut is none) { return Remains { downloads: all } }
 
+  without_tails(all, found, proof_only(limit))
+}
+
+// Each row is either kept or replaced, and never both. Each download is whole, is cut short or is
+// counted as emptied.
+pub spec fn is_left_of(remains: Remains, all: [Download]) -> Bool {
+  (every name: Text {
+    every row: Row { remains.times_with(name, row) == times_in(all, name, row) }
+  })
+    and remains.downloads.size + remains.emptied == all.size
+    and every kept in remains.downloads {
+      any given in all { kept == given or is_start_of(kept, given) }
+    }
+}
+
+spec fn Remains.times_with(self, name: Text, row: Row) -> Int {
+  times_in(@downloads, name, row) + @replaced.count(gone => gone.name == name and gone.row == row)
+}
+
+spec fn times_in(all: [Download], name: Text, row: Row) -> Int {
+  all.sum(download => if download.name == name {
+    download.rows.count(own => own == row)
+  } else {
+    0
+  })
+}
+
+spec fn is_start_of(kept: Download, given: Download) -> Bool {
+  kept.name == given.name
+    and given.rows.starts_with(kept.rows)
+    and kept.other_orders.is_empty()
+    and not kept.is_reversible
+}
+
+spec fn may_go(gone: Replaced, all: [Download], days: Int) -> Bool {
+  any older in all {
+    older.name == gone.name
+      and older.rows.has(gone.row)
+      and is_in_last_days(gone.row, older, days)
+      and any newer in all { newer.name == gone.newer and is_newer(newer, older) }
+  }
+}
+
+fn without_tails(all: [Download], found: [Cut?], days: ProofOnly<Int>) -> Remains {
+  proved require are_allowed(found, all, days)
+  claim is_left_of(result, all) and every gone in result.replaced { may_go(gone, all, days) }
+
   var remains = Remains { downloads: [] }
   for index, download in all {
+    invariant is_left_of(remains, all[..index])
+    invariant every gone in remains.replaced { may_go(gone, all, days) }
+
     if found[index] is some(cut) {
       remains.add_cut(download, all[cut.by], cut.parting)
     } else {
@@ -46,9 +106,12 @@ fn Remains.add_cut(edit self, older: Download, newer: Download, parting: Parting
 
   tail = older.rows[parting.older..]
   lines = successors(tail, newer.rows[parting.newer..])
-  for at, row in tail {
-    @replaced.push(Replaced { name: older.name, row, newer: newer.name, now: lines[at] })
-  }
+  @replaced.append(List.filled_by(tail.size, at => Replaced {
+    name: older.name,
+    row: tail[at],
+    newer: newer.name,
+    now: lines[at],
+  }))
 }
 
 // For each row of the tail, the line of the first newer row that has its amount, is near its date
@@ -72,12 +135,18 @@ fn successors(tail: [Row], newer: [Row]) -> List<Int?> {
 // Where balances loop, it may take the whole folder to show that two downloads join. Stitching that
 // can be very slow if many rows hadn't settled, so it's only done if it might leave no gap.
 fn still_needed(found: [Cut?], all: [Download]) -> List<Cut?> {
-  var ends = List<Key>()
-  for index, cut in found {
-    if cut is not none { ends.push(all[index].last_row().key()) }
+  claim result.size == found.size
+    and every index, cut in result { cut is none or cut == found[index] }
+  claim if history.stitch(all) returns as_read and is_continuous(as_read.rows) {
+    every cut in result { cut is none }
   }
 
-  if ends.is_empty() or joins.has_two_dead_ends(ends, all) { return found }
+  var indexes = List<Int>()
+  for index, cut in found {
+    if cut is not none { indexes.push(index) }
+  }
+
+  if indexes.is_empty() or joins.cannot_be_continuous(indexes, all) { return found }
 
   as_read = history.stitch(all) catch _ { return found }
   if as_read.gap_count() == 0 { return found.map(_ => none) }

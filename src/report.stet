@@ -10,6 +10,8 @@ import ./sheet { location }
 import ./stitching { Disagreement, share_a_download }
 
 pub fn replacements(replaced: [Replaced]) -> List<Text> {
+  claim are_lines_for(result, replaced)
+
   replaced.map(gone => {
     row = gone.row
     fate = if gone.now is some(line) {
@@ -20,6 +22,13 @@ pub fn replacements(replaced: [Replaced]) -> List<Text> {
 
     "replaced: {gone.name}:{row.line} {row.date} \"{row.description}\" {row.amount}: {fate}"
   })
+}
+
+// Each row has a line, which begins with its file and its line there.
+pub spec fn are_lines_for(lines: [Text], replaced: [Replaced]) -> Bool {
+  lines.size == replaced.size and every at, gone in replaced {
+    lines[at].starts_with("replaced: {gone.name}:{gone.row.line} ")
+  }
 }
 
 // `replaced` counts the rows that were left out of `all`, and `emptied` the downloads.
