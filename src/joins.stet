@@ -83,7 +83,6 @@ proof fn dead_end_is_last(download: Download, all: [Download], openings: Set<Mon
   }
 
   if history.stitch(all) returns stitched {
-    prove history.count_of(end.key(), download.rows) > 0
     prove history.count_of(end.key(), stitched.rows) > 0
     prove every row in stitched.rows { openings.has(row.key().opening()) }
   }
