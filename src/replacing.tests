@@ -59,6 +59,14 @@ test "a row that replaces another may be replaced too" {
 const shop = "1 1 100, 2 -20 80"
 const cafe = "2 -5 95, 3 -1 94"
 
+// That goes too beside a hold elsewhere, when the folder as a whole can't be stitched.
+fn expect_joined(texts: [Str]) {
+  expect replaced(7, texts) == ""
+
+  elsewhere: List<Str> = ["20 1 1000, 21 -50 950", "20 1 1000, 22 -60 940"]
+  expect replaced(7, elsewhere + texts) == "a:2 by b"
+}
+
 test "nothing is replaced where the two join directly" {
   (older, newer) = each(
     ("{shop}, 2 20 100", cafe),
@@ -68,7 +76,7 @@ test "nothing is replaced where the two join directly" {
     // The older one's last row was posted after a loop that it doesn't show.
     ("1 -1 99, 2 -9 90", "1 -1 99, 3 -5 94, 4 5 99, 2 -9 90, 5 -2 88"),
   )
-  expect replaced(7, [older, newer]) == ""
+  expect_joined([older, newer])
 }
 
 test "nothing is replaced where the two join through other downloads" {
@@ -79,7 +87,7 @@ test "nothing is replaced where the two join through other downloads" {
     ["2 -3 77, 3 23 100"],
   )
   expect replaced(7, [shop, cafe]) == "a:2 by b"
-  expect replaced(7, List<Str>() + [shop, cafe] + between) == ""
+  expect_joined(between + [shop, cafe])
 }
 
 test "a download in between may repeat a purchase, or show that the next row was backdated" {
@@ -87,7 +95,7 @@ test "a download in between may repeat a purchase, or show that the next row was
     ["{shop}, 2 20 100", "2 20 100, 2 -20 80, 2 -1 79", "2 -1 79, 3 -1 78"],
     [shop, "3 20 100, 1 -5 95", "1 -5 95, 3 -1 94"],
   )
-  expect replaced(7, texts) == ""
+  expect_joined(texts)
 }
 
 test "two downloads may join through one whose later rows are replaced" {
