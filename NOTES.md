@@ -1,7 +1,10 @@
 # Notes
 
 ## Open questions about the spec
-None.
+- With `--settle`, a purchase and its refund may be shared by two downloads that then list the day in
+  different orders. Replacing the fewest rows, as the ticket asks, can keep both copies of them, since
+  the balance comes back in between. The report then notes a row that may be listed twice. Should the
+  longer overlap win there, though it replaces more?
 
 ## Rules that must always hold
 1. No row of a download is lost. Each is either a source of one row of the history or reported as
@@ -58,10 +61,11 @@ None.
 - Rule 7 counts the balance before the first row too.
 - If neither dates nor balances give the order of two stretches of a day, or the direction of a
   download, the order is a guess. Any gap that results is reported.
-- For `--settle`, two downloads already join if, stitched by themselves, the older one's last row is
-  in a stretch without gaps that has a row of the newer one. They also do if rows of other downloads
-  lead from that row to the newer one's first, within the limit on backdating, whatever those
-  downloads go on to show.
+- For `--settle`, two downloads already join if there's no gap between the older one's last row and a
+  row of the newer one. They may be stitched by themselves, or with downloads whose rows lead from the
+  one to the other, whatever those go on to show. If the newer one then comes wholly before the older,
+  that only counts if the whole folder is stitched that way too.
+- Rows that two downloads show alike, from the first row of either, aren't replaced by the newer one.
 - Two downloads line up if, stitched by themselves, they don't disagree. If they part in several
   places and none lets them line up, nothing is replaced.
 - If an older download's row parts from several rows of a newer one, `now` is looked for from the one

@@ -4,7 +4,7 @@ Joins a folder of overlapping statement downloads into one history, and says whe
 missing. Overlaps are lined up by sequence, date, amount and running balance, never by description.
 So a reworded row appears once, and two identical purchases both survive.
 
-    stitch FOLDER --profile FILE [--out FILE]
+    stitch FOLDER --profile FILE [--out FILE] [--settle DAYS]
 
 `stet build` builds it as tmp/main. To try the example:
 
@@ -30,6 +30,49 @@ seen. Keep one account in a folder.
 | 2 | An option, the profile or a download can't be used. Nothing was written. |
 | 3 | Two downloads contradict each other. Nothing was written. |
 | 4 | The history couldn't be written. |
+
+## Rows that hadn't settled
+After you download, the bank may reorder that day's rows, settle a hold for another amount or drop it.
+The next download then disagrees. With `--settle DAYS`, from 1 to 31, it replaces those rows instead:
+
+    $ tmp/main example/unsettled --profile example/bank.profile --settle 3
+    date,description,amount,balance,gap_before,sources
+    2026-01-28,Client,500.00,1500.00,,jan.csv:2
+    "2026-01-29","Rent","-900.00","600.00","","jan.csv:3 feb.csv:2"
+    "2026-01-30","Fuel","-62.40","537.60","","feb.csv:3"
+    "2026-01-30","Cafe","-4.50","533.10","","feb.csv:4"
+    "2026-02-02","Fee","-5.00","528.10","","feb.csv:5"
+    replaced: jan.csv:4 2026-01-30 "Cafe" -4.50: now feb.csv:4
+    replaced: jan.csv:5 2026-01-30 "Fuel hold" -50.00: check, feb.csv has no row of that amount
+    5 rows from 2 downloads, 2026-01-28 to 2026-02-02; 1 repeat merged; 2 rows replaced; no gaps
+
+- **Which is newer.** A download is newer if its latest date is later. On a tie, neither replaces the
+  other.
+- **Where two part.** That's where a row of each starts from the same balance, the two differ in date
+  or amount, and either both follow the same shared row or one is the first of its download.
+- **What's replaced.** The older one's rows from there on are left out, if all of them are dated in its
+  last DAYS days, of which its latest date is day 1. Otherwise none is. Nothing is replaced where the
+  two already join with no gap, directly or through other downloads.
+- **If there's a choice.** Of several partings, the one that replaces the fewest rows and lets the two
+  line up counts. Of several newer downloads, it's the one that replaces most, then the newest, then the
+  first by name. Each is taken as it was read, so a row that replaces another may be replaced too.
+- **The report** has a line for each replaced row, which isn't in `sources`. `now` names the newer
+  download's first row, from where they part, that has the same amount, is dated within 7 days either
+  way and wasn't named for an earlier row of that tail. If there's none, the line says `check`.
+
+What's left is joined as usual, and may still have gaps or disagree. The limits are:
+- **Newer is judged by dates alone.** File names and times don't count, so of two downloads that end on
+  the same date, neither is newer.
+- **A missing refund** on the day where two downloads meet can look like a dropped hold. The purchase is
+  then replaced, and no gap is reported.
+- **Downloads whose dates don't overlap keep their gap.** The newer one's earliest date must be no later
+  than the older one's latest.
+- **If the balance keeps coming back** around a join, most of all among backdated rows, it may take the
+  whole folder to show that two downloads join. If rows elsewhere in it hadn't settled or disagree,
+  that can be missed, and rows are replaced that needn't be.
+- **Time.** A year of daily downloads takes one to two times as long as a year that needs no replacing,
+  or up to three if the balance comes back all day long. If the bank only ever reorders rows, the folder
+  is first stitched as it is. With 100 rows a day, some of them backdated, that can take minutes.
 
 ## Backdated rows
 A bank may date a purchase by the day it was made, but run the balance in the order of posting. The
@@ -112,6 +155,11 @@ doesn't crash, is only tested.
   that's written there and the profile's `negate`. Money out has the sign that most debits have in all
   the downloads that its profile reads, or on a tie, in its own file. Which sign it has if that ties
   too is only tested. So is that the other decimal mark and odd groups of digits are refused.
+- **Replacing.** Each row that was read is either kept for the history or replaced, never both. Once
+  the history is written, the report has a line with each replaced row's file and line. A row is only
+  replaced with `--settle`, within its download's last DAYS days, and by a download with a later date.
+  What's kept of a download is its first rows. A folder that's continuous without the option has
+  nothing replaced, so it gives the same history. The other proofs are about the rows that are kept.
 - **No row is lost or invented.** Each row of each download is a source of exactly one row of the
   history, with the same date, amount and balance. No two rows of one download are merged, so
   identical purchases all survive. Each row of the history is a copy of one that was read.
@@ -151,6 +199,9 @@ lists a row twice. One purchase that's refunded right away is enough to put a fo
   the report has a note.
 - Other kinds of contradiction, and which two rows are named. Also the warning to check for rows
   listed twice, where the bank changed a download's last rows.
+- Which rows `--settle` replaces, by which download, and that it replaces any. Also the row that `now`
+  names and the counts in the report's last line. The tests compare the choice with a slow model, and
+  generated daily downloads with their ledger.
 - Reading profiles.
 
 Balances can't reveal missing rows that add up to zero, or anything before the first row or after

@@ -1,5 +1,5 @@
 #!/bin/sh
-# Runs the built program on the README's example.
+# Runs the built program on the README's examples.
 set -eu
 
 example=$(dirname "$0")/../example
@@ -17,3 +17,18 @@ code=0
 [ "$code" = 1 ]
 diff expected out
 grep -qxF 'gap: 2026-02-02 to 2026-04-01: a download is missing, worth 450.00 net' err
+
+cat > expected <<'END'
+date,description,amount,balance,gap_before,sources
+2026-01-28,Client,500.00,1500.00,,jan.csv:2
+"2026-01-29","Rent","-900.00","600.00","","jan.csv:3 feb.csv:2"
+"2026-01-30","Fuel","-62.40","537.60","","feb.csv:3"
+"2026-01-30","Cafe","-4.50","533.10","","feb.csv:4"
+"2026-02-02","Fee","-5.00","528.10","","feb.csv:5"
+replaced: jan.csv:4 2026-01-30 "Cafe" -4.50: now feb.csv:4
+replaced: jan.csv:5 2026-01-30 "Fuel hold" -50.00: check, feb.csv has no row of that amount
+5 rows from 2 downloads, 2026-01-28 to 2026-02-02; 1 repeat merged; 2 rows replaced; no gaps
+END
+
+"$PROGRAM" "$example/unsettled" --profile "$example/bank.profile" --settle 3 > out 2> err
+cat out err | diff expected -
