@@ -1,25 +1,26 @@
 # Notes
 
 ## Open questions about the spec
-- With `--settle`, a purchase and its refund may be shared by two downloads that then list the day in
-  different orders. Replacing the fewest rows, as the ticket asks, can keep both copies of them, since
-  the balance comes back in between. The report then notes a row that may be listed twice. Should the
-  longer overlap win there, though it replaces more?
+- Where rows are backdated, one that's dated outside the period of `--from` and `--to` may be posted
+  between two that are in it. Leaving it out makes the written balances jump, though no download is
+  missing. To keep rule 3, that's reported as a gap with a cause of its own, and the exit code is 1.
+  Should that row be written instead? The balances would then add up, but it would be in two months'
+  histories, and could be booked twice.
 
 ## Rules that must always hold
 1. No row of a download is lost. Each is either a source of one row of the history or reported as
    replaced, never both. Two identical purchases within one download both survive, unless replaced.
 2. A row that several downloads share appears once, however each of them words it.
 3. Each balance equals the previous one plus the row's amount, to the cent, or a gap is reported
-   there. No gap is reported anywhere else.
+   there. No gap is reported anywhere else. That holds for a period's rows too, as they're written.
 4. No row is invented, altered or given another date, least of all to close a gap.
 5. A row that can't be read stops the command, with or without a header. It's never guessed at or
    silently left out.
 6. The downloads are never changed.
 7. If the downloads hold every row, each lists its rows in posting order or the reverse, no balance
-   comes up twice, and no row is backdated beyond README.md's limit, the history has each row once,
-   in posting order, with no gap. A download of several equal amounts may be read the wrong way if
-   no other vouches for it.
+   comes up twice, and no row is backdated beyond README.md's limit, the whole history has each row
+   once, in posting order, with no gap. A download of several equal amounts may be read the wrong
+   way if no other vouches for it.
 8. If two downloads can't both be right, as when a pending payment settled for another amount, the
    command names two of their rows and writes no history, unless one version was replaced.
 9. If the bank changed, reordered or redated the rows of the one day where two downloads meet, that
@@ -32,6 +33,12 @@
 12. A row is only replaced with `--settle DAYS`, within its download's last DAYS days, and by a newer
     download.
 13. A folder that's continuous without `--settle` gives the same history with it.
+14. Every row dated in the period of `--from` and `--to` is written once, and no other is. They're in
+    the whole history's order, with the same date, description, amount, balance and sources.
+15. A gap in the whole history is reported if any day between its two dates, those included, is in the
+    period, whichever date is the earlier. Its other gaps aren't reported or counted.
+16. The whole folder is read and joined whatever the period, so bad input or a disagreement on any date
+    stops the command.
 
 ## Other rules
 - A shared row keeps the wording of the download that starts earliest, or of the first by name.
@@ -72,6 +79,11 @@
   with the most shared rows just before it, then the nearest in date, then the first.
 - `now` may name a row that's replaced in turn, and has a line of its own.
 - What's left of a download whose tail was replaced stays in the order in which it was read.
+- A period's first row has the `gap_before` that it has in the whole history. Each later row's is
+  measured from the row that's written before it.
+- A gap that's made by leaving out rows dated outside the period is reported after the whole history's
+  gaps. Its amount is all that the balance jumps by, including any gap beside or among those rows,
+  which is reported too if it reaches the period. If the balance doesn't jump, there's no such gap.
 - Every row needs a date, an amount and a balance. Pending rows and totals need a `skip` setting.
 - Blank rows are ignored. So are lines above the header, but one that reads as a row is refused
   unless the profile skips it. A row with more cells than the header is refused, unless those are blank.
