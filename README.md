@@ -65,6 +65,8 @@ What's left is joined as usual, and may still have gaps or disagree. The limits 
   the same date, neither is newer.
 - **A missing refund** on the day where two downloads meet can look like a dropped hold. The purchase is
   then replaced, and no gap is reported.
+- **A purchase and its refund that the bank reordered may be listed twice,** since the fewest rows are
+  replaced. The report notes the day, and the exit code may be 0.
 - **Downloads whose dates don't overlap keep their gap.** The newer one's earliest date must be no later
   than the older one's latest.
 - **If the balance keeps coming back** around a join, most of all among backdated rows, it may take the

@@ -679,6 +679,30 @@ test "--settle says where each row of a reordered day went" with scenarios {
   expect_settled([("jan.csv", older), ("feb.csv", newer)], 1, 0, history, report)
 }
 
+test "--settle may list a reordered purchase and refund twice, and notes the day" with scenarios {
+  older = """
+    2026-01-30,Shop,-20.00,1480.00
+    2026-01-30,Refund,20.00,1500.00
+    2026-01-30,Cafe,-4.50,1495.50
+    """
+  newer = """
+    2026-01-30,Shop,-20.00,1480.00
+    2026-01-30,Cafe,-4.50,1475.50
+    2026-01-30,Refund,20.00,1495.50
+    2026-02-02,Rent,-900.00,595.50
+    """
+  with_tool(() => {
+    result = run_on(
+      [("jan.csv", "2026-01-29,Client,500.00,1500.00\n{older}"), ("feb.csv", newer)],
+      "--settle 3",
+    )
+    expect result.exit_code == 0
+    expect result.stdout.count("Shop") == 2 and result.stdout.count("Refund") == 2
+    expect result.stderr.contains("note: check 2026-01-30: ")
+    expect result.stderr.ends_with("; 1 row replaced; no gaps\n")
+  })
+}
+
 fn bare_join(dates: Str) -> Text {
   "note: downloads meet without overlapping at 1 join (widest: {dates}), "
     + "where missing rows that add up to zero wouldn't show"
