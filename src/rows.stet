@@ -20,6 +20,11 @@ pub fn Key.opening(self) -> Money { @balance - @amount }
 pub fn Key.follows(self, previous: Key) -> Bool { @opening() == previous.balance }
 pub fn Row.follows(self, previous: Row) -> Bool { @key().follows(previous.key()) }
 
+// Returns the net amount of whatever is missing between two rows, or none if they add up.
+pub fn missing_between(previous: Row, row: Row) -> Money? {
+  if row.follows(previous) { none } else { row.key().opening() - previous.balance }
+}
+
 // Returns, for each row, the net amount of whatever is missing just before it. That's none where
 // the balances add up.
 pub fn gaps_before(rows: [Row]) -> List<Money?> {
@@ -27,8 +32,7 @@ pub fn gaps_before(rows: [Row]) -> List<Money?> {
 
   var gaps = List<Money?>()
   for at, row in rows {
-    is_gap = at > 0 and not row.follows(rows[at - 1])
-    gaps.push(if is_gap { row.key().opening() - rows[at - 1].balance } else { none })
+    gaps.push(if at > 0 { missing_between(rows[at - 1], row) } else { none })
   }
 
   gaps

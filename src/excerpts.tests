@@ -1,0 +1,28 @@
+import ./samples { january, sample }
+
+fn days(from: Int, to: Int) -> Excerpt { Excerpt { from: january(from), to: january(to) } }
+
+test "both days are in the period, and either may be left open" {
+  all = sample("1 -1 99, 2 -1 98, 2 -1 97, 3 -1 96, 4 -1 95")
+  expect days(2, 3).indexes(all) == [1, 2, 3]
+  expect days(2, 2).indexes(all) == [1, 2]
+  expect days(5, 9).indexes(all) == []
+  expect Excerpt { from: january(3) }.indexes(all) == [3, 4]
+  expect Excerpt { to: january(2) }.indexes(all) == [0, 1, 2]
+  expect Excerpt {}.indexes(all) == [0, 1, 2, 3, 4]
+}
+
+test "a backdated row goes by its date, and keeps its place" {
+  all = sample("1 -1 99, 4 -1 98, 2 -1 97, 5 -1 96")
+  expect days(1, 3).indexes(all) == [0, 2]
+  expect days(2, 4).indexes(all) == [1, 2]
+}
+
+test "a gap counts if any of its days is in the period, whichever way its dates run" {
+  all = sample(each("10 -1 99, 14 -1 90", "14 -1 99, 10 -1 90"))
+  for period in [days(1, 10), days(14, 20), days(11, 13), days(1, 20), Excerpt {}] {
+    expect period.gaps(all) == [Gap { before: 0, after: 1, missing: -8.00 }]
+  }
+
+  expect days(1, 9).gaps(all) == [] and days(15, 20).gaps(all) == []
+}
