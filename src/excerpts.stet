@@ -9,6 +9,8 @@ pub data Excerpt { from: Date? = none, to: Date? = none }
 // The indexes of two rows of the whole history, and the net amount that's missing between them.
 pub data Gap { before: Int, after: Int, missing: Money }
 
+pub fn Gap.skips_rows(self) -> Bool { @after - 1 != @before }
+
 pub fn Excerpt.is_whole(self) -> Bool { @from is none and @to is none }
 
 // Whether any day between two dates is in the period. After a backdated row, `b` is the earlier.
@@ -27,13 +29,30 @@ pub fn Excerpt.indexes(self, all: [Row]) -> List<Int> {
   found
 }
 
-// Returns the gaps that reach into the period, whether or not the rows beside them are written.
-pub fn Excerpt.gaps(self, all: [Row]) -> List<Gap> {
+pub fn Excerpt.gaps(self, all: [Row]) -> List<Gap> { @gaps_reached(all) + @gaps_made(all) }
+
+// The history's gaps that reach into the period, whether or not the rows beside them are written.
+fn Excerpt.gaps_reached(self, all: [Row]) -> List<Gap> {
   var found = List<Gap>()
   for after in 1..all.size {
     before = after - 1
     missing = missing_between(all[before], all[after]) else continue
     if @meets(all[before].date, all[after].date) { found.push(Gap { before, after, missing }) }
+  }
+
+  found
+}
+
+// A row that's dated outside the period may be posted between two that are in it. Without that row,
+// the written balances don't add up.
+fn Excerpt.gaps_made(self, all: [Row]) -> List<Gap> {
+  written = @indexes(all)
+  var found = List<Gap>()
+  for index in 1..written.size {
+    (before, after) = (written[index - 1], written[index])
+    if after == before + 1 { continue }
+    missing = missing_between(all[before], all[after]) else continue
+    found.push(Gap { before, after, missing })
   }
 
   found

@@ -26,3 +26,21 @@ test "a gap counts if any of its days is in the period, whichever way its dates 
 
   expect days(1, 9).gaps(all) == [] and days(15, 20).gaps(all) == []
 }
+
+test "leaving out a row from the middle makes a gap, but not from either end" {
+  all = sample("1 -1 99, 4 -2 97, 2 -3 94, 5 -4 90")
+  expect days(1, 3).gaps(all) == [Gap { before: 0, after: 2, missing: -2.00 }]
+  expect days(4, 5).gaps(all) == [Gap { before: 1, after: 3, missing: -3.00 }]
+  expect days(2, 4).gaps(all) == []
+}
+
+test "leaving out rows that add up to zero makes no gap" {
+  expect days(4, 5).gaps(sample("4 -1 99, 2 -2 97, 3 2 99, 5 -4 95")) == []
+}
+
+test "a gap that's made covers any real one among the rows that are left out" {
+  expect days(4, 5).gaps(sample("4 -1 99, 2 -2 97, 3 2 89, 5 -4 85"))
+    == [Gap { before: 0, after: 3, missing: -10.00 }]
+  expect days(4, 5).gaps(sample("4 -1 99, 2 -2 97, 5 -4 83"))
+    == [Gap { before: 1, after: 2, missing: -10.00 }, Gap { before: 0, after: 2, missing: -12.00 }]
+}
