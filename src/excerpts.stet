@@ -1,10 +1,15 @@
 // The part of a history that's written, and the gaps that are reported with it.
 import time { Date }
 import ./money { Money }
-import ./rows { Row, missing_between }
+import ./rows { Row, missing_between, missing_cents }
 
 // The period to write, which includes both days. With neither, it's the whole history.
-pub data Excerpt { from: Date? = none, to: Date? = none }
+pub data Excerpt { from: Date? = none, to: Date? = none } where are_in_order(from, to)
+
+pub fn are_in_order(from: Date?, to: Date?) -> Bool {
+  (some(first), some(last)) = (from, to) else return true
+  first <= last
+}
 
 // The indexes of two rows of the whole history, and the net amount that's missing between them.
 pub data Gap { before: Int, after: Int, missing: Money }
@@ -21,6 +26,8 @@ fn Excerpt.meets(self, a: Date, b: Date) -> Bool {
 
 // Returns the indexes of the rows to write. Since dates can step back, they needn't be consecutive.
 pub fn Excerpt.indexes(self, all: [Row]) -> List<Int> {
+  claim result == @dated_within(all)
+
   var found = List<Int>()
   for at, row in all {
     if @meets(row.date, row.date) { found.push(at) }
@@ -29,7 +36,11 @@ pub fn Excerpt.indexes(self, all: [Row]) -> List<Int> {
   found
 }
 
-pub fn Excerpt.gaps(self, all: [Row]) -> List<Gap> { @gaps_reached(all) + @gaps_made(all) }
+pub fn Excerpt.gaps(self, all: [Row]) -> List<Gap> {
+  claim are_gaps_at(result, @breaks(all), all)
+
+  @gaps_reached(all) + @gaps_made(all)
+}
 
 // The history's gaps that reach into the period, whether or not the rows beside them are written.
 fn Excerpt.gaps_reached(self, all: [Row]) -> List<Gap> {
@@ -56,4 +67,46 @@ fn Excerpt.gaps_made(self, all: [Row]) -> List<Gap> {
   }
 
   found
+}
+
+pub spec fn Excerpt.has(self, day: Date) -> Bool {
+  (if @from is some(first) { first <= day }) and (if @to is some(last) { day <= last })
+}
+
+pub spec fn Excerpt.dated_within(self, all: [Row]) -> [Int] {
+  range_list(0, all.size).filter(at => all.get(at) is some(row) and @has(row.date))
+}
+
+// The pairs of rows that don't add up: neighbors in the whole history with a day of the period
+// between them, and then those that are only neighbors as they're written.
+pub spec fn Excerpt.breaks(self, all: [Row]) -> [(Int, Int)] {
+  @breaks_reached(all, all.size) + breaks_made(all, @dated_within(all), @dated_within(all).size)
+}
+
+spec fn Excerpt.breaks_reached(self, all: [Row], end: Int) -> [(Int, Int)] {
+  range_list(1, end)
+    .filter(at => missing_cents(all, at - 1, at) != 0 and @has_day_before(all, at))
+    .map(at => (at - 1, at))
+}
+
+spec fn Excerpt.has_day_before(self, all: [Row], at: Int) -> Bool {
+  (some(previous), some(row)) = (all.get(at - 1), all.get(at)) else return false
+  @has_day_between(previous.date, row.date)
+}
+
+spec fn Excerpt.has_day_between(self, a: Date, b: Date) -> Bool {
+  any day: Date { @has(day) and (a <= day <= b or b <= day <= a) }
+}
+
+spec fn breaks_made(all: [Row], written: [Int], end: Int) -> [(Int, Int)] {
+  range_list(1, end)
+    .map(index => (written.get(index - 1) else 0, written.get(index) else 0))
+    .filter(((before, after)) => after != before + 1 and missing_cents(all, before, after) != 0)
+}
+
+pub spec fn are_gaps_at(gaps: [Gap], breaks: [(Int, Int)], all: [Row]) -> Bool {
+  gaps.size == breaks.size and every index, gap in gaps {
+    (gap.before, gap.after) == breaks[index]
+      and gap.missing.units == missing_cents(all, gap.before, gap.after)
+  }
 }

@@ -1,8 +1,10 @@
-// stitch FOLDER --profile FILE [--out FILE] [--settle DAYS]
+// stitch FOLDER --profile FILE [--out FILE] [--settle DAYS] [--from DATE] [--to DATE]
 import cli
 import file_details
 import io
 import printf
+import time { Date }
+import ./excerpts { Excerpt }
 import ./folder
 import ./history { History }
 import ./replacing { Remains }
@@ -16,14 +18,20 @@ data Options {
   profile: cli.File,        // the file that names the downloads' columns
   out: cli.File?,           // where to save the history, in place of printing it
   settle: replacing.Days?,  // let a newer download replace rows of an older one's last DAYS days
-}
+  from: Date?,              // leave out the history before this day, written YYYY-MM-DD
+  to: Date?,                // leave out the history after this day, written YYYY-MM-DD
+} where excerpts.are_in_order(from, to), "--from can't be later than --to"
 
 Options is cli.Cli {
   folder as "FOLDER",
   profile as "-p --profile FILE",
   out as "-o --out FILE",
-  settle as "--settle DAYS"
+  settle as "--settle DAYS",
+  from as "--from DATE",
+  to as "--to DATE"
 }
+
+fn Options.excerpt(self) -> Excerpt { Excerpt { from: @from, to: @to } }
 
 table Outcome   | exit_code: u8 {
   continuous    | 0
@@ -55,7 +63,8 @@ fn run(options: Options) -> Outcome {
   claim never uses Stdout except [write]
   claim before write(_, _) { endangers_input returned false }
 
-  // What's written, just once, is the history of what remains of all the downloads that were read.
+  // What's written, just once, is the period's part of the history of what remains of all the
+  // downloads that were read.
   claim write.calls.size <= 1
   claim before write(_, text) {
     any folder.read(_, _) returned contents {
@@ -63,7 +72,7 @@ fn run(options: Options) -> Outcome {
         all == contents.downloads
           and days == options.settle
           and any stitch_remains(given) returned stitched {
-            given == remains and sheet.is_sheet_of(text, stitched)
+            given == remains and sheet.is_sheet_of(text, stitched, options.excerpt())
           }
       }
     }
@@ -73,8 +82,11 @@ fn run(options: Options) -> Outcome {
   claim (result is :continuous | :has_gaps) == (write returned _)
   claim if result is :continuous | :has_gaps {
     any stitch_remains(_) returned stitched {
-      (result is :continuous) == is_continuous(stitched.rows)
-        and any tell(lines) returned _ { report.is_report_of(lines, stitched) }
+      (result is :continuous) == (options.excerpt().breaks(stitched.rows).size == 0)
+        and (if options.excerpt().is_whole() {
+          (result is :continuous) == is_continuous(stitched.rows)
+        })
+        and any tell(lines) returned _ { report.is_report_of(lines, stitched, options.excerpt()) }
     }
   }
 
@@ -109,13 +121,14 @@ fn run(options: Options) -> Outcome {
     return :disagreement
   }
 
-  write(options.out?.path(), sheet.text(stitched, all)) catch e {
+  excerpt = options.excerpt()
+  write(options.out?.path(), sheet.text(stitched, all, excerpt)) catch e {
     return stop(:output_failed, "the history wasn't written: {e.unquoted()}")
   }
 
   tell(report.replacements(remains.replaced))
-  tell(report.findings(stitched, all, remains.replaced.size, remains.emptied))
-  if stitched.gap_count() == 0 { :continuous } else { :has_gaps }
+  tell(report.findings(stitched, all, remains.replaced.size, remains.emptied, excerpt))
+  if excerpt.gaps(stitched.rows).is_empty() { :continuous } else { :has_gaps }
 }
 
 // This has a name of its own for the claims above, since replacing rows takes some stitching too.

@@ -820,3 +820,113 @@ test "with --settle, downloads of the same latest date still disagree" with scen
     """
   expect_disagreement([("a.csv", morning), ("b.csv", evening)], 7)
 }
+
+const three_months: [(Str, Str)] = [
+  (
+    "jan.csv",
+    "2026-01-05,Client,1200.00,1700.00\n2026-01-31,Cafe,-4.50,1695.50\n2026-02-01,Rent,-900.00,795.50",
+  ),
+  ("feb.csv", newest_first),
+  ("may.csv", "2026-05-12,Client,250.00,891.00"),
+]
+
+const newest_first = """
+  2026-03-01,Rent,-900.00,191.00
+  2026-02-28,Cafe,-4.50,1091.00
+  2026-02-10,Client,300.00,1095.50
+  2026-02-01,RENT FEB,-900.00,795.50
+  """
+const gap_before_may = """
+  gap: 2026-03-01 to 2026-05-12: a download is missing, worth 450.00 net
+    the balance is 191.00 after feb.csv:2, but 641.00 before may.csv:2
+  """
+
+fn expect_period(files: [(Str, Str)], options: Str, exit_code: u8, history: Str, report: Str) {
+  lines = if history.is_empty() { "" } else { "{history}\n" }
+  with_tool(() => {
+    expect run_on(files, options) == CommandResult {
+      exit_code,
+      stdout: "date,description,amount,balance,gap_before,sources\n{lines}",
+      stderr: "{report}\n",
+    }
+  })
+}
+
+test "--from and --to write both their days, and ignore a gap elsewhere" with scenarios {
+  history = """
+    "2026-02-01","Rent","-900.00","795.50","","jan.csv:4 feb.csv:5"
+    2026-02-10,Client,300.00,1095.50,,feb.csv:4
+    "2026-02-28","Cafe","-4.50","1091.00","","feb.csv:3"
+    """
+  options = "--from 2026-02-01 --to 2026-02-28"
+  expect_period(three_months, options, 0, history, "3 of 7 rows written; no gaps")
+}
+
+test "--to may be given alone" with scenarios {
+  history = """
+    2026-01-05,Client,1200.00,1700.00,,jan.csv:2
+    "2026-01-31","Cafe","-4.50","1695.50","","jan.csv:3"
+    """
+  expect_period(three_months, "--to 2026-01-31", 0, history, "2 of 7 rows written; no gaps")
+}
+
+test "a gap before the period's first row is marked and reported" with scenarios {
+  history = "2026-05-12,Client,250.00,891.00,450.00,may.csv:2"
+  report = "{gap_before_may}\n1 of 7 rows written; 1 gap"
+  expect_period(three_months, "--from 2026-05-01", 1, history, report)
+}
+
+test "a gap after the period's last row is reported" with scenarios {
+  history = `"2026-03-01","Rent","-900.00","191.00","","feb.csv:2"`
+  report = "{gap_before_may}\n1 of 7 rows written; 1 gap"
+  expect_period(
+    three_months,
+    "--from 2026-03-01 --to {each("2026-03-31", "2026-03-01")}",
+    1,
+    history,
+    report,
+  )
+}
+
+test "a period with no rows gives just the header, and any gap that it's in" with scenarios {
+  report = "{gap_before_may}\n0 of 7 rows written; 1 gap"
+  expect_period(three_months, "--from 2026-04-01 --to 2026-04-30", 1, "", report)
+}
+
+test "a period beyond the history has no rows and no gaps" with scenarios {
+  options = each("--from 9999-12-31", "--to 0000-01-01")
+  expect_period(three_months, options, 0, "", "0 of 7 rows written; no gaps")
+}
+
+test "rows that are replaced outside the period are still reported" with scenarios {
+  newer = """
+    2026-01-29,Rent,-900.00,600.00
+    2026-01-30,Fuel,-62.40,537.60
+    2026-02-02,Client,100.00,637.60
+    """
+  report = """
+    replaced: jan.csv:4 2026-01-30 "Fuel hold" -50.00: check, feb.csv has no row of that amount
+    1 of 4 rows written; no gaps
+    """
+  history = "2026-02-02,Client,100.00,637.60,,feb.csv:4"
+  files = [("jan.csv", fuel_held), ("feb.csv", newer)]
+  expect_period(files, "--settle 3 --from 2026-02-01", 0, history, report)
+}
+
+test "a period's days are real ones, written YYYY-MM-DD" with scenarios {
+  option = each("--from", "--to")
+  date =
+    each("2026-02-30", "2026-2-1", "20260201", "01/02/2026", "2026-02-01T00:00", "+026-02-01", "")
+  with_tool(() => {
+    result = run_on(three_months, "{option} {date}")
+    expect result.exit_code == 2 and result.stdout == "" and result.stderr.contains(option)
+  })
+}
+
+test "--from can't be later than --to" with scenarios {
+  with_tool(() => {
+    result = run_on(three_months, "--from 2026-03-01 --to 2026-02-28")
+    expect result.exit_code == 2 and result.stdout == ""
+    expect result.stderr.contains("--from can't be later than --to")
+  })
+}

@@ -2,8 +2,8 @@
 import time
 import ./doubts
 import ./downloads { Download, Place }
+import ./excerpts { Excerpt, Gap }
 import ./history { History }
-import ./money { Money }
 import ./replacing { Replaced }
 import ./rows { Row, missing_cents }
 import ./sheet { location }
@@ -37,8 +37,9 @@ pub fn findings(
   all: [Download],
   replaced: Size = 0,
   emptied: Size = 0,
+  excerpt: Excerpt = Excerpt {},
 ) -> List<Text> {
-  claim is_report_of(result, stitched)
+  claim is_report_of(result, stitched, excerpt)
 
   var lines = List<Text>()
   if bare_join_note(stitched) is some(note) { lines.push(note) }
@@ -55,41 +56,48 @@ pub fn findings(
   }
 
   restarts = doubts.restarts(stitched)
-  for at, gap in stitched.gaps {
-    invariant are_headings(gap_headings(lines), breaks_before(at, stitched.rows), stitched.rows)
+  gaps = excerpt.gaps(stitched.rows)
+  for index, gap in gaps {
+    invariant are_headings(
+      gap_headings(lines),
+      excerpt.breaks(stitched.rows)[..index],
+      stitched.rows,
+    )
 
-    if gap is some(missing) {
-      lines.append(gap_lines(stitched, at, missing, restarts.get(at), all))
-    }
+    lines.append(gap_lines(stitched, gap, restarts.get(gap.after), all))
   }
 
-  prove stitched.gap_count() == breaks_before(stitched.rows.size, stitched.rows).size
-  lines + [summary(stitched, all, replaced, emptied)]
+  totals = if excerpt.is_whole() {
+    whole_totals(stitched, all, replaced, emptied)
+  } else {
+    excerpt_totals(stitched, excerpt)
+  }
+
+  lines + [summary(totals, gaps.size)]
 }
 
-// The lines that begin with "gap" are for just the rows that don't add up, in order. The last line
-// counts them.
-pub spec fn is_report_of(lines: [Text], stitched: History) -> Bool {
-  breaks = breaks_before(stitched.rows.size, stitched.rows)
+// The lines that begin with "gap" are for just the period's breaks, in order. The last line counts
+// them.
+pub spec fn is_report_of(lines: [Text], stitched: History, excerpt: Excerpt) -> Bool {
+  breaks = excerpt.breaks(stitched.rows)
   are_headings(gap_headings(lines), breaks, stitched.rows)
     and lines.last() is some(last)
     and counts_gaps(last, breaks.size)
 }
 
-spec fn breaks_before(end: Int, rows: [Row]) -> [Int] {
-  range_list(0, end).filter(at => missing_cents(rows, at) != 0)
-}
-
 spec fn gap_headings(lines: [Text]) -> [Text] { lines.filter(line => line.get(0) == 'g') }
 
-spec fn are_headings(lines: [Text], breaks: [Int], rows: [Row]) -> Bool {
-  lines.size == breaks.size and every index, line in lines { is_heading(line, rows, breaks[index]) }
+spec fn are_headings(lines: [Text], breaks: [(Int, Int)], rows: [Row]) -> Bool {
+  lines.size == breaks.size
+    and every index, line in lines { is_heading(line, rows, breaks[index].0, breaks[index].1) }
 }
 
-spec fn is_heading(line: [u8], rows: [Row], at: Int) -> Bool {
-  (some(previous), some(row)) = (rows.get(at - 1), rows.get(at)) else return false
+spec fn is_heading(line: [u8], rows: [Row], before: Int, after: Int) -> Bool {
+  (some(previous), some(row)) = (rows.get(before), rows.get(after)) else return false
   line.starts_with("gap: {previous.date} to {row.date}: ")
-    and line.ends_with(", worth ".bytes + fixed_point_text(missing_cents(rows, at), 2) + " net")
+    and line.ends_with(
+      ", worth ".bytes + fixed_point_text(missing_cents(rows, before, after), 2) + " net"
+    )
 }
 
 spec fn counts_gaps(line: [u8], count: Int) -> Bool {
@@ -104,42 +112,55 @@ spec fn counts_gaps(line: [u8], count: Int) -> Bool {
   )
 }
 
-fn summary(stitched: History, all: [Download], replaced: Size, emptied: Size) -> Text {
-  claim counts_gaps(result, stitched.gap_count()) and result.get(0) != 'g'
+fn summary(totals: Str, gaps: Size) -> Text {
+  claim counts_gaps(result, gaps) and if totals.get(0) != 'g' { result.get(0) != 'g' }
+
+  "{totals}; " + if gaps == 0 { "no gaps" } else { gaps.with_noun("gap") }
+}
+
+fn whole_totals(stitched: History, all: [Download], replaced: Size, emptied: Size) -> Text {
+  claim result.get(0) != 'g'
 
   size = stitched.rows.size
   repeats = all.sum(download => download.rows.size) - size
-  gaps = stitched.gap_count()
   dates = stitched.rows.map(row => row.date)
   (some(first), some(last)) = (dates.min(), dates.max()) else panic("a history has rows")
   "{size.with_noun("row")} from {(all.size + emptied).with_noun("download")}, "
     + "{first} to {last}; "
-    + "{repeats.with_noun("repeat")} merged; "
-    + (if replaced == 0 { "" } else { "{replaced.with_noun("row")} replaced; " })
-    + if gaps == 0 { "no gaps" } else { gaps.with_noun("gap") }
+    + "{repeats.with_noun("repeat")} merged"
+    + if replaced == 0 { "" } else { "; {replaced.with_noun("row")} replaced" }
 }
 
-fn gap_lines(
-  stitched: History,
-  at: Int,
-  missing: Money,
-  restart: Int?,
-  all: [Download],
-) -> List<Text> {
-  proved require missing.units == missing_cents(stitched.rows, at)
-  claim gap_headings(result) is [heading] and is_heading(heading, stitched.rows, at)
+fn excerpt_totals(stitched: History, excerpt: Excerpt) -> Text {
+  claim result.get(0) != 'g'
 
-  (before, after) = (stitched.sources[at - 1], stitched.sources[at])
-  (previous, row) = (stitched.rows[at - 1], stitched.rows[at])
+  written = excerpt.indexes(stitched.rows).size
+  "{written.with_commas()} of {stitched.rows.size.with_noun("row")} written"
+}
+
+fn gap_lines(stitched: History, gap: Gap, restart: Int?, all: [Download]) -> List<Text> {
+  proved require gap.missing.units == missing_cents(stitched.rows, gap.before, gap.after)
+  claim gap_headings(result) is [heading]
+    and is_heading(heading, stitched.rows, gap.before, gap.after)
+
+  (before, after) = (stitched.sources[gap.before], stitched.sources[gap.after])
+  (previous, row) = (stitched.rows[gap.before], stitched.rows[gap.after])
   is_within = share_a_download(before, after)
-  cause = if is_within { "rows are missing within a download" } else { "a download is missing" }
+  cause = if gap.skips_rows() {
+    "rows dated outside the period come between"
+  } else if is_within {
+    "rows are missing within a download"
+  } else {
+    "a download is missing"
+  }
+
   var lines: List<Text> = [
-    "gap: {previous.date} to {row.date}: {cause}, worth {missing} net",
+    "gap: {previous.date} to {row.date}: {cause}, worth {gap.missing} net",
     "  the balance is {previous.balance} after {location(before[0], all)}, "
       + "but {row.key().opening()} before {location(after[0], all)}",
   ]
 
-  if not is_within and restart is some(earlier) {
+  if not gap.skips_rows() and not is_within and restart is some(earlier) {
     lines.push(
       "  check for rows listed twice: the bank may have changed those from {location(stitched.sources[earlier][0], all)} on"
     )

@@ -52,9 +52,9 @@ pub spec fn are_gaps_of(gaps: [Money?], rows: [Row]) -> Bool {
   }
 }
 
-// What this row's balance has beyond the previous balance and its own amount.
-pub spec fn missing_cents(rows: [Row], at: Int) -> Int {
-  (some(previous), some(row)) = (rows.get(at - 1), rows.get(at)) else return 0
+// What the balance of the row `after` has beyond that of the row `before` and its own amount.
+pub spec fn missing_cents(rows: [Row], before: Int, after: Int) -> Int {
+  (some(previous), some(row)) = (rows.get(before), rows.get(after)) else return 0
   row.balance.units - previous.balance.units - row.amount.units
 }
 
