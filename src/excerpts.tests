@@ -1,4 +1,4 @@
-import ./samples { january, sample }
+import ./samples { figure, january, sample }
 
 fn days(from: Int, to: Int) -> Excerpt { Excerpt { from: january(from), to: january(to) } }
 
@@ -43,4 +43,40 @@ test "a gap that's made covers any real one among the rows that are left out" {
     == [Gap { before: 0, after: 3, missing: -10.00 }]
   expect days(4, 5).gaps(sample("4 -1 99, 2 -2 97, 5 -4 83"))
     == [Gap { before: 1, after: 2, missing: -10.00 }, Gap { before: 0, after: 2, missing: -12.00 }]
+}
+
+type Day = Int where 1 <= it <= 6
+type Small = Int where -1 <= it <= 1
+
+// With so few days and figures, dates step back and balances meet all the time.
+test "the gaps are those of a model that tries every two rows and every day" (
+  drawn: List<(Day, Small, Small)>,
+  a: Day,
+  b: Day,
+) {
+  all = drawn.map(((day, amount, balance)) => Row {
+    date: january(day),
+    description: "",
+    amount: figure("{amount}"),
+    balance: figure("{balance}"),
+    line: 0,
+  })
+
+  (first, last) = (min(a, b), max(a, b))
+  var reached = List<Gap>(), made = List<Gap>()
+  for after, row in all {
+    for before, previous in all[..after] {
+      gap = Gap { before, after, missing: row.balance - previous.balance - row.amount }
+      if gap.missing == 0 { continue }
+      dates = [previous.date, row.date].sorted()
+      if after == before + 1 {
+        if dates[0].through(dates[1]).any(date => first <= date.day <= last) { reached.push(gap) }
+      } else if dates.all(date => first <= date.day <= last)
+          and not all[before + 1..after].any(between => first <= between.date.day <= last) {
+        made.push(gap)
+      }
+    }
+  }
+
+  expect days(first, last).gaps(all) == reached + made
 }

@@ -930,3 +930,66 @@ test "--from can't be later than --to" with scenarios {
     expect result.stderr.contains("--from can't be later than --to")
   })
 }
+
+test "a period is given as YYYY-MM-DD whatever the profile's date format" with scenarios {
+  with_tool(() => {
+    write_file("profile", "{profile}date format = DD/MM/YYYY\n")
+    files = [("a.csv", "02/01/2026,Pay,5,105\n01/02/2026,Pay,7,112")]
+    expect run_on(files, "--from 2026-02-01").stdout.lines()[1..]
+      == ["2026-02-01,Pay,7.00,112.00,,a.csv:3"]
+    expect run_on(files, "--from 01/02/2026").exit_code == 2
+  })
+}
+
+test "bad input or a disagreement outside the period still stops the command" with scenarios {
+  (row, exit_code) = each(("2026-01-20,Rent,x,300", 2), ("2026-01-20,Rent,-700,300", 3))
+  with_tool(() => {
+    write_file("in/other.csv", "{header}{row}\n")
+    result = run_command("{command} --from 2026-02-01")
+    expect result.exit_code == exit_code and result == run_command(command)
+  })
+}
+
+test "notes on days outside the period stay, and --out saves the period" with scenarios {
+  with_tool(() => {
+    write_file("in/mar.csv", "{header}2026-03-01,Bus,-2,1083\n")
+    report = "{bare_join("2026-02-02 to 2026-03-01")}\n1 of 5 rows written; no gaps\n"
+    printed = run_command("{command} --to 2026-01-05")
+    expect printed.stdout.lines() == stitched_sheet.lines()[..2] and printed.stderr == report
+    expect run_command("{command} --to 2026-01-05 -o o.csv") == CommandResult { stderr: report }
+    expect read_file("o.csv") == printed.stdout
+  })
+}
+
+const backdated_over_month_end = """
+  2026-01-30,Client,500.00,1500.00
+  2026-02-02,Client,100.00,1600.00
+  2026-01-31,Refund,30.00,1630.00
+  2026-02-03,Client,200.00,1830.00
+  """
+
+test "a balance that jumps over a row of another month is reported" with scenarios {
+  history = """
+    2026-02-02,Client,100.00,1600.00,,a.csv:3
+    2026-02-03,Client,200.00,1830.00,30.00,a.csv:5
+    """
+  report = """
+    gap: 2026-02-02 to 2026-02-03: rows dated outside the period come between, worth 30.00 net
+      the balance is 1600.00 after a.csv:3, but 1630.00 before a.csv:5
+    2 of 4 rows written; 1 gap
+    """
+  expect_period([("a.csv", backdated_over_month_end)], "--from 2026-02-01", 1, history, report)
+}
+
+test "a backdated row is written in the month of its date" with scenarios {
+  history = """
+    2026-01-30,Client,500.00,1500.00,,a.csv:2
+    2026-01-31,Refund,30.00,1630.00,100.00,a.csv:4
+    """
+  report = """
+    gap: 2026-01-30 to 2026-01-31: rows dated outside the period come between, worth 100.00 net
+      the balance is 1500.00 after a.csv:2, but 1600.00 before a.csv:4
+    2 of 4 rows written; 1 gap
+    """
+  expect_period([("a.csv", backdated_over_month_end)], "--to 2026-01-31", 1, history, report)
+}
