@@ -5,6 +5,7 @@ import datetime
 import os
 import random
 import subprocess
+from decimal import Decimal
 
 
 def ledger(size, rows_per_day):
@@ -52,6 +53,29 @@ def check(folder, rows, parts, exit_code=0, has_one_order=True, seconds=120):
     assert stitched == rows if has_one_order else sorted(stitched) == sorted(rows), folder
 
 
+def check_periods(folder, periods):
+    """Compares each period with the whole history of a continuous folder."""
+    def run(*options):
+        result = subprocess.run([os.environ["PROGRAM"], folder, "-p", "profile", *options],
+                                capture_output=True, text=True, timeout=120)
+        return result, list(csv.DictReader(result.stdout.splitlines()))
+
+    _, whole = run()
+    for first, last in periods:
+        result, written = run("--from", first, "--to", last)
+        assert [{**row, "gap_before": ""} for row in written] == \
+            [row for row in whole if first <= row["date"] <= last], (first, last)
+        for previous, row in zip(written, written[1:]):
+            missing = Decimal(row["balance"]) - Decimal(previous["balance"]) - Decimal(row["amount"])
+            assert row["gap_before"] == (str(missing) if missing else ""), row
+
+        gaps = sum(row["gap_before"] != "" for row in written)
+        report = result.stderr.splitlines()
+        assert sum(line.startswith("gap:") for line in report) == gaps, (first, last)
+        assert report[-1].startswith(f"{len(written):,} of {len(whole):,} rows written; "), report[-1]
+        assert result.returncode == min(gaps, 1), (first, last)
+
+
 with open("profile", "w") as file:
     file.write("date = 1\namount = 2\nbalance = 3\n")
 
@@ -64,6 +88,7 @@ check("backdated-refunds", posted, cut_by_month(posted), has_one_order=False)
 
 posted = list(backdated([date, "7.00", f"{at * 7}.00"] for at, (date, _, _) in enumerate(years)))
 check("backdated-months", posted, cut_by_month(posted))
+check_periods("backdated-months", [("2004-02-01", "2004-02-29"), ("2000-02-01", "2099-12-31")])
 
 # Each payment is passed straight on, so every other row ends on a balance of zero.
 rng, balance, posted = random.Random(1), 0, []
