@@ -1,7 +1,9 @@
 // The part of a history that's written, and the gaps that are reported with it.
+part proofs/excerpts
+
 import time { Date }
 import ./money { Money }
-import ./rows { Row, missing_between, missing_cents }
+import ./rows { Row, is_continuous, missing_between, missing_cents }
 
 // The period to write, which includes both days. With neither, it's the whole history.
 pub data Excerpt { from: Date? = none, to: Date? = none } where are_in_order(from, to)
@@ -20,13 +22,21 @@ pub fn Excerpt.is_whole(self) -> Bool { @from is none and @to is none }
 
 // Whether any day between two dates is in the period. After a backdated row, `b` is the earlier.
 fn Excerpt.meets(self, a: Date, b: Date) -> Bool {
+  claim result == @has_day_between(a, b)
+
   (earlier, later) = if a <= b { (a, b) } else { (b, a) }
+  spec day = if @from is some(start) and earlier < start { start } else { earlier }
+  prove if @has(day) and day <= later { @has_day_between(a, b) }
   not (@from is some(first) and later < first) and not (@to is some(last) and earlier > last)
 }
 
 // Returns the indexes of the rows to write. Since dates can step back, they needn't be consecutive.
 pub fn Excerpt.indexes(self, all: [Row]) -> List<Int> {
   claim result == @dated_within(all)
+
+  // No row of the period is lost, repeated or moved, and none is in two periods that don't overlap.
+  claim every at, row in all { result.has(at) == @has(row.date) }
+  claim every index in 1..result.size { result[index - 1] < result[index] }
 
   var found = List<Int>()
   for at, row in all {
@@ -38,14 +48,31 @@ pub fn Excerpt.indexes(self, all: [Row]) -> List<Int> {
 
 pub fn Excerpt.gaps(self, all: [Row]) -> List<Gap> {
   claim are_gaps_at(result, @breaks(all), all)
+  claim if @is_whole() { result.is_empty() == is_continuous(all) } by {
+    whole_has_every_break(self, all)
+  }
+
+  // A written balance never jumps without a gap being reported there.
+  spec written = @dated_within(all)
+  claim every index in 1..written.size {
+    missing_cents(all, written[index - 1], written[index]) == 0 or any gap in result {
+      gap.before == written[index - 1] and gap.after == written[index]
+    }
+  } by {
+    jump_is_a_break(self, all, index)
+  }
 
   @gaps_reached(all) + @gaps_made(all)
 }
 
 // The history's gaps that reach into the period, whether or not the rows beside them are written.
 fn Excerpt.gaps_reached(self, all: [Row]) -> List<Gap> {
+  claim are_gaps_at(result, @breaks_reached(all, all.size), all)
+
   var found = List<Gap>()
   for after in 1..all.size {
+    invariant are_gaps_at(found, @breaks_reached(all, after), all)
+
     before = after - 1
     missing = missing_between(all[before], all[after]) else continue
     if @meets(all[before].date, all[after].date) { found.push(Gap { before, after, missing }) }
@@ -57,9 +84,13 @@ fn Excerpt.gaps_reached(self, all: [Row]) -> List<Gap> {
 // A row that's dated outside the period may be posted between two that are in it. Without that row,
 // the written balances don't add up.
 fn Excerpt.gaps_made(self, all: [Row]) -> List<Gap> {
+  claim are_gaps_at(result, breaks_made(all, @dated_within(all), @dated_within(all).size), all)
+
   written = @indexes(all)
   var found = List<Gap>()
   for index in 1..written.size {
+    invariant are_gaps_at(found, breaks_made(all, written, index), all)
+
     (before, after) = (written[index - 1], written[index])
     if after == before + 1 { continue }
     missing = missing_between(all[before], all[after]) else continue
