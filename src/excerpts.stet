@@ -25,8 +25,6 @@ fn Excerpt.meets(self, a: Date, b: Date) -> Bool {
   claim result == @has_day_between(a, b)
 
   (earlier, later) = if a <= b { (a, b) } else { (b, a) }
-  spec day = if @from is some(start) and earlier < start { start } else { earlier }
-  prove if @has(day) and day <= later { @has_day_between(a, b) }
   not (@from is some(first) and later < first) and not (@to is some(last) and earlier > last)
 }
 

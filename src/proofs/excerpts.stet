@@ -19,7 +19,6 @@ proof fn break_is_reached(excerpt: Excerpt, all: [Row], at: Int) {
   claim missing_cents(all, at - 1, at) == 0
     or excerpt.breaks_reached(all, all.size).has((at - 1, at))
 
-  prove excerpt.has_day_before(all, at)
   prove range_list(1, all.size)[at - 1] == at
 }
 
@@ -35,7 +34,5 @@ proof fn jump_is_a_break(excerpt: Excerpt, all: [Row], index: Int) {
     break_is_reached(excerpt, all, after)
   } else {
     prove range_list(1, written.size)[index - 1] == index
-    prove missing_cents(all, before, after) == 0
-      or breaks_made(all, written, written.size).has((before, after))
   }
 }
