@@ -4,7 +4,7 @@ Joins a folder of overlapping statement downloads into one history, and says whe
 missing. Overlaps are lined up by sequence, date, amount and running balance, never by description.
 So a reworded row appears once, and two identical purchases both survive.
 
-    stitch FOLDER --profile FILE [--out FILE] [--settle DAYS]
+    stitch FOLDER --profile FILE [--out FILE] [--settle DAYS] [--from DATE] [--to DATE]
 
 `stet build` builds it as tmp/main. To try the example:
 
@@ -25,11 +25,33 @@ seen. Keep one account in a folder.
 
 | Exit code | Meaning |
 |-|-|
-| 0 | The history is continuous. |
-| 1 | The history was written, and has gaps. |
+| 0 | The history was written, and no gap was reported. |
+| 1 | The history was written, and a gap was reported. |
 | 2 | An option, the profile or a download can't be used. Nothing was written. |
 | 3 | Two downloads contradict each other. Nothing was written. |
 | 4 | The history couldn't be written. |
+
+## One period
+`--from DATE` leaves out the history before that day, and `--to DATE` the history after it. Both days
+are in the period, and either option may be given alone. DATE is `YYYY-MM-DD`, whatever the profile's
+date format, and `--from` can't be later than `--to`.
+
+    $ tmp/main example/downloads --profile example/bank.profile --from 2026-01-01 --to 2026-01-31
+    date,description,amount,balance,gap_before,sources
+    2026-01-05,Client payment,1200.00,1700.00,,january.csv:2
+    "2026-01-30","POS 4411 CAFE","-4.50","1695.50","","january.csv:3 export.csv:6"
+    "2026-01-30","POS 4411 CAFE","-4.50","1691.00","","january.csv:4 export.csv:5"
+    3 of 5 rows written; no gaps
+
+- **The whole folder is still read and joined,** so bad input or a disagreement stops the command,
+  whatever its date. The report's notes and `replaced:` lines are about the whole folder too.
+- **A gap is reported if any day between its two dates, those included, is in the period,** even if
+  the rows beside it aren't written. So February and March both have the example's gap, and exit with 1.
+- **A period with no rows** gives just the header.
+- **A backdated row goes by its date,** so it's in just one month. But a row that's dated outside the
+  period may have been posted between two that are in it. The written balances then jump, so that's a
+  gap too, in `gap_before`, the report and the exit code. Its line says `rows dated outside the period
+  come between`, and doesn't mean that a download is missing.
 
 ## Rows that hadn't settled
 After you download, the bank may reorder that day's rows, settle a hold for another amount or drop it.
@@ -171,11 +193,16 @@ doesn't crash, is only tested.
   When the history turns it is only tested.
 - **Gaps.** Each balance equals the previous one plus the row's amount, or that row has a gap of
   exactly the difference. No other row has one.
-- **Output.** Apart from quotes, the sheet has one line for each row of the history, with its date,
-  description, amount, balance and `gap_before`. The report has the dates and net amount of each gap
-  and of no other, and counts them. Once the history is written, the exit code is 0 if it has no gap,
-  and 1 if it has. With 2 or 3, nothing was written. The header, the quoting, the `sources` column,
-  the rest of the report, printing the report and the file that `--out` saves are only tested.
+- **Periods.** Each row that's dated in the period is written once, in the whole history's order, and
+  no other is. A gap of the whole history is reported just if one of its days is in the period. If a
+  written balance doesn't add up from the line above, `gap_before` has the difference and a gap is
+  reported there. There are no other gaps. Reading `--from` and `--to` is only tested.
+- **Output.** Apart from quotes, the sheet has one line for each row of the period, with its date,
+  description, amount, balance and `gap_before`. The report has the dates and net amount of each of the
+  period's gaps and of no other, and counts them. Once the history is written, the exit code is 0 if
+  there's none, and 1 if there is. With no period, 0 means that the whole history is continuous. With
+  2 or 3, nothing was written. The header, the quoting, the `sources` column, the rest of the report,
+  printing the report and the file that `--out` saves are only tested.
 - **Files.** Only the step that writes the history can change a file, and it only runs once `--out`
   has been checked. That this check spots the profile, or a file in the folder, is only tested.
 

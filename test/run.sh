@@ -18,6 +18,12 @@ code=0
 diff expected out
 grep -qxF 'gap: 2026-02-02 to 2026-04-01: a download is missing, worth 450.00 net' err
 
+head -n 4 expected > january
+echo '3 of 5 rows written; no gaps' >> january
+"$PROGRAM" "$example/downloads" --profile "$example/bank.profile" \
+  --from 2026-01-01 --to 2026-01-31 > out 2> err
+cat out err | diff january -
+
 cat > expected <<'END'
 date,description,amount,balance,gap_before,sources
 2026-01-28,Client,500.00,1500.00,,jan.csv:2
