@@ -1,0 +1,115 @@
+# Reviews
+
+## 2027-01-07, at da0bf1a
+Five bugs, none of them in `--from` and `--to`.
+
+**Tried**
+- 28,000 generated small folders against their ledgers, with refunds, backdated rows and missing
+  downloads, and a random period of each history against a model. Also 16,000 pairs with `--settle`,
+  and 900 complete folders of up to 3,650 rows.
+- 30,000 generated files with odd column orders, separators, line endings and stray quotes.
+- Odd dates, amounts, descriptions and file names; files cut short, doubled or linked; the history
+  fed back in; `--out` through links, into the folder and onto a full disk.
+- The time for a year of up to 300 rows a day, with wrong signs, holds or a second account.
+
+### Bugs, worst first
+Unless it's shown, a file's header is `Date,Description,Amount,Balance`. The profile names the headings.
+
+**1. Two stray quotes make one invented row of a debit and a credit, with exit code 0.** It takes a
+text column between the debit and credit columns, which is unusual.
+
+    Date,Debit,Description,Credit,Balance
+    2026-01-09,1.00,Fee,,1000.00
+    2026-01-10,4.50,"Cafe,,995.50
+    2026-01-11,,Pipe 5",1200.00,2195.50
+    2026-01-12,5.00,Fee,,2190.50
+
+- Right: four rows, or exit code 2, as with the description before the debit. NOTES.md's rules 1, 4
+  and 5 say that no row is lost, invented or silently left out.
+- Got: three rows, "no gaps" and no note. The second is a credit of 1195.50 on 2026-01-10, which the
+  bank never listed. The balances still add up, so nothing gives it away.
+
+**2. Forgetting `negate` on a busy account with backdated rows takes over 8 minutes.** With the script
+below, `gen.py cards 50 30 30 sign` makes 12 monthly statements, 18,000 rows in all.
+
+- Right: the gaps or a disagreement in seconds. With `negate = amount` it takes 0.1 s, and with 20
+  rows a day and no `negate`, 0.4 s. README.md's only warning about time is for `--settle`.
+- Got: no answer when it was stopped after 480 s, having used 1.2 GB. At 100 rows a day, 2 GB.
+
+**3. Complete downloads that agree are refused, if a purchase is refunded and made again on the day
+where three of them meet.** No row is backdated.
+
+    a.csv  2026-01-28,Rent,-900.00,100.00
+           2026-01-29,Cafe,-4.50,95.50
+    b.csv  2026-01-29,Cafe,-4.50,95.50
+           2026-01-29,Refund,4.50,100.00
+    c.csv  2026-01-29,Cafe again,-4.50,95.50
+           2026-01-30,Fee,-5.00,90.50
+
+- Right: Rent, Cafe, Refund, Cafe again, Fee, with no gap. That holds all three files and adds up, so
+  they don't contradict each other. Telling these rows apart is what SPEC.md asks for.
+- Got: exit code 3, naming c.csv:3 and b.csv:3. It's the same with `--settle 3`, or with only the
+  refund in b.csv. Taking b.csv out, as the message suggests, loses the refund and the second
+  purchase, with exit code 0 and no note.
+
+**4. A download of a row and its backdated reversal is refused, though the other shows its order.**
+
+    a.csv  2026-01-16,Rent,-900.00,100.00
+           2026-01-18,Fee,-5.00,95.00
+    b.csv  2026-01-19,Deposit,25.00,120.00
+           2026-01-17,Returned,-25.00,95.00
+
+- Right: these four rows as listed, with no gap. README.md keeps date order "unless the other
+  downloads fit the file's own order better", and allows a miss only if balances repeat again and again.
+- Got: exit code 3, naming a.csv:3 and b.csv:3. It works with one more row in b.csv, or as one file.
+
+**5. Without `--settle`, refusing daily downloads that hadn't settled takes over 8 minutes.**
+`gen.py daily 100 30 1 hold` makes 360 downloads of the last 30 days, each ending on a hold.
+
+- Right: exit code 3 in seconds, with the message that suggests `--settle`. With `--settle 7` the
+  history takes 16 s, and at 30 rows a day the refusal takes 1 s. A comment in test/daily.py knows of
+  this, but README.md only warns of a bank that reorders rows, with `--settle`.
+- Got: no answer when it was stopped after 480 s.
+
+This is gen.py, for 2 and 5. Its profile is `date = 1`, `amount = 2` and `balance = 3`.
+
+```python
+import datetime, os, random, sys
+folder, per_day, span, step, kind = sys.argv[1], *map(int, sys.argv[2:5]), sys.argv[5]
+os.mkdir(folder); rng, balance, rows = random.Random(1), 10**7, []
+for day in range(360):
+    for _ in range(per_day):
+        cents = rng.randint(-90000, 90000); balance += cents
+        lag = rng.randint(1, 3) if rng.random() < 0.05 else 0
+        rows.append((datetime.date(2026, 1, 1) + datetime.timedelta(day - lag), cents, balance))
+for end in range(step, 361, step):
+    part = rows[max(end - span, 0) * per_day:end * per_day]
+    if kind == "sign": part = [(d, -c, b) for d, c, b in part]
+    if kind == "hold" and end < 360: d, c, b = part[-1]; part[-1] = (d, c - 7, b - 7)
+    with open(f"{folder}/{end:03}.csv", "w") as file:
+        file.writelines(f"{d},{c / 100:.2f},{b / 100:.2f}\n" for d, c, b in part)
+```
+
+### For the owner to decide
+These follow the ticket, README.md or NOTES.md, but could hurt. Each was tried, and exits with 0.
+
+- **A month that's only partly downloaded looks complete.** If the last download ends on February 1,
+  `--from 2026-02-01 --to 2026-02-28` says "1 of 3 rows written; no gaps". With a period, the last line
+  no longer gives the history's dates. Should a note say that the period runs past either end?
+- **A period can lack a row whose gap is dated outside it.** A row of February 1 is missing, between
+  one of January 29 and one backdated to January 30. `--from 2026-02-01` reports no gap.
+- **A missing download on a swept account can be hidden.** a.csv starts from 0.00 on January 5 and
+  ends on 70.00 on the 6th. c.csv runs from 0.00 to 0.00 on the 9th. The 9th is written before the 5th,
+  with "no gaps", though 70.00 is missing. The note on the join speaks only of rows that add up to zero.
+- **A missing refund can hide a second purchase with no note,** as in bug 3 without b.csv.
+- **`--settle` drops a real purchase if its refund is missing** where two downloads meet. Its
+  `replaced:` line does say `check`. It can also list a reordered purchase and refund twice, with a
+  note, which the owner has accepted.
+- **A lost row or a wrong figure can go unseen in a very short file.** With no header, these two lines
+  give only the first row: `2026-01-10,Shop,-4.50,995.50,"foo` and `2026-01-11,Nails 5",-4.50,991.00,`.
+  A lone row with an unquoted balance of `1,095.00` is read as 1.00, even under a header, if that has a
+  spare last column. A lone reversal in a `debit` column is read as money out.
+- **`skip = Total*` also skips a purchase at TOTAL WINE.** If it's the last row there's no gap, and the
+  note gives only its line number.
+
+The open question in NOTES.md, on a complete month that exits with 1, still stands.
