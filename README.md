@@ -165,74 +165,85 @@ A profile names the columns by their headings:
   section for those files.
 
 ## What's proved, and what isn't
-The proofs say that what's written is right. That good input isn't refused, and that the command
-doesn't crash, is only tested.
+The proofs are about the rows as they were read, and what's written from them. That good input isn't
+refused, that the command doesn't crash and how long it takes are only tested.
+
+Here "the history" is the whole history, before `--from` and `--to` choose a period of it. It's made
+of the rows that `--settle` didn't replace.
 
 **Proved**
 - **Reading.** Each file that a profile is for is read, unless it's hidden or is the profile. Each
   CSV record below the header is blank, is skipped by the profile, becomes one row or stops the
   command. No row has a filled cell beyond the header, or with no header, beyond both the profile's
-  columns and the shortest row. Decoding a file, choosing its profile, finding its header and columns,
-  splitting it into records, matching patterns and reading dates are only tested. So is refusing a row
-  that's above the header or between two stray quotes.
+  columns and the shortest row.
 - **Amounts.** A row's amount and balance are the digits of its cells, to the cent, with the sign
   that's written there and the profile's `negate`. Money out has the sign that most debits have in all
-  the downloads that its profile reads, or on a tie, in its own file. Which sign it has if that ties
-  too is only tested. So is that the other decimal mark and odd groups of digits are refused.
+  the downloads that its profile reads, or on a tie, in its own file.
 - **Replacing.** Each row that was read is either kept for the history or replaced, never both. Once
   the history is written, the report has a line with each replaced row's file and line. A row is only
   replaced with `--settle`, within its download's last DAYS days, and by a download with a later date.
-  What's kept of a download is its first rows. A folder that's continuous without the option has
-  nothing replaced, so it gives the same history. The other proofs are about the rows that are kept.
-- **No row is lost or invented.** Each row of each download is a source of exactly one row of the
-  history, with the same date, amount and balance. No two rows of one download are merged, so
-  identical purchases all survive. Each row of the history is a copy of one that was read.
-- **Order.** A download's rows stay in the order of its file or in date order, or in the reverse of
-  one of those. One that adds up from its top or its bottom, within the limit on backdating, is first
-  put in an order that adds up, unless its amounts are all equal and no other download vouches for it.
-  When the history turns it is only tested.
-- **Gaps.** Each balance equals the previous one plus the row's amount, or that row has a gap of
-  exactly the difference. No other row has one.
-- **Periods.** Each row that's dated in the period is written once, in the whole history's order, and
-  no other is. A gap of the whole history is reported just if one of its days is in the period. If a
-  written balance doesn't add up from the line above, `gap_before` has the difference and a gap is
-  reported there. There are no other gaps. Reading `--from` and `--to` is only tested.
-- **Output.** Apart from quotes, the sheet has one line for each row of the period, with its date,
-  description, amount, balance and `gap_before`. The report has the dates and net amount of each of the
-  period's gaps and of no other, and counts them. Once the history is written, the exit code is 0 if
-  there's none, and 1 if there is. With no period, 0 means that the whole history is continuous. With
-  2 or 3, nothing was written. The header, the quoting, the `sources` column, the rest of the report,
-  printing the report and the file that `--out` saves are only tested.
+  Only a download's end is cut off. A folder that has no gap without the option has nothing replaced,
+  so it gives the same history.
+- **No row that was read is lost, and none is invented.** Each is a source of exactly one row of the
+  history, with the same date, amount and balance. Identical purchases within one download all survive.
+  Each row of the history is a copy of one that was read.
+- **Order within a download.** Its rows stay in the order of its file or in date order, or in the
+  reverse of one of those. If they add up from the top or the bottom, within the limit on backdating,
+  the download is first read in an order that adds up. The exception is one of equal amounts that no
+  other vouches for. Joining may still change that order, and that it ends up right is only tested.
+- **Gaps.** Each balance of the history equals the previous one plus the row's amount, or that row has
+  a gap of exactly the difference. No other row has one.
+- **Periods.** Each row that's dated in the period is written once, in the history's order, and no
+  other is. A gap of the history is reported if one of its days is in the period. If a written balance
+  doesn't add up from the line above, `gap_before` has the difference and a gap is reported there. No
+  other gap is reported.
+- **Output.** Apart from quotes and apostrophes, the CSV has one line for each row of the period, with
+  its date, description, amount, balance and `gap_before`. The report has the dates and net amount of
+  each of the period's gaps, and counts them. Once the rows are written, the exit code is 1 if there's
+  such a gap, and 0 if not. With 2 or 3, nothing was written.
 - **Files.** Only the step that writes the history can change a file, and it only runs once `--out`
-  has been checked. That this check spots the profile, or a file in the folder, is only tested.
+  has been checked.
 
 **Checked on every run,** by checks that are proved to be enough. A history that fails isn't written.
-- No gap is reported just before a row that a download shows adding up from its previous row.
-- A date, amount and balance only come up again if one download has both rows, if the balance comes
-  back with no gap between them, or if neither is the first row or follows a gap.
+- The history has no gap just before a row that a download shows adding up from its previous row. A
+  period may have one there, where it leaves out a row.
+- Two rows of the history only have the same date, amount and balance if something shows that both
+  happened: one download has both, or no gap lies between them, or each adds up from the row before it.
 
 **Proved from those, if the account's balance never comes back to an earlier value** and no download
-lists a row twice. One purchase that's refunded right away is enough to put a folder outside this.
-- No row is listed twice, whatever is missing and however rows are backdated.
-- If the downloads hold every row and no gap is reported, the history has the bank's dates, amounts
-  and balances row for row, in posting order.
+lists a row twice. One refund that undoes the row before it, or one row of 0.00, is enough to put a
+folder outside this.
+- If the bank changed no row between downloads, no row is listed twice, whatever is missing and however
+  rows are backdated.
+- If the downloads also hold every row and the history has no gap, it has the bank's dates, amounts
+  and balances row for row, in posting order. For this, a period with no gap isn't enough.
 - If two downloads each go on from the same balance with a different row, as when a pending payment
-  settled for another amount, no history is written. Both have to show a row that ends on that
-  balance just before it, and their direction has to be beyond doubt.
+  settled for another amount, no history is written. Both have to show a row that ends on that balance
+  just before it, each has to be readable in only one order, and the two versions can't reach the same
+  balance again. Otherwise both versions may be written.
 
 **Only tested**
+- Reading the options and the profile.
+- Decoding a file, choosing its profile, finding its header and columns, splitting it into records,
+  matching patterns, and reading dates and descriptions. Also refusing a row that's above the header or
+  between two stray quotes, and an amount with the other decimal mark or odd groups of digits.
+- The sign of money out, if a file's own debits tie too.
 - That complete downloads give no gap and no disagreement, which takes filling breaks and keeping to
   the limit on backdating. The tests cut generated ledgers of up to 300,000 rows into downloads,
   with and without backdated rows.
+- The order of the downloads, where there's a gap or balances repeat.
 - Where balances repeat, that the longest overlap is taken, and that a shared row appears once or else
   the report has a note.
 - Other kinds of contradiction, and which two rows are named. Also the warning to check for rows
   listed twice, where the bank changed a download's last rows.
 - Which rows `--settle` replaces, by which download, and that it replaces any. Also the row that `now`
-  names and the counts in the report's last line. The tests compare the choice with a slow model, and
-  generated daily downloads with their ledger.
-- Reading profiles.
+  names. The tests compare the choice with a slow model, and generated daily downloads with their ledger.
+- The CSV's header, quoting and `sources` column, and the file that `--out` saves. Also that the check
+  on `--out` spots the profile, or a file in the folder.
+- Printing the report, and the rest of it: the notes, a gap's cause and the last line's counts of rows.
 
 Balances can't reveal missing rows that add up to zero, or anything before the first row or after
-the last. The report has a note for joins where that could matter. [NOTES.md](NOTES.md) has the
-finer rules.
+the last, even in a period that reaches there. The report has a note where two downloads meet with no
+row in common. But if they only seem to share one, as when a purchase was made again and its refund is
+missing, the two purchases are merged with no note. [NOTES.md](NOTES.md) has the finer rules, and
+[REVIEWS.md](REVIEWS.md) the bugs that reviews found.
