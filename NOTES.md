@@ -1,11 +1,7 @@
 # Notes
 
 ## Open questions about the spec
-- Where rows are backdated, one that's dated outside the period of `--from` and `--to` may be posted
-  between two that are in it. Leaving it out makes the written balances jump, though no download is
-  missing. To keep rule 3, that's reported as a gap with a cause of its own, and the exit code is 1.
-  Should that row be written instead? The balances would then add up, but it would be in two months'
-  histories, and could be booked twice.
+None.
 
 ## Rules that must always hold
 1. No row of a download is lost. Each is either a source of one row of the history or reported as
@@ -79,6 +75,8 @@
   with the most shared rows just before it, then the nearest in date, then the first.
 - `now` may name a row that's replaced in turn, and has a line of its own.
 - What's left of a download whose tail was replaced stays in the order in which it was read.
+- A row that's dated outside the period isn't written, even if it was posted between two that are in it,
+  since each row must be booked in just one month.
 - A period's first row has the `gap_before` that it has in the whole history. Each later row's is
   measured from the row that's written before it.
 - A gap that's made by leaving out rows dated outside the period is reported after the whole history's
