@@ -993,3 +993,74 @@ test "a backdated row is written in the month of its date" with scenarios {
     """
   expect_period([("a.csv", backdated_over_month_end)], "--to 2026-01-31", 1, history, report)
 }
+
+fn expect_refused(settings: Str, name: Str, text: Str, message: Str) {
+  with_tool(() => {
+    write_file("profile", settings)
+    write_file("d/{name}", "{text}\n")
+    expect run_command("d --profile profile") == refusal("{name}:{message}")
+  })
+}
+
+const two_formats = """
+  {signed}
+  [export*.csv]
+  date = Booked
+  description = Text
+  debit = Debit
+  credit = Credit
+  balance = Balance
+  date format = DD.MM.YYYY
+  decimal = comma
+  """
+
+test "rows of another format aren't taken for the letterhead" with scenarios {
+  text = """
+    Date,Text,Amount,Balance
+    2026-01-05,Client,1200.00,1700.00
+    2026-01-30,Cafe,-4.50,1695.50
+    Booked;Text;Debit;Credit;Balance
+    02.02.2026;Rent;900,00;;795,50
+    """
+  expect_refused(
+    two_formats,
+    "export.csv",
+    text,
+    "2: the row is above the header, which is on line 4",
+  )
+}
+
+test "nor are those of a format that isn't for the file's name" with scenarios {
+  text = """
+    Booked;Text;Debit;Credit;Balance
+    05.01.2026;Client;;1.200,00;1.700,00
+    Date,Text,Amount,Balance
+    2026-04-01,Rent,-900.00,341.00
+    """
+  expect_refused(two_formats, "all.csv", text, "2: the row is above the header, which is on line 3")
+}
+
+test "a letterhead may have dates and amounts" with scenarios {
+  export = """
+    Account 12345678
+    Period;01.02.2026;28.02.2026
+    Opening balance;01.02.2026;1.700,00
+
+    Booked;Text;Debit;Credit;Balance
+    02.02.2026;Rent;900,00;;800,00
+    """
+  history = """
+    2026-01-05,Client,1200.00,1700.00,,jan.csv:2
+    "2026-02-02","Rent","-900.00","800.00","","export.csv:6"
+    """
+  files = [("jan.csv", "{header}2026-01-05,Client,1200.00,1700.00"), ("export.csv", export)]
+  expect_read_as(two_formats, files, history)
+}
+
+test "a header that has lost its line break doesn't swallow the first row" with scenarios {
+  text = """
+    Date,Text,Amount,Balance,Memo2026-01-05,Client,1200.00,1700.00,ref 1
+    2026-01-06,Fee,-5.00,1695.00,ref 2
+    """
+  expect_refused(signed, "jan.csv", text, "1: a row has run together with this line")
+}
