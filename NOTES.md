@@ -10,8 +10,8 @@ None.
 3. Each balance equals the previous one plus the row's amount, to the cent, or a gap is reported
    there. No gap is reported anywhere else. That holds for a period's rows too, as they're written.
 4. No row is invented, altered or given another date, least of all to close a gap.
-5. A row that can't be read stops the command, with or without a header. It's never guessed at or
-   silently left out.
+5. Every row is read by itself, is skipped by the profile, or stops the command, with or without a
+   header. It's never guessed at or silently left out. README.md gives any damage that can't be seen.
 6. The downloads are never changed.
 7. If the downloads hold every row, each lists its rows in posting order or the reverse, no balance
    comes up twice, and no row is backdated beyond README.md's limit, the whole history has each row
@@ -83,8 +83,10 @@ None.
   gaps. Its amount is all that the balance jumps by, including any gap beside or among those rows,
   which is reported too if it reaches the period. If the balance doesn't jump, there's no such gap.
 - Every row needs a date, an amount and a balance. Pending rows and totals need a `skip` setting.
-- Blank rows are ignored. So are lines above the header, but one that reads as a row is refused
-  unless the profile skips it. A row with more cells than the header is refused, unless those are blank.
+- Blank rows are ignored. A row with more cells than the header is refused, unless those are blank.
+- Lines above the header are ignored, but the first that reads as a row in any of the profile's formats
+  is refused, unless that format or the file's own skips it. Below another format's header, it's enough
+  that a line has a date in that format's column, and reaches its balance column.
 - In a file with no header, blank cells at the end of a row count toward the shortest row's length.
 - A quoted cell may span lines, but not if its pieces include a date and two amounts. That's refused,
   since it's what two stray quotes make of two rows. In a skipped line, the header or the letterhead,

@@ -43,17 +43,17 @@ pub fn read(folder: Path, profile_path: Path) -> Contents {
     path: Path = "{folder}/{name}"
     if name.starts_with(".") { continue }
 
-    candidates = known.filter(profile => profile.covers(name))
+    is_covered = known.any(profile => profile.covers(name))
 
     // A link may lead out of the folder, or nowhere, so it's only followed if it's to be read.
-    can_follow = not candidates.is_empty() or not is_link(path)
+    can_follow = is_covered or not is_link(path)
     if can_follow and is_profile(folder, name, profile_path) { continue }
-    if candidates.is_empty() {
+    if not is_covered {
       files.notes.push("note: {name} wasn't read, since no profile is for that name")
     } else if is_subfolder(folder, name) {
       files.notes.push("note: {name} wasn't read, since it's a folder")
     } else {
-      files.add(name, read_text(path), candidates)
+      files.add(name, read_text(path), known)
     }
   }
 
@@ -124,10 +124,11 @@ spec fn is_made_of(download: Download, listed: [Row]) -> Bool {
     and if download.order_if_vouched is some(order) { is_way_to_read(order, listed) }
 }
 
-fn Files.add(edit self, name: Str, text: Str, candidates: [Profile]) {
+fn Files.add(edit self, name: Str, text: Str, known: [Profile]) {
   claim if succeeds { reading.read(text, _) returned _ }
 
-  listing = reading.read(text, candidates) catch mistake { fail bad_input(name, mistake) }
+  candidates = known.filter(profile => profile.covers(name))
+  listing = reading.read(text, candidates, known) catch mistake { fail bad_input(name, mistake) }
   if not listing.skipped_lines.is_empty() {
     lines = listing.skipped_lines.map(line => "{line}").join(", ")
     @notes.push(

@@ -16,7 +16,7 @@ pub data Layout {
   balance: Int,
 }
 
-const separators: List<csv.Separator> = [',', ';', '\t', '|']
+pub const separators: List<csv.Separator> = [',', ';', '\t', '|']
 
 // Uses the first profile whose headings are all in one row of the file. What's above that row is
 // the bank's letterhead.
@@ -43,7 +43,7 @@ fn in_order_of_trial(candidates: [Profile]) -> List<Profile> {
   ordered
 }
 
-fn is_numbered(profile: Profile) -> Bool {
+pub fn is_numbered(profile: Profile) -> Bool {
   profile.headings().all(heading => column_number(heading) is not none)
 }
 
@@ -74,16 +74,19 @@ fn column_number(heading: Str) -> Int? {
 // A description can mislead the guess at a separator, so it has to give some row a date and a
 // balance.
 fn without_header(text: Str, profile: Profile) -> Layout {
-  guess = laid_out(profile, csv.guess_separator(text), 0, none, heading => {
-    (column_number(heading) else panic("each one is a number")) - 1
-  })
-
+  guess = by_numbers(profile, csv.guess_separator(text))
   for separator in [guess.separator] + separators {
     layout = Layout { ..guess, separator }
     if layout.fits_a_row(text) { return layout }
   }
 
   guess
+}
+
+pub fn by_numbers(profile: Profile, separator: csv.Separator) -> Layout {
+  laid_out(profile, separator, 0, none, heading => {
+    (column_number(heading) else panic("each one is a number")) - 1
+  })
 }
 
 fn Layout.fits_a_row(self, text: Str) -> Bool {
@@ -105,20 +108,29 @@ fn Layout.fits_a_row(self, text: Str) -> Bool {
 
 fn under_header(text: Str, profile: Profile, separator: csv.Separator) -> Layout? {
   strict = strict_csv(text, separator)
-  headings = profile.headings()
   var reader = csv.reader(strict, separator)
 
   // Text that isn't CSV with this separator may well be with another.
   while reader.next() catch _ { false } {
-    cells = reader.row
-    if headings.all(heading => cells.any(cell => profiles.is_same_heading(cell, heading))) {
-      return laid_out(profile, separator, reader.line, cells.size, heading => {
-        only_column(cells, heading, reader.line)
-      })
-    }
+    if by_headings(profile, separator, reader.row, reader.line) is some(layout) { return layout }
   }
 
   none
+}
+
+// Returns none unless these cells have all of the profile's headings.
+pub fn by_headings(
+  profile: Profile,
+  separator: csv.Separator,
+  cells: [Text],
+  line: Int,
+) -> Layout? {
+  if not profile.headings()
+      .all(heading => cells.any(cell => profiles.is_same_heading(cell, heading))) {
+    return none
+  }
+
+  laid_out(profile, separator, line, cells.size, heading => only_column(cells, heading, line))
 }
 
 fn only_column(header: [Text], heading: Str, line: Int) -> Int {

@@ -1,4 +1,6 @@
 // Reads a download's rows through a profile.
+part hiding
+
 import csv
 import unicode
 import ./layouts { Layout }
@@ -8,7 +10,8 @@ import ./profiles { Mistake, Profile }
 
 data Record { cells: List<Text>, line: Int }
 
-pub fn read(text: Str, candidates: [Profile]) -> Listing {
+// `candidates` are for the file's name, and `known` has all of the profile's formats.
+pub fn read(text: Str, candidates: [Profile], known: [Profile]) -> Listing {
   claim if succeeds {
     any layouts.find(searched, _) returned layout {
       any read_records(source, separator) returned records {
@@ -22,7 +25,7 @@ pub fn read(text: Str, candidates: [Profile]) -> Listing {
 
   layout = layouts.find(text, candidates)
   records = read_records(text, layout.separator)
-  refuse_hidden_rows(records, layout)
+  refuse_hidden_rows(text, records, layout, known)
   listing_of(records, layout)
 }
 
@@ -175,46 +178,6 @@ fn Record.is_wider_than(self, width: Int) -> Bool {
   claim result == not @is_blank_from(width)
 
   @cells.size > width and not are_blank(@cells[width..])
-}
-
-// A row would be lost unseen if it were part of another record, or of the letterhead.
-fn refuse_hidden_rows(records: [Record], layout: Layout) {
-  for record in records {
-    if record.hides_a_row(layout) {
-      fail record.mistake("a quote isn't closed until a later row")
-    }
-
-    if record.line < layout.header_line
-        and not layout.profile.should_skip(record.cells)
-        and record.is_row(layout) {
-      fail record.mistake("the row is above the header, which is on line {layout.header_line}")
-    }
-  }
-}
-
-fn Record.is_row(self, layout: Layout) -> Bool {
-  _ = @row(layout) catch _ { return false }
-  true
-}
-
-// A stray quote in each of two rows makes one cell of all that's between them. That has a line
-// break, and one row's worth of cells. If the first of the two isn't a row, the cell may have less,
-// and the rest of the record makes it up.
-fn Record.hides_a_row(self, layout: Layout) -> Bool {
-  start = @cells.find_where(cell => spans_lines(cell)) else return false
-  if @cells.any(cell => spans_lines(cell) and holds_a_row(cell, layout)) { return true }
-
-  is_left_out = @line <= layout.header_line or layout.profile.should_skip(@cells)
-  is_left_out and holds_a_row(@cells[start..].join("\n"), layout)
-}
-
-fn spans_lines(cell: Str) -> Bool { cell.has('\n') or cell.has('\r') }
-
-fn holds_a_row(text: Str, layout: Layout) -> Bool {
-  lines = text.replace("\r", "\n")
-  pieces = lines.lines().flat_map(line => line.split(layout.separator).list())
-  pieces.any(piece => layout.profile.date_format.parse(piece.trim()) is not none)
-    and pieces.count(piece => money.parse(piece, layout.profile.decimal_mark) is not none) >= 2
 }
 
 fn Record.debit_and_credit(self, layout: Layout) -> (Figure?, Figure?) {

@@ -7,13 +7,16 @@ const split = "date = Date\ndebit = Out\ncredit = In\nbalance = Balance\n"
 // The file's rows, if it's the only one in its folder.
 fn Listing.alone(self) -> List<Row> { @rows([self]) }
 
-fn read_signed(body: Str, settings: Str = "") -> Listing {
-  read("Date,Text,Amount,Balance\n{body}", profiles.parse("{signed}{settings}"))
+fn read_by(text: Str, settings: Str) -> Listing {
+  known = profiles.parse(settings)
+  read(text, known, known)
 }
 
-fn read_split(body: Str) -> Text {
-  shown(read("Date,Out,In,Balance\n{body}", profiles.parse(split)).alone())
+fn read_signed(body: Str, settings: Str = "") -> Listing {
+  read_by("Date,Text,Amount,Balance\n{body}", "{signed}{settings}")
 }
+
+fn read_split(body: Str) -> Text { shown(read_by("Date,Out,In,Balance\n{body}", split).alone()) }
 
 test "quotes, parentheses, blank rows and trailing commas" {
   listing = read_signed(
@@ -26,8 +29,7 @@ test "quotes, parentheses, blank rows and trailing commas" {
 test "decimal commas, and a description in two columns" {
   profile = "{signed}description = More\ndecimal = comma\ndate format = DD.MM.YY"
   text = "Date;Text;Amount;Balance;More\n02.01.26;Miete;-1.200,00;34,5;Januar\n03.01.26;Bus;-2;32,5"
-  expect shown(read(text, profiles.parse(profile)).alone())
-    == "2 -1200 34.5 Miete Januar, 3 -2 32.5 Bus"
+  expect shown(read_by(text, profile).alone()) == "2 -1200 34.5 Miete Januar, 3 -2 32.5 Bus"
 }
 
 test "a debit is money out, whichever sign the bank gives it" {
@@ -97,8 +99,36 @@ test "a stray quote in a skipped line doesn't take the rows below with it" {
 
 test "a row above the header isn't taken for the letterhead, unless the profile skips it" {
   text = "2026-01-01,Brought forward,0,95\nDate,Text,Amount,Balance\n2026-01-02,bus,-2,93"
-  expect read(text, profiles.parse(signed)) fails Mistake { line: some(1), .. }
-  expect shown(read(text, profiles.parse("{signed}skip = Brought*")).alone()) == "2 -2 93 bus"
+  expect read_by(text, signed) fails Mistake { line: some(1), .. }
+  expect shown(read_by(text, "{signed}skip = Brought*").alone()) == "2 -2 93 bus"
+}
+
+test "that goes for a header of several lines too" {
+  text = "2026-01-01,tea,,-5,95\nDate,Text,\"Our\nnote\",Amount,Balance\n2026-01-02,bus,,-2,93"
+  expect refused_line(text, signed) == 1
+}
+
+const with_export = "{signed}skip = Brought*\n[x.csv]\ndate = Day\namount = Sum\nbalance = Left\n"
+
+test "a row under another format's header is named even if it's damaged" {
+  row = each(
+    "tea;2026-01-01;-5;",
+    "tea;2026-01-01;-5;1;095",
+    "tea;2026-01-01;\"-5;95",
+    "\"green\ntea\";2026-01-01;-5;95",
+  )
+  text = "Ref;Memo;Day;Sum;Left\n1;{row}\nDate,Text,Amount,Balance\n2026-01-02,bus,-2,93"
+  known = profiles.parse(with_export)
+  expect read(text.replace("\n", each("\n", "\r\n")), known[..1], known) fails Mistake {
+    line: some(2),
+    ..,
+  }
+}
+
+test "a line that the file's own profile skips isn't taken for a row of another format" {
+  text = "2026-01-01,Brought forward,0,95\nDate,Text,Amount,Balance\n2026-01-02,bus,-2,93"
+  listing = read_by(text, "{with_export}[y.csv]\ndate = 1\namount = 3\nbalance = 4")
+  expect shown(listing.alone()) == "2 -2 93 bus"
 }
 
 table Wording  | cell: Str {
@@ -113,7 +143,7 @@ test "wherever the header and stray quotes are, each line is read, skipped or re
   wordings = [each(Wording.all), each(Wording.all), each(Wording.all)]
   var lines = List.filled_by(3, at => "2026-01-01,{wordings[at].cell},-1,{99 - at}")
   lines.insert(each(0..=3), "Date,Text,Amount,Balance{each("", ",\"Memo")}")
-  listing = read(lines.join("\n"), profiles.parse("{signed}skip = Pending*")) catch _ { return }
+  listing = read_by(lines.join("\n"), "{signed}skip = Pending*") catch _ { return }
   for at, line in lines {
     expect listing.alone().any(row => row.line == at + 1)
       == (line.starts_with("2026") and not line.contains("Pending"))
@@ -146,7 +176,7 @@ test "split columns give the bank's amounts, unless most debits are reversals" (
   }
 
   if is_newest_first { (lines, amounts) = (lines.reversed(), amounts.reversed()) }
-  listing = read("Date,Out,In,Balance\n{lines.join("\n")}", profiles.parse(split))
+  listing = read_by("Date,Out,In,Balance\n{lines.join("\n")}", split)
   expect listing.alone().map(row => row.amount.units) == amounts.map(amount => 100 * amount)
 }
 
@@ -174,7 +204,7 @@ test "a damaged row is refused by its line, with or without a header" {
 
   var lines = List.filled(3, row.join(","))
   if has_header { lines.insert(0, names) }
-  expect read(lines.join("\n"), profiles.parse(settings)).raw_rows.size == 3
+  expect read_by(lines.join("\n"), settings).raw_rows.size == 3
 
   at = lines.size - each(2, 3)
   match each(Damage.all) {
@@ -186,7 +216,7 @@ test "a damaged row is refused by its line, with or without a header" {
 }
 
 fn refused_line(text: Str, settings: Str) -> Int? {
-  _ = read(text, profiles.parse(settings)) catch mistake { return mistake.line }
+  _ = read_by(text, settings) catch mistake { return mistake.line }
   none
 }
 
