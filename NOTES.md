@@ -86,7 +86,9 @@ None.
 - Blank rows are ignored. A row with more cells than the header is refused, unless those are blank.
 - Lines above the header are ignored, but the first that reads as a row in any of the profile's formats
   is refused, unless that format or the file's own skips it. Below another format's header, it's enough
-  that a line has a date in that format's column, and reaches its balance column.
+  that a line has a date and an amount in their columns, and reaches the balance's.
+- A header, or a skipped line that's wider than the rows, is refused if a part of it has a row's date and
+  amount in their columns, unless the profile skips that part. That's what a lost line break leaves.
 - In a file with no header, blank cells at the end of a row count toward the shortest row's length.
 - A quoted cell may span lines, but not if its pieces include a date and two amounts. That's refused,
   since it's what two stray quotes make of two rows. In a skipped line, the header or the letterhead,

@@ -1,8 +1,16 @@
 // Finds rows that would be lost unseen, as part of another record or of the letterhead.
 part of reading
 
+const run_together = "a row has run together with this line"
+
 fn refuse_hidden_rows(text: Str, records: [Record], layout: Layout, formats: [Profile]) {
-  var found = records.filter_map(record => record.damage(layout))
+  width = layout.width else width_of(
+    records.filter(
+      record => not are_blank(record.cells) and not layout.profile.should_skip(record.cells)
+    ),
+    layout,
+  )
+  var found = records.filter_map(record => record.damage(layout, width))
 
   // What the file's own profile skips stays skipped, whichever format could read it.
   skipped = records
@@ -15,10 +23,13 @@ fn refuse_hidden_rows(text: Str, records: [Record], layout: Layout, formats: [Pr
   if found.min_by(mistake => mistake.line else 0) is some(first) { fail first }
 }
 
-fn Record.damage(self, layout: Layout) -> Mistake? {
+fn Record.damage(self, layout: Layout, width: Int) -> Mistake? {
   if @hides_a_row(layout) { return @mistake("a quote isn't closed until a later row") }
 
-  none
+  // Two rows on one line are too wide to be read, but the header and a skipped line aren't read.
+  is_suspect = @line == layout.header_line
+    or (@line > layout.header_line and @is_wider_than(width) and layout.profile.should_skip(@cells))
+  if is_suspect and @has_swallowed_a_row(layout) { @mistake(run_together) } else { none }
 }
 
 // The file down to the end of its header, which may span lines.
@@ -35,7 +46,10 @@ fn rows_above(head: Str, header_line: Int, formats: [Profile]) -> List<Mistake> 
     for layout in formats.flat_map(profile => layouts_in(records, profile, separator)) {
       for record in records {
         if record.is_stray_row(layout) {
-          found.push(record.mistake("the row is above the header, which is on line {header_line}"))
+          above = "the row is above the header, which is on line {header_line}"
+          found.push(record.mistake(if record.line < header_line { above } else { run_together }))
+        } else if record.line == layout.header_line and record.has_swallowed_a_row(layout) {
+          found.push(record.mistake(run_together))
         }
       }
     }
@@ -68,12 +82,10 @@ fn layouts_in(records: [Record], profile: Profile, separator: csv.Separator) -> 
   records.filter_map(record => layouts.by_headings(profile, separator, record.cells, record.line))
 }
 
-// Below its own header, a date is enough to tell even a damaged row from the next letterhead.
+// Below its own header, it takes less to tell a row from the next export's letterhead.
 fn Record.is_stray_row(self, layout: Layout) -> Bool {
-  is_below_header = 0 < layout.header_line < @line
-  not layout.profile.should_skip(@cells)
-    and (@is_row(layout)
-      or (is_below_header and @cells.size > layout.balance and @has_date(layout)))
+  is_row = if 0 < layout.header_line < @line { @could_be_row(layout) } else { @is_row(layout) }
+  is_row and not layout.profile.should_skip(@cells)
 }
 
 fn Record.has_date(self, layout: Layout) -> Bool {
@@ -83,6 +95,47 @@ fn Record.has_date(self, layout: Layout) -> Bool {
 fn Record.is_row(self, layout: Layout) -> Bool {
   _ = @row(layout) catch _ { return false }
   true
+}
+
+// It has a date and an amount in their columns. Its balance may be blank, as a pending row's is.
+fn Record.could_be_row(self, layout: Layout) -> Bool {
+  @cells.size > layout.balance and @has_date(layout) and @has_amount(layout)
+}
+
+fn Record.has_amount(self, layout: Layout) -> Bool {
+  (debit, credit) = @debit_and_credit(layout) catch _ { return false }
+  debit is not none or credit is not none
+}
+
+// A lost line break makes one cell of a line's last and the next line's first.
+fn Record.has_swallowed_a_row(self, layout: Layout) -> Bool {
+  last_filled = @cells.find_last_where(cell => not cell.is_blank()) else return false
+  var starts_with_row = false
+  for column in 1..=last_filled {
+    cell = @cells[column].replace("\"", "")
+    for at in unicode.char_indices(cell).map(((start, _)) => start) + [cell.size] {
+      first = Record { ..self, cells: @cells[..column] + [Text(cell[..at])] }
+      second = Record { ..self, cells: [Text(cell[at..])] + @cells[column + 1..] }
+      if first.would_be_lost(layout) { starts_with_row = true }
+      if second.would_be_lost(layout) or (starts_with_row and second.could_be_line(layout)) {
+        return true
+      }
+    }
+  }
+
+  false
+}
+
+fn Record.would_be_lost(self, layout: Layout) -> Bool {
+  @could_be_row(layout) and not layout.profile.should_skip(@cells)
+}
+
+// A skipped row may well have more cells than the others, such as a status. With no header to say
+// how many, it takes a date to tell those from a second line.
+fn Record.could_be_line(self, layout: Layout) -> Bool {
+  (@has_amount(layout)
+      or money.parse(@cell(layout.balance), layout.profile.decimal_mark) is not none)
+    and (layout.width is not none or @has_date(layout))
 }
 
 // A stray quote in each of two rows makes one cell of all that's between them. That has a line

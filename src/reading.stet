@@ -167,11 +167,14 @@ fn Record.row(self, layout: Layout) -> RawRow {
 fn refuse_wide_rows(records: [Record], layout: Layout) {
   claim if succeeds and layout.width is none { fit_columns(records, layout) }
 
-  shortest = records.map(record => record.cells.size).min() else return
-  width = max(shortest, layout.last_column() + 1)
+  width = width_of(records, layout)
   if records.first_where(record => record.is_wider_than(width)) is some(record) {
     fail record.mistake("the row has more cells than the file's shortest row")
   }
+}
+
+fn width_of(records: [Record], layout: Layout) -> Int {
+  max(records.map(record => record.cells.size).min() else 0, layout.last_column() + 1)
 }
 
 fn Record.is_wider_than(self, width: Int) -> Bool {

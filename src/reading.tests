@@ -110,6 +110,13 @@ test "that goes for a header of several lines too" {
 
 const with_export = "{signed}skip = Brought*\n[x.csv]\ndate = Day\namount = Sum\nbalance = Left\n"
 
+// The section isn't for the file's name.
+fn refused_above(text: Str) -> Int? {
+  known = profiles.parse(with_export)
+  _ = read(text, known[..1], known) catch mistake { return mistake.line }
+  none
+}
+
 test "a row under another format's header is named even if it's damaged" {
   row = each(
     "tea;2026-01-01;-5;",
@@ -118,11 +125,7 @@ test "a row under another format's header is named even if it's damaged" {
     "\"green\ntea\";2026-01-01;-5;95",
   )
   text = "Ref;Memo;Day;Sum;Left\n1;{row}\nDate,Text,Amount,Balance\n2026-01-02,bus,-2,93"
-  known = profiles.parse(with_export)
-  expect read(text.replace("\n", each("\n", "\r\n")), known[..1], known) fails Mistake {
-    line: some(2),
-    ..,
-  }
+  expect refused_above(text.replace("\n", each("\n", "\r\n"))) == 2
 }
 
 test "a line that the file's own profile skips isn't taken for a row of another format" {
@@ -228,4 +231,44 @@ test "with no header, it's a short line that isn't a row that's named, and not t
 test "with no header, a blank last cell makes a row as long as the others" {
   text = "2026-01-01,-5,95,\n2026-01-02,-5,90,ref 2"
   expect refused_line(text, "date = 1\namount = 2\nbalance = 3") is none
+}
+
+test "a header swallows no row, however the two are written" {
+  (header, row) = each(
+    ("Date,Text,Amount,Balance,", "2026-01-01,tea,-5,95,"),
+    ("Date,Text,Amount,Balance,Memo", "2026-01-01,pending,-5,,ref"),
+    ("Date,Text,Amount,Balance,Réf 2", "2026-01-01 10:30,tea,-5,95"),
+    ("Date,Text,Amount,Balance,Memo", "\"2026-01-01\",\"tea\",\"-5\",\"1,095\",\"\""),
+    ("\"Date\",\"Text\",\"Amount\",\"Balance\",\"Memo\"", "\"2026-01-01\",\"tea\",\"-5\",\"95\""),
+    ("Ref,Date,Text,Amount,Balance", ",2026-01-01,tea,-5,95"),
+  )
+  expect refused_line("Account 12\n{header}{row}", signed) == 2
+}
+
+test "nor does the header of an export that's pasted above, and no row runs into the next header" {
+  (text, line) = each(
+    ("Day;Sum;Left;Memo2026-01-01;-5;95;tea\nDate,Text,Amount,Balance", 1),
+    ("Day,Sum,Left\n2026-01-01,-5,95Ref,Date,Text,Amount,Balance", 2),
+  )
+  expect refused_above(text) == line
+}
+
+test "a header may have a date and numbers after its headings" {
+  text = "Date,Text,Amount,Balance,12345678,2026,Made on 2026-01-31\n2026-01-01,tea,-5,95"
+  expect refused_line(text, signed) is none
+}
+
+test "a skipped line may have more cells than the rows" {
+  (header, settings) = each(
+    ("Date,Amount,Balance\n", "date = Date\namount = Amount\nbalance = Balance"),
+    ("", "date = 1\namount = 2\nbalance = 3"),
+  )
+  more = if header == "" { each("Pending", "12345,Pending") } else { "Pending" }
+  text = "{header}2026-01-01,-5,95\n2026-01-02,-5,90,{more}"
+  expect refused_line(text, "{settings}\nskip = Pending") is none
+}
+
+test "a skipped line doesn't take the row before it along, even if that breaks a quoted cell" {
+  text = "Balance,Amount,Text,Date\n95,-5,tea,2026-01-01{each("1095", "\"1,095\"")},,Closing,"
+  expect refused_line(text, "{signed}skip = Closing") == 2
 }
