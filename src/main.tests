@@ -1064,3 +1064,14 @@ test "a header that has lost its line break doesn't swallow the first row" with 
     """
   expect_refused(signed, "jan.csv", text, "1: a row has run together with this line")
 }
+
+test "two stray quotes don't make one credit of a debit and a credit" with scenarios {
+  text = """
+    Date,Out,Text,In,Balance
+    2026-01-09,1.00,Fee,,1000.00
+    2026-01-10,4.50,"Cafe,,995.50
+    2026-01-11,,Pipe 5",1200.00,2195.50
+    2026-01-12,5.00,Fee,,2190.50
+    """
+  expect_refused(split, "jan.csv", text, "3: a quote isn't closed until a later row")
+}
