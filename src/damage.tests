@@ -148,3 +148,52 @@ test "a lost line break is refused, unless every row is still read" (seed: u64) 
     }
   }
 }
+
+fn Entry.with_text(self, column: Column, text: Str) -> Entry {
+  if column is :memo { Entry { ..self, memo: text } } else { Entry { ..self, description: text } }
+}
+
+fn Format.any_text_column(self, edit rng: Rng) -> Column {
+  if @columns.has(:memo) and rng.chance(0.5) { :memo } else { :description }
+}
+
+test "two stray quotes are refused where the first is, whatever the order of the columns" (
+  seed: u64,
+) {
+  var rng = random.new(seed)
+  for _ in 0..5 * tries {
+    format = any_format(edit rng, if rng.chance(0.7) { "The" } else { none })
+    var entries = any_entries(edit rng, 4)
+    opens = rng.below(3)
+    closes = min(opens + rng.between(1, 2), 3)
+
+    // One of the two may be pending, or have the separator in its text.
+    var texts: List<Text> = ["Cafe", "Pipe 5"]
+    match rng.below(4) {
+      0 => entries[if rng.chance(0.5) { opens } else { closes }].balance = none
+      1 => texts[rng.below(2)].add("{format.separator} Ltd")
+      else => {}
+    }
+
+    entries[opens] = entries[opens].with_text(format.any_text_column(edit rng), "\"{texts[0]}")
+    entries[closes] = entries[closes].with_text(format.any_text_column(edit rng), "{texts[1]}\"")
+    expect outcome(format.settings(), format.lines(entries))
+      == :refused(format.header().size + opens + 1)
+  }
+}
+
+test "a description of several lines is read, whatever the order of the columns" (seed: u64) {
+  var rng = random.new(seed)
+  for _ in 0..tries {
+    format = any_format(edit rng, "The")
+    date = if format.is_european { "05.01.2026" } else { "2026-01-05" }
+    text = [
+      "Invoice,12\n{date}",
+      "{date}\nInvoice,12",
+      "Smith, J\n12 High St, Hill, Town, County, Land, Earth",
+    ][rng.below(3)]
+    var entries = any_entries(edit rng, 2)
+    entries[0].description = "\"{text.replace(",", format.separator)}\""
+    expect outcome(format.settings(), format.lines(entries)) == all_read(entries)
+  }
+}
