@@ -90,9 +90,10 @@ None.
 - A header, or a skipped line that's wider than the rows, is refused if a part of it has a row's date and
   amount in their columns, unless the profile skips that part. That's what a lost line break leaves.
 - In a file with no header, blank cells at the end of a row count toward the shortest row's length.
-- A quoted cell may span lines, but not if its pieces include a date and two amounts. That's refused,
-  since it's what two stray quotes make of two rows. In a skipped line, the header or the letterhead,
-  the cells after it count too.
+- A quoted cell may span lines, but not if its pieces include a date and two amounts. In a skipped line,
+  the header or the letterhead, the cells after it count too. Nor may it if, without its quotes, two of
+  the lines could be rows or skipped lines by themselves. That's what two stray quotes make of two rows,
+  and it's refused by the line where the quote opens.
 - A debit that several downloads share counts in each of them toward the sign that means money out.
   Debits of zero and skipped lines don't count. If a profile's debits tie, it's the sign that most have
   in each file. If those tie too, it's the sign that leaves the file fewer gaps, or else positive. A

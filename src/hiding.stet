@@ -1,6 +1,7 @@
 // Finds rows that would be lost unseen, as part of another record or of the letterhead.
 part of reading
 
+const stray_quote = "a quote isn't closed until a later row"
 const run_together = "a row has run together with this line"
 
 fn refuse_hidden_rows(text: Str, records: [Record], layout: Layout, formats: [Profile]) {
@@ -24,7 +25,7 @@ fn refuse_hidden_rows(text: Str, records: [Record], layout: Layout, formats: [Pr
 }
 
 fn Record.damage(self, layout: Layout, width: Int) -> Mistake? {
-  if @hides_a_row(layout) { return @mistake("a quote isn't closed until a later row") }
+  if @hides_a_row(layout) { return @mistake(stray_quote) }
 
   // Two rows on one line are too wide to be read, but the header and a skipped line aren't read.
   is_suspect = @line == layout.header_line
@@ -88,25 +89,6 @@ fn Record.is_stray_row(self, layout: Layout) -> Bool {
   is_row and not layout.profile.should_skip(@cells)
 }
 
-fn Record.has_date(self, layout: Layout) -> Bool {
-  layout.profile.date_format.parse(@cell(layout.date)) is not none
-}
-
-fn Record.is_row(self, layout: Layout) -> Bool {
-  _ = @row(layout) catch _ { return false }
-  true
-}
-
-// It has a date and an amount in their columns. Its balance may be blank, as a pending row's is.
-fn Record.could_be_row(self, layout: Layout) -> Bool {
-  @cells.size > layout.balance and @has_date(layout) and @has_amount(layout)
-}
-
-fn Record.has_amount(self, layout: Layout) -> Bool {
-  (debit, credit) = @debit_and_credit(layout) catch _ { return false }
-  debit is not none or credit is not none
-}
-
 // A lost line break makes one cell of a line's last and the next line's first.
 fn Record.has_swallowed_a_row(self, layout: Layout) -> Bool {
   last_filled = @cells.find_last_where(cell => not cell.is_blank()) else return false
@@ -133,27 +115,79 @@ fn Record.would_be_lost(self, layout: Layout) -> Bool {
 // A skipped row may well have more cells than the others, such as a status. With no header to say
 // how many, it takes a date to tell those from a second line.
 fn Record.could_be_line(self, layout: Layout) -> Bool {
-  (@has_amount(layout)
-      or money.parse(@cell(layout.balance), layout.profile.decimal_mark) is not none)
-    and (layout.width is not none or @has_date(layout))
+  (@has_amount(layout) or @has_balance(layout)) and (layout.width is not none or @has_date(layout))
 }
 
-// A stray quote in each of two rows makes one cell of all that's between them. That has a line
-// break, and one row's worth of cells. If the first of the two isn't a row, the cell may have less,
-// and the rest of the record makes it up.
+// A stray quote in each of two rows makes one cell of all that's between them. How much of a row
+// that cell holds depends on the order of the columns, so the record's lines are also taken apart.
+// If the first of the two isn't a row, the rest of the record makes up what the cell lacks.
 fn Record.hides_a_row(self, layout: Layout) -> Bool {
   start = @cells.find_where(cell => spans_lines(cell)) else return false
   if @cells.any(cell => spans_lines(cell) and holds_a_row(cell, layout)) { return true }
+  if @lines(layout.separator).count(line => line.can_stand_alone(layout)) > 1 { return true }
 
   is_left_out = @line <= layout.header_line or layout.profile.should_skip(@cells)
   is_left_out and holds_a_row(@cells[start..].join("\n"), layout)
+}
+
+// The record's lines, as they'd be read without the quotes that join them.
+fn Record.lines(self, separator: csv.Separator) -> List<Record> {
+  var lines: List<Record> = [Record { cells: [], line: @line }]
+  for cell in @cells {
+    for at, part in cell.replace("\r", "\n").split('\n').list() {
+      if at > 0 { lines.push(Record { cells: [], line: @line }) }
+      lines[lines.size - 1].cells.append(
+        if spans_lines(cell) { pieces_of(part, separator) } else { [cell] }
+      )
+    }
+  }
+
+  lines
+}
+
+// It's a row, a pending row, a skipped line, or a row with a separator in its text.
+fn Record.can_stand_alone(self, layout: Layout) -> Bool {
+  is_pending = @cells.size > layout.last_column() and @cell(layout.balance) is "" | "-"
+  (@could_be_row(layout) and (@has_balance(layout) or is_pending))
+    or (@cells.size > layout.balance and layout.profile.should_skip(@cells))
+    or (@cells.size > (layout.width else layout.last_column() + 1)
+      and has_rows_worth(@cells, layout))
 }
 
 fn spans_lines(cell: Str) -> Bool { cell.has('\n') or cell.has('\r') }
 
 fn holds_a_row(text: Str, layout: Layout) -> Bool {
   lines = text.replace("\r", "\n")
-  pieces = lines.lines().flat_map(line => line.split(layout.separator).list())
+  has_rows_worth(
+    lines.lines().flat_map(line => line.split(layout.separator).map(piece => Text(piece))),
+    layout,
+  )
+}
+
+fn has_rows_worth(pieces: [Text], layout: Layout) -> Bool {
   pieces.any(piece => layout.profile.date_format.parse(piece.trim()) is not none)
     and pieces.count(piece => money.parse(piece, layout.profile.decimal_mark) is not none) >= 2
+}
+
+fn Record.is_row(self, layout: Layout) -> Bool {
+  _ = @row(layout) catch _ { return false }
+  true
+}
+
+// It has a date and an amount in their columns, though its balance may be blank or damaged.
+fn Record.could_be_row(self, layout: Layout) -> Bool {
+  @cells.size > layout.balance and @has_date(layout) and @has_amount(layout)
+}
+
+fn Record.has_date(self, layout: Layout) -> Bool {
+  layout.profile.date_format.parse(@cell(layout.date)) is not none
+}
+
+fn Record.has_amount(self, layout: Layout) -> Bool {
+  (debit, credit) = @debit_and_credit(layout) catch _ { return false }
+  debit is not none or credit is not none
+}
+
+fn Record.has_balance(self, layout: Layout) -> Bool {
+  money.parse(@cell(layout.balance), layout.profile.decimal_mark) is not none
 }

@@ -39,13 +39,22 @@ fn read_records(text: Str, separator: csv.Separator) -> List<Record> {
 
   strict = layouts.strict_csv(text, separator)
   var reader = csv.reader(strict, separator), records = List<Record>()
-  while reader.next() catch e { fail Mistake { line: e.line, message: "{e.kind.message()}" } } {
+  while reader.next() catch e { fail csv_mistake(e, reader.line) } {
     invariant csv.Reader.next never failed and records.size == csv.Reader.next.calls.size
 
     records.push(Record { cells: reader.row, line: reader.line })
   }
 
   records
+}
+
+// `start` is the record's first line. A stray quote there is closed by the next quote that opens.
+fn csv_mistake(error: csv.ParseError, start: Int) -> Mistake {
+  if error.kind is :text_after_quote and start < error.line {
+    return Mistake { line: start, message: stray_quote }
+  }
+
+  Mistake { line: error.line, message: "{error.kind.message()}" }
 }
 
 fn listing_of(take records: List<Record>, layout: Layout) -> Listing {

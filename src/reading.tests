@@ -92,6 +92,14 @@ test "a description of several lines may still have a date and a number" {
   expect read_signed("2026-01-01,\"Invoice,12\n2026-01-05\",-5,95").alone().size == 1
 }
 
+test "even if the cells after it then line up like a row's" {
+  text = each(
+    "Date,Out,Balance,Text,In,Memo\n2026-01-01,,95,\"Invoice,12\n2026-01-05\",5,ref",
+    "Date,In,Text,Balance,Memo,Out\n2026-01-01,5,\"Invoice,12\n2026-01-05\",95,ref,",
+  )
+  expect refused_line(text, split) is none
+}
+
 test "a stray quote in a skipped line doesn't take the rows below with it" {
   body = "2026-01-01,\"Pending tea,-5,\n2026-01-02,bus,-2,93\n2026-01-03,nails 5\",-1,92"
   expect read_signed(body, "skip = Pending*") fails Mistake { line: some(2), .. }
