@@ -1075,3 +1075,25 @@ test "two stray quotes don't make one credit of a debit and a credit" with scena
     """
   expect_refused(split, "jan.csv", text, "3: a quote isn't closed until a later row")
 }
+
+test "--settle keeps a purchase that was posted before a backdated one of the same amount"
+    with scenarios {
+  older = "2026-01-29,Cafe,-4.50,95.50\n2026-01-28,Bakery,-4.50,91.00"
+  newer = """
+    2026-01-27,Bakery,-4.50,91.00
+    2026-02-02,Cafe,-4.50,86.50
+    2026-02-03,Fee,-5.00,81.50
+    """
+  history = """
+    "2026-01-29","Cafe","-4.50","95.50","","a.csv:2"
+    "2026-01-27","Bakery","-4.50","91.00","","b.csv:2"
+    "2026-02-02","Cafe","-4.50","86.50","","b.csv:3"
+    "2026-02-03","Fee","-5.00","81.50","","b.csv:4"
+    """
+  report = """
+    replaced: a.csv:3 2026-01-28 "Bakery" -4.50: now b.csv:2
+    {bare_join("2026-01-29 to 2026-01-27")}
+    4 rows from 2 downloads, 2026-01-27 to 2026-02-03; 0 repeats merged; 1 row replaced; no gaps
+    """
+  expect_settled([("a.csv", older), ("b.csv", newer)], 3, 0, history, report)
+}
