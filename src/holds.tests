@@ -134,3 +134,42 @@ test "daily downloads give back the ledger, and each row that hadn't settled is 
     expect remains.replaced.map(gone => (gone.name, gone.row)) == expected
   }
 }
+
+// How a file lists its rows. One that's sorted by date may not add up from either end.
+type Listed = oldest_first | newest_first | by_date
+
+fn Listed.of(self, name: Str, all: [Row]) -> Download {
+  Download(name, match self {
+    :oldest_first => all.list()
+    :newest_first => all.reversed()
+    :by_date => all.sorted_by(row => row.date)
+  })
+}
+
+// The balance only falls, so each download adds up in just one order. Its amounts are often equal.
+test "no row is replaced that was posted before the parting, however rows are dated" (seed: u64) {
+  var rng = random.new(seed)
+  for _ in 0..2 * tries {
+    (most_days_back, kinds) = (if rng.chance(0.7) { 3 } else { 12 }, rng.between(1, 2))
+    events = List.filled_by(rng.between(2, 5), _ => Event {
+      day: 20 - rng.between(0, most_days_back),
+      amount: -5 * rng.between(1, kinds),
+    })
+
+    // The newer download has another date for the row at `parting`, and perhaps the row before it.
+    parting = rng.below(events.size)
+    var settled = events[..=parting] + [Event { day: 21, amount: -5 * rng.between(1, kinds) }]
+    settled[parting].day -= 1
+    if rng.chance(0.5) { settled.swap(parting, parting + 1) }
+    older = posted(events)
+    newer = posted(settled)[max(parting - rng.below(2), 0)..]
+
+    (first, second) = (Listed.all[rng.below(3)], Listed.all[rng.below(3)])
+    all = vouching.settle([first.of("older", older), second.of("newer", newer)])
+    replaced = replacing.settle(all, 31).replaced.map(gone => gone.row)
+    expect replaced.all(row => row.line >= parting)
+    if most_days_back == 3 and first is not :by_date and second is not :by_date {
+      expect replaced == older[parting..]
+    }
+  }
+}
