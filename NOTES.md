@@ -35,6 +35,8 @@ None.
     period, whichever date is the earlier. Its other gaps aren't reported or counted.
 16. The whole folder is read and joined whatever the period, so bad input or a disagreement on any date
     stops the command.
+17. If a download adds up in just one order, `--settle` never replaces a row that comes before the
+    parting in that order.
 
 ## Other rules
 - A shared row keeps the wording of the download that starts earliest, or of the first by name.
@@ -74,7 +76,11 @@ None.
 - If an older download's row parts from several rows of a newer one, `now` is looked for from the one
   with the most shared rows just before it, then the nearest in date, then the first.
 - `now` may name a row that's replaced in turn, and has a line of its own.
-- What's left of a download whose tail was replaced stays in the order in which it was read.
+- `--settle` compares downloads in the direction that adds up, even for equal amounts that no other
+  vouches for, or beyond the limit on backdating. What's left of one whose tail was replaced stays in
+  that order.
+- If a download only adds up in an order of its own, as when the bank sorted it by date, a parting
+  doesn't count if a row from before it is listed after it.
 - A row that's dated outside the period isn't written, even if it was posted between two that are in it,
   since each row must be booked in just one month.
 - A period's first row has the `gap_before` that it has in the whole history. Each later row's is

@@ -1,10 +1,11 @@
 // Chooses, for each download, the newer one that replaces its tail, and where that tail starts.
 import time { Date }
 import ./breaks { Pool }
+import ./chains
 import ./downloads { Download }
 import ./joins
 import ./partings { Indexed, Parting }
-import ./rows { Row }
+import ./rows { Row, adds_up }
 
 // From where they part, a download gives way to the one whose index is `by`.
 pub data Cut { by: Int, parting: Parting }
@@ -80,16 +81,26 @@ fn Folder.offers_for(self, index: Int, days: Int) -> List<Offer> {
 
   (older, latest) = (@indexed[index], @spans[index].latest)
   from = start_of_last_days(@all[index].rows, latest, days)
+  posted = if adds_up(@all[index].rows) { none } else { chains.only_order(@all[index].rows) }
   var offers = List<Offer>()
   for by, span in @spans {
     if not (span.earliest <= latest < span.latest) { continue }
     newer = @indexed[by]
-    found = partings.find(older, newer, max(from, partings.agreed_size(older, newer)))
+    var found = partings.find(older, newer, max(from, partings.agreed_size(older, newer)))
+    if posted is some(order) {
+      found.retain(parting => is_first_of_tail(parting.older, order))
+    }
+
     earliest = found.last() else continue
     offers.push(Offer { at_most: Cut { by, parting: earliest }, partings: found })
   }
 
   offers
+}
+
+// A file that's sorted by date may list a row below one that it was posted before.
+fn is_first_of_tail(start: Int, posted: [Int]) -> Bool {
+  posted.first_where(at => at >= start) == start
 }
 
 // The cut that replaces most counts, then that of the newest download, then the first by name.

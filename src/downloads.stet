@@ -92,6 +92,30 @@ pub fn Download.vouched_for(self) -> Download {
   Download { name: @name, rows: order, other_orders: [@rows] }
 }
 
+// Returns the download in the order that adds up, even if it isn't read that way because no other
+// vouches for it, or because of the limit on backdating.
+pub fn Download.as_posted(self) -> Download {
+  claim result.name == @name and is_permutation(result.rows, @rows)
+  claim @is_posted_as(result.rows)
+
+  if @order_if_vouched is not none { return @vouched_for() }
+  if adds_up(@rows) { return self }
+
+  backward = @rows.reversed()
+  if adds_up(backward) {
+    Download { name: @name, rows: backward, other_orders: [@rows] }
+  } else {
+    self
+  }
+}
+
+pub spec fn Download.is_posted_as(self, order: [Row]) -> Bool {
+  if @order_if_vouched is some(posted) { return order == posted }
+
+  is_backward = is_continuous(@rows.reversed()) and not is_continuous(@rows)
+  order == if is_backward { @rows.reversed() } else { @rows }
+}
+
 pub fn Download.ways_to_read(self) -> List<Rows> {
   claim every order: Rows {
     result.has(order)

@@ -32,10 +32,13 @@ pub fn settle(take all: List<Download>, days: Days?) -> Remains {
   }
 
   limit = days else return Remains { downloads: all }
-  found = still_needed(cuts.find(all, limit), all)
+
+  // A tail is what was posted last, which needn't be what's dated last.
+  posted = all.map(download => download.as_posted())
+  found = still_needed(cuts.find(posted, limit), all, posted)
   if found.all(cut => cut is none) { return Remains { downloads: all } }
 
-  without_tails(all, found, proof_only(limit))
+  without_tails(all, posted, found, proof_only(limit))
 }
 
 // Each row is either kept or replaced, and never both. Each download is whole, is cut short or is
@@ -64,7 +67,7 @@ spec fn times_in(all: [Download], name: Text, row: Row) -> Int {
 
 spec fn is_start_of(kept: Download, given: Download) -> Bool {
   kept.name == given.name
-    and given.rows.starts_with(kept.rows)
+    and given.as_posted().rows.starts_with(kept.rows)
     and kept.other_orders.is_empty()
     and not kept.is_reversible
 }
@@ -78,8 +81,14 @@ spec fn may_go(gone: Replaced, all: [Download], days: Int) -> Bool {
   }
 }
 
-fn without_tails(all: [Download], found: [Cut?], days: ProofOnly<Int>) -> Remains {
-  proved require are_allowed(found, all, days)
+fn without_tails(
+  all: [Download],
+  posted: [Download],
+  found: [Cut?],
+  days: ProofOnly<Int>,
+) -> Remains {
+  proved require posted == all.map(download => download.as_posted())
+  proved require are_allowed(found, posted, days)
   claim is_left_of(result, all) and every gone in result.replaced { may_go(gone, all, days) }
 
   var remains = Remains { downloads: [] }
@@ -88,7 +97,7 @@ fn without_tails(all: [Download], found: [Cut?], days: ProofOnly<Int>) -> Remain
     invariant every gone in remains.replaced { may_go(gone, all, days) }
 
     if found[index] is some(cut) {
-      remains.add_cut(download, all[cut.by], cut.parting)
+      remains.add_cut(posted[index], posted[cut.by], cut.parting)
     } else {
       remains.downloads.push(download)
     }
@@ -134,7 +143,7 @@ fn successors(tail: [Row], newer: [Row]) -> List<Int?> {
 
 // Where balances loop, it may take the whole folder to show that two downloads join. Stitching that
 // can be very slow if many rows hadn't settled, so it's only done if it might leave no gap.
-fn still_needed(found: [Cut?], all: [Download]) -> List<Cut?> {
+fn still_needed(found: [Cut?], all: [Download], posted: [Download]) -> List<Cut?> {
   claim result.size == found.size
     and every index, cut in result { cut is none or cut == found[index] }
   claim if history.stitch(all) returns as_read and is_continuous(as_read.rows) {
@@ -147,12 +156,18 @@ fn still_needed(found: [Cut?], all: [Download]) -> List<Cut?> {
   }
 
   if indexes.is_empty() or joins.cannot_be_continuous(indexes, all) { return found }
+  if posted != all and has_no_gap(all) { return found.map(_ => none) }
 
-  as_read = history.stitch(all) catch _ { return found }
-  if as_read.gap_count() == 0 { return found.map(_ => none) }
+  stitched = history.stitch(posted) catch _ { return found }
+  if stitched.gap_count() == 0 { return found.map(_ => none) }
 
-  stretches = Stretches(as_read, all)
+  stretches = Stretches(stitched, posted)
   List.filled_by(found.size, index => {
     if found[index] is some(cut) and not stretches.join(index, cut.by) { cut } else { none }
   })
+}
+
+fn has_no_gap(all: [Download]) -> Bool {
+  stitched = history.stitch(all) catch _ { return false }
+  stitched.gap_count() == 0
 }
