@@ -1097,3 +1097,46 @@ test "--settle keeps a purchase that was posted before a backdated one of the sa
     """
   expect_settled([("a.csv", older), ("b.csv", newer)], 3, 0, history, report)
 }
+
+test "a short download's days may run one way and its rows the other, around a refund"
+    with scenarios {
+  short =
+    "2026-01-11,Cafe,-4.50,95.50\n2026-01-11,Refund,4.50,100.00\n2026-01-06,Rent,-900.00,100.00"
+  history = """
+    "2026-01-06","Rent","-900.00","100.00","","a.csv:4"
+    "2026-01-11","Cafe","-4.50","95.50","","a.csv:2"
+    2026-01-11,Refund,4.50,100.00,,a.csv:3
+    """
+  expect_history([("a.csv", short)], 0, history, "no gaps")
+
+  history_of_both = """
+    "2026-01-06","Rent","-900.00","100.00","","a.csv:4 b.csv:5"
+    "2026-01-11","Cafe","-4.50","95.50","","a.csv:2 b.csv:3"
+    2026-01-11,Refund,4.50,100.00,,a.csv:3 b.csv:4
+    "2026-01-12","Fee","-5.00","95.00","","b.csv:2"
+    """
+  longer = "2026-01-12,Fee,-5.00,95.00\n{short}"
+  expect_history([("a.csv", short), ("b.csv", longer)], 0, history_of_both, "no gaps")
+}
+
+test "such downloads don't list a sweep twice" with scenarios {
+  first = """
+    2026-01-06,Sale,70.00,70.00
+    2026-01-06,Sweep,-70.00,0.00
+    2026-01-05,Sale,20.00,20.00
+    2026-01-05,Sweep,-20.00,0.00
+    """
+  second = """
+    2026-01-07,Sale,30.00,30.00
+    2026-01-06,Sale,70.00,70.00
+    2026-01-06,Sweep,-70.00,0.00
+    """
+  history = """
+    2026-01-05,Sale,20.00,20.00,,a.csv:4
+    "2026-01-05","Sweep","-20.00","0.00","","a.csv:5"
+    2026-01-06,Sale,70.00,70.00,,a.csv:2 b.csv:3
+    "2026-01-06","Sweep","-70.00","0.00","","a.csv:3 b.csv:4"
+    2026-01-07,Sale,30.00,30.00,,b.csv:2
+    """
+  expect_history([("a.csv", first), ("b.csv", second)], 0, history, "no gaps")
+}
