@@ -46,6 +46,10 @@ pub fn Download.new(name: Str, listed: Rows) -> Download {
     is_continuous(result.rows) or result.order_if_vouched is not none
   }
 
+  claim if adds_up_by_days(listed) or adds_up_by_days(listed.reversed()) {
+    is_continuous(result.rows) and is_by_date(result.rows)
+  }
+
   claim if result.order_if_vouched is some(order) {
     is_way_to_read(order, listed)
       and could_be_posted(order)
@@ -137,6 +141,11 @@ pub spec fn is_way_to_read(order: [Row], listed: [Row]) -> Bool {
 
 spec fn is_by_date(all: [Row]) -> Bool {
   every at in 1..all.size { all[at - 1].date <= all[at].date }
+}
+
+// The days are listed newest first, and add up if each day's rows are read from the top.
+spec fn adds_up_by_days(listed: [Row]) -> Bool {
+  is_by_date(listed.reversed()) and is_continuous(listed.sorted_by(row => row.date))
 }
 
 // The rows add up, and none is dated more than 7 days before one that's ahead of it.

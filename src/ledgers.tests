@@ -3,6 +3,8 @@ import random
 import time { Date }
 import ./downloads { Download }
 import ./history
+import ./listings { Listing, RawRow }
+import ./profiles
 import ./rows { Row, adds_up, count_gaps }
 import ./samples { figure, january }
 import ./vouching
@@ -73,6 +75,40 @@ test "downloads of whole days give back exactly their rows" (events: List<Event>
   all = ledger(events)
   parts = cuts.map(cut => cut.of_days(all))
   expect_ledger_order(stitched_lines(parts).map(line => all[line]), parts)
+}
+
+// A debit is a payment or its refund, so a file's debits often tie.
+fn read_from_columns(listed: [Row], has_minus: Bool) -> List<Row> {
+  raw_rows = listed.map(row => RawRow {
+    date: row.date,
+    description: row.description,
+    debit: if row.description == "pay" { 0 } else if has_minus { row.amount } else { -row.amount },
+    credit: if row.description == "pay" { row.amount } else { 0 },
+    balance: row.balance,
+    line: row.line,
+  })
+
+  listing = Listing(profiles.parse("date = 1\ndebit = 2\ncredit = 3\nbalance = 4")[0], raw_rows, [])
+  listing.rows([listing])
+}
+
+test "a download whose days run one way and rows the other has no gap by itself" (seed: u64) {
+  var rng = random.new(seed)
+  for attempt in 0..200 {
+    all = ledger(List.filled_by(1 + attempt % 6, _ => Event {
+      payment: Payment.all[rng.below(Payment.all.size)],
+      starts_a_day: rng.chance(0.4),
+    }))
+
+    var listed = all.reversed().sorted_by(row => row.date)
+    if rng.chance(0.5) { listed.reverse() }
+    if all.count(row => row.amount < 0) >= all.count(row => row.description == "refund") {
+      listed = read_from_columns(listed, has_minus: rng.chance(0.5))
+    }
+
+    stitched = history.stitch(vouching.settle([Download("", listed)])).rows
+    expect adds_up(stitched) and stitched.map(row => row.date).is_sorted()
+  }
 }
 
 // Generated cuts seldom leave a day out between two balances that meet, but these often do.
