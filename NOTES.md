@@ -37,6 +37,8 @@ None.
     stops the command.
 17. If a download adds up in just one order, `--settle` never replaces a row that comes before the
     parting in that order.
+18. A complete download whose days run one way and rows the other, with nothing backdated, has no gap by
+    itself.
 
 ## Other rules
 - A shared row keeps the wording of the download that starts earliest, or of the first by name.
@@ -45,7 +47,9 @@ None.
   one there, that counts as a disagreement.
 - If a row that starts a stretch without gaps has the same date, amount and balance as one of another
   download in another stretch, that's a disagreement. On a busy day with a real gap, it may be chance.
-- A download may list its days one way and each day's rows the other way.
+- A download may list its days one way and each day's rows the other way. If it also adds up with both
+  running the same way, it's read like that. If it has one break that way, which other downloads fill,
+  it may be read like that too.
 - A download that only adds up against its dates stays in date order if other downloads fill all its
   breaks that way. Reading it backward could count a shared row twice.
 - A download vouches by meeting a balance however far apart the dates are. It's the balance that it
@@ -102,8 +106,8 @@ None.
   and it's refused by the line where the quote opens.
 - A debit that several downloads share counts in each of them toward the sign that means money out.
   Debits of zero and skipped lines don't count. If a profile's debits tie, it's the sign that most have
-  in each file. If those tie too, it's the sign that leaves the file fewer gaps, or else positive. A
-  negative credit is a reversal.
+  in each file. If those tie too, it's the sign with which the file adds up in date order, or else that
+  leaves it fewer gaps, or else positive. A negative credit is a reversal.
 - Amounts are whole cents, with up to 16 digits before the decimal mark. Three decimal places are
   refused, since 1.000 may mean a thousand.
 - A time of day after a date is ignored. `YY` means 1969 to 2068.

@@ -1,7 +1,7 @@
 // A download's rows, oldest first.
 import time { Date }
 import ./backdating
-import ./rows { Key, Row, adds_up, count_gaps, have_one_amount, is_continuous }
+import ./rows { Key, Row, adds_up, count_gaps, have_one_amount, is_continuous, is_in_date_order }
 
 const too_many_for_chance = 20
 
@@ -63,10 +63,9 @@ pub fn Download.new(name: Str, listed: Rows) -> Download {
     is_short = backdating.can_be_posted_after(guess.first_date(), guess.last_date())
     if is_short and is_posting_order(guess.rows.reversed()) { guess.is_reversible = true }
 
-    // If the balance comes back, rows that add up as they're listed may add up sorted by date too.
     if guess.rows != listed and guess.rows != backward {
-      if is_posting_order(listed) { guess.other_orders.push(listed) }
-      if is_posting_order(backward) { guess.other_orders.push(backward) }
+      if could_still_be_right(listed) { guess.other_orders.push(listed) }
+      if could_still_be_right(backward) { guess.other_orders.push(backward) }
     }
 
     return guess
@@ -158,11 +157,21 @@ spec fn could_be_posted(all: [Row]) -> Bool {
 fn is_posting_order(all: [Row]) -> Bool { adds_up(all) and backdating.is_within_limit(all) }
 fn could_be_filled(all: [Row]) -> Bool { not adds_up(all) and backdating.is_within_limit(all) }
 
+// If the balance comes back, sorting by date may make rows add up that already did as they were
+// listed, or that just lack a row which another download has.
+fn could_still_be_right(all: [Row]) -> Bool {
+  is_posting_order(all) or (is_in_date_order(all) and count_gaps(all) == 1)
+}
+
 fn guess_from_dates(name: Str, listed: Rows) -> Download {
   claim is_permutation(result.rows, listed) and result.other_orders.is_empty()
   claim is_way_to_read(result.rows, listed)
   claim if is_continuous(listed) and listed[0].date < listed[listed.size - 1].date {
     result.rows == listed
+  }
+
+  claim if adds_up_by_days(listed) or adds_up_by_days(listed.reversed()) {
+    is_continuous(result.rows) and is_by_date(result.rows)
   }
 
   backward = listed.reversed()
@@ -180,14 +189,19 @@ fn guess_from_dates(name: Str, listed: Rows) -> Download {
 }
 
 // The first and last dates can mislead. Some banks list the days one way and each day's rows the
-// other way, and a backdated row may be at one end. But another order has to close more than one
-// gap, since a single one may be real and close by chance.
+// other way, and a backdated row may be at one end. A single gap may be real and close by chance,
+// so another order has to close more, unless it only turns each day around and then adds up.
 fn best_order(by_dates: [Row]) -> List<Row> {
   claim is_permutation(result, by_dates)
   claim result == by_dates or result == by_dates.reversed() or is_by_date(result)
   claim if is_continuous(by_dates) { result == by_dates }
+  claim if adds_up_by_days(by_dates.reversed()) { is_continuous(result) and is_by_date(result) }
+
+  if adds_up(by_dates) { return by_dates }
 
   (turned, backward) = (with_each_day_reversed(by_dates), by_dates.reversed())
+  if is_in_date_order(by_dates) and adds_up(turned) { return turned }
+
   is_backward = has_believable_dates(backward) and count_gaps(backward) < count_gaps(turned)
   other = if is_backward { backward } else { turned }
   if count_gaps(other) + 1 < count_gaps(by_dates) { other } else { by_dates }

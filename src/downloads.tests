@@ -23,8 +23,13 @@ test "a purchase and its refund could run either way" {
 }
 
 test "rows aren't turned around to hide a gap" {
-  listed = each("1 -5 95, 9 10 100", "1 1 100, 2 5 100, 2 -5 95")
+  listed = each("1 -5 95, 9 10 100", "1 1 100, 2 5 100, 2 -5 95, 3 1 50")
   expect ordered(listed) == listed
+}
+
+test "each day is turned around if the rows then add up, though that closes just one gap" {
+  expect ordered(each("1 1 100, 2 5 100, 2 -5 95", "2 -5 95, 2 5 100, 1 1 100"))
+    == "1 1 100, 2 -5 95, 2 5 100"
 }
 
 test "a backdated row at one end doesn't turn the download around" {

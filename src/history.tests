@@ -257,3 +257,8 @@ test "a download that adds up as it's listed isn't sorted by date against its ne
   expect read_and_stitched([paid_off, "{paid_off}, 13 -3 -3"]) == "{paid_off}, 13 -3 -3"
   expect read_and_stitched(["2 9 0", paid_off, "20 -3 -3"]) == "2 9 0, {paid_off}, 20 -3 -3"
 }
+
+test "a download's days aren't turned around by chance, if another has the missing row" {
+  (holed, full) = ("1 1 100, 2 5 100, 2 -5 95", "1 1 100, 2 -2 98, 2 -3 95, 2 5 100, 2 -5 95")
+  expect read_and_stitched([holed, each(full, "2 -2 98, 2 -3 95, 2 5 100, 2 -5 95")]) == full
+}

@@ -2,7 +2,7 @@
 import time { Date }
 import ./money { Figure, Money }
 import ./profiles { Mistake, Profile }
-import ./rows { Row, count_gaps }
+import ./rows { Row, adds_up, count_gaps, is_in_date_order }
 
 // In a file with one column for amounts, that's the `credit`, and every debit is 0.
 pub data RawRow {
@@ -76,9 +76,13 @@ fn Listing.has_negative_debits(self, all: [Listing]) -> Bool {
     and @gaps_if(are_debits_negative: true) < @gaps_if(are_debits_negative: false)
 }
 
-fn Listing.gaps_if(self, are_debits_negative: Bool) -> Int {
+// Less is better. Rows that add up in date order come first, whichever way each day's rows run.
+fn Listing.gaps_if(self, are_debits_negative: Bool) -> (Bool, Int) {
   listed = @rows_if(are_debits_negative)
-  min(count_gaps(listed), count_gaps(listed.reversed()))
+  orders = [listed, listed.reversed()]
+  adds_up_by_date = orders.any(order => is_in_date_order(order))
+    and orders.any(order => adds_up(order.sorted_by(row => row.date)))
+  (not adds_up_by_date, min(count_gaps(orders[0]), count_gaps(orders[1])))
 }
 
 fn Listing.rows_if(self, are_debits_negative: Bool) -> List<Row> {

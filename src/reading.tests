@@ -166,6 +166,11 @@ test "a purchase and its reversal keep their signs, whichever the bank gives a d
   expect read_split("2026-01-01,{usual},,95\n2026-01-02,{unusual},,100") == "1 -5 95, 2 5 100"
 }
 
+test "if debits tie, the sign that adds up in date order is taken, though each day runs backward" {
+  expect read_split("2026-01-01,,10,115\n2026-01-01,5,,105\n2026-01-02,-5,,110")
+    == "1 10 115, 1 5 105, 2 -5 110"
+}
+
 type Entry = purchase | reversal | deposit
 
 test "split columns give the bank's amounts, unless most debits are reversals" (

@@ -78,6 +78,16 @@ pub fn adds_up(rows: [Row]) -> Bool {
   true
 }
 
+pub fn is_in_date_order(rows: [Row]) -> Bool {
+  claim result == every at in 1..rows.size { rows[at - 1].date <= rows[at].date }
+
+  for at in 1..rows.size {
+    if rows[at].date < rows[at - 1].date { return false }
+  }
+
+  true
+}
+
 pub fn have_one_amount(rows: [Row]) -> Bool { rows.all(row => row.amount == rows[0].amount) }
 
 // How many rows the two begin with in common.
