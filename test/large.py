@@ -53,6 +53,21 @@ def check(folder, rows, parts, exit_code=0, has_one_order=True, seconds=120):
     assert stitched == rows if has_one_order else sorted(stitched) == sorted(rows), folder
 
 
+def card(rows_per_day):
+    """A year in which one row in twenty is backdated."""
+    rng, balance, rows = random.Random(1), 10**7, []
+    for at in range(360 * rows_per_day):
+        amount = rng.randint(-90000, 90000)
+        balance += amount
+        date = datetime.date(2026, 1, 1) + datetime.timedelta(at // rows_per_day)
+        rows.append([str(date), f"{amount / 100:.2f}", f"{balance / 100:.2f}"])
+    return list(backdated(rows))
+
+
+def negated(rows, column):
+    return [row[:column] + [f"{0 - float(row[column]):.2f}"] + row[column + 1:] for row in rows]
+
+
 def check_periods(folder, periods):
     """Compares each period with the whole history of a continuous folder."""
     def run(*options):
@@ -116,3 +131,9 @@ for date, _, _ in ledger(50_000, 1_000):
     wrong_signs.append([date, f"{-amount}.00", f"{balance}.00"])
 check("wrong-signs", wrong_signs, cut(wrong_signs, size=15_000, step=10_000),
       exit_code=1, has_one_order=False)
+
+# The profile lacks `negate`, and the backdated rows make one period of the whole year.
+for rows_per_day in 50, 100:
+    posted = negated(card(rows_per_day), column=1)
+    months = cut(posted, size=30 * rows_per_day, step=30 * rows_per_day)
+    check(f"no-negate-{rows_per_day}", posted, months, exit_code=1, has_one_order=False, seconds=10)
