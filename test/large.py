@@ -137,3 +137,18 @@ for rows_per_day in 50, 100:
     posted = negated(card(rows_per_day), column=1)
     months = cut(posted, size=30 * rows_per_day, step=30 * rows_per_day)
     check(f"no-negate-{rows_per_day}", posted, months, exit_code=1, has_one_order=False, seconds=10)
+
+# So it goes however the year is cut, whichever column has the wrong sign, and in however many files.
+posted = card(100)
+for days, step in (7, 7), (30, 30), (40, 30), (180, 180):
+    for column in 1, 2:
+        wrong = negated(posted, column)
+        parts = cut(wrong, size=100 * days, step=100 * step)
+        for name, again in ("once", []), ("twice", parts), ("with-a-quarter", [wrong[9_000:18_000]]):
+            check(f"wrong-{days}-{column}-{name}", wrong, parts + again,
+                  exit_code=1, has_one_order=False, seconds=10)
+
+for every in 2, 12:
+    months = cut(posted, size=3_000, step=3_000)
+    parts = [negated(month, 1) if at % every == 1 else month for at, month in enumerate(months)]
+    check(f"wrong-1-in-{every}", sum(parts, []), parts, exit_code=1, has_one_order=False, seconds=10)
