@@ -67,6 +67,8 @@ None.
 - If filling the breaks would bring a disagreement, leave no fewer gaps, or chain joins that step back
   more than the limit in all, none in the folder is filled or joined out of date order. Nor is any if over 20 rows of a download, and most of them, have the
   wrong sign.
+- In a folder with such a download, two rows that would add up if they were negated stay side by side,
+  unless a download shows another row there or their dates put one between them.
 - Rule 7 counts the balance before the first row too.
 - If neither dates nor balances give the order of two stretches of a day, or the direction of a
   download, the order is a guess. Any gap that results is reported.

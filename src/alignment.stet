@@ -5,6 +5,7 @@
 import time { Date }
 import ./periods { Periods }
 import ./rows { Key, Row }
+import ./signs { Neighbors }
 
 // How firmly a row is tied to the one before it, from least to most.
 pub type Tie =
@@ -42,7 +43,7 @@ data Position { left: Int, right: Int, step: Step? }
 data Candidate { position: Position, previous_step: Step?, cost: Cost, estimate: Cost }
 
 // For each index of each sequence, how many rows from there on have a match in the other. This
-// keeps the search short even if no rows are tied, as when a profile has the signs wrong.
+// keeps the search short even if no rows are tied, as when a profile names the wrong column.
 data Outlook { left: List<Int>, right: List<Int> }
 
 // The moves take each row of both sequences once and in order, and each of them is allowed.
@@ -81,11 +82,20 @@ pub spec fn is_allowed(step: Step, left: Link?, right: Link?) -> Bool {
   }
 }
 
-pub fn links_of(download: [Row], calendar: Periods) -> List<Link> {
-  List.filled_by(download.size, at => Link {
-    key: download[at].key(),
-    period: calendar.start_of(download[at].date),
-    tie: if at > 0 and download[at].follows(download[at - 1]) { :direct } else { :loose },
+// `neighbors` are tied though they don't add up. That's only within a period, since tied rows on
+// either side of another download's could make the two disagree.
+pub fn links_of(
+  download: [Row],
+  calendar: Periods,
+  neighbors: Neighbors = Neighbors.unknown(),
+) -> List<Link> {
+  List.filled_by(download.size, at => {
+    key = download[at].key()
+    period = calendar.start_of(key.date)
+    is_tied = download.get(at - 1)?.key() is some(previous)
+      and (key.follows(previous)
+        or (neighbors.has(previous, key) and calendar.start_of(previous.date) == period))
+    Link { key, period, tie: if is_tied { :direct } else { :loose } }
   })
 }
 

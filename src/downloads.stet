@@ -230,8 +230,7 @@ pub fn Download.has_wrong_signs(self) -> Bool {
   var count = 0
   for at in 1..@rows.size {
     (a, b) = (@rows[at - 1], @rows[at])
-    adds_up_negated = a.balance - b.amount == b.balance or b.balance - a.amount == a.balance
-    if adds_up_negated and not b.follows(a) { count += 1 }
+    if a.key().meets_if_negated(b.key()) and not b.follows(a) { count += 1 }
   }
 
   count > max(@rows.size / 2, too_many_for_chance)

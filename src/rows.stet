@@ -20,6 +20,11 @@ pub fn Key.opening(self) -> Money { @balance - @amount }
 pub fn Key.follows(self, previous: Key) -> Bool { @opening() == previous.balance }
 pub fn Row.follows(self, previous: Row) -> Bool { @key().follows(previous.key()) }
 
+// Whether the two would add up, in either order, if their amounts were negated.
+pub fn Key.meets_if_negated(self, other: Key) -> Bool {
+  @balance - other.amount == other.balance or other.balance - @amount == @balance
+}
+
 // Returns the net amount of whatever is missing between two rows, or none if they add up.
 pub fn missing_between(previous: Row, row: Row) -> Money? {
   if row.follows(previous) { none } else { row.key().opening() - previous.balance }

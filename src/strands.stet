@@ -8,6 +8,7 @@ import ./breaks { Fillers, are_turned }
 import ./downloads { Download, Place }
 import ./periods { Periods }
 import ./provenance { is_reading, is_reading_of }
+import ./signs { Neighbors }
 
 // A download, with any rows that fill its breaks. `origins` has the place of each link's row, and
 // `leeway` is for alignment. Only a reversible page has `backward`.
@@ -63,8 +64,8 @@ pub const all_time = Reach {
 pub fn by_dates(all: [Download]) -> List<Strand> {
   claim are_strands_of(result, all)
 
-  calendar = Periods.of(all)
-  List.filled_by(all.size, index => Strand(index, all, calendar))
+  (calendar, neighbors) = (Periods.of(all), Neighbors.of(all))
+  List.filled_by(all.size, index => Strand(index, all, calendar, neighbors))
 }
 
 // How to choose among a download's orders.
@@ -120,11 +121,16 @@ fn place_as_given(place: Place, turned: [Download], given: [Download]) -> Place 
   Place { ..place, row: own.find(row) else panic("turning a download keeps its rows") }
 }
 
-fn Strand.new(index: Int, all: [Download], calendar: Periods) -> Strand {
+fn Strand.new(
+  index: Int,
+  all: [Download],
+  calendar: Periods,
+  neighbors: Neighbors = Neighbors.unknown(),
+) -> Strand {
   claim result.download == index and result.is_true_to(all)
 
   download = all[index]
-  links = alignment.links_of(download.rows, calendar)
+  links = alignment.links_of(download.rows, calendar, neighbors)
   Strand {
     download: index,
     links,
@@ -133,7 +139,7 @@ fn Strand.new(index: Int, all: [Download], calendar: Periods) -> Strand {
       is_own: true,
     }),
     backward: if download.is_reversible and links.all(link => link.period == links[0].period) {
-      alignment.links_of(download.rows.reversed(), calendar)
+      alignment.links_of(download.rows.reversed(), calendar, neighbors)
     } else {
       none
     },
