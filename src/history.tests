@@ -262,3 +262,8 @@ test "a download's days aren't turned around by chance, if another has the missi
   (holed, full) = ("1 1 100, 2 5 100, 2 -5 95", "1 1 100, 2 -2 98, 2 -3 95, 2 5 100, 2 -5 95")
   expect read_and_stitched([holed, each(full, "2 -2 98, 2 -3 95, 2 5 100, 2 -5 95")]) == full
 }
+
+test "downloads with holes aren't refused because of a guess at the order of a day" {
+  texts = ["1 1 1, 9 4 12, 9 5 17", "1 1 1, 9 2 5", "1 1 1, 9 2 5, 9 4 12, 9 6 30"]
+  expect read_and_stitched(texts) == "1 1 1, 9 2 5, 9 4 12, 9 5 17, 9 6 30"
+}
