@@ -71,7 +71,9 @@ None.
   unless a download shows another row there or their dates put one between them.
 - Rule 7 counts the balance before the first row too.
 - If neither dates nor balances give the order of two stretches of a day, or the direction of a
-  download, the order is a guess. Any gap that results is reported.
+  download, the order is a guess. Any gap that results is reported. If it leads to a disagreement between
+  two downloads that agree by themselves, the folder is joined once more, starting with those two. That
+  only counts if no two of its rows start from the same balance.
 - For `--settle`, two downloads already join if there's no gap between the older one's last row and a
   row of the newer one. They may be stitched by themselves, or with downloads whose rows lead from the
   one to the other, whatever those go on to show. If the newer one then comes wholly before the older,

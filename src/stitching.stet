@@ -38,13 +38,11 @@ pub fn stitch(all: [Download]) -> List<List<Place>> {
   claim if succeeds { are_runs_whole(keys_of(result, all), result) }
 
   by_dates = weave(strands.by_dates(all), proof_only(all)) catch found {
-    // A filler may clash with its own download, which says nothing of what's wrong.
-    by_balances = (weave_by_balances(all) catch other {
-      fail if other.first.download == other.second.download { found } else { other }
-    }) else fail found
+    entries = settled_by_balances(found, all) catch refusal {
+      rewoven(found, all) else fail refusal
+    }
 
-    refuse_unsettled(by_balances, all)
-    return places_of(by_balances, proof_only(all))
+    return places_of(entries, proof_only(all))
   }
 
   is_in_doubt = gaps_in(by_dates) > 0 or all.any(download => not download.other_orders.is_empty())
@@ -55,6 +53,39 @@ pub fn stitch(all: [Download]) -> List<List<Place>> {
   }
 
   places_of(by_dates, proof_only(all))
+}
+
+fn settled_by_balances(found: Disagreement, all: [Download]) -> List<Entry> {
+  claim if succeeds { is_complete(result, all) }
+
+  // A filler may clash with its own download, which says nothing of what's wrong.
+  entries = (weave_by_balances(all) catch other {
+    fail if other.first.download == other.second.download { found } else { other }
+  }) else fail found
+
+  refuse_unsettled(entries, all)
+  entries
+}
+
+// If two downloads agree by themselves, what parts them may be a guess that was made before both
+// were woven in. So this weaves them first.
+fn rewoven(found: Disagreement, all: [Download]) -> List<Entry>? {
+  claim if succeeds and result is some(entries) { is_complete(entries, all) }
+
+  if all.size <= 2 { return none }
+
+  pair = [found.first.download, found.second.download]
+  dated =
+    strands.by_dates(all).map(strand => Strand { ..strand, goes_first: pair.has(strand.download) })
+  _ = weave(dated.filter(strand => strand.goes_first), proof_only(all)) catch _ { return none }
+  entries = weave(dated, proof_only(all)) catch _ { return none }
+
+  // Two rows that start from the same balance may be two versions of one.
+  if Set.of(entries.map(entry => entry.link.key.opening())).size == entries.size {
+    entries
+  } else {
+    none
+  }
 }
 
 // A row is never repeated to close a gap, nor put further out of date order than the limit.
