@@ -1,7 +1,10 @@
 // A download's rows, oldest first.
 import time { Date }
 import ./backdating
-import ./rows { Key, Row, adds_up, count_gaps, have_one_amount, is_continuous, is_in_date_order }
+import ./rows {
+  Key, Row, adds_up, count_gaps, have_one_amount, is_by_date, is_continuous, is_in_date_order,
+  sorted_by_date,
+}
 
 const too_many_for_chance = 20
 
@@ -138,13 +141,9 @@ pub spec fn is_way_to_read(order: [Row], listed: [Row]) -> Bool {
   order == listed or order == listed.reversed() or is_by_date(order)
 }
 
-spec fn is_by_date(all: [Row]) -> Bool {
-  every at in 1..all.size { all[at - 1].date <= all[at].date }
-}
-
 // The days are listed newest first, and add up if each day's rows are read from the top.
 spec fn adds_up_by_days(listed: [Row]) -> Bool {
-  is_by_date(listed.reversed()) and is_continuous(listed.sorted_by(row => row.date))
+  is_by_date(listed.reversed()) and is_continuous(sorted_by_date(listed))
 }
 
 // The rows add up, and none is dated more than 7 days before one that's ahead of it.
@@ -176,8 +175,21 @@ fn guess_from_dates(name: Str, listed: Rows) -> Download {
 
   backward = listed.reversed()
   (first, last) = (listed[0].date, backward[0].date)
+  proof first_and_last_bound_the_dates(listed)
+  proof first_and_last_bound_the_dates(backward)
   if first != last {
+    prove if is_by_date(listed) { first < last }
+    prove if is_by_date(backward) { last < first }
+    prove backward.reversed() == listed
     return Download { name, rows: best_order(if first < last { listed } else { backward }) }
+  }
+
+  prove if is_by_date(listed) or is_by_date(backward) {
+    every row in listed { row.date == first }
+  }
+
+  prove if is_by_date(listed) or is_by_date(backward) {
+    is_by_date(listed) and is_by_date(backward)
   }
 
   (gaps, gaps_backward) = (count_gaps(listed), count_gaps(backward))
@@ -186,6 +198,14 @@ fn guess_from_dates(name: Str, listed: Rows) -> Download {
     rows: if gaps <= gaps_backward { listed } else { backward },
     is_reversible: gaps == gaps_backward,
   }
+}
+
+proof fn first_and_last_bound_the_dates(all: [Row]) {
+  claim if is_by_date(all) {
+    every row in all { all[0].date <= row.date <= all[all.size - 1].date }
+  }
+
+  if all.size > 1 and is_by_date(all) { first_and_last_bound_the_dates(all[1..]) }
 }
 
 // The first and last dates can mislead. Some banks list the days one way and each day's rows the
@@ -199,8 +219,11 @@ fn best_order(by_dates: [Row]) -> List<Row> {
 
   if adds_up(by_dates) { return by_dates }
 
-  (turned, backward) = (with_each_day_reversed(by_dates), by_dates.reversed())
+  backward = by_dates.reversed()
+  turned = sorted_by_date(backward)
+  prove backward.reversed() == by_dates
   if is_in_date_order(by_dates) and adds_up(turned) { return turned }
+  prove not adds_up_by_days(backward)
 
   is_backward = has_believable_dates(backward) and count_gaps(backward) < count_gaps(turned)
   other = if is_backward { backward } else { turned }
@@ -216,12 +239,6 @@ fn has_believable_dates(all: [Row]) -> Bool {
   }
 
   steps_back <= steps_forward + 1
-}
-
-fn with_each_day_reversed(all: [Row]) -> List<Row> {
-  claim is_permutation(result, all) and is_by_date(result)
-
-  all.reversed().sorted_by(row => row.date)
 }
 
 // Whether most rows would add up if their amounts were negated, in whichever direction they've

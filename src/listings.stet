@@ -2,7 +2,7 @@
 import time { Date }
 import ./money { Figure, Money }
 import ./profiles { Mistake, Profile }
-import ./rows { Row, adds_up, count_gaps, is_in_date_order }
+import ./rows { Row, adds_up, count_gaps, is_in_date_order, sorted_by_date }
 
 // In a file with one column for amounts, that's the `credit`, and every debit is 0.
 pub data RawRow {
@@ -81,7 +81,7 @@ fn Listing.gaps_if(self, are_debits_negative: Bool) -> (Bool, Int) {
   listed = @rows_if(are_debits_negative)
   orders = [listed, listed.reversed()]
   adds_up_by_date = orders.any(order => is_in_date_order(order))
-    and orders.any(order => adds_up(order.sorted_by(row => row.date)))
+    and orders.any(order => adds_up(sorted_by_date(order)))
   (not adds_up_by_date, min(count_gaps(orders[0]), count_gaps(orders[1])))
 }
 

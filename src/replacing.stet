@@ -97,6 +97,7 @@ fn without_tails(
     invariant every gone in remains.replaced { may_go(gone, all, days) }
 
     if found[index] is some(cut) {
+      proof same_rows_count_alike(posted[index], download)
       remains.add_cut(posted[index], posted[cut.by], cut.parting)
     } else {
       remains.downloads.push(download)
@@ -106,7 +107,22 @@ fn without_tails(
   remains
 }
 
+proof fn same_rows_count_alike(a: Download, b: Download) {
+  require is_permutation(a.rows, b.rows)
+  claim every row: Row {
+    a.rows.count(own => own == row) == b.rows.count(own => own == row)
+  } by {
+    permutation_filter(a.rows, b.rows, own => own == row)
+  }
+}
+
 fn Remains.add_cut(edit self, older: Download, newer: Download, parting: Parting) {
+  claim every name: Text {
+    every row: Row {
+      @times_with(name, row) == (old self).times_with(name, row) + times_in([older], name, row)
+    }
+  }
+
   if parting.older > 0 {
     @downloads.push(Download.in_order(older.name, older.rows[..parting.older]))
   } else {

@@ -83,8 +83,26 @@ pub fn adds_up(rows: [Row]) -> Bool {
   true
 }
 
+pub spec fn is_by_date(all: [Row]) -> Bool {
+  every at in 1..all.size { all[at - 1].date <= all[at].date }
+}
+
+// Each day's rows keep their order.
+pub fn sorted_by_date(rows: [Row]) -> List<Row> {
+  claim is_by_date(result) and keeps_ties(result, rows, (a, b) => a.date < b.date)
+  claim if is_by_date(rows) { result == rows }
+
+  sorted = rows.sorted_by(row => row.date)
+  proof if is_by_date(rows) {
+    keeps_ties_by_indexes(rows, rows, range_list(0, rows.size), (a, b) => a.date < b.date)
+    stable_sorts_agree(sorted, rows, rows, (a, b) => a.date < b.date)
+  }
+
+  sorted
+}
+
 pub fn is_in_date_order(rows: [Row]) -> Bool {
-  claim result == every at in 1..rows.size { rows[at - 1].date <= rows[at].date }
+  claim result == is_by_date(rows)
 
   for at in 1..rows.size {
     if rows[at].date < rows[at - 1].date { return false }
