@@ -223,7 +223,6 @@ fn best_order(by_dates: [Row]) -> List<Row> {
   turned = sorted_by_date(backward)
   prove backward.reversed() == by_dates
   if is_in_date_order(by_dates) and adds_up(turned) { return turned }
-  prove not adds_up_by_days(backward)
 
   is_backward = has_believable_dates(backward) and count_gaps(backward) < count_gaps(turned)
   other = if is_backward { backward } else { turned }

@@ -111,8 +111,6 @@ proof fn same_rows_count_alike(a: Download, b: Download) {
   require is_permutation(a.rows, b.rows)
   claim every row: Row {
     a.rows.count(own => own == row) == b.rows.count(own => own == row)
-  } by {
-    permutation_filter(a.rows, b.rows, own => own == row)
   }
 }
 

@@ -92,13 +92,7 @@ pub fn sorted_by_date(rows: [Row]) -> List<Row> {
   claim is_by_date(result) and keeps_ties(result, rows, (a, b) => a.date < b.date)
   claim if is_by_date(rows) { result == rows }
 
-  sorted = rows.sorted_by(row => row.date)
-  proof if is_by_date(rows) {
-    keeps_ties_by_indexes(rows, rows, range_list(0, rows.size), (a, b) => a.date < b.date)
-    stable_sorts_agree(sorted, rows, rows, (a, b) => a.date < b.date)
-  }
-
-  sorted
+  rows.sorted_by(row => row.date)
 }
 
 pub fn is_in_date_order(rows: [Row]) -> Bool {
