@@ -71,13 +71,15 @@ The next download then disagrees. With `--settle DAYS`, from 1 to 31, it replace
 - **Which is newer.** A download is newer if its latest date is later. On a tie, neither replaces the
   other.
 - **Where two part.** That's where a row of each starts from the same balance, the two differ in date
-  or amount, and either both follow the same shared row or one is the first of its download.
+  or amount, and either both follow the same shared row or one is the first of its download. Each is
+  taken in the direction that adds up, even against its dates.
 - **What's replaced.** The older one's rows from there on are left out, if all of them are dated in its
   last DAYS days, of which its latest date is day 1. Otherwise none is. Nothing is replaced where the
-  two already join with no gap, directly or through other downloads.
+  two already join with no gap, directly or through other downloads. If a download adds up in just one
+  order, no row is replaced that comes before the parting in that order.
 - **If there's a choice.** Of several partings, the one that replaces the fewest rows and lets the two
   line up counts. Of several newer downloads, it's the one that replaces most, then the newest, then the
-  first by name. Each is taken as it was read, so a row that replaces another may be replaced too.
+  first by name. Each is taken whole, so a row that replaces another may be replaced too.
 - **The report** has a line for each replaced row, which isn't in `sources`. `now` names the newer
   download's first row, from where they part, that has the same amount, is dated within 7 days either
   way and wasn't named for an earlier row of that tail. If there's none, the line says `check`.
@@ -156,13 +158,39 @@ A profile names the columns by their headings:
   [the example](example/bank.profile). The sections that fit a file's name are tried in their order,
   and the top settings last. One whose headings aren't in the file is passed over. But top settings
   whose headings are in the file come before a section of column numbers.
-- Row order, the separator (comma, semicolon, tab or bar) and the encoding are detected.
+- Row order, the separator (comma, semicolon, tab or bar) and the encoding are detected. The days may
+  run one way and each day's rows the other.
+- Without a `negate` that's needed, nearly every row has a gap, and overlapping downloads may be
+  refused. That takes about as long as the right profile would. But a busy year of daily downloads can
+  take minutes, if rows are backdated and a few amounts keep coming up.
 - `-5`, `(5.00)`, `5.00-` and `5.00 DR` are all negative. Thousands separators and `$ € £ ¥ ₹` are
   allowed.
 - In a `debit` column, the sign that most debits have means money out, and the other marks a reversal.
   That's counted over all the downloads that one profile reads, so the top settings and each section
   count apart. A folder of mostly reversals is misread, and a bank that changed its sign needs a
   section for those files.
+
+## Damaged files
+Every row is read by itself, is skipped by the profile, or stops the command with exit code 2. The
+letterhead above the header is ignored, but these are refused by file and line:
+- **A row above the header,** as when two exports were pasted into one file. That goes for any format
+  in the profile, even one that isn't for the file's name.
+- **A lost line break,** even where the header or a skipped line has swallowed a row.
+- **Two stray quotes** that make one record of several rows, whatever the order of the columns. The
+  error names the line where the quote opens.
+
+If the damage hides the header itself, the error says that no row has the profile's headings.
+
+Some damage can't be seen. It only shows if it leaves a gap:
+- **Rows above the header look like letterhead** if the profile has no format for them, or if their
+  format has headings and their own header is missing. So does a row there whose date or amount is
+  damaged, or any damaged row that has no header above it.
+- **A skipped line can swallow a row** if the two together are no wider than a row. In a file with no
+  header, one that has no date can also swallow the row before it. The report lists the skipped line.
+- **Two stray quotes look like a description of several lines** if one of the two rows is damaged in
+  another way too, such as a bad date. Two on one line look like a description with separators in it.
+- **A cell that spills** into a column that the row leaves blank and the profile doesn't name, as an
+  unquoted `1,095.00` can, gives a wrong figure. With no header, see also the limits under Profiles.
 
 ## What's proved, and what isn't
 The proofs are about the rows as they were read, and what's written from them. That good input isn't
@@ -182,7 +210,8 @@ of the rows that `--settle` didn't replace.
 - **Replacing.** Each row that was read is either kept for the history or replaced, never both. Once
   the history is written, the report has a line with each replaced row's file and line. A row is only
   replaced with `--settle`, within its download's last DAYS days, and by a download with a later date.
-  Only a download's end is cut off. A folder that has no gap without the option has nothing replaced,
+  Only a download's end is cut off. If it was read against the direction that adds up, that's its end in
+  that direction. A folder that has no gap without the option has nothing replaced,
   so it gives the same history.
 - **No row that was read is lost, and none is invented.** Each is a source of exactly one row of the
   history, with the same date, amount and balance. Identical purchases within one download all survive.
@@ -190,7 +219,9 @@ of the rows that `--settle` didn't replace.
 - **Order within a download.** Its rows stay in the order of its file or in date order, or in the
   reverse of one of those. If they add up from the top or the bottom, within the limit on backdating,
   the download is first read in an order that adds up. The exception is one of equal amounts that no
-  other vouches for. Joining may still change that order, and that it ends up right is only tested.
+  other vouches for. If its days run one way and add up with each day's rows the other way, it's first
+  read in date order, with no gap. Joining may still change that order, and that it ends up right is
+  only tested.
 - **Gaps.** Each balance of the history equals the previous one plus the row's amount, or that row has
   a gap of exactly the difference. No other row has one.
 - **Periods.** Each row that's dated in the period is written once, in the history's order, and no
@@ -225,8 +256,9 @@ folder outside this.
 **Only tested**
 - Reading the options and the profile.
 - Decoding a file, choosing its profile, finding its header and columns, splitting it into records,
-  matching patterns, and reading dates and descriptions. Also refusing a row that's above the header or
-  between two stray quotes, and an amount with the other decimal mark or odd groups of digits.
+  matching patterns, and reading dates and descriptions. Also refusing a row that's above the header,
+  swallowed by it or by a skipped line, or between two stray quotes, and an amount with the other
+  decimal mark or odd groups of digits. The tests damage generated files of many formats.
 - The sign of money out, if a file's own debits tie too.
 - That complete downloads give no gap and no disagreement, which takes filling breaks and keeping to
   the limit on backdating. The tests cut generated ledgers of up to 300,000 rows into downloads,
@@ -236,8 +268,9 @@ folder outside this.
   the report has a note.
 - Other kinds of contradiction, and which two rows are named. Also the warning to check for rows
   listed twice, where the bank changed a download's last rows.
-- Which rows `--settle` replaces, by which download, and that it replaces any. Also the row that `now`
-  names. The tests compare the choice with a slow model, and generated daily downloads with their ledger.
+- Which rows `--settle` replaces, by which download, and that it replaces any. Also that none comes before
+  the parting, and the row that `now` names. The tests compare the choice with a slow model, and
+  generated downloads with their ledger.
 - The CSV's header, quoting and `sources` column, and the file that `--out` saves. Also that the check
   on `--out` spots the profile, or a file in the folder.
 - Printing the report, and the rest of it: the notes, a gap's cause and the last line's counts of rows.

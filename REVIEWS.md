@@ -1,4 +1,5 @@
 # Reviews
+Bugs 1, 2, 6, 7 and 8 have since been fixed.
 
 ## 2027-01-07, at da0bf1a
 Five bugs, none of them in `--from` and `--to`.
