@@ -102,7 +102,13 @@ pub fn Download.vouched_for(self) -> Download {
 // vouches for it, or because of the limit on backdating.
 pub fn Download.as_posted(self) -> Download {
   claim result.name == @name and is_permutation(result.rows, @rows)
-  claim @is_posted_as(result.rows)
+  claim if @order_if_vouched is some(order) {
+    result.rows == order
+  } else if is_continuous(@rows) or not is_continuous(@rows.reversed()) {
+    result == self
+  } else {
+    result.rows == @rows.reversed()
+  }
 
   if @order_if_vouched is not none { return @vouched_for() }
   if adds_up(@rows) { return self }
@@ -113,13 +119,6 @@ pub fn Download.as_posted(self) -> Download {
   } else {
     self
   }
-}
-
-pub spec fn Download.is_posted_as(self, order: [Row]) -> Bool {
-  if @order_if_vouched is some(posted) { return order == posted }
-
-  is_backward = is_continuous(@rows.reversed()) and not is_continuous(@rows)
-  order == if is_backward { @rows.reversed() } else { @rows }
 }
 
 pub fn Download.ways_to_read(self) -> List<Rows> {
