@@ -4,41 +4,39 @@
 None.
 
 ## Rules that must always hold
-1. No row of a download is lost. Each is either a source of one row of the history or reported as
-   replaced, never both. Two identical purchases within one download both survive, unless replaced.
-2. A row that several downloads share appears once, however each of them words it.
-3. Each balance equals the previous one plus the row's amount, to the cent, or a gap is reported
+README.md has the cases in which the command is known to fall short of these.
+
+1. **No row is lost.** With or without a header, every row is read by itself, is skipped by the profile,
+   or stops the command. It's never guessed at. Each row that's read is either a source of one row of the
+   history or reported as replaced, never both. So two identical purchases within one download both
+   survive, unless they're replaced.
+2. **A row that several downloads share appears once,** however each of them words it. If an overlap
+   lines up in more than one way, as with a purchase, its refund and the same purchase again, the longest
+   is taken. The report notes the day, unless one download runs through all of it.
+3. **Each balance equals the previous one plus the row's amount,** to the cent, or a gap is reported
    there. No gap is reported anywhere else. That holds for a period's rows too, as they're written.
-4. No row is invented, altered or given another date, least of all to close a gap.
-5. Every row is read by itself, is skipped by the profile, or stops the command, with or without a
-   header. It's never guessed at or silently left out. README.md gives any damage that can't be seen.
-6. The downloads are never changed.
-7. If the downloads hold every row, each lists its rows in posting order or the reverse, no balance
-   comes up twice, and no row is backdated beyond README.md's limit, the whole history has each row
-   once, in posting order, with no gap. A download of several equal amounts may be read the wrong
-   way if no other vouches for it.
-8. If two downloads can't both be right, as when a pending payment settled for another amount, the
-   command names two of their rows and writes no history, unless one version was replaced.
-9. If the bank changed, reordered or redated the rows of the one day where two downloads meet, that
-   can look just like a missing refund. Both versions are kept, with a gap between them, and the
-   report says to check for rows listed twice, unless one version was replaced.
-10. If an overlap lines up in more than one way, as with a purchase, its refund and the same purchase
-    again, the longest is taken. The report notes the day, unless one download runs through all of it.
-11. The sign of a debit doesn't depend on which of a profile's downloads it's in, unless their debits
-    tie.
-12. A row is only replaced with `--settle DAYS`, within its download's last DAYS days, and by a newer
-    download.
-13. A folder that's continuous without `--settle` gives the same history with it.
-14. Every row dated in the period of `--from` and `--to` is written once, and no other is. They're in
-    the whole history's order, with the same date, description, amount, balance and sources.
-15. A gap in the whole history is reported if any day between its two dates, those included, is in the
-    period, whichever date is the earlier. Its other gaps aren't reported or counted.
-16. The whole folder is read and joined whatever the period, so bad input or a disagreement on any date
-    stops the command.
-17. If a download adds up in just one order, `--settle` never replaces a row that comes before the
-    parting in that order.
-18. A complete download whose days run one way and rows the other, with nothing backdated, has no gap by
-    itself.
+4. **No row is invented,** altered or given another date, least of all to close a gap.
+5. **The downloads are never changed.**
+6. **Complete downloads give no gap.** If they hold every row, each lists its rows in posting order or
+   the reverse, no balance comes up twice (counting the one before the first row), and no row is backdated
+   beyond the limit, the whole history has each row once, in posting order. A download of several equal
+   amounts may be read the wrong way if no other vouches for it. A complete download whose days run one
+   way and rows the other, with nothing backdated, has no gap by itself.
+7. **Two versions of a row are refused or pointed out,** unless one was replaced. If two downloads can't
+   both be right, as when a pending payment settled for another amount, the command names two of their
+   rows and writes no history. But if the bank changed, reordered or redated the rows of the one day where
+   they meet, that can look just like a missing refund. Both versions are then kept, with a gap between
+   them, and the report says to check for rows listed twice.
+8. **The sign of a debit** doesn't depend on which of a profile's downloads it's in, unless their debits
+   tie.
+9. **A row is only replaced with `--settle DAYS`,** within its download's last DAYS days, by a newer
+   download, and in a folder that isn't continuous without the option. If its download adds up in just
+   one order, it never comes before the parting in that order.
+10. **A period is cut from the whole folder's history,** so bad input or a disagreement on any date stops
+    the command. Every row that's dated in the period is written once, and no other is. They're in the
+    history's order, with the same date, description, amount, balance and sources. A gap of the history is
+    reported and counted just if a day between its two dates, those included, is in the period, whichever
+    date is the earlier.
 
 ## Other rules
 - A shared row keeps the wording of the download that starts earliest, or of the first by name.
@@ -62,14 +60,13 @@ None.
   among rows that another download shows side by side, or would list a shared row on both sides of the
   gap.
 - Rows that add up to zero may go between two rows of a download, if they're dated outside all of it.
-- If a download's own dates step back over several days, those count as one day for rule 9. The report
+- If a download's own dates step back over several days, those count as one day for rule 7. The report
   gives that rule's warning too if rows of several days were changed, and moved by up to 7 days.
 - If filling the breaks would bring a disagreement, leave no fewer gaps, or chain joins that step back
   more than the limit in all, none in the folder is filled or joined out of date order. Nor is any if over 20 rows of a download, and most of them, have the
   wrong sign.
 - In a folder with such a download, two rows that would add up if they were negated stay side by side,
   unless a download shows another row there or their dates put one between them.
-- Rule 7 counts the balance before the first row too.
 - If neither dates nor balances give the order of two stretches of a day, or the direction of a
   download, the order is a guess. Any gap that results is reported. If it leads to a disagreement between
   two downloads that agree by themselves, the folder is joined once more, starting with those two. That

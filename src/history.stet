@@ -74,7 +74,7 @@ pub spec fn is_faithful(stitched: [Row], sources: [List<Place>], all: [Download]
     and every at, row in stitched { sources[at].first()?.row_in(all) == row }
 }
 
-// Rules 2 and 7, for an account whose balance never comes back. The ledger is the bank's own list
+// Rules 2 and 6, for an account whose balance never comes back. The ledger is the bank's own list
 // of its rows, of which the downloads may hold any, with any dates.
 pub proof fn gives_back_the_ledger(all: [Download], ledger: [Row]) {
   require never_comes_back(ledger), are_drawn_from(all, ledger)
@@ -97,7 +97,7 @@ pub proof fn gives_back_the_ledger(all: [Download], ledger: [Row]) {
   }
 }
 
-// Rule 8, as when a pending payment settled for another amount. `known` has the rows of both
+// Rule 7, as when a pending payment settled for another amount. `known` has the rows of both
 // versions. There's only a history if two rows that go on from the same balance are the same row.
 pub proof fn refuses_two_versions(all: [Download], known: [Row], first: Place, second: Place) {
   require never_comes_back(known), are_drawn_from(all, known)
