@@ -4,8 +4,10 @@ import server/scenarios {
   write_file,
 }
 
-const profile =
-  "date = Date\ndescription = Text\namount = Amount\nbalance = Balance\nskip = Total\n"
+const signed = "date = Date\ndescription = Text\namount = Amount\nbalance = Balance\n"
+const split = "date = Date\ndescription = Text\ndebit = Out\ncredit = In\nbalance = Balance\n"
+const numbered = "date = 1\namount = 2\nbalance = 3\ndescription = 4\n"
+const profile = "{signed}skip = Total\n"
 
 const header = "Date,Text,Amount,Balance\n"
 const january = "{header}2026-01-05,Tea,-5,95\n2026-01-31,Tea,-5,90\n2026-01-31,Tea,-5,85\n"
@@ -32,8 +34,47 @@ fn with_tool(scene: fn()) {
   )
 }
 
+// Runs the command on a folder of just these downloads, with `top` above the lines of each.
+fn run_on(
+  files: [(Str, Str)],
+  options: Str = "",
+  settings: Str = profile,
+  top: Str = header,
+) -> CommandResult {
+  var result = CommandResult {}
+  with_tool(() => {
+    write_file("profile", settings)
+    for (name, lines) in files { write_file("d/{name}", "{top}{lines}\n") }
+    result = run_command("d --profile profile {options}")
+  })
+
+  result
+}
+
+// The history is given without its header.
+fn written(history: Str, report: Str, exit_code: Int = 0) -> CommandResult {
+  lines = if history.is_empty() { "" } else { "{history}\n" }
+  CommandResult {
+    exit_code,
+    stdout: "date,description,amount,balance,gap_before,sources\n{lines}",
+    stderr: "{report}\n",
+  }
+}
+
 fn refusal(message: Str) -> CommandResult {
   CommandResult { exit_code: 2, stderr: "error: {message}\n" }
+}
+
+fn is_disagreement(result: CommandResult) -> Bool {
+  result.exit_code == 3
+    and result.stdout == ""
+    and result.stderr.starts_with("error: two downloads disagree")
+}
+
+// The report's note on downloads that meet with no row in common.
+fn bare_joins(widest: Str, count: Str = "1 join") -> Text {
+  "note: downloads meet without overlapping at {count} (widest: {widest}), "
+    + "where missing rows that add up to zero wouldn't show"
 }
 
 test "overlapping downloads become one history" with scenarios {
@@ -188,16 +229,6 @@ test "files from Windows are read" with scenarios {
   })
 }
 
-// Runs the command on a folder of just these downloads, which are given without their header.
-fn expect_history(files: [(Str, Str)], exit_code: u8, history: Str, ending: Str) {
-  with_tool(() => {
-    for (name, lines) in files { write_file("d/{name}", "{header}{lines}\n") }
-    result = run_command("d --profile profile")
-    expect result.stdout == "date,description,amount,balance,gap_before,sources\n{history}\n"
-    expect result.exit_code == exit_code and result.stderr.ends_with("; {ending}\n")
-  })
-}
-
 test "a short download with backdated rows is read in the direction that adds up" with scenarios {
   week = """
     2026-02-09,Taxi,-25.00,625.00
@@ -211,7 +242,8 @@ test "a short download with backdated rows is read in the direction that adds up
     "2026-02-11","Cafe","-5.00","650.00","","week.csv:3"
     "2026-02-09","Taxi","-25.00","625.00","","week.csv:2"
     """
-  expect_history([("week.csv", week)], 0, history, "no gaps")
+  report = "4 rows from 1 download, 2026-02-09 to 2026-02-12; 0 repeats merged; no gaps"
+  expect run_on([("week.csv", week)]) == written(history, report)
 }
 
 test "two rows that run against their dates agree with a longer download" with scenarios {
@@ -229,7 +261,8 @@ test "two rows that run against their dates agree with a longer download" with s
     "2026-01-10","Cafe","-5.00","95.00","","full.csv:3 short.csv:3"
     "2026-01-08","Taxi","-7.00","88.00","","full.csv:4 short.csv:2"
     """
-  expect_history([("full.csv", full), ("short.csv", short)], 0, history, "no gaps")
+  report = "3 rows from 2 downloads, 2026-01-07 to 2026-01-10; 2 repeats merged; no gaps"
+  expect run_on([("full.csv", full), ("short.csv", short)]) == written(history, report)
 }
 
 test "equal amounts with the wrong sign stay in date order, and show gaps" with scenarios {
@@ -243,7 +276,14 @@ test "equal amounts with the wrong sign stay in date order, and show gaps" with 
     "2026-01-06","Cafe","5.00","90.00","-10.00","week.csv:3"
     "2026-01-07","Cafe","5.00","85.00","-10.00","week.csv:4"
     """
-  expect_history([("week.csv", week)], 1, history, "2 gaps")
+  report = """
+    gap: 2026-01-05 to 2026-01-06: rows are missing within a download, worth -10.00 net
+      the balance is 95.00 after week.csv:2, but 85.00 before week.csv:3
+    gap: 2026-01-06 to 2026-01-07: rows are missing within a download, worth -10.00 net
+      the balance is 90.00 after week.csv:3, but 80.00 before week.csv:4
+    3 rows from 1 download, 2026-01-05 to 2026-01-07; 0 repeats merged; 2 gaps
+    """
+  expect run_on([("week.csv", week)]) == written(history, report, exit_code: 1)
 }
 
 const january_with_a_break = """
@@ -265,7 +305,11 @@ const history_without_breaks = """
 
 test "a backdated row near the end of a download isn't a gap" with scenarios {
   files = [("jan.csv", january_with_a_break), ("feb.csv", february_with_a_break)]
-  expect_history(files, 0, history_without_breaks, "no gaps")
+  report = """
+    {bare_joins("2026-01-31 to 2026-02-03", "3 joins")}
+    5 rows from 2 downloads, 2026-01-29 to 2026-02-03; 0 repeats merged; no gaps
+    """
+  expect run_on(files) == written(history_without_breaks, report)
 }
 
 test "breaks are filled though there's a real gap elsewhere" with scenarios {
@@ -275,7 +319,13 @@ test "breaks are filled though there's a real gap elsewhere" with scenarios {
     ("apr.csv", "2026-04-01,Rent,-600.00,375.00"),
   ]
   rent = `"2026-04-01","Rent","-600.00","375.00","125.00","apr.csv:2"`
-  expect_history(files, 1, "{history_without_breaks}\n{rent}", "1 gap")
+  report = """
+    {bare_joins("2026-01-31 to 2026-02-03", "3 joins")}
+    gap: 2026-02-03 to 2026-04-01: a download is missing, worth 125.00 net
+      the balance is 850.00 after feb.csv:3, but 975.00 before apr.csv:2
+    6 rows from 3 downloads, 2026-01-29 to 2026-04-01; 0 repeats merged; 1 gap
+    """
+  expect run_on(files) == written("{history_without_breaks}\n{rent}", report, exit_code: 1)
 }
 
 test "a backdated row in downloads that overlap isn't a disagreement" with scenarios {
@@ -296,7 +346,11 @@ test "a backdated row in downloads that overlap isn't a disagreement" with scena
     "2026-01-29","Hotel","-40.00","900.00","","jan.csv:4"
     "2026-02-03","Paper","-50.00","850.00","","feb.csv:2"
     """
-  expect_history([("jan.csv", early), ("feb.csv", late)], 0, history, "no gaps")
+  report = """
+    {bare_joins("2026-01-29 to 2026-02-03", "2 joins")}
+    5 rows from 2 downloads, 2026-01-28 to 2026-02-03; 1 repeat merged; no gaps
+    """
+  expect run_on([("jan.csv", early), ("feb.csv", late)]) == written(history, report)
 }
 
 test "several breaks at one join are filled, up to exactly 7 days back" with scenarios {
@@ -318,7 +372,11 @@ test "several breaks at one join are filled, up to exactly 7 days back" with sce
     2026-02-03,Client,200.00,1151.00,,feb.csv:3
     "2026-01-27","Hotel","-40.00","1111.00","","jan.csv:5"
     """
-  expect_history([("jan.csv", early), ("feb.csv", late)], 0, history, "no gaps")
+  report = """
+    {bare_joins("2026-01-26 to 2026-02-02", "4 joins")}
+    6 rows from 2 downloads, 2026-01-26 to 2026-02-03; 0 repeats merged; no gaps
+    """
+  expect run_on([("jan.csv", early), ("feb.csv", late)]) == written(history, report)
 }
 
 test "a download that's really missing is still a gap" with scenarios {
@@ -330,7 +388,12 @@ test "a download that's really missing is still a gap" with scenarios {
     "2026-01-05","Rent","-900.00","100.00","","jan.csv:2"
     2026-03-02,Client,750.00,1000.00,150.00,mar.csv:2
     """
-  expect_history(files, 1, history, "1 gap")
+  report = """
+    gap: 2026-01-05 to 2026-03-02: a download is missing, worth 150.00 net
+      the balance is 100.00 after jan.csv:2, but 250.00 before mar.csv:2
+    2 rows from 2 downloads, 2026-01-05 to 2026-03-02; 0 repeats merged; 1 gap
+    """
+  expect run_on(files) == written(history, report, exit_code: 1)
 }
 
 test "downloads that only a filled break shows the direction of are turned" with scenarios {
@@ -344,24 +407,22 @@ test "downloads that only a filled break shows the direction of are turned" with
     "2026-01-29","Hotel","-40.00","900.00","","jan.csv:2"
     "2026-02-02","Paper","-50.00","850.00","","feb.csv:2"
     """
-  expect_history(files, 0, history, "no gaps")
+  report = """
+    {bare_joins("2026-01-29 to 2026-02-02", "3 joins")}
+    4 rows from 2 downloads, 2026-01-29 to 2026-02-03; 0 repeats merged; no gaps
+    """
+  expect run_on(files) == written(history, report)
 }
 
 test "a row that may be listed twice is pointed out" with scenarios {
-  with_tool(() => {
-    // The 10th's own download lacks a row, but adds up from its bottom by chance.
-    write_file("d/day.csv", "{header}2026-01-10,Tea,-5,-5\n2026-01-10,Payment,12,0\n")
-    write_file(
-      "d/week.csv",
-      "{header}2026-01-10,Tea,-5,-5\n2026-01-12,Bus,-7,-12\n2026-01-10,Payment,12,0\n",
-    )
-    expect run_command("d --profile profile").stderr
-      .lines()
-      .has(
-        "note: check day.csv:3 and week.csv:4: they have the same date, amount and balance, "
-          + "so they may be one row listed twice"
-      )
-  })
+  // The 10th's own download lacks a row, but adds up from its bottom by chance.
+  files = [
+    ("day.csv", "2026-01-10,Tea,-5,-5\n2026-01-10,Payment,12,0"),
+    ("week.csv", "2026-01-10,Tea,-5,-5\n2026-01-12,Bus,-7,-12\n2026-01-10,Payment,12,0"),
+  ]
+  note = "note: check day.csv:3 and week.csv:4: they have the same date, amount and balance, "
+    + "so they may be one row listed twice"
+  expect run_on(files).stderr.lines().has(note)
 }
 
 test "two versions of the rows where downloads meet are pointed out" with scenarios {
@@ -383,12 +444,8 @@ test "two versions of the rows where downloads meet are pointed out" with scenar
     ),
   )
 
-  with_tool(() => {
-    write_file("d/before.csv", "{header}{before}\n")
-    write_file("d/after.csv", "{header}{after}\n")
-    result = run_command("d --profile profile")
-    expect result.exit_code == 1 and result.stderr.contains("check for rows listed twice")
-  })
+  result = run_on([("before.csv", before), ("after.csv", after)])
+  expect result.exit_code == 1 and result.stderr.contains("check for rows listed twice")
 }
 
 test "a subfolder isn't taken for a download, though a profile is for its name" with scenarios {
@@ -401,26 +458,10 @@ test "a subfolder isn't taken for a download, though a profile is for its name" 
 }
 
 test "the summary gives the earliest and the latest date, wherever they are" with scenarios {
-  with_tool(() => {
-    lines = "2026-02-11,Tea,-5,95\n2026-02-12,Ink,-7,88\n2026-02-09,Bus,-2,86\n"
-    write_file("d/week.csv", "{header}{lines}")
-    expect run_command("d --profile profile").stderr
-      == "3 rows from 1 download, 2026-02-09 to 2026-02-12; 0 repeats merged; no gaps\n"
-  })
+  lines = "2026-02-11,Tea,-5,95\n2026-02-12,Ink,-7,88\n2026-02-09,Bus,-2,86"
+  expect run_on([("week.csv", lines)]).stderr
+    == "3 rows from 1 download, 2026-02-09 to 2026-02-12; 0 repeats merged; no gaps\n"
 }
-
-// Runs the command on a folder of just these files, and expects a history with no gap.
-fn expect_read_as(settings: Str, files: [(Str, Str)], history: Str) {
-  with_tool(() => {
-    write_file("profile", settings)
-    for (name, text) in files { write_file("d/{name}", "{text}\n") }
-    result = run_command("d --profile profile")
-    expect result.stdout == "date,description,amount,balance,gap_before,sources\n{history}\n"
-    expect result.exit_code == 0 and result.stderr.ends_with("; no gaps\n")
-  })
-}
-
-const split = "date = Date\ndescription = Text\ndebit = Out\ncredit = In\nbalance = Balance\n"
 
 test "a download whose only debit is a reversal takes its sign from the others" with scenarios {
   first = """
@@ -440,11 +481,10 @@ test "a download whose only debit is a reversal takes its sign from the others" 
     "2026-03-04","Paper","-20.00","805.00","","b.csv:3"
     "2026-03-05","Rent","-500.00","305.00","","b.csv:4"
     """
-  expect_read_as(split, [("a.csv", first), ("b.csv", second)], history)
+  report = "4 rows from 2 downloads, 2026-03-02 to 2026-03-05; 1 repeat merged; no gaps"
+  expect run_on([("a.csv", first), ("b.csv", second)], settings: split, top: "")
+    == written(history, report)
 }
-
-const signed = "date = Date\ndescription = Text\namount = Amount\nbalance = Balance\n"
-const numbered = "date = 1\namount = 2\nbalance = 3\ndescription = 4\n"
 
 test "a section comes before top settings that have the same headings" with scenarios {
   settings = "{signed}date format = MM/DD/YYYY\n\n[export*.csv]\n{signed}date format = DD/MM/YYYY\n"
@@ -461,7 +501,12 @@ test "a section comes before top settings that have the same headings" with scen
     "2026-02-10","Rent","-500.00","280.00","","export1.csv:4"
     """
   usual = "{header}01/30/2026,Fee,-25.00,500.00"
-  expect_read_as(settings, [("jan.csv", usual), ("export1.csv", export)], history)
+  report = """
+    {bare_joins("2026-01-30 to 2026-02-02")}
+    4 rows from 2 downloads, 2026-01-30 to 2026-02-10; 0 repeats merged; no gaps
+    """
+  expect run_on([("jan.csv", usual), ("export1.csv", export)], settings: settings, top: "")
+    == written(history, report)
 }
 
 test "top settings whose headings are in the file come before column numbers" with scenarios {
@@ -473,7 +518,9 @@ test "top settings whose headings are in the file come before column numbers" wi
     2026-03-03,Invoice 7,300.00,780.00,,plain.csv:2
     """
   settings = "{signed}\n[export*.csv]\n{split}\n[*.csv]\n{numbered}"
-  expect_read_as(settings, [("export1.csv", export), ("plain.csv", plain)], history)
+  report = "3 rows from 2 downloads, 2026-03-01 to 2026-03-03; 1 repeat merged; no gaps"
+  expect run_on([("export1.csv", export), ("plain.csv", plain)], settings: settings, top: "")
+    == written(history, report)
 }
 
 test "the top settings and a section count their debits apart" with scenarios {
@@ -503,27 +550,25 @@ test "the top settings and a section count their debits apart" with scenarios {
     2026-03-04,Fee reversed,25.00,805.00,,b.csv:3
     """
   files = [("old.csv", older), ("a.csv", first), ("b.csv", second)]
-  expect_read_as("{split}\n[old*.csv]\n{split}", files, history)
+  report = """
+    {bare_joins("2026-02-24 to 2026-03-01", "2 joins")}
+    7 rows from 3 downloads, 2026-02-20 to 2026-03-04; 0 repeats merged; no gaps
+    """
+  expect run_on(files, settings: "{split}\n[old*.csv]\n{split}", top: "")
+    == written(history, report)
 }
 
 test "a row with cells to spare is refused in a file with no header" with scenarios {
   (settings, lines) = each(
     (
       numbered,
-      "2026-03-01,-25.00,500.00,Fee\n2026-03-02,-20.00,480.00,Paper2026-03-03,-80.00,400.00,Ink\n",
+      "2026-03-01,-25.00,500.00,Fee\n2026-03-02,-20.00,480.00,Paper2026-03-03,-80.00,400.00,Ink",
     ),
-    (
-      "date = 1\namount = 2\nbalance = 3\n",
-      "2026-03-01,-25.00,500.00\n2026-03-02,595.00,1,095.00\n",
-    ),
+    ("date = 1\namount = 2\nbalance = 3\n", "2026-03-01,-25.00,500.00\n2026-03-02,595.00,1,095.00"),
   )
 
-  with_tool(() => {
-    write_file("profile", settings)
-    write_file("d/a.csv", lines)
-    expect run_command("d --profile profile")
-      == refusal("a.csv:2: the row has more cells than the file's shortest row")
-  })
+  expect run_on([("a.csv", lines)], settings: settings, top: "")
+    == refusal("a.csv:2: the row has more cells than the file's shortest row")
 }
 
 test "with no header, rows may differ in blank cells and in the profile's columns" with scenarios {
@@ -545,7 +590,16 @@ test "with no header, rows may differ in blank cells and in the profile's column
     "2026-03-04","Ink","-80.00","700.00","","b.csv:1"
     "2026-03-05","Rent","-500.00","200.00","","b.csv:3"
     """
-  expect_read_as("{numbered}skip = Total*\n", [("a.csv", first), ("b.csv", second)], history)
+  report = """
+    note: b.csv: skipped line 4
+    {bare_joins("2026-03-03 to 2026-03-04")}
+    5 rows from 2 downloads, 2026-03-01 to 2026-03-05; 0 repeats merged; no gaps
+    """
+  expect run_on(
+    [("a.csv", first), ("b.csv", second)],
+    settings: "{numbered}skip = Total*\n",
+    top: "",
+  ) == written(history, report)
 }
 
 test "two equal purchases that run against their dates agree with a longer download"
@@ -563,7 +617,8 @@ test "two equal purchases that run against their dates agree with a longer downl
     "2026-03-04","Cafe","-4.50","791.00","","a.csv:4 b.csv:3"
     "2026-03-06","Rent","-500.00","291.00","","a.csv:5"
     """
-  expect_history([("a.csv", full), ("b.csv", short)], 0, history, "no gaps")
+  report = "4 rows from 2 downloads, 2026-03-02 to 2026-03-06; 2 repeats merged; no gaps"
+  expect run_on([("a.csv", full), ("b.csv", short)]) == written(history, report)
 }
 
 test "two equal purchases that run against their dates join two other downloads" with scenarios {
@@ -580,22 +635,11 @@ test "two equal purchases that run against their dates join two other downloads"
     "2026-03-06","Rent","-500.00","291.00","","c.csv:2"
     "2026-03-09","Paper","-20.00","271.00","","c.csv:3"
     """
-  expect_history(files, 0, history, "no gaps")
-}
-
-fn run_on(files: [(Str, Str)], options: Str) -> CommandResult {
-  for (name, lines) in files { write_file("d/{name}", "{header}{lines}\n") }
-  run_command("d --profile profile {options}")
-}
-
-fn expect_settled(files: [(Str, Str)], days: Int, exit_code: u8, history: Str, report: Str) {
-  with_tool(() => {
-    expect run_on(files, "--settle {days}") == CommandResult {
-      exit_code,
-      stdout: "date,description,amount,balance,gap_before,sources\n{history}\n",
-      stderr: "{report}\n",
-    }
-  })
+  report = """
+    {bare_joins("2026-03-02 to 2026-03-05", "2 joins")}
+    6 rows from 3 downloads, 2026-03-01 to 2026-03-09; 0 repeats merged; no gaps
+    """
+  expect run_on(files) == written(history, report)
 }
 
 const fuel_held = """
@@ -620,20 +664,13 @@ test "--settle replaces a hold that settled for another amount" with scenarios {
     replaced: jan.csv:4 2026-01-30 "Fuel hold" -50.00: check, feb.csv has no row of that amount
     4 rows from 2 downloads, 2026-01-28 to 2026-02-02; 1 repeat merged; 1 row replaced; no gaps
     """
-  expect_settled(
-    [("jan.csv", fuel_held), ("feb.csv", fuel_settled)],
-    each(1, 31),
-    0,
-    history,
-    report,
-  )
+  expect run_on([("jan.csv", fuel_held), ("feb.csv", fuel_settled)], "--settle {each(1, 31)}")
+    == written(history, report)
 }
 
 test "without --settle that's a disagreement, which mentions the option" with scenarios {
-  with_tool(() => {
-    result = run_on([("jan.csv", fuel_held), ("feb.csv", fuel_settled)], "")
-    expect result.exit_code == 3 and result.stdout == "" and result.stderr.contains("--settle DAYS")
-  })
+  result = run_on([("jan.csv", fuel_held), ("feb.csv", fuel_settled)])
+  expect result.exit_code == 3 and result.stdout == "" and result.stderr.contains("--settle DAYS")
 }
 
 test "--settle takes a whole number from 1 to 31" with scenarios {
@@ -644,11 +681,9 @@ test "--settle takes a whole number from 1 to 31" with scenarios {
 }
 
 test "no row is reported as replaced if the history isn't written" with scenarios {
-  with_tool(() => {
-    files = [("jan.csv", fuel_held), ("feb.csv", fuel_settled)]
-    result = run_on(files, "--settle 1 -o missing/o.csv")
-    expect result.exit_code == 4 and not result.stderr.contains("replaced")
-  })
+  files = [("jan.csv", fuel_held), ("feb.csv", fuel_settled)]
+  result = run_on(files, "--settle 1 -o missing/o.csv")
+  expect result.exit_code == 4 and not result.stderr.contains("replaced")
 }
 
 test "--settle says where each row of a reordered day went" with scenarios {
@@ -673,10 +708,10 @@ test "--settle says where each row of a reordered day went" with scenarios {
   report = """
     replaced: jan.csv:3 2026-01-30 "Cafe" -4.50: now feb.csv:3
     replaced: jan.csv:4 2026-01-30 "Cafe" -4.50: now feb.csv:4
-    {bare_join("2026-01-29 to 2026-01-30")}
+    {bare_joins("2026-01-29 to 2026-01-30")}
     5 rows from 2 downloads, 2026-01-29 to 2026-02-02; 0 repeats merged; 2 rows replaced; no gaps
     """
-  expect_settled([("jan.csv", older), ("feb.csv", newer)], 1, 0, history, report)
+  expect run_on([("jan.csv", older), ("feb.csv", newer)], "--settle 1") == written(history, report)
 }
 
 test "--settle may list a reordered purchase and refund twice, and notes the day" with scenarios {
@@ -691,21 +726,14 @@ test "--settle may list a reordered purchase and refund twice, and notes the day
     2026-01-30,Refund,20.00,1495.50
     2026-02-02,Rent,-900.00,595.50
     """
-  with_tool(() => {
-    result = run_on(
-      [("jan.csv", "2026-01-29,Client,500.00,1500.00\n{older}"), ("feb.csv", newer)],
-      "--settle 3",
-    )
-    expect result.exit_code == 0
-    expect result.stdout.count("Shop") == 2 and result.stdout.count("Refund") == 2
-    expect result.stderr.contains("note: check 2026-01-30: ")
-    expect result.stderr.ends_with("; 1 row replaced; no gaps\n")
-  })
-}
-
-fn bare_join(dates: Str) -> Text {
-  "note: downloads meet without overlapping at 1 join (widest: {dates}), "
-    + "where missing rows that add up to zero wouldn't show"
+  result = run_on(
+    [("jan.csv", "2026-01-29,Client,500.00,1500.00\n{older}"), ("feb.csv", newer)],
+    "--settle 3",
+  )
+  expect result.exit_code == 0
+  expect result.stdout.count("Shop") == 2 and result.stdout.count("Refund") == 2
+  expect result.stderr.contains("note: check 2026-01-30: ")
+  expect result.stderr.ends_with("; 1 row replaced; no gaps\n")
 }
 
 test "a dropped hold is replaced only within the last days, and a real gap stays" with scenarios {
@@ -720,7 +748,7 @@ test "a dropped hold is replaced only within the last days, and a real gap stays
     2026-02-02,Rent,-900.00,595.50
     """
   files = [("jan.csv", older), ("feb.csv", newer), ("apr.csv", "2026-04-01,Client,300.00,1000.00")]
-  expect_disagreement(files, 2)
+  expect is_disagreement(run_on(files, "--settle 2"))
 
   history = """
     2026-01-27,CLIENT,500.00,1500.00,,feb.csv:2 jan.csv:2
@@ -735,15 +763,7 @@ test "a dropped hold is replaced only within the last days, and a real gap stays
       the balance is 595.50 after feb.csv:4, but 700.00 before apr.csv:2
     4 rows from 3 downloads, 2026-01-27 to 2026-04-01; 1 repeat merged; 2 rows replaced; 1 gap
     """
-  expect_settled(files, 3, 1, history, report)
-}
-
-fn expect_disagreement(files: [(Str, Str)], days: Int) {
-  with_tool(() => {
-    result = run_on(files, "--settle {days}")
-    expect result.exit_code == 3 and result.stdout == ""
-    expect result.stderr.starts_with("error: two downloads disagree")
-  })
+  expect run_on(files, "--settle 3") == written(history, report, exit_code: 1)
 }
 
 test "a download that replaces a row may be replaced whole, and still counts" with scenarios {
@@ -767,19 +787,13 @@ test "a download that replaces a row may be replaced whole, and still counts" wi
     replaced: b.csv:2 2026-03-03 "Fuel" -60.00: check, a.csv has no row of that amount
     replaced: b.csv:3 2026-03-04 "Lunch" -20.00: now a.csv:3
     replaced: c.csv:3 2026-03-03 "Fuel hold" -50.00: check, b.csv has no row of that amount
-    {bare_join("2026-03-02 to 2026-03-04")}
+    {bare_joins("2026-03-02 to 2026-03-04")}
     4 rows from 3 downloads, 2026-03-02 to 2026-03-09; 0 repeats merged; 3 rows replaced; no gaps
     """
-  expect_settled(files, 2, 0, history, report)
+  expect run_on(files, "--settle 2") == written(history, report)
 }
 
 const client_and_shop = "2026-01-29,Client,500.00,1500.00\n2026-01-30,Shop,-20.00,1480.00"
-
-// The result is also just what it is without the option.
-fn expect_unsettled(files: [(Str, Str)], exit_code: u8, history: Str, ending: Str) {
-  expect_history(files, exit_code, history, ending)
-  with_tool(() => { expect run_on(files, "--settle 7") == run_on(files, "") })
-}
 
 test "with --settle, downloads whose dates don't overlap keep their gap" with scenarios {
   later = "2026-02-02,Rent,-900.00,600.00\n2026-02-03,Client,100.00,700.00"
@@ -790,7 +804,13 @@ test "with --settle, downloads whose dates don't overlap keep their gap" with sc
     2026-02-03,Client,100.00,700.00,,feb.csv:3
     """
   files = [("jan.csv", client_and_shop), ("feb.csv", later)]
-  expect_unsettled(files, 1, history, "0 repeats merged; 1 gap")
+  report = """
+    gap: 2026-01-30 to 2026-02-02: a download is missing, worth 20.00 net
+      the balance is 1480.00 after jan.csv:3, but 1500.00 before feb.csv:2
+      check for rows listed twice: the bank may have changed those from jan.csv:3 on
+    4 rows from 2 downloads, 2026-01-29 to 2026-02-03; 0 repeats merged; 1 gap
+    """
+  expect run_on(files, each("", "--settle 7")) == written(history, report, exit_code: 1)
 }
 
 test "--settle keeps a purchase whose refund another download has" with scenarios {
@@ -808,7 +828,11 @@ test "--settle keeps a purchase whose refund another download has" with scenario
     "2026-02-02","Rent","-900.00","595.50","","feb.csv:3"
     """
   files = [("jan.csv", client_and_shop), ("noon.csv", noon), ("feb.csv", later)]
-  expect_unsettled(files, 0, history, "2 repeats merged; no gaps")
+  report = """
+    note: check 2026-01-30: its balance returns to an earlier value, so the overlap may be shorter than it looks
+    5 rows from 3 downloads, 2026-01-29 to 2026-02-02; 2 repeats merged; no gaps
+    """
+  expect run_on(files, each("", "--settle 7")) == written(history, report)
 }
 
 test "with --settle, downloads of the same latest date still disagree" with scenarios {
@@ -818,7 +842,7 @@ test "with --settle, downloads of the same latest date still disagree" with scen
     2026-01-30,Fuel,-62.40,1437.60
     2026-01-30,Cafe,-4.50,1433.10
     """
-  expect_disagreement([("a.csv", morning), ("b.csv", evening)], 7)
+  expect is_disagreement(run_on([("a.csv", morning), ("b.csv", evening)], "--settle 7"))
 }
 
 const three_months: [(Str, Str)] = [
@@ -841,17 +865,6 @@ const gap_before_may = """
     the balance is 191.00 after feb.csv:2, but 641.00 before may.csv:2
   """
 
-fn expect_period(files: [(Str, Str)], options: Str, exit_code: u8, history: Str, report: Str) {
-  lines = if history.is_empty() { "" } else { "{history}\n" }
-  with_tool(() => {
-    expect run_on(files, options) == CommandResult {
-      exit_code,
-      stdout: "date,description,amount,balance,gap_before,sources\n{lines}",
-      stderr: "{report}\n",
-    }
-  })
-}
-
 test "--from and --to write both their days, and ignore a gap elsewhere" with scenarios {
   history = """
     "2026-02-01","Rent","-900.00","795.50","","jan.csv:4 feb.csv:5"
@@ -859,7 +872,7 @@ test "--from and --to write both their days, and ignore a gap elsewhere" with sc
     "2026-02-28","Cafe","-4.50","1091.00","","feb.csv:3"
     """
   options = "--from 2026-02-01 --to 2026-02-28"
-  expect_period(three_months, options, 0, history, "3 of 7 rows written; no gaps")
+  expect run_on(three_months, options) == written(history, "3 of 7 rows written; no gaps")
 }
 
 test "--to may be given alone" with scenarios {
@@ -867,35 +880,31 @@ test "--to may be given alone" with scenarios {
     2026-01-05,Client,1200.00,1700.00,,jan.csv:2
     "2026-01-31","Cafe","-4.50","1695.50","","jan.csv:3"
     """
-  expect_period(three_months, "--to 2026-01-31", 0, history, "2 of 7 rows written; no gaps")
+  expect run_on(three_months, "--to 2026-01-31") == written(history, "2 of 7 rows written; no gaps")
 }
 
 test "a gap before the period's first row is marked and reported" with scenarios {
   history = "2026-05-12,Client,250.00,891.00,450.00,may.csv:2"
   report = "{gap_before_may}\n1 of 7 rows written; 1 gap"
-  expect_period(three_months, "--from 2026-05-01", 1, history, report)
+  expect run_on(three_months, "--from 2026-05-01") == written(history, report, exit_code: 1)
 }
 
 test "a gap after the period's last row is reported" with scenarios {
   history = `"2026-03-01","Rent","-900.00","191.00","","feb.csv:2"`
   report = "{gap_before_may}\n1 of 7 rows written; 1 gap"
-  expect_period(
-    three_months,
-    "--from 2026-03-01 --to {each("2026-03-31", "2026-03-01")}",
-    1,
-    history,
-    report,
-  )
+  expect run_on(three_months, "--from 2026-03-01 --to {each("2026-03-31", "2026-03-01")}")
+    == written(history, report, exit_code: 1)
 }
 
 test "a period with no rows gives just the header, and any gap that it's in" with scenarios {
   report = "{gap_before_may}\n0 of 7 rows written; 1 gap"
-  expect_period(three_months, "--from 2026-04-01 --to 2026-04-30", 1, "", report)
+  expect run_on(three_months, "--from 2026-04-01 --to 2026-04-30")
+    == written("", report, exit_code: 1)
 }
 
 test "a period beyond the history has no rows and no gaps" with scenarios {
   options = each("--from 9999-12-31", "--to 0000-01-01")
-  expect_period(three_months, options, 0, "", "0 of 7 rows written; no gaps")
+  expect run_on(three_months, options) == written("", "0 of 7 rows written; no gaps")
 }
 
 test "rows that are replaced outside the period are still reported" with scenarios {
@@ -910,35 +919,29 @@ test "rows that are replaced outside the period are still reported" with scenari
     """
   history = "2026-02-02,Client,100.00,637.60,,feb.csv:4"
   files = [("jan.csv", fuel_held), ("feb.csv", newer)]
-  expect_period(files, "--settle 3 --from 2026-02-01", 0, history, report)
+  expect run_on(files, "--settle 3 --from 2026-02-01") == written(history, report)
 }
 
 test "a period's days are real ones, written YYYY-MM-DD" with scenarios {
   option = each("--from", "--to")
   date =
     each("2026-02-30", "2026-2-1", "20260201", "01/02/2026", "2026-02-01T00:00", "+026-02-01", "")
-  with_tool(() => {
-    result = run_on(three_months, "{option} {date}")
-    expect result.exit_code == 2 and result.stdout == "" and result.stderr.contains(option)
-  })
+  result = run_on(three_months, "{option} {date}")
+  expect result.exit_code == 2 and result.stdout == "" and result.stderr.contains(option)
 }
 
 test "--from can't be later than --to" with scenarios {
-  with_tool(() => {
-    result = run_on(three_months, "--from 2026-03-01 --to 2026-02-28")
-    expect result.exit_code == 2 and result.stdout == ""
-    expect result.stderr.contains("--from can't be later than --to")
-  })
+  result = run_on(three_months, "--from 2026-03-01 --to 2026-02-28")
+  expect result.exit_code == 2 and result.stdout == ""
+  expect result.stderr.contains("--from can't be later than --to")
 }
 
 test "a period is given as YYYY-MM-DD whatever the profile's date format" with scenarios {
-  with_tool(() => {
-    write_file("profile", "{profile}date format = DD/MM/YYYY\n")
-    files = [("a.csv", "02/01/2026,Pay,5,105\n01/02/2026,Pay,7,112")]
-    expect run_on(files, "--from 2026-02-01").stdout.lines()[1..]
-      == ["2026-02-01,Pay,7.00,112.00,,a.csv:3"]
-    expect run_on(files, "--from 01/02/2026").exit_code == 2
-  })
+  settings = "{profile}date format = DD/MM/YYYY\n"
+  files = [("a.csv", "02/01/2026,Pay,5,105\n01/02/2026,Pay,7,112")]
+  expect run_on(files, "--from 2026-02-01", settings).stdout.lines()[1..]
+    == ["2026-02-01,Pay,7.00,112.00,,a.csv:3"]
+  expect run_on(files, "--from 01/02/2026", settings).exit_code == 2
 }
 
 test "bad input or a disagreement outside the period still stops the command" with scenarios {
@@ -953,7 +956,7 @@ test "bad input or a disagreement outside the period still stops the command" wi
 test "notes on days outside the period stay, and --out saves the period" with scenarios {
   with_tool(() => {
     write_file("in/mar.csv", "{header}2026-03-01,Bus,-2,1083\n")
-    report = "{bare_join("2026-02-02 to 2026-03-01")}\n1 of 5 rows written; no gaps\n"
+    report = "{bare_joins("2026-02-02 to 2026-03-01")}\n1 of 5 rows written; no gaps\n"
     printed = run_command("{command} --to 2026-01-05")
     expect printed.stdout.lines() == stitched_sheet.lines()[..2] and printed.stderr == report
     expect run_command("{command} --to 2026-01-05 -o o.csv") == CommandResult { stderr: report }
@@ -978,7 +981,8 @@ test "a balance that jumps over a row of another month is reported" with scenari
       the balance is 1600.00 after a.csv:3, but 1630.00 before a.csv:5
     2 of 4 rows written; 1 gap
     """
-  expect_period([("a.csv", backdated_over_month_end)], "--from 2026-02-01", 1, history, report)
+  expect run_on([("a.csv", backdated_over_month_end)], "--from 2026-02-01")
+    == written(history, report, exit_code: 1)
 }
 
 test "a backdated row is written in the month of its date" with scenarios {
@@ -991,15 +995,8 @@ test "a backdated row is written in the month of its date" with scenarios {
       the balance is 1500.00 after a.csv:2, but 1600.00 before a.csv:4
     2 of 4 rows written; 1 gap
     """
-  expect_period([("a.csv", backdated_over_month_end)], "--to 2026-01-31", 1, history, report)
-}
-
-fn expect_refused(settings: Str, name: Str, text: Str, message: Str) {
-  with_tool(() => {
-    write_file("profile", settings)
-    write_file("d/{name}", "{text}\n")
-    expect run_command("d --profile profile") == refusal("{name}:{message}")
-  })
+  expect run_on([("a.csv", backdated_over_month_end)], "--to 2026-01-31")
+    == written(history, report, exit_code: 1)
 }
 
 const two_formats = """
@@ -1022,12 +1019,8 @@ test "rows of another format aren't taken for the letterhead" with scenarios {
     Booked;Text;Debit;Credit;Balance
     02.02.2026;Rent;900,00;;795,50
     """
-  expect_refused(
-    two_formats,
-    "export.csv",
-    text,
-    "2: the row is above the header, which is on line 4",
-  )
+  expect run_on([("export.csv", text)], settings: two_formats, top: "")
+    == refusal("export.csv:2: the row is above the header, which is on line 4")
 }
 
 test "nor are those of a format that isn't for the file's name" with scenarios {
@@ -1037,7 +1030,8 @@ test "nor are those of a format that isn't for the file's name" with scenarios {
     Date,Text,Amount,Balance
     2026-04-01,Rent,-900.00,341.00
     """
-  expect_refused(two_formats, "all.csv", text, "2: the row is above the header, which is on line 3")
+  expect run_on([("all.csv", text)], settings: two_formats, top: "")
+    == refusal("all.csv:2: the row is above the header, which is on line 3")
 }
 
 test "a letterhead may have dates and amounts" with scenarios {
@@ -1054,7 +1048,11 @@ test "a letterhead may have dates and amounts" with scenarios {
     "2026-02-02","Rent","-900.00","800.00","","export.csv:6"
     """
   files = [("jan.csv", "{header}2026-01-05,Client,1200.00,1700.00"), ("export.csv", export)]
-  expect_read_as(two_formats, files, history)
+  report = """
+    {bare_joins("2026-01-05 to 2026-02-02")}
+    2 rows from 2 downloads, 2026-01-05 to 2026-02-02; 0 repeats merged; no gaps
+    """
+  expect run_on(files, settings: two_formats, top: "") == written(history, report)
 }
 
 test "a header that has lost its line break doesn't swallow the first row" with scenarios {
@@ -1062,7 +1060,8 @@ test "a header that has lost its line break doesn't swallow the first row" with 
     Date,Text,Amount,Balance,Memo2026-01-05,Client,1200.00,1700.00,ref 1
     2026-01-06,Fee,-5.00,1695.00,ref 2
     """
-  expect_refused(signed, "jan.csv", text, "1: a row has run together with this line")
+  expect run_on([("jan.csv", text)], settings: signed, top: "")
+    == refusal("jan.csv:1: a row has run together with this line")
 }
 
 test "two stray quotes don't make one credit of a debit and a credit" with scenarios {
@@ -1073,7 +1072,8 @@ test "two stray quotes don't make one credit of a debit and a credit" with scena
     2026-01-11,,Pipe 5",1200.00,2195.50
     2026-01-12,5.00,Fee,,2190.50
     """
-  expect_refused(split, "jan.csv", text, "3: a quote isn't closed until a later row")
+  expect run_on([("jan.csv", text)], settings: split, top: "")
+    == refusal("jan.csv:3: a quote isn't closed until a later row")
 }
 
 test "--settle keeps a purchase that was posted before a backdated one of the same amount"
@@ -1092,10 +1092,10 @@ test "--settle keeps a purchase that was posted before a backdated one of the sa
     """
   report = """
     replaced: a.csv:3 2026-01-28 "Bakery" -4.50: now b.csv:2
-    {bare_join("2026-01-29 to 2026-01-27")}
+    {bare_joins("2026-01-29 to 2026-01-27")}
     4 rows from 2 downloads, 2026-01-27 to 2026-02-03; 0 repeats merged; 1 row replaced; no gaps
     """
-  expect_settled([("a.csv", older), ("b.csv", newer)], 3, 0, history, report)
+  expect run_on([("a.csv", older), ("b.csv", newer)], "--settle 3") == written(history, report)
 }
 
 test "a short download's days may run one way and its rows the other, around a refund"
@@ -1107,7 +1107,8 @@ test "a short download's days may run one way and its rows the other, around a r
     "2026-01-11","Cafe","-4.50","95.50","","a.csv:2"
     2026-01-11,Refund,4.50,100.00,,a.csv:3
     """
-  expect_history([("a.csv", short)], 0, history, "no gaps")
+  report = "3 rows from 1 download, 2026-01-06 to 2026-01-11; 0 repeats merged; no gaps"
+  expect run_on([("a.csv", short)]) == written(history, report)
 
   history_of_both = """
     "2026-01-06","Rent","-900.00","100.00","","a.csv:4 b.csv:5"
@@ -1116,7 +1117,8 @@ test "a short download's days may run one way and its rows the other, around a r
     "2026-01-12","Fee","-5.00","95.00","","b.csv:2"
     """
   longer = "2026-01-12,Fee,-5.00,95.00\n{short}"
-  expect_history([("a.csv", short), ("b.csv", longer)], 0, history_of_both, "no gaps")
+  report_of_both = "4 rows from 2 downloads, 2026-01-06 to 2026-01-12; 3 repeats merged; no gaps"
+  expect run_on([("a.csv", short), ("b.csv", longer)]) == written(history_of_both, report_of_both)
 }
 
 test "such downloads don't list a sweep twice" with scenarios {
@@ -1138,5 +1140,9 @@ test "such downloads don't list a sweep twice" with scenarios {
     "2026-01-06","Sweep","-70.00","0.00","","a.csv:3 b.csv:4"
     2026-01-07,Sale,30.00,30.00,,b.csv:2
     """
-  expect_history([("a.csv", first), ("b.csv", second)], 0, history, "no gaps")
+  report = """
+    note: check 2026-01-06: its balance returns to an earlier value, so the overlap may be shorter than it looks
+    5 rows from 2 downloads, 2026-01-05 to 2026-01-07; 2 repeats merged; no gaps
+    """
+  expect run_on([("a.csv", first), ("b.csv", second)]) == written(history, report)
 }
