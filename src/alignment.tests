@@ -24,9 +24,11 @@ test "dates come before balances that happen to meet" {
   expect aligned("9 10 100", "1 -5 95") == "rl"
 }
 
-test "one side fills a hole in the other" { expect aligned("1 -5 95, 1 -5 85", "1 -5 90") == "lrl" }
+test "one sequence fills a hole in the other" {
+  expect aligned("1 -5 95, 1 -5 85", "1 -5 90") == "lrl"
+}
 
-test "a purchase, its refund and the same purchase again" {
+test "a purchase, its refund and the same purchase again take the longest overlap" {
   expect aligned("1 -5 95, 1 5 100", "1 5 100, 1 -5 95, 2 1 96") == "lbrr"
   expect aligned("1 1 100, 2 -5 95, 2 5 100", "2 -5 95, 3 1 96") == "lllrr"
   expect aligned("1 1 100, 2 -5 95, 2 5 100", "2 -5 95, 2 5 100, 3 1 101") == "lbbr"

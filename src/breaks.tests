@@ -13,7 +13,7 @@ test "a break is filled from any number of downloads, overlapping or not" {
     == ["3 -2 97, 4 -3 94, 5 -4 90"]
 }
 
-test "the balances have to join at both ends" {
+test "a break is only filled if the balances join at both ends" {
   expect filled(["1 -1 99, 2 -5 85", each("3 -8 91", "3 -8 90")]) == []
 }
 
@@ -24,11 +24,11 @@ test "no row of the break is dated more than 7 days before one that's ahead of i
   expect filled(["9 -1 99, 1 -5 85", "5 -9 90"]) == []
 }
 
-test "of several rows that fit, the one in date order is taken" {
+test "of several rows that fit a break, the one in date order is taken" {
   expect filled(["9 -1 99, 11 -5 85", "4 -9 90", "15 -9 90", "10 -9 90"]) == ["10 -9 90"]
 }
 
-test "a purchase and its refund come along with the rows beside them" {
+test "a purchase and its refund go into a break with the rows beside them" {
   run = each("3 -2 97, 3 2 99, 4 -9 90", "3 -9 90, 4 -2 88, 4 2 90")
   expect filled(["1 -1 99, 2 -5 85", run]) == [run]
 }

@@ -59,7 +59,7 @@ fn wandering(edit rng: Rng) -> Download {
   Download("", sample(parts.join(", ")))
 }
 
-test "the cuts are those of the model" (seed: u64) {
+test "the cuts are those of a model that tries every row of every two downloads" (seed: u64) {
   var rng = random.new(seed)
   for _ in 0..100 {
     all = List.filled_by(rng.between(2, 5), _ => wandering(edit rng))

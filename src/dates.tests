@@ -2,7 +2,7 @@ fn read_as(format: Str, text: Str) -> Date? {
   (DateFormat.of(format) else panic("not a format")).parse(text)
 }
 
-test "the format says which number is which" {
+test "a date format says which number is the day, the month and the year" {
   (format, text) = each(
     ("YYYY-MM-DD", "2026-03-04"),
     ("YYYYMMDD", "20260304"),
@@ -26,7 +26,7 @@ test "a date that doesn't fit is refused" {
   expect read_as("DD/MM/YY", "01/02/2012:30") is none
 }
 
-test "a format needs each part once" {
+test "a date format needs each part once" {
   expect DateFormat.of(each("", "DD/MM", "DD/DD/YYYY", "DD/MM/YYYY/YY", "%d/%m/%Y", "DDéMMYY"))
     is none
 }

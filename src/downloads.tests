@@ -48,7 +48,7 @@ test "a download that adds up one way is read that way, up to 7 days against its
   expect ordered(each("9 -5 95, 1 -7 88", "1 -7 88, 9 -5 95")) == "1 -7 88, 9 -5 95"
 }
 
-test "the limit counts from any row that's ahead, and not just the previous one" {
+test "the limit on backdating counts from any row that's ahead, and not just the previous one" {
   expect ordered("1 -3 85, 5 -7 88, 9 -5 95") == "1 -3 85, 5 -7 88, 9 -5 95"
 }
 

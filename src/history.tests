@@ -51,7 +51,7 @@ fn places(pairs: [(Int, Int)]) -> List<Place> {
   pairs.map(((index, row)) => Place { download: index, row })
 }
 
-test "the claim rules out a row that's lost, repeated, moved, altered or invented" {
+test "is_faithful rules out a row that's lost, repeated, moved, altered or invented" {
   all = [download("1 -5 95, 1 -5 95"), download("1 -5 95")]
   (one, two, three) = (all[1].rows, all[0].rows, all[0].rows + all[1].rows)
   (first, second) = (places([(0, 0), (1, 0)]), places([(0, 1)]))
@@ -179,7 +179,7 @@ test "a download isn't turned if that brings a disagreement" {
     == "1 1 85, 11 -5 80, 12 -14 85, 13 -1 99"
 }
 
-test "the claim only accepts another order that the download allows" {
+test "is_faithful only accepts another order that the download allows" {
   (unsure, sure) = (Download("", sample("1 -5 80, 3 -1 99")), download("1 -5 80, 3 -1 99"))
   (turned, sources) = (sure.rows.reversed(), [places([(0, 1)]), places([(0, 0)])])
   claim is_faithful(turned, sources, [unsure])

@@ -67,7 +67,9 @@ test "a folder that's continuous is left as it is, however balances loop" (seed:
   }
 }
 
-test "nor is anything replaced there because of a gap elsewhere" (seed: u64) {
+test "a gap elsewhere doesn't get rows replaced where downloads join, however balances loop" (
+  seed: u64,
+) {
   var rng = random.new(seed)
   for _ in 0..tries {
     all = looping(edit rng) + [Download("far", sample("60 1 1000"))]

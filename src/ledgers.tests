@@ -112,7 +112,7 @@ test "a download whose days run one way and rows the other has no gap by itself"
 }
 
 // Generated cuts seldom leave a day out between two balances that meet, but these often do.
-test "so do short downloads with days missing between them" (seed: u64) {
+test "short downloads with days missing between them give back exactly their rows" (seed: u64) {
   var rng = random.new(seed)
   for _ in 0..50 {
     all = ledger(List.filled_by(16, _ => Event {

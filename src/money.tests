@@ -1,4 +1,4 @@
-test "plain numbers" {
+test "a plain number is read to the cent" {
   expect parse("12", :point) == 12.00
   expect parse("12.5", :point) == 12.50
   expect parse(" .05 ", :point) == 0.05
@@ -6,12 +6,12 @@ test "plain numbers" {
   expect parse("1,23,456.78", :point) == 123_456.78
 }
 
-test "decimal commas" {
+test "a decimal comma is read, however the thousands are separated" {
   text = each("1234,50", "1.234,50", "1 234,5", "1\u{a0}234,50 €", "+1'234,50")
   expect parse(text, :comma) == 1234.50
 }
 
-test "negatives" {
+test "a minus, parentheses or DR make a figure negative" {
   text = each("-5", "(5.00)", "( $5.00 )", "$(5.00)", "-$5", "$-5", "5.00-", "−5", "5.00 DR")
   expect parse(text, :point) == -5.00
 }
@@ -28,7 +28,7 @@ test "what isn't a whole number of cents is refused" {
   expect parse(text, :point) is none
 }
 
-test "the largest figure" {
+test "a figure may have up to 16 digits before the decimal mark" {
   expect parse("-9999999999999999.99", :point) == -9_999_999_999_999_999.99
   expect parse(each("10000000000000000", "99999999999999999999999"), :point) is none
 }

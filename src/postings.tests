@@ -244,7 +244,9 @@ test "overlapping downloads of a card that's often paid off give each row once" 
   }
 }
 
-test "these ledgers are the kind that the claims are about" (seed: u64) {
+test "the generated ledgers meet the conditions of the claim that gives back the ledger" (
+  seed: u64,
+) {
   var rng = random.new(seed)
   all = ledger(edit rng, 10)
   parts = downloaded(edit rng, cut_by_date(edit rng, all))

@@ -43,7 +43,7 @@ test "a mistake in a setting names its line" {
   expect parse("{short}{line}") fails Mistake { line: some(4), .. }
 }
 
-test "the columns have to be complete" {
+test "a profile has to name a date, a balance and its amounts" {
   expect parse("") fails Mistake { message: "no date column is named", .. }
   expect parse("\n[a]\ndate = D\namount = A") fails Mistake { line: some(2), .. }
 

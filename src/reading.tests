@@ -18,7 +18,7 @@ fn read_signed(body: Str, settings: Str = "") -> Listing {
 
 fn read_split(body: Str) -> Text { shown(read_by("Date,Out,In,Balance\n{body}", split).alone()) }
 
-test "quotes, parentheses, blank rows and trailing commas" {
+test "quotes, parentheses, blank rows and trailing commas are all read" {
   listing = read_signed(
     "2026-01-01,\"a,\nb\",\"(1,000.50)\",(0.50),\r\n,,,\n\n2026-01-02,5\" nails,-1,-1.5"
   )
@@ -26,7 +26,7 @@ test "quotes, parentheses, blank rows and trailing commas" {
   expect listing.alone().map(row => row.line) == [2, 6]
 }
 
-test "decimal commas, and a description in two columns" {
+test "a file may have decimal commas, and a description in two columns" {
   profile = "{signed}description = More\ndecimal = comma\ndate format = DD.MM.YY"
   text = "Date;Text;Amount;Balance;More\n02.01.26;Miete;-1.200,00;34,5;Januar\n03.01.26;Bus;-2;32,5"
   expect shown(read_by(text, profile).alone()) == "2 -1200 34.5 Miete Januar, 3 -2 32.5 Bus"
@@ -54,7 +54,7 @@ test "the profile can skip rows that aren't transactions" {
   expect listing.skipped_lines == [2, 4]
 }
 
-test "any other row that can't be read is a mistake" {
+test "a row that can't be read and isn't skipped is a mistake" {
   row = each(
     "Total,,-5,95",
     "2026-01-01,pending,-5,",
@@ -92,7 +92,7 @@ test "a description of several lines may still have a date and a number" {
   expect read_signed("2026-01-01,\"Invoice,12\n2026-01-05\",-5,95").alone().size == 1
 }
 
-test "even if the cells after it then line up like a row's" {
+test "a description of several lines is read, even if the cells after it line up like a row's" {
   text = each(
     "Date,Out,Balance,Text,In,Memo\n2026-01-01,,95,\"Invoice,12\n2026-01-05\",5,ref",
     "Date,In,Text,Balance,Memo,Out\n2026-01-01,5,\"Invoice,12\n2026-01-05\",95,ref,",
@@ -111,7 +111,7 @@ test "a row above the header isn't taken for the letterhead, unless the profile 
   expect shown(read_by(text, "{signed}skip = Brought*").alone()) == "2 -2 93 bus"
 }
 
-test "that goes for a header of several lines too" {
+test "a row above a header of several lines is refused" {
   text = "2026-01-01,tea,,-5,95\nDate,Text,\"Our\nnote\",Amount,Balance\n2026-01-02,bus,,-2,93"
   expect refused_line(text, signed) == 1
 }
@@ -258,7 +258,7 @@ test "a header swallows no row, however the two are written" {
   expect refused_line("Account 12\n{header}{row}", signed) == 2
 }
 
-test "nor does the header of an export that's pasted above, and no row runs into the next header" {
+test "a pasted export's header swallows no row, and its last row doesn't run into the next header" {
   (text, line) = each(
     ("Day;Sum;Left;Memo2026-01-01;-5;95;tea\nDate,Text,Amount,Balance", 1),
     ("Day,Sum,Left\n2026-01-01,-5,95Ref,Date,Text,Amount,Balance", 2),

@@ -67,7 +67,7 @@ fn expect_joined(texts: [Str]) {
   expect replaced(7, elsewhere + texts) == "a:2 by b"
 }
 
-test "nothing is replaced where the two join directly" {
+test "nothing is replaced where two downloads join directly" {
   (older, newer) = each(
     ("{shop}, 2 20 100", cafe),
     ("{shop}, 2 20 100, 2 -5 95", cafe),
@@ -79,7 +79,7 @@ test "nothing is replaced where the two join directly" {
   expect_joined([older, newer])
 }
 
-test "nothing is replaced where the two join through other downloads" {
+test "nothing is replaced where two downloads join through others" {
   between: List<Str> = each(
     ["2 -20 80, 2 20 100, 2 -5 95"],
     ["2 20 100"],
@@ -123,14 +123,14 @@ test "of several partings, the fewest rows are replaced" {
   expect replaced(1, ["{shop}, 2 20 100, 2 -50 50", cafe]) == "a:4 by b"
 }
 
-test "more rows are replaced if the two wouldn't line up otherwise, or else none" {
+test "more rows are replaced if two downloads wouldn't line up otherwise, or else none" {
   older = "1 1 100, 2 -10 90, 2 -20 70, 3 -1 69, 3 -50 19"
   newer = "1 1 100, 2 -20 80, 2 -10 70, 3 -1 69, 4 -60 9"
   expect replaced(2, [older, newer]) == "a:2 by b, a:3 by b, a:4 by b, a:5 by b"
   expect replaced(1, [older, newer]) == ""
 }
 
-test "a download's only parting counts, though the two still disagree before it" {
+test "the only parting of two downloads counts, though they still disagree before it" {
   expect replaced(1, ["1 1 100, 2 -10 90, 3 -1 89, 3 -50 39", "1 2 98, 2 -8 90, 3 -1 89, 4 -6 83"])
     == "a:4 by b"
 }

@@ -28,7 +28,7 @@ test "rows of another format aren't taken for the letterhead" {
     == refusal("export.csv:2: the row is above the header, which is on line 4")
 }
 
-test "nor are those of a format that isn't for the file's name" {
+test "rows above the header are refused, even in a format that isn't for the file's name" {
   text = """
     Booked;Text;Debit;Credit;Balance
     05.01.2026;Client;;1.200,00;1.700,00

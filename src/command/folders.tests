@@ -19,7 +19,7 @@ test "bad input is named, and gives no history" {
   })
 }
 
-test "whatever is left out is mentioned" {
+test "each file and line that's left out is mentioned in the report" {
   with_tool(() => {
     write_file("in/.hidden.csv", "x")
     write_file("in/a.pdf", "x")

@@ -140,7 +140,7 @@ test "a short download's days may run one way and its rows the other, around a r
   expect run_on([("a.csv", short), ("b.csv", longer)]) == written(history_of_both, report_of_both)
 }
 
-test "such downloads don't list a sweep twice" {
+test "downloads whose days run one way and rows the other don't list a sweep twice" {
   first = """
     2026-01-06,Sale,70.00,70.00
     2026-01-06,Sweep,-70.00,0.00

@@ -25,7 +25,7 @@ test "--settle replaces a hold that settled for another amount" {
     == written(history, report)
 }
 
-test "without --settle that's a disagreement, which mentions the option" {
+test "without --settle, a hold that settled is a disagreement, which mentions the option" {
   result = run_on([("jan.csv", fuel_held), ("feb.csv", fuel_settled)])
   expect result.exit_code == 3 and result.stdout == "" and result.stderr.contains("--settle DAYS")
 }
