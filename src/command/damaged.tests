@@ -69,6 +69,15 @@ test "a header that has lost its line break doesn't swallow the first row" {
     == refusal("jan.csv:1: a row has run together with this line")
 }
 
+test "a skipped line that has lost its line break doesn't swallow the next row" {
+  lines = """
+    2026-01-01,Opening balance,,500.002026-01-05,Client,1200.00,1700.00
+    2026-01-06,Fee,-5.00,1695.00
+    """
+  expect run_on([("a.csv", lines)], settings: "{signed}skip = Opening balance*\n")
+    == refusal("a.csv:2: a row has run together with this line")
+}
+
 test "a row with cells to spare is refused in a file with no header" {
   (settings, lines) = each(
     (

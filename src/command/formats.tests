@@ -1,8 +1,8 @@
 // Reading the formats that a profile describes.
 import server/scenarios { run_command, write_file }
 import ../main {
-  bare_joins, command, header, numbered, profile, run_on, signed, split, stitched_sheet, with_tool,
-  written,
+  bare_joins, command, header, numbered, profile, refusal, run_on, signed, split, stitched_sheet,
+  with_tool, written,
 }
 
 with scenarios
@@ -140,4 +140,75 @@ test "with no header, rows may differ in blank cells and in the profile's column
     settings: "{numbered}skip = Total*\n",
     top: "",
   ) == written(history, report)
+}
+
+test "an amount's sign may be written CR, DR, in parentheses or after its digits" {
+  lines = """
+    2026-01-05,Client,"$1,200.00 CR","$1,700.00"
+    2026-01-06,Rent,"(1,900.00)",(200.00)
+    2026-01-07,Fee,5.00-,205.00-
+    2026-01-08,Cafe,4.50 DR,209.50 DR
+    """
+  history = """
+    2026-01-05,Client,1200.00,1700.00,,jan.csv:2
+    "2026-01-06","Rent","-1900.00","-200.00","","jan.csv:3"
+    "2026-01-07","Fee","-5.00","-205.00","","jan.csv:4"
+    "2026-01-08","Cafe","-4.50","-209.50","","jan.csv:5"
+    """
+  report = "4 rows from 1 download, 2026-01-05 to 2026-01-08; 0 repeats merged; no gaps"
+  expect run_on([("jan.csv", lines)]) == written(history, report)
+}
+
+test "a card's balances are negated, and its dates may name the month" {
+  files = [
+    ("jan.csv", "28 Jan 26,Fuel,-60.00,160.00\n30 Jan 26,Cafe,-4.50,164.50"),
+    ("feb.csv", "02 Feb 26,Payment,164.50,0.00\n30 Jan 26,POS CAFE,-4.50,164.50"),
+  ]
+  history = """
+    "2026-01-28","Fuel","-60.00","-160.00","","jan.csv:2"
+    "2026-01-30","Cafe","-4.50","-164.50","","jan.csv:3 feb.csv:3"
+    2026-02-02,Payment,164.50,0.00,,feb.csv:2
+    """
+  report = "3 rows from 2 downloads, 2026-01-28 to 2026-02-02; 1 repeat merged; no gaps"
+  settings = "{signed}date format = DD MMM YY\nnegate = balance\n"
+  expect run_on(files, settings: settings) == written(history, report)
+}
+
+test "one profile reads files with other separators and another order of columns" {
+  tabs = """
+    DATE\tPAYEE\tAMOUNT\tBALANCE\tMEMO
+    2026-03-02 09:15\tSmith\t300.00\t800.00\tInvoice 7
+    2026-03-03 17:40\tJones\t50.00\t850.00\t
+    """
+  bars = """
+    Balance|Amount|Memo|Payee|Date
+    850.00|50.00|Invoice 8|JONES LTD|2026-03-03
+    870.00|20.00|Invoice 9|Lee|2026-03-04
+    """
+  history = """
+    2026-03-02,Smith Invoice 7,300.00,800.00,,a.csv:2
+    2026-03-03,Jones,50.00,850.00,,a.csv:3 b.csv:2
+    2026-03-04,Lee Invoice 9,20.00,870.00,,b.csv:3
+    """
+  report = """
+    note: notes.txt wasn't read, since no profile is for that name
+    3 rows from 2 downloads, 2026-03-02 to 2026-03-04; 1 repeat merged; no gaps
+    """
+  files = [("a.csv", tabs), ("b.csv", bars), ("notes.txt", "Call the bank")]
+  settings =
+    "date = Date\ndescription = Payee\ndescription = Memo\namount = Amount\nbalance = Balance"
+  expect run_on(files, settings: settings, top: "") == written(history, report)
+}
+
+test "an amount with three decimal places is refused, since it may mean thousands" {
+  lines = "2026-01-05,Client,200.00,700.00\n2026-01-06,Client,1.000,1700.00"
+  expect run_on([("a.csv", lines)]) == refusal(
+    "a.csv:3: the amount \"1.000\" isn't a sum of money with a decimal point and at most 16 whole digits"
+  )
+}
+
+test "a setting that's given twice is refused by its line in the profile" {
+  files = [("a.csv", "2026-01-05,Client,200.00,700.00")]
+  expect run_on(files, settings: "{signed}amount = Total\n")
+    == refusal("profile:5: amount is set twice")
 }

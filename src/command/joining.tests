@@ -55,6 +55,20 @@ test "a download that's really missing is still a gap" {
   expect run_on(files) == written(history, report, exit_code: 1)
 }
 
+test "a gap within a download is marked, in a history whose formula is disarmed" {
+  lines = "2026-03-02,=1+1,300.00,800.00\n2026-03-04,Client,20.00,870.00"
+  history = """
+    "2026-03-02","'=1+1","300.00","800.00","","a.csv:2"
+    2026-03-04,Client,20.00,870.00,50.00,a.csv:3
+    """
+  report = """
+    gap: 2026-03-02 to 2026-03-04: rows are missing within a download, worth 50.00 net
+      the balance is 800.00 after a.csv:2, but 850.00 before a.csv:3
+    2 rows from 1 download, 2026-03-02 to 2026-03-04; 0 repeats merged; 1 gap
+    """
+  expect run_on([("a.csv", lines)]) == written(history, report, exit_code: 1)
+}
+
 test "downloads that disagree give no history" {
   with_tool(() => {
     write_file("in/other.csv", "{header}2026-01-20,Rent\u{1b},-700,300\n")

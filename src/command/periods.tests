@@ -159,3 +159,22 @@ test "a backdated row is written in the month of its date" {
   expect run_on([("a.csv", backdated_over_month_end)], "--to 2026-01-31")
     == written(history, report, exit_code: 1)
 }
+
+test "a purchase that's backdated out of the period leaves a negative gap in it" {
+  lines = """
+    2026-01-29,Client,400.00,1400.00
+    2026-02-02,Client,100.00,1500.00
+    2026-01-31,Cafe,-4.50,1495.50
+    2026-02-03,Client,200.00,1695.50
+    """
+  history = """
+    2026-02-02,Client,100.00,1500.00,,a.csv:3
+    "2026-02-03","Client","200.00","1695.50","-4.50","a.csv:5"
+    """
+  report = """
+    gap: 2026-02-02 to 2026-02-03: rows dated outside the period come between, worth -4.50 net
+      the balance is 1500.00 after a.csv:3, but 1495.50 before a.csv:5
+    2 of 4 rows written; 1 gap
+    """
+  expect run_on([("a.csv", lines)], "--from 2026-02-01") == written(history, report, exit_code: 1)
+}
