@@ -4,50 +4,21 @@ import ./downloads { Download }
 import ./history
 import ./replacing
 import ./rows { Row }
-import ./samples { figure, january, sample }
+import ./samples { Posting, downloaded, january, posted, sample }
 import ./vouching
 
 const tries = 100
 
-data Event { day: Int, amount: Int }
-
-// A row's `line` is its index.
-fn posted(events: [Event]) -> List<Row> {
-  var all = List<Row>(), balance = 0
-  for line, event in events {
-    balance += event.amount
-    all.push(Row {
-      date: january(event.day),
-      description: "",
-      amount: figure("{event.amount}"),
-      balance: figure("{balance}"),
-      line,
-    })
-  }
-
-  all
-}
-
-// Each download runs either way, and is named by its index.
-fn downloaded(edit rng: Rng, parts: [List<Row>]) -> List<Download> {
-  var all = List<Download>()
-  for at, part in parts {
-    all.push(Download("{at}", if rng.chance(0.5) { part } else { part.reversed() }))
-  }
-
-  vouching.settle(all)
-}
-
 // A few short downloads that hold every row, with balances that loop and rows that are backdated.
 fn looping(edit rng: Rng) -> List<Download> {
-  var events = List<Event>(), day = 4
+  var postings = List<Posting>(), day = 4
   for _ in 0..rng.between(3, 12) {
     if rng.chance(0.3) { day += 1 }
     backdated_by = if rng.chance(0.2) { rng.between(1, 3) } else { 0 }
-    events.push(Event { day: day - backdated_by, amount: rng.between(-2, 2) })
+    postings.push(Posting { day: day - backdated_by, amount: rng.between(-2, 2) })
   }
 
-  all = posted(events)
+  all = posted(postings)
   var parts = List<List<Row>>(), start = 0
   while start < all.size {
     end = min(start + rng.between(1, 4), all.size)
@@ -79,25 +50,28 @@ test "a gap elsewhere doesn't get rows replaced where downloads join, however ba
 }
 
 // No two amounts are equal, and no balance comes up twice. Every day has a row.
-fn ledger(edit rng: Rng, days: Int) -> List<Event> {
-  var events = List<Event>()
+fn ledger(edit rng: Rng, days: Int) -> List<Posting> {
+  var postings = List<Posting>()
   for day in 1..=days {
     for _ in 0..rng.between(1, 3) {
-      events.push(Event { day, amount: 10_000 * rng.between(-50, 50) + 100 * (events.size + 1) })
+      postings.push(Posting {
+        day,
+        amount: 10_000 * rng.between(-50, 50) + 100 * (postings.size + 1),
+      })
     }
   }
 
-  events
+  postings
 }
 
 type Change = other_amount | dropped | reordered
 
 // Returns the rows as the bank first showed them, where the row at `at` hadn't settled.
-fn before_settling(events: [Event], at: Int, change: Change, extra: Int) -> List<Event> {
-  var shown = events.list()
+fn before_settling(postings: [Posting], at: Int, change: Change, extra: Int) -> List<Posting> {
+  var shown = postings.list()
   match change {
     :other_amount => shown[at].amount += extra
-    :dropped => shown.insert(at, Event { day: events[at].day, amount: extra })
+    :dropped => shown.insert(at, Posting { day: postings[at].day, amount: extra })
     :reordered => shown[at..].reverse()
   }
 
@@ -110,14 +84,17 @@ test "daily downloads give back the ledger, and each row that hadn't settled is 
   var rng = random.new(seed)
   for _ in 0..tries {
     days = rng.between(2, 8)
-    events = ledger(edit rng, days)
-    settled = posted(events)
+    postings = ledger(edit rng, days)
+    settled = posted(postings)
 
     // Each download has some earlier days, and its own day so far.
     var parts = List<List<Row>>()
     for day in 1..=days {
-      (today, end) = (events.count(e => e.day < day), events.count(e => e.day <= day))
-      so_far = events[..if day == days { end } else { rng.between(today + 1, end) }]
+      (today, end) = (
+        postings.count(posting => posting.day < day),
+        postings.count(posting => posting.day <= day),
+      )
+      so_far = postings[..if day == days { end } else { rng.between(today + 1, end) }]
       change = Change.all[rng.below(Change.all.size)]
       shown = before_settling(so_far, rng.between(today, so_far.size - 1), change, extra: day)
       first_day = january(day - rng.between(1, 4))
@@ -153,17 +130,17 @@ test "no row is replaced that was posted before the parting, however rows are da
   var rng = random.new(seed)
   for _ in 0..2 * tries {
     (most_days_back, kinds) = (if rng.chance(0.7) { 3 } else { 12 }, rng.between(1, 2))
-    events = List.filled_by(rng.between(2, 5), _ => Event {
+    postings = List.filled_by(rng.between(2, 5), _ => Posting {
       day: 20 - rng.between(0, most_days_back),
       amount: -5 * rng.between(1, kinds),
     })
 
     // The newer download has another date for the row at `parting`, and perhaps the row before it.
-    parting = rng.below(events.size)
-    var settled = events[..=parting] + [Event { day: 21, amount: -5 * rng.between(1, kinds) }]
+    parting = rng.below(postings.size)
+    var settled = postings[..=parting] + [Posting { day: 21, amount: -5 * rng.between(1, kinds) }]
     settled[parting].day -= 1
     if rng.chance(0.5) { settled.swap(parting, parting + 1) }
-    older = posted(events)
+    older = posted(postings)
     newer = posted(settled)[max(parting - rng.below(2), 0)..]
 
     (first, second) = (Listed.all[rng.below(3)], Listed.all[rng.below(3)])

@@ -6,7 +6,7 @@ import ./history
 import ./listings { Listing, RawRow }
 import ./profiles
 import ./rows { Row, adds_up, count_gaps }
-import ./samples { figure, january }
+import ./samples { Posting, posted }
 import ./vouching
 
 // With so few amounts, identical purchases and balances that loop are common.
@@ -21,22 +21,14 @@ table Payment | amount: Int {
 data Event { payment: Payment, starts_a_day: Bool }
 data Cut { start: u8, size: u8 }
 
-// A row's `line` is its index in the ledger.
 fn ledger(events: [Event]) -> List<Row> {
-  var all = List<Row>(), day = 1, balance = 100
-  for at, event in events {
+  var postings = List<Posting>(), day = 1
+  for event in events {
     if event.starts_a_day { day += 1 }
-    balance += event.payment.amount
-    all.push(Row {
-      date: january(day),
-      description: event.payment.name,
-      amount: figure("{event.payment.amount}"),
-      balance: figure("{balance}"),
-      line: at,
-    })
+    postings.push(Posting { day, amount: event.payment.amount, description: event.payment.name })
   }
 
-  all
+  posted(postings, opening: 100)
 }
 
 fn purchases(events: [Event]) -> List<Row> {

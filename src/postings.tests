@@ -1,38 +1,31 @@
 // Generates ledgers whose rows are backdated, and expects stitching to give back the posting order.
 import random { Rng }
 import time
-import ./downloads { Download }
 import ./history { History }
-import ./money { Money }
 import ./periods { Periods }
 import ./report
 import ./rows { Row, adds_up }
-import ./samples { figure, january }
+import ./samples { Posting, downloaded, january, posted }
 import ./stitching { Disagreement }
-import ./vouching
 
 const tries = 50
 
-// No amount or balance comes up twice, and a row's `line` is its index. Each row is dated up to 7
-// days before it was posted. Ledgers differ in how busy they are, and in how often that happens.
-fn ledger(edit rng: Rng, size: Int) -> List<Row> {
+// No amount or balance comes up twice. Each row is dated up to 7 days before it was posted. Ledgers
+// differ in how busy they are, and in how often that happens.
+fn any_postings(edit rng: Rng, size: Int) -> List<Posting> {
   (rows_per_day, one_in) = (1 + rng.below(4), 1 + rng.below(8))
-  var all = List<Row>(), day = 8, balance = 0
-  for line in 0..size {
+  var postings = List<Posting>(), day = 8
+  for at in 0..size {
     if rng.below(rows_per_day) == 0 { day += 1 + rng.below(2) * rng.below(9) }
-    amount = 10_000 * rng.between(-50, 50) + line + 1
-    balance += amount
-    all.push(Row {
-      date: january(day - if rng.below(one_in) == 0 { rng.between(1, 7) } else { 0 }),
-      description: "",
-      amount: figure("{amount}"),
-      balance: figure("{balance}"),
-      line,
-    })
+    amount = 10_000 * rng.between(-50, 50) + at + 1
+    backdated_by = if rng.below(one_in) == 0 { rng.between(1, 7) } else { 0 }
+    postings.push(Posting { day: day - backdated_by, amount })
   }
 
-  all
+  postings
 }
+
+fn ledger(edit rng: Rng, size: Int) -> List<Row> { posted(any_postings(edit rng, size)) }
 
 // Cuts by date, as a bank does. Some downloads overlap the one before.
 fn cut_by_date(edit rng: Rng, all: [Row]) -> List<List<Row>> {
@@ -61,20 +54,8 @@ fn cut_between_postings(edit rng: Rng, all: [Row]) -> List<List<Row>> {
   parts
 }
 
-// The downloads come in any order, and each runs either way.
-fn downloaded(edit rng: Rng, parts: [List<Row>]) -> List<Download> {
-  var all = List<Download>()
-  for part in parts {
-    if part.is_empty() { continue }
-    all.push(Download("", if rng.chance(0.5) { part } else { part.reversed() }))
-  }
-
-  rng.shuffle(edit all)
-  vouching.settle(all)
-}
-
 fn stitched(edit rng: Rng, parts: [List<Row>]) -> History {
-  history.stitch(downloaded(edit rng, parts))
+  history.stitch(downloaded(edit rng, parts, is_shuffled: true))
 }
 
 test "downloads that are cut between postings give back the ledger" (seed: u64) {
@@ -88,13 +69,12 @@ test "downloads that are cut between postings give back the ledger" (seed: u64) 
 
 // Half of the rows have the amount of the one before. Still no balance comes up twice.
 fn with_equal_amounts(edit rng: Rng, size: Int) -> List<Row> {
-  var all = ledger(edit rng, size)
+  var postings = any_postings(edit rng, size)
   for at in 1..size {
-    if rng.chance(0.5) { all[at].amount = all[at - 1].amount }
-    all[at].balance = figure("{all[at - 1].balance + all[at].amount}")
+    if rng.chance(0.5) { postings[at].amount = postings[at - 1].amount }
   }
 
-  all
+  posted(postings)
 }
 
 test "downloads of equal amounts give back the ledger, beside ones whose amounts differ" (
@@ -166,7 +146,7 @@ test "a download is refused beside a version with another amount" (seed: u64) {
     // The first row settled for a cent more, which changes every balance.
     var changed = part.map(row => Row { ..row, balance: row.balance + 0.01 })
     changed[0].amount += 0.01
-    all = downloaded(edit rng, parts + [changed])
+    all = downloaded(edit rng, parts + [changed], is_shuffled: true)
 
     // Within one period of the downloads' own, two versions look like a missing refund.
     calendar = Periods.of(all)
@@ -185,7 +165,7 @@ test "if the bank changes a download's last rows, that's refused or pointed out"
     // The later download starts with a row that settled for a cent more.
     var later = all[changed_at..].map(row => Row { ..row, balance: row.balance + 0.01 })
     later[0].amount += 0.01
-    given = downloaded(edit rng, [earlier, later])
+    given = downloaded(edit rng, [earlier, later], is_shuffled: true)
     result = history.stitch(given) catch _ { continue }
     expect report.findings(result, given).any(line => line.contains("check for rows listed twice"))
   }
@@ -210,19 +190,17 @@ test "whatever rows are missing, none is listed twice" (seed: u64) {
 
 // Now and then a row takes the balance back to zero, as when a card is paid off.
 fn paid_off(edit rng: Rng, size: Int) -> List<Row> {
-  var all = ledger(edit rng, size), balance: Money = 0, unpaid = 0
-  for edit row in all {
-    if unpaid >= 2 and rng.chance(0.7) {
-      (row.amount, unpaid) = (figure("{-balance}"), 0)
+  var postings = any_postings(edit rng, size), unpaid = List<Int>()
+  for edit posting in postings {
+    if unpaid.size >= 2 and rng.chance(0.7) {
+      posting.amount = -unpaid.sum()
+      unpaid.clear()
     } else {
-      unpaid += 1
+      unpaid.push(posting.amount)
     }
-
-    balance += row.amount
-    row.balance = figure("{balance}")
   }
 
-  all
+  posted(postings)
 }
 
 // The seed is fixed, since README.md allows for a miss where balances repeat again and again.
@@ -249,28 +227,27 @@ test "the generated ledgers meet the conditions of the claim that gives back the
 ) {
   var rng = random.new(seed)
   all = ledger(edit rng, 10)
-  parts = downloaded(edit rng, cut_by_date(edit rng, all))
+  parts = downloaded(edit rng, cut_by_date(edit rng, all), is_shuffled: true)
   claim history.never_comes_back(all) and rows.is_continuous(all)
   claim history.are_drawn_from(parts, all) and history.hold_every_row(parts, all)
 }
 
 // Balances come back again and again here, so the order can't be known, and may be refused.
 fn looping(edit rng: Rng, size: Int) -> List<Row> {
-  var all = ledger(edit rng, size), balance = 0
-  for edit row in all {
-    amount = rng.between(-2, 2)
-    balance += amount
-    (row.amount, row.balance) = (figure("{amount}"), figure("{balance}"))
-  }
-
-  all
+  var postings = any_postings(edit rng, size)
+  for edit posting in postings { posting.amount = rng.between(-2, 2) }
+  posted(postings)
 }
 
 test "no row is listed twice without a note, however balances loop" (seed: u64) {
   var rng = random.new(seed)
   for attempt in 0..2 * tries {
     all = looping(edit rng, 1 + attempt % 12)
-    given = downloaded(edit rng, cut_by_date(edit rng, all) + cut_by_date(edit rng, all))
+    given = downloaded(
+      edit rng,
+      cut_by_date(edit rng, all) + cut_by_date(edit rng, all),
+      is_shuffled: true,
+    )
     result = history.stitch(given) catch _ { continue }
     has_repeat = result.rows.any(row => {
       all.count(own => own.key() == row.key()) == 1
@@ -288,7 +265,7 @@ test "rows that add up in a download aren't parted by a gap, however balances lo
   for attempt in 0..2 * tries {
     all = looping(edit rng, 1 + attempt % 12)
     parts = cut_by_date(edit rng, all) + cut_by_date(edit rng, all)
-    given = downloaded(edit rng, parts.filter(_ => rng.chance(0.6)))
+    given = downloaded(edit rng, parts.filter(_ => rng.chance(0.6)), is_shuffled: true)
     result = history.stitch(given) catch found {
       expect found.first.download != found.second.download
       expect [found.first, found.second].all(place => place.row < given[place.download].rows.size)
