@@ -8,14 +8,23 @@ import subprocess
 from decimal import Decimal
 
 
-def ledger(size, rows_per_day):
-    rng, balance, rows = random.Random(1), 0, []
+def ledger(size, rows_per_day, draw_cents, first_day=datetime.date(2000, 1, 1), balance=0):
+    """Returns rows of a date, an amount and a balance. `draw_cents` gives each amount."""
+    rng, rows = random.Random(1), []
     for at in range(size):
-        amount = rng.choice([-450, -450, 450, rng.randint(-90000, 90000)])
+        amount = draw_cents(rng)
         balance += amount
-        date = datetime.date(2000, 1, 1) + datetime.timedelta(at // rows_per_day)
+        date = first_day + datetime.timedelta(at // rows_per_day)
         rows.append([str(date), f"{amount / 100:.2f}", f"{balance / 100:.2f}"])
     return rows
+
+
+def any_cents(rng):
+    return rng.randint(-90000, 90000)
+
+
+def often_refunded(rng):
+    return rng.choice([-450, -450, 450, any_cents(rng)])
 
 
 def backdated(rows):
@@ -55,12 +64,7 @@ def check(folder, rows, parts, exit_code=0, has_one_order=True, seconds=120):
 
 def card(rows_per_day):
     """A year in which one row in twenty is backdated."""
-    rng, balance, rows = random.Random(1), 10**7, []
-    for at in range(360 * rows_per_day):
-        amount = rng.randint(-90000, 90000)
-        balance += amount
-        date = datetime.date(2026, 1, 1) + datetime.timedelta(at // rows_per_day)
-        rows.append([str(date), f"{amount / 100:.2f}", f"{balance / 100:.2f}"])
+    rows = ledger(360 * rows_per_day, rows_per_day, any_cents, datetime.date(2026, 1, 1), balance=10**7)
     return list(backdated(rows))
 
 
@@ -94,7 +98,7 @@ def check_periods(folder, periods):
 with open("profile", "w") as file:
     file.write("date = 1\namount = 2\nbalance = 3\n")
 
-years = ledger(300_000, 100)
+years = ledger(300_000, 100, often_refunded)
 check("years", years, cut(years, size=15_000, step=10_000))
 
 # With this many refunds, several orders add up where months meet. Exit code 0 says that ours does.
@@ -115,17 +119,18 @@ for at in range(30_000):
     posted.append([str(date), f"{amount}.00", f"{balance}.00"])
 check("passed-on", posted, cut_by_month(posted), has_one_order=False, seconds=30)
 
-busy_day = ledger(40_000, 40_000)
+busy_day = ledger(40_000, 40_000, often_refunded)
 check("overlapping-pages", busy_day, cut(busy_day, size=1_100, step=1_000))
 check("adjoining-pages", busy_day, cut(busy_day, size=1_000, step=1_000))
 
-wrong_amounts = [[date, "0.01", f"{at * 7}.00"] for at, (date, _, _) in enumerate(ledger(50_000, 1_000))]
+wrong_amounts = [[date, "0.01", f"{at * 7}.00"]
+                 for at, (date, _, _) in enumerate(ledger(50_000, 1_000, often_refunded))]
 check("all-gaps", wrong_amounts, cut(wrong_amounts, size=15_500, step=10_500), exit_code=1)
 
 # With so few amounts, rows of other downloads would seem to fill most of the breaks. With
 # the wrong signs, nothing says which way each day runs.
 rng, balance, wrong_signs = random.Random(4), 0, []
-for date, _, _ in ledger(50_000, 1_000):
+for date, _, _ in ledger(50_000, 1_000, often_refunded):
     amount = rng.choice([-10, -5, 5, 10])
     balance += amount
     wrong_signs.append([date, f"{-amount}.00", f"{balance}.00"])
