@@ -3,9 +3,10 @@ import time
 import ./cuts { Cut, are_allowed, is_in_last_days, is_newer }
 import ./downloads { Download }
 import ./history
-import ./joins { Stretches }
+import ./joins
 import ./partings { Parting }
 import ./rows { Row, is_continuous }
+import ./stretches { Stretches }
 
 const max_days_moved = 7
 
@@ -175,7 +176,7 @@ fn still_needed(found: [Cut?], all: [Download], posted: [Download]) -> List<Cut?
   stitched = history.stitch(posted) catch _ { return found }
   if stitched.gap_count() == 0 { return found.map(_ => none) }
 
-  stretches = Stretches(stitched, posted)
+  stretches = Stretches(stitched.sources, posted)
   List.filled_by(found.size, index => {
     if found[index] is some(cut) and not stretches.join(index, cut.by) { cut } else { none }
   })

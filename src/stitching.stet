@@ -12,6 +12,7 @@ import ./provenance {
 }
 import ./rows { Key }
 import ./strands { Reach, Settling, Strand, all_time, own_places }
+import ./stretches { Stretches }
 
 // No history can hold both of these rows' downloads.
 pub data Disagreement { first: Place, second: Place }
@@ -209,32 +210,18 @@ fn weave(take waiting: List<Strand>, all: ProofOnly<[Download]>) -> List<Entry> 
 fn refuse_unsettled(entries: [Entry], all: [Download]) {
   if gaps_in(entries) == 0 { return }
 
-  (stretches, dated) = (stretches_of(entries, all), strands.by_dates(all))
+  (stretches, dated) = (Stretches(entries.map(entry => entry.places), all), strands.by_dates(all))
   dates = dated.map(strand => Reach.around(strand.links, days: 0))
   for a in 0..all.size {
     for b in 0..a {
       if dates[a].last < dates[b].first or dates[b].last < dates[a].first { continue }
-      if (stretches[a] + stretches[b]).all(stretch => stretch == stretches[a][0]) { continue }
+      if stretches.hold_together(a, b) { continue }
 
       _ = weave([dated[b], dated[a]], proof_only(all)) catch found {
-        (first, second) = (found.first, found.second)
-        if stretches[first.download][first.row] != stretches[second.download][second.row] {
-          fail found
-        }
+        if stretches.have_gap_between(found.first, found.second) { fail found }
       }
     }
   }
-}
-
-// For each row of each download, how many of the history's gaps come before it.
-fn stretches_of(entries: [Entry], all: [Download]) -> List<List<Int>> {
-  var stretches = all.map(download => List.filled(download.rows.size, 0)), gaps = 0
-  for at, entry in entries {
-    if at > 0 and not entry.link.key.follows(entries[at - 1].link.key) { gaps += 1 }
-    for place in entry.places { stretches[place.download][place.row] = gaps }
-  }
-
-  stretches
 }
 
 // Two downloads may share some rows and then differ, or list them in different orders. They can
