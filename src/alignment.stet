@@ -19,6 +19,15 @@ pub fn Tie.firmer(self, other: Tie) -> Tie {
   if Int(self) < Int(other) { other } else { self }
 }
 
+pub fn count_gaps(links: [Link]) -> Int {
+  var gaps = 0
+  for at in 1..links.size {
+    if not links[at].key.follows(links[at - 1].key) { gaps += 1 }
+  }
+
+  gaps
+}
+
 // Which sequence the next row comes from.
 pub type Step = left | right | both
 

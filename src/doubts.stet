@@ -1,11 +1,10 @@
 // The places in a history where balances alone can't tell the whole story.
 import time { Date }
 import ./backdating
-import ./downloads { Download }
+import ./downloads { Download, share_a_download }
 import ./history { History }
 import ./money { Money }
 import ./rows { Key }
-import ./stitching { share_a_download }
 
 // Two rows on either side of a gap may start from the same balance. A refund may be missing, or the
 // bank may have changed a download's last rows, which are then listed in both versions. One of the

@@ -32,6 +32,10 @@ pub fn Place.key_in(self, all: [Download]) -> Key { all[@download].rows[@row].ke
 
 pub spec fn Place.row_in(self, all: [Download]) -> Row? { (try all.get(@download)).rows.get(@row) }
 
+pub fn share_a_download(a: [Place], b: [Place]) -> Bool {
+  a.any(first => b.any(second => first.download == second.download))
+}
+
 // Takes rows whose order has been settled.
 pub fn Download.in_order(name: Str, take rows: Rows, is_reversible: Bool = false) -> Download {
   Download { name, rows, is_reversible }

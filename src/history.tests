@@ -1,5 +1,5 @@
 import ./samples { sample, shown }
-import ./stitching { Disagreement }
+import ./disagreements { Disagreement }
 
 fn download(text: Str) -> Download { Download.in_order("", sample(text)) }
 

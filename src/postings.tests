@@ -6,7 +6,7 @@ import ./periods { Periods }
 import ./report
 import ./rows { Row, adds_up }
 import ./samples { Posting, downloaded, january, posted }
-import ./stitching { Disagreement }
+import ./disagreements { Disagreement }
 
 const tries = 50
 

@@ -1,13 +1,13 @@
 // What the bookkeeper is told about a run.
 import time
+import ./disagreements { Disagreement }
 import ./doubts
-import ./downloads { Download, Place }
+import ./downloads { Download, Place, share_a_download }
 import ./excerpts { Excerpt, Gap }
 import ./history { History }
 import ./replacing { Replaced }
 import ./rows { Row, missing_cents }
 import ./sheet { location }
-import ./stitching { Disagreement, share_a_download }
 
 pub fn replacements(replaced: [Replaced]) -> List<Text> {
   claim are_lines_for(result, replaced)

@@ -200,17 +200,3 @@ pub fn Strand.last_period(self) -> Date { @links[@links.size - 1].period }
 
 // A page is a download that lies within one period, such as part of a busy day.
 pub fn Strand.is_page(self) -> Bool { @first_period() == @last_period() }
-
-// Downloads that see more of a day go first. Two partial views of a day whose balance loops could
-// otherwise be overlapped too far, and leave no room for the whole day. The pages of a group are in
-// order of reach.
-pub fn Strand.turn(self) -> ((Bool, Bool, Bool, Date), Date, Int) {
-  start = @first_period()
-  reach = if @is_page() { @reach.first } else { start }
-  (@group(), reach, -@links.partition_point(link => link.period == start))
-}
-
-// A reversible download goes last, when there's most to show which way it runs.
-pub fn Strand.group(self) -> (Bool, Bool, Bool, Date) {
-  (not @goes_first, @is_page(), @backward is not none, @first_period())
-}

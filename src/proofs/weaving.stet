@@ -1,14 +1,6 @@
 // Why weaving loses no row and invents none: each strand that's added brings in all of its own
 // download, and leaves the places of every other download as they were.
-part of stitching
-
-// The places of one download's rows, in the order of the history.
-spec fn seen_in(entries: [Entry], index: Int) -> [Place] {
-  entries.flat_map(entry => entry.places.filter(place => place.download == index))
-}
-
-spec fn keys_in(entries: [Entry]) -> [Key] { entries.map(entry => entry.link.key) }
-spec fn sources_in(entries: [Entry]) -> [List<Place>] { entries.map(entry => entry.places) }
+part of weaving
 
 spec fn lacks(entries: [Entry], index: Int) -> Bool {
   every entry in entries {
@@ -16,19 +8,7 @@ spec fn lacks(entries: [Entry], index: Int) -> Bool {
   }
 }
 
-spec fn are_sound(entries: [Entry], all: [Download]) -> Bool {
-  every entry in entries { show_one_row(entry.places, entry.link.key, all) }
-}
-
-spec fn is_complete(entries: [Entry], all: [Download]) -> Bool {
-  are_sound(entries, all)
-    and are_repeats_real(keys_in(entries), sources_in(entries))
-    and are_runs_whole(keys_in(entries), sources_in(entries))
-    and (every entry in entries { entry.places.size > 0 })
-    and every index in 0..all.size { is_reading(seen_in(entries, index), index, all) }
-}
-
-spec fn can_be_woven(waiting: [Strand], all: [Download]) -> Bool {
+pub spec fn can_be_woven(waiting: [Strand], all: [Download]) -> Bool {
   every at, strand in waiting {
     strand.is_true_to(all) and every other in 0..at { waiting[other].download != strand.download }
   }
