@@ -9,7 +9,7 @@ import ./rows { Key }
 import ./strands { Strand }
 
 // A strand that's reversible goes last, when there's most to show which way it runs.
-data Group { is_put_off: Bool, is_page: Bool, is_reversible: Bool, first_period: Date }
+data Group { is_page: Bool, is_reversible: Bool, first_period: Date }
 Group is Ordered
 
 // The least goes first. The pages of a group are in order of reach. Then downloads that see more of
@@ -35,7 +35,6 @@ fn priority_of(strand: Strand) -> Priority {
 
 fn group_of(strand: Strand) -> Group {
   Group {
-    is_put_off: not strand.goes_first,
     is_page: strand.is_page(),
     is_reversible: strand.backward is not none,
     first_period: strand.first_period(),

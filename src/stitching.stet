@@ -1,17 +1,27 @@
 // Joins the downloads by weaving them in several ways, and chooses among the results.
+//
+// Balances may meet by chance, so the dates are trusted first. The attempts come in this order:
+// 1. `by_dates` is always made, and is the answer if it leaves no doubt.
+// 2. `by_balances` replaces that answer if it closes a gap or merges a repeat. If the dates gave a
+//    disagreement, it's the answer unless it only hides one.
+// 3. `pair_first` is the last resort, if the dates gave a disagreement and that still stands.
 import ./backdating { can_be_posted_after }
 import ./disagreements { Disagreement }
 import ./downloads { Download, Place }
 import ./entries { Entry, gaps_in, is_complete, places_of }
 import ./provenance { are_repeats_real, are_runs_whole, are_sources, keys_of }
-import ./strands { Reach, Settling, Strand, all_time }
+import ./strands { Reach, Settling, all_time }
 import ./stretches { Stretches }
 import ./weaving { weave }
 
+// What comes of going by the balances. That's `skipped` if it can do no better than the dates.
+type Attempt = woven(List<Entry>) | refused(Disagreement) | skipped
+
+spec fn Attempt.is_complete(self, all: [Download]) -> Bool {
+  if self is :woven(entries) { is_complete(entries, all) }
+}
+
 // Returns the places where each row of the history was seen, oldest row first.
-//
-// Balances may meet by chance. So the dates are trusted first, and are only overruled if that
-// settles a disagreement, closes a gap or merges a repeat.
 pub fn stitch(all: [Download]) -> List<List<Place>> {
   claim if succeeds {
     are_sources(result, all) and are_repeats_real(keys_of(result, all), result)
@@ -19,55 +29,77 @@ pub fn stitch(all: [Download]) -> List<List<Place>> {
 
   claim if succeeds { are_runs_whole(keys_of(result, all), result) }
 
-  by_dates = weave(strands.by_dates(all), proof_only(all)) catch found {
-    entries = settled_by_balances(found, all) catch refusal {
-      rewoven(found, all) else fail refusal
-    }
-
-    return places_of(entries, proof_only(all))
-  }
-
-  is_in_doubt = gaps_in(by_dates) > 0 or all.any(download => not download.other_orders.is_empty())
-  if is_in_doubt
-      and (weave_by_balances(all) catch _ { none }) is some(by_balances)
-      and improves_on(by_balances, by_dates, all.size) {
-    return places_of(by_balances, proof_only(all))
-  }
-
-  places_of(by_dates, proof_only(all))
+  dated = by_dates(all) catch found { return places_of(resolved(found, all), proof_only(all)) }
+  places_of(improved(dated, all), proof_only(all))
 }
 
-fn settled_by_balances(found: Disagreement, all: [Download]) -> List<Entry> {
+// The dates gave this history.
+fn improved(take dated: List<Entry>, all: [Download]) -> List<Entry> {
+  proved require is_complete(dated, all)
+  claim is_complete(result, all)
+
+  is_in_doubt = gaps_in(dated) > 0 or all.any(download => not download.other_orders.is_empty())
+  if not is_in_doubt { return dated }
+
+  :woven(entries) = by_balances(all) else return dated
+  if improves_on(entries, dated, all.size) { entries } else { dated }
+}
+
+// The dates gave this disagreement. If it stands, the balances may name better rows for it.
+fn resolved(found: Disagreement, all: [Download]) -> List<Entry> {
   claim if succeeds { is_complete(result, all) }
 
-  // A filler may clash with its own download, which says nothing of what's wrong.
-  entries = (weave_by_balances(all) catch other {
-    fail if other.first.download == other.second.download { found } else { other }
-  }) else fail found
+  refusal = match by_balances(all) {
+    :woven(entries) => hidden_disagreement(entries, all) else return entries
+    // A filler may clash with its own download, which says nothing of what's wrong.
+    :refused(other) => if other.first.download == other.second.download { found } else { other }
+    :skipped => found
+  }
 
-  refuse_unsettled(entries, all)
-  entries
+  pair_first(found, all) else fail refusal
+}
+
+fn by_dates(all: [Download]) -> List<Entry> {
+  claim if succeeds { is_complete(result, all) }
+
+  weave(strands.by_dates(all), proof_only(all))
+}
+
+// There are two ways to choose the downloads' orders. Going by their breaks wins a tie.
+fn by_balances(all: [Download]) -> Attempt {
+  claim result.is_complete(all)
+
+  as_listed = by_balances_with(:as_listed, all)
+  by_breaks = by_balances_with(:by_breaks, all)
+  :woven(listed) = as_listed else return by_breaks
+  :woven(filled) = by_breaks else return as_listed
+  if improves_on(listed, filled, all.size) { as_listed } else { by_breaks }
+}
+
+fn by_balances_with(settling: Settling, all: [Download]) -> Attempt {
+  claim result.is_complete(all)
+
+  waiting = strands.by_balances(all, settling) else return :skipped
+  :woven(weave(waiting, proof_only(all)) catch found { return :refused(found) })
 }
 
 // If two downloads agree by themselves, what parts them may be a guess that was made before both
-// were woven in. So this weaves them first.
-fn rewoven(found: Disagreement, all: [Download]) -> List<Entry>? {
-  claim if succeeds and result is some(entries) { is_complete(entries, all) }
+// were woven in. So this goes by the dates again, and weaves those two first.
+fn pair_first(found: Disagreement, all: [Download]) -> List<Entry>? {
+  claim if result is some(entries) { is_complete(entries, all) }
 
   if all.size <= 2 { return none }
 
-  pair = [found.first.download, found.second.download]
-  dated =
-    strands.by_dates(all).map(strand => Strand { ..strand, goes_first: pair.has(strand.download) })
-  _ = weave(dated.filter(strand => strand.goes_first), proof_only(all)) catch _ { return none }
-  entries = weave(dated, proof_only(all)) catch _ { return none }
+  (dated, named) = (strands.by_dates(all), [found.first.download, found.second.download])
+  pair = dated.filter(strand => named.has(strand.download))
+  _ = weave(pair, proof_only(all)) catch _ { return none }
+
+  rest = dated.filter(strand => not named.has(strand.download))
+  entries = weave(pair, proof_only(all), later: rest) catch _ { return none }
 
   // Two rows that start from the same balance may be two versions of one.
-  if Set.of(entries.map(entry => entry.link.key.opening())).size == entries.size {
-    entries
-  } else {
-    none
-  }
+  openings = Set.of(entries.map(entry => entry.link.key.opening()))
+  if openings.size == entries.size { entries } else { none }
 }
 
 // A row is never repeated to close a gap, nor put further out of date order than the limit.
@@ -104,25 +136,10 @@ fn count_past_limit(entries: [Entry], download_count: Int) -> Int {
   count
 }
 
-fn weave_by_balances(all: [Download]) -> List<Entry>? {
-  claim if succeeds and result is some(entries) { is_complete(entries, all) }
-
-  as_listed =
-    (weave_settled(all, :as_listed) catch _ { none }) else return weave_settled(all, :by_breaks)
-  by_breaks = (weave_settled(all, :by_breaks) catch _ { none }) else return as_listed
-  if improves_on(as_listed, by_breaks, all.size) { as_listed } else { by_breaks }
-}
-
-fn weave_settled(all: [Download], settling: Settling) -> List<Entry>? {
-  claim if succeeds and result is some(entries) { is_complete(entries, all) }
-
-  weave(try strands.by_balances(all, settling), proof_only(all))
-}
-
 // Longer periods also make room to lay contradictory downloads side by side, with a gap between. So
-// where two disagree by their dates, that's only settled if the history joins the rows in question.
-fn refuse_unsettled(entries: [Entry], all: [Download]) {
-  if gaps_in(entries) == 0 { return }
+// where two disagree by their dates, that stands unless the history joins the rows in question.
+fn hidden_disagreement(entries: [Entry], all: [Download]) -> Disagreement? {
+  if gaps_in(entries) == 0 { return none }
 
   (stretches, dated) = (Stretches(entries.map(entry => entry.places), all), strands.by_dates(all))
   dates = dated.map(strand => Reach.around(strand.links, days: 0))
@@ -132,8 +149,10 @@ fn refuse_unsettled(entries: [Entry], all: [Download]) {
       if stretches.hold_together(a, b) { continue }
 
       _ = weave([dated[b], dated[a]], proof_only(all)) catch found {
-        if stretches.have_gap_between(found.first, found.second) { fail found }
+        if stretches.have_gap_between(found.first, found.second) { return found }
       }
     }
   }
+
+  none
 }

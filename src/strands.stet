@@ -19,7 +19,6 @@ pub data Strand {
   backward: List<Link>?,
   leeway: Int = 0,
   reach: Reach = all_time,
-  goes_first: Bool = false,
 }
 
 // A row that isn't the strand's own is a filler.

@@ -15,8 +15,14 @@ data Window { start: Int, end: Int, links: List<Link> }
 // What comes of adding a download to a part of the history.
 type Fit = fits(List<Entry>, Cost) | clashes(Disagreement)
 
-pub fn weave(take waiting: List<Strand>, all: ProofOnly<[Download]>) -> List<Entry> {
-  proved require can_be_woven(waiting, all)
+// The `later` strands wait until all the others are in.
+pub fn weave(
+  take first: List<Strand>,
+  all: ProofOnly<[Download]>,
+  take later: List<Strand> = [],
+) -> List<Entry> {
+  proved require can_be_woven(first, all) and can_be_woven(later, all)
+  proved require every strand in later { not has_strand_of(first, strand.download) }
   claim if succeeds { are_repeats_real(keys_in(result), sources_in(result)) }
   claim if succeeds { are_runs_whole(keys_in(result), sources_in(result)) }
   claim if succeeds {
@@ -24,25 +30,12 @@ pub fn weave(take waiting: List<Strand>, all: ProofOnly<[Download]>) -> List<Ent
   }
 
   claim if succeeds {
-    every strand in old waiting {
-      is_reading(seen_in(result, strand.download), strand.download, all)
-    }
+    are_woven_in(old first, result, all) and are_woven_in(old later, result, all)
   }
-
-  schedule.sort(edit waiting)
 
   var entries = List<Entry>()
-  while not waiting.is_empty() {
-    invariant can_be_woven(waiting, all) and are_sound(entries, all)
-    invariant every strand in waiting { lacks(entries, strand.download) }
-    invariant every strand in old waiting {
-      (any other in waiting { other.download == strand.download })
-        or is_reading(seen_in(entries, strand.download), strand.download, all)
-    }
-
-    next = waiting.remove(next_due(entries, waiting))
-    add(edit entries, next, all)
-  }
+  add_all(edit entries, first, all)
+  add_all(edit entries, later, all)
 
   // Where balances loop, a filler's own download may have put it somewhere else.
   spec with_fillers = entries
@@ -58,6 +51,40 @@ pub fn weave(take waiting: List<Strand>, all: ProofOnly<[Download]>) -> List<Ent
   refuse_repeats(entries)
   refuse_broken_runs(entries)
   entries
+}
+
+fn add_all(edit entries: List<Entry>, take waiting: List<Strand>, all: ProofOnly<[Download]>) {
+  proved require can_be_woven(waiting, all) and are_sound(entries, all)
+  proved require every strand in waiting { lacks(entries, strand.download) }
+  claim if succeeds {
+    are_sound(entries, all) and are_woven_in(old waiting, entries, all)
+  }
+
+  claim if succeeds {
+    every other: Int {
+      has_strand_of(old waiting, other) or seen_in(entries, other) == seen_in(old entries, other)
+    }
+  }
+
+  schedule.sort(edit waiting)
+  while not waiting.is_empty() {
+    invariant can_be_woven(waiting, all) and are_sound(entries, all)
+    invariant every strand in waiting {
+      lacks(entries, strand.download) and has_strand_of(old waiting, strand.download)
+    }
+
+    invariant every strand in old waiting {
+      has_strand_of(waiting, strand.download)
+        or is_reading(seen_in(entries, strand.download), strand.download, all)
+    }
+
+    invariant every other: Int {
+      has_strand_of(old waiting, other) or seen_in(entries, other) == seen_in(old entries, other)
+    }
+
+    next = waiting.remove(next_due(entries, waiting))
+    add(edit entries, next, all)
+  }
 }
 
 // Returns the index of the strand to add next.

@@ -14,6 +14,16 @@ pub spec fn can_be_woven(waiting: [Strand], all: [Download]) -> Bool {
   }
 }
 
+pub spec fn has_strand_of(waiting: [Strand], index: Int) -> Bool {
+  any strand in waiting { strand.download == index }
+}
+
+pub spec fn are_woven_in(added: [Strand], entries: [Entry], all: [Download]) -> Bool {
+  every strand in added {
+    is_reading(seen_in(entries, strand.download), strand.download, all)
+  }
+}
+
 // `after` is `before` with one more download in it.
 spec fn gains(before: [Entry], after: [Entry], index: Int, all: [Download]) -> Bool {
   are_sound(after, all) and is_reading(seen_in(after, index), index, all) and every other: Int {
