@@ -3,7 +3,7 @@ import time { Date }
 import ./backdating
 import ./rows {
   Key, Row, adds_up, count_gaps, have_one_amount, is_by_date, is_continuous, is_in_date_order,
-  sorted_by_date,
+  sorted_by_date, with_days_turned,
 }
 
 const too_many_for_chance = 20
@@ -222,11 +222,11 @@ fn best_order(by_dates: [Row]) -> List<Row> {
 
   if adds_up(by_dates) { return by_dates }
 
+  prove by_dates.reversed().reversed() == by_dates
+  if with_days_turned(by_dates) is some(turned) { return turned }
+
   backward = by_dates.reversed()
   turned = sorted_by_date(backward)
-  prove backward.reversed() == by_dates
-  if is_in_date_order(by_dates) and adds_up(turned) { return turned }
-
   is_backward = has_believable_dates(backward) and count_gaps(backward) < count_gaps(turned)
   other = if is_backward { backward } else { turned }
   if count_gaps(other) + 1 < count_gaps(by_dates) { other } else { by_dates }

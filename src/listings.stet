@@ -2,7 +2,7 @@
 import time { Date }
 import ./money { Figure, Money }
 import ./profiles { Mistake, Profile }
-import ./rows { Row, adds_up, count_gaps, is_in_date_order, sorted_by_date }
+import ./rows { Row, adds_up, count_gaps, is_in_date_order, with_days_turned }
 
 // In a file with one column for amounts, that's the `credit`, and every debit is 0.
 pub data RawRow {
@@ -73,16 +73,23 @@ fn Listing.has_negative_debits(self, all: [Listing]) -> Bool {
   if @lead != 0 { return @lead < 0 }
 
   @raw_rows.any(row => row.debit != 0)
-    and @gaps_if(are_debits_negative: true) < @gaps_if(are_debits_negative: false)
+    and @misfit_if(are_debits_negative: true) < @misfit_if(are_debits_negative: false)
 }
 
-// Less is better. Rows that add up in date order come first, whichever way each day's rows run.
-fn Listing.gaps_if(self, are_debits_negative: Bool) -> (Bool, Int) {
+// How far a file is from adding up, so less is better. Adding up in date order counts first,
+// whichever way each day's rows run.
+data Misfit { fails_in_date_order: Bool, fewest_gaps: Int }
+Misfit is Ordered
+
+fn Listing.misfit_if(self, are_debits_negative: Bool) -> Misfit {
   listed = @rows_if(are_debits_negative)
   orders = [listed, listed.reversed()]
-  adds_up_by_date = orders.any(order => is_in_date_order(order))
-    and orders.any(order => adds_up(sorted_by_date(order)))
-  (not adds_up_by_date, min(count_gaps(orders[0]), count_gaps(orders[1])))
+  Misfit {
+    fails_in_date_order: not orders.any(order => {
+      (is_in_date_order(order) and adds_up(order)) or with_days_turned(order) is not none
+    }),
+    fewest_gaps: min(count_gaps(orders[0]), count_gaps(orders[1])),
+  }
 }
 
 fn Listing.rows_if(self, are_debits_negative: Bool) -> List<Row> {

@@ -105,6 +105,18 @@ pub fn is_in_date_order(rows: [Row]) -> Bool {
   true
 }
 
+// Some banks list the days one way and each day's rows the other. If these days run oldest first,
+// and the rows add up once each day is turned around, this returns them that way.
+pub fn with_days_turned(rows: [Row]) -> List<Row>? {
+  spec turned = sorted_by_date(rows.reversed())
+  claim result == if is_by_date(rows) and is_continuous(turned) { some(turned) } else { none }
+
+  if not is_in_date_order(rows) { return none }
+
+  by_date = sorted_by_date(rows.reversed())
+  if adds_up(by_date) { by_date } else { none }
+}
+
 pub fn have_one_amount(rows: [Row]) -> Bool { rows.all(row => row.amount == rows[0].amount) }
 
 // How many rows the two begin with in common.
