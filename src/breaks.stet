@@ -7,7 +7,7 @@
 // lacks them. Such a loop may be hidden between any two of its rows if it's dated outside them all.
 import time { Date }
 import ./backdating { can_be_posted_after }
-import ./downloads { Download, Place, Rows }
+import ./downloads { Download, Place, Rows, are_turned }
 import ./money { Money }
 import ./rows { Key, Row, adds_up, count_gaps, count_shared }
 
@@ -50,48 +50,30 @@ pub fn fillers(all: [Download]) -> List<Fillers> {
 // With few rows side by side, a download may show its direction only by which way its breaks can
 // be filled. This returns the downloads, each in the order that leaves the fewest breaks open, or
 // none if no download has another order.
-pub fn settle_directions(all: [Download]) -> List<Download>? {
+pub fn turned_to_be_filled(all: [Download]) -> List<Download>? {
   claim if result is some(turned) { are_turned(turned, all) }
 
-  if all.all(download => download.other_orders.is_empty()) { return none }
+  if all.all(download => download.alternatives.orders.is_empty()) { return none }
 
   pool = Pool(all)
   all.map(
-    download => Download.in_order(download.name, pool.best_order(download), download.is_reversible)
+    download => Download.in_order(
+      download.name,
+      pool.order_to_fill(download),
+      download.alternatives.is_reversible,
+    )
   )
-}
-
-// A download that adds up as it's listed is sorted by date if it adds up that way too. This returns
-// the downloads with that undone, or none if there's no such download.
-pub fn as_listed(all: [Download]) -> List<Download>? {
-  claim if result is some(turned) { are_turned(turned, all) }
-
-  if not all.any(download => download.other_orders.any(order => adds_up(order))) { return none }
-
-  all.map(download => {
-    order = download.other_orders.first_where(order => adds_up(order)) else download.rows
-    Download.in_order(download.name, order, download.is_reversible)
-  })
-}
-
-// Each download is as it was given, or in one of its other orders.
-pub spec fn are_turned(turned: [Download], given: [Download]) -> Bool {
-  turned.size == given.size and every index, download in turned {
-    (download.rows == given[index].rows or given[index].other_orders.has(download.rows))
-      and download.is_reversible == given[index].is_reversible
-      and download.other_orders.is_empty()
-  }
 }
 
 // A download may add up against its dates by chance, if the balance comes back around a missing
 // row. So date order wins if its breaks can all be filled.
-fn Pool.best_order(self, download: Download) -> Rows {
-  claim result == download.rows or download.other_orders.has(result)
+fn Pool.order_to_fill(self, download: Download) -> Rows {
+  claim result == download.rows or download.alternatives.orders.has(result)
 
-  if download.other_orders.is_empty() { return download.rows }
+  if download.alternatives.orders.is_empty() { return download.rows }
 
   var best = download.rows, fewest = count_gaps(best) - @fillers(best).size
-  for order in download.other_orders {
+  for order in download.alternatives.orders {
     filled = @fillers(order).size
     left_open = count_gaps(order) - filled
     is_better = left_open < fewest or (left_open == 0 and adds_up(best))

@@ -15,11 +15,11 @@ test "days and their rows may each run either way" {
 test "within one day, the balances show the direction" {
   download = Download("", sample(each("1 -5 95, 1 -5 90", "1 -5 90, 1 -5 95")))
   expect shown(download.rows) == "1 -5 95, 1 -5 90"
-  expect not download.is_reversible
+  expect not download.alternatives.is_reversible
 }
 
 test "a purchase and its refund could run either way" {
-  expect Download("", sample("1 -5 95, 1 5 100")).is_reversible
+  expect Download("", sample("1 -5 95, 1 5 100")).alternatives.is_reversible
 }
 
 test "rows aren't turned around to hide a gap" {

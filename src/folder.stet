@@ -120,8 +120,10 @@ spec fn comes_from(download: Download, listing: Listing, all: [Listing]) -> Bool
 
 spec fn is_made_of(download: Download, listed: [Row]) -> Bool {
   is_permutation(download.rows, listed)
-    and (every order in [download.rows] + download.other_orders { is_way_to_read(order, listed) })
-    and if download.order_if_vouched is some(order) { is_way_to_read(order, listed) }
+    and (every order in [download.rows] + download.alternatives.orders {
+      is_way_to_read(order, listed)
+    })
+    and if download.alternatives.if_vouched is some(order) { is_way_to_read(order, listed) }
 }
 
 fn Files.add(edit self, name: Str, text: Str, known: [Profile]) {

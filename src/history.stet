@@ -121,8 +121,8 @@ pub proof fn refuses_two_versions(all: [Download], known: [Row], first: Place, s
 // This row adds up from the one before it, in a download that can only be read one way.
 pub spec fn surely_follows(place: Place, all: [Download]) -> Bool {
   download = all.get(place.download) else return false
-  not download.is_reversible
-    and download.other_orders.is_empty()
+  not download.alternatives.is_reversible
+    and download.alternatives.orders.is_empty()
     and is_joined(keys(download.rows), place.row)
 }
 

@@ -26,9 +26,9 @@ pub spec fn places_from(sources: [List<Place>], index: Int) -> [Place] {
 // These places hold all of a download's rows and no others, in an order in which it can be read.
 pub spec fn is_reading(places: [Place], index: Int, all: [Download]) -> Bool {
   download = all.get(index) else return false
-  is_reading_of(places, download.rows, download.is_reversible, all)
-    or any order in download.other_orders {
-      is_reading_of(places, order, download.is_reversible, all)
+  is_reading_of(places, download.rows, download.alternatives.is_reversible, all)
+    or any order in download.alternatives.orders {
+      is_reading_of(places, order, download.alternatives.is_reversible, all)
     }
 }
 

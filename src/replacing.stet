@@ -69,8 +69,8 @@ spec fn times_in(all: [Download], name: Text, row: Row) -> Int {
 spec fn is_start_of(kept: Download, given: Download) -> Bool {
   kept.name == given.name
     and given.as_posted().rows.starts_with(kept.rows)
-    and kept.other_orders.is_empty()
-    and not kept.is_reversible
+    and kept.alternatives.orders.is_empty()
+    and not kept.alternatives.is_reversible
 }
 
 spec fn may_go(gone: Replaced, all: [Download], days: Int) -> Bool {
@@ -158,6 +158,11 @@ fn successors(tail: [Row], newer: [Row]) -> List<Int?> {
 
 // Where balances loop, it may take the whole folder to show that two downloads join. Stitching that
 // can be very slow if many rows hadn't settled, so it's only done if it might leave no gap.
+//
+// The folder comes in two orders, which differ if `as_posted` turned a download. `all` is what
+// would be stitched without --settle, so if that has no gap, nothing may be replaced. `posted` is
+// the order in which the cuts were found, so only its history shows whether the two sides of a cut
+// join.
 fn still_needed(found: [Cut?], all: [Download], posted: [Download]) -> List<Cut?> {
   claim result.size == found.size
     and every index, cut in result { cut is none or cut == found[index] }

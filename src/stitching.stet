@@ -38,7 +38,8 @@ fn improved(take dated: List<Entry>, all: [Download]) -> List<Entry> {
   proved require is_complete(dated, all)
   claim is_complete(result, all)
 
-  is_in_doubt = gaps_in(dated) > 0 or all.any(download => not download.other_orders.is_empty())
+  is_in_doubt =
+    gaps_in(dated) > 0 or all.any(download => not download.alternatives.orders.is_empty())
   if not is_in_doubt { return dated }
 
   :woven(entries) = by_balances(all) else return dated

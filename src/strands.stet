@@ -4,8 +4,8 @@ part proofs/strands
 import time { Date }
 import ./alignment { Link }
 import ./backdating
-import ./breaks { Fillers, are_turned }
-import ./downloads { Download, Place }
+import ./breaks { Fillers }
+import ./downloads { Download, Place, are_turned }
 import ./periods { Periods }
 import ./provenance { is_reading, is_reading_of }
 import ./signs { Neighbors }
@@ -80,8 +80,8 @@ pub fn by_balances(given: [Download], settling: Settling) -> List<Strand>? {
   if given.any(download => download.has_wrong_signs()) { return none }
 
   settled = match settling {
-    :by_breaks => breaks.settle_directions(given)
-    :as_listed => some(try breaks.as_listed(given))
+    :by_breaks => breaks.turned_to_be_filled(given)
+    :as_listed => some(try downloads.as_listed(given))
   }
 
   all = if settled is some(turned) { turned[..] } else { given }
@@ -138,7 +138,8 @@ fn Strand.new(
       place: Place { download: index, row },
       is_own: true,
     }),
-    backward: if download.is_reversible and links.all(link => link.period == links[0].period) {
+    backward: if download.alternatives.is_reversible
+        and links.all(link => link.period == links[0].period) {
       alignment.links_of(download.rows.reversed(), calendar, neighbors)
     } else {
       none

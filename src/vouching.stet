@@ -11,20 +11,20 @@ data Evidence { keys: Set<Key> = Set(), starts: Set<Money> = Set(), ends: Set<Mo
 pub fn settle(take all: List<Download>) -> List<Download> {
   spec orders = (old all).flat_map(download => download.ways_to_read())
   claim result.size == (old all).size and every at, given in old all {
-    if given.order_if_vouched is some(order) and is_vouched_for(order, orders) {
+    if given.alternatives.if_vouched is some(order) and is_vouched_for(order, orders) {
       result[at].rows == order
-        and result[at].other_orders == [given.rows]
-        and result[at].order_if_vouched is none
+        and result[at].alternatives.orders == [given.rows]
+        and result[at].alternatives.if_vouched is none
     } else {
       result[at] == given
     }
   }
 
-  if all.all(download => download.order_if_vouched is none) { return all }
+  if all.all(download => download.alternatives.if_vouched is none) { return all }
 
   evidence = Evidence(all.flat_map(download => download.ways_to_read()))
   all.map(download => {
-    if download.order_if_vouched is some(order) and evidence.supports(order) {
+    if download.alternatives.if_vouched is some(order) and evidence.supports(order) {
       download.vouched_for()
     } else {
       download

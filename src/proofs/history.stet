@@ -46,8 +46,8 @@ proof fn copies_are_counted(
 
   copies_are_places(stitched, sources, all, index, key, stitched.size)
   spec (download, places) = (all[index], places_from(sources, index))
-  prove every order in [download.rows] + download.other_orders {
-    if is_reading_of(places, order, download.is_reversible, all) {
+  prove every order in [download.rows] + download.alternatives.orders {
+    if is_reading_of(places, order, download.alternatives.is_reversible, all) {
       count_at(places, key, all) == count_of(key, download.rows)
     }
   } by {

@@ -15,7 +15,7 @@ proof fn same_rows_stay_true(
 
   own_places_agree(origins, turned, moved, given)
   spec rows = turned[index].rows
-  prove is_reading_of(own_places(moved), rows, given[index].is_reversible, given)
+  prove is_reading_of(own_places(moved), rows, given[index].alternatives.is_reversible, given)
 }
 
 spec fn are_same_rows(a: [Origin], a_in: [Download], b: [Origin], b_in: [Download]) -> Bool {
