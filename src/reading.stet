@@ -1,5 +1,5 @@
 // Reads a download's rows through a profile.
-part hiding
+part hiding, hiding/lost_breaks, hiding/pasted_exports, hiding/stray_quotes
 
 import csv
 import unicode
