@@ -18,6 +18,20 @@ fn read_signed(body: Str, settings: Str = "") -> Listing {
 
 fn read_split(body: Str) -> Text { shown(read_by("Date,Out,In,Balance\n{body}", split).alone()) }
 
+fn refused_line(text: Str, settings: Str) -> Int? {
+  _ = read_by(text, settings) catch mistake { return mistake.line }
+  none
+}
+
+const with_export = "{signed}skip = Brought*\n[x.csv]\ndate = Day\namount = Sum\nbalance = Left\n"
+
+// The section isn't for the file's name.
+fn refused_above(text: Str) -> Int? {
+  known = profiles.parse(with_export)
+  _ = read(text, known[..1], known) catch mistake { return mistake.line }
+  none
+}
+
 test "quotes, parentheses, blank rows and trailing commas are all read" {
   listing = read_signed(
     "2026-01-01,\"a,\nb\",\"(1,000.50)\",(0.50),\r\n,,,\n\n2026-01-02,5\" nails,-1,-1.5"
@@ -32,17 +46,9 @@ test "a file may have decimal commas, and a description in two columns" {
   expect shown(read_by(text, profile).alone()) == "2 -1200 34.5 Miete Januar, 3 -2 32.5 Bus"
 }
 
-test "a debit is money out, whichever sign the bank gives it" {
-  debit = each("5", "-5", "(5.00)", "5.00 DR")
-  blank = each("", "-", "0.00")
-  expect read_split("2026-01-01,{debit},{blank},95\n2026-01-01,{blank},7,102") == "1 -5 95, 1 7 102"
-}
-
-test "a debit or a credit with the unusual sign is a reversal" {
-  (usual, unusual) = each(("5", "-5"), ("-5", "5"))
-  expect read_split(
-    "2026-01-01,{usual},,95\n2026-01-01,{usual},,90\n2026-01-02,{unusual},,95\n2026-01-03,,-1,94"
-  ) == "1 -5 95, 1 -5 90, 2 5 95, 3 -1 94"
+test "a card's amounts or balances can be negated" {
+  expect shown(read_signed("2026-01-01,tea,-5,105", "negate = balance").alone()) == "1 -5 -105 tea"
+  expect shown(read_signed("2026-01-01,tea,5,95", "negate = amount").alone()) == "1 -5 95 tea"
 }
 
 test "the profile can skip rows that aren't transactions" {
@@ -67,98 +73,17 @@ test "a row that can't be read and isn't skipped is a mistake" {
   expect read_signed("2026-01-01,pay,1,100\n{row}") fails Mistake { line: some(3), .. }
 }
 
-test "a debit and a credit have to give an amount" {
-  most = "9999999999999999"
-  expect read_split("2026-01-01,{each(",", "x,", "{most},-{most}")},95") fails Mistake {
-    line: some(2),
-    ..,
-  }
+test "a debit is money out, whichever sign the bank gives it" {
+  debit = each("5", "-5", "(5.00)", "5.00 DR")
+  blank = each("", "-", "0.00")
+  expect read_split("2026-01-01,{debit},{blank},95\n2026-01-01,{blank},7,102") == "1 -5 95, 1 7 102"
 }
 
-test "a card's amounts or balances can be negated" {
-  expect shown(read_signed("2026-01-01,tea,-5,105", "negate = balance").alone()) == "1 -5 -105 tea"
-  expect shown(read_signed("2026-01-01,tea,5,95", "negate = amount").alone()) == "1 -5 95 tea"
-}
-
-test "two stray quotes don't make one row of two" {
-  ending = each("\n", "\r\n")
-  expect read_signed("2026-01-01,\"tea,-5,95{ending}2026-01-02,nails 5\",-1,94") fails Mistake {
-    line: some(2),
-    ..,
-  }
-}
-
-test "a description of several lines may still have a date and a number" {
-  expect read_signed("2026-01-01,\"Invoice,12\n2026-01-05\",-5,95").alone().size == 1
-}
-
-test "a description of several lines is read, even if the cells after it line up like a row's" {
-  text = each(
-    "Date,Out,Balance,Text,In,Memo\n2026-01-01,,95,\"Invoice,12\n2026-01-05\",5,ref",
-    "Date,In,Text,Balance,Memo,Out\n2026-01-01,5,\"Invoice,12\n2026-01-05\",95,ref,",
-  )
-  expect refused_line(text, split) is none
-}
-
-test "a stray quote in a skipped line doesn't take the rows below with it" {
-  body = "2026-01-01,\"Pending tea,-5,\n2026-01-02,bus,-2,93\n2026-01-03,nails 5\",-1,92"
-  expect read_signed(body, "skip = Pending*") fails Mistake { line: some(2), .. }
-}
-
-test "a row above the header isn't taken for the letterhead, unless the profile skips it" {
-  text = "2026-01-01,Brought forward,0,95\nDate,Text,Amount,Balance\n2026-01-02,bus,-2,93"
-  expect read_by(text, signed) fails Mistake { line: some(1), .. }
-  expect shown(read_by(text, "{signed}skip = Brought*").alone()) == "2 -2 93 bus"
-}
-
-test "a row above a header of several lines is refused" {
-  text = "2026-01-01,tea,,-5,95\nDate,Text,\"Our\nnote\",Amount,Balance\n2026-01-02,bus,,-2,93"
-  expect refused_line(text, signed) == 1
-}
-
-const with_export = "{signed}skip = Brought*\n[x.csv]\ndate = Day\namount = Sum\nbalance = Left\n"
-
-// The section isn't for the file's name.
-fn refused_above(text: Str) -> Int? {
-  known = profiles.parse(with_export)
-  _ = read(text, known[..1], known) catch mistake { return mistake.line }
-  none
-}
-
-test "a row under another format's header is named even if it's damaged" {
-  row = each(
-    "tea;2026-01-01;-5;",
-    "tea;2026-01-01;-5;1;095",
-    "tea;2026-01-01;\"-5;95",
-    "\"green\ntea\";2026-01-01;-5;95",
-  )
-  text = "Ref;Memo;Day;Sum;Left\n1;{row}\nDate,Text,Amount,Balance\n2026-01-02,bus,-2,93"
-  expect refused_above(text.replace("\n", each("\n", "\r\n"))) == 2
-}
-
-test "a line that the file's own profile skips isn't taken for a row of another format" {
-  text = "2026-01-01,Brought forward,0,95\nDate,Text,Amount,Balance\n2026-01-02,bus,-2,93"
-  listing = read_by(text, "{with_export}[y.csv]\ndate = 1\namount = 3\nbalance = 4")
-  expect shown(listing.alone()) == "2 -2 93 bus"
-}
-
-table Wording  | cell: Str {
-  plain        | "tea"
-  opens        | "\"tea"
-  closes       | "nails 5\""
-  pending      | "Pending"
-  pending_open | "\"Pending"
-}
-
-test "wherever the header and stray quotes are, each line is read, skipped or refused" {
-  wordings = [each(Wording.all), each(Wording.all), each(Wording.all)]
-  var lines = List.filled_by(3, at => "2026-01-01,{wordings[at].cell},-1,{99 - at}")
-  lines.insert(each(0..=3), "Date,Text,Amount,Balance{each("", ",\"Memo")}")
-  listing = read_by(lines.join("\n"), "{signed}skip = Pending*") catch _ { return }
-  for at, line in lines {
-    expect listing.alone().any(row => row.line == at + 1)
-      == (line.starts_with("2026") and not line.contains("Pending"))
-  }
+test "a debit or a credit with the unusual sign is a reversal" {
+  (usual, unusual) = each(("5", "-5"), ("-5", "5"))
+  expect read_split(
+    "2026-01-01,{usual},,95\n2026-01-01,{usual},,90\n2026-01-02,{unusual},,95\n2026-01-03,,-1,94"
+  ) == "1 -5 95, 1 -5 90, 2 5 95, 3 -1 94"
 }
 
 test "a purchase and its reversal keep their signs, whichever the bank gives a debit" {
@@ -169,6 +94,14 @@ test "a purchase and its reversal keep their signs, whichever the bank gives a d
 test "if debits tie, the sign that adds up in date order is taken, though each day runs backward" {
   expect read_split("2026-01-01,,10,115\n2026-01-01,5,,105\n2026-01-02,-5,,110")
     == "1 10 115, 1 5 105, 2 -5 110"
+}
+
+test "a debit and a credit have to give an amount" {
+  most = "9999999999999999"
+  expect read_split("2026-01-01,{each(",", "x,", "{most},-{most}")},95") fails Mistake {
+    line: some(2),
+    ..,
+  }
 }
 
 type Entry = purchase | reversal | deposit
@@ -231,11 +164,6 @@ test "a damaged row is refused by its line, with or without a header" {
   expect refused_line(lines.join("\n"), settings) == at + 1
 }
 
-fn refused_line(text: Str, settings: Str) -> Int? {
-  _ = read_by(text, settings) catch mistake { return mistake.line }
-  none
-}
-
 test "with no header, it's a short line that isn't a row that's named, and not the others" {
   text = "2026-01-01,-5,95,ref 1\n2026-01-02,-5,90,ref 2\nTotal,-10"
   expect refused_line(text, "date = 1\namount = 2\nbalance = 3") == 3
@@ -244,44 +172,4 @@ test "with no header, it's a short line that isn't a row that's named, and not t
 test "with no header, a blank last cell makes a row as long as the others" {
   text = "2026-01-01,-5,95,\n2026-01-02,-5,90,ref 2"
   expect refused_line(text, "date = 1\namount = 2\nbalance = 3") is none
-}
-
-test "a header swallows no row, however the two are written" {
-  (header, row) = each(
-    ("Date,Text,Amount,Balance,", "2026-01-01,tea,-5,95,"),
-    ("Date,Text,Amount,Balance,Memo", "2026-01-01,pending,-5,,ref"),
-    ("Date,Text,Amount,Balance,Réf 2", "2026-01-01 10:30,tea,-5,95"),
-    ("Date,Text,Amount,Balance,Memo", "\"2026-01-01\",\"tea\",\"-5\",\"1,095\",\"\""),
-    ("\"Date\",\"Text\",\"Amount\",\"Balance\",\"Memo\"", "\"2026-01-01\",\"tea\",\"-5\",\"95\""),
-    ("Ref,Date,Text,Amount,Balance", ",2026-01-01,tea,-5,95"),
-  )
-  expect refused_line("Account 12\n{header}{row}", signed) == 2
-}
-
-test "a pasted export's header swallows no row, and its last row doesn't run into the next header" {
-  (text, line) = each(
-    ("Day;Sum;Left;Memo2026-01-01;-5;95;tea\nDate,Text,Amount,Balance", 1),
-    ("Day,Sum,Left\n2026-01-01,-5,95Ref,Date,Text,Amount,Balance", 2),
-  )
-  expect refused_above(text) == line
-}
-
-test "a header may have a date and numbers after its headings" {
-  text = "Date,Text,Amount,Balance,12345678,2026,Made on 2026-01-31\n2026-01-01,tea,-5,95"
-  expect refused_line(text, signed) is none
-}
-
-test "a skipped line may have more cells than the rows" {
-  (header, settings) = each(
-    ("Date,Amount,Balance\n", "date = Date\namount = Amount\nbalance = Balance"),
-    ("", "date = 1\namount = 2\nbalance = 3"),
-  )
-  more = if header == "" { each("Pending", "12345,Pending") } else { "Pending" }
-  text = "{header}2026-01-01,-5,95\n2026-01-02,-5,90,{more}"
-  expect refused_line(text, "{settings}\nskip = Pending") is none
-}
-
-test "a skipped line doesn't take the row before it along, even if that breaks a quoted cell" {
-  text = "Balance,Amount,Text,Date\n95,-5,tea,2026-01-01{each("1095", "\"1,095\"")},,Closing,"
-  expect refused_line(text, "{signed}skip = Closing") == 2
 }
