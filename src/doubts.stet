@@ -31,8 +31,8 @@ pub fn restarts(stitched: History) -> Map<Int, Int> {
 }
 
 // If a day's balance comes back to an earlier value, downloads that end and begin on that day may
-// overlap by more rows or by fewer. Only a download that runs through the whole day settles it.
-pub fn unsettled_days(stitched: History, all: [Download]) -> List<Date> {
+// overlap by more rows or by fewer. Only a download that runs through the whole day shows which.
+pub fn ambiguous_days(stitched: History, all: [Download]) -> List<Date> {
   var days = List<Date>(), start = 0
   for day in stitched.rows.chunks_by(row => row.date) {
     date = day[0].date

@@ -2,9 +2,9 @@ import ./samples { january, sample }
 
 fn downloads_of(texts: [Str]) -> List<Download> { texts.map(text => Download("", sample(text))) }
 
-fn unsettled(texts: [Str]) -> List<Date> {
+fn ambiguous(texts: [Str]) -> List<Date> {
   all = downloads_of(texts)
-  unsettled_days(history.stitch(all), all)
+  ambiguous_days(history.stitch(all), all)
 }
 
 test "a day that's listed in two orders starts over" {
@@ -17,15 +17,15 @@ test "a balance from an earlier day is only a restart within 7 days" {
   expect restarts(history.stitch(downloads_of(["1 -5 95, 2 -5 90", "8 -1 99"]))).get(2) == 0
 }
 
-test "a loop where downloads meet is unsettled, until one runs through the day" {
+test "a loop where downloads meet is ambiguous, until one runs through the day" {
   (early, late) = ("1 1 100, 2 -5 95, 2 5 100", "2 -5 95, 2 5 100, 3 1 101")
-  expect unsettled([early, late]) == [january(2)]
-  expect unsettled([early, late, "{early}, 3 1 101"]) == []
-  expect unsettled([early]) == []
+  expect ambiguous([early, late]) == [january(2)]
+  expect ambiguous([early, late, "{early}, 3 1 101"]) == []
+  expect ambiguous([early]) == []
 }
 
 test "identical purchases aren't a loop" {
-  expect unsettled(["1 1 100, 2 -5 95, 2 -5 90", "2 -5 90, 3 1 91"]) == []
+  expect ambiguous(["1 1 100, 2 -5 95, 2 -5 90", "2 -5 90, 3 1 91"]) == []
 }
 
 test "a bare join has no shared row and no gap" {

@@ -71,7 +71,7 @@ fn downloads_of(names: [Text], all: [Listing]) -> List<Download> {
   }
 
   claim if succeeds {
-    any vouching.settle(_) returned settled { result == settled }
+    any vouching.turn_vouched(_) returned turned { result == turned }
   }
 
   var made = List<Download>()
@@ -83,7 +83,7 @@ fn downloads_of(names: [Text], all: [Listing]) -> List<Download> {
     made.push(Download(names[at], listed))
   }
 
-  vouching.settle(made)
+  vouching.turn_vouched(made)
 }
 
 fn is_profile(folder: Path, name: Str, profile_path: Path) -> Bool {

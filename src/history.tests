@@ -27,7 +27,7 @@ test "a missing download leaves a gap, and no row" {
   expect history.gaps == [none, none, -35.00]
 }
 
-test "a download that sees the whole day settles how often the balance looped" {
+test "a download that sees the whole day shows how often the balance looped" {
   day = "2 -5 95, 2 5 100"
   expect stitched(["1 1 100, {day}", "{day}, 3 1 101", "{day}, {day}, 3 1 101"])
     == "1 1 100, {day}, {day}, 3 1 101"
@@ -194,10 +194,10 @@ test "a download with a hole isn't turned by chance, if another has the missing 
 }
 
 test "a backdated row doesn't make room for two versions of the days that it spans" {
-  (settled, backdated) = ("2 -1 99, 3 -2 97, 4 -3 94", "1 -4 90")
+  (days, backdated) = ("2 -1 99, 3 -2 97, 4 -3 94", "1 -4 90")
   other = each("2 -2 98, 3 -2 96, 4 -3 93", "2 -1 99, 3 -3 96, 4 -3 93", "3 7 700")
-  expect stitched([settled, backdated]) == "{settled}, {backdated}"
-  expect stitched([settled, backdated, other]) fails Disagreement { .. }
+  expect stitched([days, backdated]) == "{days}, {backdated}"
+  expect stitched([days, backdated, other]) fails Disagreement { .. }
 }
 
 test "around a missing day, a balance that comes back only joins ends that meet no other row" {

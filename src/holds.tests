@@ -144,7 +144,7 @@ test "no row is replaced that was posted before the parting, however rows are da
     newer = posted(settled)[max(parting - rng.below(2), 0)..]
 
     (first, second) = (Listed.all[rng.below(3)], Listed.all[rng.below(3)])
-    all = vouching.settle([first.of("older", older), second.of("newer", newer)])
+    all = vouching.turn_vouched([first.of("older", older), second.of("newer", newer)])
     replaced = replacing.settle(all, 31).replaced.map(gone => gone.row)
     expect replaced.all(row => row.line >= parting)
     if most_days_back == 3 and first is not :by_date and second is not :by_date {

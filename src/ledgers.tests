@@ -55,7 +55,7 @@ fn stitched_lines(parts: [List<Row>]) -> List<Int> {
     Download("{index}", if index % 2 == 0 { reworded } else { reworded.reversed() })
   })
 
-  history.stitch(vouching.settle(all)).rows.map(row => row.line)
+  history.stitch(vouching.turn_vouched(all)).rows.map(row => row.line)
 }
 
 fn downloaded_lines(parts: [List<Row>]) -> List<Int> {
@@ -98,7 +98,7 @@ test "a download whose days run one way and rows the other has no gap by itself"
       listed = read_from_columns(listed, has_minus: rng.chance(0.5))
     }
 
-    stitched = history.stitch(vouching.settle([Download("", listed)])).rows
+    stitched = history.stitch(vouching.turn_vouched([Download("", listed)])).rows
     expect adds_up(stitched) and stitched.map(row => row.date).is_sorted()
   }
 }

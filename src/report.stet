@@ -43,7 +43,7 @@ pub fn findings(
 
   var lines = List<Text>()
   if bare_join_note(stitched) is some(note) { lines.push(note) }
-  for date in doubts.unsettled_days(stitched, all) {
+  for date in doubts.ambiguous_days(stitched, all) {
     lines.push(
       "note: check {date}: its balance returns to an earlier value, so the overlap may be shorter than it looks"
     )

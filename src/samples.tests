@@ -73,5 +73,5 @@ pub fn downloaded(edit rng: Rng, parts: [List<Row>], is_shuffled: Bool = false) 
   }
 
   if is_shuffled { rng.shuffle(edit all) }
-  vouching.settle(all)
+  vouching.turn_vouched(all)
 }

@@ -10,7 +10,7 @@ import ./disagreements { Disagreement }
 import ./downloads { Download, Place }
 import ./entries { Entry, gaps_in, is_complete, places_of }
 import ./provenance { are_repeats_real, are_runs_whole, are_sources, keys_of }
-import ./strands { Reach, Settling, all_time }
+import ./strands { Reach, Turning, all_time }
 import ./stretches { Stretches }
 import ./weaving { weave }
 
@@ -77,10 +77,10 @@ fn by_balances(all: [Download]) -> Attempt {
   if improves_on(listed, filled, all.size) { as_listed } else { by_breaks }
 }
 
-fn by_balances_with(settling: Settling, all: [Download]) -> Attempt {
+fn by_balances_with(turning: Turning, all: [Download]) -> Attempt {
   claim result.is_complete(all)
 
-  waiting = strands.by_balances(all, settling) else return :skipped
+  waiting = strands.by_balances(all, turning) else return :skipped
   :woven(weave(waiting, proof_only(all)) catch found { return :refused(found) })
 }
 

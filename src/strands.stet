@@ -69,22 +69,22 @@ pub fn by_dates(all: [Download]) -> List<Strand> {
 }
 
 // How to choose among a download's orders.
-pub type Settling = by_breaks | as_listed
+pub type Turning = by_breaks | as_listed
 
 // Fills the downloads' breaks, and lets any row be backdated within the limit. Returns none if that
 // can do no better than `by_dates`.
-pub fn by_balances(given: [Download], settling: Settling) -> List<Strand>? {
+pub fn by_balances(given: [Download], turning: Turning) -> List<Strand>? {
   claim if result is some(strands) { are_strands_of(strands, given) }
 
   // Every row would be a break, to be searched for at length and filled only by chance.
   if given.any(download => download.has_wrong_signs()) { return none }
 
-  settled = match settling {
+  reordered = match turning {
     :by_breaks => breaks.turned_to_be_filled(given)
     :as_listed => some(try downloads.as_listed(given))
   }
 
-  all = if settled is some(turned) { turned[..] } else { given }
+  all = if reordered is some(turned) { turned[..] } else { given }
   fillers = breaks.fillers(all)
   calendar = Periods.of(all, fillers, backdating.max_days)
   if calendar.are_single_days()
@@ -95,7 +95,7 @@ pub fn by_balances(given: [Download], settling: Settling) -> List<Strand>? {
 
   List.filled_by(all.size, index => {
     strand = Strand(index, all, calendar).filled(fillers[index], all, calendar)
-    if settled is none { strand } else { strand.as_given(all, given) }
+    if reordered is none { strand } else { strand.as_given(all, given) }
   })
 }
 
@@ -174,7 +174,7 @@ fn Strand.filled(self, fillers: Fillers, all: [Download], calendar: Periods) -> 
     origins.push(@origins[row])
   }
 
-  // A filled break settles the direction. One row has none, and mustn't wait with the reversible
+  // A filled break fixes the direction. One row has none, and mustn't wait with the reversible
   // downloads if it's all that joins two pages.
   is_reversible = links.size == @links.size and links.size > 1
   Strand {

@@ -8,7 +8,7 @@ import ./rows { Key, adds_up, have_one_amount, is_continuous }
 data Evidence { keys: Set<Key> = Set(), starts: Set<Money> = Set(), ends: Set<Money> = Set() }
 
 // Returns the downloads, with each one that's vouched for in the order that adds up.
-pub fn settle(take all: List<Download>) -> List<Download> {
+pub fn turn_vouched(take all: List<Download>) -> List<Download> {
   spec orders = (old all).flat_map(download => download.ways_to_read())
   claim result.size == (old all).size and every at, given in old all {
     if given.alternatives.if_vouched is some(order) and is_vouched_for(order, orders) {

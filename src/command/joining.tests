@@ -82,7 +82,7 @@ test "downloads that disagree give no history" {
   })
 }
 
-test "what balances can't settle is pointed out" {
+test "what balances leave in doubt is pointed out" {
   with_tool(() => {
     write_file("in/m1.csv", "{header}2026-03-01,Bus,-2,1083\n2026-03-02,Card check,0,1083\n")
     write_file("in/m2.csv", "{header}2026-03-02,Card check,0,1083\n2026-03-03,Tea,-5,1078\n")
