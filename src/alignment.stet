@@ -1,9 +1,9 @@
 // Lines up two sequences of rows by their order and running balances.
 //
-// Both sequences keep their order, periods never go back, and each Tie holds. Of the ways to do
+// Both sequences keep their order, blocks never go back, and each Tie holds. Of the ways to do
 // that, the one with the least Cost wins.
 import time { Date }
-import ./periods { Periods }
+import ./blocks { Blocks }
 import ./rows { Key, Row }
 import ./signs { Neighbors }
 
@@ -13,7 +13,8 @@ pub type Tie =
   | by_balance  // Rows may come between the two, but a gap may not.
   | direct      // Some download shows that nothing comes between them.
 
-pub data Link { key: Key, period: Date, tie: Tie }
+// `block` is the first day of the block that has the row's date.
+pub data Link { key: Key, block: Date, tie: Tie }
 
 pub fn Tie.firmer(self, other: Tie) -> Tie {
   if Int(self) < Int(other) { other } else { self }
@@ -77,34 +78,34 @@ pub spec fn taken_before(moves: [Move], at: Int, left: Int, right: Int) -> (Int,
 }
 
 // Two rows are only merged if they have the same date, amount and balance. A row never goes between
-// two that the other sequence shows side by side, nor ahead of a row of an earlier period.
+// two that the other sequence shows side by side, nor ahead of a row of an earlier block.
 pub spec fn is_allowed(step: Step, left: Link?, right: Link?) -> Bool {
   match (step, left, right) {
     (:both, some(a), some(b)) => {
       a.key.date == b.key.date and a.key.amount == b.key.amount and a.key.balance == b.key.balance
     }
     (:left, some(taken), some(waiting)) | (:right, some(waiting), some(taken)) => {
-      waiting.tie != :direct and taken.period <= waiting.period
+      waiting.tie != :direct and taken.block <= waiting.block
     }
     (:left, some(_), none) | (:right, none, some(_)) => true
     else => false
   }
 }
 
-// `neighbors` are tied though they don't add up. That's only within a period, since tied rows on
+// `neighbors` are tied though they don't add up. That's only within a block, since tied rows on
 // either side of another download's could make the two disagree.
 pub fn links_of(
   download: [Row],
-  calendar: Periods,
+  calendar: Blocks,
   neighbors: Neighbors = Neighbors.unknown(),
 ) -> List<Link> {
   List.filled_by(download.size, at => {
     key = download[at].key()
-    period = calendar.start_of(key.date)
+    block = calendar.start_of(key.date)
     is_tied = download.get(at - 1)?.key() is some(previous)
       and (key.follows(previous)
-        or (neighbors.has(previous, key) and calendar.start_of(previous.date) == period))
-    Link { key, period, tie: if is_tied { :direct } else { :loose } }
+        or (neighbors.has(previous, key) and calendar.start_of(previous.date) == block))
+    Link { key, block, tie: if is_tied { :direct } else { :loose } }
   })
 }
 
@@ -184,7 +185,7 @@ fn can_take(step: Step, left: Link?, right: Link?) -> Bool {
 
 fn can_precede(link: Link, other: Link?) -> Bool {
   waiting = other else return true
-  waiting.tie is not :direct and link.period <= waiting.period
+  waiting.tie is not :direct and link.block <= waiting.block
 }
 
 // Among equals, the left sequence goes first.

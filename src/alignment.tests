@@ -3,7 +3,7 @@ import ./samples { figure, january, sample }
 
 // Returns a letter for each step: l for left, r for right and b for both.
 fn aligned(left: Str, right: Str) -> Text {
-  days = Periods.of([])
+  days = Blocks.of([])
   moves = align(links_of(sample(left), days), links_of(sample(right), days)).moves
   moves.map(move => move.step.name.first_bytes(1)).join("")
 }
@@ -57,7 +57,7 @@ fn made_up_links(edit rng: Rng) -> List<Link> {
     balance += hole + amount
     links.push(Link {
       key: Key { date: january(day), amount: figure("{amount}"), balance: figure("{balance}") },
-      period: january(day),
+      block: january(day),
       tie: if at == 0 or hole > 0 {
         :loose
       } else if rng.chance(0.2) {
@@ -80,10 +80,10 @@ fn least_cost(left: [Link], right: [Link], previous: Key?) -> (Int, Int)? {
     if lefts > left.size or rights > right.size { continue }
     taken = left[..lefts] + right[..rights]
     waiting = left.first_items(1 - lefts) + right.first_items(1 - rights)
-    (key, period) = (taken[0].key, taken[0].period)
+    (key, block) = (taken[0].key, taken[0].block)
     is_gap = previous is some(before) and before.balance + key.amount != key.balance
     if taken.any(link => link.key != key)
-        or waiting.any(link => link.tie is :direct or link.period < period)
+        or waiting.any(link => link.tie is :direct or link.block < block)
         or (is_gap and (taken + waiting).any(link => link.tie is :by_balance)) {
       continue
     }

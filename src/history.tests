@@ -1,5 +1,5 @@
-import ./samples { sample, shown }
 import ./disagreements { Disagreement }
+import ./samples { sample, shown }
 
 fn download(text: Str) -> Download { Download.in_order("", sample(text)) }
 

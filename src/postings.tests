@@ -1,12 +1,12 @@
 // Generates ledgers whose rows are backdated, and expects stitching to give back the posting order.
 import random { Rng }
 import time
+import ./blocks { Blocks }
+import ./disagreements { Disagreement }
 import ./history { History }
-import ./periods { Periods }
 import ./report
 import ./rows { Row, adds_up }
 import ./samples { Posting, downloaded, january, posted }
-import ./disagreements { Disagreement }
 
 const tries = 50
 
@@ -148,8 +148,8 @@ test "a download is refused beside a version with another amount" (seed: u64) {
     changed[0].amount += 0.01
     all = downloaded(edit rng, parts + [changed], is_shuffled: true)
 
-    // Within one period of the downloads' own, two versions look like a missing refund.
-    calendar = Periods.of(all)
+    // Within one block of the downloads' own, two versions look like a missing refund.
+    calendar = Blocks.of(all)
     if calendar.start_of(part[0].date) == calendar.start_of(part[part.size - 1].date) { continue }
     expect history.stitch(all) fails Disagreement { .. }
   }

@@ -1,6 +1,6 @@
 // The order in which strands are woven in.
 //
-// They're sorted by Priority. But dates can't order the pages of one period. So each of those waits
+// They're sorted by Priority. But dates can't order the pages of one block. So each of those waits
 // until it touches the history, and is only placed by a guess if none of them does.
 import time { Date }
 import ./alignment { Link, count_gaps }
@@ -9,11 +9,11 @@ import ./rows { Key }
 import ./strands { Strand }
 
 // A strand that's reversible goes last, when there's most to show which way it runs.
-data Group { is_page: Bool, is_reversible: Bool, first_period: Date }
+data Group { is_page: Bool, is_reversible: Bool, first_block: Date }
 Group is Ordered
 
 // The least goes first. The pages of a group are in order of reach. Then downloads that see more of
-// their first period go first. Two partial views of a day whose balance loops could otherwise be
+// their first block go first. Two partial views of a day whose balance loops could otherwise be
 // overlapped too far, and leave no room for the whole day.
 data Priority { group: Group, start: Date, negated_row_count: Int }
 Priority is Ordered
@@ -25,11 +25,11 @@ pub fn sort(edit waiting: List<Strand>) {
 }
 
 fn priority_of(strand: Strand) -> Priority {
-  period = strand.first_period()
+  block = strand.first_block()
   Priority {
     group: group_of(strand),
-    start: if strand.is_page() { strand.reach.first } else { period },
-    negated_row_count: -strand.links.partition_point(link => link.period == period),
+    start: if strand.is_page() { strand.reach.first } else { block },
+    negated_row_count: -strand.links.partition_point(link => link.block == block),
   }
 }
 
@@ -37,7 +37,7 @@ fn group_of(strand: Strand) -> Group {
   Group {
     is_page: strand.is_page(),
     is_reversible: strand.backward is not none,
-    first_period: strand.first_period(),
+    first_block: strand.first_block(),
   }
 }
 

@@ -1,7 +1,7 @@
 // What still shows of the rows' order if a profile has the signs wrong, as when it lacks `negate`.
 //
 // No row adds up from the one before it then. If nothing else kept them together, lining two
-// downloads up would try every way to shuffle the rows of a period, which may last for years.
+// downloads up would try every way to shuffle the rows of a block, which may last for years.
 import ./downloads { Download }
 import ./rows { Key }
 

@@ -137,7 +137,7 @@ fn count_past_limit(entries: [Entry], download_count: Int) -> Int {
   count
 }
 
-// Longer periods also make room to lay contradictory downloads side by side, with a gap between. So
+// Longer blocks also make room to lay contradictory downloads side by side, with a gap between. So
 // where two disagree by their dates, that stands unless the history joins the rows in question.
 fn hidden_disagreement(entries: [Entry], all: [Download]) -> Disagreement? {
   if gaps_in(entries) == 0 { return none }

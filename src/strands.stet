@@ -4,9 +4,9 @@ part proofs/strands
 import time { Date }
 import ./alignment { Link }
 import ./backdating
+import ./blocks { Blocks }
 import ./breaks { Fillers }
 import ./downloads { Download, Place, are_turned }
-import ./periods { Periods }
 import ./provenance { is_reading, is_reading_of }
 import ./signs { Neighbors }
 
@@ -52,7 +52,7 @@ pub spec fn are_strands_of(strands: [Strand], all: [Download]) -> Bool {
 }
 
 // The dates of the rows that a download may be woven among. On a busy account with backdated rows,
-// one period can last for years, and it would be slow to go through all of it for each download.
+// one block can last for years, and it would be slow to go through all of it for each download.
 pub data Reach { first: Date, last: Date }
 
 pub const all_time = Reach {
@@ -64,7 +64,7 @@ pub const all_time = Reach {
 pub fn by_dates(all: [Download]) -> List<Strand> {
   claim are_strands_of(result, all)
 
-  (calendar, neighbors) = (Periods.of(all), Neighbors.of(all))
+  (calendar, neighbors) = (Blocks.of(all), Neighbors.of(all))
   List.filled_by(all.size, index => Strand(index, all, calendar, neighbors))
 }
 
@@ -86,7 +86,7 @@ pub fn by_balances(given: [Download], turning: Turning) -> List<Strand>? {
 
   all = if reordered is some(turned) { turned[..] } else { given }
   fillers = breaks.fillers(all)
-  calendar = Periods.of(all, fillers, backdating.max_days)
+  calendar = Blocks.of(all, fillers, backdating.max_days)
   if calendar.are_single_days()
       and fillers.all(found => found.is_empty())
       and all.all(download => download.rows.size > 1) {
@@ -124,7 +124,7 @@ fn place_as_given(place: Place, turned: [Download], given: [Download]) -> Place 
 fn Strand.new(
   index: Int,
   all: [Download],
-  calendar: Periods,
+  calendar: Blocks,
   neighbors: Neighbors = Neighbors.unknown(),
 ) -> Strand {
   claim result.download == index and result.is_true_to(all)
@@ -139,7 +139,7 @@ fn Strand.new(
       is_own: true,
     }),
     backward: if download.alternatives.is_reversible
-        and links.all(link => link.period == links[0].period) {
+        and links.all(link => link.block == links[0].block) {
       alignment.links_of(download.rows.reversed(), calendar, neighbors)
     } else {
       none
@@ -147,7 +147,7 @@ fn Strand.new(
   }
 }
 
-fn Strand.filled(self, fillers: Fillers, all: [Download], calendar: Periods) -> Strand {
+fn Strand.filled(self, fillers: Fillers, all: [Download], calendar: Blocks) -> Strand {
   proved require @is_true_to(all)
   claim result.download == @download and result.is_true_to(all)
 
@@ -165,7 +165,7 @@ fn Strand.filled(self, fillers: Fillers, all: [Download], calendar: Periods) -> 
         invariant links.size >= row and if links.size == row { origins == @origins[..row] }
 
         key = place.key_in(all)
-        links.push(Link { key, period: calendar.start_of(key.date), tie: :by_balance })
+        links.push(Link { key, block: calendar.start_of(key.date), tie: :by_balance })
         origins.push(Origin { place, is_own: false })
       }
     }
@@ -195,8 +195,8 @@ pub fn Reach.around(links: [Link], days: Int) -> Reach {
   }
 }
 
-pub fn Strand.first_period(self) -> Date { @links[0].period }
-pub fn Strand.last_period(self) -> Date { @links[@links.size - 1].period }
+pub fn Strand.first_block(self) -> Date { @links[0].block }
+pub fn Strand.last_block(self) -> Date { @links[@links.size - 1].block }
 
-// A page is a download that lies within one period, such as part of a busy day.
-pub fn Strand.is_page(self) -> Bool { @first_period() == @last_period() }
+// A page is a download that lies within one block, such as part of a busy day.
+pub fn Strand.is_page(self) -> Bool { @first_block() == @last_block() }

@@ -95,26 +95,26 @@ fn next_due(entries: [Entry], waiting: [Strand]) -> Int {
   schedule.first_to_touch(window_for(entries, due).links, due) else 0
 }
 
-// Only rows of the downloads' own periods, and within their reach, can change. The downloads are
-// all of the same periods, and in order of reach.
+// Only rows of the downloads' own blocks, and within their reach, can change. The downloads are
+// all of the same blocks, and in order of reach.
 fn window_for(entries: [Entry], added: [Strand]) -> Window {
   claim result.is_on(entries)
 
-  var start = entries.partition_point(entry => entry.link.period < added[0].first_period())
-  var end = entries.partition_point(entry => entry.link.period <= added[0].last_period())
+  var start = entries.partition_point(entry => entry.link.block < added[0].first_block())
+  var end = entries.partition_point(entry => entry.link.block <= added[0].last_block())
   while start < end and entries[start].link.key.date < added[0].reach.first { start += 1 }
   last = added.map(strand => strand.reach.last).max() else panic("there's a download")
   while start < end and entries[end - 1].link.key.date > last { end -= 1 }
 
-  // Nothing may pass the row on each side, even if it's of the same period.
+  // Nothing may pass the row on each side, even if it's of the same block.
   var links = links_in(entries[start..end])
   if start > 0 {
     start -= 1
-    links.insert(0, Link { ..entries[start].link, period: all_time.first })
+    links.insert(0, Link { ..entries[start].link, block: all_time.first })
   }
 
   if end < entries.size {
-    links.push(Link { ..entries[end].link, period: all_time.last })
+    links.push(Link { ..entries[end].link, block: all_time.last })
     end += 1
   }
 

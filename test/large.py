@@ -137,7 +137,7 @@ for date, _, _ in ledger(50_000, 1_000, often_refunded):
 check("wrong-signs", wrong_signs, cut(wrong_signs, size=15_000, step=10_000),
       exit_code=1, has_one_order=False)
 
-# The profile lacks `negate`, and the backdated rows make one period of the whole year.
+# The profile lacks `negate`, and the backdated rows make one block of the whole year.
 for rows_per_day in 50, 100:
     posted = negated(card(rows_per_day), column=1)
     months = cut(posted, size=30 * rows_per_day, step=30 * rows_per_day)

@@ -1,7 +1,7 @@
-// The stretches of time whose order can be trusted.
+// The blocks of days whose order can be trusted.
 //
-// A period is normally one day. But a bank may post a row dated the 3rd after one dated the 5th.
-// The 3rd to the 5th are then one period, in which only sequence and balances give the order.
+// A block is normally one day. But a bank may post a row dated the 3rd after one dated the 5th.
+// The 3rd to the 5th are then one block, in which only sequence and balances give the order.
 import time { Date }
 import ./breaks { Fillers }
 import ./downloads { Download }
@@ -9,11 +9,11 @@ import ./rows { Row }
 
 data Span { first: Date, last: Date }
 
-// The periods of more than a day, in order.
-pub type Periods { spans: List<Span> }
+// The blocks of more than a day, in order.
+pub type Blocks { spans: List<Span> }
 
 // `leeway` is how many days the dates may step back on no other evidence than that balances meet.
-pub fn Periods.of(all: [Download], fillers: [Fillers] = [], leeway: Int = 0) -> Periods {
+pub fn Blocks.of(all: [Download], fillers: [Fillers] = [], leeway: Int = 0) -> Blocks {
   steps = all.flat_map(download => steps_back(download.rows.map(row => row.date)))
     + steps_back_in_breaks(all, fillers)
     + steps_back_between(all, leeway)
@@ -26,13 +26,13 @@ pub fn Periods.of(all: [Download], fillers: [Fillers] = [], leeway: Int = 0) -> 
     }
   }
 
-  Periods { spans }
+  Blocks { spans }
 }
 
-pub fn Periods.are_single_days(self) -> Bool { @spans.is_empty() }
+pub fn Blocks.are_single_days(self) -> Bool { @spans.is_empty() }
 
-// Returns the first day of the period that has this date.
-pub fn Periods.start_of(self, date: Date) -> Date {
+// Returns the first day of the block that has this date.
+pub fn Blocks.start_of(self, date: Date) -> Date {
   at = @spans.partition_point(span => span.last < date)
   if @spans.get(at) is some(span) and span.first <= date { span.first } else { date }
 }
