@@ -4,59 +4,60 @@
 // The 3rd to the 5th are then one block, in which only sequence and balances give the order.
 import time { Date }
 import ./breaks { Fillers }
+import ./date_ranges { DateRange }
 import ./downloads { Download }
 import ./rows { Row }
 
-data Span { first: Date, last: Date }
-
 // The blocks of more than a day, in order.
-pub type Blocks { spans: List<Span> }
+pub type Blocks { ranges: List<DateRange> }
 
 // `leeway` is how many days the dates may step back on no other evidence than that balances meet.
 pub fn Blocks.of(all: [Download], fillers: [Fillers] = [], leeway: Int = 0) -> Blocks {
   steps = all.flat_map(download => steps_back(download.rows.map(row => row.date)))
     + steps_back_in_breaks(all, fillers)
     + steps_back_between(all, leeway)
-  var spans = List<Span>()
-  for span in steps.sorted_by(span => span.first) {
-    if edit spans.last() is some(latest) and span.first <= latest.last {
-      if span.last > latest.last { latest.last = span.last }
+  var ranges = List<DateRange>()
+  for range in steps.sorted_by(range => range.earliest) {
+    if edit ranges.last() is some(block) and range.earliest <= block.latest {
+      if range.latest > block.latest { block.latest = range.latest }
     } else {
-      spans.push(span)
+      ranges.push(range)
     }
   }
 
-  Blocks { spans }
+  Blocks { ranges }
 }
 
-pub fn Blocks.are_single_days(self) -> Bool { @spans.is_empty() }
+pub fn Blocks.are_single_days(self) -> Bool { @ranges.is_empty() }
 
 // Returns the first day of the block that has this date.
 pub fn Blocks.start_of(self, date: Date) -> Date {
-  at = @spans.partition_point(span => span.last < date)
-  if @spans.get(at) is some(span) and span.first <= date { span.first } else { date }
+  at = @ranges.partition_point(range => range.latest < date)
+  if @ranges.get(at) is some(range) and range.earliest <= date { range.earliest } else { date }
 }
 
-fn steps_back(dates: [Date]) -> List<Span> {
-  var spans = List<Span>()
+fn steps_back(dates: [Date]) -> List<DateRange> {
+  var ranges = List<DateRange>()
   for at in 1..dates.size {
-    if dates[at] < dates[at - 1] { spans.push(Span { first: dates[at], last: dates[at - 1] }) }
+    if dates[at] < dates[at - 1] {
+      ranges.push(DateRange { earliest: dates[at], latest: dates[at - 1] })
+    }
   }
 
-  spans
+  ranges
 }
 
-fn steps_back_in_breaks(all: [Download], fillers: [Fillers]) -> List<Span> {
-  var spans = List<Span>()
+fn steps_back_in_breaks(all: [Download], fillers: [Fillers]) -> List<DateRange> {
+  var ranges = List<DateRange>()
   for index, found in fillers {
     own = all[index].rows
     for at, places in found {
       between = places.map(place => place.key_in(all).date)
-      spans.append(steps_back([own[at - 1].date] + between + [own[at].date]))
+      ranges.append(steps_back([own[at - 1].date] + between + [own[at].date]))
     }
   }
 
-  spans
+  ranges
 }
 
 // February's statement may begin with a purchase dated the 30th of January. Neither statement's own
@@ -64,8 +65,8 @@ fn steps_back_in_breaks(all: [Download], fillers: [Fillers]) -> List<Span> {
 //
 // That may be chance, which could hide a disagreement. So either their other ends have to be in
 // date order, or the step has to be within the leeway, and the only way that those two ends join.
-fn steps_back_between(all: [Download], leeway: Int) -> List<Span> {
-  var spans = List<Span>()
+fn steps_back_between(all: [Download], leeway: Int) -> List<DateRange> {
+  var ranges = List<DateRange>()
   for earlier in all {
     end = earlier.last_row()
     for later in all {
@@ -75,12 +76,12 @@ fn steps_back_between(all: [Download], leeway: Int) -> List<Span> {
       is_believable = (earlier.first_date() <= start.date and end.date <= later.last_date())
         or (time.days_between(start.date, end.date) <= leeway and is_only_join(earlier, later, all))
       if is_believable and not share_a_row(earlier, later) {
-        spans.push(Span { first: start.date, last: end.date })
+        ranges.push(DateRange { earliest: start.date, latest: end.date })
       }
     }
   }
 
-  spans
+  ranges
 }
 
 // Neither end meets another row in date order, and the two don't also join the other way around.

@@ -7,6 +7,7 @@
 // lacks them. Such a loop may be hidden between any two of its rows if it's dated outside them all.
 import time { Date }
 import ./backdating { can_be_posted_after }
+import ./date_ranges { DateRange }
 import ./downloads { Download, Place, Rows, are_turned }
 import ./money { Money }
 import ./rows { Key, Row, adds_up, count_gaps, count_shared }
@@ -104,15 +105,14 @@ pub fn Pool.without_loops(all: [Download]) -> Pool {
 }
 
 fn Pool.loops_hidden_in(self, own: Rows) -> Fillers {
-  dates = own.map(row => row.date)
-  (some(first), some(last)) = (dates.min(), dates.max()) else panic("a download has rows")
-
+  dates = DateRange.of_rows(own)
   var found: Fillers = Map()
   for at in 1..own.size {
     (start, end) = (own[at - 1].key(), own[at].key())
-    is_near_an_end = can_be_posted_after(first, start.date) or can_be_posted_after(end.date, last)
+    is_near_an_end =
+      can_be_posted_after(dates.earliest, start.date) or can_be_posted_after(end.date, dates.latest)
     if not is_near_an_end or not end.follows(start) { continue }
-    found[at] = @fill(start, end, key => key.date < first or key.date > last) else continue
+    found[at] = @fill(start, end, key => not dates.has(key.date)) else continue
   }
 
   found

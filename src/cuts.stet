@@ -2,6 +2,7 @@
 import time { Date }
 import ./breaks { Pool }
 import ./chains
+import ./date_ranges { DateRange, is_latest }
 import ./downloads { Download }
 import ./joins
 import ./partings { Indexed, Parting }
@@ -13,12 +14,10 @@ pub data Cut { by: Int, parting: Parting }
 // Where a newer download parts from an older one's last days, and the most that it could replace.
 data Offer { partings: List<Parting>, at_most: Cut }
 
-data Span { earliest: Date, latest: Date }
-
 // The lists run side by side.
-type Folder { all: [Download], spans: List<Span>, indexed: List<Indexed>, pool: Pool }
-  claim @spans.size == @all.size
-    and every index, span in @spans { is_latest(span.latest, @all[index].rows) }
+type Folder { all: [Download], dates: List<DateRange>, indexed: List<Indexed>, pool: Pool }
+  claim @dates.size == @all.size
+    and every index, range in @dates { is_latest(range.latest, @all[index].rows) }
 
 // The tail is all in its download's last days, and gives way to a download with a later date.
 pub spec fn Cut.is_allowed(self, index: Int, all: [Download], days: Int) -> Bool {
@@ -50,7 +49,7 @@ pub fn find(all: [Download], days: Int) -> List<Cut?> {
 
   folder = Folder {
     all,
-    spans: all.map(download => Span.of(download.rows)),
+    dates: all.map(download => DateRange.of_rows(download.rows)),
     indexed: List.filled_by(all.size, index => Indexed(all[index].rows)),
     pool: Pool.without_loops(all),
   }
@@ -79,12 +78,12 @@ fn Folder.offers_for(self, index: Int, days: Int) -> List<Offer> {
       and every parting in offer.partings { parting.older >= offer.at_most.parting.older }
   }
 
-  (older, latest) = (@indexed[index], @spans[index].latest)
+  (older, latest) = (@indexed[index], @dates[index].latest)
   from = start_of_last_days(@all[index].rows, latest, days)
   posted = if adds_up(@all[index].rows) { none } else { chains.only_order(@all[index].rows) }
   var offers = List<Offer>()
-  for by, span in @spans {
-    if not (span.earliest <= latest < span.latest) { continue }
+  for by, range in @dates {
+    if not (range.earliest <= latest < range.latest) { continue }
     newer = @indexed[by]
     var found = partings.find(older, newer, max(from, partings.agreed_size(older, newer)))
     if posted is some(order) {
@@ -105,7 +104,7 @@ fn is_first_of_tail(start: Int, posted: [Int]) -> Bool {
 
 // The cut that replaces most counts, then that of the newest download, then the first by name.
 fn Folder.rank(self, cut: Cut) -> (Int, Int, Int) {
-  (cut.parting.older, time.days_between(@spans[cut.by].latest, @spans[0].latest), cut.by)
+  (cut.parting.older, time.days_between(@dates[cut.by].latest, @dates[0].latest), cut.by)
 }
 
 // Of several partings, the latest that lets the two line up counts, if it's in the last days.
@@ -127,16 +126,4 @@ fn Folder.weigh(self, index: Int, offer: Offer) -> Cut? {
 fn start_of_last_days(all: [Row], latest: Date, days: Int) -> Int {
   before = all.find_last_where(row => time.days_between(row.date, latest) >= days) else return 0
   before + 1
-}
-
-spec fn is_latest(date: Date, all: [Row]) -> Bool {
-  (any row in all { row.date == date }) and every row in all { row.date <= date }
-}
-
-fn Span.of(all: [Row]) -> Span {
-  claim is_latest(result.latest, all)
-
-  dates = all.map(row => row.date)
-  (some(earliest), some(latest)) = (dates.min(), dates.max()) else panic("a download has rows")
-  Span { earliest, latest }
 }

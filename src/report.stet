@@ -1,5 +1,6 @@
 // What the bookkeeper is told about a run.
 import time
+import ./date_ranges { DateRange }
 import ./disagreements { Disagreement }
 import ./doubts
 import ./downloads { Download, Place, share_a_download }
@@ -123,10 +124,9 @@ fn whole_totals(stitched: History, all: [Download], replaced: Size, emptied: Siz
 
   size = stitched.rows.size
   repeats = all.sum(download => download.rows.size) - size
-  dates = stitched.rows.map(row => row.date)
-  (some(first), some(last)) = (dates.min(), dates.max()) else panic("a history has rows")
+  dates = DateRange.of_rows(stitched.rows)
   "{size.with_noun("row")} from {(all.size + emptied).with_noun("download")}, "
-    + "{first} to {last}; "
+    + "{dates.earliest} to {dates.latest}; "
     + "{repeats.with_noun("repeat")} merged"
     + if replaced == 0 { "" } else { "; {replaced.with_noun("row")} replaced" }
 }

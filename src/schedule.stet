@@ -28,7 +28,7 @@ fn priority_of(strand: Strand) -> Priority {
   block = strand.first_block()
   Priority {
     group: group_of(strand),
-    start: if strand.is_page() { strand.reach.first } else { block },
+    start: if strand.is_page() { strand.reach.earliest } else { block },
     negated_row_count: -strand.links.partition_point(link => link.block == block),
   }
 }
@@ -44,10 +44,10 @@ fn group_of(strand: Strand) -> Group {
 // Takes sorted strands of which the first is a page. Returns the pages of its group that could have
 // been posted before all the rest.
 pub fn pages_due(waiting: [Strand]) -> [Strand] {
-  (group, earliest) = (group_of(waiting[0]), waiting[0].reach.first)
+  (group, earliest) = (group_of(waiting[0]), waiting[0].reach.earliest)
   pages = waiting[..waiting.partition_point(page => group_of(page) == group)]
   pages[
-    ..pages.partition_point(page => time.days_between(earliest, page.reach.first) <= page.leeway)
+    ..pages.partition_point(page => time.days_between(earliest, page.reach.earliest) <= page.leeway)
   ]
 }
 

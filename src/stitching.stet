@@ -6,11 +6,12 @@
 //    disagreement, it's the answer unless it only hides one.
 // 3. `pair_first` is the last resort, if the dates gave a disagreement and that still stands.
 import ./backdating { can_be_posted_after }
+import ./date_ranges { DateRange, all_time }
 import ./disagreements { Disagreement }
 import ./downloads { Download, Place }
 import ./entries { Entry, gaps_in, is_complete, places_of }
 import ./provenance { are_repeats_real, are_runs_whole, are_sources, keys_of }
-import ./strands { Reach, Turning, all_time }
+import ./strands { Turning }
 import ./stretches { Stretches }
 import ./weaving { weave }
 
@@ -127,7 +128,7 @@ fn count_past_limit(entries: [Entry], download_count: Int) -> Int {
     }
   }
 
-  var count = 0, ahead = all_time.first
+  var count = 0, ahead = all_time.earliest
   for at, entry in entries {
     if is_filler[at] { continue }
     if not can_be_posted_after(entry.link.key.date, ahead) { count += 1 }
@@ -143,11 +144,10 @@ fn hidden_disagreement(entries: [Entry], all: [Download]) -> Disagreement? {
   if gaps_in(entries) == 0 { return none }
 
   (stretches, dated) = (Stretches(entries.map(entry => entry.places), all), strands.by_dates(all))
-  dates = dated.map(strand => Reach.around(strand.links, days: 0))
+  dates = all.map(download => DateRange.of_rows(download.rows))
   for a in 0..all.size {
     for b in 0..a {
-      if dates[a].last < dates[b].first or dates[b].last < dates[a].first { continue }
-      if stretches.hold_together(a, b) { continue }
+      if not dates[a].overlaps(dates[b]) or stretches.hold_together(a, b) { continue }
 
       _ = weave([dated[b], dated[a]], proof_only(all)) catch found {
         if stretches.have_gap_between(found.first, found.second) { return found }

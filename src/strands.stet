@@ -6,19 +6,24 @@ import ./alignment { Link }
 import ./backdating
 import ./blocks { Blocks }
 import ./breaks { Fillers }
+import ./date_ranges { DateRange, all_time }
 import ./downloads { Download, Place, are_turned }
 import ./provenance { is_reading, is_reading_of }
 import ./signs { Neighbors }
 
 // A download, with any rows that fill its breaks. `origins` has the place of each link's row, and
 // `leeway` is for alignment. Only a reversible page has `backward`.
+//
+// `reach` has the dates of the rows that it may be woven among. On a busy account with backdated
+// rows, one block can last for years, and it would be slow to go through all of it for each
+// download.
 pub data Strand {
   download: Int,
   links: List<Link>,
   origins: List<Origin>,
   backward: List<Link>?,
   leeway: Int = 0,
-  reach: Reach = all_time,
+  reach: DateRange = all_time,
 }
 
 // A row that isn't the strand's own is a filler.
@@ -49,15 +54,6 @@ pub spec fn own_places(origins: [Origin]) -> [Place] {
 pub spec fn are_strands_of(strands: [Strand], all: [Download]) -> Bool {
   strands.size == all.size
     and every index, strand in strands { strand.download == index and strand.is_true_to(all) }
-}
-
-// The dates of the rows that a download may be woven among. On a busy account with backdated rows,
-// one block can last for years, and it would be slow to go through all of it for each download.
-pub data Reach { first: Date, last: Date }
-
-pub const all_time = Reach {
-  first: Date { year: 0, month: 1, day: 1 },
-  last: Date { year: 9999, month: 12, day: 31 },
 }
 
 // Trusts the dates, except where the downloads themselves show that they step back.
@@ -183,15 +179,7 @@ fn Strand.filled(self, fillers: Fillers, all: [Download], calendar: Blocks) -> S
     origins,
     backward: if is_reversible { @backward } else { none },
     leeway: backdating.max_days,
-    reach: Reach.around(links, backdating.max_days),
-  }
-}
-
-pub fn Reach.around(links: [Link], days: Int) -> Reach {
-  dates = links.map(link => link.key.date)
-  Reach {
-    first: dates.min()?.plus_days(-days) else all_time.first,
-    last: dates.max()?.plus_days(days) else all_time.last,
+    reach: DateRange.of(links.map(link => link.key.date)).widened(backdating.max_days),
   }
 }
 

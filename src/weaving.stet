@@ -2,12 +2,13 @@
 part proofs/weaving
 
 import ./alignment { Cost, Link, Move, is_alignment }
+import ./date_ranges { all_time }
 import ./disagreements { Disagreement, refuse_broken_runs, refuse_repeats }
 import ./downloads { Download }
 import ./entries { Entry, are_sound, keys_in, links_in, seen_in, sources_in }
 import ./provenance { are_repeats_real, are_runs_whole, is_reading }
 import ./schedule
-import ./strands { Strand, all_time, own_places }
+import ./strands { Strand, own_places }
 
 // The part of the history that may change, and a row on each side to show which balances to meet.
 data Window { start: Int, end: Int, links: List<Link> }
@@ -102,19 +103,19 @@ fn window_for(entries: [Entry], added: [Strand]) -> Window {
 
   var start = entries.partition_point(entry => entry.link.block < added[0].first_block())
   var end = entries.partition_point(entry => entry.link.block <= added[0].last_block())
-  while start < end and entries[start].link.key.date < added[0].reach.first { start += 1 }
-  last = added.map(strand => strand.reach.last).max() else panic("there's a download")
+  while start < end and entries[start].link.key.date < added[0].reach.earliest { start += 1 }
+  last = added.map(strand => strand.reach.latest).max() else panic("there's a download")
   while start < end and entries[end - 1].link.key.date > last { end -= 1 }
 
   // Nothing may pass the row on each side, even if it's of the same block.
   var links = links_in(entries[start..end])
   if start > 0 {
     start -= 1
-    links.insert(0, Link { ..entries[start].link, block: all_time.first })
+    links.insert(0, Link { ..entries[start].link, block: all_time.earliest })
   }
 
   if end < entries.size {
-    links.push(Link { ..entries[end].link, block: all_time.last })
+    links.push(Link { ..entries[end].link, block: all_time.latest })
     end += 1
   }
 
