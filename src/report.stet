@@ -86,7 +86,10 @@ pub spec fn is_report_of(lines: [Text], stitched: History, excerpt: Excerpt) -> 
     and counts_gaps(last, breaks.size)
 }
 
-spec fn gap_headings(lines: [Text]) -> [Text] { lines.filter(line => line.get(0) == 'g') }
+spec fn gap_headings(lines: [Text]) -> [Text] { lines.filter(line => starts_like_a_gap(line)) }
+
+// Only a gap's heading begins with the g of "gap", so one letter tells it from the other lines.
+spec fn starts_like_a_gap(line: [u8]) -> Bool { line.get(0) == 'g' }
 
 spec fn are_headings(lines: [Text], breaks: [(Int, Int)], rows: [Row]) -> Bool {
   lines.size == breaks.size
@@ -114,13 +117,14 @@ spec fn counts_gaps(line: [u8], count: Int) -> Bool {
 }
 
 fn summary(totals: Str, gaps: Size) -> Text {
-  claim counts_gaps(result, gaps) and if totals.get(0) != 'g' { result.get(0) != 'g' }
+  claim counts_gaps(result, gaps)
+    and if not starts_like_a_gap(totals) { not starts_like_a_gap(result) }
 
   "{totals}; " + if gaps == 0 { "no gaps" } else { gaps.with_noun("gap") }
 }
 
 fn whole_totals(stitched: History, all: [Download], replaced: Size, emptied: Size) -> Text {
-  claim result.get(0) != 'g'
+  claim not starts_like_a_gap(result)
 
   size = stitched.rows.size
   repeats = all.sum(download => download.rows.size) - size
@@ -132,7 +136,7 @@ fn whole_totals(stitched: History, all: [Download], replaced: Size, emptied: Siz
 }
 
 fn excerpt_totals(stitched: History, excerpt: Excerpt) -> Text {
-  claim result.get(0) != 'g'
+  claim not starts_like_a_gap(result)
 
   written = excerpt.indexes(stitched.rows).size
   "{written.with_commas()} of {stitched.rows.size.with_noun("row")} written"
@@ -170,14 +174,14 @@ fn gap_lines(stitched: History, gap: Gap, restart: Int?, all: [Download]) -> Lis
 }
 
 fn repeat_note(first: Place, second: Place, all: [Download]) -> Text {
-  claim result.get(0) != 'g'
+  claim not starts_like_a_gap(result)
 
   "note: check {location(first, all)} and {location(second, all)}: "
     + "they have the same date, amount and balance, so they may be one row listed twice"
 }
 
 fn bare_join_note(stitched: History) -> Text? {
-  claim if result is some(note) { note.get(0) != 'g' }
+  claim if result is some(note) { not starts_like_a_gap(note) }
 
   joins =
     doubts.bare_joins(stitched).map(at => (stitched.rows[at - 1].date, stitched.rows[at].date))
