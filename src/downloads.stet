@@ -5,7 +5,7 @@ import time { Date }
 import ./backdating
 import ./rows {
   Key, Row, adds_up, count_gaps, have_one_amount, is_by_date, is_continuous, is_in_date_order,
-  sorted_by_date, with_days_turned,
+  sorted_by_date,
 }
 
 const too_many_for_chance = 20

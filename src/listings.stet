@@ -1,8 +1,9 @@
 // A file's rows as the bank wrote them, and the amounts that they stand for.
 import time { Date }
+import ./downloads
 import ./money { Figure, Money }
 import ./profiles { Mistake, Profile }
-import ./rows { Row, adds_up, count_gaps, is_in_date_order, with_days_turned }
+import ./rows { Row, count_gaps }
 
 // In a file with one column for amounts, that's the `credit`, and every debit is 0.
 pub data RawRow {
@@ -83,12 +84,10 @@ Misfit is Ordered
 
 fn Listing.misfit_if(self, are_debits_negative: Bool) -> Misfit {
   listed = @rows_if(are_debits_negative)
-  orders = [listed, listed.reversed()]
+  backward = listed.reversed()
   Misfit {
-    fails_in_date_order: not orders.any(order => {
-      (is_in_date_order(order) and adds_up(order)) or with_days_turned(order) is not none
-    }),
-    fewest_gaps: min(count_gaps(orders[0]), count_gaps(orders[1])),
+    fails_in_date_order: not downloads.adds_up_in_date_order(listed, backward),
+    fewest_gaps: min(count_gaps(listed), count_gaps(backward)),
   }
 }
 

@@ -36,7 +36,7 @@ pub fn Download.new(name: Str, listed: Rows) -> Download {
       and every row in listed { row.amount == listed[0].amount }
   }
 
-  guess = guess_from_dates(listed)
+  guess = guess_from_dates(listed, listed.reversed())
   if adds_up(guess) {
     return Download { name, rows: guess, alternatives: alternatives_despite_no_gap(guess, listed) }
   }
@@ -56,7 +56,8 @@ pub fn Download.new(name: Str, listed: Rows) -> Download {
   Download { name, rows: guess, alternatives }
 }
 
-fn guess_from_dates(listed: Rows) -> Rows {
+fn guess_from_dates(listed: Rows, backward: [Row]) -> Rows {
+  proved require backward == listed.reversed()
   claim is_permutation(result, listed) and is_way_to_read(result, listed)
   claim if is_continuous(listed) and listed[0].date < listed[listed.size - 1].date {
     result == listed
@@ -66,7 +67,6 @@ fn guess_from_dates(listed: Rows) -> Rows {
     is_continuous(result) and is_by_date(result)
   }
 
-  backward = listed.reversed()
   proof first_and_last_bound_the_dates(listed)
   proof first_and_last_bound_the_dates(backward)
 
@@ -104,12 +104,13 @@ fn with_fewer_gaps(forward: [Row], backward: [Row]) -> List<Row> {
 
   prove backward.reversed() == forward
   if adds_up(forward) { return forward }
-  if with_days_turned(forward) is some(turned) { return turned }
+
+  days_turned = sorted_by_date(backward)
+  if is_in_date_order(forward) and adds_up(days_turned) { return days_turned }
 
   // A single gap may be real and close by chance, so any other order has to close more.
-  by_date = sorted_by_date(backward)
-  is_backward = has_believable_dates(backward) and count_gaps(backward) < count_gaps(by_date)
-  other = if is_backward { backward } else { by_date[..] }
+  is_backward = has_believable_dates(backward) and count_gaps(backward) < count_gaps(days_turned)
+  other = if is_backward { backward } else { days_turned[..] }
   if count_gaps(other) + 1 < count_gaps(forward) { other } else { forward }
 }
 
@@ -122,6 +123,17 @@ fn has_believable_dates(all: [Row]) -> Bool {
   }
 
   steps_back <= steps_forward + 1
+}
+
+// Whether the file lists its days in order and adds up like that, whichever way each day's rows
+// run.
+pub fn adds_up_in_date_order(listed: Rows, backward: [Row]) -> Bool {
+  proved require backward == listed.reversed()
+
+  if not is_in_date_order(listed) and not is_in_date_order(backward) { return false }
+
+  guess = guess_from_dates(listed, backward)
+  adds_up(guess) and is_in_date_order(guess)
 }
 
 // A guess that adds up may still be wrong if the balance comes back, as after a refund.

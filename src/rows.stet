@@ -70,7 +70,12 @@ pub spec fn is_continuous(all: [Row]) -> Bool {
 pub fn count_gaps(rows: [Row]) -> Int {
   claim (result == 0) == is_continuous(rows)
 
-  gaps_before(rows).count(gap => gap is not none)
+  var count = 0
+  for at in 1..rows.size {
+    if not rows[at].follows(rows[at - 1]) { count += 1 }
+  }
+
+  count
 }
 
 pub fn adds_up(rows: [Row]) -> Bool {
@@ -103,18 +108,6 @@ pub fn is_in_date_order(rows: [Row]) -> Bool {
   }
 
   true
-}
-
-// Some banks list the days one way and each day's rows the other. If these days run oldest first,
-// and the rows add up once each day is turned around, this returns them that way.
-pub fn with_days_turned(rows: [Row]) -> List<Row>? {
-  spec turned = sorted_by_date(rows.reversed())
-  claim result == if is_by_date(rows) and is_continuous(turned) { some(turned) } else { none }
-
-  if not is_in_date_order(rows) { return none }
-
-  by_date = sorted_by_date(rows.reversed())
-  if adds_up(by_date) { by_date } else { none }
 }
 
 pub fn have_one_amount(rows: [Row]) -> Bool { rows.all(row => row.amount == rows[0].amount) }
