@@ -1,12 +1,45 @@
 # stitch
 
-Joins a folder of overlapping statement downloads into one history, and says where a download is
-missing. Overlaps are lined up by sequence, date, amount and running balance, never by description.
-So a reworded row appears once, and two identical purchases both survive.
+stitch is for a bookkeeper who has a folder of statement downloads from one account, with dates that
+overlap. It joins them into one history, and says where a download must be missing.
+
+It lines up the overlaps by their order, dates, amounts and running balances, and never by their
+descriptions. So a row that the bank reworded appears once, and two identical purchases both survive. It
+never invents a row to close a gap, and never changes your downloads.
 
     stitch FOLDER --profile FILE [--out FILE] [--settle DAYS] [--from DATE] [--to DATE]
 
-`stet build` builds it as tmp/main. To try the example:
+## Joining a folder
+You need the downloads as CSV files with a running balance, and a *profile*, which is a short file that
+names their columns. [example/downloads](example/downloads) has three downloads. This is one of them:
+
+    $ cat example/downloads/january.csv
+    Date,Description,Amount,Balance
+    01/05/2026,Client payment,"1,200.00","1,700.00"
+    01/30/2026,POS 4411 CAFE,(4.50),"1,695.50"
+    01/30/2026,POS 4411 CAFE,(4.50),"1,691.00"
+
+The profile's first five lines are all that such a file needs. The rest is for export.csv, which has
+other headings, runs newest first and calls those two purchases "Corner Café".
+
+    $ cat example/bank.profile
+    date = Date
+    description = Description
+    amount = Amount
+    balance = Balance
+    date format = MM/DD/YYYY
+
+    # The bank's other export.
+    [export*.csv]
+    date = Booked
+    description = Text
+    debit = Debit
+    credit = Credit
+    balance = Balance
+    date format = DD.MM.YYYY
+    decimal = comma
+
+Run `stet build` at the top of this project, which builds the command as tmp/main. Then run it:
 
     $ tmp/main example/downloads --profile example/bank.profile
     date,description,amount,balance,gap_before,sources
@@ -19,19 +52,54 @@ So a reworded row appears once, and two identical purchases both survive.
       the balance is 791.00 after export.csv:4, but 1241.00 before april.csv:2
     5 rows from 3 downloads, 2026-01-05 to 2026-04-01; 2 repeats merged; 1 gap
 
-The history goes to standard output or `--out`, and the report to standard error. `gap_before` is
-the net amount that's missing before a row, and `sources` has each file and line where the row was
-seen. Keep one account in a folder.
+The first six lines are the history, which goes to standard output, or to the file that `--out` names.
+Its `sources` column has each file and line where a row was seen. A *gap* is a place where a balance
+isn't the previous one plus the row's amount, and `gap_before` is the net amount that's missing there.
+
+The last three lines are the report, which goes to standard error. Here it says to download February 2
+to April 1. It may also have notes on rows that you should check.
 
 | Exit code | Meaning |
 |-|-|
 | 0 | The history was written, and no gap was reported. |
 | 1 | The history was written, and a gap was reported. |
 | 2 | An option, the profile or a download can't be used. Nothing was written. |
-| 3 | Two downloads contradict each other. Nothing was written. |
+| 3 | Two downloads disagree, so they can't both be right. Nothing was written. |
 | 4 | The history couldn't be written. |
 
-## One period
+## Writing a profile
+| Setting | Value |
+|-|-|
+| `date`, `balance` | Each names a column. Both are required. |
+| `amount`, or `debit` and `credit` | Name one signed column, or one for money out and one for money in. |
+| `description` | This names a column. Repeat the setting to join several. |
+| `date format` | Write it with `DD`, `MM` or `MMM` (Jan), and `YYYY` or `YY`. The default is `YYYY-MM-DD`. |
+| `decimal` | This is `point`, the default, or `comma`. |
+| `negate` | Give `amount` or `balance`, for a card whose balance moves against its amounts. If nearly every row has a gap, or overlapping downloads are refused, you may need this. |
+| `skip` | This leaves out rows in which a whole cell matches, as in `skip = Opening balance*`. It may be repeated. |
+
+- Name each column by its heading. For files with no header, give every column as a number, counting
+  from 1.
+- The settings at the top are for `*.csv`. A line such as `[export*.csv]` starts a section with settings
+  of its own. The sections that fit a file's name are tried in their order, and the top settings last.
+  One whose headings aren't in the file is passed over.
+- You don't have to give the encoding, the separator (comma, semicolon, tab or bar) or the order of the
+  rows. The days may even run one way and each day's rows the other.
+- `-5`, `(5.00)`, `5.00-` and `5.00 DR` are all negative. Thousands separators and `$ € £ ¥ ₹` are
+  allowed. In a `debit` column, the sign that most debits have means money out, and the other marks a
+  reversal.
+- Every row needs a date, an amount and a balance, so pending rows and totals need a `skip` setting. The
+  bank's letterhead above the header is ignored.
+
+A row that can't be read stops the command with its file and line. So does damage that would hide a row:
+an export that was pasted above another's header, a lost line break, or two stray quotes.
+
+## Backdated rows
+A bank may date a purchase by the day it was made, but run the balance in the order of posting. The
+history follows the balances, so its dates can step back. This needs no option. The limit on backdating
+is 7 days.
+
+## Writing one period
 `--from DATE` leaves out the history before that day, and `--to DATE` the history after it. Both days
 are in the period, and either option may be given alone. DATE is `YYYY-MM-DD`, whatever the profile's
 date format, and `--from` can't be later than `--to`.
@@ -43,19 +111,17 @@ date format, and `--from` can't be later than `--to`.
     "2026-01-30","POS 4411 CAFE","-4.50","1691.00","","january.csv:4 export.csv:5"
     3 of 5 rows written; no gaps
 
-- **The whole folder is still read and joined,** so bad input or a disagreement stops the command,
-  whatever its date. The report's notes and `replaced:` lines are about the whole folder too.
-- **A gap is reported if any day between its two dates, those included, is in the period,** even if
-  the rows beside it aren't written. So February and March both have the example's gap, and exit with 1.
-- **A period with no rows** gives just the header.
-- **A backdated row goes by its date,** so it's in just one month. But a row that's dated outside the
-  period may have been posted between two that are in it. The written balances then jump, so that's a
-  gap too, in `gap_before`, the report and the exit code. Its line says `rows dated outside the period
-  come between`, and doesn't mean that a download is missing.
+The whole folder is still read and joined. A gap is reported if any of its days is in the period, so
+February and March both have the example's gap. A period with no rows gives just the header.
 
-## Rows that hadn't settled
+A backdated row goes by its date, so it's in just one month. If leaving it out makes the written balances
+jump, that's a gap too, in `gap_before`, the report and the exit code. Its line says `rows dated outside
+the period come between`, and doesn't mean that a download is missing.
+
+## Replacing rows that hadn't settled
 After you download, the bank may reorder that day's rows, settle a hold for another amount or drop it.
-The next download then disagrees. With `--settle DAYS`, from 1 to 31, it replaces those rows instead:
+The next download then disagrees. With `--settle DAYS`, from 1 to 31, the newer download replaces the
+older one's rows from where the two part, if all of those are dated in its last DAYS days.
 
     $ tmp/main example/unsettled --profile example/bank.profile --settle 3
     date,description,amount,balance,gap_before,sources
@@ -68,138 +134,96 @@ The next download then disagrees. With `--settle DAYS`, from 1 to 31, it replace
     replaced: jan.csv:5 2026-01-30 "Fuel hold" -50.00: check, feb.csv has no row of that amount
     5 rows from 2 downloads, 2026-01-28 to 2026-02-02; 1 repeat merged; 2 rows replaced; no gaps
 
-- **Which is newer.** A download is newer if its latest date is later. On a tie, neither replaces the
-  other.
-- **Where two part.** That's where a row of each starts from the same balance, the two differ in date
-  or amount, and either both follow the same shared row or one is the first of its download. Each is
-  taken in the direction that adds up, even against its dates.
-- **What's replaced.** The older one's rows from there on are left out, if all of them are dated in its
-  last DAYS days, of which its latest date is day 1. Otherwise none is. Nothing is replaced where the
-  two already join with no gap, directly or through other downloads. If a download adds up in just one
-  order, no row is replaced that comes before the parting in that order.
-- **If there's a choice.** Of several partings, the one that replaces the fewest rows and lets the two
-  line up counts. Of several newer downloads, it's the one that replaces most, then the newest, then the
-  first by name. Each is taken whole, so a row that replaces another may be replaced too.
-- **The report** has a line for each replaced row, which isn't in `sources`. `now` names the newer
-  download's first row, from where they part, that has the same amount, is dated within 7 days either
-  way and wasn't named for an earlier row of that tail. If there's none, the line says `check`.
+The report has a line for each replaced row. It says `now` and names the row that it seems to have
+become, or says `check` if there's none. What's left may still have gaps, or disagree.
 
-What's left is joined as usual, and may still have gaps or disagree. The limits are:
-- **Newer is judged by dates alone.** File names and times don't count, so of two downloads that end on
-  the same date, neither is newer.
-- **A missing refund** on the day where two downloads meet can look like a dropped hold. The purchase is
-  then replaced, and no gap is reported.
-- **A purchase and its refund that the bank reordered may be listed twice,** since the fewest rows are
-  replaced. The report notes the day, and the exit code may be 0.
-- **Downloads whose dates don't overlap keep their gap.** The newer one's earliest date must be no later
-  than the older one's latest.
-- **If the balance keeps coming back** around a join, most of all among backdated rows, it may take the
-  whole folder to show that two downloads join. If rows elsewhere in it hadn't settled or disagree,
-  that can be missed, and rows are replaced that needn't be.
-- **Time.** A year of daily downloads takes one to two times as long as a year that needs no replacing,
-  or up to three if the balance comes back all day long. If the bank only ever reorders rows, the folder
-  is first stitched as it is. With 100 rows a day, some of them backdated, that can take minutes.
+## Limits
+The limits that you're likeliest to meet come first.
 
-## Backdated rows
-A bank may date a purchase by the day it was made, but run the balance in the order of posting. The
-history follows the balances, so its dates can step back.
+### What balances can't show
+- Nothing shows that rows are missing before the first row or after the last. So a month that's only
+  partly downloaded looks complete, and with `--from` or `--to` the report doesn't give the history's
+  dates.
+- Missing rows that add up to zero leave no gap. The report has a note where two downloads meet with no
+  row in common. But if a purchase was made again and its refund is missing, the two purchases can be
+  merged with no note.
+- Keep one account in a folder. Two can be joined as one, with exit code 0, if one ends on the balance
+  that the other starts from.
 
-- Where rows of other downloads fill a break in a download, so that the balances join at both ends,
-  they go in that break.
-- A download that adds up in just one direction is read that way.
+### Profiles
+- `skip = Total*` also skips a purchase at TOTAL WINE. If that's the last row there's no gap, and the
+  report gives only its line number.
+- No profile reads a card whose purchases have no sign and whose payments end in `CR`. Both are read as
+  positive, so each payment shows as a gap.
+- If most of a profile's debits are reversals, even a lone one, they're read as money out. A bank that
+  changed the sign of its debits needs a section for those files.
 
-If a download's amounts are all equal, wrong signs would look just the same. So it's only read against
-its dates if another download vouches for it. That one has to add up, have amounts that differ, and
-share a row with it or meet its balance at either end. With no such download it stays in date order, so
-two identical purchases, the second of them backdated, can give a false gap or disagreement.
+### Rows that hadn't settled
+- If a hold settles for another amount just before the overlap, the overlap is listed twice, with or
+  without `--settle`. The report says that a download is missing, and doesn't warn of the repeats.
+- `--settle` takes the download whose latest date is later as the newer, whatever the files' names and
+  times. If two end on the same date, or their dates don't overlap, neither replaces the other.
+- A refund that's missing where two downloads meet can look like a dropped hold. `--settle` then replaces
+  the real purchase, and reports no gap, though the purchase's line says `check`.
+- If the bank reordered a purchase and its refund, `--settle` may list them twice. The report notes the
+  day, and the exit code may be 0.
 
-**The limit is 7 days.** These rules apply where they leave no row dated more than 7 days before a row
-that's ahead of it in that break or download. A break includes the row on each side of it, and
-exactly 7 days is within the limit. Beyond it, you may get a gap or a disagreement.
+### Refunds, sweeps and rows of 0.00
+These bring the balance back to an earlier value, so that the rows can add up in several ways.
+- Downloads can be refused, or a row listed twice, where a day has a refund, a sweep or a row of 0.00,
+  and either that day adds up both ways or a download lacks a row.
+- If a date, amount and balance come up again and no download has both rows, that may be one row listed
+  twice. The report notes it, and the exit code may be 0.
+- Complete downloads can be refused if a purchase is refunded and made again on the day where three of
+  them meet. Taking one out, as the message suggests, can lose the refund and the second purchase unseen.
+- A download can be said to be missing if a row is backdated past a purchase and its refund, or if a row
+  of 0.00 is backdated. That's mostly with daily downloads.
+- A download of just a row and its backdated reversal can be refused, though another shows its order.
+- A missing download can be hidden if the balance comes back around it, as on an account that's swept to
+  zero. The others are then joined out of date order with no gap, and the report only notes the join.
+- If the balance comes back again and again, most of all among backdated rows, you may get a false gap or
+  disagreement. If rows elsewhere in the folder hadn't settled or disagree, `--settle` may also replace
+  rows that needn't be.
 
-Where balances repeat, so that several orders add up, date order is kept if it's one of them, unless
-the other downloads fit the file's own order better. If they repeat again and again among backdated
-rows, the command can miss the order that adds up, and report a gap or a disagreement.
+### Backdated rows
+- A row that's backdated by more than 7 days may give a gap or a disagreement.
+- A bank that sorts its files by date, but runs its balances in the order of posting, can't be used. One
+  backdated row gives three gaps, and overlapping downloads are refused.
+- A backdated row beside a real gap is placed by its date. That can show as several gaps for one missing
+  download, or as a disagreement.
+- A period can lack a row and report no gap, if the rows on both sides of it are dated outside the period.
+- A download whose amounts are all equal, such as two identical purchases of which the second is
+  backdated, can give a false gap or disagreement unless another download vouches for its order.
 
-There are three more limits:
-- **A balance that comes back around a missing download** can look just like a backdated row, most
-  often on an account that's swept to zero. The downloads are then joined out of date order with no
-  gap, and the report only notes the join.
-- **A backdated row beside a real gap** is placed by its date. That can show as several gaps for one
-  missing download, or as a disagreement.
-- **A repeat that no download shows** may be one shared row listed twice, or a purchase that was
-  refunded and made again. So if a date, amount and balance come up again, and no download has both
-  rows, the history is written with a note for that day, and the exit code may be 0.
+### Damaged files
+A file that isn't UTF-8, or UTF-16 with a byte-order mark, is read as Windows-1252. So one bad byte
+garbles every accent, with no note. The damage below only shows if it leaves a gap.
+- An unquoted `1,095.00` gives a wrong figure if it spills into a cell that the row leaves blank and the
+  profile doesn't name. With no header, a cell too many also can't be seen if every row has one, or if it
+  falls where the row would have been blank.
+- Rows above the header pass for letterhead if the profile has no format for them, or if their format has
+  headings and their own header is missing. So does a row there whose date or amount is damaged, or any
+  damaged row that has no header above it.
+- A skipped line can swallow a row if the two together are no wider than a row. In a file with no header,
+  one that has no date can also swallow the row before it. The report lists the skipped line.
+- Two stray quotes pass for a description of several lines if one of the two rows is damaged in another
+  way too. Two on one line pass for a description with separators in it.
 
-## Profiles
-A profile names the columns by their headings:
+### Time
+A year of downloads usually takes seconds at most, and `--settle` takes up to two or three times as long.
+But at 60 to 100 rows a day, with some of them backdated, these can take many minutes:
+- Daily downloads that hadn't settled are slow to refuse without `--settle`. They're slow with it too, if
+  the bank only ever reorders rows.
+- Daily downloads are slow if the profile lacks a `negate` that it needs, and a few amounts keep coming up.
+- One download of the money in and another of the money out are slow, and can take gigabytes of memory.
+- Short pages are slow on an account that's swept to zero after each row.
 
-    date = Date
-    description = Description
-    amount = Amount
-    balance = Balance
-    date format = MM/DD/YYYY
+## What's proved, and what's only tested
+The proofs are about the rows as they were read, and what's written from them. Here "the history" is
+the whole history, before `--from` and `--to` choose a period of it. It's made of the rows that
+`--settle` didn't replace.
 
-| Setting | Value |
-|-|-|
-| `date`, `balance` | A column. Both are required. |
-| `amount`, or `debit` and `credit` | One signed column, or one for money out and one for money in. |
-| `description` | A column. Repeat the setting to join several. |
-| `date format` | Made of `DD`, `MM` or `MMM` (Jan), and `YYYY` or `YY`. The default is `YYYY-MM-DD`. |
-| `decimal` | `point`, the default, or `comma`. |
-| `negate` | `amount` or `balance`, for a card whose balance moves against its amounts. |
-| `skip` | Leaves out rows in which a whole cell matches, as in `skip = Opening balance*`. May be repeated. |
-
-- For files with no header, give every column as a number, counting from 1. A row is refused if it has
-  a filled cell beyond both the highest of those and the last cell of the file's shortest row, as after
-  a lost line break or an unquoted `1,095.00`. Blank and skipped lines don't count. The damage can't be
-  seen if every row has it, or if it only spills into a cell that the row would have left blank.
-- A profile is for `*.csv`. A line such as `[export*.csv]` starts another, as in
-  [the example](example/bank.profile). The sections that fit a file's name are tried in their order,
-  and the top settings last. One whose headings aren't in the file is passed over. But top settings
-  whose headings are in the file come before a section of column numbers.
-- Row order, the separator (comma, semicolon, tab or bar) and the encoding are detected. The days may
-  run one way and each day's rows the other.
-- Without a `negate` that's needed, nearly every row has a gap, and overlapping downloads may be
-  refused. That takes about as long as the right profile would. But a busy year of daily downloads can
-  take minutes, if rows are backdated and a few amounts keep coming up.
-- `-5`, `(5.00)`, `5.00-` and `5.00 DR` are all negative. Thousands separators and `$ € £ ¥ ₹` are
-  allowed.
-- In a `debit` column, the sign that most debits have means money out, and the other marks a reversal.
-  That's counted over all the downloads that one profile reads, so the top settings and each section
-  count apart. A folder of mostly reversals is misread, and a bank that changed its sign needs a
-  section for those files.
-
-## Damaged files
-Every row is read by itself, is skipped by the profile, or stops the command with exit code 2. The
-letterhead above the header is ignored, but these are refused by file and line:
-- **A row above the header,** as when two exports were pasted into one file. That goes for any format
-  in the profile, even one that isn't for the file's name.
-- **A lost line break,** even where the header or a skipped line has swallowed a row.
-- **Two stray quotes** that make one record of several rows, whatever the order of the columns. The
-  error names the line where the quote opens.
-
-If the damage hides the header itself, the error says that no row has the profile's headings.
-
-Some damage can't be seen. It only shows if it leaves a gap:
-- **Rows above the header look like letterhead** if the profile has no format for them, or if their
-  format has headings and their own header is missing. So does a row there whose date or amount is
-  damaged, or any damaged row that has no header above it.
-- **A skipped line can swallow a row** if the two together are no wider than a row. In a file with no
-  header, one that has no date can also swallow the row before it. The report lists the skipped line.
-- **Two stray quotes look like a description of several lines** if one of the two rows is damaged in
-  another way too, such as a bad date. Two on one line look like a description with separators in it.
-- **A cell that spills** into a column that the row leaves blank and the profile doesn't name, as an
-  unquoted `1,095.00` can, gives a wrong figure. With no header, see also the limits under Profiles.
-
-## What's proved, and what isn't
-The proofs are about the rows as they were read, and what's written from them. That good input isn't
-refused, that the command doesn't crash and how long it takes are only tested.
-
-Here "the history" is the whole history, before `--from` and `--to` choose a period of it. It's made
-of the rows that `--settle` didn't replace.
-
-**Proved**
+### Proved
 - **Reading.** Each file that a profile is for is read, unless it's hidden or is the profile. Each
   CSV record below the header is blank, is skipped by the profile, becomes one row or stops the
   command. No row has a filled cell beyond the header, or with no header, beyond both the profile's
@@ -235,15 +259,17 @@ of the rows that `--settle` didn't replace.
 - **Files.** Only the step that writes the history can change a file, and it only runs once `--out`
   has been checked.
 
-**Checked on every run,** by checks that are proved to be enough. A history that fails isn't written.
+### Checked on every run
+The checks are proved to be enough for these two rules. A history that fails them isn't written.
 - The history has no gap just before a row that a download shows adding up from its previous row. A
   period may have one there, where it leaves out a row.
 - Two rows of the history only have the same date, amount and balance if something shows that both
   happened: one download has both, or no gap lies between them, or each adds up from the row before it.
 
-**Proved from those, if the account's balance never comes back to an earlier value** and no download
-lists a row twice. One refund that undoes the row before it, or one row of 0.00, is enough to put a
-folder outside this.
+### Proved if the balance never comes back
+These follow from the rules above, if the account's balance never comes back to an earlier value and no
+download lists a row twice. One refund that undoes the row before it, or one row of 0.00, is enough to
+put a folder outside this.
 - If the bank changed no row between downloads, no row is listed twice, whatever is missing and however
   rows are backdated.
 - If the downloads also hold every row and the history has no gap, it has the bank's dates, amounts
@@ -253,30 +279,26 @@ folder outside this.
   just before it, each has to be readable in only one order, and the two versions can't reach the same
   balance again. Otherwise both versions may be written.
 
-**Only tested**
-- Reading the options and the profile.
-- Decoding a file, choosing its profile, finding its header and columns, splitting it into records,
-  matching patterns, and reading dates and descriptions. Also refusing a row that's above the header,
-  swallowed by it or by a skipped line, or between two stray quotes, and an amount with the other
-  decimal mark or odd groups of digits. The tests damage generated files of many formats.
-- The sign of money out, if a file's own debits tie too.
-- That complete downloads give no gap and no disagreement, which takes filling breaks and keeping to
-  the limit on backdating. The tests cut generated ledgers of up to 300,000 rows into downloads,
-  with and without backdated rows.
-- The order of the downloads, where there's a gap or balances repeat.
-- Where balances repeat, that the longest overlap is taken, and that a shared row appears once or else
-  the report has a note.
-- Other kinds of contradiction, and which two rows are named. Also the warning to check for rows
-  listed twice, where the bank changed a download's last rows.
-- Which rows `--settle` replaces, by which download, and that it replaces any. Also that none comes before
-  the parting, and the row that `now` names. The tests compare the choice with a slow model, and
-  generated downloads with their ledger.
-- The CSV's header, quoting and `sources` column, and the file that `--out` saves. Also that the check
-  on `--out` spots the profile, or a file in the folder.
-- Printing the report, and the rest of it: the notes, a gap's cause and the last line's counts of rows.
+### Only tested
+- It's only tested that good input isn't refused, that the command doesn't crash, and how long it takes.
+- The steps before a row is read are only tested. Those are reading the options and the profile,
+  decoding a file, choosing its profile, finding its header and columns, splitting it into records,
+  matching patterns, and reading dates and descriptions. So is the sign of money out, if a file's own
+  debits tie too.
+- Tests damage generated files of many formats. They check that a row is refused if it's above the header,
+  is swallowed by that or by a skipped line, or lies between two stray quotes. Others check that an amount
+  is refused if it has the other decimal mark or odd groups of digits.
+- Tests cut generated ledgers of up to 300,000 rows into downloads, with and without backdated rows. They
+  check that complete downloads give no gap and no disagreement, within the limit on backdating.
+- Where there's a gap or balances repeat, the order of the downloads is only tested. So is the rule that
+  the longest overlap is taken, and that a shared row appears once or else the report has a note.
+- Other kinds of disagreement are only tested, as are which two rows are named and the warning to check
+  for rows listed twice.
+- Tests compare what `--settle` replaces with a slow model, and generated downloads with their ledger. It
+  isn't proved that it replaces any row, which rows or by which download, that none comes before the
+  place where the two part, or which row `now` names.
+- The CSV's header, quoting and `sources` column are only tested, as are the file that `--out` saves and
+  the check that it isn't the profile or in the folder.
+- Printing the report is only tested, as are its notes, a gap's cause and the last line's counts of rows.
 
-Balances can't reveal missing rows that add up to zero, or anything before the first row or after
-the last, even in a period that reaches there. The report has a note where two downloads meet with no
-row in common. But if they only seem to share one, as when a purchase was made again and its refund is
-missing, the two purchases are merged with no note. [NOTES.md](NOTES.md) has the finer rules, and
-[REVIEWS.md](REVIEWS.md) the bugs that reviews found.
+[NOTES.md](NOTES.md) has the finer rules, and [AGENTS.md](AGENTS.md) is a guide to the code.

@@ -16,7 +16,11 @@ code=0
 "$PROGRAM" "$example/downloads" --profile "$example/bank.profile" > out 2> err || code=$?
 [ "$code" = 1 ]
 diff expected out
-grep -qxF 'gap: 2026-02-02 to 2026-04-01: a download is missing, worth 450.00 net' err
+diff - err <<'END'
+gap: 2026-02-02 to 2026-04-01: a download is missing, worth 450.00 net
+  the balance is 791.00 after export.csv:4, but 1241.00 before april.csv:2
+5 rows from 3 downloads, 2026-01-05 to 2026-04-01; 2 repeats merged; 1 gap
+END
 
 head -n 4 expected > january
 echo '3 of 5 rows written; no gaps' >> january
