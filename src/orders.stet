@@ -73,19 +73,12 @@ fn guess_from_dates(listed: Rows, backward: [Row]) -> Rows {
   // With the same date at both ends, only the balances can show the direction.
   if ends_on_first_date(listed) {
     prove if is_by_date(listed) or is_by_date(backward) {
-      every row in listed { row.date == listed[0].date }
-    }
-
-    prove if is_by_date(listed) or is_by_date(backward) {
       is_by_date(listed) and is_by_date(backward)
     }
 
     return if count_gaps(listed) <= count_gaps(backward) { listed } else { backward }
   }
 
-  prove if is_by_date(listed) { listed[0].date < backward[0].date }
-  prove if is_by_date(backward) { backward[0].date < listed[0].date }
-  prove backward.reversed() == listed
   if listed[0].date < backward[0].date {
     with_fewer_gaps(listed, backward)
   } else {

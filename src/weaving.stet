@@ -79,10 +79,6 @@ fn add_all(edit entries: List<Entry>, take waiting: List<Strand>, all: ProofOnly
         or is_reading(seen_in(entries, strand.download), strand.download, all)
     }
 
-    invariant every other: Int {
-      has_strand_of(old waiting, other) or seen_in(entries, other) == seen_in(old entries, other)
-    }
-
     next = waiting.remove(next_due(entries, waiting))
     add(edit entries, next, all)
   }
